@@ -1,9 +1,14 @@
 // One node of the tree, as a plain value that knows nothing of locks.
 //
 // Leaves and branches have the same layout: sorted keys, each with an Int. In a leaf that's the
-// user's value, and in a branch it's the link to a child.
+// user's value, and in a branch it's the link to a child whose range begins at that key.
+//
+// A node covers the keys from its `low` up to its neighbor's. A split gives away the upper part of
+// that range and a merge takes in the neighbor's, so `low` never changes. That's why a thread with
+// an outdated link only ever has to step to the right.
 
 import ./keys
+import ./link { Link }
 
 const max_capacity = 64
 
@@ -20,7 +25,16 @@ type Count = Int where 0 <= it <= max_capacity
 // Where a key is in a node, or else where it would go.
 pub data Spot { at: Count, is_present: Bool }
 
+// The next node on the same level, and the key at which its range begins.
+pub data Neighbor { low: List<u8>, link: Link }
+
 pub type Node {
+  // Leaves are on level 0.
+  pub readonly level: Size,
+  pub readonly low: List<u8> = [],
+
+  // This is none for the last node of a level, whose range has no upper limit.
+  pub readonly right: Neighbor? = none,
   pub readonly capacity: Capacity,
   pub readonly count: Count = 0,
 
@@ -34,9 +48,22 @@ pub type Node {
   values: [Int; max_capacity] = [0; max_capacity],
 }
 
-pub fn Node.new(capacity: Capacity) -> Node { Node { capacity } }
+// Returns an empty leaf that covers every key.
+pub fn Node.leaf(capacity: Capacity) -> Node { Node { level: 0, capacity } }
+
+// Returns a branch that covers every key with one child.
+pub fn Node.branch(level: Size, capacity: Capacity, child: Link) -> Node {
+  var branch = Node { level, capacity }
+  branch.insert(0, [], child.to_int())
+  branch
+}
 
 pub fn Node.is_full(self) -> Bool { @count >= @capacity }
+
+// Returns the neighbor to step to, if a split has moved this key out of the node's range.
+pub fn Node.side_step(self, key: [u8]) -> Link? {
+  if @right is some(right) and not key.less(right.low) { right.link } else { none }
+}
 
 pub fn Node.key(self, at: Int) -> [u8] {
   require 0 <= at < @count
@@ -50,6 +77,15 @@ pub fn Node.value(self, at: Int) -> Int {
   @values[at]
 }
 
+pub fn Node.child(self, at: Int) -> Link { Link.from_int(@value(at)) }
+
+// Returns the position of the child to look in for a key in this branch's range.
+pub fn Node.find_child(self, key: [u8]) -> Int {
+  spot = @find(key)
+  if spot.is_present { spot.at } else { spot.at - 1 }
+}
+
+// The key has to be in the node's range.
 pub fn Node.find(self, key: [u8]) -> Spot {
   head = @head_of(key)
   first = @count_heads_below(head)
@@ -104,6 +140,52 @@ pub fn Node.remove(edit self, at: Int) -> Int {
   @count -= 1
   @heads[@count] = no_head
   value
+}
+
+// Makes room for `key` by moving the upper entries to a new node, which the caller has to store
+// under `link`.
+pub fn Node.split(edit self, key: [u8], link: Link) -> Node {
+  require @is_full()
+
+  kept = @split_point(key)
+
+  // A branch's range has to begin exactly where its first child's does.
+  low: List<u8> = if @level == 0 { keys.separator(@key(kept - 1), @key(kept)) } else { @key(kept) }
+
+  var upper = Node { level: @level, low, right: @right.take(), capacity: @capacity }
+  upper.append_entries(self, kept)
+  upper.rebuild_heads()
+
+  @bytes.truncate(@start(kept))
+  @count = kept
+  @right = Neighbor { low, link }
+  @rebuild_heads()
+  upper
+}
+
+// Keys that arrive in order never come back to the lower node, so it's left nearly full.
+fn Node.split_point(self, key: [u8]) -> Int {
+  is_appending = @right is none and @key(@count - 1).less(key)
+  if is_appending { @count - @count.ceil_div(8) } else { @count / 2 }
+}
+
+// Copies in the other node's entries from `first` on, without their heads.
+fn Node.append_entries(edit self, other: Node, first: Int) {
+  start = other.start(first)
+  shift = @bytes.size - start
+  @bytes.extend(other.bytes[start..])
+  for at in first..other.count {
+    @ends[@count] = other.ends[at] + shift
+    @values[@count] = other.values[at]
+    @count += 1
+  }
+}
+
+// The heads depend on the node's range, so this has to follow any change to that.
+fn Node.rebuild_heads(edit self) {
+  @prefix_size = if @right is some(right) { @low.common_prefix(right.low).size } else { 0 }
+  for at in 0..@count { @heads[at] = @head_of(@key(at)) }
+  @heads[@count..].fill(no_head)
 }
 
 fn Node.start(self, at: Int) -> Int {

@@ -7,7 +7,7 @@ fn Node.entries(self) -> List<(List<u8>, Int)> {
 }
 
 test "a node agrees with a Map" (capacity: Capacity, steps: List<Step>) {
-  var node = Node.new(capacity), model = Map<List<u8>, Int>()
+  var node = Node.leaf(capacity), model = Map<List<u8>, Int>()
   for step in steps {
     key = match step {
       :put(sample, _) | :remove(sample) => sample.bytes()
@@ -34,10 +34,65 @@ test "a node agrees with a Map" (capacity: Capacity, steps: List<Step>) {
 
 test "a full node finds each key and each gap, whether or not the heads differ" {
   start = each("", "a long start that they share ")
-  var node = Node.new(max_capacity)
+  var node = Node.leaf(max_capacity)
   for n in reverse 0..max_capacity { node.insert(0, "{start}{(2 * n + 1).zero_pad(3)}", n) }
   expect node.is_full()
   for n in 0..=2 * max_capacity {
     expect node.find("{start}{n.zero_pad(3)}") == Spot { at: n / 2, is_present: n % 2 == 1 }
   }
+}
+
+const new_link = Link { slot: 7, generation: 1 }
+
+fn leaf_of(capacity: Capacity, texts: [Str]) -> Node {
+  var node = Node.leaf(capacity)
+  for value, text in texts { node.insert(node.find(text).at, text, value) }
+  node
+}
+
+fn Node.finds_its_keys(self) -> Bool {
+  List.filled_by(@count, at => at).all(at => @find(@key(at)) == Spot { at, is_present: true })
+}
+
+test "a split keeps each entry, on the side that its key leads to" (samples: List<Key>, key: Key) {
+  var lower = Node.leaf(5)
+  for value, sample in samples {
+    spot = lower.find(sample.bytes())
+    if not spot.is_present and not lower.is_full() { lower.insert(spot.at, sample.bytes(), value) }
+  }
+
+  if not lower.is_full() { return }
+  before = lower.entries()
+  upper = lower.split(key.bytes(), new_link)
+
+  expect lower.entries() + upper.entries() == before
+  expect not lower.is_full() and not upper.is_full()
+  expect lower.entries().all(((stored, _)) => lower.side_step(stored) is none)
+  expect upper.entries().all(((stored, _)) => lower.side_step(stored) == new_link)
+  expect lower.finds_its_keys() and upper.finds_its_keys()
+}
+
+test "a split passes on the old neighbor, and the heads skip what the range has in common" {
+  var first = leaf_of(4, ["user/1", "user/2", "user/5", "user/7"])
+  _ = first.split("user/0", Link { slot: 1, generation: 0 })
+  for text in ["user/3", "user/4"] { first.insert(first.find(text).at, text, 0) }
+  second = first.split("user/0", new_link)
+
+  expect second.low.utf8() == "user/3"
+  expect second.side_step("user/5") == Link { slot: 1, generation: 0 }
+  expect second.prefix_size == 5 and second.finds_its_keys()
+}
+
+test "a key that's beyond all others leaves the lower node nearly full" {
+  var node = leaf_of(8, ["a", "b", "c", "d", "e", "f", "g", "h"])
+  (key, kept) = each(("z", 7), ("cc", 4))
+  _ = node.split(key, new_link)
+  expect node.count == kept
+}
+
+test "a branch sends a key to the last child that doesn't begin above it" {
+  var branch = Node.branch(1, 4, Link { slot: 1, generation: 0 })
+  branch.insert(1, "m", new_link.to_int())
+  expect ["", "lz", "m", "z"].map(key => branch.find_child(key)) == [0, 0, 1, 1]
+  expect branch.child(1) == new_link
 }
