@@ -1,0 +1,141 @@
+// Where the nodes are kept, and the steps that a thread can take on one while it holds its lock.
+//
+// Each operation of `Nodes` holds the lock of the shelf that its first argument names, and those
+// that only read share it. None of them can wait or take a second lock. A step that changes several
+// nodes takes all of its locks at once in an `atomic` block, and the runtime acquires those in its
+// one fixed order. The compiler refuses any other way of holding two locks.
+
+import ./src/link { Link, shelf_count }
+import ./src/node { Node }
+import ./src/slots { Slots, TreeId }
+
+// Branches have the first shelves to themselves, so writing to a leaf never holds up a descent.
+const branch_shelves = 32
+
+// What a thread finds when it follows a link in search of a key.
+internal type Visit<T> =
+  | done(T)
+  | go_to(Link)  // Usually the right neighbor, to which a split has moved the key.
+  | start_over   // The node was merged away, or the root has grown to another level.
+
+internal data Child { link: Link, level: Size }
+
+// What to do about an entry that already has the key.
+internal type IfPresent = keep | replace
+
+internal type Stored = added | was_present(Int) | no_room
+
+internal port Nodes {
+  find_child(shelf: Int, tree: TreeId, link: Link, key: [u8]) readonly -> Visit<Child>
+  get(shelf: Int, link: Link, key: [u8]) readonly -> Visit<Int?>
+
+  store(
+    shelf: Int,
+    link: Link,
+    level: Size,
+    key: [u8],
+    value: Int,
+    if_present: IfPresent,
+  ) -> Visit<Stored>
+
+  remove(shelf: Int, link: Link, key: [u8]) -> Visit<Int?>
+
+  // Picks the shelf for a new node on this level.
+  pick_shelf(shelf: Int, level: Size) -> Int
+
+  // The link that `add` will return next.
+  next_link(shelf: Int) readonly -> Link
+  add(shelf: Int, tree: TreeId, take node: Box<Node>) -> Link
+
+  // Whether the node is still there, on that level, with no room for a key that belongs in it.
+  needs_split(shelf: Int, link: Link, level: Size, key: [u8]) readonly -> Bool
+  split(shelf: Int, link: Link, key: [u8], upper: Link) -> Box<Node>
+
+  // Puts a new branch in the root's slot, and returns the old root, which has to become `child`.
+  raise_root(shelf: Int, root: Link, child: Link) -> Box<Node>
+}
+
+internal locked type Shelf {
+  nodes: Slots,
+
+  // Which of the other shelves gets the next node that's split off from one here.
+  turn: Size,
+}
+
+internal fn new_shelves() -> List<Shelf> {
+  List.filled_by(shelf_count, number => Shelf { nodes: Slots.new(number), turn: number })
+}
+
+pub Shelf is Nodes {
+  fn find_child(self, _shelf: Int, tree: TreeId, link: Link, key: [u8]) -> Visit<Child> {
+    branch = @nodes.get_in_tree(tree, link) else return :start_over
+    if branch.side_step(key) is some(right) { return :go_to(right) }
+    :done(Child { link: branch.child(branch.find_child(key)), level: branch.level - 1 })
+  }
+
+  fn get(self, _shelf: Int, link: Link, key: [u8]) -> Visit<Int?> {
+    leaf = @nodes.get(link) else return :start_over
+    if leaf.side_step(key) is some(right) { return :go_to(right) }
+    spot = leaf.find(key)
+    :done(if spot.is_present { leaf.value(spot.at) } else { none })
+  }
+
+  fn store(
+    edit self,
+    _shelf: Int,
+    link: Link,
+    level: Size,
+    key: [u8],
+    value: Int,
+    if_present: IfPresent,
+  ) -> Visit<Stored> {
+    edit node = @nodes.get(link) else return :start_over
+    if node.level != level { return :start_over }
+    if node.side_step(key) is some(right) { return :go_to(right) }
+
+    spot = node.find(key)
+    if spot.is_present {
+      return :done(:was_present(match if_present {
+        :keep => node.value(spot.at)
+        :replace => node.replace(spot.at, value)
+      }))
+    }
+
+    if node.is_full() { return :done(:no_room) }
+    node.insert(spot.at, key, value)
+    :done(:added)
+  }
+
+  fn remove(edit self, _shelf: Int, link: Link, key: [u8]) -> Visit<Int?> {
+    edit leaf = @nodes.get(link) else return :start_over
+    if leaf.side_step(key) is some(right) { return :go_to(right) }
+    spot = leaf.find(key)
+    :done(if spot.is_present { leaf.remove(spot.at) } else { none })
+  }
+
+  fn pick_shelf(edit self, _shelf: Int, level: Size) -> Int {
+    leaf_shelves = shelf_count - branch_shelves
+    @turn = (@turn + 1) % (branch_shelves * leaf_shelves)
+    if level == 0 { branch_shelves + @turn % leaf_shelves } else { @turn % branch_shelves }
+  }
+
+  fn next_link(self, _shelf: Int) -> Link { @nodes.next_link() }
+
+  fn add(edit self, _shelf: Int, tree: TreeId, take node: Box<Node>) -> Link {
+    @nodes.add(tree, node)
+  }
+
+  fn needs_split(self, _shelf: Int, link: Link, level: Size, key: [u8]) -> Bool {
+    node = @nodes.get(link) else return false
+    node.level == level and node.is_full() and node.side_step(key) is none
+  }
+
+  fn split(edit self, _shelf: Int, link: Link, key: [u8], upper: Link) -> Box<Node> {
+    Box.of(@nodes.at(link).split(key, upper))
+  }
+
+  fn raise_root(edit self, _shelf: Int, root: Link, child: Link) -> Box<Node> {
+    edit node = @nodes.at(root)
+    Box.of(replace(edit node, Node.branch(node.level + 1, node.capacity, child)))
+  }
+}

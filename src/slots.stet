@@ -1,0 +1,41 @@
+// The nodes on one shelf, by their links.
+
+import tasks
+import ./link { Link, shelf_count }
+import ./node { Node }
+
+// Tells apart the trees that share a store. Nobody waits on it, but no two are ever the same.
+pub type TreeId = tasks.Notify
+
+// The node is boxed so that growing the list, under the shelf's lock, has little to move.
+type Slot { generation: u32, tree: TreeId, node: Box<Node>? }
+
+pub type Slots { shelf: Size, slots: List<Slot> = [] }
+
+pub fn Slots.new(shelf: Size) -> Slots { Slots { shelf } }
+
+// Returns none if the node has been merged away since the link was read.
+pub fn Slots.get(self, link: Link) -> edit Node? {
+  edit slot = try @slots.get(link.position_on_shelf())
+  if slot.generation == link.generation { try slot.node } else { none }
+}
+
+// This is for a link that the user has kept, and so may have brought to the wrong store.
+pub fn Slots.get_in_tree(self, tree: TreeId, link: Link) -> edit Node? {
+  if @slots.get(link.position_on_shelf())?.tree == tree { try @get(link) } else { none }
+}
+
+pub fn Slots.at(self, link: Link) -> edit Node {
+  @get(link) else panic("a node that was found under this lock is still there")
+}
+
+// The link that `add` will return next.
+pub fn Slots.next_link(self) -> Link {
+  Link { slot: u32(@slots.size * shelf_count + @shelf), generation: 0 }
+}
+
+pub fn Slots.add(edit self, tree: TreeId, take node: Box<Node>) -> Link {
+  link = @next_link()
+  @slots.push(Slot { generation: link.generation, tree, node })
+  link
+}
