@@ -3,6 +3,7 @@
 
 pub module
 
+import ./src/checker
 import ./src/node
 import ./shelves { Nodes, Shelf }
 import ./src/tree { Tree }
@@ -45,3 +46,11 @@ pub fn Index.put(self, key: [u8], value: Int) -> ignorable Int? uses Nodes {
 
 // Removes a key, and returns the value that it had.
 pub fn Index.remove(self, key: [u8]) -> ignorable Int? uses Nodes { @tree.remove(key) }
+
+pub type Shape = checker.Shape
+pub type Flaw = checker.Flaw
+pub type Problem = node.Problem
+
+// Verifies the whole structure, and returns what it counted. It may be called at any time, but
+// every other thread that uses the store waits until it's done.
+pub fn Index.check(self) -> Shape fails Flaw uses Nodes { checker.check(@tree) }

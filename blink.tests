@@ -50,6 +50,8 @@ test "an index agrees with a Map" (steps: List<Step>) {
       :remove(key) => expect index.remove(key.bytes()) == model.swap_remove(key.bytes())
       :get(key) => expect index.get(key.bytes()) == model.get(key.bytes())
     }
+
+    expect index.check().keys == model.size
   }
 
   for key, value in model { expect index.get(key) == value }
@@ -65,6 +67,7 @@ test "a tall tree finds every key, in whatever order they came" {
   }
 
   for n in numbers { expect index.insert("row/{n.zero_pad(4)}", n) }
+  expect index.check().keys == 5000 and index.check().levels >= 3
   for n in numbers {
     expect index.get("row/{n.zero_pad(4)}") == n and index.get("row/{n}x") is none
   }

@@ -53,6 +53,10 @@ internal port Nodes {
 
   // Puts a new branch in the root's slot, and returns the old root, which has to become `child`.
   raise_root(shelf: Int, root: Link, child: Link) -> Box<Node>
+
+  // These two are for the checker.
+  copy_of(shelf: Int, tree: TreeId, link: Link) readonly -> Box<Node>?
+  count(shelf: Int, tree: TreeId) readonly -> Int
 }
 
 internal locked type Shelf {
@@ -138,4 +142,10 @@ pub Shelf is Nodes {
     edit node = @nodes.at(root)
     Box.of(replace(edit node, Node.branch(node.level + 1, node.capacity, child)))
   }
+
+  fn copy_of(self, _shelf: Int, tree: TreeId, link: Link) -> Box<Node>? {
+    Box.of(copy try @nodes.get_in_tree(tree, link))
+  }
+
+  fn count(self, _shelf: Int, tree: TreeId) -> Int { @nodes.count(tree) }
 }

@@ -48,6 +48,19 @@ pub type Node {
   values: [Int; max_capacity] = [0; max_capacity],
 }
 
+pub table Problem  | description: Str {
+  overfull         | "a node has more entries than fit in it"
+  bad_layout       | "a node's offsets or heads don't match its keys"
+  keys_unsorted    | "a node's keys aren't strictly increasing"
+  key_out_of_range | "a key is outside its node's range"
+  no_first_child   | "a branch has no child for the start of its range"
+  wrong_range      | "the nodes' ranges don't cover each key exactly once"
+  wrong_level      | "a link leads to another level than it should"
+  dangling_link    | "a link leads to no node"
+  stray_child      | "a branch has an entry that matches no node along the side links"
+  unreachable_node | "a node can't be reached from the root"
+}
+
 // Returns an empty leaf that covers every key.
 pub fn Node.leaf(capacity: Capacity) -> Node { Node { level: 0, capacity } }
 
@@ -186,6 +199,30 @@ fn Node.rebuild_heads(edit self) {
   @prefix_size = if @right is some(right) { @low.common_prefix(right.low).size } else { 0 }
   for at in 0..@count { @heads[at] = @head_of(@key(at)) }
   @heads[@count..].fill(no_head)
+}
+
+// Returns the first thing that's wrong with this node, as far as can be told without the others.
+pub fn Node.problem(self) -> Problem? {
+  if @count > @capacity { return :overfull }
+  ends = @ends[..@count]
+  if not ends.is_sorted() or ends.any(end => end < 0) or @start(@count) != @bytes.size {
+    return :bad_layout
+  }
+
+  if @right is some(right) and not @low.less(right.low) { return :wrong_range }
+  if @level > 0 and (@count == 0 or @key(0) != @low) { return :no_first_child }
+  for at in 0..@count {
+    if at > 0 and not @key(at - 1).less(@key(at)) { return :keys_unsorted }
+    if @key(at).less(@low) or @side_step(@key(at)) is not none { return :key_out_of_range }
+  }
+
+  shared = if @right is some(right) { @low.common_prefix(right.low).size } else { 0 }
+  if @prefix_size > shared { return :bad_layout }
+  for at, head in @heads {
+    if head != (if at < @count { @head_of(@key(at)) } else { no_head }) { return :bad_layout }
+  }
+
+  none
 }
 
 fn Node.start(self, at: Int) -> Int {

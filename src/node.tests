@@ -29,6 +29,7 @@ test "a node agrees with a Map" (capacity: Capacity, steps: List<Step>) {
     }
 
     expect node.entries() == model.map((other, value) => (copy other, value)).sorted()
+    expect node.problem() is none
   }
 }
 
@@ -70,6 +71,7 @@ test "a split keeps each entry, on the side that its key leads to" (samples: Lis
   expect lower.entries().all(((stored, _)) => lower.side_step(stored) is none)
   expect upper.entries().all(((stored, _)) => lower.side_step(stored) == new_link)
   expect lower.finds_its_keys() and upper.finds_its_keys()
+  expect lower.problem() is none and upper.problem() is none
 }
 
 test "a split passes on the old neighbor, and the heads skip what the range has in common" {
@@ -95,4 +97,28 @@ test "a branch sends a key to the last child that doesn't begin above it" {
   branch.insert(1, "m", new_link.to_int())
   expect ["", "lz", "m", "z"].map(key => branch.find_child(key)) == [0, 0, 1, 1]
   expect branch.child(1) == new_link
+}
+
+fn problem_after(damage: fn(edit Node)) -> Problem? {
+  var node = leaf_of(8, ["ka", "kb", "kc", "kd", "ke", "kf", "kg", "kh"])
+  _ = node.split("k", new_link)
+  damage(edit node)
+  node.problem()
+}
+
+test "damage to a node is noticed" {
+  expect problem_after((edit _) => {}) is none
+  expect problem_after((edit node) => { node.count = 9 }) == :overfull
+  expect problem_after((edit node) => { node.ends[1] = 1 }) == :bad_layout
+  expect problem_after((edit node) => { node.ends[0] = -1 }) == :bad_layout
+  expect problem_after((edit node) => node.bytes.push(0)) == :bad_layout
+  expect problem_after((edit node) => { node.heads[2] += 1 }) == :bad_layout
+  expect problem_after((edit node) => { node.heads[4] = 0 }) == :bad_layout
+  expect problem_after((edit node) => { node.prefix_size = 3 }) == :bad_layout
+  expect problem_after((edit node) => node.insert(0, "kb", 0)) == :keys_unsorted
+  expect problem_after((edit node) => node.insert(0, "ka", 0)) == :keys_unsorted
+  expect problem_after((edit node) => node.insert(4, "ke", 0)) == :key_out_of_range
+  expect problem_after((edit node) => node.low.extend("kb")) == :key_out_of_range
+  expect problem_after((edit node) => node.low.extend("ke")) == :wrong_range
+  expect problem_after((edit node) => { node.level = 1 }) == :no_first_child
 }

@@ -29,6 +29,10 @@ pub fn Slots.at(self, link: Link) -> edit Node {
   @get(link) else panic("a node that was found under this lock is still there")
 }
 
+pub fn Slots.count(self, tree: TreeId) -> Int {
+  @slots.count(slot => slot.tree == tree and slot.node is not none)
+}
+
 // The link that `add` will return next.
 pub fn Slots.next_link(self) -> Link {
   Link { slot: u32(@slots.size * shelf_count + @shelf), generation: 0 }

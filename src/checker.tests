@@ -1,0 +1,75 @@
+// These tests damage a tree by taking steps on its nodes that the package never would.
+
+import ../shelves
+
+with Nodes = shelves.new_shelves()
+
+const nowhere = Link { slot: 5000, generation: 0 }
+
+// The root has two leaves, with "a" to "c" and "d" to "g". The second is full.
+fn small_tree() -> Tree {
+  tree = Tree.new(4)
+  for key in ["a", "b", "c", "d", "e", "f", "g"] { _ = tree.put(key, 0, :keep) }
+  tree
+}
+
+fn leaf_for(tree: Tree, key: Str) -> Link { tree.visit(0, key, link => :done(link)) }
+
+fn set_child(tree: Tree, key: Str, child: Link) {
+  _ = Nodes.store(tree.root.shelf(), tree.root, 1, key, child.to_int(), :replace)
+}
+
+test "a sound tree is counted" {
+  expect check(Tree.new(4)) == Shape { leaves: 1, branches: 1, levels: 2 }
+  expect check(small_tree()) == Shape { keys: 7, leaves: 2, branches: 1, levels: 2 }
+}
+
+test "a split is sound before its parent knows of it, but not before its new node is stored" {
+  tree = small_tree()
+  leaf = leaf_for(tree, "d")
+  upper = Nodes.split(leaf.shelf(), leaf, "d", Nodes.next_link(100))
+  expect check(tree) fails Flaw { problem: :dangling_link, level: 0, .. }
+  _ = Nodes.add(100, tree.id, upper)
+  expect check(tree) == Shape { keys: 7, leaves: 3, branches: 1, levels: 2, unfinished_splits: 1 }
+}
+
+test "a branch's entry has to have both its child's link and its child's first key" {
+  tree = small_tree()
+  (key, child) = each(("d", nowhere), ("d", leaf_for(tree, "a")), ("e", leaf_for(tree, "d")))
+  set_child(tree, key, child)
+  expect check(tree) fails Flaw { problem: :stray_child, level: 0, .. }
+}
+
+test "a level has to begin with its first node" {
+  tree = small_tree()
+  set_child(tree, "", leaf_for(tree, "d"))
+  expect check(tree) fails Flaw { problem: :wrong_range, .. }
+  set_child(tree, "", tree.root)
+  expect check(tree) fails Flaw { problem: :wrong_level, .. }
+  set_child(tree, "", leaf_for(small_tree(), "a"))
+  expect check(tree) fails Flaw { problem: :dangling_link, .. }
+}
+
+test "side links that go round in a circle are noticed" {
+  tree = small_tree()
+  leaf = leaf_for(tree, "d")
+  _ = Nodes.split(leaf.shelf(), leaf, "d", leaf_for(tree, "a"))
+  expect check(tree) fails Flaw { problem: :wrong_range, .. }
+}
+
+test "a key in the wrong leaf is noticed" {
+  tree = small_tree()
+  leaf = leaf_for(tree, "d")
+  _ = tree.remove("g")
+  _ = Nodes.store(leaf.shelf(), leaf, 0, "cc", 0, :keep)
+  expect check(tree) fails Flaw { problem: :key_out_of_range, level: 0, .. }
+}
+
+test "a node that nothing links to is noticed" {
+  tree = small_tree()
+  _ = Nodes.add(100, tree.id, Box.of(Node.leaf(4)))
+  expect check(tree) fails Flaw { problem: :unreachable_node, .. }
+}
+
+expect "{Flaw { problem: :dangling_link, level: 2, near: [] }}"
+  == "the index is broken on level 2: a link leads to no node"
