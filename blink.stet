@@ -5,6 +5,7 @@ pub module
 
 import ./src/checker
 import ./src/node
+import ./scan
 import ./shelves { Nodes, Shelf }
 import ./src/tree { Tree }
 
@@ -46,6 +47,13 @@ pub fn Index.put(self, key: [u8], value: Int) -> ignorable Int? uses Nodes {
 
 // Removes a key, and returns the value that it had.
 pub fn Index.remove(self, key: [u8]) -> ignorable Int? uses Nodes { @tree.remove(key) }
+
+pub type Scan = scan.Scan
+pub type Entry = scan.Entry
+
+// Returns the entries from `start` to just before `end`, in order. They're read a leaf at a time,
+// and aren't a snapshot: one that's added, changed or removed meanwhile may be seen either way.
+pub fn Index.scan(self, start: [u8] = [], end: [u8]? = none) -> Scan { Scan.new(@tree, start, end) }
 
 pub type Shape = checker.Shape
 pub type Flaw = checker.Flaw

@@ -32,7 +32,7 @@ test "an index can't be used with another store, even one that has an index in t
   }) fails tasks.StopReport { .. }
 }
 
-type Step = insert(Key, Int) | put(Key, Int) | remove(Key) | get(Key)
+type Step = insert(Key, Int) | put(Key, Int) | remove(Key) | get(Key) | scan(Key, Key?)
 
 test "an index agrees with a Map" (steps: List<Step>) {
   index = Index.new(4)
@@ -49,6 +49,14 @@ test "an index agrees with a Map" (steps: List<Step>) {
       }
       :remove(key) => expect index.remove(key.bytes()) == model.swap_remove(key.bytes())
       :get(key) => expect index.get(key.bytes()) == model.get(key.bytes())
+      :scan(start, end) => {
+        first = start.bytes()
+        stop = end.map(key => key.bytes())
+        in_range =
+          model.keys().filter(key => first <= key and (stop.map(limit => key < limit) else true))
+        expect index.scan(first, stop).list()
+          == in_range.sorted().map(key => Entry { key, value: model[key] })
+      }
     }
 
     expect index.check().keys == model.size
@@ -68,7 +76,68 @@ test "a tall tree finds every key, in whatever order they came" {
 
   for n in numbers { expect index.insert("row/{n.zero_pad(4)}", n) }
   expect index.check().keys == 5000 and index.check().levels >= 3
+  expect index.scan().map(entry => entry.value) == numbers.sorted()
   for n in numbers {
     expect index.get("row/{n.zero_pad(4)}") == n and index.get("row/{n}x") is none
   }
+}
+
+fn key_of(n: Int) -> Text { n.zero_pad(3) }
+
+// Returns an index of small nodes, in which each number is the value of its own key.
+fn index_of(numbers: [Int]) -> Index {
+  index = Index.new(4)
+  for n in numbers { index.put(key_of(n), n) }
+  index
+}
+
+fn up_to(count: Int) -> List<Int> { List.filled_by(count, n => n) }
+
+fn values(take rows: Scan) -> List<Int> { (take rows).map(entry => entry.value) }
+
+test "a scan includes its start and leaves out its end, wherever they fall among the leaves" {
+  index = index_of(up_to(20))
+  for start in 0..=20 {
+    for end in 0..=20 {
+      expect values(index.scan(key_of(start), key_of(end))) == up_to(end).filter(n => n >= start)
+    }
+  }
+}
+
+test "pages that each resume from the last one's key make up the whole scan" {
+  index = index_of(up_to(30))
+  index.put("007\0", 7)
+  page_size = each(1, 3, 8, 50)
+  var seen = List<Int>(), start = List<u8>()
+  for _ in 0..40 {
+    var page = index.scan(start)
+    for _ in 0..page_size {
+      if page.advance() { seen.push(page.value()) }
+    }
+
+    start = page.resume_key()
+  }
+
+  expect seen == (up_to(30) + [7]).sorted()
+}
+
+test "a scan that has ended stays so, but its resume key leads to what's added later" {
+  index = index_of([1, 2])
+  var rows = index.scan("001")
+  expect rows.resume_key().utf8() == "001"
+  expect rows.advance() and rows.advance() and not rows.advance()
+  index.put(key_of(3), 3)
+  expect not rows.advance() and not rows.is_at_entry()
+  expect values(index.scan(rows.resume_key())) == [3]
+}
+
+test "a paused scan goes on through leaves that have split meanwhile" {
+  index = index_of(up_to(10).map(n => 10 * n))
+  var rows = index.scan()
+  for _ in 0..each(0..10) { _ = rows.advance() }
+  rest = values(index.scan(rows.resume_key()))
+  for n in 0..100 { index.put(key_of(n), n) }
+  seen = values(rows)
+  expect seen.filter(n => n % 10 == 0) == rest
+  expect seen.is_sorted() and Set.of(seen).size == seen.size
 }

@@ -6,7 +6,8 @@
 // one fixed order. The compiler refuses any other way of holding two locks.
 
 import ./src/link { Link, shelf_count }
-import ./src/node { Node }
+import ./src/node { Neighbor, Node }
+import ./src/rows { Rows }
 import ./src/slots { Slots, TreeId }
 
 // Branches have the first shelves to themselves, so writing to a leaf never holds up a descent.
@@ -39,6 +40,10 @@ internal port Nodes {
   ) -> Visit<Stored>
 
   remove(shelf: Int, link: Link, key: [u8]) -> Visit<Int?>
+
+  // Returns the leaf's neighbor, which is where a scan goes on.
+  copy_rows(shelf: Int, tree: TreeId, link: Link, start: [u8], end: [u8]?, edit rows: Rows) readonly
+    -> Visit<Neighbor?>
 
   // Picks the shelf for a new node on this level.
   pick_shelf(shelf: Int, level: Size) -> Int
@@ -115,6 +120,21 @@ pub Shelf is Nodes {
     if leaf.side_step(key) is some(right) { return :go_to(right) }
     spot = leaf.find(key)
     :done(if spot.is_present { leaf.remove(spot.at) } else { none })
+  }
+
+  fn copy_rows(
+    self,
+    _shelf: Int,
+    tree: TreeId,
+    link: Link,
+    start: [u8],
+    end: [u8]?,
+    edit rows: Rows,
+  ) -> Visit<Neighbor?> {
+    leaf = @nodes.get_in_tree(tree, link) else return :start_over
+    if leaf.side_step(start) is some(right) { return :go_to(right) }
+    leaf.copy_rows(start, end, edit rows)
+    :done(copy leaf.right)
   }
 
   fn pick_shelf(edit self, _shelf: Int, level: Size) -> Int {

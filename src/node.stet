@@ -9,6 +9,7 @@
 
 import ./keys
 import ./link { Link }
+import ./rows { Rows }
 
 const max_capacity = 64
 
@@ -115,6 +116,14 @@ pub fn Node.find(self, key: [u8]) -> Spot {
   }
 
   Spot { at: low, is_present: false }
+}
+
+// Copies out the entries from `start`, which has to be in the node's range, to just before `end`.
+pub fn Node.copy_rows(self, start: [u8], end: [u8]?, edit rows: Rows) {
+  first = @find(start).at
+  stop = if end is some(key) and @side_step(key) is none { @find(key).at } else { @count }
+  offset = @start(first)
+  rows.load(@bytes[offset..@start(stop)], offset, @ends[first..stop], @values[first..stop])
 }
 
 // Adds an entry at the spot that `find` gave for its key.

@@ -47,7 +47,18 @@ pub fn Tree.finish_splits(self, take splits: List<Split>) {
 
 // Takes a step on the node of this level whose range has the key, and returns the step's result.
 pub inline fn Tree.visit<T: Owned>(self, level: Size, key: [u8], step: fn(Link) -> Visit<T>) -> T {
-  var link = @descend(level, key)
+  @visit_from(@descend(level, key), level, key, step)
+}
+
+// The same, but starting at a node of that level whose range doesn't begin above the key.
+pub inline fn Tree.visit_from<T: Owned>(
+  self,
+  first: Link,
+  level: Size,
+  key: [u8],
+  step: fn(Link) -> Visit<T>,
+) -> T {
+  var link = first
   loop {
     match take step(link) {
       :done(result) => return result
@@ -58,7 +69,7 @@ pub inline fn Tree.visit<T: Owned>(self, level: Size, key: [u8], step: fn(Link) 
 }
 
 // Returns a node of this level whose range doesn't begin above the key.
-fn Tree.descend(self, level: Size, key: [u8]) -> Link {
+pub fn Tree.descend(self, level: Size, key: [u8]) -> Link {
   var link = @root
   loop {
     match Nodes.find_child(link.shelf(), @id, link, key) {
