@@ -7,7 +7,8 @@ import ./src/checker
 import ./src/node
 import ./scan
 import ./shelves { Nodes, Shelf }
-import ./src/tree { Tree }
+import ./src/tree { Chore, Tree }
+import ./src/upkeep
 
 // Holds the nodes of any number of indexes. Provide it around the call that starts the threads:
 //
@@ -37,16 +38,26 @@ pub fn Index.get(self, key: [u8]) -> Int? uses Nodes { @tree.get(key) }
 
 // Adds a key and returns true, or returns false and changes nothing if the key is already there.
 pub fn Index.insert(self, key: [u8], value: Int) -> Bool uses Nodes {
-  @tree.put(key, value, :keep) is none
+  @change((edit chores) => @tree.put(key, value, :keep, edit chores)) is none
 }
 
 // Adds a key or changes its value. Returns the value that it had.
 pub fn Index.put(self, key: [u8], value: Int) -> ignorable Int? uses Nodes {
-  @tree.put(key, value, :replace)
+  @change((edit chores) => @tree.put(key, value, :replace, edit chores))
 }
 
 // Removes a key, and returns the value that it had.
-pub fn Index.remove(self, key: [u8]) -> ignorable Int? uses Nodes { @tree.remove(key) }
+pub fn Index.remove(self, key: [u8]) -> ignorable Int? uses Nodes {
+  @change((edit chores) => @tree.remove(key, edit chores))
+}
+
+// Makes a change to one leaf, and sees to the chores that it leaves.
+fn Index.change(self, make: fn(edit List<Chore>) -> Int?) -> Int? {
+  var chores = List<Chore>()
+  before = make(edit chores)
+  upkeep.finish(@tree, chores)
+  before
+}
 
 pub type Scan = scan.Scan
 pub type Entry = scan.Entry

@@ -65,7 +65,7 @@ test "an index agrees with a Map" (steps: List<Step>) {
   for key, value in model { expect index.get(key) == value }
 }
 
-test "a tall tree finds every key, in whatever order they came" {
+test "a tall tree finds every key and shrinks to one leaf again, whatever their order" {
   index = Index.new(each(4, 5, 64))
   var numbers = List.filled_by(5000, n => n), rng = random.new(1)
   match each(0..3) {
@@ -80,6 +80,10 @@ test "a tall tree finds every key, in whatever order they came" {
   for n in numbers {
     expect index.get("row/{n.zero_pad(4)}") == n and index.get("row/{n}x") is none
   }
+
+  for n in numbers { expect index.remove("row/{n.zero_pad(4)}") == n }
+  shape = index.check()
+  expect shape.keys == 0 and shape.leaves == 1 and shape.branches == shape.levels - 1
 }
 
 fn key_of(n: Int) -> Text { n.zero_pad(3) }
@@ -140,4 +144,37 @@ test "a paused scan goes on through leaves that have split meanwhile" {
   seen = values(rows)
   expect seen.filter(n => n % 10 == 0) == rest
   expect seen.is_sorted() and Set.of(seen).size == seen.size
+}
+
+test "a sparse leaf only merges once its neighbor has room" {
+  index = Index.new(8)
+  for n in 0..15 { index.put(key_of(n), n) }  // The leaves have 7 and 8 keys.
+  for n in 0..5 { index.remove(key_of(n)) }
+  expect index.check().leaves == 2
+  for n in 7..13 { index.remove(key_of(n)) }
+  expect index.check().leaves == 1
+  expect values(index.scan()) == [5, 6, 13, 14]
+}
+
+test "an index that's used as a queue stays small" {
+  index = index_of(up_to(10))
+  for n in 10..1000 {
+    index.put(key_of(n), n)
+    index.remove(key_of(n - 10))
+  }
+
+  shape = index.check()
+  expect shape.keys == 10 and shape.leaves <= 5 and shape.branches <= 5
+}
+
+test "a paused scan goes on after its next leaf is merged away and that memory is reused" {
+  index = index_of(up_to(60))
+  var rows = index.scan()
+  expect rows.advance()
+  for n in 0..60 {
+    if n % 10 != 0 { index.remove(key_of(n)) }
+  }
+
+  for n in 100..1000 { index.put(key_of(n), n) }
+  expect values(rows).filter(n => 3 <= n < 100) == [10, 20, 30, 40, 50]
 }

@@ -6,7 +6,7 @@
 // one fixed order. The compiler refuses any other way of holding two locks.
 
 import ./src/link { Link, shelf_count }
-import ./src/node { Neighbor, Node }
+import ./src/node { Capacity, Count, Neighbor, Node, sparse_limit }
 import ./src/rows { Rows }
 import ./src/slots { Slots, TreeId }
 
@@ -26,6 +26,14 @@ internal type IfPresent = keep | replace
 
 internal type Stored = added | was_present(Int) | no_room
 
+internal data Removed { value: Int, became_sparse: Bool }
+
+// A child of a branch, and the children that the branch lists on either side of it.
+internal data Family { parent: Link, left: Link?, child: Link, right: Link? }
+
+// All that a merge needs to know before it starts.
+internal data Outline { count: Count, capacity: Capacity, right: Link? }
+
 internal port Nodes {
   find_child(shelf: Int, tree: TreeId, link: Link, key: [u8]) readonly -> Visit<Child>
   get(shelf: Int, link: Link, key: [u8]) readonly -> Visit<Int?>
@@ -39,7 +47,7 @@ internal port Nodes {
     if_present: IfPresent,
   ) -> Visit<Stored>
 
-  remove(shelf: Int, link: Link, key: [u8]) -> Visit<Int?>
+  remove(shelf: Int, link: Link, key: [u8]) -> Visit<Removed?>
 
   // Returns the leaf's neighbor, which is where a scan goes on.
   copy_rows(shelf: Int, tree: TreeId, link: Link, start: [u8], end: [u8]?, edit rows: Rows) readonly
@@ -58,6 +66,15 @@ internal port Nodes {
 
   // Puts a new branch in the root's slot, and returns the old root, which has to become `child`.
   raise_root(shelf: Int, root: Link, child: Link) -> Box<Node>
+
+  find_family(shelf: Int, parent: Link, child_level: Size, key: [u8]) readonly -> Visit<Family>
+  outline(shelf: Int, link: Link) readonly -> Outline?
+
+  // Removes the parent's entry for `right`, and returns whether the parent is then sparse. Returns
+  // none, and changes nothing, unless that entry still follows the one for `left`.
+  unlink(shelf: Int, parent: Link, left: Link, right: Link) -> Bool?
+  take_out(shelf: Int, link: Link) -> Box<Node>
+  absorb(shelf: Int, link: Link, upper: Node)
 
   // These two are for the checker.
   copy_of(shelf: Int, tree: TreeId, link: Link) readonly -> Box<Node>?
@@ -115,11 +132,13 @@ pub Shelf is Nodes {
     :done(:added)
   }
 
-  fn remove(edit self, _shelf: Int, link: Link, key: [u8]) -> Visit<Int?> {
+  fn remove(edit self, _shelf: Int, link: Link, key: [u8]) -> Visit<Removed?> {
     edit leaf = @nodes.get(link) else return :start_over
     if leaf.side_step(key) is some(right) { return :go_to(right) }
     spot = leaf.find(key)
-    :done(if spot.is_present { leaf.remove(spot.at) } else { none })
+    if not spot.is_present { return :done(none) }
+    value = leaf.remove(spot.at)
+    :done(Removed { value, became_sparse: leaf.count == sparse_limit(leaf.capacity) })
   }
 
   fn copy_rows(
@@ -162,6 +181,37 @@ pub Shelf is Nodes {
     edit node = @nodes.at(root)
     Box.of(replace(edit node, Node.branch(node.level + 1, node.capacity, child)))
   }
+
+  fn find_family(self, _shelf: Int, parent: Link, child_level: Size, key: [u8]) -> Visit<Family> {
+    branch = @nodes.get(parent) else return :start_over
+    if branch.level != child_level + 1 { return :start_over }
+    if branch.side_step(key) is some(right) { return :go_to(right) }
+
+    at = branch.find_child(key)
+    :done(Family {
+      parent,
+      left: if at > 0 { branch.child(at - 1) } else { none },
+      child: branch.child(at),
+      right: if at + 1 < branch.count { branch.child(at + 1) } else { none },
+    })
+  }
+
+  fn outline(self, _shelf: Int, link: Link) -> Outline? {
+    node = try @nodes.get(link)
+    Outline { count: node.count, capacity: node.capacity, right: node.right?.link }
+  }
+
+  fn unlink(edit self, _shelf: Int, parent: Link, left: Link, right: Link) -> Bool? {
+    edit branch = try @nodes.get(parent)
+    at = try branch.position_of_child(right)
+    if at == 0 or branch.child(at - 1) != left { return none }
+    _ = branch.remove(at)
+    branch.count <= sparse_limit(branch.capacity)
+  }
+
+  fn take_out(edit self, _shelf: Int, link: Link) -> Box<Node> { @nodes.take_out(link) }
+
+  fn absorb(edit self, _shelf: Int, link: Link, upper: Node) { @nodes.at(link).absorb(upper) }
 
   fn copy_of(self, _shelf: Int, tree: TreeId, link: Link) -> Box<Node>? {
     Box.of(copy try @nodes.get_in_tree(tree, link))

@@ -1,5 +1,7 @@
 // These tests damage a tree by taking steps on its nodes that the package never would.
 
+import ./tree { Chore }
+import ./upkeep
 import ../shelves
 
 with Nodes = shelves.new_shelves()
@@ -9,7 +11,9 @@ const nowhere = Link { slot: 5000, generation: 0 }
 // The root has two leaves, with "a" to "c" and "d" to "g". The second is full.
 fn small_tree() -> Tree {
   tree = Tree.new(4)
-  for key in ["a", "b", "c", "d", "e", "f", "g"] { _ = tree.put(key, 0, :keep) }
+  var chores = List<Chore>()
+  for key in ["a", "b", "c", "d", "e", "f", "g"] { _ = tree.put(key, 0, :keep, edit chores) }
+  upkeep.finish(tree, chores)
   tree
 }
 
@@ -60,7 +64,7 @@ test "side links that go round in a circle are noticed" {
 test "a key in the wrong leaf is noticed" {
   tree = small_tree()
   leaf = leaf_for(tree, "d")
-  _ = tree.remove("g")
+  _ = Nodes.remove(leaf.shelf(), leaf, "g")
   _ = Nodes.store(leaf.shelf(), leaf, 0, "cc", 0, :keep)
   expect check(tree) fails Flaw { problem: :key_out_of_range, level: 0, .. }
 }

@@ -21,7 +21,7 @@ const no_head = u64.max_value()
 
 // How many entries fit in a node. Below 4, a quarter of a node would be nothing.
 pub type Capacity = Int where 4 <= it <= max_capacity
-type Count = Int where 0 <= it <= max_capacity
+pub type Count = Int where 0 <= it <= max_capacity
 
 // Where a key is in a node, or else where it would go.
 pub data Spot { at: Count, is_present: Bool }
@@ -74,6 +74,19 @@ pub fn Node.branch(level: Size, capacity: Capacity, child: Link) -> Node {
 
 pub fn Node.is_full(self) -> Bool { @count >= @capacity }
 
+// The most entries that a sparse node has.
+pub fn sparse_limit(capacity: Capacity) -> Int { capacity / 4 }
+
+// A merged node keeps a quarter of its room free, so that the next few inserts don't split it
+// again.
+pub fn should_merge(count: Count, other_count: Count, capacity: Capacity) -> Bool {
+  // Nodes only merge if their contents fit in one, and two sparse nodes always do.
+  claim if result { count + other_count < capacity }
+  claim if 4 * count <= capacity and 4 * other_count <= capacity { result }
+
+  min(count, other_count) <= sparse_limit(capacity) and count + other_count <= capacity * 3 / 4
+}
+
 // Returns the neighbor to step to, if a split has moved this key out of the node's range.
 pub fn Node.side_step(self, key: [u8]) -> Link? {
   if @right is some(right) and not key.less(right.low) { right.link } else { none }
@@ -92,6 +105,8 @@ pub fn Node.value(self, at: Int) -> Int {
 }
 
 pub fn Node.child(self, at: Int) -> Link { Link.from_int(@value(at)) }
+
+pub fn Node.position_of_child(self, link: Link) -> Int? { @values[..@count].find(link.to_int()) }
 
 // Returns the position of the child to look in for a key in this branch's range.
 pub fn Node.find_child(self, key: [u8]) -> Int {
@@ -183,6 +198,15 @@ pub fn Node.split(edit self, key: [u8], link: Link) -> Node {
   @right = Neighbor { low, link }
   @rebuild_heads()
   upper
+}
+
+// Takes over the right neighbor's entries and range.
+pub fn Node.absorb(edit self, upper: Node) {
+  require @count + upper.count <= @capacity, @right?.low == upper.low
+
+  @append_entries(upper, 0)
+  @right = upper.right
+  @rebuild_heads()
 }
 
 // Keys that arrive in order never come back to the lower node, so it's left nearly full.

@@ -55,7 +55,10 @@ fn Node.finds_its_keys(self) -> Bool {
   List.filled_by(@count, at => at).all(at => @find(@key(at)) == Spot { at, is_present: true })
 }
 
-test "a split keeps each entry, on the side that its key leads to" (samples: List<Key>, key: Key) {
+test "a split puts each entry where its key leads, and a merge undoes it" (
+  samples: List<Key>,
+  key: Key,
+) {
   var lower = Node.leaf(5)
   for value, sample in samples {
     spot = lower.find(sample.bytes())
@@ -72,6 +75,9 @@ test "a split keeps each entry, on the side that its key leads to" (samples: Lis
   expect upper.entries().all(((stored, _)) => lower.side_step(stored) == new_link)
   expect lower.finds_its_keys() and upper.finds_its_keys()
   expect lower.problem() is none and upper.problem() is none
+
+  lower.absorb(upper)
+  expect lower.entries() == before and lower.right is none and lower.problem() is none
 }
 
 test "a split passes on the old neighbor, and the heads skip what the range has in common" {

@@ -7,10 +7,19 @@ import ./node { Node }
 // Tells apart the trees that share a store. Nobody waits on it, but no two are ever the same.
 pub type TreeId = tasks.Notify
 
+// A slot that reaches this generation is retired, since starting over would revive its old links.
+const last_generation = u32.max_value()
+
 // The node is boxed so that growing the list, under the shelf's lock, has little to move.
 type Slot { generation: u32, tree: TreeId, node: Box<Node>? }
 
-pub type Slots { shelf: Size, slots: List<Slot> = [] }
+pub type Slots {
+  shelf: Size,
+  slots: List<Slot> = [],
+
+  // The links that the empty slots will have next.
+  vacant: List<Link> = [],
+}
 
 pub fn Slots.new(shelf: Size) -> Slots { Slots { shelf } }
 
@@ -35,11 +44,25 @@ pub fn Slots.count(self, tree: TreeId) -> Int {
 
 // The link that `add` will return next.
 pub fn Slots.next_link(self) -> Link {
-  Link { slot: u32(@slots.size * shelf_count + @shelf), generation: 0 }
+  @vacant.last() else Link { slot: u32(@slots.size * shelf_count + @shelf), generation: 0 }
 }
 
 pub fn Slots.add(edit self, tree: TreeId, take node: Box<Node>) -> Link {
   link = @next_link()
-  @slots.push(Slot { generation: link.generation, tree, node })
+  slot = Slot { generation: link.generation, tree, node }
+  if @vacant.pop() is none { @slots.push(slot) } else { @slots[link.position_on_shelf()] = slot }
   link
+}
+
+// Removes a node. No link to it finds anything afterward, even once its slot is in use again.
+pub fn Slots.take_out(edit self, link: Link) -> Box<Node> {
+  require @get(link) is not none
+
+  edit slot = @slots[link.position_on_shelf()]
+  node = slot.node.take() else panic("the node was just found")
+  if link.generation < last_generation {
+    @vacant.push(Link { ..link, generation: link.generation + 1 })
+  }
+
+  node
 }

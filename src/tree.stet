@@ -10,8 +10,14 @@ import ../shelves { IfPresent, Nodes, Visit }
 // The root is always a branch, and stays in its slot as the tree grows.
 pub data Tree { id: TreeId, root: Link }
 
-// A node that has been split off. Until its parent has an entry for it, it's only reached sideways.
-pub data Split { level: Size, low: List<u8>, link: Link }
+// Work on the node of that level whose range has the key.
+pub data Chore { level: Size, key: List<u8>, task: Task }
+
+pub type Task =
+  // The node begins at the key, and is only reached sideways so far. A merge only takes a node that
+  // its parent lists, so the link stays good until this is done.
+  | finish_split(Link)
+  | merge
 
 pub fn Tree.new(capacity: Capacity) -> Tree {
   id = tasks.Notify.new()
@@ -24,25 +30,28 @@ pub fn Tree.get(self, key: [u8]) -> Int? {
   @visit(0, key, leaf => Nodes.get(leaf.shelf(), leaf, key))
 }
 
-// Returns the value that the key had.
-pub fn Tree.put(self, key: [u8], value: Int, if_present: IfPresent) -> Int? {
-  var splits = List<Split>()
-  before = @store(0, key, value, if_present, edit splits)
-  @finish_splits(splits)
-  before
+// Returns the value that the key had. Like each function here that changes the tree, it adds the
+// work that's left over to `chores`.
+pub fn Tree.put(
+  self,
+  key: [u8],
+  value: Int,
+  if_present: IfPresent,
+  edit chores: List<Chore>,
+) -> Int? {
+  @store(0, key, value, if_present, edit chores)
 }
 
-pub fn Tree.remove(self, key: [u8]) -> Int? {
-  @visit(0, key, leaf => Nodes.remove(leaf.shelf(), leaf, key))
+pub fn Tree.remove(self, key: [u8], edit chores: List<Chore>) -> Int? {
+  removed = try @visit(0, key, leaf => Nodes.remove(leaf.shelf(), leaf, key))
+  if removed.became_sparse { chores.push(Chore { level: 0, key, task: :merge }) }
+  removed.value
 }
 
-// Gives each node an entry in its parent, which may have to split in turn.
-pub fn Tree.finish_splits(self, take splits: List<Split>) {
-  var unfinished = take splits
-  while unfinished.pop() is some(split) {
-    before = @store(split.level + 1, split.low, split.link.to_int(), :keep, edit unfinished)
-    if before is not none { panic("a split is only finished once") }
-  }
+// Finishes a split, by giving the new node an entry in the level above.
+pub fn Tree.add_to_parent(self, level: Size, low: [u8], link: Link, edit chores: List<Chore>) {
+  before = @store(level + 1, low, link.to_int(), :keep, edit chores)
+  if before is not none { panic("a split is only finished once") }
 }
 
 // Takes a step on the node of this level whose range has the key, and returns the step's result.
@@ -83,21 +92,20 @@ pub fn Tree.descend(self, level: Size, key: [u8]) -> Link {
   }
 }
 
-// Stores an entry on any level, and returns the value that its key had. The caller has to finish
-// the splits that this adds to the list.
+// Stores an entry on any level, and returns the value that its key had.
 fn Tree.store(
   self,
   level: Size,
   key: [u8],
   value: Int,
   if_present: IfPresent,
-  edit splits: List<Split>,
+  edit chores: List<Chore>,
 ) -> Int? {
   @visit(level, key, link => match Nodes.store(link.shelf(), link, level, key, value, if_present) {
     :done(:added) => :done(none)
     :done(:was_present(before)) => :done(before)
     :done(:no_room) => {
-      @make_room(link, level, key, edit splits)
+      @make_room(link, level, key, edit chores)
       :go_to(link)
     }
     :go_to(right) => :go_to(right)
@@ -106,7 +114,7 @@ fn Tree.store(
 }
 
 // Splits a full node, unless another thread gets there first.
-fn Tree.make_room(self, link: Link, level: Size, key: [u8], edit splits: List<Split>) {
+fn Tree.make_room(self, link: Link, level: Size, key: [u8], edit chores: List<Chore>) {
   shelf = link.shelf()
   new_shelf = Nodes.pick_shelf(shelf, level)
   atomic Nodes[shelf, new_shelf] {
@@ -118,7 +126,7 @@ fn Tree.make_room(self, link: Link, level: Size, key: [u8], edit splits: List<Sp
         _ = Nodes.add(new_shelf, @id, Nodes.raise_root(shelf, link, new_link))
       } else {
         upper = Nodes.split(shelf, link, key, new_link)
-        splits.push(Split { level, low: upper.low, link: new_link })
+        chores.push(Chore { level, key: upper.low, task: :finish_split(new_link) })
         _ = Nodes.add(new_shelf, @id, upper)
       }
     }

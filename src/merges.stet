@@ -1,0 +1,63 @@
+// Merges sparse nodes with a neighbor under the same parent. Branches merge as leaves do, since
+// otherwise each would keep one empty leaf forever.
+
+import ./link { Link }
+import ./node { should_merge }
+import ./tree { Chore, Tree }
+import ../shelves { Nodes }
+
+type Attempt =
+  | not_needed
+  | outdated  // The nodes have changed since they were picked.
+  | merged(Merged)
+
+// `seam` is the key at which the right node began.
+data Merged { seam: List<u8>, is_parent_sparse: Bool }
+
+// Tries one merge of the node that has this key, and adds whatever should be tried next.
+pub fn merge_near(tree: Tree, level: Size, key: [u8], edit chores: List<Chore>) {
+  family =
+    tree.visit(level + 1, key, parent => Nodes.find_family(parent.shelf(), parent, level, key))
+
+  var attempt = Attempt.not_needed
+  if family.left is some(left) { attempt = try_merge(family.parent, left, family.child) }
+  if attempt is :not_needed and family.right is some(right) {
+    attempt = try_merge(family.parent, family.child, right)
+  }
+
+  if attempt is :not_needed { return }
+  chores.push(Chore { level, key, task: :merge })
+
+  if attempt is :merged(merged) {
+    // The children on either side of the seam have just become siblings.
+    if level > 0 {
+      chores.push(Chore { level: level - 1, key: merged.seam, task: :merge })
+    }
+
+    if merged.is_parent_sparse and family.parent != tree.root {
+      chores.push(Chore { level: level + 1, key, task: :merge })
+    }
+  }
+}
+
+fn try_merge(parent: Link, left: Link, right: Link) -> Attempt {
+  // Most attempts end at this first look, which doesn't lock the parent.
+  if obstacle(left, right) is some(reason) { return reason }
+
+  atomic Nodes[parent.shelf(), left.shelf(), right.shelf()] {
+    if obstacle(left, right) is some(reason) { return reason }
+    is_parent_sparse = Nodes.unlink(parent.shelf(), parent, left, right) else return :outdated
+    upper = Nodes.take_out(right.shelf(), right)
+    Nodes.absorb(left.shelf(), left, upper)
+    :merged(Merged { seam: upper.low, is_parent_sparse })
+  }
+}
+
+fn obstacle(left: Link, right: Link) -> Attempt? {
+  lower = Nodes.outline(left.shelf(), left) else return :outdated
+  upper = Nodes.outline(right.shelf(), right) else return :outdated
+
+  // There's an unfinished split between the two. Whoever finishes it looks for merges again.
+  if lower.right != right { return :not_needed }
+  if should_merge(lower.count, upper.count, lower.capacity) { none } else { :not_needed }
+}
