@@ -5,6 +5,7 @@ pub module
 
 import ./src/checker
 import ./src/node
+import ./backlog { Backlog, Queue }
 import ./scan
 import ./shelves { Nodes, Shelf }
 import ./src/tree { Chore, Tree }
@@ -16,11 +17,25 @@ import ./src/upkeep
 pub port Store {}
 
 // What provides `Store`. The fields are only public so that `with` can lend them.
-pub type Memory { pub shelves: List<Shelf> }
+pub type Memory { pub shelves: List<Shelf>, pub queue: Queue }
 
-pub Memory is Store { with Nodes = edit @shelves }
+pub Memory is Store {
+  with Nodes = edit @shelves
+  with Backlog = edit @queue
+}
 
-pub fn new_store() -> Memory { Memory { shelves: shelves.new_shelves() } }
+pub fn new_store() -> Memory uses tasks {
+  Memory { shelves: shelves.new_shelves(), queue: Queue.new() }
+}
+
+// Makes the calling thread the store's background thread, which finishes splits and merges sparse
+// leaves for all of its indexes. It returns, with nothing left undone, once `sign_off` has been
+// called `workers` times or its task is canceled. While there's no such thread, each writer does
+// that work itself. It panics if there already is one.
+pub fn maintain(workers: Size) uses Nodes, Backlog, tasks { upkeep.maintain(workers) }
+
+// Tells the background thread that one of the workers has finished.
+pub fn sign_off() uses Backlog { Backlog.sign_off() }
 
 // How many entries fit in a node, from 4 to 64.
 pub type Capacity = node.Capacity
@@ -37,17 +52,17 @@ pub fn Index.new(capacity: Capacity = 64) -> Index uses Nodes, tasks {
 pub fn Index.get(self, key: [u8]) -> Int? uses Nodes { @tree.get(key) }
 
 // Adds a key and returns true, or returns false and changes nothing if the key is already there.
-pub fn Index.insert(self, key: [u8], value: Int) -> Bool uses Nodes {
+pub fn Index.insert(self, key: [u8], value: Int) -> Bool uses Nodes, Backlog {
   @change((edit chores) => @tree.put(key, value, :keep, edit chores)) is none
 }
 
 // Adds a key or changes its value. Returns the value that it had.
-pub fn Index.put(self, key: [u8], value: Int) -> ignorable Int? uses Nodes {
+pub fn Index.put(self, key: [u8], value: Int) -> ignorable Int? uses Nodes, Backlog {
   @change((edit chores) => @tree.put(key, value, :replace, edit chores))
 }
 
 // Removes a key, and returns the value that it had.
-pub fn Index.remove(self, key: [u8]) -> ignorable Int? uses Nodes {
+pub fn Index.remove(self, key: [u8]) -> ignorable Int? uses Nodes, Backlog {
   @change((edit chores) => @tree.remove(key, edit chores))
 }
 
@@ -55,7 +70,7 @@ pub fn Index.remove(self, key: [u8]) -> ignorable Int? uses Nodes {
 fn Index.change(self, make: fn(edit List<Chore>) -> Int?) -> Int? {
   var chores = List<Chore>()
   before = make(edit chores)
-  upkeep.finish(@tree, chores)
+  upkeep.hand_over(@tree, chores)
   before
 }
 

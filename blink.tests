@@ -32,9 +32,13 @@ test "an index can't be used with another store, even one that has an index in t
   }) fails tasks.StopReport { .. }
 }
 
-type Step = insert(Key, Int) | put(Key, Int) | remove(Key) | get(Key) | scan(Key, Key?)
+// From now on chores are accepted, but only done when the test says so.
+fn stall_the_background() { _ = Backlog.open() }
 
-test "an index agrees with a Map" (steps: List<Step>) {
+type Step = insert(Key, Int) | put(Key, Int) | remove(Key) | get(Key) | scan(Key, Key?) | do_a_chore
+
+test "an index agrees with a Map" (steps: List<Step>, defers_chores: Bool) {
+  if defers_chores { stall_the_background() }
   index = Index.new(4)
   var model = Map<List<u8>, Int>()
   for step in steps {
@@ -49,6 +53,7 @@ test "an index agrees with a Map" (steps: List<Step>) {
       }
       :remove(key) => expect index.remove(key.bytes()) == model.swap_remove(key.bytes())
       :get(key) => expect index.get(key.bytes()) == model.get(key.bytes())
+      :do_a_chore => _ = upkeep.finish_next()
       :scan(start, end) => {
         first = start.bytes()
         stop = end.map(key => key.bytes())
@@ -177,4 +182,69 @@ test "a paused scan goes on after its next leaf is merged away and that memory i
 
   for n in 100..1000 { index.put(key_of(n), n) }
   expect values(rows).filter(n => 3 <= n < 100) == [10, 20, 30, 40, 50]
+}
+
+test "keys are found by side links while their splits are unfinished" {
+  stall_the_background()
+  index = index_of(up_to(40))
+  shape = index.check()
+  expect shape.leaves > 10 and shape.unfinished_splits == shape.leaves - 1
+  expect up_to(40).all(n => index.get(key_of(n)) == n) and values(index.scan()) == up_to(40)
+}
+
+test "writers do their own chores once the background thread is far behind" {
+  stall_the_background()
+  index = index_of(up_to(1000))
+  expect index.check().unfinished_splits == backlog.max_waiting
+}
+
+test "leaves that were emptied before their splits were finished still merge" {
+  stall_the_background()
+  index = index_of(up_to(each(20, 200)))
+  for entry in index.scan() { index.remove(entry.key) }
+  expect index.check().leaves > 1
+  while upkeep.finish_next() {}
+  expect index.check().leaves == 1
+}
+
+test "the background thread finishes splits and merges leaves, and stops after the sign-offs" {
+  index = Index.new(4)
+  tasks.all(
+    () => maintain(2),
+    () => {
+      _ = tasks.sleep(1s)
+      for n in 0..30 { index.put(key_of(n), n) }
+      expect index.check().unfinished_splits > 0
+      sign_off()
+
+      _ = tasks.sleep(1s)
+      expect index.check().unfinished_splits == 0
+      for n in 0..30 { index.remove(key_of(n)) }
+      expect index.check().leaves > 1
+      sign_off()
+    },
+  )
+
+  expect index.check().leaves == 1
+}
+
+test "a canceled background thread leaves nothing undone, and writers then take over" {
+  index = Index.new(4)
+  tasks.cancel_when(
+    () => maintain(1),
+    () => {
+      _ = tasks.sleep(1s)
+      for n in 0..30 { index.put(key_of(n), n) }
+    },
+  )
+
+  expect index.check().unfinished_splits == 0
+  for n in 30..60 { index.put(key_of(n), n) }
+  expect index.check().unfinished_splits == 0
+}
+
+test "a worker may sign off before the background thread has started" {
+  sign_off()
+  expect tasks.within(1s, () => maintain(1)) is :whole(_)
+  expect tasks.within(1s, () => maintain(1)) is :cut_short(_)
 }

@@ -1,7 +1,35 @@
 // The work that a change leaves behind. Searches are right without it, only slower.
 
+import tasks
 import ./merges
 import ./tree { Chore, Tree }
+import ../backlog { Backlog }
+
+// Leaves the chores to the background thread, or does them now if it's absent or far behind.
+pub fn hand_over(tree: Tree, chores: [Chore]) {
+  for chore in chores {
+    if not Backlog.offer(tree, chore) { finish(tree, [chore]) }
+  }
+}
+
+// The background thread's loop.
+pub fn maintain(workers: Size) {
+  changed = Backlog.open() else panic("a store has only one background thread")
+  while Backlog.sign_offs() < workers and tasks.yield_now() {
+    if finish_next() { continue }
+    _ = changed.wait_until(() => not Backlog.is_empty() or Backlog.sign_offs() >= workers)
+  }
+
+  Backlog.close()
+  while finish_next() {}
+}
+
+// Does the oldest chore that's waiting, or returns false if there's none.
+pub fn finish_next() -> Bool {
+  job = Backlog.next() else return false
+  finish(job.tree, [job.chore])
+  true
+}
 
 // Does these chores, and all that they lead to.
 pub fn finish(tree: Tree, take chores: List<Chore>) {
