@@ -1,0 +1,153 @@
+// Several threads use one index of tiny nodes, while the simulator switches between them at each
+// lock. A thread is also held up for long stretches, so that its links go stale.
+
+import blink { Index }
+import concurrency_check { Call, Timing }
+import cores
+import random
+import sim
+
+with blink.Store = blink.new_store()
+
+const key_count = 48
+
+fn key_of(n: Int) -> Text { "key{n.zero_pad(2)}" }
+
+// These keys are there from the start, and nobody removes them.
+fn is_stable(n: Int) -> Bool { n % 12 == 5 }
+
+fn numbers_where(test: fn(Int) -> Bool) -> List<Int> {
+  List.filled_by(key_count, n => n).filter(test)
+}
+
+// Runs `work` on each of several threads, with or without a background thread beside them.
+fn race(threads: Size, has_background: Bool, work: concurrent fn(Int)) {
+  simulate(only: [], () => cores.each(threads + Int(has_background), thread => {
+    if thread == threads { return blink.maintain(threads) }
+    work(thread)
+    blink.sign_off()
+  }))
+}
+
+// Adds one writer's share of the keys that aren't stable, and removes them again.
+fn churn(index: Index, writer: Int, seed: sim.Seed) {
+  var own = numbers_where(n => n % 2 == writer and not is_stable(n)), rng = random.new(seed)
+  rng.shuffle(edit own)
+  for n in own {
+    expect index.insert(key_of(n), n) and index.get(key_of(n)) == n
+  }
+
+  rng.shuffle(edit own)
+  for n in own {
+    expect index.remove(key_of(n)) == n and index.get(key_of(n)) is none
+  }
+}
+
+// Runs `observe` beside two writers whose churn splits and merges nodes on every level.
+fn beside_churn(seed: sim.Seed, observe: concurrent fn(Index)) {
+  index = Index.new(4)
+  for n in numbers_where(is_stable) { index.put(key_of(n), n) }
+  race(3, seed % 2 == 0, thread => if thread == 2 {
+    observe(index)
+  } else {
+    churn(index, thread, seed)
+  })
+
+  shape = index.check()
+  expect shape.unfinished_splits == 0 and shape.leaves <= 4
+  expect index.scan().map(entry => entry.value) == numbers_where(is_stable)
+}
+
+test "a key that's present throughout a search is found" (seed: sim.Seed) {
+  beside_churn(
+    seed,
+    index => for _ in 0..20 {
+      for n in numbers_where(is_stable) { expect index.get(key_of(n)) == n }
+    },
+  )
+}
+
+test "a scan's keys strictly increase, and it misses none that stayed" (seed: sim.Seed) {
+  beside_churn(
+    seed,
+    index => for round in 0..20 {
+      var seen = List<Int>(), rows = index.scan(key_of(3), key_of(40))
+      while rows.advance() {
+        expect rows.key() == key_of(rows.value()).bytes
+        expect 3 <= rows.value() < 40 and seen.all(earlier => earlier < rows.value())
+        seen.push(rows.value())
+        if round % 2 == 1 and seen.size % 3 == 0 {
+          rows = index.scan(rows.resume_key(), key_of(40))
+        }
+      }
+
+      expect seen.filter(is_stable) == [5, 17, 29]
+    },
+  )
+}
+
+test "the checker accepts the tree at any moment" (seed: sim.Seed) {
+  beside_churn(
+    seed,
+    index => for _ in 0..60 {
+      expect index.check().keys >= 4
+      for n in numbers_where(is_stable) { _ = index.get(key_of(n)) }
+    },
+  )
+}
+
+type Number = Int where 0 <= it < 8
+type Request = get(Number) | insert(Number, u8) | put(Number, u8) | remove(Number)
+type Script = List<Request> where it.size <= 8
+
+// An insert answers 1 if it added the key.
+data Answer { value: Int? }
+
+fn perform(index: Index, request: Request) -> Answer {
+  Answer {
+    value: match request {
+      :get(n) => index.get(key_of(n))
+      :insert(n, value) => Int(index.insert(key_of(n), value))
+      :put(n, value) => index.put(key_of(n), value)
+      :remove(n) => index.remove(key_of(n))
+    },
+  }
+}
+
+fn perform_on_model(edit model: Map<Int, Int>, request: Request) -> Answer {
+  Answer {
+    value: match request {
+      :get(n) => model.get(n)
+      :insert(n, value) => {
+        was_absent = not model.has(n)
+        if was_absent { model[n] = value }
+        Int(was_absent)
+      }
+      :put(n, value) => {
+        before = copy model.get(n)
+        model[n] = value
+        before
+      }
+      :remove(n) => model.swap_remove(n)
+    },
+  }
+}
+
+test "calls on the same keys act as if they came one at a time" (scripts: [Script; 3]) {
+  index = Index.new(4)
+  start = Map.of_pairs([(1, 0), (3, 0), (4, 0), (6, 0)])
+  for n, value in start { index.put(key_of(n), value) }
+
+  calls = concurrency_check.merge(simulate(only: [], () => cores.map(scripts, script => {
+    script.map(
+      request => concurrency_check.call(request, Timing {}, asked => perform(index, asked))
+    )
+  })))
+
+  violation = concurrency_check.find_violation(start, calls, (edit model, call) => {
+    call.result == perform_on_model(edit model, call.request)
+  })
+
+  expect violation is none
+  expect index.check() succeeds
+}
