@@ -1,0 +1,92 @@
+// A thread can be held up for any time between two locks. The simulator seldom holds one up for
+// long, so these tests hand a thread what it would have read long ago.
+
+import ../shelves { Child, Family, Nodes, Outline }
+import ../src/checker
+import ../src/link { Link }
+import ../src/tree { Chore, Tree }
+import ../src/upkeep
+
+with Nodes = shelves.new_shelves()
+
+fn key_of(n: Int) -> Text { n.zero_pad(4) }
+
+fn Tree.add(self, low: Int, high: Int, step: Int = 1) {
+  for n in low..high by step {
+    var chores = List<Chore>()
+    _ = @put(key_of(n), n, :keep, edit chores)
+    upkeep.finish(self, chores)
+  }
+}
+
+fn Tree.drop_range(self, low: Int, high: Int) {
+  for n in low..high {
+    var chores = List<Chore>()
+    _ = @remove(key_of(n), edit chores)
+    upkeep.finish(self, chores)
+  }
+}
+
+fn Tree.node_for(self, level: Size, n: Int) -> Link { @descend(level, key_of(n)) }
+
+fn Tree.family_of(self, n: Int) -> Family {
+  @visit(1, key_of(n), parent => Nodes.find_family(parent.shelf(), parent, 0, key_of(n)))
+}
+
+test "a search recovers from any node that it was on its way to" {
+  tree = Tree.new(4)
+  tree.add(0, 200, 5)
+  level = each(0, 1, 2)
+  old_links = List.filled_by(200, n => tree.node_for(level, n))
+
+  // Most nodes are merged away, and their slots go to nodes with higher keys. Others split.
+  tree.drop_range(20, 180)
+  tree.add(1000, 1600)
+  tree.add(0, 200, 3)
+  for n in 0..200 by 3 {
+    Nodes.find_child.answer_next(:done(Child { link: old_links[n], level }))
+    expect tree.get(key_of(n)) == n
+  }
+}
+
+test "a merge is called off if its nodes fill up just before it locks them" {
+  tree = Tree.new(4)
+  tree.add(0, 7)
+  Nodes.outline.answer_next(Outline { count: 1, capacity: 4, right: tree.node_for(0, 6) })
+  Nodes.outline.answer_next(Outline { count: 1, capacity: 4, right: none })
+  upkeep.finish(tree, [Chore { level: 0, key: [], task: :merge }])
+  expect checker.check(tree).leaves == 2 and Nodes.absorb never called
+}
+
+test "a merge is called off if a split of their parent has come between its nodes" {
+  tree = Tree.new(4)
+  tree.add(0, 12)
+  family = tree.family_of(11)
+  expect family.parent == tree.root
+  tree.add(12, 15)
+  new_family = tree.family_of(11)
+  expect new_family.child == family.child and new_family.left is none
+
+  // The two leaves are sparse, but the second is now the first child of another branch.
+  for n in [6, 7, 9, 10] {
+    var ignored = List<Chore>()
+    _ = tree.remove(key_of(n), edit ignored)
+  }
+
+  parent = each(tree.root, tree.family_of(8).parent, new_family.parent)
+  Nodes.find_family.answer_next(:done(Family { ..family, parent }))
+  upkeep.finish(tree, [Chore { level: 0, key: key_of(11).into_bytes(), task: :merge }])
+  expect checker.check(tree) succeeds
+  expect Nodes.absorb never called
+}
+
+test "a step that was meant for the root isn't taken once the root has grown" {
+  tree = Tree.new(4)
+  tree.add(0, 39)
+  root = tree.root
+  expect Nodes.needs_split(root.shelf(), root, 2, "z")
+
+  expect not Nodes.needs_split(root.shelf(), root, 1, "z")
+  expect Nodes.store(root.shelf(), root, 1, "z", 0, :keep) is :start_over
+  expect Nodes.find_family(root.shelf(), root, 0, "z") is :start_over
+}
