@@ -95,12 +95,14 @@ internal fn new_shelves() -> List<Shelf> {
 pub Shelf is Nodes {
   fn find_child(self, _shelf: Int, tree: TreeId, link: Link, key: [u8]) -> Visit<Child> {
     branch = @nodes.get_in_tree(tree, link) else return :start_over
+    branch.prefetch()
     if branch.side_step(key) is some(right) { return :go_to(right) }
     :done(Child { link: branch.child(branch.find_child(key)), level: branch.level - 1 })
   }
 
   fn get(self, _shelf: Int, link: Link, key: [u8]) -> Visit<Int?> {
     leaf = @nodes.get(link) else return :start_over
+    leaf.prefetch()
     if leaf.side_step(key) is some(right) { return :go_to(right) }
     spot = leaf.find(key)
     :done(if spot.is_present { leaf.value(spot.at) } else { none })
@@ -116,6 +118,7 @@ pub Shelf is Nodes {
     if_present: IfPresent,
   ) -> Visit<Stored> {
     edit node = @nodes.get(link) else return :start_over
+    node.prefetch_all()
     if node.level != level { return :start_over }
     if node.side_step(key) is some(right) { return :go_to(right) }
 
@@ -134,6 +137,7 @@ pub Shelf is Nodes {
 
   fn remove(edit self, _shelf: Int, link: Link, key: [u8]) -> Visit<Removed?> {
     edit leaf = @nodes.get(link) else return :start_over
+    leaf.prefetch_all()
     if leaf.side_step(key) is some(right) { return :go_to(right) }
     spot = leaf.find(key)
     if not spot.is_present { return :done(none) }
@@ -151,6 +155,7 @@ pub Shelf is Nodes {
     edit rows: Rows,
   ) -> Visit<Neighbor?> {
     leaf = @nodes.get_in_tree(tree, link) else return :start_over
+    leaf.prefetch_all()
     if leaf.side_step(start) is some(right) { return :go_to(right) }
     leaf.copy_rows(start, end, edit rows)
     :done(copy leaf.right)

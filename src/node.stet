@@ -13,8 +13,8 @@ import ./rows { Rows }
 
 const max_capacity = 64
 
-// A search compares one head from each group, and then the heads of one group.
-const group_size = 8
+const cache_line = 64
+const words_per_line = cache_line / 8
 
 // Fills the unused heads. It's above every real head, so a search needn't look at the count.
 const no_head = u64.max_value()
@@ -85,6 +85,21 @@ pub fn should_merge(count: Count, other_count: Count, capacity: Capacity) -> Boo
   claim if 4 * count <= capacity and 4 * other_count <= capacity { result }
 
   min(count, other_count) <= sparse_limit(capacity) and count + other_count <= capacity * 3 / 4
+}
+
+// Starts to load what a search reads, so that the cache misses overlap instead of queuing up.
+pub inline fn Node.prefetch(self) {
+  for at in 0..max_capacity by words_per_line {
+    @heads.prefetch(at)
+    @values.prefetch(at)
+  }
+}
+
+// The same, for a leaf whose keys are about to be moved or copied.
+pub inline fn Node.prefetch_all(self) {
+  @prefetch()
+  for at in 0..max_capacity by words_per_line { @ends.prefetch(at) }
+  for at in 0..min(@bytes.size, 32 * cache_line) by cache_line { @bytes.prefetch(at) }
 }
 
 // Returns the neighbor to step to, if a split has moved this key out of the node's range.
@@ -264,16 +279,17 @@ fn Node.start(self, at: Int) -> Int {
 
 fn Node.head_of(self, key: [u8]) -> u64 { keys.head(key[@prefix_size..]) }
 
-// Unlike a binary search, this has no branches, and the first loop's cache misses all overlap.
-fn Node.count_heads_below(self, head: u64) -> Count {
-  var first = 0
-  for last in group_size - 1..max_capacity - 1 by group_size {
-    first += group_size * Int(@heads[last] < head)
+// Each round narrows the search to a quarter, with three loads that overlap and no branch.
+inline fn Node.count_heads_below(self, head: u64) -> Count {
+  var below = 0
+  for step in [16, 4, 1] {
+    below += step * (
+      Int(@heads[below + step - 1] < head) + Int(@heads[below + 2 * step - 1] < head)
+        + Int(@heads[below + 3 * step - 1] < head)
+    )
   }
 
-  var below = first
-  for other in @heads[first..first + group_size] { below += Int(other < head) }
-  below
+  below + Int(@heads[below] < head)
 }
 
 // Moves the entries from `source` on, whose keys have just moved by `byte_shift`.
