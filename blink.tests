@@ -186,7 +186,7 @@ test "a paused scan goes on after its next leaf is merged away and that memory i
 
 test "keys are found by side links while their splits are unfinished" {
   stall_the_background()
-  index = index_of(up_to(40))
+  index = index_of(up_to(40).reversed())
   shape = index.check()
   expect shape.leaves > 10 and shape.unfinished_splits == shape.leaves - 1
   expect up_to(40).all(n => index.get(key_of(n)) == n) and values(index.scan()) == up_to(40)
@@ -194,13 +194,22 @@ test "keys are found by side links while their splits are unfinished" {
 
 test "writers do their own chores once the background thread is far behind" {
   stall_the_background()
-  index = index_of(up_to(1000))
+  index = index_of(up_to(1000).reversed())
   expect index.check().unfinished_splits == backlog.max_waiting
+}
+
+test "keys that arrive in order are never more than one side step away" {
+  stall_the_background()
+  index = index_of(up_to(40))
+  before = Nodes.get.calls.size
+  expect index.get(key_of(39)) == 39 and values(index.scan()) == up_to(40)
+  expect Nodes.get.calls.size - before <= 2
 }
 
 test "leaves that were emptied before their splits were finished still merge" {
   stall_the_background()
-  index = index_of(up_to(each(20, 200)))
+  numbers = up_to(each(20, 200))
+  index = index_of(each(numbers, numbers.reversed()))
   for entry in index.scan() { index.remove(entry.key) }
   expect index.check().leaves > 1
   while upkeep.finish_next() {}

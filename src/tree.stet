@@ -10,8 +10,9 @@ import ../shelves { IfPresent, Nodes, Visit }
 // The root is always a branch, and stays in its slot as the tree grows.
 pub data Tree { id: TreeId, root: Link }
 
-// Work on the node of that level whose range has the key.
-pub data Chore { level: Size, key: List<u8>, task: Task }
+// Work on the node of that level whose range has the key. If it's urgent, it can't wait for the
+// background thread.
+pub data Chore { level: Size, key: List<u8>, task: Task, is_urgent: Bool = false }
 
 pub type Task =
   // The node begins at the key, and is only reached sideways so far. A merge only takes a node that
@@ -101,34 +102,46 @@ fn Tree.store(
   if_present: IfPresent,
   edit chores: List<Chore>,
 ) -> Int? {
-  @visit(level, key, link => match Nodes.store(link.shelf(), link, level, key, value, if_present) {
-    :done(:added) => :done(none)
-    :done(:was_present(before)) => :done(before)
-    :done(:no_room) => {
-      @make_room(link, level, key, edit chores)
-      :go_to(link)
-    }
-    :go_to(right) => :go_to(right)
-    :start_over => :start_over
-  })
+  first = @descend(level, key)
+  @visit_from(
+    first,
+    level,
+    key,
+    link => match Nodes.store(link.shelf(), link, level, key, value, if_present) {
+      :done(:added) => :done(none)
+      :done(:was_present(before)) => :done(before)
+      :done(:no_room) => {
+        if @make_room(link, level, key) is some(chore) {
+          // The node was reached sideways. Putting this split off too would start a chain of side
+          // steps, just where keys are arriving.
+          chores.push(Chore { ..chore, is_urgent: link != first })
+        }
+
+        :go_to(link)
+      }
+      :go_to(right) => :go_to(right)
+      :start_over => :start_over
+    },
+  )
 }
 
-// Splits a full node, unless another thread gets there first.
-fn Tree.make_room(self, link: Link, level: Size, key: [u8], edit chores: List<Chore>) {
+// Splits a full node, unless another thread gets there first. Returns the chore that finishes that.
+fn Tree.make_room(self, link: Link, level: Size, key: [u8]) -> Chore? {
   shelf = link.shelf()
   new_shelf = Nodes.pick_shelf(shelf, level)
   atomic Nodes[shelf, new_shelf] {
-    if Nodes.needs_split(shelf, link, level, key) {
-      new_link = Nodes.next_link(new_shelf)
-      if link == @root {
-        // The root has no parent to split into. It moves down a level, and is split on the next
-        // try.
-        _ = Nodes.add(new_shelf, @id, Nodes.raise_root(shelf, link, new_link))
-      } else {
-        upper = Nodes.split(shelf, link, key, new_link)
-        chores.push(Chore { level, key: upper.low, task: :finish_split(new_link) })
-        _ = Nodes.add(new_shelf, @id, upper)
-      }
+    if not Nodes.needs_split(shelf, link, level, key) { return none }
+    new_link = Nodes.next_link(new_shelf)
+
+    // The root has no parent to split into. It moves down a level, and is split on the next try.
+    if link == @root {
+      _ = Nodes.add(new_shelf, @id, Nodes.raise_root(shelf, link, new_link))
+      return none
     }
+
+    upper = Nodes.split(shelf, link, key, new_link)
+    chore = Chore { level, key: upper.low, task: :finish_split(new_link) }
+    _ = Nodes.add(new_shelf, @id, upper)
+    chore
   }
 }

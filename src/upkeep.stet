@@ -5,10 +5,14 @@ import ./merges
 import ./tree { Chore, Tree }
 import ../backlog { Backlog }
 
+// Waking the background thread costs a writer a system call. So it rests this long before it asks
+// to be woken, and under load it finds new chores waiting instead.
+const nap = 200us
+
 // Leaves the chores to the background thread, or does them now if it's absent or far behind.
 pub fn hand_over(tree: Tree, chores: [Chore]) {
   for chore in chores {
-    if not Backlog.offer(tree, chore) { finish(tree, [chore]) }
+    if chore.is_urgent or not Backlog.offer(tree, chore) { finish(tree, [chore]) }
   }
 }
 
@@ -17,6 +21,7 @@ pub fn maintain(workers: Size) {
   changed = Backlog.open() else panic("a store has only one background thread")
   while Backlog.sign_offs() < workers and tasks.yield_now() {
     if finish_next() { continue }
+    _ = tasks.sleep(nap)
     _ = changed.wait_until(() => not Backlog.is_empty() or Backlog.sign_offs() >= workers)
   }
 
