@@ -1,0 +1,93 @@
+// Runs real threads against one index, to try the real locks. A deadlock would hang it.
+
+import blink { Index }
+import cores
+import random
+import tasks
+
+const writers = 3
+const readers = 2
+
+// The writers each own every third key, apart from the stable ones, which nobody removes.
+const stable_gap = 50
+
+data Trial { capacity: blink.Capacity, keys: Int, padding: Text = "", rounds: Int }
+
+fn Trial.key(self, n: Int) -> List<u8> { concat([@padding, n.zero_pad(8)]) }
+
+fn insist(holds: Bool, rule: Str) {
+  if not holds { panic("broken: {rule}") }
+}
+
+fn Trial.write(self, index: Index, writer: Int) {
+  var own = List.filled_by(@keys, n => n).filter(n => n % writers == writer and n % stable_gap != 0)
+  var rng = random.new(writer)
+  for round in 0..@rounds {
+    if round % 2 == 0 { rng.shuffle(edit own) } else { own.sort() }
+    for n in own {
+      insist(index.insert(@key(n), n), "a key that was removed stays away")
+    }
+
+    for n in own {
+      insist(index.remove(@key(n)) == n, "a key that was inserted stays")
+    }
+  }
+}
+
+fn Trial.read(self, index: Index) {
+  for n in 0..@keys by stable_gap {
+    insist(index.get(@key(n)) == n, "a search finds a stable key")
+  }
+
+  var rows = index.scan(), last = -1, stable = 0
+  while rows.advance() {
+    insist(rows.value() > last and rows.key() == @key(rows.value()), "a scan's keys increase")
+    last = rows.value()
+    stable += Int(last % stable_gap == 0)
+    if last % 97 == 0 { rows = index.scan(rows.resume_key()) }
+  }
+
+  insist(stable == @keys.ceil_div(stable_gap), "a scan misses no stable key")
+}
+
+fn Trial.run(self) {
+  with blink.Store = blink.new_store() {
+    index = Index.new(@capacity)
+    for n in 0..@keys by stable_gap { index.put(@key(n), n) }
+
+    // Each writer leaves its mark here when it's done, and the readers go on until all have.
+    done = Index.new()
+    cores.each(writers + readers + 1, thread => {
+      if thread == writers + readers { return blink.maintain(writers + readers) }
+      if thread < writers {
+        @write(index, thread)
+        done.put("{thread}", 0)
+      } else {
+        while done.scan().count() < writers {
+          // A server's request runs like this, with memory of its own.
+          tasks.isolated(() => @read(index))
+          _ = index.check()
+        }
+      }
+
+      blink.sign_off()
+    })
+
+    @read(index)
+    shape = index.check()
+    insist(shape.keys == @keys.ceil_div(stable_gap), "only the stable keys are left")
+    insist(shape.unfinished_splits == 0, "the background thread leaves no split unfinished")
+
+    // No two sparse leaves are side by side under one parent.
+    most_leaves = 2 * shape.keys / (@capacity / 4 + 1) + shape.branches
+    insist(shape.leaves <= most_leaves, "sparse leaves merge")
+    Console.print("{shape}")
+  }
+}
+
+fn main() {
+  Trial { capacity: 4, keys: 100, rounds: 2000 }.run()
+  Trial { capacity: 5, keys: 5000, rounds: 20 }.run()
+  Trial { capacity: 64, keys: 500_000, rounds: 2 }.run()
+  Trial { capacity: 64, keys: 300, padding: "x".repeat(100_000), rounds: 2 }.run()
+}
