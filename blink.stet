@@ -49,7 +49,12 @@ pub fn Index.new(capacity: Capacity = 64) -> Index uses Nodes, tasks {
   Index { tree: Tree.new(capacity) }
 }
 
-pub fn Index.get(self, key: [u8]) -> Int? uses Nodes { @tree.get(key) }
+pub fn Index.get(self, key: [u8]) -> Int? uses Nodes {
+  // Both steps only read, so searches share their locks and never wait for each other.
+  claim never uses Nodes except [Nodes.find_child, Nodes.get]
+
+  @tree.get(key)
+}
 
 // Adds a key and returns true, or returns false and changes nothing if the key is already there.
 pub fn Index.insert(self, key: [u8], value: Int) -> Bool uses Nodes, Backlog {

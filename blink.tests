@@ -257,3 +257,39 @@ test "a worker may sign off before the background thread has started" {
   expect tasks.within(1s, () => maintain(1)) is :whole(_)
   expect tasks.within(1s, () => maintain(1)) is :cut_short(_)
 }
+
+test "a search locks one node on each level, and an insert with room locks only its leaf to write" {
+  index = index_of(up_to(200))
+  levels = index.check().levels
+  descents = Nodes.find_child.calls.size
+  writes = Nodes.store.calls.size
+  splits = Nodes.pick_shelf.calls.size
+
+  expect index.get(key_of(100)) == 100
+  expect Nodes.find_child.calls.size - descents == levels - 1 and Nodes.get.calls.size == 1
+
+  expect index.insert("100x", 0)
+  expect Nodes.find_child.calls.size - descents == 2 * (levels - 1)
+  expect Nodes.store.calls.size - writes == 1 and Nodes.pick_shelf.calls.size == splits
+}
+
+test "a scan descends once, and then locks each leaf once" {
+  index = index_of(up_to(200))
+  shape = index.check()
+  descents = Nodes.find_child.calls.size
+  expect index.scan().count() == 200
+  expect Nodes.find_child.calls.size - descents == shape.levels - 1
+  expect Nodes.copy_rows.calls.size == shape.leaves
+}
+
+test "leaves are spread over their locks, and share none with a branch" {
+  _ = index_of(each(up_to(1000), up_to(1000).reversed()))
+  writes = Nodes.store.calls.map(call => (call.args.level, call.args.shelf))
+  leaf_locks = Set.of(writes.filter(write => write.0 == 0).map(write => write.1))
+  branch_locks = Set.of(writes.filter(write => write.0 > 0).map(write => write.1))
+  expect not leaf_locks.has_any(branch_locks)
+
+  new_leaf_locks =
+    Nodes.add.calls.map(call => call.args.shelf).filter(shelf => not branch_locks.has(shelf))
+  expect Set.of(new_leaf_locks).size >= 90
+}

@@ -35,6 +35,9 @@ internal fn Scan.new(tree: Tree, start: [u8], end: [u8]?) -> Scan {
 
 // Moves to the next entry, or returns false if there's none. Unlike `next`, it copies no key.
 pub fn Scan.advance(edit self) -> Bool uses Nodes {
+  // Both steps only read, so a scan shares its locks with searches and with other scans.
+  claim never uses Nodes except [Nodes.find_child, Nodes.copy_rows]
+
   if @rows_returned == @rows.size() and not @read_more() { return false }
   @rows_returned += 1
   true

@@ -19,6 +19,11 @@ pub fn is_partial(key_head: u64) -> Bool { (key_head & 0xff) > head_bytes }
 pub fn separator(below: [u8], above: [u8]) -> [u8] {
   from above
   require below.less(above)
+  claim below.less(result) and not above.less(result)
 
-  above[..below.common_prefix(above).size + 1]
+  shared = below.common_prefix(above).size
+  proof less_past(below, above, shared)
+  proof less_past(below, above[..shared + 1], shared)
+  proof less_past(above, above[..shared + 1], shared + 1)
+  above[..shared + 1]
 }

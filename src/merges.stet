@@ -41,6 +41,8 @@ pub fn merge_near(tree: Tree, level: Size, key: [u8], edit chores: List<Chore>) 
 }
 
 fn try_merge(parent: Link, left: Link, right: Link) -> Attempt {
+  claim before Nodes.absorb { last obstacle(left, right) returned none }
+
   // Most attempts end at this first look, which doesn't lock the parent.
   if obstacle(left, right) is some(reason) { return reason }
 
@@ -54,6 +56,16 @@ fn try_merge(parent: Link, left: Link, right: Link) -> Attempt {
 }
 
 fn obstacle(left: Link, right: Link) -> Attempt? {
+  // A merge only goes ahead if these very nodes were seen to fit in one.
+  claim if result is none {
+    any Nodes.outline(_, a) returned some(lower) {
+      a == left
+        and any Nodes.outline(_, b) returned some(upper) {
+          b == right and lower.count + upper.count < lower.capacity
+        }
+    }
+  }
+
   lower = Nodes.outline(left.shelf(), left) else return :outdated
   upper = Nodes.outline(right.shelf(), right) else return :outdated
 

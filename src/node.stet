@@ -198,6 +198,7 @@ pub fn Node.remove(edit self, at: Int) -> Int {
 // under `link`.
 pub fn Node.split(edit self, key: [u8], link: Link) -> Node {
   require @is_full()
+  claim @count + result.count == old @count and @count > 0 and result.count > 0
 
   kept = @split_point(key)
 
@@ -218,6 +219,7 @@ pub fn Node.split(edit self, key: [u8], link: Link) -> Node {
 // Takes over the right neighbor's entries and range.
 pub fn Node.absorb(edit self, upper: Node) {
   require @count + upper.count <= @capacity, @right?.low == upper.low
+  claim @count == old @count + upper.count
 
   @append_entries(upper, 0)
   @right = upper.right

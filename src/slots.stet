@@ -57,6 +57,7 @@ pub fn Slots.add(edit self, tree: TreeId, take node: Box<Node>) -> Link {
 // Removes a node. No link to it finds anything afterward, even once its slot is in use again.
 pub fn Slots.take_out(edit self, link: Link) -> Box<Node> {
   require @get(link) is not none
+  claim @get(link) is none
 
   edit slot = @slots[link.position_on_shelf()]
   node = slot.node.take() else panic("the node was just found")
