@@ -22,8 +22,6 @@ pub fn separator(below: [u8], above: [u8]) -> [u8] {
   claim below.less(result) and not above.less(result)
 
   shared = below.common_prefix(above).size
-  proof less_past(below, above, shared)
-  proof less_past(below, above[..shared + 1], shared)
   proof less_past(above, above[..shared + 1], shared + 1)
   above[..shared + 1]
 }
