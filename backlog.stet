@@ -18,6 +18,7 @@ internal port Backlog {
   open() -> tasks.Notify?
   close()
   sign_off()
+  forget_sign_offs()
   is_empty() readonly -> Bool
   sign_offs() readonly -> Int
 }
@@ -45,15 +46,14 @@ pub Queue is Backlog {
     if replace(edit @is_open, true) { none } else { @changed }
   }
 
-  fn close(edit self) {
-    @is_open = false
-    @sign_offs = 0
-  }
+  fn close(edit self) { @is_open = false }
 
   fn sign_off(edit self) {
     @sign_offs += 1
     @changed.wake_all()
   }
+
+  fn forget_sign_offs(edit self) { @sign_offs = 0 }
 
   fn is_empty(self) -> Bool { @waiting.is_empty() }
 

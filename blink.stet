@@ -3,6 +3,7 @@
 
 pub module
 
+import cores
 import ./src/checker
 import ./src/node
 import ./backlog { Backlog, Queue }
@@ -28,10 +29,25 @@ pub fn new_store() -> Memory uses tasks {
   Memory { shelves: shelves.new_shelves(), queue: Queue.new() }
 }
 
-// Makes the calling thread the store's background thread, which finishes splits and merges sparse
-// leaves for all of its indexes. It returns, with nothing left undone, once `sign_off` has been
-// called `workers` times or its task is canceled. While there's no such thread, each writer does
-// that work itself. It panics if there already is one.
+// Runs `work(0)` to `work(workers - 1)`, each on a thread of its own, with the background thread
+// beside them. It's `cores.each` with one thread more, so only main's own task can call it.
+pub fn run_threads<E: Copy>(workers: Size, work: concurrent fn(Int) fails E) fails E
+    uses Nodes, Backlog, tasks {
+  require workers <= 255
+
+  // After a failure, some workers of an earlier call may have signed off too late to be counted.
+  Backlog.forget_sign_offs()
+  cores.each(workers + 1, thread => {
+    if thread == workers { return maintain(workers) }
+    work(thread)
+    sign_off()
+  })
+}
+
+// This is for a program that starts its own threads. It makes the calling one the store's
+// background thread, which finishes splits and merges sparse leaves for all of its indexes. It
+// returns, with nothing left undone, once `sign_off` has been called `workers` times or its task is
+// canceled. It panics if there already is such a thread. While there's none, writers do that work.
 pub fn maintain(workers: Size) uses Nodes, Backlog, tasks { upkeep.maintain(workers) }
 
 // Tells the background thread that one of the workers has finished.

@@ -258,6 +258,30 @@ test "a worker may sign off before the background thread has started" {
   expect tasks.within(1s, () => maintain(1)) is :cut_short(_)
 }
 
+data Refused {}
+
+test "a worker's failure stops the background thread, and the next run gets a new one" {
+  index = Index.new(4)
+  expect run_threads(2, worker => {
+    if worker == 0 { fail Refused {} }
+    _ = tasks.sleep(1s)
+  }) fails Refused {}
+
+  run_threads(1, _ => {
+    _ = tasks.sleep(1s)
+    for n in 0..5 { index.put(key_of(n), n) }
+    expect Backlog.offer.calls.last()?.result == true
+  })
+
+  expect index.check().unfinished_splits == 0
+}
+
+test "a second background thread is refused" {
+  sim.allow_panics(1)
+  stall_the_background()
+  expect tasks.isolated(() => maintain(1)) fails tasks.StopReport { .. }
+}
+
 test "a search locks one node on each level, and an insert with room locks only its leaf to write" {
   index = index_of(up_to(200))
   levels = index.check().levels

@@ -98,10 +98,8 @@ fn time_style(style: Style, keys: Int, threads: Int) {
     index = Index.new()
     for work in Work.all {
       load = Load { work, style, keys, threads }
-      ours = load.time(() => cores.each(threads + 1, thread => {
-        if thread == threads { return blink.maintain(threads) }
+      ours = load.time(() => blink.run_threads(threads, thread => {
         load.run_share(thread, (key, n) => work_on_index(index, work, key, n))
-        blink.sign_off()
       }))
 
       plain = load.time(() => cores.each(threads, thread => {

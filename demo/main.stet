@@ -2,7 +2,6 @@
 // page at a time.
 
 import blink { Index }
-import cores
 
 const connections = 3
 const orders = 30_000
@@ -12,10 +11,8 @@ fn order_key(order: Int) -> Text { "order/{order.zero_pad(5)}" }
 
 // Calls `work` for each order, on several threads, with the background thread beside them.
 fn for_each_order(work: concurrent fn(Int)) {
-  cores.each(connections + 1, thread => {
-    if thread == connections { return blink.maintain(connections) }
+  blink.run_threads(connections, thread => {
     for order in thread..orders by connections { work(order) }
-    blink.sign_off()
   })
 }
 

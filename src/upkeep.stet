@@ -26,6 +26,7 @@ pub fn maintain(workers: Size) {
   }
 
   Backlog.close()
+  Backlog.forget_sign_offs()
   while finish_next() {}
 }
 

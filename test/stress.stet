@@ -1,7 +1,6 @@
 // Runs real threads against one index, to try the real locks. A deadlock would hang it.
 
 import blink { Index }
-import cores
 import random
 import tasks
 
@@ -57,8 +56,7 @@ fn Trial.run(self) {
 
     // Each writer leaves its mark here when it's done, and the readers go on until all have.
     done = Index.new()
-    cores.each(writers + readers + 1, thread => {
-      if thread == writers + readers { return blink.maintain(writers + readers) }
+    blink.run_threads(writers + readers, thread => {
       if thread < writers {
         @write(index, thread)
         done.put("{thread}", 0)
@@ -69,8 +67,6 @@ fn Trial.run(self) {
           _ = index.check()
         }
       }
-
-      blink.sign_off()
     })
 
     @read(index)

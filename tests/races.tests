@@ -22,11 +22,11 @@ fn numbers_where(test: fn(Int) -> Bool) -> List<Int> {
 
 // Runs `work` on each of several threads, with or without a background thread beside them.
 fn race(threads: Size, has_background: Bool, work: concurrent fn(Int)) {
-  simulate(only: [], () => cores.each(threads + Int(has_background), thread => {
-    if thread == threads { return blink.maintain(threads) }
-    work(thread)
-    blink.sign_off()
-  }))
+  simulate(only: [], () => if has_background {
+    blink.run_threads(threads, work)
+  } else {
+    cores.each(threads, work)
+  })
 }
 
 // Adds one writer's share of the keys that aren't stable, and removes them again.
