@@ -7,6 +7,9 @@
   table. A thread still locks only the node that it's visiting, and a leaf never shares a lock with
   a branch. Two threads that write to different leaves wait for each other about 1 time in 96, if
   they arrive at the same moment.
+- **May the package ask to be `trusted`?** Stet lets no other package start a thread or hold two
+  locks at once. Doing without would make each split and merge a series of steps that other threads
+  see half done, and the checker couldn't run beside them. So it asks.
 - **What does a key map to?** SPEC.md doesn't say. Here it's one Int, such as a row id.
 - **May keys be removed?** SPEC.md lists no removal, but nothing else makes a leaf sparse, so they
   may.
@@ -20,3 +23,19 @@
 5. Threads never deadlock: locks are always taken in one fixed order.
 6. Locks are few and brief: a search or a scan holds one at a time, and nobody queues at the root.
 7. The checker accepts every state that threads can see, and rejects a broken tree.
+
+## Other rules that a user would notice
+- Keys sort byte by byte. The empty key is a key, and a scan whose end isn't above its start is empty.
+- A key may have any length. A leaf keeps its keys end to end, so a change to it holds the lock for
+  a time that grows with their size.
+- What "fits" is counted in entries: 64 to a node, or the 4 to 64 that `Index.new` is given.
+- A node is sparse at a quarter full or less. It merges with a neighbor under the same parent if the
+  two fill at most three quarters of a node. That's tried when it becomes sparse, and after a split
+  or a merge beside it. Branches merge too, but the tree never gets shorter.
+- A writer does the background thread's work itself if there's no such thread, if 32 chores are
+  waiting, or if it splits a node that it reached by a side step.
+- A store has at most one background thread, and a second call of `maintain` meanwhile panics.
+  Sign-offs count even if they come before it starts, and the count begins again when it returns.
+- A scan that has ended stays ended. Its resume key still leads to keys that are added after its
+  last one.
+- Using an index with another store than its own panics.
