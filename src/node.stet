@@ -129,8 +129,11 @@ pub fn Node.find_child(self, key: [u8]) -> Int {
   if spot.is_present { spot.at } else { spot.at - 1 }
 }
 
-// The key has to be in the node's range.
+// The key has to be in the node's range, and so has the prefix that the heads skip. Only its size
+// is checked, since comparing the bytes would cost each search a cache miss.
 pub fn Node.find(self, key: [u8]) -> Spot {
+  require key.size >= @prefix_size
+
   head = @head_of(key)
   first = @count_heads_below(head)
   if first == @count or @heads[first] != head { return Spot { at: first, is_present: false } }

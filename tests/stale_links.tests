@@ -1,5 +1,8 @@
 // A thread can be held up for any time between two locks. The simulator seldom holds one up for
 // long, so these tests hand a thread what it would have read long ago.
+//
+// Where a test supplies both a link and a key, it does so inside `simulate`. Elsewhere the runner
+// would damage the key alone, and no thread ever holds a link that it got for another key.
 
 import ../shelves { Child, Family, Nodes, Outline }
 import ../src/checker
@@ -34,19 +37,21 @@ fn Tree.family_of(self, n: Int) -> Family {
 }
 
 test "a search recovers from any node that it was on its way to" {
-  tree = Tree.new(4)
-  tree.add(0, 200, 5)
-  level = each(0, 1, 2)
-  old_links = List.filled_by(200, n => tree.node_for(level, n))
+  simulate(only: [], () => {
+    tree = Tree.new(4)
+    tree.add(0, 200, 5)
+    level = each(0, 1, 2)
+    old_links = List.filled_by(200, n => tree.node_for(level, n))
 
-  // Most nodes are merged away, and their slots go to nodes with higher keys. Others split.
-  tree.drop_range(20, 180)
-  tree.add(1000, 1600)
-  tree.add(0, 200, 3)
-  for n in 0..200 by 3 {
-    Nodes.find_child.answer_next(:done(Child { link: old_links[n], level }))
-    expect tree.get(key_of(n)) == n
-  }
+    // Most nodes are merged away, and their slots go to nodes with higher keys. Others split.
+    tree.drop_range(20, 180)
+    tree.add(1000, 1600)
+    tree.add(0, 200, 3)
+    for n in 0..200 by 3 {
+      Nodes.find_child.answer_next(:done(Child { link: old_links[n], level }))
+      expect tree.get(key_of(n)) == n
+    }
+  })
 }
 
 test "a merge is called off if its nodes fill up just before it locks them" {
@@ -59,25 +64,27 @@ test "a merge is called off if its nodes fill up just before it locks them" {
 }
 
 test "a merge is called off if a split of their parent has come between its nodes" {
-  tree = Tree.new(4)
-  tree.add(0, 12)
-  family = tree.family_of(11)
-  expect family.parent == tree.root
-  tree.add(12, 15)
-  new_family = tree.family_of(11)
-  expect new_family.child == family.child and new_family.left is none
+  simulate(only: [], () => {
+    tree = Tree.new(4)
+    tree.add(0, 12)
+    family = tree.family_of(11)
+    expect family.parent == tree.root
+    tree.add(12, 15)
+    new_family = tree.family_of(11)
+    expect new_family.child == family.child and new_family.left is none
 
-  // The two leaves are sparse, but the second is now the first child of another branch.
-  for n in [6, 7, 9, 10] {
-    var ignored = List<Chore>()
-    _ = tree.remove(key_of(n), edit ignored)
-  }
+    // The two leaves are sparse, but the second is now the first child of another branch.
+    for n in [6, 7, 9, 10] {
+      var ignored = List<Chore>()
+      _ = tree.remove(key_of(n), edit ignored)
+    }
 
-  parent = each(tree.root, tree.family_of(8).parent, new_family.parent)
-  Nodes.find_family.answer_next(:done(Family { ..family, parent }))
-  upkeep.finish(tree, [Chore { level: 0, key: key_of(11).into_bytes(), task: :merge }])
-  expect checker.check(tree) succeeds
-  expect Nodes.absorb never called
+    parent = each(tree.root, tree.family_of(8).parent, new_family.parent)
+    Nodes.find_family.answer_next(:done(Family { ..family, parent }))
+    upkeep.finish(tree, [Chore { level: 0, key: key_of(11).into_bytes(), task: :merge }])
+    expect checker.check(tree) succeeds
+    expect Nodes.absorb never called
+  })
 }
 
 test "a step that was meant for the root isn't taken once the root has grown" {
