@@ -69,6 +69,14 @@ test "a key in the wrong leaf is noticed" {
   expect check(tree) fails Flaw { problem: :key_out_of_range, level: 0, .. }
 }
 
+test "the root has to be there, and cover every key" {
+  tree = Tree.new(4)
+  expect check(Tree { ..tree, root: nowhere }) fails Flaw { problem: :dangling_link, .. }
+  for key in ["a", "b", "c"] { set_child(tree, key, nowhere) }
+  _ = Nodes.split(tree.root.shelf(), tree.root, "a", nowhere)
+  expect check(tree) fails Flaw { problem: :wrong_range, level: 1, .. }
+}
+
 test "a node that nothing links to is noticed" {
   tree = small_tree()
   _ = Nodes.add(100, tree.id, Box.of(Node.leaf(4)))

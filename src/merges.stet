@@ -41,7 +41,10 @@ pub fn merge_near(tree: Tree, level: Size, key: [u8], edit chores: List<Chore>) 
 }
 
 fn try_merge(parent: Link, left: Link, right: Link) -> Attempt {
-  claim before Nodes.absorb { last obstacle(left, right) returned none }
+  claim before Nodes.take_out(_, taken) { taken == right }
+  claim before Nodes.absorb(_, into, _) {
+    into == left and last obstacle(left, right) returned none
+  }
 
   // Most attempts end at this first look, which doesn't lock the parent.
   if obstacle(left, right) is some(reason) { return reason }

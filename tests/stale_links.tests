@@ -87,6 +87,14 @@ test "a merge is called off if a split of their parent has come between its node
   })
 }
 
+test "a merge starts over if the parent that it was on its way to is gone" {
+  tree = Tree.new(4)
+  tree.add(0, 100)
+  parent = tree.node_for(1, 50)
+  tree.drop_range(0, 100)
+  expect Nodes.find_family(parent.shelf(), parent, 0, key_of(50)) is :start_over
+}
+
 test "a step that was meant for the root isn't taken once the root has grown" {
   tree = Tree.new(4)
   tree.add(0, 39)
