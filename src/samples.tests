@@ -29,3 +29,35 @@ const endings: List<List<u8>> = [
 ]
 
 pub fn Key.bytes(self) -> List<u8> { concat([@start.text, endings[@ending]]) }
+
+// Keys that are made from one stem by small changes, as those in a node are. They differ in any
+// bytes and in their sizes, and the stem may be longer than a pattern's window.
+pub data Family { stem_size: StemSize, members: List<Member> }
+
+pub type StemSize = Int where 0 <= it <= 50
+pub data Member { changes: List<Change> }
+pub type Change = set(u8, Byte) | drop_last | add(Byte)
+
+pub table Byte | value: u8 {
+  lowest       | 0
+  low          | 1
+  like_stem    | 'k'
+  highest      | 255
+}
+
+pub fn Family.keys(self) -> List<List<u8>> {
+  @members.map(member => {
+    var key = List.filled(@stem_size, Byte.like_stem.value)
+    for change in member.changes.first_items(4) {
+      match change {
+        :set(back, byte) => if not key.is_empty() {
+          key[key.size - 1 - back % key.size] = byte.value
+        }
+        :drop_last => key.pop()
+        :add(byte) => key.push(byte.value)
+      }
+    }
+
+    key
+  })
+}

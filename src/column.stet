@@ -1,0 +1,66 @@
+// A column is a number that each record of a node has, stored in as few bytes as that node's
+// numbers need. Row ids that lie close together take a byte or two, and equal numbers take none.
+
+// How many bytes a number takes.
+pub type Width = u8 where it <= 8
+
+// A record is read eight bytes at a time, so this many have to follow the last one.
+pub const overhang = 8
+
+const masks: [u64; 9] = [
+  0,
+  0xff,
+  0xffff,
+  0xff_ffff,
+  0xffff_ffff,
+  0xff_ffff_ffff,
+  0xffff_ffff_ffff,
+  0xff_ffff_ffff_ffff,
+  0xffff_ffff_ffff_ffff,
+]
+
+// Returns the largest number that fits in so many bytes.
+pub inline fn mask(width: Width) -> u64 { masks[width] }
+
+// What's stored is a number's distance above `base`. The distances go round from the largest Int to
+// the smallest, so eight bytes hold any number, whatever the base.
+pub data Column { base: u64 = 0, offset: u8 = 0, width: Width = 0 }
+
+// Returns the narrowest column for the numbers from `low` to `high`, with its spare room on both
+// sides of them. None of that is spent below 0 unless `low` is, as few indexes would use it.
+pub fn Column.covering(low: Int, high: Int, offset: u8) -> Column {
+  require low <= high
+
+  spread = u64.wrap(high) -% u64.wrap(low)
+  width: Width = u8(spread.bit_width().ceil_div(8))
+  half = (mask(width) - spread) / 2
+  below = if low >= 0 { min(half, u64(low)) } else { half }
+  Column { base: u64.wrap(low) -% below, offset, width }
+}
+
+// Returns a wider column, for all that this one holds and the number too. Numbers that swing back
+// and forth therefore can't make a node change its layout again and again.
+pub fn Column.widened(self, number: Int) -> Column {
+  lowest = Int.wrap(@base)
+  highest = Int.wrap(@base +% mask(@width))
+  if highest < lowest { return Column { offset: @offset, width: 8 } }
+  Column.covering(min(lowest, number), max(highest, number), @offset)
+}
+
+// Where the next column begins.
+pub fn Column.end(self) -> u8 { @offset + @width }
+
+pub inline fn Column.fits(self, number: Int) -> Bool { u64.wrap(number) -% @base <= mask(@width) }
+
+// Returns the number of the record that begins at `record`.
+pub inline fn Column.read(self, records: [u8], record: Int) -> Int {
+  Int.wrap(@base +% (records.load_le64(record + @offset) & mask(@width)))
+}
+
+// Stores a number that fits, and leaves the bytes around it as they were.
+pub inline fn Column.write(self, edit records: [u8], record: Int, number: Int) {
+  require @fits(number)
+
+  others = records.load_le64(record + @offset) & ~mask(@width)
+  records.store_le64(record + @offset, others | (u64.wrap(number) -% @base))
+}

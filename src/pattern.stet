@@ -1,0 +1,119 @@
+// The keys in one node are mostly alike: "tenant/1042/orders/1000004711" and its neighbors differ
+// in three or four bytes. A pattern holds what they have in common, so that a key is stored as a
+// head, which is just the bytes that vary. Heads are numbers, and sort as their keys do.
+//
+// A pattern covers a window of up to four words, with zeros wherever a key is too short. All keys
+// have the same bytes before the window. Those after it are a key's tail.
+
+import ./column { Width }
+
+const max_words = 4
+pub const max_window = 8 * max_words
+
+pub type Pattern {
+  pub readonly start: Size = 0,
+  pub readonly end: Size = 0,
+
+  // The head is in the top bytes of a u64, and the rest are 0.
+  pub readonly head_width: Width = 0,
+
+  // For each word of the window: one run of bytes that may vary, how far to rotate those to their
+  // place in the head, and the bytes that don't vary.
+  varying: [u64; max_words] = [0; max_words],
+  turns: [u8; max_words] = [0; max_words],
+  fixed: [u64; max_words] = [0; max_words],
+} where start <= end <= start + max_window
+
+// Where a key belongs among those that fit a pattern.
+pub type Place =
+  | at(u64)     // It fits too, and has this head.
+  | below(u64)  // It's above the keys with a smaller head, and below all others.
+  | above_all
+
+// Returns the pattern of no keys.
+pub fn Pattern.empty() -> Pattern { Pattern {} }
+
+// Returns a pattern that all of these keys fit. They have to be in order.
+pub fn Pattern.of(count: Size, key_at: fn(Int) -> [u8]) -> Pattern {
+  if count == 0 { return Pattern {} }
+  first = key_at(0)
+  var longest = 0
+  for at in 0..count { longest = max(longest, key_at(at).size) }
+
+  // A window that begins with the key saves a search from comparing what's before it.
+  start = min(first.common_prefix(key_at(count - 1)).size, max(longest - max_window, 0))
+  var pattern = Pattern { start, end: min(longest, start + max_window) }
+  for word in 0..pattern.words() {
+    sample = pattern.word_of(first, word)
+    var differences: u64 = 0
+    for at in 1..count { differences |= pattern.word_of(key_at(at), word) ^ sample }
+    if not pattern.add_word(word, sample, differences) { break }
+  }
+
+  pattern
+}
+
+// Gives the head the bytes of this word that differ. If it has no room for them all, this ends the
+// window where the head is full, and returns false.
+fn Pattern.add_word(edit self, word: Int, sample: u64, differences: u64) -> Bool {
+  first = differences.leading_zeros() / 8
+  needed = max(8 - differences.trailing_zeros() / 8 - first, 0)
+  width: Width = u8(min(needed, 8 - Int(@head_width)))
+  @varying[word] = top_bytes(width).rotate_right(8 * first)
+  @turns[word] = u8((8 * (first - @head_width)).floor_mod(64))
+  @head_width += width
+  @fixed[word] = sample & ~@varying[word]
+  if width == needed { return true }
+
+  @end = @start + 8 * word + first + width
+  @fixed[word] &= top_bytes(u8(first))
+  false
+}
+
+// Returns the place of a key that has the right bytes before the window.
+pub inline fn Pattern.place(self, key: [u8]) -> Place {
+  var head: u64 = 0
+  for word in 0..@words() {
+    bytes = @word_of(key, word)
+    varied = bytes & @varying[word]
+    if bytes ^ varied != @fixed[word] { return @place_of_misfit(head, word, bytes) }
+    head |= varied.rotate_left(@turns[word])
+  }
+
+  :at(head)
+}
+
+// The first wrong byte is in this word, so only the part of the head that's before it counts.
+fn Pattern.place_of_misfit(self, head_so_far: u64, word: Int, bytes: u64) -> Place {
+  var counted: u64 = 0
+  for earlier in 0..word { counted |= @varying[earlier].rotate_left(@turns[earlier]) }
+
+  var head = head_so_far
+  others = bytes & ~@varying[word]
+  if @varying[word] > others ^ @fixed[word] {
+    counted |= @varying[word].rotate_left(@turns[word])
+    head |= (bytes & @varying[word]).rotate_left(@turns[word])
+  }
+
+  if others < @fixed[word] { return :below(head) }
+  if (head | ~counted).checked_add(1) is some(next) { :below(next) } else { :above_all }
+}
+
+// Writes the window of the key that has this head, in whole words.
+pub inline fn Pattern.write_window(self, head: u64, edit out: [u8]) {
+  for word in 0..@words() {
+    out.store_be64(8 * word, @fixed[word] | (head.rotate_right(@turns[word]) & @varying[word]))
+  }
+}
+
+// Returns the bytes of a key that come after the window.
+pub inline fn Pattern.tail_of(self, key: [u8]) -> [u8] { key[min(@end, key.size)..] }
+
+pub inline fn top_bytes(width: Width) -> u64 { ~column.mask(8 - width) }
+
+inline fn Pattern.words(self) -> Int { (@end - @start + 7) >> 3 }
+
+inline fn Pattern.word_of(self, key: [u8], word: Int) -> u64 {
+  stop = min(@end, key.size)
+  key[min(@start + 8 * word, stop)..stop].load_le64_padded().swap_bytes()
+}
