@@ -11,6 +11,12 @@ pub fn Rows.key(self, at: Int) -> [u8] {
 
 pub fn Rows.value(self, at: Int) -> Int { @values[at] }
 
+pub fn Rows.push(edit self, key: [u8], value: Int) {
+  @bytes.extend(key)
+  @ends.push(@bytes.size)
+  @values.push(value)
+}
+
 // Replaces the rows with a part of a leaf, whose keys begin at the offset `start` in that leaf.
 pub fn Rows.load(edit self, bytes: [u8], start: Int, ends: [Int], values: [Int]) {
   @clear()

@@ -1,0 +1,305 @@
+// A node's entries: sorted keys, each with an Int, packed into records of one size.
+//
+// A record has a key's head, its value, its size and where its tail begins. Each of those takes
+// only as many bytes as this node needs, so a search reads few cache lines. An entry that doesn't
+// fit the layout has the records packed again, in one that it does fit.
+
+import ./column { Column, overhang }
+import ./pattern { Pattern, max_window, top_bytes }
+import ./rows { Rows }
+
+// A head is read together with the bytes before it, so the first record comes after this many.
+const lead = 8
+
+const cache_line = 64
+
+// Where a key is among the entries, or else where it would go.
+pub data Spot { at: Size, is_present: Bool }
+
+pub type Entries {
+  records: List<u8> = [],
+  pub readonly count: Size = 0,
+  stride: u8 = 0,
+  pattern: Pattern = Pattern.empty(),
+  values: Column = Column {},
+  sizes: Column = Column {},
+  tail_starts: Column = Column {},
+
+  // The bytes before the pattern's window, and then the tails in any order. A removed key's tail
+  // stays until the next packing.
+  spill: List<u8> = [],
+  dead_bytes: Size = 0,
+}
+
+pub fn Entries.empty() -> Entries { Entries {} }
+
+// Packs the rows from `first` to just before `stop`, which have to be in order.
+pub fn Entries.of(rows: Rows, first: Int, stop: Int) -> Entries {
+  count = stop - first
+  if count == 0 { return Entries {} }
+  pattern = Pattern.of(count, at => rows.key(first + at))
+
+  var lowest = Int.max_value(), highest = Int.min_value()
+  var shortest = Int.max_value(), longest = 0, tail_bytes = 0
+  for at in first..stop {
+    (lowest, highest) = (min(lowest, rows.value(at)), max(highest, rows.value(at)))
+    (shortest, longest) = (min(shortest, rows.key(at).size), max(longest, rows.key(at).size))
+    tail_bytes += pattern.tail_of(rows.key(at)).size
+  }
+
+  values = Column.covering(lowest, highest, pattern.head_width)
+  sizes = Column.covering(shortest, longest, values.end())
+  tail_starts = Column.covering(0, 2 * tail_bytes, sizes.end())
+  var entries = Entries { count, stride: tail_starts.end(), pattern, values, sizes, tail_starts }
+  entries.make_room(count)
+  entries.spill.reserve_exact(pattern.start + tail_bytes)
+  entries.spill.extend(rows.key(first)[..pattern.start])
+  for at in 0..count {
+    key = rows.key(first + at)
+    :at(head) = pattern.place(key) else panic("the pattern was made for these keys")
+    entries.write(at, head, key, rows.value(first + at))
+  }
+
+  entries
+}
+
+// Adds the entries from `first` to just before `stop` to the rows.
+pub fn Entries.unpack(self, first: Int, stop: Int, edit rows: Rows) {
+  var key = List<u8>()
+  for at in first..stop { rows.push(key[..@write_key(at, edit key)], @value(at)) }
+}
+
+// Starts to load the records, so that the cache misses of a search overlap instead of queuing up.
+pub inline fn Entries.prefetch(self) {
+  for at in 0..@record(@count) by cache_line { @records.prefetch(at) }
+}
+
+pub inline fn Entries.value(self, at: Int) -> Int {
+  require 0 <= at < @count
+
+  @values.read(@records, @record(at))
+}
+
+pub fn Entries.key(self, at: Int) -> List<u8> {
+  var key = List<u8>()
+  key.truncate(@write_key(at, edit key))
+  key
+}
+
+// Puts a key at the start of the buffer, which it may lengthen, and returns the key's size.
+pub inline fn Entries.write_key(self, at: Int, edit buffer: List<u8>) -> Size {
+  require 0 <= at < @count
+
+  size = @size_of(at)
+  needed = max(size, @pattern.start + max_window)
+  if buffer.size < needed { buffer.grow_to(needed, 0) }
+  if @pattern.start > 0 { buffer[..@pattern.start].copy_from(@prefix()) }
+  @pattern.write_window(@head(at), edit buffer[@pattern.start..])
+  if size > @pattern.end { buffer[@pattern.end..size].copy_from(@tail(at)) }
+  size
+}
+
+pub inline fn Entries.find(self, key: [u8]) -> Spot {
+  if @count == 0 { return Spot { at: 0, is_present: false } }
+  if not @has_prefix(key) {
+    return Spot { at: if key.less(@prefix()) { 0 } else { @count }, is_present: false }
+  }
+
+  (head, fits) = match @pattern.place(key) {
+    :at(own) => (own, true)
+    :below(next) => (next, false)
+    :above_all => return Spot { at: @count, is_present: false }
+  }
+
+  at = @count_heads_below(head)
+  if not fits or at == @count or @head(at) != head { return Spot { at, is_present: false } }
+  if key.size <= @pattern.end and key.size == @size_of(at) { return Spot { at, is_present: true } }
+  @find_among_equal_heads(at, head, key)
+}
+
+// Only the tails can tell apart keys with one head, or else the sizes if they end in zeros.
+fn Entries.find_among_equal_heads(self, first: Size, head: u64, key: [u8]) -> Spot {
+  tail = @pattern.tail_of(key)
+  var low = first, high = @count
+  while low < high {
+    // Few keys share a head, so this looks close to the first before it halves the rest.
+    middle = low + min(high - low, low - first) / 2
+    if @head(middle) != head {
+      high = middle
+    } else if @tail(middle) != tail {
+      if @tail(middle).less(tail) { low = middle + 1 } else { high = middle }
+    } else if @size_of(middle) != key.size {
+      if @size_of(middle) < key.size { low = middle + 1 } else { high = middle }
+    } else {
+      return Spot { at: middle, is_present: true }
+    }
+  }
+
+  Spot { at: low, is_present: false }
+}
+
+// Adds an entry at the spot that `find` gave for its key.
+pub fn Entries.insert(edit self, at: Int, key: [u8], value: Int) {
+  require 0 <= at <= @count
+
+  head = @head_if_it_fits(key) else return @repack_with(at, key, value)
+  if not @values.fits(value) { @widen_values(value) }
+  if @record(@count + 1) + overhang > @records.size { @make_room(@count + 8 + @count / 8) }
+  if at < @count {
+    @records.copy_items(@record(at), @record(at + 1), (@count - at) * @stride)
+  }
+
+  @count += 1
+  @write(at, head, key, value)
+}
+
+// Changes an entry's value, and returns the one that it had.
+pub fn Entries.replace(edit self, at: Int, value: Int) -> Int {
+  before = @value(at)
+  if not @values.fits(value) { @widen_values(value) }
+  @values.write(edit @records, @record(at), value)
+  before
+}
+
+// Removes an entry, and returns its value.
+pub fn Entries.remove(edit self, at: Int) -> Int {
+  value = @value(at)
+  @dead_bytes += max(@size_of(at) - @pattern.end, 0)
+  @count -= 1
+  @records.copy_items(@record(at + 1), @record(at), (@count - at) * @stride)
+  if @dead_bytes > @spill.size / 2 { @append(Entries {}) }
+  value
+}
+
+// Removes the entries from `first` on, and returns them.
+pub fn Entries.split_off(edit self, first: Int) -> Entries {
+  var rows = Rows.new()
+  @unpack(0, @count, edit rows)
+  self = Entries.of(rows, 0, first)
+  Entries.of(rows, first, rows.size())
+}
+
+// Adds entries whose keys are all above these, and packs the records again.
+pub fn Entries.append(edit self, upper: Entries) {
+  var rows = Rows.new()
+  @unpack(0, @count, edit rows)
+  upper.unpack(0, upper.count, edit rows)
+  self = Entries.of(rows, 0, rows.size())
+}
+
+// Whether every record can be read. That says nothing of their order.
+pub fn Entries.is_well_formed(self) -> Bool {
+  if @count == 0 { return true }
+  if @values.offset != @pattern.head_width
+      or @sizes.offset != @values.end()
+      or @tail_starts.offset != @sizes.end()
+      or @stride != @tail_starts.end()
+      or @record(@count) + overhang > @records.size
+      or @pattern.start > @spill.size {
+    return false
+  }
+
+  for at in 0..@count {
+    size = @sizes.read(@records, @record(at))
+    start = @tail_starts.read(@records, @record(at))
+    if size < @pattern.start or start < 0 { return false }
+    if max(size - @pattern.end, 0) > @spill.size - @pattern.start - start { return false }
+  }
+
+  true
+}
+
+inline fn Entries.record(self, at: Int) -> Int { lead + at * @stride }
+
+// A head is stored with its lowest byte first. So this is the head in the top bytes of a number,
+// above some bytes that don't matter.
+inline fn Entries.rough_head(self, at: Int) -> u64 {
+  @records.load_le64(at * @stride + @pattern.head_width)
+}
+
+inline fn Entries.head(self, at: Int) -> u64 { @rough_head(at) & top_bytes(@pattern.head_width) }
+
+inline fn Entries.size_of(self, at: Int) -> Size { @sizes.read(@records, @record(at)) }
+
+inline fn Entries.prefix(self) -> [u8] { @spill[..@pattern.start] }
+
+inline fn Entries.has_prefix(self, key: [u8]) -> Bool {
+  @pattern.start == 0 or key.starts_with(@prefix())
+}
+
+fn Entries.tail(self, at: Int) -> [u8] {
+  start = @pattern.start + @tail_starts.read(@records, @record(at))
+  @spill[start..start + max(@size_of(at) - @pattern.end, 0)]
+}
+
+// The outcome of each comparison is added in, since a branch on it couldn't be predicted.
+inline fn Entries.count_heads_below(self, head: u64) -> Size {
+  if @rough_head(@count - 1) < head { return @count }
+  var low = 0, size = @count
+  while size > 1 {
+    half = size >> 1
+    low += half & -Int(@rough_head(low + half - 1) < head)
+    size -= half
+  }
+
+  low
+}
+
+// Returns the key's head, unless the layout has no room for the key.
+inline fn Entries.head_if_it_fits(self, key: [u8]) -> u64? {
+  if not @has_prefix(key) or not @sizes.fits(key.size) { return none }
+  if key.size > @pattern.end and not @tail_starts.fits(@spill.size - @pattern.start) { return none }
+  if @pattern.place(key) is :at(head) { head } else { none }
+}
+
+// Fills in a record, and stores the key's tail.
+inline fn Entries.write(edit self, at: Int, head: u64, key: [u8], value: Int) {
+  @write_head(at, head)
+  @values.write(edit @records, @record(at), value)
+  if @stride > @values.end() {
+    @sizes.write(edit @records, @record(at), key.size)
+    start = if key.size > @pattern.end { @spill.size - @pattern.start } else { 0 }
+    @tail_starts.write(edit @records, @record(at), start)
+  }
+
+  if key.size > @pattern.end { @spill.extend(key[@pattern.end..]) }
+}
+
+inline fn Entries.write_head(edit self, at: Int, head: u64) {
+  before = @rough_head(at) & ~top_bytes(@pattern.head_width)
+  @records.store_le64(at * @stride + @pattern.head_width, head | before)
+}
+
+// A list that doubled as it grew would leave a quarter of an index's memory unused.
+fn Entries.make_room(edit self, count: Int) {
+  size = @record(count) + overhang
+  @records.reserve_exact(size - @records.size)
+  @records.grow_to(size, 0)
+}
+
+fn Entries.repack_with(edit self, at: Int, key: [u8], value: Int) {
+  var rows = Rows.new()
+  @unpack(0, at, edit rows)
+  rows.push(key, value)
+  @unpack(at, @count, edit rows)
+  self = Entries.of(rows, 0, rows.size())
+}
+
+// Makes room for this value in every record. The keys stay as they're packed.
+fn Entries.widen_values(edit self, value: Int) {
+  narrow = Entries { ..self, spill: [], records: @records.take() }
+  @values = @values.widened(value)
+  @sizes.offset = @values.end()
+  @tail_starts.offset = @sizes.end()
+  @stride = @tail_starts.end()
+  @make_room(@count + 1)
+  for at in 0..@count {
+    @write_head(at, narrow.head(at))
+    @values.write(edit @records, @record(at), narrow.value(at))
+    if @stride > @values.end() {
+      @sizes.write(edit @records, @record(at), narrow.size_of(at))
+      start = narrow.tail_starts.read(narrow.records, narrow.record(at))
+      @tail_starts.write(edit @records, @record(at), start)
+    }
+  }
+}

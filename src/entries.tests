@@ -1,0 +1,128 @@
+// The plain version of the entries is a sorted list of keys and values.
+
+import random
+import sim
+import ./samples { Family }
+
+type Plain = List<(List<u8>, Int)>
+
+fn Entries.plain(self) -> Plain { List.filled_by(@count, at => (@key(at), @value(at))) }
+
+fn plain_find(plain: Plain, key: [u8]) -> Spot {
+  Spot {
+    at: plain.count(entry => entry.0.less(key)),
+    is_present: plain.any(entry => entry.0 == key),
+  }
+}
+
+type Action = put(Int) | remove | split_and_join(u8)
+
+// Does the same to both versions, and expects the same of them.
+fn act(edit entries: Entries, edit plain: Plain, key: [u8], action: Action) {
+  spot = entries.find(key)
+  expect spot == plain_find(plain, key)
+  match action {
+    :put(value) => if spot.is_present {
+      expect entries.replace(spot.at, value) == replace(edit plain[spot.at].1, value)
+    } else {
+      entries.insert(spot.at, key, value)
+      plain.insert(spot.at, (key, value))
+    }
+    :remove => if spot.is_present { expect entries.remove(spot.at) == plain.remove(spot.at).1 }
+    :split_and_join(place) => {
+      first = place % (plain.size + 1)
+      upper = entries.split_off(first)
+      expect entries.plain() == plain[..first] and upper.plain() == plain[first..]
+      entries.append(upper)
+    }
+  }
+
+  expect entries.is_well_formed()
+}
+
+test "packed entries agree with the plain ones" (family: Family, steps: List<(u8, Action)>) {
+  keys = family.keys() + [[]]
+  var entries = Entries.empty(), plain: Plain = []
+  for (choice, action) in steps {
+    act(edit entries, edit plain, keys[choice % keys.size], action)
+    expect entries.plain() == plain
+  }
+
+  for key in keys { expect entries.find(key) == plain_find(plain, key) }
+}
+
+table Style {
+  row_id
+  hash
+  tenant
+  ragged
+  same_heads
+  zeros
+  long
+}
+
+fn key_of(style: Style, n: Int) -> List<u8> {
+  hash = (u64(n) *% 0x9e37_79b9_7f4a_7c15).be_bytes()
+  match style {
+    :row_id => u64(65_500 + n).be_bytes()
+    :hash => hash
+    :tenant => concat(["tenant/{1048 + n % 3}/orders/{1_000_004_950 + n / 3}"])
+    :ragged => concat(["{n}", "/name".repeat(n % 4)])
+    :same_heads => concat([List.filled(20, u8(n % 2)), "{n}"])
+    :zeros => List.filled(n, 0)
+    :long => concat(["x".repeat(60 + n % 3), hash, "y".repeat(n % 300)])
+  }
+}
+
+test "so they do over long runs of realistic keys" (style: Style, seed: sim.Seed) {
+  var entries = Entries.empty(), plain: Plain = [], rng = random.new(seed)
+  for step in 0..150 {
+    n = if seed % 2 == 0 and rng.below(4) > 0 { step } else { rng.below(150) }
+    action: Action = match rng.below(40) {
+      0 => :split_and_join(u8(rng.below(256)))
+      1 => :put(-rng.below(1 << rng.below(63)))
+      2..=11 => :remove
+      else => :put(3 * step)
+    }
+
+    act(edit entries, edit plain, key_of(style, n), action)
+  }
+
+  expect entries.plain() == plain
+}
+
+test "a record has only the bytes that its node needs" {
+  for (style, stride) in [(Style.row_id, 4), (:hash, 9), (:tenant, 7)] {
+    var rows = Rows.new()
+    for value, key in List.filled_by(200, n => key_of(style, n)).sorted() { rows.push(key, value) }
+    expect Entries.of(rows, 0, 200).stride == stride
+  }
+}
+
+test "the tails of removed keys don't pile up" {
+  var entries = Entries.empty(), plain: Plain = []
+  for n in 0..600 {
+    act(edit entries, edit plain, key_of(:long, n), :put(n))
+    if n >= 5 { act(edit entries, edit plain, key_of(:long, n - 5), :remove) }
+    expect entries.spill.size <= 2 * plain.sum(entry => entry.0.size)
+  }
+}
+
+fn is_noticed(damage: fn(edit Entries)) -> Bool {
+  var rows = Rows.new()
+  for key in List.filled_by(9, n => key_of(:long, n)).sorted() { rows.push(key, 0) }
+  var entries = Entries.of(rows, 0, 9)
+  damage(edit entries)
+  not entries.is_well_formed()
+}
+
+test "records that can't be read are noticed" {
+  expect not is_noticed((edit _) => {})
+  expect is_noticed((edit entries) => { entries.count += 1 })
+  expect is_noticed((edit entries) => { entries.stride -= 1 })
+  expect is_noticed((edit entries) => { entries.values.offset += 1 })
+  expect is_noticed((edit entries) => { entries.sizes.base -%= 100 })
+  expect is_noticed((edit entries) => { entries.tail_starts.base += 1 })
+  expect is_noticed((edit entries) => entries.spill.truncate(entries.spill.size - 1))
+  expect is_noticed((edit entries) => entries.spill.clear())
+}
