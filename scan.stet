@@ -6,8 +6,8 @@
 
 pub module
 
+import ./src/entries { Entries }
 import ./src/link { Link }
-import ./src/rows { Rows }
 import ./src/tree { Tree }
 import ./shelves { Nodes }
 
@@ -22,23 +22,28 @@ pub type Scan {
 
   // The leaf that began at that key when last seen. It only saves a descent.
   next_leaf: Link? = none,
-  rows: Rows = Rows.new(),
+  rows: Entries = Entries.empty(),
   rows_returned: Size = 0,
 
-  // Where to resume if none of these rows has been returned.
-  resume_before_rows: List<u8>,
+  // The last key that was returned is at the start of this buffer. Before that, the scan's start
+  // is.
+  buffer: List<u8>,
+  key_size: Size,
+  has_begun: Bool = false,
 }
 
 internal fn Scan.new(tree: Tree, start: [u8], end: [u8]?) -> Scan {
-  Scan { tree, end, unread: copy start, resume_before_rows: start }
+  Scan { tree, end, unread: copy start, buffer: start, key_size: start.size }
 }
 
-// Moves to the next entry, or returns false if there's none. Unlike `next`, it copies no key.
+// Moves to the next entry, or returns false if there's none. Unlike `next`, it allocates no key.
 pub fn Scan.advance(edit self) -> Bool uses Nodes {
   // Both steps only read, so a scan shares its locks with searches and with other scans.
   claim never uses Nodes except [Nodes.find_child, Nodes.copy_rows]
 
-  if @rows_returned == @rows.size() and not @read_more() { return false }
+  if @rows_returned == @rows.count and not @read_more() { return false }
+  @key_size = @rows.write_key(@rows_returned, edit @buffer)
+  @has_begun = true
   @rows_returned += 1
   true
 }
@@ -47,7 +52,7 @@ pub fn Scan.advance(edit self) -> Bool uses Nodes {
 pub fn Scan.key(self) -> [u8] {
   require @is_at_entry()
 
-  @rows.key(@rows_returned - 1)
+  @buffer[..@key_size]
 }
 
 pub fn Scan.value(self) -> Int {
@@ -62,7 +67,7 @@ pub fn Scan.is_at_entry(self) -> Bool { @rows_returned > 0 }
 // A scan that starts at this key goes on just after the last entry that this one returned. It's
 // only bytes, so it can be kept for any time, or handed to a client.
 pub fn Scan.resume_key(self) -> List<u8> {
-  if @is_at_entry() { concat([@key(), "\0"]) } else { @resume_before_rows }
+  concat([@buffer[..@key_size], if @has_begun { "\0" } else { "" }])
 }
 
 pub Scan is Iterator {
@@ -73,11 +78,10 @@ pub Scan is Iterator {
 
 // Reads leaves until one has entries in the range, and returns whether one did.
 fn Scan.read_more(edit self) -> Bool {
-  @resume_before_rows = @resume_key()
   @rows.clear()
   @rows_returned = 0
 
-  while @rows.size() == 0 {
+  while @rows.count == 0 {
     start = @unread.take() else return false
     if @end is some(end) and not start.less(end) { return false }
 

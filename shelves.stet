@@ -5,9 +5,9 @@
 // nodes takes all of its locks at once in an `atomic` block, and the runtime acquires those in its
 // one fixed order. The compiler refuses any other way of holding two locks.
 
+import ./src/entries { Entries }
 import ./src/link { Link, shelf_count }
 import ./src/node { Capacity, Count, Neighbor, Node, sparse_limit }
-import ./src/rows { Rows }
 import ./src/slots { Slots, TreeId }
 
 // Branches have the first shelves to themselves, so writing to a leaf never holds up a descent.
@@ -50,8 +50,14 @@ internal port Nodes {
   remove(shelf: Int, link: Link, key: [u8]) -> Visit<Removed?>
 
   // Returns the leaf's neighbor, which is where a scan goes on.
-  copy_rows(shelf: Int, tree: TreeId, link: Link, start: [u8], end: [u8]?, edit rows: Rows) readonly
-    -> Visit<Neighbor?>
+  copy_rows(
+    shelf: Int,
+    tree: TreeId,
+    link: Link,
+    start: [u8],
+    end: [u8]?,
+    edit rows: Entries,
+  ) readonly -> Visit<Neighbor?>
 
   // Picks the shelf for a new node on this level.
   pick_shelf(shelf: Int, level: Size) -> Int
@@ -95,17 +101,18 @@ internal fn new_shelves() -> List<Shelf> {
 pub Shelf is Nodes {
   fn find_child(self, _shelf: Int, tree: TreeId, link: Link, key: [u8]) -> Visit<Child> {
     branch = @nodes.get_in_tree(tree, link) else return :start_over
-    branch.prefetch()
-    if branch.side_step(key) is some(right) { return :go_to(right) }
-    :done(Child { link: branch.child(branch.find_child(key)), level: branch.level - 1 })
+    match branch.find_child(key) {
+      :here(spot) => :done(Child { link: branch.child(spot.at), level: branch.level - 1 })
+      :beyond(right) => :go_to(right)
+    }
   }
 
   fn get(self, _shelf: Int, link: Link, key: [u8]) -> Visit<Int?> {
     leaf = @nodes.get(link) else return :start_over
-    leaf.prefetch()
-    if leaf.side_step(key) is some(right) { return :go_to(right) }
-    spot = leaf.find(key)
-    :done(if spot.is_present { leaf.value(spot.at) } else { none })
+    match leaf.find(key) {
+      :here(spot) => :done(if spot.is_present { leaf.value(spot.at) } else { none })
+      :beyond(right) => :go_to(right)
+    }
   }
 
   fn store(
@@ -118,11 +125,12 @@ pub Shelf is Nodes {
     if_present: IfPresent,
   ) -> Visit<Stored> {
     edit node = @nodes.get(link) else return :start_over
-    node.prefetch_all()
     if node.level != level { return :start_over }
-    if node.side_step(key) is some(right) { return :go_to(right) }
+    spot = match node.find(key) {
+      :here(found) => found
+      :beyond(right) => return :go_to(right)
+    }
 
-    spot = node.find(key)
     if spot.is_present {
       return :done(:was_present(match if_present {
         :keep => node.value(spot.at)
@@ -137,12 +145,14 @@ pub Shelf is Nodes {
 
   fn remove(edit self, _shelf: Int, link: Link, key: [u8]) -> Visit<Removed?> {
     edit leaf = @nodes.get(link) else return :start_over
-    leaf.prefetch_all()
-    if leaf.side_step(key) is some(right) { return :go_to(right) }
-    spot = leaf.find(key)
+    spot = match leaf.find(key) {
+      :here(found) => found
+      :beyond(right) => return :go_to(right)
+    }
+
     if not spot.is_present { return :done(none) }
     value = leaf.remove(spot.at)
-    :done(Removed { value, became_sparse: leaf.count == sparse_limit(leaf.capacity) })
+    :done(Removed { value, became_sparse: leaf.count() == sparse_limit(leaf.capacity) })
   }
 
   fn copy_rows(
@@ -152,12 +162,15 @@ pub Shelf is Nodes {
     link: Link,
     start: [u8],
     end: [u8]?,
-    edit rows: Rows,
+    edit rows: Entries,
   ) -> Visit<Neighbor?> {
     leaf = @nodes.get_in_tree(tree, link) else return :start_over
-    leaf.prefetch_all()
-    if leaf.side_step(start) is some(right) { return :go_to(right) }
-    leaf.copy_rows(start, end, edit rows)
+    spot = match leaf.find(start) {
+      :here(found) => found
+      :beyond(right) => return :go_to(right)
+    }
+
+    leaf.copy_entries(spot.at, end, edit rows)
     :done(copy leaf.right)
   }
 
@@ -190,20 +203,22 @@ pub Shelf is Nodes {
   fn find_family(self, _shelf: Int, parent: Link, child_level: Size, key: [u8]) -> Visit<Family> {
     branch = @nodes.get(parent) else return :start_over
     if branch.level != child_level + 1 { return :start_over }
-    if branch.side_step(key) is some(right) { return :go_to(right) }
+    at = match branch.find_child(key) {
+      :here(spot) => spot.at
+      :beyond(right) => return :go_to(right)
+    }
 
-    at = branch.find_child(key)
     :done(Family {
       parent,
       left: if at > 0 { branch.child(at - 1) } else { none },
       child: branch.child(at),
-      right: if at + 1 < branch.count { branch.child(at + 1) } else { none },
+      right: if at + 1 < branch.count() { branch.child(at + 1) } else { none },
     })
   }
 
   fn outline(self, _shelf: Int, link: Link) -> Outline? {
     node = try @nodes.get(link)
-    Outline { count: node.count, capacity: node.capacity, right: node.right?.link }
+    Outline { count: node.count(), capacity: node.capacity, right: node.right?.link }
   }
 
   fn unlink(edit self, _shelf: Int, parent: Link, left: Link, right: Link) -> Bool? {
@@ -211,7 +226,7 @@ pub Shelf is Nodes {
     at = try branch.position_of_child(right)
     if at == 0 or branch.child(at - 1) != left { return none }
     _ = branch.remove(at)
-    branch.count <= sparse_limit(branch.capacity)
+    branch.count() <= sparse_limit(branch.capacity)
   }
 
   fn take_out(edit self, _shelf: Int, link: Link) -> Box<Node> { @nodes.take_out(link) }

@@ -66,10 +66,10 @@ fn check_level(tree: Tree, level: Int, parents: [Reference], edit shape: Shape) 
 
     if level == 0 {
       shape.leaves += 1
-      shape.keys += node.count
+      shape.keys += node.count()
     } else {
       shape.branches += 1
-      for at in 0..node.count {
+      for at in 0..node.count() {
         children.push(Reference { low: node.key(at), link: node.child(at) })
       }
     }

@@ -187,7 +187,34 @@ pub fn Entries.append(edit self, upper: Entries) {
   self = Entries.of(rows, 0, rows.size())
 }
 
-// Whether every record can be read. That says nothing of their order.
+pub fn Entries.clear(edit self) { @count = 0 }
+
+// Makes these a copy of some of the other entries, in the memory that they already have.
+pub fn Entries.load(edit self, other: Entries, first: Int, stop: Int) {
+  require 0 <= first <= stop <= other.count
+
+  var records = @records.take(), spill = @spill.take()
+  records.clear()
+  spill.clear()
+  if first < stop {
+    records.extend(other.records[other.record(first) - lead..other.record(stop) + overhang])
+    spill.extend(other.spill)
+  }
+
+  self = Entries { ..other, records, spill, count: stop - first }
+}
+
+// Whether the keys strictly increase. The records have to be well formed.
+pub fn Entries.is_sorted(self) -> Bool {
+  for at in 1..@count {
+    if @head(at - 1) < @head(at) { continue }
+    if not @key(at - 1).less(@key(at)) { return false }
+  }
+
+  true
+}
+
+// Whether every record stands for a key. That says nothing of their order.
 pub fn Entries.is_well_formed(self) -> Bool {
   if @count == 0 { return true }
   if @values.offset != @pattern.head_width
@@ -204,6 +231,9 @@ pub fn Entries.is_well_formed(self) -> Bool {
     start = @tail_starts.read(@records, @record(at))
     if size < @pattern.start or start < 0 { return false }
     if max(size - @pattern.end, 0) > @spill.size - @pattern.start - start { return false }
+
+    // A short key's head has to have zeros for the bytes that the key lacks.
+    if size < @pattern.end and @pattern.place(@key(at)) != :at(@head(at)) { return false }
   }
 
   true

@@ -2,8 +2,13 @@ import ./samples { Key }
 
 type Step = put(Key, Int) | remove(Key)
 
-fn Node.entries(self) -> List<(List<u8>, Int)> {
-  List.filled_by(@count, at => (copy @key(at), @value(at)))
+fn Node.plain(self) -> List<(List<u8>, Int)> {
+  List.filled_by(@count(), at => (@key(at), @value(at)))
+}
+
+fn Node.spot_of(self, key: [u8]) -> Spot {
+  :here(spot) = @find(key) else panic("the key is in the node's range")
+  spot
 }
 
 test "a node agrees with a Map" (capacity: Capacity, steps: List<Step>) {
@@ -13,7 +18,7 @@ test "a node agrees with a Map" (capacity: Capacity, steps: List<Step>) {
       :put(sample, _) | :remove(sample) => sample.bytes()
     }
 
-    spot = node.find(key)
+    spot = node.spot_of(key)
     expect spot.is_present == model.has(key)
     expect spot.at == model.count((other, _) => other < key)
 
@@ -28,7 +33,7 @@ test "a node agrees with a Map" (capacity: Capacity, steps: List<Step>) {
       :remove(_) => if spot.is_present { expect node.remove(spot.at) == model.swap_remove(key) }
     }
 
-    expect node.entries() == model.map((other, value) => (copy other, value)).sorted()
+    expect node.plain() == model.map((other, value) => (copy other, value)).sorted()
     expect node.problem() is none
   }
 }
@@ -39,7 +44,7 @@ test "a full node finds each key and each gap, whether or not the heads differ" 
   for n in reverse 0..max_capacity { node.insert(0, "{start}{(2 * n + 1).zero_pad(3)}", n) }
   expect node.is_full()
   for n in 0..=2 * max_capacity {
-    expect node.find("{start}{n.zero_pad(3)}") == Spot { at: n / 2, is_present: n % 2 == 1 }
+    expect node.spot_of("{start}{n.zero_pad(3)}") == Spot { at: n / 2, is_present: n % 2 == 1 }
   }
 }
 
@@ -47,12 +52,12 @@ const new_link = Link { slot: 7, generation: 1 }
 
 fn leaf_of(capacity: Capacity, texts: [Str]) -> Node {
   var node = Node.leaf(capacity)
-  for value, text in texts { node.insert(node.find(text).at, text, value) }
+  for value, text in texts { node.insert(node.spot_of(text).at, text, value) }
   node
 }
 
 fn Node.finds_its_keys(self) -> Bool {
-  List.filled_by(@count, at => at).all(at => @find(@key(at)) == Spot { at, is_present: true })
+  List.filled_by(@count(), at => at).all(at => @spot_of(@key(at)) == Spot { at, is_present: true })
 }
 
 test "a split puts each entry where its key leads, and a merge undoes it" (
@@ -61,47 +66,48 @@ test "a split puts each entry where its key leads, and a merge undoes it" (
 ) {
   var lower = Node.leaf(5)
   for value, sample in samples {
-    spot = lower.find(sample.bytes())
+    spot = lower.spot_of(sample.bytes())
     if not spot.is_present and not lower.is_full() { lower.insert(spot.at, sample.bytes(), value) }
   }
 
   if not lower.is_full() { return }
-  before = lower.entries()
+  before = lower.plain()
   upper = lower.split(key.bytes(), new_link)
 
-  expect lower.entries() + upper.entries() == before
+  expect lower.plain() + upper.plain() == before
   expect not lower.is_full() and not upper.is_full()
-  expect lower.entries().all(((stored, _)) => lower.side_step(stored) is none)
-  expect upper.entries().all(((stored, _)) => lower.side_step(stored) == new_link)
+  expect lower.plain().all(((stored, _)) => lower.side_step(stored) is none)
+  expect upper.plain().all(((stored, _)) => lower.find(stored) == :beyond(new_link))
   expect lower.finds_its_keys() and upper.finds_its_keys()
   expect lower.problem() is none and upper.problem() is none
 
   lower.absorb(upper)
-  expect lower.entries() == before and lower.right is none and lower.problem() is none
+  expect lower.plain() == before and lower.right is none and lower.problem() is none
 }
 
-test "a split passes on the old neighbor, and the heads skip what the range has in common" {
+test "a split passes on the old neighbor" {
   var first = leaf_of(4, ["user/1", "user/2", "user/5", "user/7"])
   _ = first.split("user/0", Link { slot: 1, generation: 0 })
-  for text in ["user/3", "user/4"] { first.insert(first.find(text).at, text, 0) }
+  for text in ["user/3", "user/4"] { first.insert(first.spot_of(text).at, text, 0) }
   second = first.split("user/0", new_link)
 
   expect second.low.utf8() == "user/3"
   expect second.side_step("user/5") == Link { slot: 1, generation: 0 }
-  expect second.prefix_size == 5 and second.finds_its_keys()
+  expect second.finds_its_keys()
 }
 
 test "a key that's beyond all others leaves the lower node nearly full" {
   var node = leaf_of(8, ["a", "b", "c", "d", "e", "f", "g", "h"])
   (key, kept) = each(("z", 7), ("cc", 4))
   _ = node.split(key, new_link)
-  expect node.count == kept
+  expect node.count() == kept
 }
 
 test "a branch sends a key to the last child that doesn't begin above it" {
   var branch = Node.branch(1, 4, Link { slot: 1, generation: 0 })
   branch.insert(1, "m", new_link.to_int())
-  expect ["", "lz", "m", "z"].map(key => branch.find_child(key)) == [0, 0, 1, 1]
+  expect ["", "lz", "m", "z"].map(key => branch.find_child(key))
+    == [0, 0, 1, 1].map(at => Search.here(Spot { at, is_present: true }))
   expect branch.child(1) == new_link
 }
 
@@ -114,13 +120,9 @@ fn problem_after(damage: fn(edit Node)) -> Problem? {
 
 test "damage to a node is noticed" {
   expect problem_after((edit _) => {}) is none
-  expect problem_after((edit node) => { node.count = 9 }) == :overfull
-  expect problem_after((edit node) => { node.ends[1] = 1 }) == :bad_layout
-  expect problem_after((edit node) => { node.ends[0] = -1 }) == :bad_layout
-  expect problem_after((edit node) => node.bytes.push(0)) == :bad_layout
-  expect problem_after((edit node) => { node.heads[2] += 1 }) == :bad_layout
-  expect problem_after((edit node) => { node.heads[4] = 0 }) == :bad_layout
-  expect problem_after((edit node) => { node.prefix_size = 3 }) == :bad_layout
+  expect problem_after((edit node) => for n in 0..5 { node.entries.insert(4 + n, "kd{n}", 0) })
+    == :overfull
+  expect problem_after((edit node) => { node.first_child = new_link }) == :bad_layout
   expect problem_after((edit node) => node.insert(0, "kb", 0)) == :keys_unsorted
   expect problem_after((edit node) => node.insert(0, "ka", 0)) == :keys_unsorted
   expect problem_after((edit node) => node.insert(4, "ke", 0)) == :key_out_of_range

@@ -1,4 +1,4 @@
-// Entries that a scan has copied out of a leaf, so that it can let go of the leaf's lock.
+// Entries with their keys written out in full, on their way from one layout to another.
 pub type Rows { bytes: List<u8> = [], ends: List<Int> = [], values: List<Int> = [] }
 
 pub fn Rows.new() -> Rows { Rows {} }
@@ -15,19 +15,4 @@ pub fn Rows.push(edit self, key: [u8], value: Int) {
   @bytes.extend(key)
   @ends.push(@bytes.size)
   @values.push(value)
-}
-
-// Replaces the rows with a part of a leaf, whose keys begin at the offset `start` in that leaf.
-pub fn Rows.load(edit self, bytes: [u8], start: Int, ends: [Int], values: [Int]) {
-  @clear()
-  @bytes.extend(bytes)
-  @values.extend(values)
-  @ends.extend(ends)
-  for edit end in @ends { end -= start }
-}
-
-pub fn Rows.clear(edit self) {
-  @bytes.clear()
-  @ends.clear()
-  @values.clear()
 }
