@@ -53,7 +53,7 @@ pub fn maintain(workers: Size) uses Nodes, Backlog, tasks { upkeep.maintain(work
 // Tells the background thread that one of the workers has finished.
 pub fn sign_off() uses Backlog { Backlog.sign_off() }
 
-// How many entries fit in a node, from 4 to 64.
+// How many entries fit in a node, from 4 to 256.
 pub type Capacity = node.Capacity
 
 // A handle, which every thread may have a copy of. It panics if it's used with another store than
@@ -61,7 +61,7 @@ pub type Capacity = node.Capacity
 pub type Index { tree: Tree }
 
 // Makes an empty index. Smaller nodes are slower, but let a test split and merge with few keys.
-pub fn Index.new(capacity: Capacity = 64) -> Index uses Nodes, tasks {
+pub fn Index.new(capacity: Capacity = node.max_capacity) -> Index uses Nodes, tasks {
   Index { tree: Tree.new(capacity) }
 }
 

@@ -64,14 +64,14 @@ internal port Nodes {
 
   // The link that `add` will return next.
   next_link(shelf: Int) readonly -> Link
-  add(shelf: Int, tree: TreeId, take node: Box<Node>) -> Link
+  add(shelf: Int, tree: TreeId, take node: Node) -> Link
 
   // Whether the node is still there, on that level, with no room for a key that belongs in it.
   needs_split(shelf: Int, link: Link, level: Size, key: [u8]) readonly -> Bool
-  split(shelf: Int, link: Link, key: [u8], upper: Link) -> Box<Node>
+  split(shelf: Int, link: Link, key: [u8], upper: Link) -> Node
 
   // Puts a new branch in the root's slot, and returns the old root, which has to become `child`.
-  raise_root(shelf: Int, root: Link, child: Link) -> Box<Node>
+  raise_root(shelf: Int, root: Link, child: Link) -> Node
 
   find_family(shelf: Int, parent: Link, child_level: Size, key: [u8]) readonly -> Visit<Family>
   outline(shelf: Int, link: Link) readonly -> Outline?
@@ -79,11 +79,11 @@ internal port Nodes {
   // Removes the parent's entry for `right`, and returns whether the parent is then sparse. Returns
   // none, and changes nothing, unless that entry still follows the one for `left`.
   unlink(shelf: Int, parent: Link, left: Link, right: Link) -> Bool?
-  take_out(shelf: Int, link: Link) -> Box<Node>
+  take_out(shelf: Int, link: Link) -> Node
   absorb(shelf: Int, link: Link, upper: Node)
 
   // These two are for the checker.
-  copy_of(shelf: Int, tree: TreeId, link: Link) readonly -> Box<Node>?
+  copy_of(shelf: Int, tree: TreeId, link: Link) readonly -> Node?
   count(shelf: Int, tree: TreeId) readonly -> Int
 }
 
@@ -182,22 +182,20 @@ pub Shelf is Nodes {
 
   fn next_link(self, _shelf: Int) -> Link { @nodes.next_link() }
 
-  fn add(edit self, _shelf: Int, tree: TreeId, take node: Box<Node>) -> Link {
-    @nodes.add(tree, node)
-  }
+  fn add(edit self, _shelf: Int, tree: TreeId, take node: Node) -> Link { @nodes.add(tree, node) }
 
   fn needs_split(self, _shelf: Int, link: Link, level: Size, key: [u8]) -> Bool {
     node = @nodes.get(link) else return false
     node.level == level and node.is_full() and node.side_step(key) is none
   }
 
-  fn split(edit self, _shelf: Int, link: Link, key: [u8], upper: Link) -> Box<Node> {
-    Box.of(@nodes.at(link).split(key, upper))
+  fn split(edit self, _shelf: Int, link: Link, key: [u8], upper: Link) -> Node {
+    @nodes.at(link).split(key, upper)
   }
 
-  fn raise_root(edit self, _shelf: Int, root: Link, child: Link) -> Box<Node> {
+  fn raise_root(edit self, _shelf: Int, root: Link, child: Link) -> Node {
     edit node = @nodes.at(root)
-    Box.of(replace(edit node, Node.branch(node.level + 1, node.capacity, child)))
+    replace(edit node, Node.branch(node.level + 1, node.capacity, child))
   }
 
   fn find_family(self, _shelf: Int, parent: Link, child_level: Size, key: [u8]) -> Visit<Family> {
@@ -229,12 +227,12 @@ pub Shelf is Nodes {
     branch.count() <= sparse_limit(branch.capacity)
   }
 
-  fn take_out(edit self, _shelf: Int, link: Link) -> Box<Node> { @nodes.take_out(link) }
+  fn take_out(edit self, _shelf: Int, link: Link) -> Node { @nodes.take_out(link) }
 
   fn absorb(edit self, _shelf: Int, link: Link, upper: Node) { @nodes.at(link).absorb(upper) }
 
-  fn copy_of(self, _shelf: Int, tree: TreeId, link: Link) -> Box<Node>? {
-    Box.of(copy try @nodes.get_in_tree(tree, link))
+  fn copy_of(self, _shelf: Int, tree: TreeId, link: Link) -> Node? {
+    copy try @nodes.get_in_tree(tree, link)
   }
 
   fn count(self, _shelf: Int, tree: TreeId) -> Int { @nodes.count(tree) }

@@ -84,7 +84,7 @@ fn check_level(tree: Tree, level: Int, parents: [Reference], edit shape: Shape) 
   children
 }
 
-fn load_sound_node(tree: Tree, level: Int, reference: Reference) -> Box<Node> {
+fn load_sound_node(tree: Tree, level: Int, reference: Reference) -> Node {
   node = Nodes.copy_of(reference.link.shelf(), tree.id, reference.link)
     else fail Flaw { problem: :dangling_link, level, near: reference.low }
   problem: Problem? = if node.level != level {

@@ -79,7 +79,7 @@ test "the root has to be there, and cover every key" {
 
 test "a node that nothing links to is noticed" {
   tree = small_tree()
-  _ = Nodes.add(100, tree.id, Box.of(Node.leaf(4)))
+  _ = Nodes.add(100, tree.id, Node.leaf(4))
   expect check(tree) fails Flaw { problem: :unreachable_node, .. }
 }
 

@@ -11,7 +11,7 @@ import ./entries { Entries, Spot }
 import ./keys
 import ./link { Link }
 
-const max_capacity = 64
+pub const max_capacity = 256
 
 // How many entries fit in a node. Below 4, a quarter of a node would be nothing.
 pub type Capacity = Int where 4 <= it <= max_capacity
@@ -33,6 +33,9 @@ pub type Node {
   // their packing.
   first_child: Link? = none,
   entries: Entries = Entries.empty(),
+
+  // The position just after the entry that was added last. It only guides the next split.
+  after_newest: Count = 0,
 }
 
 pub table Problem  | description: Str {
@@ -130,6 +133,7 @@ pub inline fn Node.insert(edit self, at: Int, key: [u8], value: Int) {
   require not @is_full()
 
   @entries.insert(at - @unpacked(), key, value)
+  @after_newest = at + 1
 }
 
 // Changes an entry's value, and returns the one that it had.
@@ -173,11 +177,13 @@ pub fn Node.absorb(edit self, upper: Node) {
   @right = upper.right
 }
 
-// Keys that arrive in order never come back to the lower node, so it's left nearly full.
+// Keys that arrive in rising order never come back to the lower node, so it's left nearly full. If
+// they arrive in the middle, as one tenant's do before the next tenant's, the node is cut there.
 fn Node.split_point(self, key: [u8]) -> Int {
   count = @count()
-  is_appending = @right is none and @key(count - 1).less(key)
-  if is_appending { count - count.ceil_div(8) } else { count / 2 }
+  at = @entries.find(key).at + @unpacked()
+  if at == count and (@right is none or at == @after_newest) { return count - count.ceil_div(8) }
+  if at == @after_newest { max(at, count / 2) } else { count / 2 }
 }
 
 // Returns the first thing that's wrong with this node, as far as can be told without the others.

@@ -10,8 +10,8 @@ pub type TreeId = tasks.Notify
 // A slot that reaches this generation is retired, since starting over would revive its old links.
 const last_generation = u32.max_value()
 
-// The node is boxed so that growing the list, under the shelf's lock, has little to move.
-type Slot { generation: u32, tree: TreeId, node: Box<Node>? }
+// The node isn't boxed, since that would cost each visit another cache miss.
+type Slot { generation: u32, tree: TreeId, node: Node? }
 
 pub type Slots {
   shelf: Size,
@@ -24,13 +24,14 @@ pub type Slots {
 pub fn Slots.new(shelf: Size) -> Slots { Slots { shelf } }
 
 // Returns none if the node has been merged away since the link was read.
-pub fn Slots.get(self, link: Link) -> edit Node? {
+pub inline fn Slots.get(self, link: Link) -> edit Node? {
+  @slots.prefetch(link.position_on_shelf())
   edit slot = try @slots.get(link.position_on_shelf())
   if slot.generation == link.generation { try slot.node } else { none }
 }
 
 // This is for a link that the user has kept, and so may have brought to the wrong store.
-pub fn Slots.get_in_tree(self, tree: TreeId, link: Link) -> edit Node? {
+pub inline fn Slots.get_in_tree(self, tree: TreeId, link: Link) -> edit Node? {
   if @slots.get(link.position_on_shelf())?.tree == tree { try @get(link) } else { none }
 }
 
@@ -47,7 +48,7 @@ pub fn Slots.next_link(self) -> Link {
   @vacant.last() else Link { slot: u32(@slots.size * shelf_count + @shelf), generation: 0 }
 }
 
-pub fn Slots.add(edit self, tree: TreeId, take node: Box<Node>) -> Link {
+pub fn Slots.add(edit self, tree: TreeId, take node: Node) -> Link {
   link = @next_link()
   slot = Slot { generation: link.generation, tree, node }
   if @vacant.pop() is none { @slots.push(slot) } else { @slots[link.position_on_shelf()] = slot }
@@ -55,7 +56,7 @@ pub fn Slots.add(edit self, tree: TreeId, take node: Box<Node>) -> Link {
 }
 
 // Removes a node. No link to it finds anything afterward, even once its slot is in use again.
-pub fn Slots.take_out(edit self, link: Link) -> Box<Node> {
+pub fn Slots.take_out(edit self, link: Link) -> Node {
   require @get(link) is not none
   claim @get(link) is none
 

@@ -1,4 +1,4 @@
-fn new_leaf() -> Box<Node> { Box.of(Node.leaf(4)) }
+fn new_leaf() -> Node { Node.leaf(4) }
 
 test "a link to a node that's gone doesn't find the node that takes its slot" {
   var slots = Slots.new(5)

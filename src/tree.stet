@@ -22,8 +22,8 @@ pub type Task =
 
 pub fn Tree.new(capacity: Capacity) -> Tree {
   id = tasks.Notify.new()
-  leaf = Nodes.add(Nodes.pick_shelf(0, 0), id, Box.of(Node.leaf(capacity)))
-  root = Nodes.add(Nodes.pick_shelf(leaf.shelf(), 1), id, Box.of(Node.branch(1, capacity, leaf)))
+  leaf = Nodes.add(Nodes.pick_shelf(0, 0), id, Node.leaf(capacity))
+  root = Nodes.add(Nodes.pick_shelf(leaf.shelf(), 1), id, Node.branch(1, capacity, leaf))
   Tree { id, root }
 }
 
