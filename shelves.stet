@@ -126,7 +126,7 @@ pub Shelf is Nodes {
   ) -> Visit<Stored> {
     edit node = @nodes.get(link) else return :start_over
     if node.level != level { return :start_over }
-    spot = match node.find(key) {
+    spot = match node.find(key, :change) {
       :here(found) => found
       :beyond(right) => return :go_to(right)
     }
@@ -145,7 +145,7 @@ pub Shelf is Nodes {
 
   fn remove(edit self, _shelf: Int, link: Link, key: [u8]) -> Visit<Removed?> {
     edit leaf = @nodes.get(link) else return :start_over
-    spot = match leaf.find(key) {
+    spot = match leaf.find(key, :change) {
       :here(found) => found
       :beyond(right) => return :go_to(right)
     }
@@ -165,7 +165,7 @@ pub Shelf is Nodes {
     edit rows: Entries,
   ) -> Visit<Neighbor?> {
     leaf = @nodes.get_in_tree(tree, link) else return :start_over
-    spot = match leaf.find(start) {
+    spot = match leaf.find(start, :scan) {
       :here(found) => found
       :beyond(right) => return :go_to(right)
     }

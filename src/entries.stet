@@ -4,6 +4,7 @@
 // only as many bytes as this node needs, so a search reads few cache lines. An entry that doesn't
 // fit the layout has the records packed again, in one that it does fit.
 
+import ./buckets { Buckets }
 import ./column { Column, overhang }
 import ./pattern { Pattern, max_window, top_bytes }
 import ./rows { Rows }
@@ -13,13 +14,22 @@ const lead = 8
 
 const cache_line = 64
 
+type Position = Int where 0 <= it <= u16.max_value()
+
 // Where a key is among the entries, or else where it would go.
-pub data Spot { at: Size, is_present: Bool }
+pub data Spot { at: Position, is_present: Bool }
+
+// What a search is for, which decides the records that it starts to load.
+pub type Purpose = look_up | change | scan
 
 pub type Entries {
   records: List<u8> = [],
-  pub readonly count: Size = 0,
+  pub readonly count: u16 = 0,
   stride: u8 = 0,
+
+  // Where the first record begins. There's room at both ends, so a change moves the fewer records.
+  origin: u16 = lead,
+  buckets: Buckets = Buckets.empty(),
   pattern: Pattern = Pattern.empty(),
   values: Column = Column {},
   sizes: Column = Column {},
@@ -50,8 +60,9 @@ pub fn Entries.of(rows: Rows, first: Int, stop: Int) -> Entries {
   values = Column.covering(lowest, highest, pattern.head_width)
   sizes = Column.covering(shortest, longest, values.end())
   tail_starts = Column.covering(0, 2 * tail_bytes, sizes.end())
-  var entries = Entries { count, stride: tail_starts.end(), pattern, values, sizes, tail_starts }
-  entries.make_room(count)
+  stride = tail_starts.end()
+  var entries = Entries { count: u16(count), stride, pattern, values, sizes, tail_starts }
+  entries.records = List.filled(entries.record(count) + overhang, 0)
   entries.spill.reserve_exact(pattern.start + tail_bytes)
   entries.spill.extend(rows.key(first)[..pattern.start])
   for at in 0..count {
@@ -60,6 +71,7 @@ pub fn Entries.of(rows: Rows, first: Int, stop: Int) -> Entries {
     entries.write(at, head, key, rows.value(first + at))
   }
 
+  entries.deal_buckets()
   entries
 }
 
@@ -67,11 +79,6 @@ pub fn Entries.of(rows: Rows, first: Int, stop: Int) -> Entries {
 pub fn Entries.unpack(self, first: Int, stop: Int, edit rows: Rows) {
   var key = List<u8>()
   for at in first..stop { rows.push(key[..@write_key(at, edit key)], @value(at)) }
-}
-
-// Starts to load the records, so that the cache misses of a search overlap instead of queuing up.
-pub inline fn Entries.prefetch(self) {
-  for at in 0..@record(@count) by cache_line { @records.prefetch(at) }
 }
 
 pub inline fn Entries.value(self, at: Int) -> Int {
@@ -99,7 +106,7 @@ pub inline fn Entries.write_key(self, at: Int, edit buffer: List<u8>) -> Size {
   size
 }
 
-pub inline fn Entries.find(self, key: [u8]) -> Spot {
+pub inline fn Entries.find(self, key: [u8], purpose: Purpose = :look_up) -> Spot {
   if @count == 0 { return Spot { at: 0, is_present: false } }
   if not @has_prefix(key) {
     return Spot { at: if key.less(@prefix()) { 0 } else { @count }, is_present: false }
@@ -111,16 +118,33 @@ pub inline fn Entries.find(self, key: [u8]) -> Spot {
     :above_all => return Spot { at: @count, is_present: false }
   }
 
-  at = @count_heads_below(head)
-  if not fits or at == @count or @head(at) != head { return Spot { at, is_present: false } }
+  (first, stop) = @buckets.range_of(head)
+  match purpose {
+    :look_up => @prefetch(first, stop)
+    :change => if Int(first) + stop < @count {
+      @prefetch(0, stop)
+    } else {
+      @prefetch(first, @count)
+    }
+    :scan => @prefetch(first, @count)
+  }
+
+  at = @first_not_below(head, first, stop)
+  if not fits or at == stop or @head(at) != head { return Spot { at, is_present: false } }
   if key.size <= @pattern.end and key.size == @size_of(at) { return Spot { at, is_present: true } }
-  @find_among_equal_heads(at, head, key)
+  @find_among_equal_heads(at, stop, head, key)
 }
 
 // Only the tails can tell apart keys with one head, or else the sizes if they end in zeros.
-fn Entries.find_among_equal_heads(self, first: Size, head: u64, key: [u8]) -> Spot {
+fn Entries.find_among_equal_heads(
+  self,
+  first: Position,
+  stop: Position,
+  head: u64,
+  key: [u8],
+) -> Spot {
   tail = @pattern.tail_of(key)
-  var low = first, high = @count
+  var low = first, high = stop
   while low < high {
     // Few keys share a head, so this looks close to the first before it halves the rest.
     middle = low + min(high - low, low - first) / 2
@@ -144,12 +168,17 @@ pub fn Entries.insert(edit self, at: Int, key: [u8], value: Int) {
 
   head = @head_if_it_fits(key) else return @repack_with(at, key, value)
   if not @values.fits(value) { @widen_values(value) }
-  if @record(@count + 1) + overhang > @records.size { @make_room(@count + 8 + @count / 8) }
-  if at < @count {
+  if 2 * at < @count {
+    if @origin < lead + @stride { @make_room(at) }
+    @records.copy_items(@origin, @origin - @stride, at * @stride)
+    @origin -= @stride
+  } else {
+    if @record(@count + 1) + overhang > @records.size { @make_room(at) }
     @records.copy_items(@record(at), @record(at + 1), (@count - at) * @stride)
   }
 
   @count += 1
+  @buckets.add(head)
   @write(at, head, key, value)
 }
 
@@ -165,8 +194,15 @@ pub fn Entries.replace(edit self, at: Int, value: Int) -> Int {
 pub fn Entries.remove(edit self, at: Int) -> Int {
   value = @value(at)
   @dead_bytes += max(@size_of(at) - @pattern.end, 0)
+  @buckets.remove(@head(at))
   @count -= 1
-  @records.copy_items(@record(at + 1), @record(at), (@count - at) * @stride)
+  if 2 * at < @count {
+    @records.copy_items(@origin, @origin + @stride, at * @stride)
+    @origin += @stride
+  } else {
+    @records.copy_items(@record(at + 1), @record(at), (@count - at) * @stride)
+  }
+
   if @dead_bytes > @spill.size / 2 { @append(Entries {}) }
   value
 }
@@ -201,7 +237,7 @@ pub fn Entries.load(edit self, other: Entries, first: Int, stop: Int) {
     spill.extend(other.spill)
   }
 
-  self = Entries { ..other, records, spill, count: stop - first }
+  self = Entries { ..other, records, spill, count: u16(stop - first), origin: lead }
 }
 
 // Whether the keys strictly increase. The records have to be well formed.
@@ -221,6 +257,7 @@ pub fn Entries.is_well_formed(self) -> Bool {
       or @sizes.offset != @values.end()
       or @tail_starts.offset != @sizes.end()
       or @stride != @tail_starts.end()
+      or @origin < lead
       or @record(@count) + overhang > @records.size
       or @pattern.start > @spill.size {
     return false
@@ -232,6 +269,9 @@ pub fn Entries.is_well_formed(self) -> Bool {
     if size < @pattern.start or start < 0 { return false }
     if max(size - @pattern.end, 0) > @spill.size - @pattern.start - start { return false }
 
+    (first, stop) = @buckets.range_of(@head(at))
+    if not (first <= at < stop <= @count) { return false }
+
     // A short key's head has to have zeros for the bytes that the key lacks.
     if size < @pattern.end and @pattern.place(@key(at)) != :at(@head(at)) { return false }
   }
@@ -239,13 +279,13 @@ pub fn Entries.is_well_formed(self) -> Bool {
   true
 }
 
-inline fn Entries.record(self, at: Int) -> Int { lead + at * @stride }
+inline fn Entries.record(self, at: Int) -> Int { @origin + at * @stride }
 
 // A head is stored with its lowest byte first. So this is the head in the top bytes of a number,
 // above some bytes that don't matter.
-inline fn Entries.rough_head(self, at: Int) -> u64 {
-  @records.load_le64(at * @stride + @pattern.head_width)
-}
+inline fn Entries.rough_head(self, at: Int) -> u64 { @records.load_le64(@head_offset(at)) }
+
+inline fn Entries.head_offset(self, at: Int) -> Int { @record(at) + @pattern.head_width - 8 }
 
 inline fn Entries.head(self, at: Int) -> u64 { @rough_head(at) & top_bytes(@pattern.head_width) }
 
@@ -262,22 +302,37 @@ fn Entries.tail(self, at: Int) -> [u8] {
   @spill[start..start + max(@size_of(at) - @pattern.end, 0)]
 }
 
+// Starts to load these records, so that their cache misses overlap instead of queuing up.
+inline fn Entries.prefetch(self, first: Position, stop: Position) {
+  var at = @record(first) - lead
+  while at < @record(stop) + cache_line {
+    @records.prefetch(at)
+    at += cache_line
+  }
+}
+
 // The outcome of each comparison is added in, since a branch on it couldn't be predicted.
-inline fn Entries.count_heads_below(self, head: u64) -> Size {
-  if @rough_head(@count - 1) < head { return @count }
-  var low = 0, size = @count
+inline fn Entries.first_not_below(self, head: u64, first: Position, stop: Position) -> Position {
+  if stop == @count and @rough_head(stop - 1) < head { return stop }
+  var low = Int(first), offset = @head_offset(first), size = Int(stop) - first
+  if size <= 0 { return first }
   while size > 1 {
     half = size >> 1
-    low += half & -Int(@rough_head(low + half - 1) < head)
+    step = half * @stride
+    is_below = -Int(@records.load_le64(offset + step) < head)
+    offset += step & is_below
+    low += half & is_below
     size -= half
   }
 
-  low
+  low + Int(@records.load_le64(offset) < head)
 }
+
+fn Entries.deal_buckets(edit self) { @buckets = Buckets.of(@count, at => @head(at)) }
 
 // Returns the key's head, unless the layout has no room for the key.
 inline fn Entries.head_if_it_fits(self, key: [u8]) -> u64? {
-  if not @has_prefix(key) or not @sizes.fits(key.size) { return none }
+  if @count == 0 or not @has_prefix(key) or not @sizes.fits(key.size) { return none }
   if key.size > @pattern.end and not @tail_starts.fits(@spill.size - @pattern.start) { return none }
   if @pattern.place(key) is :at(head) { head } else { none }
 }
@@ -297,14 +352,23 @@ inline fn Entries.write(edit self, at: Int, head: u64, key: [u8], value: Int) {
 
 inline fn Entries.write_head(edit self, at: Int, head: u64) {
   before = @rough_head(at) & ~top_bytes(@pattern.head_width)
-  @records.store_le64(at * @stride + @pattern.head_width, head | before)
+  @records.store_le64(@head_offset(at), head | before)
 }
 
-// A list that doubled as it grew would leave a quarter of an index's memory unused.
-fn Entries.make_room(edit self, count: Int) {
-  size = @record(count) + overhang
-  @records.reserve_exact(size - @records.size)
-  @records.grow_to(size, 0)
+// Moves the records to a list with room for an eighth more, on the side where they're arriving. A
+// list that doubled as it grew would leave a quarter of an index's memory unused.
+fn Entries.make_room(edit self, arriving_at: Int) {
+  room = (8 + Int(@count) / 8) * @stride
+  front = if arriving_at == @count { 0 } else if arriving_at == 0 { room } else { room / 2 }
+  size = @record(@count) - @origin
+  var records = List<u8>()
+  records.reserve_exact(lead + size + room + overhang)
+  records.grow_by(lead + front, 0)
+  records.extend(@records[@origin..@origin + size])
+  records.grow_by(room - front + overhang, 0)
+  @records = records
+  @origin = u16(lead + front)
+  @deal_buckets()
 }
 
 fn Entries.repack_with(edit self, at: Int, key: [u8], value: Int) {
@@ -322,7 +386,8 @@ fn Entries.widen_values(edit self, value: Int) {
   @sizes.offset = @values.end()
   @tail_starts.offset = @sizes.end()
   @stride = @tail_starts.end()
-  @make_room(@count + 1)
+  @origin = lead
+  @records = List.filled(@record(@count) + overhang, 0)
   for at in 0..@count {
     @write_head(at, narrow.head(at))
     @values.write(edit @records, @record(at), narrow.value(at))

@@ -7,7 +7,7 @@
 // that range and a merge takes in the neighbor's, so `low` never changes. That's why a thread with
 // an outdated link only ever has to step to the right.
 
-import ./entries { Entries, Spot }
+import ./entries { Entries, Purpose, Spot }
 import ./keys
 import ./link { Link }
 
@@ -108,8 +108,8 @@ pub type Search = here(Spot) | beyond(Link)
 
 // The key mustn't be below the node's range. One that's below an entry is in the range, so most
 // searches needn't read the upper limit.
-pub inline fn Node.find(self, key: [u8]) -> Search {
-  spot = @find_packed(key)
+pub inline fn Node.find(self, key: [u8], purpose: Purpose = :look_up) -> Search {
+  spot = @entries.find(key, purpose)
   if spot.at == @entries.count and @side_step(key) is some(right) { return :beyond(right) }
   if @first_child is none { return :here(spot) }
   if key == @low { return :here(Spot { at: 0, is_present: true }) }
@@ -118,7 +118,7 @@ pub inline fn Node.find(self, key: [u8]) -> Search {
 
 // The same for a branch, but with the position of the child to look in.
 pub inline fn Node.find_child(self, key: [u8]) -> Search {
-  spot = @find_packed(key)
+  spot = @entries.find(key)
   if spot.at == @entries.count and @side_step(key) is some(right) { return :beyond(right) }
   :here(Spot { at: spot.at + Int(spot.is_present), is_present: true })
 }
@@ -203,8 +203,3 @@ pub fn Node.problem(self) -> Problem? {
 
 // How many entries come before the packed ones.
 inline fn Node.unpacked(self) -> Int { Int(@first_child is not none) }
-
-inline fn Node.find_packed(self, key: [u8]) -> Spot {
-  @entries.prefetch()
-  @entries.find(key)
-}
