@@ -102,7 +102,7 @@ pub Shelf is Nodes {
   fn find_child(self, _shelf: Int, tree: TreeId, link: Link, key: [u8]) -> Visit<Child> {
     branch = @nodes.get_in_tree(tree, link) else return :start_over
     match branch.find_child(key) {
-      :here(spot) => :done(Child { link: branch.child(spot.at), level: branch.level - 1 })
+      :here(number) => :done(Child { link: branch.child(number), level: branch.level - 1 })
       :beyond(right) => :go_to(right)
     }
   }
@@ -202,7 +202,7 @@ pub Shelf is Nodes {
     branch = @nodes.get(parent) else return :start_over
     if branch.level != child_level + 1 { return :start_over }
     at = match branch.find_child(key) {
-      :here(spot) => spot.at
+      :here(number) => number
       :beyond(right) => return :go_to(right)
     }
 
@@ -221,9 +221,9 @@ pub Shelf is Nodes {
 
   fn unlink(edit self, _shelf: Int, parent: Link, left: Link, right: Link) -> Bool? {
     edit branch = try @nodes.get(parent)
-    at = try branch.position_of_child(right)
+    at = try branch.number_of_child(right)
     if at == 0 or branch.child(at - 1) != left { return none }
-    _ = branch.remove(at)
+    _ = branch.remove(at - 1)
     branch.count() <= sparse_limit(branch.capacity)
   }
 

@@ -6,15 +6,17 @@
 import masks
 
 const bucket_count = 16
-const highest_rank = u16.max_value()
+
+// Ranks are signed, since every processor can compare a row of those at once.
+const highest_rank = i16.max_value()
 
 pub type Buckets {
-  // A head's rank is the top 16 bits of its distance from `base`.
+  // A head's rank is the top 15 bits of its distance from `base`.
   base: u64 = 0,
   shift: u8 = 0,
 
   // The highest rank in each bucket, and the position after its last record.
-  limits: [u16; bucket_count] = [highest_rank; bucket_count],
+  limits: [i16; bucket_count] = [highest_rank; bucket_count],
   ends: [u16; bucket_count] = [0; bucket_count],
 } where shift < 64
 
@@ -24,7 +26,7 @@ pub fn Buckets.empty() -> Buckets { Buckets {} }
 pub inline fn Buckets.of(count: u16, head_at: fn(Int) -> u64) -> Buckets {
   if count < bucket_count { return Buckets { ends: [count; bucket_count] } }
   base = head_at(0)
-  shift = u8(max((head_at(count - 1) - base).bit_width() - 16, 0))
+  shift = u8(max((head_at(count - 1) - base).bit_width() - 15, 0))
   var buckets = Buckets { base, shift, ends: [count; bucket_count] }, end = 0
   for number in 0..bucket_count - 1 {
     end = max(end, Int(count) * (number + 1) / bucket_count)
@@ -41,7 +43,7 @@ pub inline fn Buckets.of(count: u16, head_at: fn(Int) -> u64) -> Buckets {
 // smaller heads, and all after them have larger ones.
 pub inline fn Buckets.range_of(self, head: u64) -> (u16, u16) {
   rank = @rank(head)
-  number = masks.bitmask_x16(k => @limits[k] >= rank).trailing_zeros()
+  number = masks.bitmask_x16(k => rank > @limits[k]).count_ones()
   (if number == 0 { 0 } else { @ends[number - 1] }, @ends[number])
 }
 
@@ -56,6 +58,6 @@ pub inline fn Buckets.remove(edit self, head: u64) {
 }
 
 // A head that's outside the range of those that the table was made for goes in the nearest bucket.
-inline fn Buckets.rank(self, head: u64) -> u16 {
-  u16(min(head.saturating_sub(@base) >> @shift, u64(highest_rank)))
+inline fn Buckets.rank(self, head: u64) -> i16 {
+  i16(min(head.saturating_sub(@base) >> @shift, u64(highest_rank)))
 }

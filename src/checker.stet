@@ -69,8 +69,8 @@ fn check_level(tree: Tree, level: Int, parents: [Reference], edit shape: Shape) 
       shape.keys += node.count()
     } else {
       shape.branches += 1
-      for at in 0..node.count() {
-        children.push(Reference { low: node.key(at), link: node.child(at) })
+      for number in 0..node.count() {
+        children.push(Reference { low: node.low_of_child(number), link: node.child(number) })
       }
     }
 

@@ -44,14 +44,23 @@ test "a branch's entry has to have both its child's link and its child's first k
   expect check(tree) fails Flaw { problem: :stray_child, level: 0, .. }
 }
 
+// Returns the tree with another root, whose only child is the one that `pick` makes of its link.
+fn with_first_child(tree: Tree, pick: fn(Link) -> Link) -> Tree {
+  Tree { ..tree, root: Nodes.add(9, tree.id, Node.branch(1, 4, pick(Nodes.next_link(9)))) }
+}
+
 test "a level has to begin with its first node" {
   tree = small_tree()
-  set_child(tree, "", leaf_for(tree, "d"))
-  expect check(tree) fails Flaw { problem: :wrong_range, .. }
-  set_child(tree, "", tree.root)
-  expect check(tree) fails Flaw { problem: :wrong_level, .. }
-  set_child(tree, "", leaf_for(small_tree(), "a"))
-  expect check(tree) fails Flaw { problem: :dangling_link, .. }
+  expect check(with_first_child(tree, _ => leaf_for(tree, "d"))) fails Flaw {
+    problem: :wrong_range,
+    ..,
+  }
+
+  expect check(with_first_child(tree, root => root)) fails Flaw { problem: :wrong_level, .. }
+  expect check(with_first_child(tree, _ => leaf_for(small_tree(), "a"))) fails Flaw {
+    problem: :dangling_link,
+    ..,
+  }
 }
 
 test "side links that go round in a circle are noticed" {

@@ -4,6 +4,7 @@
 // only as many bytes as this node needs, so a search reads few cache lines. An entry that doesn't
 // fit the layout has the records packed again, in one that it does fit.
 
+import hint
 import ./buckets { Buckets }
 import ./column { Column, overhang }
 import ./pattern { Pattern, max_window, top_bytes }
@@ -22,16 +23,21 @@ pub data Spot { at: Position, is_present: Bool }
 // What a search is for, which decides the records that it starts to load.
 pub type Purpose = look_up | change | scan
 
+// The fields that a search reads come first, so that they share cache lines.
 pub type Entries {
   records: List<u8> = [],
   pub readonly count: u16 = 0,
-  stride: u8 = 0,
 
   // Where the first record begins. There's room at both ends, so a change moves the fewer records.
   origin: u16 = lead,
+  stride: u8 = 0,
+
+  // The size of every key, if each one exactly fills the pattern's window. A head is then all that
+  // there is to compare. Otherwise it's -1.
+  even_size: i8 = -1,
+  values: Column = Column {},
   buckets: Buckets = Buckets.empty(),
   pattern: Pattern = Pattern.empty(),
-  values: Column = Column {},
   sizes: Column = Column {},
   tail_starts: Column = Column {},
 
@@ -62,6 +68,10 @@ pub fn Entries.of(rows: Rows, first: Int, stop: Int) -> Entries {
   tail_starts = Column.covering(0, 2 * tail_bytes, sizes.end())
   stride = tail_starts.end()
   var entries = Entries { count: u16(count), stride, pattern, values, sizes, tail_starts }
+  if pattern.start == 0 and shortest == longest and longest == pattern.end {
+    entries.even_size = i8(longest)
+  }
+
   entries.records = List.filled(entries.record(count) + overhang, 0)
   entries.spill.reserve_exact(pattern.start + tail_bytes)
   entries.spill.extend(rows.key(first)[..pattern.start])
@@ -107,6 +117,21 @@ pub inline fn Entries.write_key(self, at: Int, edit buffer: List<u8>) -> Size {
 }
 
 pub inline fn Entries.find(self, key: [u8], purpose: Purpose = :look_up) -> Spot {
+  head = @even_head(key) else return @find_uneven(key, purpose)
+  at = @count_heads_up_to(head, purpose)
+  if at > 0 and @head(at - 1) == head { return Spot { at: at - 1, is_present: true } }
+  Spot { at, is_present: false }
+}
+
+// Returns how many of the keys aren't above this one.
+pub inline fn Entries.count_up_to(self, key: [u8]) -> Int {
+  if @even_head(key) is some(head) { return @count_heads_up_to(head, :look_up) }
+  spot = @find_uneven(key, :look_up)
+  spot.at + Int(spot.is_present)
+}
+
+fn Entries.find_uneven(self, key: [u8], purpose: Purpose) -> Spot {
+  hint.no_inline()
   if @count == 0 { return Spot { at: 0, is_present: false } }
   if not @has_prefix(key) {
     return Spot { at: if key.less(@prefix()) { 0 } else { @count }, is_present: false }
@@ -118,33 +143,16 @@ pub inline fn Entries.find(self, key: [u8], purpose: Purpose = :look_up) -> Spot
     :above_all => return Spot { at: @count, is_present: false }
   }
 
-  (first, stop) = @buckets.range_of(head)
-  match purpose {
-    :look_up => @prefetch(first, stop)
-    :change => if Int(first) + stop < @count {
-      @prefetch(0, stop)
-    } else {
-      @prefetch(first, @count)
-    }
-    :scan => @prefetch(first, @count)
-  }
-
-  at = @first_not_below(head, first, stop)
-  if not fits or at == stop or @head(at) != head { return Spot { at, is_present: false } }
+  at = if head == 0 { 0 } else { @count_heads_up_to(head - 1, purpose) }
+  if not fits or at == @count or @head(at) != head { return Spot { at, is_present: false } }
   if key.size <= @pattern.end and key.size == @size_of(at) { return Spot { at, is_present: true } }
-  @find_among_equal_heads(at, stop, head, key)
+  @find_among_equal_heads(at, head, key)
 }
 
 // Only the tails can tell apart keys with one head, or else the sizes if they end in zeros.
-fn Entries.find_among_equal_heads(
-  self,
-  first: Position,
-  stop: Position,
-  head: u64,
-  key: [u8],
-) -> Spot {
+fn Entries.find_among_equal_heads(self, first: Position, head: u64, key: [u8]) -> Spot {
   tail = @pattern.tail_of(key)
-  var low = first, high = stop
+  var low = first, high = Int(@count)
   while low < high {
     // Few keys share a head, so this looks close to the first before it halves the rest.
     middle = low + min(high - low, low - first) / 2
@@ -163,7 +171,7 @@ fn Entries.find_among_equal_heads(
 }
 
 // Adds an entry at the spot that `find` gave for its key.
-pub fn Entries.insert(edit self, at: Int, key: [u8], value: Int) {
+pub inline fn Entries.insert(edit self, at: Int, key: [u8], value: Int) {
   require 0 <= at <= @count
 
   head = @head_if_it_fits(key) else return @repack_with(at, key, value)
@@ -183,7 +191,7 @@ pub fn Entries.insert(edit self, at: Int, key: [u8], value: Int) {
 }
 
 // Changes an entry's value, and returns the one that it had.
-pub fn Entries.replace(edit self, at: Int, value: Int) -> Int {
+pub inline fn Entries.replace(edit self, at: Int, value: Int) -> Int {
   before = @value(at)
   if not @values.fits(value) { @widen_values(value) }
   @values.write(edit @records, @record(at), value)
@@ -191,9 +199,9 @@ pub fn Entries.replace(edit self, at: Int, value: Int) -> Int {
 }
 
 // Removes an entry, and returns its value.
-pub fn Entries.remove(edit self, at: Int) -> Int {
+pub inline fn Entries.remove(edit self, at: Int) -> Int {
   value = @value(at)
-  @dead_bytes += max(@size_of(at) - @pattern.end, 0)
+  tail_size = if @even_size < 0 { @tail(at).size } else { 0 }
   @buckets.remove(@head(at))
   @count -= 1
   if 2 * at < @count {
@@ -203,7 +211,11 @@ pub fn Entries.remove(edit self, at: Int) -> Int {
     @records.copy_items(@record(at + 1), @record(at), (@count - at) * @stride)
   }
 
-  if @dead_bytes > @spill.size / 2 { @append(Entries {}) }
+  if tail_size > 0 {
+    @dead_bytes += tail_size
+    if @dead_bytes > @spill.size / 2 { @append(Entries {}) }
+  }
+
   value
 }
 
@@ -267,6 +279,10 @@ pub fn Entries.is_well_formed(self) -> Bool {
     size = @sizes.read(@records, @record(at))
     start = @tail_starts.read(@records, @record(at))
     if size < @pattern.start or start < 0 { return false }
+    if @even_size >= 0 and (size != @even_size or size != @pattern.end or @pattern.start > 0) {
+      return false
+    }
+
     if max(size - @pattern.end, 0) > @spill.size - @pattern.start - start { return false }
 
     (first, stop) = @buckets.range_of(@head(at))
@@ -302,36 +318,58 @@ fn Entries.tail(self, at: Int) -> [u8] {
   @spill[start..start + max(@size_of(at) - @pattern.end, 0)]
 }
 
-// Starts to load these records, so that their cache misses overlap instead of queuing up.
-inline fn Entries.prefetch(self, first: Position, stop: Position) {
-  var at = @record(first) - lead
-  while at < @record(stop) + cache_line {
-    @records.prefetch(at)
-    at += cache_line
-  }
+inline fn Entries.even_head(self, key: [u8]) -> u64? {
+  if key.size == @even_size { @pattern.head_of_window(key) } else { none }
 }
 
-// The outcome of each comparison is added in, since a branch on it couldn't be predicted.
-inline fn Entries.first_not_below(self, head: u64, first: Position, stop: Position) -> Position {
-  if stop == @count and @rough_head(stop - 1) < head { return stop }
-  var low = Int(first), offset = @head_offset(first), size = Int(stop) - first
-  if size <= 0 { return first }
-  while size > 1 {
-    half = size >> 1
-    step = half * @stride
-    is_below = -Int(@records.load_le64(offset + step) < head)
-    offset += step & is_below
-    low += half & is_below
-    size -= half
+inline fn Entries.count_heads_up_to(self, head: u64, purpose: Purpose) -> Position {
+  (first, stop) = @buckets.range_of(head)
+  if stop == 0 { return 0 }
+  @prefetch(first, stop, purpose)
+
+  heads = @records[@head_offset(0)..]
+  limit = head | column.mask(8 - @pattern.head_width)
+
+  // `last` is the last record that's known not to be above the head.
+  var last = Int(first) - 1, high = Int(stop) - 1
+  while high - last > 31 {
+    middle = (last + high + 1) >> 1
+    if heads.load_le64(middle * @stride) <= limit { last = middle } else { high = middle - 1 }
   }
 
-  low + Int(@records.load_le64(offset) < head)
+  // These steps have no branch, since nothing could predict one.
+  for step in [16, 8, 4, 2, 1] {
+    next = min(last + step, high)
+    last = if heads.load_le64(next * @stride) <= limit { next } else { last }
+  }
+
+  last + 1
+}
+
+// Starts to load a bucket's records, and those that will be moved or copied, so that their cache
+// misses overlap instead of queuing up.
+inline fn Entries.prefetch(self, first: Position, stop: Position, purpose: Purpose) {
+  var low = @record(first) - lead, high = @record(stop)
+  match purpose {
+    :look_up => {
+      for at in [low, (low + high) >> 1, high] { @records.prefetch(at) }
+      return
+    }
+    :change => if first + stop < @count { low = @origin } else { high = @record(@count) }
+    :scan => high = @record(@count)
+  }
+
+  while low < high + cache_line {
+    @records.prefetch(low)
+    low += cache_line
+  }
 }
 
 fn Entries.deal_buckets(edit self) { @buckets = Buckets.of(@count, at => @head(at)) }
 
 // Returns the key's head, unless the layout has no room for the key.
 inline fn Entries.head_if_it_fits(self, key: [u8]) -> u64? {
+  if key.size == @even_size { return @pattern.head_of_window(key) }
   if @count == 0 or not @has_prefix(key) or not @sizes.fits(key.size) { return none }
   if key.size > @pattern.end and not @tail_starts.fits(@spill.size - @pattern.start) { return none }
   if @pattern.place(key) is :at(head) { head } else { none }
@@ -347,7 +385,7 @@ inline fn Entries.write(edit self, at: Int, head: u64, key: [u8], value: Int) {
     @tail_starts.write(edit @records, @record(at), start)
   }
 
-  if key.size > @pattern.end { @spill.extend(key[@pattern.end..]) }
+  if @even_size < 0 and key.size > @pattern.end { @spill.extend(key[@pattern.end..]) }
 }
 
 inline fn Entries.write_head(edit self, at: Int, head: u64) {

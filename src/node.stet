@@ -20,23 +20,24 @@ pub type Count = Int where 0 <= it <= max_capacity
 // The next node on the same level, and the key at which its range begins.
 pub data Neighbor { low: List<u8>, link: Link }
 
+// The fields that a search reads come first, so that they share cache lines.
 pub type Node {
   // Leaves are on level 0.
-  pub readonly level: Size,
-  pub readonly low: List<u8> = [],
+  pub readonly level: u16,
+  pub readonly capacity: u16,
+
+  // The position just after the entry that was added last. It only guides the next split.
+  after_newest: u16 = 0,
+  entries: Entries = Entries.empty(),
+
+  // A branch's first child has no entry. Its key would be `low`, which is often unlike the others
+  // and would spoil their packing.
+  first_child: Link? = none,
 
   // This is none for the last node of a level, whose range has no upper limit.
   pub readonly right: Neighbor? = none,
-  pub readonly capacity: Capacity,
-
-  // A branch's first entry, whose key is `low`. That's often unlike the other keys, and would spoil
-  // their packing.
-  first_child: Link? = none,
-  entries: Entries = Entries.empty(),
-
-  // The position just after the entry that was added last. It only guides the next split.
-  after_newest: Count = 0,
-}
+  pub readonly low: List<u8> = [],
+} where 4 <= capacity <= max_capacity
 
 pub table Problem  | description: Str {
   overfull         | "a node has more entries than fit in it"
@@ -52,14 +53,15 @@ pub table Problem  | description: Str {
 }
 
 // Returns an empty leaf that covers every key.
-pub fn Node.leaf(capacity: Capacity) -> Node { Node { level: 0, capacity } }
+pub fn Node.leaf(capacity: Capacity) -> Node { Node { level: 0, capacity: u16(capacity) } }
 
 // Returns a branch that covers every key with one child.
 pub fn Node.branch(level: Size, capacity: Capacity, child: Link) -> Node {
-  Node { level, capacity, first_child: child }
+  Node { level: u16(level), capacity: u16(capacity), first_child: child }
 }
 
-pub inline fn Node.count(self) -> Size { @entries.count + @unpacked() }
+// The number of keys in a leaf, or of children in a branch.
+pub inline fn Node.count(self) -> Size { @entries.count + Int(@level > 0) }
 
 pub fn Node.is_full(self) -> Bool { @count() >= @capacity }
 
@@ -81,46 +83,42 @@ pub fn Node.side_step(self, key: [u8]) -> Link? {
   if @right is some(right) and not key.less(right.low) { right.link } else { none }
 }
 
-pub fn Node.key(self, at: Int) -> List<u8> {
-  if at < @unpacked() { @low } else { @entries.key(at - @unpacked()) }
+pub inline fn Node.value(self, at: Int) -> Int { @entries.value(at) }
+
+pub inline fn Node.child(self, number: Int) -> Link {
+  if number > 0 { return Link.from_int(@value(number - 1)) }
+  @first_child else panic("a branch has a first child")
 }
 
-pub inline fn Node.value(self, at: Int) -> Int {
-  if at == 0 and @first_child is some(link) {
-    link.to_int()
-  } else {
-    @entries.value(at - @unpacked())
-  }
+// The key at which a child's range begins.
+pub fn Node.low_of_child(self, number: Int) -> List<u8> {
+  if number > 0 { @entries.key(number - 1) } else { @low }
 }
 
-pub inline fn Node.child(self, at: Int) -> Link { Link.from_int(@value(at)) }
-
-pub fn Node.position_of_child(self, link: Link) -> Int? {
-  for at in 0..@count() {
-    if @child(at) == link { return at }
+pub fn Node.number_of_child(self, link: Link) -> Int? {
+  for number in 0..@count() {
+    if @child(number) == link { return number }
   }
 
   none
 }
 
 // Where a key is in this node or would go, or else the neighbor that a split has moved it to.
-pub type Search = here(Spot) | beyond(Link)
+pub type Search<T> = here(T) | beyond(Link)
 
 // The key mustn't be below the node's range. One that's below an entry is in the range, so most
 // searches needn't read the upper limit.
-pub inline fn Node.find(self, key: [u8], purpose: Purpose = :look_up) -> Search {
+pub inline fn Node.find(self, key: [u8], purpose: Purpose = :look_up) -> Search<Spot> {
   spot = @entries.find(key, purpose)
   if spot.at == @entries.count and @side_step(key) is some(right) { return :beyond(right) }
-  if @first_child is none { return :here(spot) }
-  if key == @low { return :here(Spot { at: 0, is_present: true }) }
-  :here(Spot { ..spot, at: spot.at + 1 })
+  :here(spot)
 }
 
-// The same for a branch, but with the position of the child to look in.
-pub inline fn Node.find_child(self, key: [u8]) -> Search {
-  spot = @entries.find(key)
-  if spot.at == @entries.count and @side_step(key) is some(right) { return :beyond(right) }
-  :here(Spot { at: spot.at + Int(spot.is_present), is_present: true })
+// The same for a branch, but with the number of the child to look in.
+pub inline fn Node.find_child(self, key: [u8]) -> Search<Int> {
+  number = @entries.count_up_to(key)
+  if number == @entries.count and @side_step(key) is some(right) { return :beyond(right) }
+  :here(number)
 }
 
 // Copies out a leaf's entries from position `first` to just before the key `end`.
@@ -132,21 +130,15 @@ pub fn Node.copy_entries(self, first: Int, end: [u8]?, edit into: Entries) {
 pub inline fn Node.insert(edit self, at: Int, key: [u8], value: Int) {
   require not @is_full()
 
-  @entries.insert(at - @unpacked(), key, value)
-  @after_newest = at + 1
+  @entries.insert(at, key, value)
+  @after_newest = u16(at + 1)
 }
 
 // Changes an entry's value, and returns the one that it had.
-pub inline fn Node.replace(edit self, at: Int, value: Int) -> Int {
-  if at == 0 and edit @first_child is some(link) {
-    return replace(edit link, Link.from_int(value)).to_int()
-  }
+pub inline fn Node.replace(edit self, at: Int, value: Int) -> Int { @entries.replace(at, value) }
 
-  @entries.replace(at - @unpacked(), value)
-}
-
-// Removes an entry, which can't be a branch's first, and returns its value.
-pub inline fn Node.remove(edit self, at: Int) -> Int { @entries.remove(at - @unpacked()) }
+// Removes an entry, and returns its value.
+pub inline fn Node.remove(edit self, at: Int) -> Int { @entries.remove(at) }
 
 // Makes room for `key` by moving the upper entries to a new node, which the caller has to store
 // under `link`.
@@ -154,15 +146,16 @@ pub fn Node.split(edit self, key: [u8], link: Link) -> Node {
   require @is_full()
   tested claim @count() + result.count() == old @count() and @count() > 0 and result.count() > 0
 
-  kept = @split_point(key)
+  kept = @split_point(key) - Int(@level > 0)
+  var low = @entries.key(kept), first_child: Link? = none
+  if @level == 0 {
+    low = keys.separator(@entries.key(kept - 1), low)
+  } else {
+    // A branch's range has to begin exactly where its first child's does.
+    first_child = Link.from_int(@remove(kept))
+  }
 
-  // A branch's range has to begin exactly where its first child's does.
-  above = @key(kept)
-  low: List<u8> = if @level == 0 { keys.separator(@key(kept - 1), above) } else { above }
-  first_child: Link? = if @level == 0 { none } else { @child(kept) }
-  if @level > 0 { _ = @remove(kept) }
-
-  entries = @entries.split_off(kept - @unpacked())
+  entries = @entries.split_off(kept)
   right = replace(edit @right, Neighbor { low, link })
   Node { level: @level, low, right, capacity: @capacity, first_child, entries }
 }
@@ -181,9 +174,10 @@ pub fn Node.absorb(edit self, upper: Node) {
 // they arrive in the middle, as one tenant's do before the next tenant's, the node is cut there.
 fn Node.split_point(self, key: [u8]) -> Int {
   count = @count()
-  at = @entries.find(key).at + @unpacked()
-  if at == count and (@right is none or at == @after_newest) { return count - count.ceil_div(8) }
-  if at == @after_newest { max(at, count / 2) } else { count / 2 }
+  at = @entries.find(key).at
+  is_rising = at == @after_newest
+  if at == @entries.count and (@right is none or is_rising) { return count - count.ceil_div(8) }
+  if is_rising { max(at + Int(@level > 0), count / 2) } else { count / 2 }
 }
 
 // Returns the first thing that's wrong with this node, as far as can be told without the others.
@@ -196,10 +190,11 @@ pub fn Node.problem(self) -> Problem? {
   if @right is some(right) and not @low.less(right.low) { return :wrong_range }
   if @level > 0 and @first_child is none { return :no_first_child }
   if @entries.count == 0 { return none }
-  if not @entries.is_sorted() or (@level > 0 and not @low.less(@key(1))) { return :keys_unsorted }
-  if @key(0).less(@low) or @side_step(@key(@count() - 1)) is not none { return :key_out_of_range }
+  first = @entries.key(0)
+  if not @entries.is_sorted() or (@level > 0 and first == @low) { return :keys_unsorted }
+  if first.less(@low) or @side_step(@entries.key(@entries.count - 1)) is not none {
+    return :key_out_of_range
+  }
+
   none
 }
-
-// How many entries come before the packed ones.
-inline fn Node.unpacked(self) -> Int { Int(@first_child is not none) }

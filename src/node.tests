@@ -3,7 +3,7 @@ import ./samples { Key }
 type Step = put(Key, Int) | remove(Key)
 
 fn Node.plain(self) -> List<(List<u8>, Int)> {
-  List.filled_by(@count(), at => (@key(at), @value(at)))
+  List.filled_by(@count(), at => (@entries.key(at), @value(at)))
 }
 
 fn Node.spot_of(self, key: [u8]) -> Spot {
@@ -57,7 +57,9 @@ fn leaf_of(capacity: Capacity, texts: [Str]) -> Node {
 }
 
 fn Node.finds_its_keys(self) -> Bool {
-  List.filled_by(@count(), at => at).all(at => @spot_of(@key(at)) == Spot { at, is_present: true })
+  List
+    .filled_by(@count(), at => at)
+    .all(at => @spot_of(@entries.key(at)) == Spot { at, is_present: true })
 }
 
 test "a split puts each entry where its key leads, and a merge undoes it" (
@@ -105,9 +107,9 @@ test "a key that's beyond all others leaves the lower node nearly full" {
 
 test "a branch sends a key to the last child that doesn't begin above it" {
   var branch = Node.branch(1, 4, Link { slot: 1, generation: 0 })
-  branch.insert(1, "m", new_link.to_int())
+  branch.insert(0, "m", new_link.to_int())
   expect ["", "lz", "m", "z"].map(key => branch.find_child(key))
-    == [0, 0, 1, 1].map(at => Search.here(Spot { at, is_present: true }))
+    == [0, 0, 1, 1].map(at => Search<Int>.here(at))
   expect branch.child(1) == new_link
 }
 

@@ -71,7 +71,7 @@ fn Pattern.add_word(edit self, word: Int, sample: u64, differences: u64) -> Bool
 }
 
 // Returns the place of a key that has the right bytes before the window.
-pub inline fn Pattern.place(self, key: [u8]) -> Place {
+pub fn Pattern.place(self, key: [u8]) -> Place {
   var head: u64 = 0
   for word in 0..@words() {
     bytes = @word_of(key, word)
@@ -81,6 +81,26 @@ pub inline fn Pattern.place(self, key: [u8]) -> Place {
   }
 
   :at(head)
+}
+
+// A quicker way to the head of a key that fills the window exactly. Returns none if it doesn't fit.
+pub inline fn Pattern.head_of_window(self, key: [u8]) -> u64? {
+  var head: u64 = 0, wrong: u64 = 0
+  for word in [0, 1, 2, 3] {
+    is_last = word == max_words - 1 or key.size <= 8 * word + 8
+    bytes = if is_last {
+      key[8 * word..].load_le64_padded().swap_bytes()
+    } else {
+      key.load_be64(8 * word)
+    }
+
+    varied = bytes & @varying[word]
+    wrong |= bytes ^ varied ^ @fixed[word]
+    head |= varied.rotate_left(@turns[word])
+    if is_last { break }
+  }
+
+  if wrong == 0 { head } else { none }
 }
 
 // The first wrong byte is in this word, so only the part of the head that's before it counts.

@@ -25,7 +25,6 @@ pub fn Slots.new(shelf: Size) -> Slots { Slots { shelf } }
 
 // Returns none if the node has been merged away since the link was read.
 pub inline fn Slots.get(self, link: Link) -> edit Node? {
-  @slots.prefetch(link.position_on_shelf())
   edit slot = try @slots.get(link.position_on_shelf())
   if slot.generation == link.generation { try slot.node } else { none }
 }
