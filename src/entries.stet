@@ -351,18 +351,17 @@ inline fn Entries.count_heads_up_to(self, head: u64, purpose: Purpose) -> Positi
 inline fn Entries.prefetch(self, first: Position, stop: Position, purpose: Purpose) {
   var low = @record(first) - lead, high = @record(stop)
   match purpose {
-    :look_up => {
-      for at in [low, (low + high) >> 1, high] { @records.prefetch(at) }
-      return
-    }
+    :look_up => {}
     :change => if first + stop < @count { low = @origin } else { high = @record(@count) }
     :scan => high = @record(@count)
   }
 
-  while low < high + cache_line {
+  while low < high {
     @records.prefetch(low)
     low += cache_line
   }
+
+  @records.prefetch(high)
 }
 
 fn Entries.deal_buckets(edit self) { @buckets = Buckets.of(@count, at => @head(at)) }

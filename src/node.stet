@@ -165,7 +165,10 @@ pub fn Node.absorb(edit self, upper: Node) {
   require @count() + upper.count() <= @capacity, @right?.low == upper.low
   tested claim @count() == old @count() + upper.count()
 
-  if upper.first_child is some(child) { @entries.insert(@entries.count, upper.low, child.to_int()) }
+  if upper.level > 0 {
+    @entries.insert(@entries.count, upper.low, upper.child(0).to_int())
+  }
+
   @entries.append(upper.entries)
   @right = upper.right
 }

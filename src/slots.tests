@@ -14,11 +14,17 @@ test "a link to a node that's gone doesn't find the node that takes its slot" {
 
 test "a slot is retired before its generation can wrap around" {
   tree = TreeId.new()
-  var slots = Slots {
-    shelf: 0,
-    slots: [Slot { generation: last_generation, tree, node: new_leaf() }],
-  }
-
-  _ = slots.take_out(Link { slot: 0, generation: last_generation })
+  var slots = Slots.new(0)
+  _ = slots.add(tree, new_leaf())
+  slots.blocks[0][0].generation = last_generation - 1
+  _ = slots.take_out(Link { slot: 0, generation: last_generation - 1 })
   expect slots.add(tree, new_leaf()).position_on_shelf() == 1
+}
+
+test "a shelf keeps its nodes apart as it grows" {
+  tree = TreeId.new()
+  var slots = Slots.new(0)
+  links = List.filled_by(3 * block_size, n => slots.add(tree, Node.leaf(4 + n)))
+  expect slots.count(tree) == links.size
+  for n, link in links { expect slots.at(link).capacity == 4 + n }
 }
