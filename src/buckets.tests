@@ -1,4 +1,4 @@
-fn buckets_of(heads: [u64]) -> Buckets { Buckets.of(u16(heads.size), at => heads[at]) }
+fn buckets_of(heads: [u64]) -> Buckets { Buckets.of(u8(heads.size), at => heads[at]) }
 
 fn expect_exact(buckets: Buckets, heads: [u64], head: u64) {
   (first, stop) = buckets.range_of(head)
@@ -25,7 +25,7 @@ test "a bucket has every head that it should, also after changes" (
 }
 
 test "buckets are even, although decimal digits aren't spread evenly" {
-  heads = List.filled_by(256, n => "{4700 + n}".bytes.load_le64_padded().swap_bytes())
+  heads = List.filled_by(255, n => "{4700 + n}".bytes.load_le64_padded().swap_bytes())
   buckets = buckets_of(heads)
   for head in heads {
     (first, stop) = buckets.range_of(head)

@@ -15,7 +15,10 @@ const lead = 8
 
 const cache_line = 64
 
-type Position = Int where 0 <= it <= u16.max_value()
+// A position fits in a byte, which keeps the buckets small.
+pub const max_entries = 255
+
+type Position = Int where 0 <= it <= max_entries
 
 // Where a key is among the entries, or else where it would go.
 pub data Spot { at: Position, is_present: Bool }
@@ -26,11 +29,11 @@ pub type Purpose = look_up | change | scan
 // The fields that a search reads come first, so that they share cache lines.
 pub type Entries {
   records: List<u8> = [],
-  pub readonly count: u16 = 0,
+  pub readonly count: u8 = 0,
+  stride: u8 = 0,
 
   // Where the first record begins. There's room at both ends, so a change moves the fewer records.
   origin: u16 = lead,
-  stride: u8 = 0,
 
   // The size of every key, if each one exactly fills the pattern's window. A head is then all that
   // there is to compare. Otherwise it's -1.
@@ -67,7 +70,7 @@ pub fn Entries.of(rows: Rows, first: Int, stop: Int) -> Entries {
   sizes = Column.covering(shortest, longest, values.end())
   tail_starts = Column.covering(0, 2 * tail_bytes, sizes.end())
   stride = tail_starts.end()
-  var entries = Entries { count: u16(count), stride, pattern, values, sizes, tail_starts }
+  var entries = Entries { count: u8(count), stride, pattern, values, sizes, tail_starts }
   if pattern.start == 0 and shortest == longest and longest == pattern.end {
     entries.even_size = i8(longest)
   }
@@ -181,7 +184,7 @@ pub inline fn Entries.insert(edit self, at: Int, key: [u8], value: Int) {
     @records.copy_items(@origin, @origin - @stride, at * @stride)
     @origin -= @stride
   } else {
-    if @record(@count + 1) + overhang > @records.size { @make_room(at) }
+    if @record(Int(@count) + 1) + overhang > @records.size { @make_room(at) }
     @records.copy_items(@record(at), @record(at + 1), (@count - at) * @stride)
   }
 
@@ -249,7 +252,7 @@ pub fn Entries.load(edit self, other: Entries, first: Int, stop: Int) {
     spill.extend(other.spill)
   }
 
-  self = Entries { ..other, records, spill, count: u16(stop - first), origin: lead }
+  self = Entries { ..other, records, spill, count: u8(stop - first), origin: lead }
 }
 
 // Whether the keys strictly increase. The records have to be well formed.

@@ -10,18 +10,18 @@ import ./column { Width }
 const max_words = 4
 pub const max_window = 8 * max_words
 
-pub type Pattern {
-  pub readonly start: Size = 0,
-  pub readonly end: Size = 0,
+// Eight bytes of the window: a mask of one run of bytes that may vary, and the other bytes.
+data Word { varying: u64 = 0, fixed: u64 = 0 }
 
+pub type Pattern {
   // The head is in the top bytes of a u64, and the rest are 0.
   pub readonly head_width: Width = 0,
 
-  // For each word of the window: one run of bytes that may vary, how far to rotate those to their
-  // place in the head, and the bytes that don't vary.
-  varying: [u64; max_words] = [0; max_words],
+  // How far to rotate each word's varying bytes, to bring them to their place in the head.
   turns: [u8; max_words] = [0; max_words],
-  fixed: [u64; max_words] = [0; max_words],
+  words: [Word; max_words] = [Word {}; max_words],
+  pub readonly start: Size = 0,
+  pub readonly end: Size = 0,
 } where start <= end <= start + max_window
 
 // Where a key belongs among those that fit a pattern.
@@ -43,7 +43,7 @@ pub fn Pattern.of(count: Size, key_at: fn(Int) -> [u8]) -> Pattern {
   // A window that begins with the key saves a search from comparing what's before it.
   start = min(first.common_prefix(key_at(count - 1)).size, max(longest - max_window, 0))
   var pattern = Pattern { start, end: min(longest, start + max_window) }
-  for word in 0..pattern.words() {
+  for word in 0..pattern.word_count() {
     sample = pattern.word_of(first, word)
     var differences: u64 = 0
     for at in 1..count { differences |= pattern.word_of(key_at(at), word) ^ sample }
@@ -59,24 +59,24 @@ fn Pattern.add_word(edit self, word: Int, sample: u64, differences: u64) -> Bool
   first = differences.leading_zeros() / 8
   needed = max(8 - differences.trailing_zeros() / 8 - first, 0)
   width: Width = u8(min(needed, 8 - Int(@head_width)))
-  @varying[word] = top_bytes(width).rotate_right(8 * first)
+  @words[word].varying = top_bytes(width).rotate_right(8 * first)
   @turns[word] = u8((8 * (first - @head_width)).floor_mod(64))
   @head_width += width
-  @fixed[word] = sample & ~@varying[word]
+  @words[word].fixed = sample & ~@words[word].varying
   if width == needed { return true }
 
   @end = @start + 8 * word + first + width
-  @fixed[word] &= top_bytes(u8(first))
+  @words[word].fixed &= top_bytes(u8(first))
   false
 }
 
 // Returns the place of a key that has the right bytes before the window.
 pub fn Pattern.place(self, key: [u8]) -> Place {
   var head: u64 = 0
-  for word in 0..@words() {
+  for word in 0..@word_count() {
     bytes = @word_of(key, word)
-    varied = bytes & @varying[word]
-    if bytes ^ varied != @fixed[word] { return @place_of_misfit(head, word, bytes) }
+    varied = bytes & @words[word].varying
+    if bytes ^ varied != @words[word].fixed { return @place_of_misfit(head, word, bytes) }
     head |= varied.rotate_left(@turns[word])
   }
 
@@ -94,8 +94,8 @@ pub inline fn Pattern.head_of_window(self, key: [u8]) -> u64? {
       key.load_be64(8 * word)
     }
 
-    varied = bytes & @varying[word]
-    wrong |= bytes ^ varied ^ @fixed[word]
+    varied = bytes & @words[word].varying
+    wrong |= bytes ^ varied ^ @words[word].fixed
     head |= varied.rotate_left(@turns[word])
     if is_last { break }
   }
@@ -106,23 +106,28 @@ pub inline fn Pattern.head_of_window(self, key: [u8]) -> u64? {
 // The first wrong byte is in this word, so only the part of the head that's before it counts.
 fn Pattern.place_of_misfit(self, head_so_far: u64, word: Int, bytes: u64) -> Place {
   var counted: u64 = 0
-  for earlier in 0..word { counted |= @varying[earlier].rotate_left(@turns[earlier]) }
-
-  var head = head_so_far
-  others = bytes & ~@varying[word]
-  if @varying[word] > others ^ @fixed[word] {
-    counted |= @varying[word].rotate_left(@turns[word])
-    head |= (bytes & @varying[word]).rotate_left(@turns[word])
+  for earlier in 0..word {
+    counted |= @words[earlier].varying.rotate_left(@turns[earlier])
   }
 
-  if others < @fixed[word] { return :below(head) }
+  var head = head_so_far
+  others = bytes & ~@words[word].varying
+  if @words[word].varying > others ^ @words[word].fixed {
+    counted |= @words[word].varying.rotate_left(@turns[word])
+    head |= (bytes & @words[word].varying).rotate_left(@turns[word])
+  }
+
+  if others < @words[word].fixed { return :below(head) }
   if (head | ~counted).checked_add(1) is some(next) { :below(next) } else { :above_all }
 }
 
 // Writes the window of the key that has this head, in whole words.
 pub inline fn Pattern.write_window(self, head: u64, edit out: [u8]) {
-  for word in 0..@words() {
-    out.store_be64(8 * word, @fixed[word] | (head.rotate_right(@turns[word]) & @varying[word]))
+  for word in 0..@word_count() {
+    out.store_be64(
+      8 * word,
+      @words[word].fixed | (head.rotate_right(@turns[word]) & @words[word].varying),
+    )
   }
 }
 
@@ -131,7 +136,7 @@ pub inline fn Pattern.tail_of(self, key: [u8]) -> [u8] { key[min(@end, key.size)
 
 pub inline fn top_bytes(width: Width) -> u64 { ~column.mask(8 - width) }
 
-inline fn Pattern.words(self) -> Int { (@end - @start + 7) >> 3 }
+inline fn Pattern.word_count(self) -> Int { (@end - @start + 7) >> 3 }
 
 inline fn Pattern.word_of(self, key: [u8], word: Int) -> u64 {
   stop = min(@end, key.size)

@@ -9,13 +9,13 @@ pub type TreeId = tasks.Notify
 
 // A slot's generation is even while it has a node. One that reaches this is retired, since starting
 // over would revive its old links.
-const last_generation = u32.max_value()
+const last_generation = u32.max_value() - 1
 
 // Slots come in blocks. Then a shelf grows without moving its nodes or keeping much spare room, and
 // the runtime puts values of this size in huge pages.
 const block_size = 16
 
-type Slot { generation: u32, node: Node, tree: TreeId }
+type Slot { generation: u32, tree: TreeId, node: Node }
 
 pub type Slots {
   shelf: Size,
@@ -73,7 +73,7 @@ pub fn Slots.take_out(edit self, link: Link) -> Node {
   edit slot = @slot(link) else panic("the node was just found")
   slot.generation += 1
   node = replace(edit slot.node, Node.leaf(4))
-  if link.generation + 1 < last_generation {
+  if link.generation < last_generation {
     @vacant.push(Link { ..link, generation: link.generation + 2 })
   }
 

@@ -16,8 +16,8 @@ test "a slot is retired before its generation can wrap around" {
   tree = TreeId.new()
   var slots = Slots.new(0)
   _ = slots.add(tree, new_leaf())
-  slots.blocks[0][0].generation = last_generation - 1
-  _ = slots.take_out(Link { slot: 0, generation: last_generation - 1 })
+  slots.blocks[0][0].generation = last_generation
+  _ = slots.take_out(Link { slot: 0, generation: last_generation })
   expect slots.add(tree, new_leaf()).position_on_shelf() == 1
 }
 
