@@ -50,7 +50,9 @@ pub fn Column.widened(self, number: Int) -> Column {
 // Where the next column begins.
 pub fn Column.end(self) -> u8 { @offset + @width }
 
-pub inline fn Column.fits(self, number: Int) -> Bool { u64.wrap(number) -% @base <= mask(@width) }
+pub inline fn Column.fits(self, number: Int) -> Bool { @distance_of(number) <= mask(@width) }
+
+pub inline fn Column.distance_of(self, number: Int) -> u64 { u64.wrap(number) -% @base }
 
 // Returns the number of the record that begins at `record`.
 pub inline fn Column.read(self, records: [u8], record: Int) -> Int {
@@ -62,5 +64,5 @@ pub inline fn Column.write(self, edit records: [u8], record: Int, number: Int) {
   require @fits(number)
 
   others = records.load_le64(record + @offset) & ~mask(@width)
-  records.store_le64(record + @offset, others | (u64.wrap(number) -% @base))
+  records.store_le64(record + @offset, others | @distance_of(number))
 }

@@ -5,6 +5,9 @@
 // fit the layout has the records packed again, in one that it does fit.
 
 import hint
+
+part packing
+
 import ./buckets { Buckets }
 import ./column { Column, overhang }
 import ./pattern { Pattern, max_window, top_bytes }
@@ -51,48 +54,6 @@ pub type Entries {
 }
 
 pub fn Entries.empty() -> Entries { Entries {} }
-
-// Packs the rows from `first` to just before `stop`, which have to be in order.
-pub fn Entries.of(rows: Rows, first: Int, stop: Int) -> Entries {
-  count = stop - first
-  if count == 0 { return Entries {} }
-  pattern = Pattern.of(count, at => rows.key(first + at))
-
-  var lowest = Int.max_value(), highest = Int.min_value()
-  var shortest = Int.max_value(), longest = 0, tail_bytes = 0
-  for at in first..stop {
-    (lowest, highest) = (min(lowest, rows.value(at)), max(highest, rows.value(at)))
-    (shortest, longest) = (min(shortest, rows.key(at).size), max(longest, rows.key(at).size))
-    tail_bytes += pattern.tail_of(rows.key(at)).size
-  }
-
-  values = Column.covering(lowest, highest, pattern.head_width)
-  sizes = Column.covering(shortest, longest, values.end())
-  tail_starts = Column.covering(0, 2 * tail_bytes, sizes.end())
-  stride = tail_starts.end()
-  var entries = Entries { count: u8(count), stride, pattern, values, sizes, tail_starts }
-  if pattern.start == 0 and shortest == longest and longest == pattern.end {
-    entries.even_size = i8(longest)
-  }
-
-  entries.records = List.filled(entries.record(count) + overhang, 0)
-  entries.spill.reserve_exact(pattern.start + tail_bytes)
-  entries.spill.extend(rows.key(first)[..pattern.start])
-  for at in 0..count {
-    key = rows.key(first + at)
-    :at(head) = pattern.place(key) else panic("the pattern was made for these keys")
-    entries.write(at, head, key, rows.value(first + at))
-  }
-
-  entries.deal_buckets()
-  entries
-}
-
-// Adds the entries from `first` to just before `stop` to the rows.
-pub fn Entries.unpack(self, first: Int, stop: Int, edit rows: Rows) {
-  var key = List<u8>()
-  for at in first..stop { rows.push(key[..@write_key(at, edit key)], @value(at)) }
-}
 
 pub inline fn Entries.value(self, at: Int) -> Int {
   require 0 <= at < @count
@@ -216,26 +177,10 @@ pub inline fn Entries.remove(edit self, at: Int) -> Int {
 
   if tail_size > 0 {
     @dead_bytes += tail_size
-    if @dead_bytes > @spill.size / 2 { @append(Entries {}) }
+    if @dead_bytes > @spill.size / 2 { @repack() }
   }
 
   value
-}
-
-// Removes the entries from `first` on, and returns them.
-pub fn Entries.split_off(edit self, first: Int) -> Entries {
-  var rows = Rows.new()
-  @unpack(0, @count, edit rows)
-  self = Entries.of(rows, 0, first)
-  Entries.of(rows, first, rows.size())
-}
-
-// Adds entries whose keys are all above these, and packs the records again.
-pub fn Entries.append(edit self, upper: Entries) {
-  var rows = Rows.new()
-  @unpack(0, @count, edit rows)
-  upper.unpack(0, upper.count, edit rows)
-  self = Entries.of(rows, 0, rows.size())
 }
 
 pub fn Entries.clear(edit self) { @count = 0 }
@@ -367,8 +312,6 @@ inline fn Entries.prefetch(self, first: Position, stop: Position, purpose: Purpo
   @records.prefetch(high)
 }
 
-fn Entries.deal_buckets(edit self) { @buckets = Buckets.of(@count, at => @head(at)) }
-
 // Returns the key's head, unless the layout has no room for the key.
 inline fn Entries.head_if_it_fits(self, key: [u8]) -> u64? {
   if key.size == @even_size { return @pattern.head_of_window(key) }
@@ -393,48 +336,4 @@ inline fn Entries.write(edit self, at: Int, head: u64, key: [u8], value: Int) {
 inline fn Entries.write_head(edit self, at: Int, head: u64) {
   before = @rough_head(at) & ~top_bytes(@pattern.head_width)
   @records.store_le64(@head_offset(at), head | before)
-}
-
-// Moves the records to a list with room for an eighth more, on the side where they're arriving. A
-// list that doubled as it grew would leave a quarter of an index's memory unused.
-fn Entries.make_room(edit self, arriving_at: Int) {
-  room = (8 + Int(@count) / 8) * @stride
-  front = if arriving_at == @count { 0 } else if arriving_at == 0 { room } else { room / 2 }
-  size = @record(@count) - @origin
-  var records = List<u8>()
-  records.reserve_exact(lead + size + room + overhang)
-  records.grow_by(lead + front, 0)
-  records.extend(@records[@origin..@origin + size])
-  records.grow_by(room - front + overhang, 0)
-  @records = records
-  @origin = u16(lead + front)
-  @deal_buckets()
-}
-
-fn Entries.repack_with(edit self, at: Int, key: [u8], value: Int) {
-  var rows = Rows.new()
-  @unpack(0, at, edit rows)
-  rows.push(key, value)
-  @unpack(at, @count, edit rows)
-  self = Entries.of(rows, 0, rows.size())
-}
-
-// Makes room for this value in every record. The keys stay as they're packed.
-fn Entries.widen_values(edit self, value: Int) {
-  narrow = Entries { ..self, spill: [], records: @records.take() }
-  @values = @values.widened(value)
-  @sizes.offset = @values.end()
-  @tail_starts.offset = @sizes.end()
-  @stride = @tail_starts.end()
-  @origin = lead
-  @records = List.filled(@record(@count) + overhang, 0)
-  for at in 0..@count {
-    @write_head(at, narrow.head(at))
-    @values.write(edit @records, @record(at), narrow.value(at))
-    if @stride > @values.end() {
-      @sizes.write(edit @records, @record(at), narrow.size_of(at))
-      start = narrow.tail_starts.read(narrow.records, narrow.record(at))
-      @tail_starts.write(edit @records, @record(at), start)
-    }
-  }
 }

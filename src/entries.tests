@@ -99,6 +99,21 @@ test "a record has only the bytes that its node needs" {
   }
 }
 
+test "translated records are the same as those that are packed from rows" {
+  style = each(Style.row_id, Style.hash, Style.tenant)
+  var rows = Rows.new()
+  for value, key in List.filled_by(200, n => key_of(style, n)).sorted() {
+    rows.push(key, 7 * value)
+  }
+
+  first = each(1, 20, 100, 199)
+  var lower = Entries.of(rows, 0, 200)
+  upper = lower.split_off(first)
+  expect lower == Entries.of(rows, 0, first) and upper == Entries.of(rows, first, 200)
+  lower.append(upper)
+  expect lower == Entries.of(rows, 0, 200)
+}
+
 test "the tails of removed keys don't pile up" {
   var entries = Entries.empty(), plain: Plain = []
   for n in 0..600 {

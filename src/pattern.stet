@@ -53,6 +53,46 @@ pub fn Pattern.of(count: Size, key_at: fn(Int) -> [u8]) -> Pattern {
   pattern
 }
 
+// Returns the pattern of those keys whose heads only differ from the sample in these bits.
+pub fn Pattern.narrowed(self, sample: u64, differences: u64) -> Pattern {
+  var narrow = Pattern { start: @start, end: @end }
+  for word in 0..@word_count() {
+    _ = narrow.add_word(
+      word,
+      @bytes_of(sample, word),
+      @bytes_of(differences, word) ^ @words[word].fixed,
+    )
+  }
+
+  narrow
+}
+
+// Returns a pattern for the keys of both, unless their windows differ or a head would be too long.
+pub fn Pattern.joined(self, other: Pattern) -> Pattern? {
+  if @start != other.start or @end != other.end { return none }
+  var both = Pattern { start: @start, end: @end }
+  for word in 0..@word_count() {
+    (a, b) = (@words[word], other.words[word])
+    if not both.add_word(word, a.fixed, a.varying | b.varying | (a.fixed ^ b.fixed)) { return none }
+  }
+
+  both
+}
+
+// Returns the head that a key has in another pattern that it fits, with the same window.
+pub inline fn Pattern.translate(self, head: u64, other: Pattern) -> u64 {
+  var translated: u64 = 0
+  for word in [0, 1, 2, 3] {
+    if other.words[word].varying != 0 {
+      translated |= (@bytes_of(head, word) & other.words[word].varying).rotate_left(
+        other.turns[word]
+      )
+    }
+  }
+
+  translated
+}
+
 // Gives the head the bytes of this word that differ. If it has no room for them all, this ends the
 // window where the head is full, and returns false.
 fn Pattern.add_word(edit self, word: Int, sample: u64, differences: u64) -> Bool {
@@ -123,12 +163,7 @@ fn Pattern.place_of_misfit(self, head_so_far: u64, word: Int, bytes: u64) -> Pla
 
 // Writes the window of the key that has this head, in whole words.
 pub inline fn Pattern.write_window(self, head: u64, edit out: [u8]) {
-  for word in 0..@word_count() {
-    out.store_be64(
-      8 * word,
-      @words[word].fixed | (head.rotate_right(@turns[word]) & @words[word].varying),
-    )
-  }
+  for word in 0..@word_count() { out.store_be64(8 * word, @bytes_of(head, word)) }
 }
 
 // Returns the bytes of a key that come after the window.
@@ -137,6 +172,10 @@ pub inline fn Pattern.tail_of(self, key: [u8]) -> [u8] { key[min(@end, key.size)
 pub inline fn top_bytes(width: Width) -> u64 { ~column.mask(8 - width) }
 
 inline fn Pattern.word_count(self) -> Int { (@end - @start + 7) >> 3 }
+
+inline fn Pattern.bytes_of(self, head: u64, word: Int) -> u64 {
+  @words[word].fixed | (head.rotate_right(@turns[word]) & @words[word].varying)
+}
 
 inline fn Pattern.word_of(self, key: [u8], word: Int) -> u64 {
   stop = min(@end, key.size)

@@ -1,0 +1,196 @@
+// Lays out a node's records anew, when it splits or merges, or an entry doesn't fit the old layout.
+//
+// Any entries can be written out as rows and packed again. Where the keys have one size and no
+// tails, it's several times quicker to translate their heads, which keeps the node's lock brief.
+
+part of entries
+
+// Packs the rows from `first` to just before `stop`, which have to be in order.
+pub fn Entries.of(rows: Rows, first: Int, stop: Int) -> Entries {
+  count = stop - first
+  if count == 0 { return Entries {} }
+  pattern = Pattern.of(count, at => rows.key(first + at))
+
+  var lowest = Int.max_value(), highest = Int.min_value()
+  var shortest = Int.max_value(), longest = 0, tail_bytes = 0
+  for at in first..stop {
+    (lowest, highest) = (min(lowest, rows.value(at)), max(highest, rows.value(at)))
+    (shortest, longest) = (min(shortest, rows.key(at).size), max(longest, rows.key(at).size))
+    tail_bytes += pattern.tail_of(rows.key(at)).size
+  }
+
+  values = Column.covering(lowest, highest, pattern.head_width)
+  sizes = Column.covering(shortest, longest, values.end())
+  tail_starts = Column.covering(0, 2 * tail_bytes, sizes.end())
+  stride = tail_starts.end()
+  var entries = Entries { count: u8(count), stride, pattern, values, sizes, tail_starts }
+  if pattern.start == 0 and shortest == longest and longest == pattern.end {
+    entries.even_size = i8(longest)
+  }
+
+  entries.records = List.filled(entries.record(count) + overhang, 0)
+  entries.spill.reserve_exact(pattern.start + tail_bytes)
+  entries.spill.extend(rows.key(first)[..pattern.start])
+  for at in 0..count {
+    key = rows.key(first + at)
+    :at(head) = pattern.place(key) else panic("the pattern was made for these keys")
+    entries.write(at, head, key, rows.value(first + at))
+  }
+
+  entries.deal_buckets()
+  entries
+}
+
+// Removes the entries from `first` on, and returns them.
+pub fn Entries.split_off(edit self, first: Int) -> Entries {
+  require 0 <= first <= @count
+
+  upper = @part(first, @count)
+  self = @part(0, first)
+  upper
+}
+
+// Adds entries whose keys are all above these.
+pub fn Entries.append(edit self, upper: Entries) {
+  if upper.count > 0 { self = @spliced(@count, upper) }
+}
+
+fn Entries.repack_with(edit self, at: Int, key: [u8], value: Int) {
+  var row = Rows.new()
+  row.push(key, value)
+  self = @spliced(at, Entries.of(row, 0, 1))
+}
+
+fn Entries.repack(edit self) { self = @part(0, @count) }
+
+// Returns the entries from `first` to just before `stop`, packed as tightly as they can be.
+fn Entries.part(self, first: Int, stop: Int) -> Entries {
+  if @survey(first, stop) is some(survey) {
+    var part = survey.layout(stop - first)
+    part.translate(self, first, stop)
+    part.deal_buckets()
+    return part
+  }
+
+  var rows = Rows.new()
+  @unpack(first, stop, edit rows)
+  Entries.of(rows, 0, rows.size())
+}
+
+// Returns these entries with the others among them, from position `at`.
+fn Entries.spliced(self, at: Int, others: Entries) -> Entries {
+  if @count == 0 { return others }
+  if @survey(0, @count) is some(own)
+      and others.survey(0, others.count) is some(theirs)
+      and own.joined(theirs) is some(survey) {
+    var both = survey.layout(Int(@count) + others.count)
+    both.translate(self, 0, at)
+    both.translate(others, 0, others.count)
+    both.translate(self, at, @count)
+    both.deal_buckets()
+    return both
+  }
+
+  var rows = Rows.new()
+  @unpack(0, at, edit rows)
+  others.unpack(0, others.count, edit rows)
+  @unpack(at, @count, edit rows)
+  Entries.of(rows, 0, rows.size())
+}
+
+// What a layout has to hold, for keys of one size that have no tails.
+data Survey { pattern: Pattern, lowest: Int, highest: Int }
+
+// Returns none unless there are entries, and their keys are of that kind.
+fn Entries.survey(self, first: Int, stop: Int) -> Survey? {
+  if @even_size < 0 or first == stop { return none }
+  sample = @head(first)
+  var differences: u64 = 0, lowest = Int.max_value(), highest = Int.min_value()
+  for at in first..stop {
+    differences |= @rough_head(at) ^ sample
+    (lowest, highest) = (min(lowest, @value(at)), max(highest, @value(at)))
+  }
+
+  pattern = @pattern.narrowed(sample, differences & top_bytes(@pattern.head_width))
+  Survey { pattern, lowest, highest }
+}
+
+fn Survey.joined(self, other: Survey) -> Survey? {
+  Survey {
+    pattern: try @pattern.joined(other.pattern),
+    lowest: min(@lowest, other.lowest),
+    highest: max(@highest, other.highest),
+  }
+}
+
+// Returns no entries, but room for so many.
+fn Survey.layout(self, count: Int) -> Entries {
+  values = Column.covering(@lowest, @highest, @pattern.head_width)
+  Entries {
+    records: List.filled(lead + count * values.end() + overhang, 0),
+    stride: values.end(),
+    even_size: i8(@pattern.end),
+    values,
+    pattern: @pattern,
+    sizes: Column.covering(@pattern.end, @pattern.end, values.end()),
+    tail_starts: Column { offset: values.end() },
+  }
+}
+
+// Adds some of the other entries at the end. The layout has to be from a survey that saw them.
+fn Entries.translate(edit self, other: Entries, first: Int, stop: Int) {
+  shift = @count - first
+  for at in first..stop {
+    // Each number is stored with zeros after it, which the next one overwrites.
+    record = @record(at + shift)
+    head = other.pattern.translate(other.head(at), @pattern)
+    @records.store_le64(record, head.rotate_left(8 * @pattern.head_width))
+    @records.store_le64(record + @values.offset, @values.distance_of(other.value(at)))
+  }
+
+  @count = u8(stop + shift)
+}
+
+// Adds the entries from `first` to just before `stop` to the rows.
+fn Entries.unpack(self, first: Int, stop: Int, edit rows: Rows) {
+  var key = List<u8>()
+  for at in first..stop { rows.push(key[..@write_key(at, edit key)], @value(at)) }
+}
+
+fn Entries.deal_buckets(edit self) { @buckets = Buckets.of(@count, at => @head(at)) }
+
+// Moves the records to a list with room for an eighth more, on the side where they're arriving. A
+// list that doubled as it grew would leave a quarter of an index's memory unused.
+fn Entries.make_room(edit self, arriving_at: Int) {
+  room = (8 + Int(@count) / 8) * @stride
+  front = if arriving_at == @count { 0 } else if arriving_at == 0 { room } else { room / 2 }
+  size = @record(@count) - @origin
+  var records = List<u8>()
+  records.reserve_exact(lead + size + room + overhang)
+  records.grow_by(lead + front, 0)
+  records.extend(@records[@origin..@origin + size])
+  records.grow_by(room - front + overhang, 0)
+  @records = records
+  @origin = u16(lead + front)
+  @deal_buckets()
+}
+
+// Makes room for this value in every record. The keys stay as they're packed.
+fn Entries.widen_values(edit self, value: Int) {
+  narrow = Entries { ..self, spill: [], records: @records.take() }
+  @values = @values.widened(value)
+  @sizes.offset = @values.end()
+  @tail_starts.offset = @sizes.end()
+  @stride = @tail_starts.end()
+  @origin = lead
+  @records = List.filled(@record(@count) + overhang, 0)
+  for at in 0..@count {
+    @write_head(at, narrow.head(at))
+    @values.write(edit @records, @record(at), narrow.value(at))
+    if @stride > @values.end() {
+      @sizes.write(edit @records, @record(at), narrow.size_of(at))
+      start = narrow.tail_starts.read(narrow.records, narrow.record(at))
+      @tail_starts.write(edit @records, @record(at), start)
+    }
+  }
+}
