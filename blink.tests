@@ -130,6 +130,24 @@ test "pages that each resume from the last one's key make up the whole scan" {
   expect seen == (up_to(30) + [7]).sorted()
 }
 
+test "a scan copies long keys a part of a leaf at a time, and goes on if that leaf changes" {
+  index = Index.new()
+  long_key = List.filled_by(600, n => "{key_of(n)}{"xy".repeat(n % 40)}{n % 7}")
+  for n in 0..600 by 2 { index.put(long_key[n], n) }
+  var rows = index.scan(long_key[10], long_key[590])
+  expect rows.advance() and rows.key() == long_key[10].bytes
+  is_filling = each(true, false)
+  for n in 0..600 {
+    if is_filling { index.put(long_key[n], n) } else if n % 10 != 0 { index.remove(long_key[n]) }
+  }
+
+  seen = (take rows).list()
+  expect seen.all(entry => entry.key == long_key[entry.value].bytes)
+  numbers = seen.map(entry => entry.value)
+  expect numbers.filter(n => n % 10 == 0) == up_to(590).filter(n => n > 10 and n % 10 == 0)
+  expect numbers.is_sorted() and Set.of(numbers).size == numbers.size and numbers.all(n => n < 590)
+}
+
 test "a scan that has ended stays so, but its resume key leads to what's added later" {
   index = index_of([1, 2])
   var rows = index.scan("001")

@@ -1,13 +1,16 @@
 // A range scan copies one leaf at a time, and holds no lock between calls.
 //
-// Its place is a key: each leaf is read from that key to the leaf's upper limit, which becomes the
-// new place. So the pieces cover the range exactly once and in order, however the leaves split or
-// merge in between.
+// A leaf's range never loses its lower end, so the neighbor that a leaf named begins just where
+// that copy ended, however the two have split since. If the neighbor has been merged away, the scan
+// searches for the key after the last one that it returned. Either way it leaves no gap, and never
+// goes back.
 
 pub module
 
+import hint
 import ./src/entries { Entries }
-import ./src/link { Link }
+import ./src/node { Onward }
+import ./src/pattern { max_window }
 import ./src/tree { Tree }
 import ./shelves { Nodes }
 
@@ -16,14 +19,9 @@ pub data Entry { key: List<u8>, value: Int }
 pub type Scan {
   tree: Tree,
   end: List<u8>?,
-
-  // The lowest key whose leaf hasn't been read, or none once the last leaf has been.
-  unread: List<u8>?,
-
-  // The leaf that began at that key when last seen. It only saves a descent.
-  next_leaf: Link? = none,
+  onward: Onward = :by_key,
   rows: Entries = Entries.empty(),
-  rows_returned: Size = 0,
+  rows_returned: u8 = 0,
 
   // The last key that was returned is at the start of this buffer. Before that, the scan's start
   // is.
@@ -33,17 +31,19 @@ pub type Scan {
 }
 
 internal fn Scan.new(tree: Tree, start: [u8], end: [u8]?) -> Scan {
-  Scan { tree, end, unread: copy start, buffer: start, key_size: start.size }
+  var buffer = List<u8>()
+  buffer.reserve(max(start.size, max_window))
+  buffer.extend(start)
+  Scan { tree, end, buffer, key_size: start.size }
 }
 
 // Moves to the next entry, or returns false if there's none. Unlike `next`, it allocates no key.
-pub fn Scan.advance(edit self) -> Bool uses Nodes {
+pub inline fn Scan.advance(edit self) -> Bool uses Nodes {
   // Both steps only read, so a scan shares its locks with searches and with other scans.
   claim never uses Nodes except [Nodes.find_child, Nodes.copy_rows]
 
-  if @rows_returned == @rows.count and not @read_more() { return false }
-  @key_size = @rows.write_key(@rows_returned, edit @buffer)
-  @has_begun = true
+  if @rows_returned == @rows.count { return @read_more() }
+  @key_size = @rows.overwrite_key(@rows_returned, edit @buffer)
   @rows_returned += 1
   true
 }
@@ -76,28 +76,48 @@ pub Scan is Iterator {
   }
 }
 
-// Reads leaves until one has entries in the range, and returns whether one did.
+// Reads leaves until one has entries in the range, moves to the first, and returns whether one did.
 fn Scan.read_more(edit self) -> Bool {
+  hint.no_inline()
   @rows.clear()
   @rows_returned = 0
 
   while @rows.count == 0 {
-    start = @unread.take() else return false
-    if @end is some(end) and not start.less(end) { return false }
-
-    first_try = @next_leaf else @tree.descend(0, start)
-    right = @tree.visit_from(
-      first_try,
-      0,
-      start,
-      leaf => Nodes.copy_rows(leaf.shelf(), @tree.id, leaf, start, @end, edit @rows),
-    )
-
-    if take right is some(neighbor) {
-      @next_leaf = neighbor.link
-      @unread = neighbor.low
+    @onward = match @onward {
+      :by_key => @search()
+      :next_leaf(leaf) => match Nodes.copy_rows(
+        leaf.shelf(),
+        @tree.id,
+        leaf,
+        [],
+        @end,
+        edit @rows,
+      ) {
+        :done(onward) => onward
+        else => :by_key
+      }
+      :nowhere => return false
     }
   }
 
+  @key_size = @rows.write_key(0, edit @buffer)
+  @rows_returned = 1
+  @has_begun = true
   true
+}
+
+// Copies rows from the resume key on, and returns where the next ones are.
+fn Scan.search(edit self) -> Onward {
+  if @has_begun {
+    @buffer.truncate(@key_size)
+    @buffer.push(0)
+  }
+
+  start = @buffer[..@key_size + Int(@has_begun)]
+  if @end is some(end) and not start.less(end) { return :nowhere }
+  @tree.visit(
+    0,
+    start,
+    leaf => Nodes.copy_rows(leaf.shelf(), @tree.id, leaf, start, @end, edit @rows),
+  )
 }

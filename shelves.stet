@@ -7,7 +7,7 @@
 
 import ./src/entries { Entries }
 import ./src/link { Link, shelf_count }
-import ./src/node { Capacity, Count, Neighbor, Node, sparse_limit }
+import ./src/node { Capacity, Count, Node, Onward, sparse_limit }
 import ./src/slots { Slots, TreeId }
 
 // Branches have the first shelves to themselves, so writing to a leaf never holds up a descent.
@@ -49,7 +49,7 @@ internal port Nodes {
 
   remove(shelf: Int, link: Link, key: [u8]) -> Visit<Removed?>
 
-  // Returns the leaf's neighbor, which is where a scan goes on.
+  // The start may be below the leaf's range, but has to be below the end.
   copy_rows(
     shelf: Int,
     tree: TreeId,
@@ -57,7 +57,7 @@ internal port Nodes {
     start: [u8],
     end: [u8]?,
     edit rows: Entries,
-  ) readonly -> Visit<Neighbor?>
+  ) readonly -> Visit<Onward>
 
   // Picks the shelf for a new node on this level.
   pick_shelf(shelf: Int, level: Size) -> Int
@@ -163,15 +163,14 @@ pub Shelf is Nodes {
     start: [u8],
     end: [u8]?,
     edit rows: Entries,
-  ) -> Visit<Neighbor?> {
+  ) -> Visit<Onward> {
     leaf = @nodes.get_in_tree(tree, link) else return :start_over
     spot = match leaf.find(start, :scan) {
       :here(found) => found
       :beyond(right) => return :go_to(right)
     }
 
-    leaf.copy_entries(spot.at, end, edit rows)
-    :done(copy leaf.right)
+    :done(leaf.copy_entries(spot.at, end, edit rows))
   }
 
   fn pick_shelf(edit self, _shelf: Int, level: Size) -> Int {

@@ -17,6 +17,7 @@ import ./rows { Rows }
 const lead = 8
 
 const cache_line = 64
+const most_tails_loaded = 48
 
 // A position fits in a byte, which keeps the buckets small.
 pub const max_entries = 255
@@ -68,7 +69,7 @@ pub fn Entries.key(self, at: Int) -> List<u8> {
 }
 
 // Puts a key at the start of the buffer, which it may lengthen, and returns the key's size.
-pub inline fn Entries.write_key(self, at: Int, edit buffer: List<u8>) -> Size {
+pub fn Entries.write_key(self, at: Int, edit buffer: List<u8>) -> Size {
   require 0 <= at < @count
 
   size = @size_of(at)
@@ -78,6 +79,13 @@ pub inline fn Entries.write_key(self, at: Int, edit buffer: List<u8>) -> Size {
   @pattern.write_window(@head(at), edit buffer[@pattern.start..])
   if size > @pattern.end { buffer[@pattern.end..size].copy_from(@tail(at)) }
   size
+}
+
+// The same, for a buffer that has another of these keys, so that only some bytes need to change.
+pub inline fn Entries.overwrite_key(self, at: Int, edit buffer: List<u8>) -> Size {
+  if @even_size < 0 { return @write_key(at, edit buffer) }
+  @pattern.overwrite_window(@rough_head(at), edit buffer[..max_window])
+  Int(@even_size)
 }
 
 pub inline fn Entries.find(self, key: [u8], purpose: Purpose = :look_up) -> Spot {
@@ -185,19 +193,34 @@ pub inline fn Entries.remove(edit self, at: Int) -> Int {
 
 pub fn Entries.clear(edit self) { @count = 0 }
 
-// Makes these a copy of some of the other entries, in the memory that they already have.
+// Makes these a copy of the other entries from `first` on, in the memory that they already have.
+// It ends before `stop`, or sooner if the keys have tails, since those may be long.
 pub fn Entries.load(edit self, other: Entries, first: Int, stop: Int) {
   require 0 <= first <= stop <= other.count
 
+  has_tails = other.spill.size > other.pattern.start
+  count = if has_tails { min(stop - first, most_tails_loaded) } else { stop - first }
   var records = @records.take(), spill = @spill.take()
   records.clear()
   spill.clear()
-  if first < stop {
-    records.extend(other.records[other.record(first) - lead..other.record(stop) + overhang])
-    spill.extend(other.spill)
+  if count > 0 {
+    records.extend(
+      other.records[other.record(first) - lead..other.record(first + count) + overhang]
+    )
+    spill.extend(other.prefix())
   }
 
-  self = Entries { ..other, records, spill, count: u8(stop - first), origin: lead }
+  self = Entries { ..other, records, spill, count: u8(count), origin: lead }
+  if not has_tails { return }
+  for at in 0..count {
+    tail = other.tail(first + at)
+    @tail_starts.write(
+      edit @records,
+      @record(at),
+      if tail.is_empty() { 0 } else { @spill.size - @pattern.start },
+    )
+    @spill.extend(tail)
+  }
 }
 
 // Whether the keys strictly increase. The records have to be well formed.

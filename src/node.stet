@@ -121,9 +121,16 @@ pub inline fn Node.find_child(self, key: [u8]) -> Search<Int> {
   :here(number)
 }
 
-// Copies out a leaf's entries from position `first` to just before the key `end`.
-pub fn Node.copy_entries(self, first: Int, end: [u8]?, edit into: Entries) {
-  into.load(@entries, first, if end is some(key) { @entries.find(key).at } else { @entries.count })
+// Where a scan goes on after it has copied some of a leaf.
+pub type Onward = by_key | next_leaf(Link) | nowhere
+
+// Copies out a leaf's entries from position `first` on, and none from the key `end` on.
+pub fn Node.copy_entries(self, first: Int, end: [u8]?, edit into: Entries) -> Onward {
+  stop = if end is some(key) { @entries.find(key).at } else { @entries.count }
+  into.load(@entries, first, stop)
+  if first + into.count < stop { return :by_key }
+  right = @right else return :nowhere
+  if end is some(key) and not right.low.less(key) { :nowhere } else { :next_leaf(right.link) }
 }
 
 // Adds an entry at the spot that `find` gave for its key.

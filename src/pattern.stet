@@ -166,6 +166,13 @@ pub inline fn Pattern.write_window(self, head: u64, edit out: [u8]) {
   for word in 0..@word_count() { out.store_be64(8 * word, @bytes_of(head, word)) }
 }
 
+// The same, over the window of another key. The bytes below the head don't matter.
+pub inline fn Pattern.overwrite_window(self, head: u64, edit out: [u8]) {
+  for word in [0, 1, 2, 3] {
+    if @words[word].varying != 0 { out.store_be64(8 * word, @bytes_of(head, word)) }
+  }
+}
+
 // Returns the bytes of a key that come after the window.
 pub inline fn Pattern.tail_of(self, key: [u8]) -> [u8] { key[min(@end, key.size)..] }
 
