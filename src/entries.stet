@@ -303,13 +303,13 @@ inline fn Entries.count_heads_up_to(self, head: u64, purpose: Purpose) -> Positi
 
   // `last` is the last record that's known not to be above the head.
   var last = Int(first) - 1, high = Int(stop) - 1
-  while high - last > 31 {
+  while high - last > 15 {
     middle = (last + high + 1) >> 1
     if heads.load_le64(middle * @stride) <= limit { last = middle } else { high = middle - 1 }
   }
 
   // These steps have no branch, since nothing could predict one.
-  for step in [16, 8, 4, 2, 1] {
+  for step in [8, 4, 2, 1] {
     next = min(last + step, high)
     last = if heads.load_le64(next * @stride) <= limit { next } else { last }
   }
