@@ -53,7 +53,7 @@ pub fn maintain(workers: Size) uses Nodes, Backlog, tasks { upkeep.maintain(work
 // Tells the background thread that one of the workers has finished.
 pub fn sign_off() uses Backlog { Backlog.sign_off() }
 
-// How many entries fit in a node, from 4 to 255.
+// How many entries fit in a node, from 4 to 500.
 pub type Capacity = node.Capacity
 
 // A handle, which every thread may have a copy of. It panics if it's used with another store than

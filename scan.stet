@@ -21,7 +21,7 @@ pub type Scan {
   end: List<u8>?,
   onward: Onward = :by_key,
   rows: Entries = Entries.empty(),
-  rows_returned: u8 = 0,
+  rows_returned: u16 = 0,
 
   // The last key that was returned is at the start of this buffer. Before that, the scan's start
   // is.

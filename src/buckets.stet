@@ -17,13 +17,13 @@ pub type Buckets {
 
   // The highest rank in each bucket, and the position after its last record.
   limits: [i16; bucket_count] = [highest_rank; bucket_count],
-  ends: [u8; bucket_count] = [0; bucket_count],
+  ends: [u16; bucket_count] = [0; bucket_count],
 } where shift < 64
 
 pub fn Buckets.empty() -> Buckets { Buckets {} }
 
 // Deals out sorted heads as evenly as their ranks allow.
-pub inline fn Buckets.of(count: u8, head_at: fn(Int) -> u64) -> Buckets {
+pub inline fn Buckets.of(count: u16, head_at: fn(Int) -> u64) -> Buckets {
   if count < bucket_count { return Buckets { ends: [count; bucket_count] } }
   base = head_at(0)
   shift = u8(max((head_at(count - 1) - base).bit_width() - 15, 0))
@@ -33,7 +33,7 @@ pub inline fn Buckets.of(count: u8, head_at: fn(Int) -> u64) -> Buckets {
     limit = buckets.rank(head_at(end - 1))
     while end < count and buckets.rank(head_at(end)) == limit { end += 1 }
     buckets.limits[number] = limit
-    buckets.ends[number] = u8(end)
+    buckets.ends[number] = u16(end)
   }
 
   buckets
@@ -41,7 +41,7 @@ pub inline fn Buckets.of(count: u8, head_at: fn(Int) -> u64) -> Buckets {
 
 // Returns the positions from which and up to which a head can be. All the records before those have
 // smaller heads, and all after them have larger ones.
-pub inline fn Buckets.range_of(self, head: u64) -> (u8, u8) {
+pub inline fn Buckets.range_of(self, head: u64) -> (u16, u16) {
   rank = @rank(head)
   number = masks.bitmask_x16(k => rank > @limits[k]).count_ones()
   (if number == 0 { 0 } else { @ends[number - 1] }, @ends[number])
@@ -49,12 +49,12 @@ pub inline fn Buckets.range_of(self, head: u64) -> (u8, u8) {
 
 pub inline fn Buckets.add(edit self, head: u64) {
   rank = @rank(head)
-  for k in 0..bucket_count { @ends[k] = @ends[k] +% u8(@limits[k] >= rank) }
+  for k in 0..bucket_count { @ends[k] = @ends[k] +% u16(@limits[k] >= rank) }
 }
 
 pub inline fn Buckets.remove(edit self, head: u64) {
   rank = @rank(head)
-  for k in 0..bucket_count { @ends[k] = @ends[k] -% u8(@limits[k] >= rank) }
+  for k in 0..bucket_count { @ends[k] = @ends[k] -% u16(@limits[k] >= rank) }
 }
 
 // A head that's outside the range of those that the table was made for goes in the nearest bucket.

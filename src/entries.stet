@@ -19,10 +19,7 @@ const lead = 8
 const cache_line = 64
 const most_tails_loaded = 48
 
-// A position fits in a byte, which keeps the buckets small.
-pub const max_entries = 255
-
-type Position = Int where 0 <= it <= max_entries
+type Position = Int where 0 <= it <= u16.max_value()
 
 // Where a key is among the entries, or else where it would go.
 pub data Spot { at: Position, is_present: Bool }
@@ -33,11 +30,11 @@ pub type Purpose = look_up | change | scan
 // The fields that a search reads come first, so that they share cache lines.
 pub type Entries {
   records: List<u8> = [],
-  pub readonly count: u8 = 0,
-  stride: u8 = 0,
+  pub readonly count: u16 = 0,
 
   // Where the first record begins. There's room at both ends, so a change moves the fewer records.
   origin: u16 = lead,
+  stride: u8 = 0,
 
   // The size of every key, if each one exactly fills the pattern's window. A head is then all that
   // there is to compare. Otherwise it's -1.
@@ -210,7 +207,7 @@ pub fn Entries.load(edit self, other: Entries, first: Int, stop: Int) {
     spill.extend(other.prefix())
   }
 
-  self = Entries { ..other, records, spill, count: u8(count), origin: lead }
+  self = Entries { ..other, records, spill, count: u16(count), origin: lead }
   if not has_tails { return }
   for at in 0..count {
     tail = other.tail(first + at)

@@ -11,7 +11,9 @@ import ./entries { Entries, Purpose, Spot }
 import ./keys
 import ./link { Link }
 
-pub const max_capacity = entries.max_entries
+// Larger nodes make a change move more records. Smaller ones need another level sooner: these keep
+// a tree at three levels up to at least 15 million keys.
+pub const max_capacity = 500
 
 // How many entries fit in a node. Below 4, a quarter of a node would be nothing.
 pub type Capacity = Int where 4 <= it <= max_capacity
@@ -24,10 +26,10 @@ pub data Neighbor { low: List<u8>, link: Link }
 pub type Node {
   // Leaves are on level 0.
   pub readonly level: u16,
-  pub readonly capacity: u8,
+  pub readonly capacity: u16,
 
   // The position just after the entry that was added last. It only guides the next split.
-  after_newest: u8 = 0,
+  after_newest: u16 = 0,
   entries: Entries = Entries.empty(),
 
   // A branch's first child has no entry. Its key would be `low`, which is often unlike the others
@@ -37,7 +39,7 @@ pub type Node {
   // This is none for the last node of a level, whose range has no upper limit.
   pub readonly right: Neighbor? = none,
   pub readonly low: List<u8> = [],
-} where capacity >= 4
+} where 4 <= capacity <= max_capacity
 
 pub table Problem  | description: Str {
   overfull         | "a node has more entries than fit in it"
@@ -53,11 +55,11 @@ pub table Problem  | description: Str {
 }
 
 // Returns an empty leaf that covers every key.
-pub fn Node.leaf(capacity: Capacity) -> Node { Node { level: 0, capacity: u8(capacity) } }
+pub fn Node.leaf(capacity: Capacity) -> Node { Node { level: 0, capacity: u16(capacity) } }
 
 // Returns a branch that covers every key with one child.
 pub fn Node.branch(level: Size, capacity: Capacity, child: Link) -> Node {
-  Node { level: u16(level), capacity: u8(capacity), first_child: child }
+  Node { level: u16(level), capacity: u16(capacity), first_child: child }
 }
 
 // The number of keys in a leaf, or of children in a branch.
@@ -138,7 +140,7 @@ pub inline fn Node.insert(edit self, at: Int, key: [u8], value: Int) {
   require not @is_full()
 
   @entries.insert(at, key, value)
-  @after_newest = u8(at + 1)
+  @after_newest = u16(at + 1)
 }
 
 // Changes an entry's value, and returns the one that it had.

@@ -41,10 +41,10 @@ test "a node agrees with a Map" (capacity: Capacity, steps: List<Step>) {
 test "a full node finds each key and each gap, whether or not the heads differ" {
   start = each("", "a long start that they share ")
   var node = Node.leaf(max_capacity)
-  for n in reverse 0..max_capacity { node.insert(0, "{start}{(2 * n + 1).zero_pad(3)}", n) }
+  for n in reverse 0..max_capacity { node.insert(0, "{start}{(2 * n + 1).zero_pad(4)}", n) }
   expect node.is_full()
   for n in 0..=2 * max_capacity {
-    expect node.spot_of("{start}{n.zero_pad(3)}") == Spot { at: n / 2, is_present: n % 2 == 1 }
+    expect node.spot_of("{start}{n.zero_pad(4)}") == Spot { at: n / 2, is_present: n % 2 == 1 }
   }
 }
 

@@ -23,7 +23,7 @@ pub fn Entries.of(rows: Rows, first: Int, stop: Int) -> Entries {
   sizes = Column.covering(shortest, longest, values.end())
   tail_starts = Column.covering(0, 2 * tail_bytes, sizes.end())
   stride = tail_starts.end()
-  var entries = Entries { count: u8(count), stride, pattern, values, sizes, tail_starts }
+  var entries = Entries { count: u16(count), stride, pattern, values, sizes, tail_starts }
   if pattern.start == 0 and shortest == longest and longest == pattern.end {
     entries.even_size = i8(longest)
   }
@@ -148,7 +148,7 @@ fn Entries.translate(edit self, other: Entries, first: Int, stop: Int) {
     @records.store_le64(record + @values.offset, @values.distance_of(other.value(at)))
   }
 
-  @count = u8(stop + shift)
+  @count = u16(stop + shift)
 }
 
 // Adds the entries from `first` to just before `stop` to the rows.
