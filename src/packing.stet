@@ -5,6 +5,9 @@
 
 part of entries
 
+// How many more records a list has room for, at least, when it has just grown.
+const least_room = 12
+
 // Packs the rows from `first` to just before `stop`, which have to be in order.
 pub fn Entries.of(rows: Rows, first: Int, stop: Int) -> Entries {
   count = stop - first
@@ -159,12 +162,14 @@ fn Entries.unpack(self, first: Int, stop: Int, edit rows: Rows) {
 
 fn Entries.deal_buckets(edit self) { @buckets = Buckets.of(@count, at => @head(at)) }
 
-// Moves the records to a list with room for an eighth more, on the side where they're arriving. A
-// list that doubled as it grew would leave a quarter of an index's memory unused.
+// Moves the records to a list with room for more, on the side where they're arriving. A list that
+// doubled as it grew would leave a quarter of an index's memory unused. This one grows in four
+// steps to each doubling, since smaller steps were found to take no less memory from the allocator.
 fn Entries.make_room(edit self, arriving_at: Int) {
-  room = (8 + Int(@count) / 8) * @stride
-  front = if arriving_at == @count { 0 } else if arriving_at == 0 { room } else { room / 2 }
   size = @record(@count) - @origin
+  least = lead + size + least_room * @stride + overhang
+  room = least.round_up(1 << (least.bit_width() - 3)) - lead - size - overhang
+  front = if arriving_at == @count { 0 } else if arriving_at == 0 { room } else { room / 2 }
   var records = List<u8>()
   records.reserve_exact(lead + size + room + overhang)
   records.grow_by(lead + front, 0)
