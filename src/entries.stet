@@ -336,7 +336,12 @@ inline fn Entries.prefetch(self, first: Position, stop: Position, purpose: Purpo
 inline fn Entries.head_if_it_fits(self, key: [u8]) -> u64? {
   if key.size == @even_size { return @pattern.head_of_window(key) }
   if @count == 0 or not @has_prefix(key) or not @sizes.fits(key.size) { return none }
-  if key.size > @pattern.end and not @tail_starts.fits(@spill.size - @pattern.start) { return none }
+
+  // The tail's end has to fit too, since a copy for a scan puts the tails in another order.
+  if not @tail_starts.fits(@spill.size - @pattern.start + @pattern.tail_of(key).size) {
+    return none
+  }
+
   if @pattern.place(key) is :at(head) { head } else { none }
 }
 

@@ -38,6 +38,13 @@ fn act(edit entries: Entries, edit plain: Plain, key: [u8], action: Action) {
   }
 
   expect entries.is_well_formed()
+
+  // This is what a scan would copy if it began at the key.
+  var copied = Entries.empty()
+  first = min(spot.at, plain.size)
+  copied.load(entries, first, plain.size)
+  expect copied.count >= min(plain.size - first, most_tails_loaded)
+  expect copied.plain() == plain[first..first + copied.count]
 }
 
 test "packed entries agree with the plain ones" (family: Family, steps: List<(u8, Action)>) {
@@ -112,6 +119,13 @@ test "translated records are the same as those that are packed from rows" {
   expect lower == Entries.of(rows, 0, first) and upper == Entries.of(rows, first, 200)
   lower.append(upper)
   expect lower == Entries.of(rows, 0, 200)
+}
+
+test "a scan's copy has the same entries, even if a long tail came late" {
+  var entries = Entries.empty(), plain: Plain = []
+  for (first, size) in [("m", 40), ("z", 45), ("p", 50), ("a", 250), ("b", 41)] {
+    act(edit entries, edit plain, first.repeat(size), :put(size))
+  }
 }
 
 test "the tails of removed keys don't pile up" {
