@@ -1,7 +1,8 @@
 import random
 import sim
+import sorted { SortedMap }
 import tasks
-import ./src/samples { Key }
+import ./src/samples { Key, Style }
 
 with Store = new_store()
 
@@ -89,6 +90,46 @@ test "a tall tree finds every key and shrinks to one leaf again, whatever their 
   for n in numbers { expect index.remove("row/{n.zero_pad(4)}") == n }
   shape = index.check()
   expect shape.keys == 0 and shape.leaves == 1 and shape.branches == shape.levels - 1
+}
+
+test "an index of full-size nodes agrees with a sorted map through a busy database's work" {
+  style = each(Style.row_id, Style.hash, Style.tenant, Style.ragged, Style.same_heads)
+  index = Index.new()
+  var model = SortedMap<List<u8>, Int>.new(), rng = random.new(1), rows = 0
+  for call in 0..5000 {
+    percent = if call < 2000 { 0 } else { rng.below(100) }
+    key = samples.key_of(style, if percent < 15 { rows } else { rng.below(rows) })
+    match percent {
+      0..=14 => {
+        expect index.insert(key, rows) == (model.put(key, rows) is none)
+        rows += 1
+      }
+      15..=74 => expect index.get(key) == model.get(key)
+      75..=84 => expect index.put(key, call * call) == model.put(key, call * call)
+      85..=97 => expect index.remove(key) == model.remove(key)
+      else => {
+        var page = index.scan(key), expected = model.iter().at_least(key)
+        for _ in 0..100 {
+          entry = expected.next() else break
+          expect page.next() == Entry { key: entry.key, value: entry.value }
+        }
+      }
+    }
+  }
+
+  for row in 0..rows * 9 / 10 {
+    key = samples.key_of(style, row)
+    expect index.remove(key) == model.remove(key)
+  }
+
+  expect index.check().leaves <= 3
+  expect index.scan().list() == model.iter().map((key, value) => Entry { key, value })
+}
+
+test "keys that rise within each tenant leave their leaves well filled" {
+  index = Index.new(32)
+  for n in 0..3000 { index.put(samples.key_of(:tenant, n), n) }
+  expect index.check().leaves <= 3000 / 26
 }
 
 fn key_of(n: Int) -> Text { n.zero_pad(3) }

@@ -2,7 +2,7 @@
 
 import random
 import sim
-import ./samples { Family }
+import ./samples { Family, Style, key_of }
 
 type Plain = List<(List<u8>, Int)>
 
@@ -56,29 +56,6 @@ test "packed entries agree with the plain ones" (family: Family, steps: List<(u8
   }
 
   for key in keys { expect entries.find(key) == plain_find(plain, key) }
-}
-
-table Style {
-  row_id
-  hash
-  tenant
-  ragged
-  same_heads
-  zeros
-  long
-}
-
-fn key_of(style: Style, n: Int) -> List<u8> {
-  hash = (u64(n) *% 0x9e37_79b9_7f4a_7c15).be_bytes()
-  match style {
-    :row_id => u64(65_500 + n).be_bytes()
-    :hash => hash
-    :tenant => concat(["tenant/{1048 + n % 3}/orders/{1_000_004_950 + n / 3}"])
-    :ragged => concat(["{n}", "/name".repeat(n % 4)])
-    :same_heads => concat([List.filled(20, u8(n % 2)), "{n}"])
-    :zeros => List.filled(n, 0)
-    :long => concat(["x".repeat(60 + n % 3), hash, "y".repeat(n % 300)])
-  }
 }
 
 test "so they do over long runs of realistic keys" (style: Style, seed: sim.Seed) {

@@ -10,9 +10,17 @@ const readers = 2
 // The writers each own every third key, apart from the stable ones, which nobody removes.
 const stable_gap = 50
 
-data Trial { capacity: blink.Capacity, keys: Int, padding: Text = "", rounds: Int }
+data Trial {
+  capacity: blink.Capacity,
+  keys: Int,
+  padding: Text = "",
+  ending: Text = "",
+  rounds: Int,
+}
 
-fn Trial.key(self, n: Int) -> List<u8> { concat([@padding, n.zero_pad(8)]) }
+fn Trial.key(self, n: Int) -> List<u8> {
+  concat([@padding, n.zero_pad(8), @ending.bytes.first_items(n % 50)])
+}
 
 fn insist(holds: Bool, rule: Str) {
   if not holds { panic("broken: {rule}") }
@@ -85,5 +93,7 @@ fn main() {
   Trial { capacity: 4, keys: 100, rounds: 2000 }.run()
   Trial { capacity: 5, keys: 5000, rounds: 20 }.run()
   Trial { capacity: 64, keys: 500_000, rounds: 2 }.run()
+  Trial { capacity: 500, keys: 500_000, rounds: 2 }.run()
+  Trial { capacity: 500, keys: 20_000, ending: "/name".repeat(9), rounds: 4 }.run()
   Trial { capacity: 64, keys: 300, padding: "x".repeat(100_000), rounds: 2 }.run()
 }
