@@ -169,6 +169,8 @@ pub inline fn Entries.replace(edit self, at: Int, value: Int) -> Int {
 
 // Removes an entry, and returns its value.
 pub inline fn Entries.remove(edit self, at: Int) -> Int {
+  claim @count == old @count - 1
+
   value = @value(at)
   tail_size = if @even_size < 0 { @tail(at).size } else { 0 }
   @buckets.remove(@head(at))

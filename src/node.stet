@@ -153,7 +153,7 @@ pub inline fn Node.remove(edit self, at: Int) -> Int { @entries.remove(at) }
 // under `link`.
 pub fn Node.split(edit self, key: [u8], link: Link) -> Node {
   require @is_full()
-  tested claim @count() + result.count() == old @count() and @count() > 0 and result.count() > 0
+  claim @count() + result.count() == old @count() and @count() > 0 and result.count() > 0
 
   kept = @split_point(key) - Int(@level > 0)
   var low = @entries.key(kept), first_child: Link? = none
@@ -172,7 +172,7 @@ pub fn Node.split(edit self, key: [u8], link: Link) -> Node {
 // Takes over the right neighbor's entries and range.
 pub fn Node.absorb(edit self, upper: Node) {
   require @count() + upper.count() <= @capacity, @right?.low == upper.low
-  tested claim @count() == old @count() + upper.count()
+  claim @count() == old @count() + upper.count()
 
   if upper.level > 0 {
     @entries.insert(@entries.count, upper.low, upper.child(0).to_int())

@@ -47,6 +47,7 @@ pub fn Entries.of(rows: Rows, first: Int, stop: Int) -> Entries {
 // Removes the entries from `first` on, and returns them.
 pub fn Entries.split_off(edit self, first: Int) -> Entries {
   require 0 <= first <= @count
+  claim @count == first and result.count == old @count - first
 
   upper = @part(first, @count)
   self = @part(0, first)
@@ -68,6 +69,9 @@ fn Entries.repack(edit self) { self = @part(0, @count) }
 
 // Returns the entries from `first` to just before `stop`, packed as tightly as they can be.
 fn Entries.part(self, first: Int, stop: Int) -> Entries {
+  require 0 <= first <= stop <= @count
+  claim result.count == stop - first
+
   if @survey(first, stop) is some(survey) {
     var part = survey.layout(stop - first)
     part.translate(self, first, stop)

@@ -68,7 +68,7 @@ pub fn Slots.add(edit self, tree: TreeId, take node: Node) -> Link {
 // Removes a node. No link to it finds anything afterward, even once its slot is in use again.
 pub fn Slots.take_out(edit self, link: Link) -> Node {
   require @get(link) is not none
-  tested claim @get(link) is none
+  claim @get(link) is none
 
   edit slot = @slot(link) else panic("the node was just found")
   slot.generation += 1
