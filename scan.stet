@@ -9,6 +9,7 @@ pub module
 
 import hint
 import ./src/entries { Entries }
+import ./src/link { Link }
 import ./src/node { Onward }
 import ./src/pattern { max_window }
 import ./src/tree { Tree }
@@ -23,8 +24,7 @@ pub type Scan {
   rows: Entries = Entries.empty(),
   rows_returned: u16 = 0,
 
-  // The last key that was returned is at the start of this buffer. Before that, the scan's start
-  // is.
+  // This begins with the last key that was returned, or until there's one, with the scan's start.
   buffer: List<u8>,
   key_size: Size,
   has_begun: Bool = false,
@@ -85,17 +85,7 @@ fn Scan.read_more(edit self) -> Bool {
   while @rows.count == 0 {
     @onward = match @onward {
       :by_key => @search()
-      :next_leaf(leaf) => match Nodes.copy_rows(
-        leaf.shelf(),
-        @tree.id,
-        leaf,
-        [],
-        @end,
-        edit @rows,
-      ) {
-        :done(onward) => onward
-        else => :by_key
-      }
+      :next_leaf(leaf) => @read_leaf(leaf)
       :nowhere => return false
     }
   }
@@ -104,6 +94,13 @@ fn Scan.read_more(edit self) -> Bool {
   @rows_returned = 1
   @has_begun = true
   true
+}
+
+// Copies rows from the beginning of a leaf, if it's still there, and returns where the next ones
+// are.
+fn Scan.read_leaf(edit self, leaf: Link) -> Onward {
+  visit = Nodes.copy_rows(leaf.shelf(), @tree.id, leaf, [], @end, edit @rows)
+  if visit is :done(onward) { onward } else { :by_key }
 }
 
 // Copies rows from the resume key on, and returns where the next ones are.

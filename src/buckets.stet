@@ -47,6 +47,8 @@ pub inline fn Buckets.range_of(self, head: u64) -> (u16, u16) {
   (if number == 0 { 0 } else { @ends[number - 1] }, @ends[number])
 }
 
+// Neither of these can wrap, since an end is at most the count. Without a guard, they're
+// vectorized.
 pub inline fn Buckets.add(edit self, head: u64) {
   rank = @rank(head)
   for k in 0..bucket_count { @ends[k] = @ends[k] +% u16(@limits[k] >= rank) }

@@ -4,10 +4,9 @@
 // only as many bytes as this node needs, so a search reads few cache lines. An entry that doesn't
 // fit the layout has the records packed again, in one that it does fit.
 
-import hint
-
 part packing
 
+import hint
 import ./buckets { Buckets }
 import ./column { Column, overhang }
 import ./pattern { Pattern, max_window, top_bytes }
@@ -17,6 +16,8 @@ import ./rows { Rows }
 const lead = 8
 
 const cache_line = 64
+
+// A scan copies at most this many keys with tails while it holds a lock.
 const most_tails_loaded = 48
 
 type Position = Int where 0 <= it <= u16.max_value()
@@ -99,6 +100,7 @@ pub inline fn Entries.count_up_to(self, key: [u8]) -> Int {
   spot.at + Int(spot.is_present)
 }
 
+// This handles any key, and is kept out of the code for the usual ones.
 fn Entries.find_uneven(self, key: [u8], purpose: Purpose) -> Spot {
   hint.no_inline()
   if @count == 0 { return Spot { at: 0, is_present: false } }
@@ -193,7 +195,8 @@ pub inline fn Entries.remove(edit self, at: Int) -> Int {
 pub fn Entries.clear(edit self) { @count = 0 }
 
 // Makes these a copy of the other entries from `first` on, in the memory that they already have.
-// It ends before `stop`, or sooner if the keys have tails, since those may be long.
+// It ends before `stop`, or sooner if the keys have tails, since those may be long. The copy can be
+// read by position but not searched, as its buckets are still the other's.
 pub fn Entries.load(edit self, other: Entries, first: Int, stop: Int) {
   require 0 <= first <= stop <= other.count
 
@@ -213,11 +216,8 @@ pub fn Entries.load(edit self, other: Entries, first: Int, stop: Int) {
   if not has_tails { return }
   for at in 0..count {
     tail = other.tail(first + at)
-    @tail_starts.write(
-      edit @records,
-      @record(at),
-      if tail.is_empty() { 0 } else { @spill.size - @pattern.start },
-    )
+    start = if tail.is_empty() { 0 } else { @spill.size - @pattern.start }
+    @tail_starts.write(edit @records, @record(at), start)
     @spill.extend(tail)
   }
 }

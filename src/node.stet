@@ -11,8 +11,8 @@ import ./entries { Entries, Purpose, Spot }
 import ./keys
 import ./link { Link }
 
-// Larger nodes make a change move more records. Smaller ones need another level sooner: these keep
-// a tree at three levels up to at least 15 million keys.
+// Larger nodes make a change move more records. Smaller ones need another level sooner: three
+// levels of these hold 31 million keys when they're half full.
 pub const max_capacity = 500
 
 // How many entries fit in a node. Below 4, a quarter of a node would be nothing.
@@ -22,7 +22,6 @@ pub type Count = Int where 0 <= it <= max_capacity
 // The next node on the same level, and the key at which its range begins.
 pub data Neighbor { low: List<u8>, link: Link }
 
-// The fields that a search reads come first, so that they share cache lines.
 pub type Node {
   // Leaves are on level 0.
   pub readonly level: u16,
@@ -108,8 +107,8 @@ pub fn Node.number_of_child(self, link: Link) -> Int? {
 // Where a key is in this node or would go, or else the neighbor that a split has moved it to.
 pub type Search<T> = here(T) | beyond(Link)
 
-// The key mustn't be below the node's range. One that's below an entry is in the range, so most
-// searches needn't read the upper limit.
+// A key that isn't above every entry can't be beyond the node, so most searches needn't read the
+// upper limit.
 pub inline fn Node.find(self, key: [u8], purpose: Purpose = :look_up) -> Search<Spot> {
   spot = @entries.find(key, purpose)
   if spot.at == @entries.count and @side_step(key) is some(right) { return :beyond(right) }
@@ -123,7 +122,7 @@ pub inline fn Node.find_child(self, key: [u8]) -> Search<Int> {
   :here(number)
 }
 
-// Where a scan goes on after it has copied some of a leaf.
+// Where a scan goes on after it has copied some of a leaf. With `by_key` it has to search for that.
 pub type Onward = by_key | next_leaf(Link) | nowhere
 
 // Copies out a leaf's entries from position `first` on, and none from the key `end` on.
