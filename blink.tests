@@ -173,7 +173,7 @@ test "pages that each resume from the last one's key make up the whole scan" {
 
 test "a scan copies long keys a part of a leaf at a time, and goes on if that leaf changes" {
   index = Index.new()
-  long_key = List.filled_by(600, n => "{key_of(n)}{"xy".repeat(n % 40)}{n % 7}")
+  long_key = List.filled_by(600, n => "{key_of(n)}{"xy".repeat(n % 80)}{n % 7}")
   for n in 0..600 by 2 { index.put(long_key[n], n) }
   var rows = index.scan(long_key[10], long_key[590])
   expect rows.advance() and rows.key() == long_key[10].bytes

@@ -17,7 +17,9 @@ const lead = 8
 
 const cache_line = 64
 
-// A scan copies at most this many keys with tails while it holds a lock.
+// A scan copies a leaf's tails in one piece if they take at most so many bytes. If they take more,
+// it copies only so many of them, one by one.
+const small_spill = 8192
 const most_tails_loaded = 48
 
 type Position = Int where 0 <= it <= u16.max_value()
@@ -81,9 +83,20 @@ pub fn Entries.write_key(self, at: Int, edit buffer: List<u8>) -> Size {
 
 // The same, for a buffer that has another of these keys, so that only some bytes need to change.
 pub inline fn Entries.overwrite_key(self, at: Int, edit buffer: List<u8>) -> Size {
-  if @even_size < 0 { return @write_key(at, edit buffer) }
+  if @even_size < 0 { return @overwrite_uneven_key(at, edit buffer) }
   @pattern.overwrite_window(@rough_head(at), edit buffer[..max_window])
   Int(@even_size)
+}
+
+inline fn Entries.overwrite_uneven_key(self, at: Int, edit buffer: List<u8>) -> Size {
+  size = @size_of(at)
+  @pattern.overwrite_window(@rough_head(at), edit buffer[@pattern.start..][..max_window])
+  if size > @pattern.end {
+    if buffer.size < size { buffer.grow_to(size, 0) }
+    buffer[@pattern.end..size].copy_from(@tail(at))
+  }
+
+  size
 }
 
 pub inline fn Entries.find(self, key: [u8], purpose: Purpose = :look_up) -> Spot {
@@ -195,13 +208,13 @@ pub inline fn Entries.remove(edit self, at: Int) -> Int {
 pub fn Entries.clear(edit self) { @count = 0 }
 
 // Makes these a copy of the other entries from `first` on, in the memory that they already have.
-// It ends before `stop`, or sooner if the keys have tails, since those may be long. The copy can be
+// It ends before `stop`, or sooner if the keys have long tails. The copy can be
 // read by position but not searched, as its buckets are still the other's.
 pub fn Entries.load(edit self, other: Entries, first: Int, stop: Int) {
   require 0 <= first <= stop <= other.count
 
-  has_tails = other.spill.size > other.pattern.start
-  count = if has_tails { min(stop - first, most_tails_loaded) } else { stop - first }
+  has_long_tails = other.spill.size - other.pattern.start > small_spill
+  count = if has_long_tails { min(stop - first, most_tails_loaded) } else { stop - first }
   var records = @records.take(), spill = @spill.take()
   records.clear()
   spill.clear()
@@ -209,11 +222,11 @@ pub fn Entries.load(edit self, other: Entries, first: Int, stop: Int) {
     records.extend(
       other.records[other.record(first) - lead..other.record(first + count) + overhang]
     )
-    spill.extend(other.prefix())
+    spill.extend(if has_long_tails { other.prefix() } else { other.spill })
   }
 
   self = Entries { ..other, records, spill, count: u16(count), origin: lead }
-  if not has_tails { return }
+  if not has_long_tails { return }
   for at in 0..count {
     tail = other.tail(first + at)
     start = if tail.is_empty() { 0 } else { @spill.size - @pattern.start }
@@ -283,7 +296,7 @@ inline fn Entries.has_prefix(self, key: [u8]) -> Bool {
   @pattern.start == 0 or key.starts_with(@prefix())
 }
 
-fn Entries.tail(self, at: Int) -> [u8] {
+inline fn Entries.tail(self, at: Int) -> [u8] {
   start = @pattern.start + @tail_starts.read(@records, @record(at))
   @spill[start..start + max(@size_of(at) - @pattern.end, 0)]
 }

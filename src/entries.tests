@@ -44,7 +44,16 @@ fn act(edit entries: Entries, edit plain: Plain, key: [u8], action: Action) {
   first = min(spot.at, plain.size)
   copied.load(entries, first, plain.size)
   expect copied.count >= min(plain.size - first, most_tails_loaded)
-  expect copied.plain() == plain[first..first + copied.count]
+  var buffer = List<u8>()
+  for at in 0..copied.count {
+    size = if at == 0 {
+      copied.write_key(at, edit buffer)
+    } else {
+      copied.overwrite_key(at, edit buffer)
+    }
+
+    expect buffer[..size] == plain[first + at].0 and copied.value(at) == plain[first + at].1
+  }
 }
 
 test "packed entries agree with the plain ones" (family: Family, steps: List<(u8, Action)>) {
@@ -100,7 +109,7 @@ test "translated records are the same as those that are packed from rows" {
 
 test "a scan's copy has the same entries, even if a long tail came late" {
   var entries = Entries.empty(), plain: Plain = []
-  for (first, size) in [("m", 40), ("z", 45), ("p", 50), ("a", 250), ("b", 41)] {
+  for (first, size) in [("m", 4000), ("z", 4500), ("p", 5000), ("a", 60_000), ("b", 41)] {
     act(edit entries, edit plain, first.repeat(size), :put(size))
   }
 }
