@@ -26,7 +26,8 @@ pub fn Buckets.empty() -> Buckets { Buckets {} }
 pub inline fn Buckets.of(count: u16, head_at: fn(Int) -> u64) -> Buckets {
   if count < bucket_count { return Buckets { ends: [count; bucket_count] } }
   base = head_at(0)
-  shift = u8(max((head_at(count - 1) - base).bit_width() - 15, 0))
+  spread = head_at(count - 1).checked_sub(base) else panic("each key was put where `find` said")
+  shift = u8(max(spread.bit_width() - 15, 0))
   var buckets = Buckets { base, shift, ends: [count; bucket_count] }, end = 0
   for number in 0..bucket_count - 1 {
     end = max(end, Int(count) * (number + 1) / bucket_count)
