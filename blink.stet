@@ -58,7 +58,7 @@ pub type Capacity = node.Capacity
 
 // A handle, which every thread may have a copy of. It panics if it's used with another store than
 // the one that it was made in.
-pub type Index { tree: Tree }
+pub type Index { internal tree: Tree }
 
 // Makes an empty index. Smaller nodes are slower, but let a test split and merge with few keys.
 pub fn Index.new(capacity: Capacity = node.max_capacity) -> Index uses Nodes, tasks {

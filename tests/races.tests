@@ -1,11 +1,14 @@
 // Several threads use one index of tiny nodes, while the simulator switches between them at each
 // lock. A thread is also held up for long stretches, so that its links go stale.
 
-import blink { Index }
 import concurrency_check { Call, Timing }
 import cores
 import random
 import sim
+import ../blink { Index }
+import ../shelves { Nodes }
+import ../src/link { Link }
+import ../src/node { Node }
 
 with blink.Store = blink.new_store()
 
@@ -43,6 +46,20 @@ fn churn(index: Index, writer: Int, seed: sim.Seed) {
   }
 }
 
+fn node_at(index: Index, link: Link) -> Node {
+  Nodes.copy_of(link.shelf(), index.tree.id, link) else panic("the checker found this node")
+}
+
+// Expects that no two sparse nodes are side by side under one parent, from this node down.
+fn expect_merged(index: Index, link: Link) {
+  branch = node_at(index, link)
+  if branch.level == 0 { return }
+  children = List.filled_by(branch.count(), number => branch.child(number))
+  counts = children.map(child => node_at(index, child).count())
+  for number in 1..counts.size { expect counts[number - 1] > 1 or counts[number] > 1 }
+  for child in children { expect_merged(index, child) }
+}
+
 // Runs `observe` beside two writers whose churn splits and merges nodes on every level.
 fn beside_churn(seed: sim.Seed, observe: concurrent fn(Index)) {
   index = Index.new(4)
@@ -53,8 +70,8 @@ fn beside_churn(seed: sim.Seed, observe: concurrent fn(Index)) {
     churn(index, thread, seed)
   })
 
-  shape = index.check()
-  expect shape.unfinished_splits == 0 and shape.leaves <= 4
+  expect index.check().unfinished_splits == 0
+  expect_merged(index, index.tree.root)
   expect index.scan().map(entry => entry.value) == numbers_where(is_stable)
 }
 
