@@ -26,12 +26,15 @@
 
 ## Other rules that a user would notice
 - Keys sort byte by byte. The empty key is a key, and a scan whose end isn't above its start is empty.
-- A key may have any length. A leaf keeps its keys end to end, so a change to it holds the lock for
-  a time that grows with their size.
-- What "fits" is counted in entries: 64 to a node, or the 4 to 64 that `Index.new` is given.
+- A key may have any length, and a value may be any Int. A node that's given an entry unlike its
+  others packs them all again, and holds its lock for a time that grows with their size.
+- What "fits" is counted in entries: 500 to a node, or the 4 to 500 that `Index.new` is given.
+- A full node splits in half, unless its keys are arriving in rising order. It then splits where
+  they arrive, keeping at least half, or keeps seven eighths if they arrive at its end.
 - A node is sparse at a quarter full or less. It merges with a neighbor under the same parent if the
   two fill at most three quarters of a node. That's tried when it becomes sparse, and after a split
-  or a merge beside it. Branches merge too, but the tree never gets shorter.
+  or a merge beside it, so it stays if a neighbor that isn't sparse makes room later. Branches merge
+  too, but the tree never gets shorter.
 - A writer does the background thread's work itself if there's no such thread, if 32 chores are
   waiting, or if it splits a node that it reached by a side step.
 - A store has at most one background thread, and a second call of `maintain` meanwhile panics.
