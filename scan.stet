@@ -7,7 +7,6 @@
 
 pub module
 
-import hint
 import ./src/entries { Entries }
 import ./src/link { Link }
 import ./src/node { Onward }
@@ -78,7 +77,6 @@ pub Scan is Iterator {
 
 // Reads leaves until one has entries in the range, moves to the first, and returns whether one did.
 fn Scan.read_more(edit self) -> Bool {
-  hint.no_inline()
   @rows.clear()
   @rows_returned = 0
 

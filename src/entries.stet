@@ -6,7 +6,6 @@
 
 part packing
 
-import hint
 import ./buckets { Buckets }
 import ./column { Column, overhang }
 import ./pattern { Pattern, max_window, top_bytes }
@@ -113,9 +112,8 @@ pub inline fn Entries.count_up_to(self, key: [u8]) -> Int {
   spot.at + Int(spot.is_present)
 }
 
-// This handles any key, and is kept out of the code for the usual ones.
+// This handles any key, including those that `even_head` turns down.
 fn Entries.find_uneven(self, key: [u8], purpose: Purpose) -> Spot {
-  hint.no_inline()
   if @count == 0 { return Spot { at: 0, is_present: false } }
   if not @has_prefix(key) {
     return Spot { at: if key.less(@prefix()) { 0 } else { @count }, is_present: false }
