@@ -48,7 +48,7 @@ pub type Entries {
   tail_starts: Column = Column {},
 
   // The bytes before the pattern's window, and then the tails in any order. A removed key's tail
-  // stays until the next packing.
+  // stays until there are enough of those to pay for a pass over the records.
   spill: List<u8> = [],
   dead_bytes: Size = 0,
 }
@@ -197,7 +197,7 @@ pub inline fn Entries.remove(edit self, at: Int) -> Int {
 
   if tail_size > 0 {
     @dead_bytes += tail_size
-    if @dead_bytes > @spill.size / 2 { @repack() }
+    if @dead_bytes > max(@spill.size / 2, @count) { @drop_dead_tails() }
   }
 
   value
@@ -224,8 +224,12 @@ pub fn Entries.load(edit self, other: Entries, first: Int, stop: Int) {
   }
 
   self = Entries { ..other, records, spill, count: u16(count), origin: lead }
-  if not has_long_tails { return }
-  for at in 0..count {
+  if has_long_tails { @gather_tails(other, first) }
+}
+
+// Adds the tails that these records had in the other entries, from `first` on, to the spill.
+fn Entries.gather_tails(edit self, other: Entries, first: Int) {
+  for at in 0..@count {
     tail = other.tail(first + at)
     start = if tail.is_empty() { 0 } else { @spill.size - @pattern.start }
     @tail_starts.write(edit @records, @record(at), start)

@@ -123,6 +123,58 @@ test "the tails of removed keys don't pile up" {
   }
 }
 
+fn entries_of(keys: [List<u8>]) -> Entries {
+  var rows = Rows.new()
+  for value, key in keys.sorted() { rows.push(key, value) }
+  Entries.of(rows, 0, keys.size)
+}
+
+// Counts the changes that lay out the records again, which is what keeps a node locked for long.
+type Watched { entries: Entries, layouts: Int = 0 }
+
+// Nothing is stored in the list's first byte, so a mark there lasts until the list is replaced.
+fn Watched.change(edit self, key: [u8], action: Action) {
+  if not @entries.records.is_empty() { @entries.records[0] = 0xaa }
+  spot = @entries.find(key)
+  match action {
+    :put(value) if spot.is_present => _ = @entries.replace(spot.at, value)
+    :put(value) => @entries.insert(spot.at, key, value)
+    else => _ = @entries.remove(spot.at)
+  }
+
+  @layouts += Int(@entries.records.first() != 0xaa)
+}
+
+test "few of the inserts that fill a node lay out its records again, and no removal does" {
+  style = each(Style.all)
+  var keys = List.filled_by(500, n => key_of(style, n)), rng = random.new(1)
+  if each(true, false) { rng.shuffle(edit keys) }
+  var watched = Watched { entries: Entries.empty() }
+  for value, key in keys { watched.change(key, :put(value)) }
+  expect 0 < watched.layouts <= 75
+  watched.layouts = 0
+  for key in keys { watched.change(key, :remove) }
+  expect watched.layouts == 0
+}
+
+fn job(n: Int, ending: Str) -> List<u8> { concat(["job/{n.zero_pad(8)}{ending}"]) }
+
+test "a longer key that comes and goes doesn't have its node laid out each time" {
+  ending = each("/lock", "/locked-by/worker-0123456789", "/lock".repeat(20))
+  held_at_once = each(1, 3)
+  jobs = List.filled_by(400, n => job(900 + n, ""))
+  var watched = Watched { entries: entries_of(jobs) }
+  for round in 0..1000 {
+    watched.change(job(900 + round * 7 % 400, ending), :put(0))
+    if round + 1 >= held_at_once {
+      watched.change(job(900 + (round + 1 - held_at_once) * 7 % 400, ending), :remove)
+    }
+  }
+
+  expect watched.layouts <= 8 and watched.entries.spill.size <= 1000
+  expect watched.entries.plain().filter(entry => entry.0.size == 12) == entries_of(jobs).plain()
+}
+
 fn is_noticed(damage: fn(edit Entries)) -> Bool {
   var rows = Rows.new()
   for key in List.filled_by(9, n => key_of(:long, n)).sorted() { rows.push(key, 0) }

@@ -24,7 +24,10 @@ pub fn Entries.of(rows: Rows, first: Int, stop: Int) -> Entries {
 
   values = Column.covering(lowest, highest, pattern.head_width)
   sizes = Column.covering(shortest, longest, values.end())
-  tail_starts = Column.covering(0, 2 * tail_bytes, sizes.end())
+
+  // There's room for as many dead tails as `remove` leaves in the spill.
+  most_spill = if tail_bytes == 0 { 0 } else { 2 * tail_bytes + count }
+  tail_starts = Column.covering(0, most_spill, sizes.end())
   stride = tail_starts.end()
   var entries = Entries { count: u16(count), stride, pattern, values, sizes, tail_starts }
   if pattern.start == 0 and shortest == longest and longest == pattern.end {
@@ -65,7 +68,14 @@ fn Entries.repack_with(edit self, at: Int, key: [u8], value: Int) {
   self = @spliced(at, Entries.of(row, 0, 1))
 }
 
-fn Entries.repack(edit self) { self = @part(0, @count) }
+// The layout stays as it is, since a key like those that were removed may well come again.
+fn Entries.drop_dead_tails(edit self) {
+  before = Entries { ..self, spill: @spill.take() }
+  @spill.reserve_exact(before.spill.size - @dead_bytes)
+  @spill.extend(before.prefix())
+  @dead_bytes = 0
+  @gather_tails(before, 0)
+}
 
 // Returns the entries from `first` to just before `stop`, packed as tightly as they can be.
 fn Entries.part(self, first: Int, stop: Int) -> Entries {
