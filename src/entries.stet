@@ -51,6 +51,9 @@ pub type Entries {
   // stays until there are enough of those to pay for a pass over the records.
   spill: List<u8> = [],
   dead_bytes: Size = 0,
+
+  // How many keys haven't fitted the layout since the node last split or merged.
+  misfits: u8 = 0,
 }
 
 pub fn Entries.empty() -> Entries { Entries {} }

@@ -56,10 +56,15 @@ fn act(edit entries: Entries, edit plain: Plain, key: [u8], action: Action) {
   }
 }
 
-test "packed entries agree with the plain ones" (family: Family, steps: List<(u8, Action)>) {
+test "packed entries agree with the plain ones" (
+  family: Family,
+  steps: List<(u8, Action)>,
+  fit: Fit,
+) {
   keys = family.keys() + [[]]
   var entries = Entries.empty(), plain: Plain = []
   for (choice, action) in steps {
+    if fit is :loose { entries.misfits = most_misfits }
     act(edit entries, edit plain, keys[choice % keys.size], action)
     expect entries.plain() == plain
   }
@@ -173,6 +178,19 @@ test "a longer key that comes and goes doesn't have its node laid out each time"
 
   expect watched.layouts <= 8 and watched.entries.spill.size <= 1000
   expect watched.entries.plain().filter(entry => entry.0.size == 12) == entries_of(jobs).plain()
+}
+
+test "nor do unlike keys that take turns" {
+  endings = ["/v2/open", "/v1/lock", "/v1/open/lock", "/v1", "/v1/open".repeat(40)]
+  (one, other) = (each(endings), each(endings))
+  var watched = Watched { entries: entries_of(List.filled_by(100, n => job(n, "/v1/open"))) }
+  for round in 0..200 {
+    key = job(round % 100, if round % 2 == 0 { one } else { other })
+    watched.change(key, :put(0))
+    watched.change(key, :remove)
+  }
+
+  expect watched.layouts <= 20
 }
 
 fn is_noticed(damage: fn(edit Entries)) -> Bool {

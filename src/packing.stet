@@ -8,11 +8,22 @@ part of entries
 // How many more records a list has room for, at least, when it has just grown.
 const least_room = 12
 
+// A tight layout only suits the keys that are there, so two kinds of key that took turns would have
+// it changed every time. After this many changes, a node gets a loose one, which takes more memory
+// but suits any key with the same prefix and a size of up to `loose_size`.
+const most_misfits = 16
+const loose_size = 0xffff
+
+pub type Fit = tight | loose
+
 // Packs the rows from `first` to just before `stop`, which have to be in order.
-pub fn Entries.of(rows: Rows, first: Int, stop: Int) -> Entries {
+pub fn Entries.of(rows: Rows, first: Int, stop: Int, fit: Fit = :tight) -> Entries {
   count = stop - first
   if count == 0 { return Entries {} }
-  pattern = Pattern.of(count, at => rows.key(first + at))
+  pattern = match fit {
+    :tight => Pattern.of(count, at => rows.key(first + at))
+    :loose => Pattern.loose(rows.key(first).common_prefix(rows.key(stop - 1)).size)
+  }
 
   var lowest = Int.max_value(), highest = Int.min_value()
   var shortest = Int.max_value(), longest = 0, tail_bytes = 0
@@ -22,11 +33,14 @@ pub fn Entries.of(rows: Rows, first: Int, stop: Int) -> Entries {
     tail_bytes += pattern.tail_of(rows.key(at)).size
   }
 
+  // There's room for as many dead tails as `remove` leaves in the spill.
+  var most_spill = if tail_bytes == 0 { 0 } else { 2 * tail_bytes + count }
+  if fit is :loose {
+    (shortest, longest, most_spill) = (0, max(longest, loose_size), max(most_spill, loose_size))
+  }
+
   values = Column.covering(lowest, highest, pattern.head_width)
   sizes = Column.covering(shortest, longest, values.end())
-
-  // There's room for as many dead tails as `remove` leaves in the spill.
-  most_spill = if tail_bytes == 0 { 0 } else { 2 * tail_bytes + count }
   tail_starts = Column.covering(0, most_spill, sizes.end())
   stride = tail_starts.end()
   var entries = Entries { count: u16(count), stride, pattern, values, sizes, tail_starts }
@@ -59,13 +73,15 @@ pub fn Entries.split_off(edit self, first: Int) -> Entries {
 
 // Adds entries whose keys are all above these.
 pub fn Entries.append(edit self, upper: Entries) {
-  if upper.count > 0 { self = @spliced(@count, upper) }
+  if upper.count > 0 { self = @spliced(@count, upper, :tight) }
 }
 
 fn Entries.repack_with(edit self, at: Int, key: [u8], value: Int) {
   var row = Rows.new()
   row.push(key, value)
-  self = @spliced(at, Entries.of(row, 0, 1))
+  misfits = min(@misfits, most_misfits) + 1
+  self = @spliced(at, Entries.of(row, 0, 1), if misfits > most_misfits { :loose } else { :tight })
+  @misfits = misfits
 }
 
 // The layout stays as it is, since a key like those that were removed may well come again.
@@ -95,9 +111,10 @@ fn Entries.part(self, first: Int, stop: Int) -> Entries {
 }
 
 // Returns these entries with the others among them, from position `at`.
-fn Entries.spliced(self, at: Int, others: Entries) -> Entries {
+fn Entries.spliced(self, at: Int, others: Entries, fit: Fit) -> Entries {
   if @count == 0 { return others }
-  if @survey(0, @count) is some(own)
+  if fit is :tight
+      and @survey(0, @count) is some(own)
       and others.survey(0, others.count) is some(theirs)
       and own.joined(theirs) is some(survey) {
     var both = survey.layout(Int(@count) + others.count)
@@ -112,7 +129,7 @@ fn Entries.spliced(self, at: Int, others: Entries) -> Entries {
   @unpack(0, at, edit rows)
   others.unpack(0, others.count, edit rows)
   @unpack(at, @count, edit rows)
-  Entries.of(rows, 0, rows.size())
+  Entries.of(rows, 0, rows.size(), fit)
 }
 
 // What a layout has to hold, for keys of one size that have no tails.

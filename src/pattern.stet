@@ -53,6 +53,13 @@ pub fn Pattern.of(count: Size, key_at: fn(Int) -> [u8]) -> Pattern {
   pattern
 }
 
+// Returns a pattern that every key fits, whose head is the eight bytes from `start` on.
+pub fn Pattern.loose(start: Size) -> Pattern {
+  var pattern = Pattern { head_width: 8, start, end: start + 8 }
+  pattern.words[0].varying = u64.max_value()
+  pattern
+}
+
 // Returns the pattern of those keys whose heads only differ from the sample in these bits.
 pub fn Pattern.narrowed(self, sample: u64, differences: u64) -> Pattern {
   var narrow = Pattern { start: @start, end: @end }
