@@ -193,6 +193,17 @@ test "nor do unlike keys that take turns" {
   expect watched.layouts <= 20
 }
 
+test "nor do keys that arrive at each end in turn" {
+  var watched = Watched { entries: entries_of(List.filled_by(300, n => job(100 + n, ""))) }
+  for round in 0..200 {
+    key = job(if round % 2 == 0 { 0 } else { 999 }, "")
+    watched.change(key, :put(0))
+    watched.change(key, :remove)
+  }
+
+  expect watched.layouts <= 2
+}
+
 fn is_noticed(damage: fn(edit Entries)) -> Bool {
   var rows = Rows.new()
   for key in List.filled_by(9, n => key_of(:long, n)).sorted() { rows.push(key, 0) }

@@ -200,7 +200,9 @@ fn Entries.make_room(edit self, arriving_at: Int) {
   size = @record(@count) - @origin
   least = lead + size + least_room * @stride + overhang
   room = least.round_up(1 << (least.bit_width() - 3)) - lead - size - overhang
-  front = if arriving_at == @count { 0 } else if arriving_at == 0 { room } else { room / 2 }
+
+  // The other end keeps some too, or keys that arrived at each in turn would move it every time.
+  front = room * (if arriving_at == @count { 1 } else if arriving_at == 0 { 7 } else { 4 }) / 8
   var records = List<u8>()
   records.reserve_exact(lead + size + room + overhang)
   records.grow_by(lead + front, 0)
