@@ -144,7 +144,7 @@ fn Watched.change(edit self, key: [u8], action: Action) {
   match action {
     :put(value) if spot.is_present => _ = @entries.replace(spot.at, value)
     :put(value) => @entries.insert(spot.at, key, value)
-    else => _ = @entries.remove(spot.at)
+    else => if spot.is_present { _ = @entries.remove(spot.at) }
   }
 
   @layouts += Int(@entries.records.first() != 0xaa)
@@ -221,4 +221,59 @@ test "records that can't be read are noticed" {
   expect is_noticed((edit entries) => { entries.tail_starts.base += 1 })
   expect is_noticed((edit entries) => entries.spill.truncate(entries.spill.size - 1))
   expect is_noticed((edit entries) => entries.spill.clear())
+}
+
+test "records that a search or a scan would misread are noticed" {
+  even = entries_of(List.filled_by(100, n => job(n, "")))
+  expect even.is_well_formed()
+  expect not Entries { ..even, even_size: 11 }.is_well_formed()
+
+  // These buckets are for heads that are all higher, or all lower, or for too many.
+  for shift in [-20, 20] {
+    buckets = Buckets.of(100, at => even.head((at + shift).clamp(0, 99)))
+    expect not Entries { ..even, buckets }.is_well_formed()
+  }
+
+  expect not Entries { ..even, count: 99 }.is_well_formed()
+
+  // A search takes keys of an even size to have no tails and no prefix, and none to be shorter.
+  for texts in [
+    ["a".repeat(12), "b".repeat(12)],
+    ["{"x".repeat(40)}1", "{"x".repeat(40)}2"],
+    ["a", "ab"],
+  ] {
+    uneven = entries_of(texts.map(text => copy text.bytes))
+    expect uneven.is_well_formed()
+    expect not Entries { ..uneven, even_size: i8(texts[1].size) }.is_well_formed()
+  }
+}
+
+test "a short key whose head has a byte that the key lacks is noticed" {
+  var entries = entries_of([job(1, ""), job(1, "b")])
+  expect entries.is_well_formed()
+  entries.write_head(0, entries.head(1))
+  expect entries.key(0) == job(1, "") and not entries.is_well_formed()
+}
+
+test "a head that's damaged into another key is noticed if that's out of order" {
+  var entries = entries_of(List.filled_by(9, n => job(n, "")))
+  expect entries.is_sorted()
+  entries.write_head(4, entries.head(each(2, 3, 5, 6)))
+  expect entries.is_well_formed() and not entries.is_sorted()
+}
+
+test "a record's columns have to follow one another" {
+  var entries = entries_of([job(1, "")])
+  entries.records.grow_by(8, 0)
+  expect entries.is_well_formed() and entries.stride == 0
+
+  // Each of these has a gap before one column.
+  gap_before_tails = Entries { ..entries, tail_starts: Column { offset: 1 }, stride: 1 }
+  gap_before_sizes = Entries { ..gap_before_tails, sizes: Column { ..entries.sizes, offset: 1 } }
+  gap_before_values = Entries { ..gap_before_sizes, values: Column { offset: 1 } }
+  for damaged in [gap_before_tails, gap_before_sizes, gap_before_values] {
+    expect not damaged.is_well_formed()
+  }
+
+  expect not Entries { ..entries, origin: 0 }.is_well_formed()
 }

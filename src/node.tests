@@ -113,6 +113,19 @@ test "a branch sends a key to the last child that doesn't begin above it" {
   expect branch.child(1) == new_link
 }
 
+test "a branch that has split sends the keys that it gave away to its new neighbor" {
+  children = List.filled_by(4, n => Link { slot: u32(10 + n), generation: 0 })
+  var lower = Node.branch(1, 4, children[0])
+  for at, low in ["d", "m", "t"] { lower.insert(at, low, children[at + 1].to_int()) }
+  upper = lower.split("a", new_link)
+
+  expect lower.find_child("lz") == :here(1) and lower.child(1) == children[1]
+  for (key, child) in [("m", children[2]), ("sz", children[2]), ("t", children[3])] {
+    expect lower.find_child(key) == :beyond(new_link)
+    expect upper.find_child(key) is :here(number) and upper.child(number) == child
+  }
+}
+
 fn problem_after(damage: fn(edit Node)) -> Problem? {
   var node = leaf_of(8, ["ka", "kb", "kc", "kd", "ke", "kf", "kg", "kh"])
   _ = node.split("k", new_link)

@@ -168,3 +168,62 @@ test "calls on the same keys act as if they came one at a time" (scripts: [Scrip
   expect violation is none
   expect index.check() succeeds
 }
+
+// Nodes only have buckets from 16 entries on, and a scan only copies a leaf a part at a time if it
+// has over 48 entries and 8 KB of tails.
+const large_capacity = 80
+const large_key_count = 400
+
+fn large_key(n: Int, has_tails: Bool) -> Text {
+  "key{n.zero_pad(3)}{if has_tails { "/name".repeat(50 + n % 3) } else { "" }}"
+}
+
+// The stable keys are in runs, so that some leaves stay nearly full while others empty.
+fn is_large_stable(n: Int) -> Bool { n % 200 < 70 and n % 10 != 0 }
+
+test "searches and scans are right beside splits and merges of large nodes" (
+  seed: sim.Seed,
+  has_tails: Bool,
+) {
+  set_time_limit(120s)
+  index = Index.new(large_capacity)
+  numbers = List.filled_by(large_key_count, n => n)
+  keys = numbers.map(n => large_key(n, has_tails))
+  stable = numbers.filter(is_large_stable)
+  for n in stable { index.put(keys[n], n) }
+
+  // The first scan has begun, so with tails it's sure to be partway through a leaf that changes.
+  var begun = index.scan()
+  expect begun.advance() and (Nodes.copy_rows returned :done(:by_key)) == has_tails
+
+  race(4, seed % 2 == 0, thread => match thread {
+    0 | 1 => {
+      var own = numbers.filter(n => n % 2 == thread and not is_large_stable(n))
+      var rng = random.new(seed)
+      rng.shuffle(edit own)
+      for n in own { expect index.insert(keys[n], n) }
+      for n in own.sorted() { expect index.remove(keys[n]) == n }
+    }
+    2 => for _ in 0..5 {
+      for n in stable { expect index.get(keys[n]) == n }
+      expect index.check().keys >= stable.size
+    }
+    else => for round in 0..5 {
+      var seen = List<Int>(), rows = index.scan()
+      if round == 0 { (seen, rows) = ([begun.value()], copy begun) }
+      while rows.advance() {
+        n = rows.value()
+        expect rows.key() == keys[n].bytes and (seen.last() else -1) < n
+        seen.push(n)
+
+        // This takes locks, so that the writers get turns in the middle of the scan.
+        if is_large_stable(n) { expect index.get(keys[n]) == n }
+      }
+
+      expect seen.filter(is_large_stable) == stable
+    }
+  })
+
+  expect Nodes.split called and Nodes.absorb called
+  expect index.scan().map(entry => entry.value) == stable
+}

@@ -54,6 +54,26 @@ test "a search recovers from any node that it was on its way to" {
   })
 }
 
+test "a search steps sideways from a branch that has split" {
+  tree = Tree.new(4)
+  for n in 0..200 {
+    // The branches' own splits are never finished.
+    var chores = List<Chore>()
+    _ = tree.put(key_of(n), n, :keep, edit chores)
+    for chore in chores {
+      var ignored = List<Chore>()
+      if chore.task is :finish_split(link) { tree.add_to_parent(0, chore.key, link, edit ignored) }
+    }
+  }
+
+  expect checker.check(tree).unfinished_splits > 10
+
+  // The side steps are taken among the branches, and not the leaves, of which there are more.
+  for n in 0..200 { expect tree.get(key_of(n)) == n }
+  expect Nodes.get.calls.size == 200
+  expect tree.family_of(199).child == tree.node_for(0, 199)
+}
+
 test "a merge is called off if its nodes fill up just before it locks them" {
   tree = Tree.new(4)
   tree.add(0, 7)
