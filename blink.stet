@@ -5,12 +5,17 @@ pub module
 
 import cores
 import ./src/checker
+import ./src/merges
 import ./src/node
 import ./backlog { Backlog, Queue }
 import ./scan
 import ./shelves { Nodes, Shelf }
 import ./src/tree { Chore, Tree }
 import ./src/upkeep
+
+// Nodes are only ever merged by the function that checks the fit under their locks.
+claim never uses Nodes.absorb except [merges.merge_under_locks]
+claim never uses Nodes.take_out except [merges.merge_under_locks]
 
 // Holds the nodes of any number of indexes. Provide it around the call that starts the threads:
 //

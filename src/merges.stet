@@ -41,13 +41,29 @@ pub fn merge_near(tree: Tree, level: Size, key: [u8], edit chores: List<Chore>) 
 }
 
 fn try_merge(parent: Link, left: Link, right: Link) -> Attempt {
-  claim before Nodes.take_out(_, taken) { taken == right }
-  claim before Nodes.absorb(_, into, _) {
-    into == left and last obstacle(left, right) returned none
+  // Most attempts end at this first look, which doesn't lock the parent.
+  obstacle(left, right) else merge_under_locks(parent, left, right)
+}
+
+// The whole body has to stay in the `atomic` block. The claims only see this function's own calls,
+// so an earlier look can't satisfy them.
+fn merge_under_locks(parent: Link, left: Link, right: Link) -> Attempt {
+  // Nothing changes until the nodes have been seen to fit in one.
+  claim before Nodes.unlink(_, _, _, _) { last obstacle(left, right) returned none }
+
+  // The right node is only taken out once its parent has let go of it, and it's never dropped.
+  claim before Nodes.take_out(_, taken) {
+    taken == right and last Nodes.unlink(_, parent, left, right) returned some(_)
   }
 
-  // Most attempts end at this first look, which doesn't lock the parent.
-  if obstacle(left, right) is some(reason) { return reason }
+  claim before Nodes.absorb(_, into, upper) {
+    into == left
+      and last obstacle(left, right) returned none
+      and last Nodes.take_out returned taken
+      and identical(taken, upper)
+  }
+
+  claim after Nodes.take_out(_, _) returned _ { Nodes.absorb called }
 
   atomic Nodes[parent.shelf(), left.shelf(), right.shelf()] {
     if obstacle(left, right) is some(reason) { return reason }

@@ -227,3 +227,30 @@ test "searches and scans are right beside splits and merges of large nodes" (
   expect Nodes.split called and Nodes.absorb called
   expect index.scan().map(entry => entry.value) == stable
 }
+
+test "a merge that races with inserts into its leaves only goes ahead if they still fit" {
+  index = Index.new(4)
+  for n in [0, 10, 20, 30, 40] { index.put(key_of(n), n) }
+  index.remove(key_of(20))
+  expect index.check().leaves == 2
+
+  // The removal leaves one key beside two, which would merge, but not beside four.
+  head_start = each(0..6)
+  race(2, false, thread => if thread == 0 {
+    index.remove(key_of(10))
+  } else {
+    for _ in 0..head_start { _ = index.get("") }
+    for n in [31, 32] { index.put(key_of(n), n) }
+  })
+
+  // No insert comes between a merge and the two looks at its nodes that it went by.
+  for merge in Nodes.absorb.calls {
+    looks = Nodes.outline.calls.map(call => call.start_index).filter(at => at < merge.start_index)
+    expect not Nodes.store.calls.any(
+      call => looks[looks.size - 2] < call.start_index < merge.start_index
+    )
+  }
+
+  expect index.check().keys == 5
+  expect index.scan().map(entry => entry.value) == [0, 30, 31, 32, 40]
+}
