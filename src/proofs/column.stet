@@ -1,0 +1,45 @@
+// How whole words that are loaded and stored relate to the bytes of one column.
+
+part of column
+
+pub proof fn load_gives_stored(bytes: [u8], at: Int, width: Width) {
+  claim if 0 <= at and at + 8 <= bytes.size {
+    bytes.load_le64(at) & mask(width) == stored(bytes, at, width)
+  }
+
+  if 0 <= at and at + 8 <= bytes.size {
+    prove has_le64(bytes, at, bytes.load_le64(at))
+    unfold stored(bytes, at, width)
+    cases width
+  }
+}
+
+// A number only depends on its own bytes.
+pub proof fn stored_alike(a: [u8], i: Int, b: [u8], j: Int, width: Width) {
+  require 0 <= i, i + width <= a.size, 0 <= j, j + width <= b.size
+  require every k in 0..width { a[i + k] == b[j + k] }
+  claim stored(a, i, width) == stored(b, j, width)
+
+  prove every k in 0..8 { stored_byte(a, i, width, k) == stored_byte(b, j, width, k) }
+
+  unfold stored(a, i, width)
+  unfold stored(b, j, width)
+}
+
+proof fn low_bytes_changed(before: [u8], after: [u8], at: Int, width: Width) {
+  require 0 <= at, at + 8 <= before.size, same_outside(after, before, at, at + 8)
+  require before.load_le64(at) & ~mask(width) == after.load_le64(at) & ~mask(width)
+  claim same_outside(after, before, at, at + width)
+
+  loaded_word_has_bytes(before, at)
+  loaded_word_has_bytes(after, at)
+  prove every k in 0..8 {
+    if k >= width {
+      byte_of(before.load_le64(at), k) == byte_of(after.load_le64(at), k)
+    }
+  } by bits
+
+  prove every i in at + width..at + 8 { after[i] == before[i] } by {
+    prove byte_of(before.load_le64(at), i - at) == byte_of(after.load_le64(at), i - at)
+  }
+}
