@@ -3,6 +3,8 @@
 //
 // The table is always exact. Inserts may make its buckets uneven, which only makes a search slower.
 
+part proofs/buckets
+
 import masks
 
 const bucket_count = 16
@@ -22,40 +24,124 @@ pub type Buckets {
 
 pub fn Buckets.empty() -> Buckets { Buckets {} }
 
+// Whether each bucket ends just after the last of these heads that's within its limit.
+pub spec fn Buckets.is_exact(self, heads: [u64]) -> Bool {
+  opaque
+
+  @has_rising_limits() and every k in 0..bucket_count { @ends_rightly(k, heads) }
+}
+
+spec fn Buckets.has_rising_limits(self) -> Bool {
+  @limits[bucket_count - 1] == highest_rank
+    and every k in 1..bucket_count { @limits[k - 1] <= @limits[k] }
+}
+
+spec fn Buckets.ends_rightly(self, k: Int, heads: [u64]) -> Bool {
+  require 0 <= k < bucket_count
+
+  @ends[k] <= heads.size
+    and every at in 0..heads.size { (at < @ends[k]) == (@rank(heads[at]) <= @limits[k]) }
+}
+
+pub spec fn is_rising(heads: [u64]) -> Bool {
+  every j in 0..heads.size {
+    every i in 0..j { heads[i] <= heads[j] }
+  }
+}
+
+// Whether these are the heads that `head_at` gives, and are in order.
+pub spec fn are_dealt(heads: [u64], count: Int, head_at: fn(Int) -> u64) -> Bool {
+  heads.size == count and is_rising(heads) and every at in 0..count {
+    if head_at(at) returns head { head == heads[at] }
+  }
+}
+
 // Deals out sorted heads as evenly as their ranks allow.
 pub inline fn Buckets.of(count: u16, head_at: fn(Int) -> u64) -> Buckets {
+  claim every heads: List<u64> {
+    if are_dealt(heads, count, head_at) { result.is_exact(heads) }
+  }
+
   if count < bucket_count { return Buckets { ends: [count; bucket_count] } }
   base = head_at(0)
   spread = head_at(count - 1).checked_sub(base) else panic("each key was put where `find` said")
   shift = u8(max(spread.bit_width() - 15, 0))
   var buckets = Buckets { base, shift, ends: [count; bucket_count] }, end = 0
   for number in 0..bucket_count - 1 {
+    invariant buckets.base == base and buckets.shift == shift and 0 <= end <= count
+    invariant every heads: List<u64> {
+      if are_dealt(heads, count, head_at) { buckets.is_dealt_up_to(number, end, heads) }
+    }
+
     end = max(end, Int(count) * (number + 1) / bucket_count)
     limit = buckets.rank(head_at(end - 1))
-    while end < count and buckets.rank(head_at(end)) == limit { end += 1 }
+    while end < count and buckets.rank(head_at(end)) == limit {
+      invariant every heads: List<u64> {
+        if are_dealt(heads, count, head_at) { buckets.rank(heads[end - 1]) == limit }
+      }
+
+      end += 1
+    }
+
     buckets.limits[number] = limit
     buckets.ends[number] = u16(end)
+    prove every heads: List<u64> {
+      if are_dealt(heads, count, head_at) { buckets.is_dealt_up_to(number + 1, end, heads) }
+    } by {
+      ranks_rise(buckets, heads)
+    }
   }
 
   buckets
 }
 
+pub spec fn is_range_of(heads: [u64], head: u64, first: Int, stop: Int) -> Bool {
+  0 <= first <= stop <= heads.size
+    and (every at in 0..first { heads[at] < head })
+    and (every at in stop..heads.size { heads[at] > head })
+}
+
+// Whether these are the other buckets, but with one more head.
+pub spec fn Buckets.has_one_more(self, other: Buckets, head: u64) -> Bool {
+  @base == other.base
+    and @shift == other.shift
+    and @limits == other.limits
+    and every k in 0..bucket_count { @ends[k] == other.ends[k] +% u16(@limits[k] >= @rank(head)) }
+}
+
 // Returns the positions from which and up to which a head can be. All the records before those have
 // smaller heads, and all after them have larger ones.
 pub inline fn Buckets.range_of(self, head: u64) -> (u16, u16) {
+  claim every heads: List<u64> {
+    if @is_exact(heads) { is_range_of(heads, head, result.0, result.1) }
+  }
+
   rank = @rank(head)
   number = masks.bitmask_x16(k => rank > @limits[k]).count_ones()
+  prove if @has_rising_limits() { @is_bucket_of(number, head) } by { cases number }
+  prove every heads: List<u64> {
+    if @is_exact(heads) {
+      is_range_of(heads, head, if number == 0 { 0 } else { @ends[number - 1] }, @ends[number])
+    }
+  } by {
+    bucket_has_head(self, heads, number, head)
+  }
+
   (if number == 0 { 0 } else { @ends[number - 1] }, @ends[number])
 }
 
 // Neither of these can wrap, since an end is at most the count. Without a guard, they're
 // vectorized.
 pub inline fn Buckets.add(edit self, head: u64) {
+  claim @has_one_more(old self, head)
+
   rank = @rank(head)
   for k in 0..bucket_count { @ends[k] = @ends[k] +% u16(@limits[k] >= rank) }
 }
 
 pub inline fn Buckets.remove(edit self, head: u64) {
+  claim (old self).has_one_more(self, head)
+
   rank = @rank(head)
   for k in 0..bucket_count { @ends[k] = @ends[k] -% u16(@limits[k] >= rank) }
 }
