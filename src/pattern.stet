@@ -5,6 +5,8 @@
 // A pattern covers a window of up to four words, with zeros wherever a key is too short. All keys
 // have the same bytes before the window. Those after it are a key's tail.
 
+part proofs/pattern
+
 import ./column { Width }
 
 const max_words = 4
@@ -30,11 +32,42 @@ pub type Place =
   | below(u64)  // It's above the keys with a smaller head, and below all others.
   | above_all
 
+// Whether the key has the pattern's fixed bytes.
+pub spec fn Pattern.fits(self, key: [u8]) -> Bool {
+  opaque
+
+  @fits_before(key, max_words)
+}
+
+pub spec fn Pattern.head_of(self, key: [u8]) -> u64 {
+  opaque
+
+  @head_before(key, max_words)
+}
+
+// Whether two keys have the same bytes before the window.
+pub spec fn Pattern.begin_alike(self, a: [u8], b: [u8]) -> Bool {
+  @start <= a.size and @start <= b.size and a[..@start] == b[..@start]
+}
+
+// Whether the place of a key that doesn't fit is right, compared with another key that does.
+pub spec fn Pattern.is_misfit_placed(self, key: [u8], place: Place, other: [u8]) -> Bool {
+  match place {
+    :at(_) => false
+    :below(head) => (@head_of(other) < head) == other.less(key)
+    :above_all => other.less(key)
+  }
+}
+
 // Returns the pattern of no keys.
 pub fn Pattern.empty() -> Pattern { Pattern {} }
 
 // Returns a pattern that all of these keys fit. They have to be in order.
 pub fn Pattern.of(count: Size, key_at: fn(Int) -> [u8]) -> Pattern {
+  claim result.is_valid()
+  claim if count > 0 { result.begin_alike(key_at(0), key_at(count - 1)) }
+
+  proof empty_is_valid(Pattern {})
   if count == 0 { return Pattern {} }
   first = key_at(0)
   var longest = 0
@@ -43,7 +76,11 @@ pub fn Pattern.of(count: Size, key_at: fn(Int) -> [u8]) -> Pattern {
   // A window that begins with the key saves a search from comparing what's before it.
   start = min(first.common_prefix(key_at(count - 1)).size, max(longest - max_window, 0))
   var pattern = Pattern { start, end: min(longest, start + max_window) }
+  proof empty_is_valid(pattern)
+  spec whole = pattern
   for word in 0..pattern.word_count() {
+    invariant pattern.is_filled_up_to(word) and pattern.has_window_of(whole)
+
     sample = pattern.word_of(first, word)
     var differences: u64 = 0
     for at in 1..count { differences |= pattern.word_of(key_at(at), word) ^ sample }
@@ -55,6 +92,8 @@ pub fn Pattern.of(count: Size, key_at: fn(Int) -> [u8]) -> Pattern {
 
 // Returns a pattern that every key fits, whose head is the eight bytes from `start` on.
 pub fn Pattern.loose(start: Size) -> Pattern {
+  claim result.is_valid() and result.start == start
+
   var pattern = Pattern { head_width: 8, start, end: start + 8 }
   pattern.words[0].varying = u64.max_value()
   pattern
@@ -62,13 +101,29 @@ pub fn Pattern.loose(start: Size) -> Pattern {
 
 // Returns the pattern of those keys whose heads only differ from the sample in these bits.
 pub fn Pattern.narrowed(self, sample: u64, differences: u64) -> Pattern {
+  proved require @is_valid()
+  claim result.is_valid() and result.has_window_of(self)
+  claim every key: List<u8> {
+    if @fits(key) and (@head_of(key) ^ sample) & ~differences == 0 { result.fits(key) }
+  }
+
   var narrow = Pattern { start: @start, end: @end }
+  proof empty_is_valid(narrow)
   for word in 0..@word_count() {
-    _ = narrow.add_word(
-      word,
-      @bytes_of(sample, word),
-      @bytes_of(differences, word) ^ @words[word].fixed,
-    )
+    invariant narrow.is_filled_up_to(word) and narrow.has_window_of(self)
+    invariant every k in 0..word {
+      narrow.words[k].covers(@bytes_of(sample, k), @bytes_of(differences, k) ^ @words[k].fixed)
+    }
+
+    varied = @bytes_of(differences, word) ^ @words[word].fixed
+    has_room = narrow.add_word(word, @bytes_of(sample, word), varied)
+    if not has_room { panic("no more bytes vary than did before") }
+  }
+
+  prove every key: List<u8> {
+    if @fits(key) and (@head_of(key) ^ sample) & ~differences == 0 { narrow.fits(key) }
+  } by {
+    fits_narrowed(self, narrow, sample, differences, key)
   }
 
   narrow
@@ -76,11 +131,31 @@ pub fn Pattern.narrowed(self, sample: u64, differences: u64) -> Pattern {
 
 // Returns a pattern for the keys of both, unless their windows differ or a head would be too long.
 pub fn Pattern.joined(self, other: Pattern) -> Pattern? {
+  proved require @is_valid() and other.is_valid()
+  claim if result is some(both) {
+    both.is_valid()
+      and both.has_window_of(self)
+      and both.has_window_of(other)
+      and every key: List<u8> {
+        if @fits(key) or other.fits(key) { both.fits(key) }
+      }
+  }
+
   if @start != other.start or @end != other.end { return none }
   var both = Pattern { start: @start, end: @end }
+  proof empty_is_valid(both)
   for word in 0..@word_count() {
+    invariant both.is_filled_up_to(word) and both.has_window_of(self)
+    invariant every k in 0..word { both.words[k].covers_both(@words[k], other.words[k]) }
+
     (a, b) = (@words[word], other.words[word])
     if not both.add_word(word, a.fixed, a.varying | b.varying | (a.fixed ^ b.fixed)) { return none }
+  }
+
+  prove every key: List<u8> {
+    if @fits(key) or other.fits(key) { both.fits(key) }
+  } by {
+    fits_joined(self, other, both, key)
   }
 
   both
@@ -88,6 +163,11 @@ pub fn Pattern.joined(self, other: Pattern) -> Pattern? {
 
 // Returns the head that a key has in another pattern that it fits, with the same window.
 pub inline fn Pattern.translate(self, head: u64, other: Pattern) -> u64 {
+  proved require @is_valid() and other.has_window_of(self)
+  claim every key: List<u8> {
+    if @fits(key) and head == @head_of(key) { result == other.head_of(key) }
+  }
+
   var translated: u64 = 0
   for word in [0, 1, 2, 3] {
     if other.words[word].varying != 0 {
@@ -97,12 +177,26 @@ pub inline fn Pattern.translate(self, head: u64, other: Pattern) -> u64 {
     }
   }
 
+  prove every key: List<u8> {
+    if @fits(key) and head == @head_of(key) { translated == other.head_of(key) }
+  } by {
+    head_gives_words(self, key)
+    unfold other.head_of(key)
+  }
+
   translated
 }
 
 // Gives the head the bytes of this word that differ. If it has no room for them all, this ends the
 // window where the head is full, and returns false.
 fn Pattern.add_word(edit self, word: Int, sample: u64, differences: u64) -> Bool {
+  proved require 0 <= word < @word_count() and @is_filled_up_to(word)
+  claim @is_filled_up_to(word + 1) and @start == old @start
+  claim every k in 0..word { @words[k] == (old @words)[k] }
+  claim if result {
+    @end == old @end and @words[word].covers(sample, differences)
+  }
+
   first = differences.leading_zeros() / 8
   needed = max(8 - differences.trailing_zeros() / 8 - first, 0)
   width: Width = u8(min(needed, 8 - Int(@head_width)))
@@ -110,28 +204,58 @@ fn Pattern.add_word(edit self, word: Int, sample: u64, differences: u64) -> Bool
   @turns[word] = u8((8 * (first - @head_width)).floor_mod(64))
   @head_width += width
   @words[word].fixed = sample & ~@words[word].varying
-  if width == needed { return true }
+  if width == needed {
+    proof word_is_added(old self, self, word, first, width)
+    return true
+  }
 
   @end = @start + 8 * word + first + width
   @words[word].fixed &= top_bytes(u8(first))
+  proof word_is_added(old self, self, word, first, width)
   false
 }
 
 // Returns the place of a key that has the right bytes before the window.
 pub fn Pattern.place(self, key: [u8]) -> Place {
+  claim if @is_valid() { (result is :at(_)) == @fits(key) }
+  claim if @is_valid() and result is :at(head) { head == @head_of(key) }
+  claim every other: List<u8> {
+    if @is_valid() and not @fits(key) and @fits(other) and @begin_alike(key, other) {
+      @is_misfit_placed(key, result, other)
+    }
+  }
+
   var head: u64 = 0
   for word in 0..@word_count() {
+    invariant @fits_before(key, word) and head == @head_before(key, word)
+
     bytes = @word_of(key, word)
     varied = bytes & @words[word].varying
-    if bytes ^ varied != @words[word].fixed { return @place_of_misfit(head, word, bytes) }
+    if bytes ^ varied != @words[word].fixed {
+      prove every other: List<u8> {
+        if @is_valid() and @fits(other) and @begin_alike(key, other) {
+          @is_misfit_placed(key, @place_of_misfit(head, word, bytes), other)
+        }
+      } by {
+        misfit_is_placed(self, key, word, other)
+      }
+
+      return @place_of_misfit(head, word, bytes)
+    }
+
     head |= varied.rotate_left(@turns[word])
   }
 
+  proof if @is_valid() { later_words_are_empty(self, key, @word_count()) }
   :at(head)
 }
 
 // A quicker way to the head of a key that fills the window exactly. Returns none if it doesn't fit.
 pub inline fn Pattern.head_of_window(self, key: [u8]) -> u64? {
+  proved require @is_valid() and @start == 0 and key.size == @end
+  claim (result is not none) == @fits(key)
+  claim if result is some(head) { head == @head_of(key) }
+
   var head: u64 = 0, wrong: u64 = 0
   for word in [0, 1, 2, 3] {
     is_last = word == max_words - 1 or key.size <= 8 * word + 8
@@ -141,9 +265,18 @@ pub inline fn Pattern.head_of_window(self, key: [u8]) -> u64? {
       key.load_be64(8 * word)
     }
 
+    prove bytes == @word(key, word) by { whole_load(key, 8 * word) }
+    proof wrong_bits_add_up(wrong, @words[word], bytes)
+    proof one_more_word_fits(self, key, word)
     varied = bytes & @words[word].varying
     wrong |= bytes ^ varied ^ @words[word].fixed
     head |= varied.rotate_left(@turns[word])
+    prove head == @head_before(key, word + 1)
+    prove (wrong == 0) == @fits_before(key, word + 1)
+    prove if is_last { @fits(key) == (wrong == 0) and @head_of(key) == head } by {
+      later_words_are_empty(self, key, word + 1)
+    }
+
     if is_last { break }
   }
 
@@ -152,8 +285,13 @@ pub inline fn Pattern.head_of_window(self, key: [u8]) -> u64? {
 
 // The first wrong byte is in this word, so only the part of the head that's before it counts.
 fn Pattern.place_of_misfit(self, head_so_far: u64, word: Int, bytes: u64) -> Place {
+  proved require 0 <= word < max_words
+  claim result == @misfit_place(head_so_far, word, bytes)
+
   var counted: u64 = 0
   for earlier in 0..word {
+    invariant counted == @bits_before(earlier)
+
     counted |= @words[earlier].varying.rotate_left(@turns[earlier])
   }
 
@@ -170,13 +308,40 @@ fn Pattern.place_of_misfit(self, head_so_far: u64, word: Int, bytes: u64) -> Pla
 
 // Writes the window of the key that has this head, in whole words.
 pub inline fn Pattern.write_window(self, head: u64, edit out: [u8]) {
-  for word in 0..@word_count() { out.store_be64(8 * word, @bytes_of(head, word)) }
+  claim @has_window(out, head)
+
+  for word in 0..@word_count() {
+    invariant 8 * word <= out.size and every at in 0..8 * word { out[at] == @window_byte(head, at) }
+
+    @write_word(head, word, edit out)
+  }
 }
 
 // The same, over the window of another key. The bytes below the head don't matter.
 pub inline fn Pattern.overwrite_window(self, head: u64, edit out: [u8]) {
+  claim if @has_fixed_words(old out) { @has_window(out, head) }
+
+  proof fixed_bytes_stay(self, head)
   for word in [0, 1, 2, 3] {
-    if @words[word].varying != 0 { out.store_be64(8 * word, @bytes_of(head, word)) }
+    if @words[word].varying != 0 { @write_word(head, word, edit out) }
+    prove every at in 0..out.size {
+      out[at]
+        == if at < 8 * word + 8 and @varies_at(at) { @window_byte(head, at) } else { (old out)[at] }
+    }
+  }
+}
+
+inline fn Pattern.write_word(self, head: u64, word: Int, edit out: [u8]) {
+  claim 8 * word + 8 <= out.size and column.same_outside(out, old out, 8 * word, 8 * word + 8)
+  claim every at in 8 * word..8 * word + 8 { 0 <= at and out[at] == @window_byte(head, at) }
+
+  out.store_be64(8 * word, @bytes_of(head, word))
+  proof whole_load(out, 8 * word)
+  proof word_has_bytes(out, out.size, 8 * word)
+  prove every at in 8 * word..8 * word + 8 { out[at] == @window_byte(head, at) } by {
+    prove at / 8 == word and at % 8 == at - 8 * word
+    prove byte_of(@bytes_of(head, word), 7 - (at - 8 * word)) == padded(out, out.size, at)
+    unfold @window_byte(head, at)
   }
 }
 
@@ -192,6 +357,9 @@ inline fn Pattern.bytes_of(self, head: u64, word: Int) -> u64 {
 }
 
 inline fn Pattern.word_of(self, key: [u8], word: Int) -> u64 {
+  claim if 0 <= word < max_words { result == @word(key, word) }
+
   stop = min(@end, key.size)
+  proof if 0 <= word < max_words { padded_load(key, @end, @start + 8 * word) }
   key[min(@start + 8 * word, stop)..stop].load_le64_padded().swap_bytes()
 }
