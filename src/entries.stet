@@ -4,12 +4,12 @@
 // only as many bytes as this node needs, so a search reads few cache lines. An entry that doesn't
 // fit the layout has the records packed again, in one that it does fit.
 
-part packing
+part packing, proofs/records, proofs/entries
 
 import ./buckets { Buckets }
-import ./column { Column, overhang }
+import ./column { Column, Width, overhang, same_outside }
 import ./pattern { Pattern, max_window, top_bytes }
-import ./rows { Rows }
+import ./rows { Row, Rows, has_key_at, in_order, is_gap_for, is_spot_of, sorts_around }
 
 // A head is read together with the bytes before it, so the first record comes after this many.
 const lead = 8
@@ -54,17 +54,38 @@ pub type Entries {
 
   // How many keys haven't fitted the layout since the node last split or merged.
   misfits: u8 = 0,
+
+  // What the records stand for. The claims are in terms of this, and it takes no memory.
+  pub readonly rows: ProofOnly<List<Row>> = proof_only([]),
+}
+
+// Whether the records hold just these rows. That's all that a scan's copy needs.
+pub spec fn Entries.is_readable(self) -> Bool {
+  @is_laid_out() and @rows.size == @count and every at in 0..@count { @stores(at, @rows[at]) }
+}
+
+// Whether they can be searched and changed too.
+pub spec fn Entries.is_valid(self) -> Bool {
+  @is_readable() and in_order(@rows) and @buckets.is_exact(@heads())
+}
+
+pub spec fn Spot.is_right(self, rows: [Row], key: [u8]) -> Bool {
+  is_spot_of(rows, key, @at) and @is_present == has_key_at(rows, key, @at)
 }
 
 pub fn Entries.empty() -> Entries { Entries {} }
 
 pub inline fn Entries.value(self, at: Int) -> Int {
   require 0 <= at < @count
+  claim result == @record_at(at).value
+  claim if @is_readable() { result == @rows[at].value }
 
   @values.read(@records, @record(at))
 }
 
 pub fn Entries.key(self, at: Int) -> List<u8> {
+  claim if @is_readable() { 0 <= at < @count and result == @rows[at].key }
+
   var key = List<u8>()
   key.truncate(@write_key(at, edit key))
   key
@@ -73,6 +94,9 @@ pub fn Entries.key(self, at: Int) -> List<u8> {
 // Puts a key at the start of the buffer, which it may lengthen, and returns the key's size.
 pub fn Entries.write_key(self, at: Int, edit buffer: List<u8>) -> Size {
   require 0 <= at < @count
+  claim if @is_readable() {
+    begins_with(buffer, result, @rows[at].key) and @has_frame(buffer)
+  }
 
   size = @size_of(at)
   needed = max(size, @pattern.start + max_window)
@@ -80,17 +104,25 @@ pub fn Entries.write_key(self, at: Int, edit buffer: List<u8>) -> Size {
   if @pattern.start > 0 { buffer[..@pattern.start].copy_from(@prefix()) }
   @pattern.write_window(@head(at), edit buffer[@pattern.start..])
   if size > @pattern.end { buffer[@pattern.end..size].copy_from(@tail(at)) }
+  proof if @is_readable() { key_is_written(self, at, @record_at(at).head, buffer) }
   size
 }
 
 // The same, for a buffer that has another of these keys, so that only some bytes need to change.
 pub inline fn Entries.overwrite_key(self, at: Int, edit buffer: List<u8>) -> Size {
+  proved require @is_readable() and 0 <= at < @count and @has_frame(buffer)
+  claim begins_with(buffer, result, @rows[at].key) and @has_frame(buffer)
+
   if @even_size < 0 { return @overwrite_uneven_key(at, edit buffer) }
   @pattern.overwrite_window(@rough_head(at), edit buffer[..max_window])
+  proof key_is_written(self, at, @rough_head(at), buffer)
   Int(@even_size)
 }
 
 inline fn Entries.overwrite_uneven_key(self, at: Int, edit buffer: List<u8>) -> Size {
+  proved require @is_readable() and 0 <= at < @count and @has_frame(buffer)
+  claim begins_with(buffer, result, @rows[at].key) and @has_frame(buffer)
+
   size = @size_of(at)
   @pattern.overwrite_window(@rough_head(at), edit buffer[@pattern.start..][..max_window])
   if size > @pattern.end {
@@ -98,11 +130,16 @@ inline fn Entries.overwrite_uneven_key(self, at: Int, edit buffer: List<u8>) -> 
     buffer[@pattern.end..size].copy_from(@tail(at))
   }
 
+  proof key_is_written(self, at, @rough_head(at), buffer)
   size
 }
 
 pub inline fn Entries.find(self, key: [u8], purpose: Purpose = :look_up) -> Spot {
+  proved require @is_valid()
+  claim result.is_right(@rows, key)
+
   head = @even_head(key) else return @find_uneven(key, purpose)
+  proof even_keys_sort_by_head(self, key)
   at = @count_heads_up_to(head, purpose)
   if at > 0 and @head(at - 1) == head { return Spot { at: at - 1, is_present: true } }
   Spot { at, is_present: false }
@@ -110,18 +147,33 @@ pub inline fn Entries.find(self, key: [u8], purpose: Purpose = :look_up) -> Spot
 
 // Returns how many of the keys aren't above this one.
 pub inline fn Entries.count_up_to(self, key: [u8]) -> Int {
-  if @even_head(key) is some(head) { return @count_heads_up_to(head, :look_up) }
+  proved require @is_valid()
+  claim 0 <= result <= @count
+  claim every i in 0..@count { key.less(@rows[i].key) == (i >= result) }
+
+  if @even_head(key) is some(head) {
+    proof even_keys_sort_by_head(self, key)
+    return @count_heads_up_to(head, :look_up)
+  }
+
   spot = @find_uneven(key, :look_up)
+  proof if spot.at < @count { sorts_around(@rows, spot.at) }
   spot.at + Int(spot.is_present)
 }
 
 // This handles any key, including those that `even_head` turns down.
 fn Entries.find_uneven(self, key: [u8], purpose: Purpose) -> Spot {
+  proved require @is_valid()
+  claim result.is_right(@rows, key)
+
   if @count == 0 { return Spot { at: 0, is_present: false } }
+  proof rows_fit(self)
   if not @has_prefix(key) {
+    proof prefix_decides(self, key)
     return Spot { at: if key.less(@prefix()) { 0 } else { @count }, is_present: false }
   }
 
+  prove every i in 0..@count { @pattern.begin_alike(key, @rows[i].key) }
   (head, fits) = match @pattern.place(key) {
     :at(own) => (own, true)
     :below(next) => (next, false)
@@ -129,18 +181,42 @@ fn Entries.find_uneven(self, key: [u8], purpose: Purpose) -> Spot {
   }
 
   at = if head == 0 { 0 } else { @count_heads_up_to(head - 1, purpose) }
+  prove every i in 0..@count { (@heads()[i] < head) == (i < at) }
+  proof if fits { keys_sort_by_head(self, key) }
+  proof if at < @count { sorts_around(@rows, at) }
+  prove is_spot_of(@rows, key, at) or (fits and at < @count and @heads()[at] == head) by {
+    heads_rise(self)
+  }
+
   if not fits or at == @count or @head(at) != head { return Spot { at, is_present: false } }
-  if key.size <= @pattern.end and key.size == @size_of(at) { return Spot { at, is_present: true } }
+  if key.size <= @pattern.end and key.size == @size_of(at) {
+    prove @rows[at].key == key
+    return Spot { at, is_present: true }
+  }
+
   @find_among_equal_heads(at, head, key)
 }
 
 // Only the tails can tell apart keys with one head, or else the sizes if they end in zeros.
 fn Entries.find_among_equal_heads(self, first: Position, head: u64, key: [u8]) -> Spot {
+  proved require @is_valid() and @has_room_in_head(key) and head == @pattern.head_of(key)
+  proved require first <= @count and every i in 0..@count { (@heads()[i] < head) == (i < first) }
+  claim result.is_right(@rows, key)
+
+  proof rows_fit(self)
+  proof keys_sort_by_head(self, key)
   tail = @pattern.tail_of(key)
   var low = first, high = Int(@count)
   while low < high {
+    invariant first <= low <= high <= @count
+    invariant every i in 0..low { @rows[i].key.less(key) }
+    invariant every i in high..@count { key.less(@rows[i].key) }
+
     // Few keys share a head, so this looks close to the first before it halves the rest.
     middle = low + min(high - low, low - first) / 2
+    proof sorts_around(@rows, middle)
+    proof pattern.heads_sort_as_keys(@pattern, key, @rows[middle].key)
+    proof pattern.heads_sort_as_keys(@pattern, @rows[middle].key, key)
     if @head(middle) != head {
       high = middle
     } else if @tail(middle) != tail {
@@ -287,13 +363,26 @@ inline fn Entries.record(self, at: Int) -> Int { @origin + at * @stride }
 
 // A head is stored with its lowest byte first. So this is the head in the top bytes of a number,
 // above some bytes that don't matter.
-inline fn Entries.rough_head(self, at: Int) -> u64 { @records.load_le64(@head_offset(at)) }
+inline fn Entries.rough_head(self, at: Int) -> u64 {
+  claim result & top_bytes(@pattern.head_width) == @record_at(at).head
+
+  proof load_gives_head(@records, @record(at), @pattern.head_width)
+  @records.load_le64(@head_offset(at))
+}
 
 inline fn Entries.head_offset(self, at: Int) -> Int { @record(at) + @pattern.head_width - 8 }
 
-inline fn Entries.head(self, at: Int) -> u64 { @rough_head(at) & top_bytes(@pattern.head_width) }
+inline fn Entries.head(self, at: Int) -> u64 {
+  claim result == @record_at(at).head
 
-inline fn Entries.size_of(self, at: Int) -> Size { @sizes.read(@records, @record(at)) }
+  @rough_head(at) & top_bytes(@pattern.head_width)
+}
+
+inline fn Entries.size_of(self, at: Int) -> Size {
+  claim result == @record_at(at).size
+
+  @sizes.read(@records, @record(at))
+}
 
 inline fn Entries.prefix(self) -> [u8] { @spill[..@pattern.start] }
 
@@ -302,33 +391,52 @@ inline fn Entries.has_prefix(self, key: [u8]) -> Bool {
 }
 
 inline fn Entries.tail(self, at: Int) -> [u8] {
+  claim if @is_readable() and 0 <= at < @count { result == @pattern.rest_of(@rows[at].key) }
+
   start = @pattern.start + @tail_starts.read(@records, @record(at))
   @spill[start..start + max(@size_of(at) - @pattern.end, 0)]
 }
 
 inline fn Entries.even_head(self, key: [u8]) -> u64? {
+  proved require @is_laid_out()
+  claim if result is some(head) {
+    key.size == @even_size and @pattern.fits(key) and head == @pattern.head_of(key)
+  }
+
   if key.size == @even_size { @pattern.head_of_window(key) } else { none }
 }
 
 inline fn Entries.count_heads_up_to(self, head: u64, purpose: Purpose) -> Position {
+  proved require @is_valid()
+  claim result <= @count and every i in 0..@count { (@heads()[i] <= head) == (i < result) }
+
   (first, stop) = @buckets.range_of(head)
+  prove buckets.is_range_of(@heads(), head, first, stop)
   if stop == 0 { return 0 }
   @prefetch(first, stop, purpose)
 
   heads = @records[@head_offset(0)..]
   limit = head | column.mask(8 - @pattern.head_width)
+  spec answer = count_up_to(@heads(), head)
+  proof loads_compare_as_heads(self, head)
+  prove first <= answer <= stop
 
   // `last` is the last record that's known not to be above the head.
   var last = Int(first) - 1, high = Int(stop) - 1
   while high - last > 15 {
+    invariant -1 <= last < answer <= high + 1 and 0 <= high < @count
+
     middle = (last + high + 1) >> 1
+    prove @loads_up_to(heads, middle, limit, answer)
     if heads.load_le64(middle * @stride) <= limit { last = middle } else { high = middle - 1 }
   }
 
   // These steps have no branch, since nothing could predict one.
   for step in [8, 4, 2, 1] {
     next = min(last + step, high)
+    prove @loads_up_to(heads, next, limit, answer)
     last = if heads.load_le64(next * @stride) <= limit { next } else { last }
+    prove -1 <= last < answer <= last + step
   }
 
   last + 1

@@ -97,6 +97,14 @@ test "a record has only the bytes that its node needs" {
   }
 }
 
+// Compares every field but `rows`, which only proofs can read.
+fn Entries.equals_packed(self, other: Entries) -> Bool {
+  (@records, @count, @origin, @stride) == (other.records, other.count, other.origin, other.stride)
+    and (@even_size, @buckets, @pattern) == (other.even_size, other.buckets, other.pattern)
+    and (@values, @sizes, @tail_starts) == (other.values, other.sizes, other.tail_starts)
+    and (@spill, @dead_bytes, @misfits) == (other.spill, other.dead_bytes, other.misfits)
+}
+
 test "translated records are the same as those that are packed from rows" {
   style = each(Style.row_id, Style.hash, Style.tenant)
   var rows = Rows.new()
@@ -107,9 +115,10 @@ test "translated records are the same as those that are packed from rows" {
   first = each(1, 20, 100, 199)
   var lower = Entries.of(rows, 0, 200)
   upper = lower.split_off(first)
-  expect lower == Entries.of(rows, 0, first) and upper == Entries.of(rows, first, 200)
+  expect lower.equals_packed(Entries.of(rows, 0, first))
+    and upper.equals_packed(Entries.of(rows, first, 200))
   lower.append(upper)
-  expect lower == Entries.of(rows, 0, 200)
+  expect lower.equals_packed(Entries.of(rows, 0, 200))
 }
 
 test "a scan's copy has the same entries, even if a long tail came late" {

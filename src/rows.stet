@@ -1,18 +1,83 @@
+pub data Row { key: List<u8>, value: Int }
+
+// Whether the keys strictly increase.
+pub spec fn in_order(rows: [Row]) -> Bool {
+  opaque
+
+  every j in 0..rows.size {
+    every i in 0..j { rows[i].key.less(rows[j].key) }
+  }
+}
+
+// Whether just the rows before `at` have keys that are below this one.
+pub spec fn is_spot_of(rows: [Row], key: [u8], at: Int) -> Bool {
+  0 <= at <= rows.size and every i in 0..rows.size { rows[i].key.less(key) == (i < at) }
+}
+
+pub spec fn has_key_at(rows: [Row], key: [u8], at: Int) -> Bool {
+  0 <= at < rows.size and rows[at].key == key
+}
+
+// Whether a row with this key could go in at `at`, and keep them in order.
+pub spec fn is_gap_for(rows: [Row], key: [u8], at: Int) -> Bool {
+  0 <= at <= rows.size
+    and (every i in 0..at { rows[i].key.less(key) })
+    and (every i in at..rows.size { key.less(rows[i].key) })
+}
+
+// One row's key is below those after it, and above those before it.
+pub proof fn sorts_around(rows: [Row], at: Int) {
+  require in_order(rows), 0 <= at < rows.size
+  claim every i in 0..at { rows[i].key.less(rows[at].key) }
+  claim every i in at + 1..rows.size { rows[at].key.less(rows[i].key) }
+
+  unfold in_order(rows)
+}
+
 // Entries with their keys written out in full, on their way from one layout to another.
-pub type Rows { bytes: List<u8> = [], ends: List<Int> = [], values: List<Int> = [] }
+pub type Rows {
+  bytes: List<u8> = [],
+  ends: List<Int> = [],
+  values: List<Int> = [],
+  pub readonly list: ProofOnly<List<Row>> = proof_only([]),
+}
+  claim @ends.size == @list.size and @values.size == @list.size
+  claim @bytes.size == start_of(@ends, @ends.size)
+  claim every at in 0..@list.size {
+    0 <= start_of(@ends, at) <= @ends[at] <= @bytes.size
+      and @bytes[start_of(@ends, at)..@ends[at]] == @list[at].key
+      and @values[at] == @list[at].value
+  }
+
+spec fn start_of(ends: [Int], at: Int) -> Int {
+  if 0 < at <= ends.size { ends[at - 1] } else { 0 }
+}
 
 pub fn Rows.new() -> Rows { Rows {} }
 
-pub fn Rows.size(self) -> Size { @values.size }
+pub fn Rows.size(self) -> Size {
+  claim result == @list.size
+
+  @values.size
+}
 
 pub fn Rows.key(self, at: Int) -> [u8] {
+  claim 0 <= at < @list.size and result == @list[at].key
+
   @bytes[(if at == 0 { 0 } else { @ends[at - 1] })..@ends[at]]
 }
 
-pub fn Rows.value(self, at: Int) -> Int { @values[at] }
+pub fn Rows.value(self, at: Int) -> Int {
+  claim 0 <= at < @list.size and result == @list[at].value
+
+  @values[at]
+}
 
 pub fn Rows.push(edit self, key: [u8], value: Int) {
+  claim @list == old @list + [Row { key, value }]
+
   @bytes.extend(key)
   @ends.push(@bytes.size)
   @values.push(value)
+  @list = proof_only(@list + [Row { key, value }])
 }
