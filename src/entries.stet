@@ -4,10 +4,10 @@
 // only as many bytes as this node needs, so a search reads few cache lines. An entry that doesn't
 // fit the layout has the records packed again, in one that it does fit.
 
-part packing, proofs/records, proofs/entries
+part packing, proofs/records, proofs/entries, proofs/changes
 
 import ./buckets { Buckets }
-import ./column { Column, Width, overhang, same_outside }
+import ./column { Column, Width, overhang, same_outside, stored_alike }
 import ./pattern { Pattern, max_window, top_bytes }
 import ./rows { Row, Rows, has_key_at, in_order, is_gap_for, is_spot_of, sorts_around }
 
@@ -234,46 +234,73 @@ fn Entries.find_among_equal_heads(self, first: Position, head: u64, key: [u8]) -
 // Adds an entry at the spot that `find` gave for its key.
 pub inline fn Entries.insert(edit self, at: Int, key: [u8], value: Int) {
   require 0 <= at <= @count
+  proved require @is_valid() and is_gap_for(@rows, key, at)
+  claim @is_valid() and @rows == (old @rows)[..at] + [Row { key, value }] + (old @rows)[at..]
 
   head = @head_if_it_fits(key) else return @repack_with(at, key, value)
   if not @values.fits(value) { @widen_values(value) }
+  spec before = self
+  @open_gap(at)
+  spec unwritten = self
+  @buckets.add(head)
+  @write(at, head, key, value)
+  @rows = proof_only(@rows[..at] + [Row { key, value }] + @rows[at..])
+  proof row_is_added(before, self, unwritten.buckets, at, Row { key, value })
+}
+
+// Moves the records on one side of `at` away from it, to make room for one more.
+inline fn Entries.open_gap(edit self, at: Int) {
+  proved require @is_valid() and 0 <= at <= @count
+  claim @is_laid_out() and @count == old @count + 1 and @buckets.is_exact(@heads())
+  claim @has_all_but(old self, at)
+
   if 2 * at < @count {
     if @origin < lead + @stride { @make_room(at) }
+    spec before = self
     @records.copy_items(@origin, @origin - @stride, at * @stride)
     @origin -= @stride
+    proof records_move(before, self, 0, at, 0)
+    proof records_move(before, self, at, @count, 1)
   } else {
     if @record(Int(@count) + 1) + overhang > @records.size { @make_room(at) }
+    spec before = self
     @records.copy_items(@record(at), @record(at + 1), (@count - at) * @stride)
+    proof records_move(before, self, 0, at, 0)
+    proof records_move(before, self, at, @count, 1)
   }
 
   @count += 1
-  @buckets.add(head)
-  @write(at, head, key, value)
 }
 
 // Changes an entry's value, and returns the one that it had.
 pub inline fn Entries.replace(edit self, at: Int, value: Int) -> Int {
+  proved require @is_valid()
+  claim 0 <= at < @count and @is_valid() and result == (old @rows)[at].value
+  claim @rows == (old @rows).with_item_at(at, Row { key: (old @rows)[at].key, value })
+
   before = @value(at)
   if not @values.fits(value) { @widen_values(value) }
+  spec unwritten = self
   @values.write(edit @records, @record(at), value)
+  @rows = proof_only(@rows.with_item_at(at, Row { key: @rows[at].key, value }))
+  proof column_is_written(unwritten, self, at, @values)
+  proof value_is_replaced(unwritten, self, at, value)
   before
 }
 
 // Removes an entry, and returns its value.
 pub inline fn Entries.remove(edit self, at: Int) -> Int {
+  proved require @is_valid()
+  claim 0 <= at < old @count and result == (old @rows)[at].value
+  claim @is_valid() and @rows == (old @rows)[..at] + (old @rows)[at + 1..]
   claim @count == old @count - 1
 
   value = @value(at)
   tail_size = if @even_size < 0 { @tail(at).size } else { 0 }
   @buckets.remove(@head(at))
-  @count -= 1
-  if 2 * at < @count {
-    @records.copy_items(@origin, @origin + @stride, at * @stride)
-    @origin += @stride
-  } else {
-    @records.copy_items(@record(at + 1), @record(at), (@count - at) * @stride)
-  }
-
+  @close_gap(at)
+  @rows = proof_only(@rows[..at] + @rows[at + 1..])
+  proof row_is_removed(old self, self, at)
   if tail_size > 0 {
     @dead_bytes += tail_size
     if @dead_bytes > max(@spill.size / 2, @count) { @drop_dead_tails() }
@@ -282,13 +309,38 @@ pub inline fn Entries.remove(edit self, at: Int) -> Int {
   value
 }
 
-pub fn Entries.clear(edit self) { @count = 0 }
+// Moves the records on one side of `at` over it.
+inline fn Entries.close_gap(edit self, at: Int) {
+  proved require @is_laid_out() and 0 <= at < @count
+  claim @is_laid_out() and @count == old @count - 1 and (old self).has_all_but(self, at)
+
+  @count -= 1
+  if 2 * at < @count {
+    @records.copy_items(@origin, @origin + @stride, at * @stride)
+    @origin += @stride
+  } else {
+    @records.copy_items(@record(at + 1), @record(at), (@count - at) * @stride)
+  }
+
+  proof records_move(self, old self, 0, at, 0)
+  proof records_move(self, old self, at, @count, 1)
+}
+
+pub fn Entries.clear(edit self) {
+  claim @count == 0 and @rows.size == 0
+
+  @count = 0
+  @rows = proof_only([])
+}
 
 // Makes these a copy of the other entries from `first` on, in the memory that they already have.
 // It ends before `stop`, or sooner if the keys have long tails. The copy can be
 // read by position but not searched, as its buckets are still the other's.
 pub fn Entries.load(edit self, other: Entries, first: Int, stop: Int) {
   require 0 <= first <= stop <= other.count
+  proved require other.is_readable()
+  claim first + @count <= stop and (@count > 0 or first == stop)
+  claim @is_readable() and @rows == other.rows[first..first + @count]
 
   has_long_tails = other.spill.size - other.pattern.start > small_spill
   count = if has_long_tails { min(stop - first, most_tails_loaded) } else { stop - first }
@@ -302,17 +354,49 @@ pub fn Entries.load(edit self, other: Entries, first: Int, stop: Int) {
     spill.extend(if has_long_tails { other.prefix() } else { other.spill })
   }
 
-  self = Entries { ..other, records, spill, count: u16(count), origin: lead }
+  self = Entries {
+    ..other,
+    records,
+    spill,
+    count: u16(count),
+    origin: lead,
+    rows: proof_only(other.rows[first..first + count]),
+  }
+
+  proof if count > 0 { records_move(self, other, 0, count, first) }
   if has_long_tails { @gather_tails(other, first) }
 }
 
 // Adds the tails that these records had in the other entries, from `first` on, to the spill.
 fn Entries.gather_tails(edit self, other: Entries, first: Int) {
+  proved require other.is_readable() and 0 <= first and first + @count <= other.count
+  proved require @is_laid_out() and @pattern == other.pattern
+  proved require @rows == other.rows[first..first + @count]
+  proved require @count == 0 or has_prefix_in(other.spill, @pattern.start, @spill)
+  proved require every at in 0..@count { @record_at(at) == other.record_at(first + at) }
+  claim @is_readable()
+
   for at in 0..@count {
+    invariant @records.size == (old @records).size
+    invariant @count == 0 or has_prefix_in(other.spill, @pattern.start, @spill)
+    invariant every i in 0..at { @stores(i, @rows[i]) }
+    invariant every i in at..@count { @record_at(i) == other.record_at(first + i) }
+
+    spec before = self
     tail = other.tail(first + at)
     start = if tail.is_empty() { 0 } else { @spill.size - @pattern.start }
     @tail_starts.write(edit @records, @record(at), start)
     @spill.extend(tail)
+    proof column_is_written(before, self, at, @tail_starts)
+    proof spill_grows(before, self)
+    proof tail_is_moved(
+      @pattern,
+      other.spill,
+      before.spill,
+      before.record_at(at),
+      @record_at(at),
+      @rows[at],
+    )
   }
 }
 
@@ -462,6 +546,9 @@ inline fn Entries.prefetch(self, first: Position, stop: Position, purpose: Purpo
 
 // Returns the key's head, unless the layout has no room for the key.
 inline fn Entries.head_if_it_fits(self, key: [u8]) -> u64? {
+  proved require @is_laid_out()
+  claim if result is some(head) { @has_room_for(key) and head == @pattern.head_of(key) }
+
   if key.size == @even_size { return @pattern.head_of_window(key) }
   if @count == 0 or not @has_prefix(key) or not @sizes.fits(key.size) { return none }
 
@@ -475,18 +562,59 @@ inline fn Entries.head_if_it_fits(self, key: [u8]) -> u64? {
 
 // Fills in a record, and stores the key's tail.
 inline fn Entries.write(edit self, at: Int, head: u64, key: [u8], value: Int) {
-  @write_head(at, head)
-  @values.write(edit @records, @record(at), value)
-  if @stride > @values.end() {
-    @sizes.write(edit @records, @record(at), key.size)
-    start = if key.size > @pattern.end { @spill.size - @pattern.start } else { 0 }
-    @tail_starts.write(edit @records, @record(at), start)
+  proved require @is_laid_out() and 0 <= at < @count
+  proved require @has_room_for(key) and head == @pattern.head_of(key)
+  claim @stores(at, Row { key, value }) and @spill == old @spill + @pattern.rest_of(key)
+  claim @records.size == (old @records).size
+  claim every i in 0..@count {
+    every row: Row {
+      if i != at and (old self).stores(i, row) { @stores(i, row) }
+    }
   }
 
+  start = if key.size > @pattern.end { @spill.size - @pattern.start } else { 0 }
+  proof pattern.head_has_its_width(@pattern, key)
+  @write_record(at, head, value, key.size, start)
   if @even_size < 0 and key.size > @pattern.end { @spill.extend(key[@pattern.end..]) }
+  proof spill_grows(old self, self)
+  proof unfold stands_for(@pattern, @spill, @record_at(at), Row { key, value })
+}
+
+inline fn Entries.write_record(
+  edit self,
+  at: Int,
+  head: u64,
+  value: Int,
+  size: Int,
+  tail_start: Int,
+) {
+  proved require @is_laid_out() and 0 <= at < @count and head & ~top_bytes(@pattern.head_width) == 0
+  proved require @sizes.width + @tail_starts.width > 0 or (@sizes.fits(size) and tail_start == 0)
+  claim @record_at(at) == Record { head, value, size, tail_start }
+  claim @records.size == (old @records).size and @has_other_records(old self, at)
+
+  @write_head(at, head)
+  spec with_head = self
+  @values.write(edit @records, @record(at), value)
+  proof column_is_written(with_head, self, at, @values)
+  if @stride > @values.end() {
+    spec with_value = self
+    @sizes.write(edit @records, @record(at), size)
+    proof column_is_written(with_value, self, at, @sizes)
+    spec with_size = self
+    @tail_starts.write(edit @records, @record(at), tail_start)
+    proof column_is_written(with_size, self, at, @tail_starts)
+  }
 }
 
 inline fn Entries.write_head(edit self, at: Int, head: u64) {
+  proved require @is_laid_out() and 0 <= at < @count and head & ~top_bytes(@pattern.head_width) == 0
+  claim @record_at(at).head == head
+  claim @records.size == (old @records).size and @has_other_records(old self, at)
+
   before = @rough_head(at) & ~top_bytes(@pattern.head_width)
   @records.store_le64(@head_offset(at), head | before)
+  proof load_gives_head(@records, @record(at), @pattern.head_width)
+  proof high_bytes_changed(old @records, @records, @head_offset(at), @pattern.head_width)
+  proof one_record_changes(old self, self, at)
 }

@@ -86,6 +86,9 @@ fn Entries.repack_with(edit self, at: Int, key: [u8], value: Int) {
 
 // The layout stays as it is, since a key like those that were removed may well come again.
 fn Entries.drop_dead_tails(edit self) {
+  proved require @is_valid()
+  claim @is_valid()
+
   before = Entries { ..self, spill: @spill.take() }
   @spill.reserve_exact(before.spill.size - @dead_bytes)
   @spill.extend(before.prefix())
@@ -191,12 +194,23 @@ fn Entries.unpack(self, first: Int, stop: Int, edit rows: Rows) {
   for at in first..stop { rows.push(key[..@write_key(at, edit key)], @value(at)) }
 }
 
-fn Entries.deal_buckets(edit self) { @buckets = Buckets.of(@count, at => @head(at)) }
+fn Entries.deal_buckets(edit self) {
+  proved require @is_readable() and in_order(@rows)
+  claim @is_valid()
+
+  proof rows_fit(self)
+  proof heads_rise(self)
+  @buckets = Buckets.of(@count, at => @head(at))
+}
 
 // Moves the records to a list with room for more, on the side where they're arriving. A list that
 // doubled as it grew would leave a quarter of an index's memory unused. This one grows in four
 // steps to each doubling, since smaller steps were found to take no less memory from the allocator.
 fn Entries.make_room(edit self, arriving_at: Int) {
+  proved require @is_valid()
+  claim @is_valid() and @start_of(@count + 1) <= @records.size
+  claim every at in 0..@count { @record_at(at) == (old self).record_at(at) }
+
   size = @record(@count) - @origin
   least = lead + size + least_room * @stride + overhang
   room = least.round_up(1 << (least.bit_width() - 3)) - lead - size - overhang
@@ -210,11 +224,17 @@ fn Entries.make_room(edit self, arriving_at: Int) {
   records.grow_by(room - front + overhang, 0)
   @records = records
   @origin = u16(lead + front)
+  proof records_move(old self, self, 0, @count, 0)
   @deal_buckets()
 }
 
 // Makes room for this value in every record. The keys stay as they're packed.
 fn Entries.widen_values(edit self, value: Int) {
+  proved require @is_valid()
+  claim @is_valid() and @values.fits(value)
+  claim @sizes.base == (old @sizes).base and @sizes.width == (old @sizes).width
+  claim @tail_starts.width == (old @tail_starts).width
+
   narrow = Entries { ..self, spill: [], records: @records.take() }
   @values = @values.widened(value)
   @sizes.offset = @values.end()
@@ -223,12 +243,10 @@ fn Entries.widen_values(edit self, value: Int) {
   @origin = lead
   @records = List.filled(@record(@count) + overhang, 0)
   for at in 0..@count {
-    @write_head(at, narrow.head(at))
-    @values.write(edit @records, @record(at), narrow.value(at))
-    if @stride > @values.end() {
-      @sizes.write(edit @records, @record(at), narrow.size_of(at))
-      start = narrow.tail_starts.read(narrow.records, narrow.record(at))
-      @tail_starts.write(edit @records, @record(at), start)
-    }
+    invariant @is_laid_out() and every i in 0..at { @record_at(i) == narrow.record_at(i) }
+
+    proof stored_head_has_its_width(narrow.records, narrow.record(at), @pattern.head_width)
+    start = narrow.tail_starts.read(narrow.records, narrow.record(at))
+    @write_record(at, narrow.head(at), narrow.value(at), narrow.size_of(at), start)
   }
 }

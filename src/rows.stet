@@ -34,6 +34,22 @@ pub proof fn sorts_around(rows: [Row], at: Int) {
   unfold in_order(rows)
 }
 
+pub proof fn adding_keeps_order(rows: [Row], row: Row, at: Int) {
+  require in_order(rows), is_gap_for(rows, row.key, at)
+  claim in_order(rows[..at] + [row] + rows[at..])
+
+  unfold in_order(rows)
+  unfold in_order(rows[..at] + [row] + rows[at..])
+}
+
+pub proof fn removing_keeps_order(rows: [Row], at: Int) {
+  require in_order(rows), 0 <= at < rows.size
+  claim in_order(rows[..at] + rows[at + 1..])
+
+  unfold in_order(rows)
+  unfold in_order(rows[..at] + rows[at + 1..])
+}
+
 // Entries with their keys written out in full, on their way from one layout to another.
 pub type Rows {
   bytes: List<u8> = [],

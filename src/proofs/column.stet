@@ -43,3 +43,10 @@ proof fn low_bytes_changed(before: [u8], after: [u8], at: Int, width: Width) {
     prove byte_of(before.load_le64(at), i - at) == byte_of(after.load_le64(at), i - at)
   }
 }
+
+pub proof fn no_bytes_store_zero(bytes: [u8], at: Int, width: Int) {
+  about stored(bytes, at, width)
+  claim if width == 0 { stored(bytes, at, width) == 0 }
+
+  unfold stored(bytes, at, width)
+}
