@@ -49,18 +49,15 @@ pub spec fn is_rising(heads: [u64]) -> Bool {
   }
 }
 
-// Whether these are the heads that `head_at` gives, and are in order.
-pub spec fn are_dealt(heads: [u64], count: Int, head_at: fn(Int) -> u64) -> Bool {
-  heads.size == count and is_rising(heads) and every at in 0..count {
-    if head_at(at) returns head { head == heads[at] }
-  }
-}
-
-// Deals out sorted heads as evenly as their ranks allow.
-pub inline fn Buckets.of(count: u16, head_at: fn(Int) -> u64) -> Buckets {
-  claim every heads: List<u64> {
-    if are_dealt(heads, count, head_at) { result.is_exact(heads) }
-  }
+// Deals out sorted heads as evenly as their ranks allow. `heads` lists them, for the proof.
+pub inline fn Buckets.of(
+  count: u16,
+  head_at: fn(Int) -> u64,
+  heads: ProofOnly<List<u64>>,
+) -> Buckets {
+  proved require heads.size == count and is_rising(heads)
+  proved require every at in 0..count { head_at(at) == heads[at] }
+  claim result.is_exact(heads)
 
   if count < bucket_count { return Buckets { ends: [count; bucket_count] } }
   base = head_at(0)
@@ -69,27 +66,19 @@ pub inline fn Buckets.of(count: u16, head_at: fn(Int) -> u64) -> Buckets {
   var buckets = Buckets { base, shift, ends: [count; bucket_count] }, end = 0
   for number in 0..bucket_count - 1 {
     invariant buckets.base == base and buckets.shift == shift and 0 <= end <= count
-    invariant every heads: List<u64> {
-      if are_dealt(heads, count, head_at) { buckets.is_dealt_up_to(number, end, heads) }
-    }
+    invariant buckets.is_dealt_up_to(number, end, heads)
 
+    proof ranks_rise(buckets, heads)
     end = max(end, Int(count) * (number + 1) / bucket_count)
     limit = buckets.rank(head_at(end - 1))
     while end < count and buckets.rank(head_at(end)) == limit {
-      invariant every heads: List<u64> {
-        if are_dealt(heads, count, head_at) { buckets.rank(heads[end - 1]) == limit }
-      }
+      invariant 0 < end <= count and buckets.rank(heads[end - 1]) == limit
 
       end += 1
     }
 
     buckets.limits[number] = limit
     buckets.ends[number] = u16(end)
-    prove every heads: List<u64> {
-      if are_dealt(heads, count, head_at) { buckets.is_dealt_up_to(number + 1, end, heads) }
-    } by {
-      ranks_rise(buckets, heads)
-    }
   }
 
   buckets

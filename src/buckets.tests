@@ -1,4 +1,6 @@
-fn buckets_of(heads: [u64]) -> Buckets { Buckets.of(u16(heads.size), at => heads[at]) }
+fn buckets_of(heads: [u64]) -> Buckets {
+  Buckets.of(u16(heads.size), at => heads[at], proof_only(heads))
+}
 
 fn expect_exact(buckets: Buckets, heads: [u64], head: u64) {
   (first, stop) = buckets.range_of(head)

@@ -4,12 +4,15 @@
 // only as many bytes as this node needs, so a search reads few cache lines. An entry that doesn't
 // fit the layout has the records packed again, in one that it does fit.
 
-part packing, proofs/records, proofs/entries, proofs/changes
+part packing, proofs/records, proofs/entries, proofs/changes, proofs/packing
 
 import ./buckets { Buckets }
 import ./column { Column, Width, overhang, same_outside, stored_alike }
 import ./pattern { Pattern, max_window, top_bytes }
-import ./rows { Row, Rows, has_key_at, in_order, is_gap_for, is_spot_of, sorts_around }
+import ./rows {
+  Row, Rows, has_key_at, in_order, is_gap_for, is_spot_of, part_keeps_order, share_prefix,
+  sorts_around,
+}
 
 // A head is read together with the bytes before it, so the first record comes after this many.
 const lead = 8
@@ -73,7 +76,12 @@ pub spec fn Spot.is_right(self, rows: [Row], key: [u8]) -> Bool {
   is_spot_of(rows, key, @at) and @is_present == has_key_at(rows, key, @at)
 }
 
-pub fn Entries.empty() -> Entries { Entries {} }
+pub fn Entries.empty() -> Entries {
+  claim result.is_valid() and result.count == 0
+
+  proof empty_is_valid()
+  Entries {}
+}
 
 pub inline fn Entries.value(self, at: Int) -> Int {
   require 0 <= at < @count

@@ -239,7 +239,7 @@ test "records that a search or a scan would misread are noticed" {
 
   // These buckets are for heads that are all higher, or all lower, or for too many.
   for shift in [-20, 20] {
-    buckets = Buckets.of(100, at => even.head((at + shift).clamp(0, 99)))
+    buckets = Buckets.of(100, at => even.head((at + shift).clamp(0, 99)), proof_only([]))
     expect not Entries { ..even, buckets }.is_well_formed()
   }
 

@@ -50,6 +50,48 @@ pub proof fn removing_keeps_order(rows: [Row], at: Int) {
   unfold in_order(rows[..at] + rows[at + 1..])
 }
 
+pub proof fn part_keeps_order(rows: [Row], first: Int, stop: Int) {
+  require in_order(rows), 0 <= first <= stop <= rows.size
+  claim in_order(rows[first..stop])
+
+  unfold in_order(rows)
+  unfold in_order(rows[first..stop])
+}
+
+// What the first and the last keys begin with, so do those between them.
+pub proof fn share_prefix(rows: [Row], size: Int) {
+  require in_order(rows), rows.size > 0
+
+  spec (first, last) = (rows[0].key, rows[rows.size - 1].key)
+
+  require 0 <= size <= first.size, size <= last.size, first[..size] == last[..size]
+
+  claim every i in 0..rows.size {
+    size <= rows[i].key.size and rows[i].key[..size] == first[..size]
+  } by {
+    sorts_around(rows, i)
+    if not first[..size].is_prefix_of(rows[i].key) {
+      prefix_decides_one(first[..size], rows[i].key, first)
+      prefix_decides_one(first[..size], rows[i].key, last)
+    }
+  }
+}
+
+// A key that lacks a prefix is on the same side of all those that have it.
+pub proof fn prefix_decides_one(prefix: [u8], key: [u8], other: [u8]) {
+  require prefix.is_prefix_of(other), not prefix.is_prefix_of(key)
+  claim other.less(key) == not key.less(prefix), other != key
+
+  shared = min(key.size, prefix.size)
+  if key[..shared] == prefix[..shared] {
+    less_past(key, prefix, shared)
+    less_past(key, other, shared)
+  } else {
+    less_before(key, prefix, shared)
+    less_before(key, other, shared)
+  }
+}
+
 // Entries with their keys written out in full, on their way from one layout to another.
 pub type Rows {
   bytes: List<u8> = [],

@@ -124,20 +124,6 @@ proof fn even_keys_sort_by_head(entries: Entries, key: [u8]) {
   }
 }
 
-proof fn prefix_decides_one(prefix: [u8], key: [u8], other: [u8]) {
-  require prefix.is_prefix_of(other), not prefix.is_prefix_of(key)
-  claim other.less(key) == not key.less(prefix), other != key
-
-  shared = min(key.size, prefix.size)
-  if key[..shared] == prefix[..shared] {
-    less_past(key, prefix, shared)
-    less_past(key, other, shared)
-  } else {
-    less_before(key, prefix, shared)
-    less_before(key, other, shared)
-  }
-}
-
 proof fn prefix_decides(entries: Entries, key: [u8]) {
   require entries.is_readable(), entries.pattern.start <= entries.spill.size
 
@@ -149,7 +135,7 @@ proof fn prefix_decides(entries: Entries, key: [u8]) {
     entries.rows[i].key.less(key) == not key.less(prefix) and entries.rows[i].key != key
   } by {
     row_fits(entries, i)
-    prefix_decides_one(prefix, key, entries.rows[i].key)
+    rows.prefix_decides_one(prefix, key, entries.rows[i].key)
   }
 }
 

@@ -58,6 +58,7 @@ spec fn Entries.is_laid_out(self) -> Bool {
   @pattern.is_valid()
     and @has_columns()
     and @tail_starts.base == 0
+    and @origin >= lead
     and (@count == 0 or @start_of(@count) <= @records.size)
     and (@even_size < 0 or @is_even())
 }
