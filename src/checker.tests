@@ -73,8 +73,9 @@ test "side links that go round in a circle are noticed" {
 test "a key in the wrong leaf is noticed" {
   tree = small_tree()
   leaf = leaf_for(tree, "d")
-  _ = Nodes.remove(leaf.shelf(), leaf, "g")
-  _ = Nodes.store(leaf.shelf(), leaf, 0, "cc", 0, :keep)
+  var upper = Nodes.split(leaf.shelf(), leaf, "d", Nodes.next_link(100))
+  upper.insert(0, "cc", 0)
+  _ = Nodes.add(100, tree.id, upper)
   expect check(tree) fails Flaw { problem: :key_out_of_range, level: 0, .. }
 }
 

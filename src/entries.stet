@@ -249,11 +249,15 @@ pub inline fn Entries.insert(edit self, at: Int, key: [u8], value: Int) {
   if not @values.fits(value) { @widen_values(value) }
   spec before = self
   @open_gap(at)
-  spec unwritten = self
+  spec dealt = @buckets
   @buckets.add(head)
+  prove every i in 0..at { @stores(i, @rows[i]) }
+  prove every i in at..before.count { @stores(i + 1, @rows[i]) }
   @write(at, head, key, value)
+  prove every i in 0..at { @stores(i, @rows[i]) }
+  prove every i in at..before.count { @stores(i + 1, @rows[i]) }
   @rows = proof_only(@rows[..at] + [Row { key, value }] + @rows[at..])
-  proof row_is_added(before, self, unwritten.buckets, at, Row { key, value })
+  proof row_is_added(before, self, dealt, at, Row { key, value })
 }
 
 // Moves the records on one side of `at` away from it, to make room for one more.

@@ -18,5 +18,7 @@ pub fn Link.to_int(self) -> Int {
 }
 
 pub fn Link.from_int(packed: Int) -> Link {
+  claim Int(i32.wrap(result.generation)) * (1 << 32) + result.slot == packed
+
   Link { slot: u32.wrap(packed), generation: u32.wrap(packed >> 32) }
 }

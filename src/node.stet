@@ -10,6 +10,7 @@
 import ./entries { Entries, Purpose, Spot }
 import ./keys
 import ./link { Link }
+import ./rows { Row, in_order, is_gap_for, sorts_around }
 
 // Larger nodes make a change move more records. Smaller ones need another level sooner: three
 // levels of these hold 31 million keys when they're half full.
@@ -39,6 +40,25 @@ pub type Node {
   pub readonly right: Neighbor? = none,
   pub readonly low: List<u8> = [],
 } where 4 <= capacity <= max_capacity
+  // The keys can be read back, strictly increase, and are all in the node's range.
+  claim @entries.is_valid()
+  claim every row in @entries.rows { not row.key.less(@low) and is_below(row.key, @right) }
+  claim is_below(@low, @right)
+  claim @level == 0 or every row in @entries.rows { row.key != @low }
+  claim @entries.count + Int(@level > 0) <= @capacity
+
+spec fn is_below(key: [u8], right: Neighbor?) -> Bool {
+  if right is some(neighbor) { key.less(neighbor.low) } else { true }
+}
+
+pub spec fn Node.rows(self) -> [Row] { @entries.rows }
+
+pub spec fn Node.covers(self, key: [u8]) -> Bool { not key.less(@low) and is_below(key, @right) }
+
+// Whether the key is above the node's range, and the link is to its neighbor.
+pub spec fn Node.sends_on(self, key: [u8], link: Link) -> Bool {
+  @right is some(right) and right.link == link and not key.less(right.low)
+}
 
 pub table Problem  | description: Str {
   overfull         | "a node has more entries than fit in it"
@@ -84,7 +104,11 @@ pub fn Node.side_step(self, key: [u8]) -> Link? {
   if @right is some(right) and not key.less(right.low) { right.link } else { none }
 }
 
-pub inline fn Node.value(self, at: Int) -> Int { @entries.value(at) }
+pub inline fn Node.value(self, at: Int) -> Int {
+  claim 0 <= at < @rows().size and result == @rows()[at].value
+
+  @entries.value(at)
+}
 
 pub inline fn Node.child(self, number: Int) -> Link {
   if number > 0 { return Link.from_int(@value(number - 1)) }
@@ -108,15 +132,39 @@ pub fn Node.number_of_child(self, link: Link) -> Int? {
 pub type Search<T> = here(T) | beyond(Link)
 
 // A key that isn't above every entry can't be beyond the node, so most searches needn't read the
-// upper limit.
+// upper limit. Nor can a key be below the node unless it's below every entry. Only a scan may ask
+// for such a key, since any other call would give a wrong answer or lose the key.
 pub inline fn Node.find(self, key: [u8], purpose: Purpose = :look_up) -> Search<Spot> {
+  claim match result {
+    :here(spot) =>
+      spot.is_right(@rows(), key) and (@covers(key) or (purpose is :scan and key.less(@low)))
+    :beyond(right) => @sends_on(key, right)
+  }
+
   spot = @entries.find(key, purpose)
+  if spot.at == 0 and purpose is not :scan and key.less(@low) {
+    panic("a thread never gets to the right of its key")
+  }
+
   if spot.at == @entries.count and @side_step(key) is some(right) { return :beyond(right) }
   :here(spot)
 }
 
+// Whether the key is below the end of this child's range, and not below its start. The first child
+// begins where the branch does, which a search doesn't look at.
+pub spec fn Node.is_child_for(self, key: [u8], number: Int) -> Bool {
+  0 <= number <= @rows().size
+    and is_below(key, @right)
+    and every i in 0..@rows().size { key.less(@rows()[i].key) == (i >= number) }
+}
+
 // The same for a branch, but with the number of the child to look in.
 pub inline fn Node.find_child(self, key: [u8]) -> Search<Int> {
+  claim match result {
+    :here(number) => @is_child_for(key, number)
+    :beyond(right) => @sends_on(key, right)
+  }
+
   number = @entries.count_up_to(key)
   if number == @entries.count and @side_step(key) is some(right) { return :beyond(right) }
   :here(number)
@@ -125,8 +173,27 @@ pub inline fn Node.find_child(self, key: [u8]) -> Search<Int> {
 // Where a scan goes on after it has copied some of a leaf. With `by_key` it has to search for that.
 pub type Onward = by_key | next_leaf(Link) | nowhere
 
+pub spec fn is_before(key: [u8], end: [u8]?) -> Bool {
+  if end is some(limit) { key.less(limit) } else { true }
+}
+
+// Whether a scan that has copied the entries before `stop` can go on in this way and miss nothing.
+pub spec fn Node.leads_on(self, onward: Onward, stop: Int, end: [u8]?) -> Bool {
+  match onward {
+    :by_key => true
+    :next_leaf(link) => stop == @rows().size and @right?.link == link
+    :nowhere => (every i in 0..@rows().size { i < stop or not is_before(@rows()[i].key, end) })
+      and not (@right is some(right) and is_before(right.low, end))
+  }
+}
+
 // Copies out a leaf's entries from position `first` on, and none from the key `end` on.
 pub fn Node.copy_entries(self, first: Int, end: [u8]?, edit into: Entries) -> Onward {
+  claim 0 <= first and first + into.count <= @rows().size
+  claim into.is_readable() and into.rows == @rows()[first..first + into.count]
+  claim every row in into.rows { is_before(row.key, end) }
+  claim @leads_on(result, first + into.count, end) and (result is not :by_key or into.count > 0)
+
   stop = if end is some(key) { @entries.find(key).at } else { @entries.count }
   into.load(@entries, first, stop)
   if first + into.count < stop { return :by_key }
@@ -136,17 +203,41 @@ pub fn Node.copy_entries(self, first: Int, end: [u8]?, edit into: Entries) -> On
 
 // Adds an entry at the spot that `find` gave for its key.
 pub inline fn Node.insert(edit self, at: Int, key: [u8], value: Int) {
-  require not @is_full()
+  require not @is_full(), at > 0 or @level == 0 or key != @low
+  proved require @covers(key) and is_gap_for(@rows(), key, at)
+  claim @rows() == (old self).rows()[..at] + [Row { key, value }] + (old self).rows()[at..]
 
   @entries.insert(at, key, value)
   @after_newest = u16(at + 1)
 }
 
 // Changes an entry's value, and returns the one that it had.
-pub inline fn Node.replace(edit self, at: Int, value: Int) -> Int { @entries.replace(at, value) }
+pub inline fn Node.replace(edit self, at: Int, value: Int) -> Int {
+  spec before = (old self).rows()
+  claim 0 <= at < before.size and result == before[at].value
+  claim @rows() == before.with_item_at(at, Row { key: before[at].key, value })
+
+  @entries.replace(at, value)
+}
 
 // Removes an entry, and returns its value.
-pub inline fn Node.remove(edit self, at: Int) -> Int { @entries.remove(at) }
+pub inline fn Node.remove(edit self, at: Int) -> Int {
+  spec before = (old self).rows()
+  claim 0 <= at < before.size and result == before[at].value
+  claim @rows() == before[..at] + before[at + 1..]
+
+  @entries.remove(at)
+}
+
+// A branch's first child counts too, as the entry that it has in any node that joins or splits
+// there.
+pub spec fn Node.all_rows(self) -> [Row] {
+  if @level > 0 and @first_child is some(child) {
+    [Row { key: @low, value: child.to_int() }] + @rows()
+  } else {
+    @rows()
+  }
+}
 
 // Makes room for `key` by moving the upper entries to a new node, which the caller has to store
 // under `link`.
@@ -154,7 +245,16 @@ pub fn Node.split(edit self, key: [u8], link: Link) -> Node {
   require @is_full()
   claim @count() + result.count() == old @count() and @count() > 0 and result.count() > 0
 
+  // The range is cut in two, and the entries are too. Each is in the node whose range has its key.
+  claim @low == old @low
+    and @right == Neighbor { low: result.low, link }
+    and result.right == old @right
+  claim result.level == @level and result.capacity == @capacity
+  claim @rows() + result.all_rows() == (old self).rows()
+
   kept = @split_point(key) - Int(@level > 0)
+  proof sorts_around(@rows(), kept)
+  proof if kept > 0 { sorts_around(@rows(), kept - 1) }
   var low = @entries.key(kept), first_child: Link? = none
   if @level == 0 {
     low = keys.separator(@entries.key(kept - 1), low)
@@ -170,13 +270,17 @@ pub fn Node.split(edit self, key: [u8], link: Link) -> Node {
 
 // Takes over the right neighbor's entries and range.
 pub fn Node.absorb(edit self, upper: Node) {
-  require @count() + upper.count() <= @capacity, @right?.low == upper.low
+  require @count() + upper.count() <= @capacity, @right?.low == upper.low, @level == upper.level
   claim @count() == old @count() + upper.count()
+  claim @rows() == (old self).rows() + upper.all_rows()
+    and @low == old @low
+    and @right == upper.right
 
   if upper.level > 0 {
     @entries.insert(@entries.count, upper.low, upper.child(0).to_int())
   }
 
+  proof rows.joining_keeps_order(@entries.rows, upper.entries.rows)
   @entries.append(upper.entries)
   @right = upper.right
 }
@@ -184,6 +288,8 @@ pub fn Node.absorb(edit self, upper: Node) {
 // Keys that arrive in rising order never come back to the lower node, so it's left nearly full. If
 // they arrive in the middle, as one tenant's do before the next tenant's, the node is cut there.
 fn Node.split_point(self, key: [u8]) -> Int {
+  claim if @is_full() { 2 <= result <= @count() }
+
   count = @count()
   at = @entries.find(key).at
   is_rising = at == @after_newest

@@ -58,6 +58,19 @@ pub proof fn part_keeps_order(rows: [Row], first: Int, stop: Int) {
   unfold in_order(rows[first..stop])
 }
 
+pub proof fn joining_keeps_order(lower: [Row], upper: [Row]) {
+  require in_order(lower), in_order(upper)
+  require every a in lower {
+    every b in upper { a.key.less(b.key) }
+  }
+
+  claim in_order(lower + upper)
+
+  unfold in_order(lower)
+  unfold in_order(upper)
+  unfold in_order(lower + upper)
+}
+
 // What the first and the last keys begin with, so do those between them.
 pub proof fn share_prefix(rows: [Row], size: Int) {
   require in_order(rows), rows.size > 0

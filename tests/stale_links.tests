@@ -4,6 +4,8 @@
 // Where a test supplies both a link and a key, it does so inside `simulate`. Elsewhere the runner
 // would damage the key alone, and no thread ever holds a link that it got for another key.
 
+import sim
+import tasks
 import ../shelves { Child, Family, Nodes, Outline }
 import ../src/checker
 import ../src/link { Link }
@@ -124,4 +126,14 @@ test "a step that was meant for the root isn't taken once the root has grown" {
   expect not Nodes.needs_split(root.shelf(), root, 1, "z")
   expect Nodes.store(root.shelf(), root, 1, "z", 0, :keep) is :start_over
   expect Nodes.find_family(root.shelf(), root, 0, "z") is :start_over
+}
+
+test "a step on a leaf that begins above its key panics, instead of missing the key" {
+  sim.allow_panics(1)
+  tree = Tree.new(4)
+  tree.add(0, 7)
+  leaf = tree.node_for(0, 6)
+  expect tasks.isolated(() => Nodes.get(leaf.shelf(), leaf, key_of(0))) fails tasks.StopReport {
+    ..,
+  }
 }
