@@ -7,7 +7,8 @@
 
 import ./src/entries { Entries }
 import ./src/link { Link, shelf_count }
-import ./src/node { Capacity, Count, Node, Onward, sparse_limit }
+import ./src/node { Capacity, Count, Node, Onward, is_before, sparse_limit }
+import ./src/rows { in_order }
 import ./src/slots { Slots, TreeId }
 
 // Branches have the first shelves to themselves, so writing to a leaf never holds up a descent.
@@ -34,6 +35,13 @@ internal data Family { parent: Link, left: Link?, child: Link, right: Link? }
 // All that a merge needs to know before it starts.
 internal data Outline { count: Count, capacity: Capacity, right: Link? }
 
+// Whether these are entries that a scan may return: in order, and all within its range.
+internal spec fn is_copy(rows: Entries, start: [u8], end: [u8]?) -> Bool {
+  rows.is_readable()
+    and in_order(rows.rows)
+    and every row in rows.rows { not row.key.less(start) and is_before(row.key, end) }
+}
+
 internal port Nodes {
   find_child(shelf: Int, tree: TreeId, link: Link, key: [u8]) readonly -> Visit<Child>
   get(shelf: Int, link: Link, key: [u8]) readonly -> Visit<Int?>
@@ -58,6 +66,11 @@ internal port Nodes {
     end: [u8]?,
     edit rows: Entries,
   ) readonly -> Visit<Onward>
+    claim if result is :done(_) {
+      is_copy(rows, start, end)
+    } else {
+      rows.count == (old rows).count
+    }
 
   // Picks the shelf for a new node on this level.
   pick_shelf(shelf: Int, level: Size) -> Int

@@ -191,11 +191,12 @@ pub spec fn Node.leads_on(self, onward: Onward, stop: Int, end: [u8]?) -> Bool {
 pub fn Node.copy_entries(self, first: Int, end: [u8]?, edit into: Entries) -> Onward {
   claim 0 <= first and first + into.count <= @rows().size
   claim into.is_readable() and into.rows == @rows()[first..first + into.count]
-  claim every row in into.rows { is_before(row.key, end) }
+  claim in_order(into.rows) and every row in into.rows { is_before(row.key, end) }
   claim @leads_on(result, first + into.count, end) and (result is not :by_key or into.count > 0)
 
   stop = if end is some(key) { @entries.find(key).at } else { @entries.count }
   into.load(@entries, first, stop)
+  proof rows.part_keeps_order(@rows(), first, first + into.count)
   if first + into.count < stop { return :by_key }
   right = @right else return :nowhere
   if end is some(key) and not right.low.less(key) { :nowhere } else { :next_leaf(right.link) }
