@@ -8,7 +8,7 @@
 import ./src/entries { Entries }
 import ./src/link { Link, shelf_count }
 import ./src/node { Capacity, Count, Node, Onward, is_before, sparse_limit }
-import ./src/rows { in_order }
+import ./src/rows { in_order, is_spot_of }
 import ./src/slots { Slots, TreeId }
 
 // Branches have the first shelves to themselves, so writing to a leaf never holds up a descent.
@@ -111,8 +111,40 @@ internal fn new_shelves() -> List<Shelf> {
   List.filled_by(shelf_count, number => Shelf { nodes: Slots.new(number), turn: number })
 }
 
+// A thread is only sent to another node if that's the neighbor, and its key is above this one.
+spec fn Shelf.is_rightly_sent_on<T>(self, link: Link, key: [u8], visit: Visit<T>) -> Bool {
+  if visit is :go_to(right) {
+    @nodes.get(link) is some(node) and node.sends_on(key, right)
+  } else {
+    true
+  }
+}
+
+// Whether the node covers the key, and gives it this value or none.
+spec fn Shelf.has(self, link: Link, key: [u8], value: Int?) -> Bool {
+  @nodes.get(link) is some(node) and node.covers(key) and node.lookup(key) == value
+}
+
+// Whether all that differs from the other shelf is the value of one key in one node.
+spec fn Shelf.only_sets(self, other: Shelf, link: Link, key: [u8], value: Int?) -> Bool {
+  @nodes.get(link) is some(now)
+    and other.nodes.get(link) is some(was)
+    and now.only_sets(was, key, value)
+    and @nodes.has_others_of(other.nodes, link)
+}
+
 pub Shelf is Nodes {
   fn find_child(self, _shelf: Int, tree: TreeId, link: Link, key: [u8]) -> Visit<Child> {
+    claim if result is :done(child) {
+      @nodes.get(link) is some(branch)
+        and child.level == branch.level - 1
+        and any number in 0..=branch.rows().size {
+          branch.is_child_for(key, number) and branch.has_child(number, child.link)
+        }
+    }
+
+    claim @is_rightly_sent_on(link, key, result)
+
     branch = @nodes.get_in_tree(tree, link) else return :start_over
     match branch.find_child(key) {
       :here(number) => :done(Child { link: branch.child(number), level: branch.level - 1 })
@@ -121,6 +153,10 @@ pub Shelf is Nodes {
   }
 
   fn get(self, _shelf: Int, link: Link, key: [u8]) -> Visit<Int?> {
+    claim if result is :done(value) { @has(link, key, value) }
+    claim @is_rightly_sent_on(link, key, result)
+    claim (result is :start_over) == (@nodes.get(link) is none)
+
     leaf = @nodes.get(link) else return :start_over
     match leaf.find(key) {
       :here(spot) => :done(if spot.is_present { leaf.value(spot.at) } else { none })
@@ -137,6 +173,15 @@ pub Shelf is Nodes {
     value: Int,
     if_present: IfPresent,
   ) -> Visit<Stored> {
+    claim match result {
+      :done(:added) => (old self).has(link, key, none) and @only_sets(old self, link, key, value)
+      :done(:was_present(before)) => (old self).has(link, key, before)
+        and @only_sets(old self, link, key, if if_present is :keep { before } else { value })
+      :done(:no_room) =>
+        identical(self, old self) and @nodes.get(link) is some(node) and node.is_full()
+      else => identical(self, old self) and @is_rightly_sent_on(link, key, result)
+    }
+
     edit node = @nodes.get(link) else return :start_over
     if node.level != level { return :start_over }
     spot = match node.find(key, :change) {
@@ -157,6 +202,12 @@ pub Shelf is Nodes {
   }
 
   fn remove(edit self, _shelf: Int, link: Link, key: [u8]) -> Visit<Removed?> {
+    claim match result {
+      :done(removed) =>
+        (old self).has(link, key, removed?.value) and @only_sets(old self, link, key, none)
+      else => identical(self, old self) and @is_rightly_sent_on(link, key, result)
+    }
+
     edit leaf = @nodes.get(link) else return :start_over
     spot = match leaf.find(key, :change) {
       :here(found) => found
@@ -177,6 +228,18 @@ pub Shelf is Nodes {
     end: [u8]?,
     edit rows: Entries,
   ) -> Visit<Onward> {
+    // The copy is a run of the leaf's entries, which leaves out none from the start on.
+    claim if result is :done(onward) {
+      @nodes.get(link) is some(leaf) and any first in 0..=leaf.rows().size {
+        is_spot_of(leaf.rows(), start, first)
+          and first + rows.count <= leaf.rows().size
+          and rows.rows == leaf.rows()[first..first + rows.count]
+          and leaf.leads_on(onward, first + rows.count, end)
+      }
+    }
+
+    claim @is_rightly_sent_on(link, start, result)
+
     leaf = @nodes.get_in_tree(tree, link) else return :start_over
     spot = match leaf.find(start, :scan) {
       :here(found) => found

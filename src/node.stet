@@ -10,7 +10,7 @@
 import ./entries { Entries, Purpose, Spot }
 import ./keys
 import ./link { Link }
-import ./rows { Row, in_order, is_gap_for, sorts_around }
+import ./rows { Row, in_order, is_gap_for, sorts_around, value_of }
 
 // Larger nodes make a change move more records. Smaller ones need another level sooner: three
 // levels of these hold 31 million keys when they're half full.
@@ -54,6 +54,19 @@ spec fn is_below(key: [u8], right: Neighbor?) -> Bool {
 pub spec fn Node.rows(self) -> [Row] { @entries.rows }
 
 pub spec fn Node.covers(self, key: [u8]) -> Bool { not key.less(@low) and is_below(key, @right) }
+
+// The value that the key has in this node.
+pub spec fn Node.lookup(self, key: [u8]) -> Int? { value_of(@rows(), key) }
+
+// Whether this is the other node, except that the key now has this value, or none.
+pub spec fn Node.only_sets(self, other: Node, key: [u8], value: Int?) -> Bool {
+  @level == other.level
+    and @low == other.low
+    and @right == other.right
+    and @first_child == other.first_child
+    and @lookup(key) == value
+    and every asked: List<u8> { asked == key or @lookup(asked) == other.lookup(asked) }
+}
 
 // Whether the key is above the node's range, and the link is to its neighbor.
 pub spec fn Node.sends_on(self, key: [u8], link: Link) -> Bool {
@@ -110,7 +123,17 @@ pub inline fn Node.value(self, at: Int) -> Int {
   @entries.value(at)
 }
 
+pub spec fn Node.has_child(self, number: Int, link: Link) -> Bool {
+  if number > 0 {
+    number <= @rows().size and link.to_int() == @rows()[number - 1].value
+  } else {
+    link == @first_child
+  }
+}
+
 pub inline fn Node.child(self, number: Int) -> Link {
+  claim @has_child(number, result)
+
   if number > 0 { return Link.from_int(@value(number - 1)) }
   @first_child else panic("a branch has a first child")
 }
@@ -141,7 +164,16 @@ pub inline fn Node.find(self, key: [u8], purpose: Purpose = :look_up) -> Search<
     :beyond(right) => @sends_on(key, right)
   }
 
+  claim if result is :here(spot) {
+    if spot.is_present {
+      @lookup(key) == @rows()[spot.at].value
+    } else {
+      @lookup(key) is none and is_gap_for(@rows(), key, spot.at)
+    }
+  }
+
   spot = @entries.find(key, purpose)
+  proof rows.spot_gives_value(@rows(), key, spot.at)
   if spot.at == 0 and purpose is not :scan and key.less(@low) {
     panic("a thread never gets to the right of its key")
   }
@@ -207,9 +239,11 @@ pub inline fn Node.insert(edit self, at: Int, key: [u8], value: Int) {
   require not @is_full(), at > 0 or @level == 0 or key != @low
   proved require @covers(key) and is_gap_for(@rows(), key, at)
   claim @rows() == (old self).rows()[..at] + [Row { key, value }] + (old self).rows()[at..]
+  claim @only_sets(old self, key, value)
 
   @entries.insert(at, key, value)
   @after_newest = u16(at + 1)
+  proof rows.one_key_differs(@rows(), (old self).rows(), at)
 }
 
 // Changes an entry's value, and returns the one that it had.
@@ -217,8 +251,12 @@ pub inline fn Node.replace(edit self, at: Int, value: Int) -> Int {
   spec before = (old self).rows()
   claim 0 <= at < before.size and result == before[at].value
   claim @rows() == before.with_item_at(at, Row { key: before[at].key, value })
+  claim @only_sets(old self, before[at].key, value)
 
-  @entries.replace(at, value)
+  replaced = @entries.replace(at, value)
+  proof rows.one_key_differs(before, before[..at] + before[at + 1..], at)
+  proof rows.one_key_differs(@rows(), before[..at] + before[at + 1..], at)
+  replaced
 }
 
 // Removes an entry, and returns its value.
@@ -226,8 +264,11 @@ pub inline fn Node.remove(edit self, at: Int) -> Int {
   spec before = (old self).rows()
   claim 0 <= at < before.size and result == before[at].value
   claim @rows() == before[..at] + before[at + 1..]
+  claim @only_sets(old self, before[at].key, none)
 
-  @entries.remove(at)
+  removed = @entries.remove(at)
+  proof rows.one_key_differs(before, @rows(), at)
+  removed
 }
 
 // A branch's first child counts too, as the entry that it has in any node that joins or splits

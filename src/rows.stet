@@ -25,6 +25,73 @@ pub spec fn is_gap_for(rows: [Row], key: [u8], at: Int) -> Bool {
     and (every i in at..rows.size { key.less(rows[i].key) })
 }
 
+// The value of the row that has this key.
+pub spec fn value_of(rows: [Row], key: [u8]) -> Int? {
+  opaque
+
+  claim (result is none) == every row in rows { row.key != key }
+  claim if result is some(value) {
+    any row in rows { row.key == key and row.value == value }
+  }
+
+  if rows.find_where(row => row.key == key) is some(at) { rows[at].value } else { none }
+}
+
+// A key's spot says whether it has a value, and which.
+pub proof fn spot_gives_value(rows: [Row], key: [u8], at: Int) {
+  require in_order(rows), is_spot_of(rows, key, at)
+  claim if has_key_at(rows, key, at) {
+    value_of(rows, key) == rows[at].value
+  } else {
+    value_of(rows, key) is none and is_gap_for(rows, key, at)
+  }
+
+  if at < rows.size { sorts_around(rows, at) }
+}
+
+pub proof fn value_in_joined(lower: [Row], upper: [Row], key: [u8]) {
+  claim value_of(lower + upper, key) == (value_of(lower, key) else value_of(upper, key))
+
+  unfold value_of(lower + upper, key)
+  unfold value_of(lower, key)
+  unfold value_of(upper, key)
+}
+
+// A row only affects the value of its own key.
+proof fn row_gives_value(lower: [Row], row: Row, upper: [Row], key: [u8]) {
+  require in_order(lower + [row] + upper)
+  claim if key == row.key {
+    value_of(lower + [row] + upper, key) == row.value and value_of(lower + upper, key) is none
+  } else {
+    value_of(lower + [row] + upper, key) == value_of(lower + upper, key)
+  }
+
+  all = lower + [row] + upper
+  sorts_around(all, lower.size)
+  prove every i in 0..lower.size { lower[i].key != row.key } by { prove all[i] == lower[i] }
+  prove every i in 0..upper.size { upper[i].key != row.key } by {
+    prove all[lower.size + 1 + i] == upper[i]
+  }
+
+  value_in_joined(lower + [row], upper, key)
+  value_in_joined(lower, [row], key)
+  value_in_joined(lower, upper, key)
+}
+
+pub proof fn one_key_differs(more: [Row], fewer: [Row], at: Int) {
+  require in_order(more), 0 <= at < more.size, fewer == more[..at] + more[at + 1..]
+  claim value_of(more, more[at].key) == more[at].value and value_of(fewer, more[at].key) is none
+  claim every key: List<u8> {
+    key == more[at].key or value_of(more, key) == value_of(fewer, key)
+  } by {
+    row_gives_value(more[..at], more[at], more[at + 1..], key)
+  }
+
+  prove more == more[..at] + [more[at]] + more[at + 1..]
+
+  row_gives_value(more[..at], more[at], more[at + 1..], more[at].key)
+}
+
 // One row's key is below those after it, and above those before it.
 pub proof fn sorts_around(rows: [Row], at: Int) {
   require in_order(rows), 0 <= at < rows.size

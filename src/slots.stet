@@ -40,6 +40,13 @@ pub fn Slots.at(self, link: Link) -> edit Node {
   @get(link) else panic("a node that was found under this lock is still there")
 }
 
+// Whether the nodes in all slots but the link's are as they are in the other.
+pub spec fn Slots.has_others_of(self, other: Slots, link: Link) -> Bool {
+  every kept: Link {
+    kept.position_on_shelf() == link.position_on_shelf() or identical(@get(kept), other.get(kept))
+  }
+}
+
 pub fn Slots.count(self, tree: TreeId) -> Int {
   @blocks.sum(block => block.value.count(slot => slot.tree == tree and slot.generation % 2 == 0))
 }
