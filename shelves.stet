@@ -265,6 +265,13 @@ pub Shelf is Nodes {
   }
 
   fn split(edit self, _shelf: Int, link: Link, key: [u8], upper: Link) -> Node {
+    claim @nodes.has_others_of((old self).nodes, link)
+    claim (old self).nodes.get(link) is some(whole)
+      and @nodes.get(link) is some(lower)
+      and lower.right?.link == upper
+      and lower.rows() + result.all_rows() == whole.rows()
+      and (whole.level > 0 or whole.is_shared_out(lower, result))
+
     @nodes.at(link).split(key, upper)
   }
 
@@ -295,6 +302,18 @@ pub Shelf is Nodes {
   }
 
   fn unlink(edit self, _shelf: Int, parent: Link, left: Link, right: Link) -> Bool? {
+    claim if result is none { identical(self, old self) }
+    claim if result is not none {
+      @nodes.has_others_of((old self).nodes, parent)
+        and (old self).nodes.get(parent) is some(was)
+        and @nodes.get(parent) is some(now)
+        and any number in 1..=was.rows().size {
+          was.has_child(number - 1, left)
+            and was.has_child(number, right)
+            and now.rows() == was.rows()[..number - 1] + was.rows()[number..]
+        }
+    }
+
     edit branch = try @nodes.get(parent)
     at = try branch.number_of_child(right)
     if at == 0 or branch.child(at - 1) != left { return none }
@@ -304,7 +323,15 @@ pub Shelf is Nodes {
 
   fn take_out(edit self, _shelf: Int, link: Link) -> Node { @nodes.take_out(link) }
 
-  fn absorb(edit self, _shelf: Int, link: Link, upper: Node) { @nodes.at(link).absorb(upper) }
+  fn absorb(edit self, _shelf: Int, link: Link, upper: Node) {
+    claim @nodes.has_others_of((old self).nodes, link)
+    claim (old self).nodes.get(link) is some(lower)
+      and @nodes.get(link) is some(whole)
+      and whole.rows() == lower.rows() + upper.all_rows()
+      and (whole.level > 0 or whole.is_shared_out(lower, upper))
+
+    @nodes.at(link).absorb(upper)
+  }
 
   fn copy_of(self, _shelf: Int, tree: TreeId, link: Link) -> Node? {
     copy try @nodes.get_in_tree(tree, link)

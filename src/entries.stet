@@ -307,6 +307,10 @@ pub inline fn Entries.remove(edit self, at: Int) -> Int {
   claim @is_valid() and @rows == (old @rows)[..at] + (old @rows)[at + 1..]
   claim @count == old @count - 1
 
+  // It never lays out the records again, which would keep the node locked for long.
+  claim never uses Entries.of
+  claim never uses Entries.deal_buckets
+
   value = @value(at)
   tail_size = if @even_size < 0 { @tail(at).size } else { 0 }
   @buckets.remove(@head(at))

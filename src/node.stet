@@ -144,6 +144,8 @@ pub fn Node.low_of_child(self, number: Int) -> List<u8> {
 }
 
 pub fn Node.number_of_child(self, link: Link) -> Int? {
+  claim if result is some(number) { 0 <= number < @count() and @has_child(number, link) }
+
   for number in 0..@count() {
     if @child(number) == link { return number }
   }
@@ -281,6 +283,27 @@ pub spec fn Node.all_rows(self) -> [Row] {
   }
 }
 
+// Whether each key in this leaf's range is in the range of just one of the two, with the same
+// value.
+pub spec fn Node.is_shared_out(self, lower: Node, upper: Node) -> Bool {
+  every key: List<u8> {
+    Int(lower.covers(key)) + Int(upper.covers(key)) == Int(@covers(key))
+      and @lookup(key) == if lower.covers(key) { lower.lookup(key) } else { upper.lookup(key) }
+  }
+}
+
+proof fn keys_follow_ranges(whole: Node, lower: Node, upper: Node) {
+  require whole.rows() == lower.rows() + upper.rows()
+  require whole.low == lower.low, lower.right?.low == upper.low, upper.right == whole.right
+  claim whole.is_shared_out(lower, upper)
+
+  prove every key: List<u8> {
+    whole.lookup(key) == if lower.covers(key) { lower.lookup(key) } else { upper.lookup(key) }
+  } by {
+    rows.value_in_joined(lower.rows(), upper.rows(), key)
+  }
+}
+
 // Makes room for `key` by moving the upper entries to a new node, which the caller has to store
 // under `link`.
 pub fn Node.split(edit self, key: [u8], link: Link) -> Node {
@@ -293,6 +316,7 @@ pub fn Node.split(edit self, key: [u8], link: Link) -> Node {
     and result.right == old @right
   claim result.level == @level and result.capacity == @capacity
   claim @rows() + result.all_rows() == (old self).rows()
+  claim if @level == 0 { (old self).is_shared_out(self, result) }
 
   kept = @split_point(key) - Int(@level > 0)
   proof sorts_around(@rows(), kept)
@@ -307,7 +331,9 @@ pub fn Node.split(edit self, key: [u8], link: Link) -> Node {
 
   entries = @entries.split_off(kept)
   right = replace(edit @right, Neighbor { low, link })
-  Node { level: @level, low, right, capacity: @capacity, first_child, entries }
+  upper = Node { level: @level, low, right, capacity: @capacity, first_child, entries }
+  proof if @level == 0 { keys_follow_ranges(old self, self, upper) }
+  upper
 }
 
 // Takes over the right neighbor's entries and range.
@@ -317,6 +343,7 @@ pub fn Node.absorb(edit self, upper: Node) {
   claim @rows() == (old self).rows() + upper.all_rows()
     and @low == old @low
     and @right == upper.right
+  claim if @level == 0 { @is_shared_out(old self, upper) }
 
   if upper.level > 0 {
     @entries.insert(@entries.count, upper.low, upper.child(0).to_int())
@@ -325,12 +352,13 @@ pub fn Node.absorb(edit self, upper: Node) {
   proof rows.joining_keeps_order(@entries.rows, upper.entries.rows)
   @entries.append(upper.entries)
   @right = upper.right
+  proof if @level == 0 { keys_follow_ranges(self, old self, upper) }
 }
 
 // Keys that arrive in rising order never come back to the lower node, so it's left nearly full. If
 // they arrive in the middle, as one tenant's do before the next tenant's, the node is cut there.
 fn Node.split_point(self, key: [u8]) -> Int {
-  claim if @is_full() { 2 <= result <= @count() }
+  claim if @is_full() { @count() / 2 <= result <= @count() }
 
   count = @count()
   at = @entries.find(key).at

@@ -24,8 +24,26 @@ pub type Slots {
   // The links that the empty slots will have next.
   vacant: List<Link> = [],
 }
+  claim @shelf < shelf_count
+  claim every link in @vacant {
+    link.generation % 2 == 0 and is_vacant(@blocks, link.position_on_shelf())
+  }
+  claim every j in 0..@vacant.size {
+    every i in 0..j {
+      @vacant[i].position_on_shelf() != @vacant[j].position_on_shelf()
+    }
+  }
 
-pub fn Slots.new(shelf: Size) -> Slots { Slots { shelf } }
+spec fn is_vacant(blocks: [Box<[Slot; block_size]>], position: Int) -> Bool {
+  0 <= position < blocks.size * block_size
+    and blocks[position / block_size][position % block_size].generation % 2 == 1
+}
+
+pub fn Slots.new(shelf: Size) -> Slots {
+  require shelf < shelf_count
+
+  Slots { shelf }
+}
 
 // Returns none if the node has been merged away since the link was read.
 pub inline fn Slots.get(self, link: Link) -> edit Node? { (try @slot(link)).node }
@@ -52,14 +70,32 @@ pub fn Slots.count(self, tree: TreeId) -> Int {
 }
 
 // The link that `add` will return next.
-pub fn Slots.next_link(self) -> Link { @vacant.last() else @first_link(@blocks.size * block_size) }
+pub fn Slots.next_link(self) -> Link {
+  @vacant.last() else first_link(@shelf, @blocks.size * block_size)
+}
 
 pub fn Slots.add(edit self, tree: TreeId, take node: Node) -> Link {
+  claim result == (old self).next_link() and @get(result) is some(added) and identical(added, node)
+
+  // It never takes the slot of a node that's still there.
+  claim every kept: Link {
+    if kept.generation % 2 == 0 and (old self).get(kept) is some(was) {
+      @get(kept) is some(now) and identical(now, was)
+    }
+  }
+
   link = @next_link()
   if @vacant.pop() is none {
     first = @blocks.size * block_size
     @blocks.push(Box.of([Slot { generation: 1, node: Node.leaf(4), tree }; block_size]))
-    for position in reverse first + 1..first + block_size { @vacant.push(@first_link(position)) }
+    for position in reverse first + 1..first + block_size {
+      invariant @vacant.size == first + block_size - position
+      invariant every i, spare in @vacant {
+        spare.generation == 0 and spare.position_on_shelf() == first + block_size - 1 - i
+      }
+
+      @vacant.push(first_link(@shelf, position))
+    }
   }
 
   position = link.position_on_shelf()
@@ -74,8 +110,9 @@ pub fn Slots.add(edit self, tree: TreeId, take node: Node) -> Link {
 
 // Removes a node. No link to it finds anything afterward, even once its slot is in use again.
 pub fn Slots.take_out(edit self, link: Link) -> Node {
-  require @get(link) is not none
-  claim @get(link) is none
+  require @get(link) is not none and link.generation % 2 == 0
+  claim @get(link) is none and @has_others_of(old self, link)
+  claim (old self).get(link) is some(was) and identical(result, was)
 
   edit slot = @slot(link) else panic("the node was just found")
   slot.generation += 1
@@ -93,6 +130,6 @@ inline fn Slots.slot(self, link: Link) -> edit Slot? {
   if slot.generation == link.generation { slot } else { none }
 }
 
-fn Slots.first_link(self, position: Int) -> Link {
-  Link { slot: u32(position * shelf_count + @shelf), generation: 0 }
+fn first_link(shelf: Size, position: Int) -> Link {
+  Link { slot: u32(position * shelf_count + shelf), generation: 0 }
 }

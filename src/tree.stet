@@ -28,6 +28,9 @@ pub fn Tree.new(capacity: Capacity) -> Tree {
 }
 
 pub fn Tree.get(self, key: [u8]) -> Int? {
+  // The answer is the one that a leaf gave for this key.
+  claim last Nodes.get(_, _, key) returned :done(value) and value == result
+
   @visit(0, key, leaf => Nodes.get(leaf.shelf(), leaf, key))
 }
 
@@ -44,6 +47,9 @@ pub fn Tree.put(
 }
 
 pub fn Tree.remove(self, key: [u8], edit chores: List<Chore>) -> Int? {
+  claim before Nodes.remove(_, _, asked) { asked == key }
+  claim last Nodes.remove returned :done(removed) and removed?.value == result
+
   removed = try @visit(0, key, leaf => Nodes.remove(leaf.shelf(), leaf, key))
   if removed.became_sparse { chores.push(Chore { level: 0, key, task: :merge }) }
   removed.value
@@ -102,6 +108,17 @@ fn Tree.store(
   if_present: IfPresent,
   edit chores: List<Chore>,
 ) -> Int? {
+  // It goes on until a node has taken this very entry, or said what the key had.
+  claim before Nodes.store(_, _, on_level, stored_key, stored_value, choice) {
+    on_level == level and stored_key == key and stored_value == value and choice == if_present
+  }
+
+  claim last Nodes.store returned :done(stored) and match stored {
+    :added => result is none
+    :was_present(before) => result == before
+    :no_room => false
+  }
+
   first = @descend(level, key)
   @visit_from(
     first,
@@ -127,6 +144,15 @@ fn Tree.store(
 
 // Splits a full node, unless another thread gets there first. Returns the chore that finishes that.
 fn Tree.make_room(self, link: Link, level: Size, key: [u8]) -> Chore? {
+  // The part that's split off is stored, on the shelf whose next link its neighbor was given.
+  claim after Nodes.split(_, _, _, _) returned _ { Nodes.add called }
+  claim before Nodes.split(_, _, _, upper) { last Nodes.next_link returned next and next == upper }
+  claim before Nodes.add(on_shelf, _, added) {
+    last Nodes.next_link(on_shelf) returned _
+      and ((last Nodes.split returned upper and identical(upper, added))
+        or (last Nodes.raise_root returned lower and identical(lower, added)))
+  }
+
   shelf = link.shelf()
   new_shelf = Nodes.pick_shelf(shelf, level)
   atomic Nodes[shelf, new_shelf] {
