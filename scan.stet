@@ -60,6 +60,7 @@ pub spec fn Scan.has_moved_on_from(self, before: Scan) -> Bool {
     and @is_at_entry()
     and before.is_ahead(@position())
     and is_before(@position(), before.end)
+    and @end == before.end
 }
 
 pub spec fn Scan.is_still_at(self, before: Scan) -> Bool {
@@ -118,7 +119,9 @@ pub fn Scan.resume_key(self) -> List<u8> {
 
 pub Scan is Iterator {
   fn next(edit self) -> Entry? uses Nodes {
-    claim if result is some(entry) { entry.key == @position() and @has_moved_on_from(old self) }
+    claim if result is some(entry) {
+      entry.key == @position() and entry.value == @value() and @has_moved_on_from(old self)
+    }
 
     if @advance() { Entry { key: @key(), value: @value() } } else { none }
   }
@@ -126,7 +129,11 @@ pub Scan is Iterator {
 
 // Reads leaves until one has entries in the range, moves to the first, and returns whether one did.
 fn Scan.read_more(edit self) -> Bool {
-  claim if result { @has_moved_on_from(old self) } else { @is_still_at(old self) }
+  claim if result {
+    @has_moved_on_from(old self) and @rows_returned == 1
+  } else {
+    @is_still_at(old self)
+  }
 
   @rows.clear()
   @rows_returned = 0
