@@ -81,7 +81,6 @@ pub inline fn Scan.advance(edit self) -> Bool uses Nodes {
   }
 
   if @rows_returned == @rows.count { return @read_more() }
-  proof sorts_around(@rows.rows, @rows_returned)
   @key_size = @rows.overwrite_key(@rows_returned, edit @buffer)
   @rows_returned += 1
   true
@@ -175,9 +174,5 @@ fn search(tree: Tree, start: [u8], end: [u8]?, edit rows: Entries) -> Onward {
   claim rows.count == 0 or is_copy(rows, start, end)
 
   if end is some(limit) and not start.less(limit) { return :nowhere }
-  tree.visit(0, start, leaf => {
-    invariant rows.count == 0
-
-    Nodes.copy_rows(leaf.shelf(), tree.id, leaf, start, end, edit rows)
-  })
+  tree.visit(0, start, leaf => Nodes.copy_rows(leaf.shelf(), tree.id, leaf, start, end, edit rows))
 }

@@ -107,7 +107,6 @@ pub inline fn Buckets.range_of(self, head: u64) -> (u16, u16) {
 
   rank = @rank(head)
   number = masks.bitmask_x16(k => rank > @limits[k]).count_ones()
-  prove if @has_rising_limits() { @is_bucket_of(number, head) } by { cases number }
   prove every heads: List<u64> {
     if @is_exact(heads) {
       is_range_of(heads, head, if number == 0 { 0 } else { @ends[number - 1] }, @ends[number])

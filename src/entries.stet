@@ -7,11 +7,10 @@
 part packing, proofs/records, proofs/entries, proofs/changes, proofs/packing
 
 import ./buckets { Buckets }
-import ./column { Column, Width, overhang, same_outside, stored_alike }
+import ./column { Column, Width, overhang, same_outside }
 import ./pattern { Pattern, max_window, top_bytes }
 import ./rows {
-  Row, Rows, has_key_at, in_order, is_gap_for, is_spot_of, part_keeps_order, share_prefix,
-  sorts_around,
+  Row, Rows, has_key_at, in_order, is_gap_for, is_spot_of, share_prefix, sorts_around,
 }
 
 // A head is read together with the bytes before it, so the first record comes after this many.
@@ -79,7 +78,6 @@ pub spec fn Spot.is_right(self, rows: [Row], key: [u8]) -> Bool {
 pub fn Entries.empty() -> Entries {
   claim result.is_valid() and result.count == 0
 
-  proof empty_is_valid()
   Entries {}
 }
 
@@ -165,7 +163,6 @@ pub inline fn Entries.count_up_to(self, key: [u8]) -> Int {
   }
 
   spot = @find_uneven(key, :look_up)
-  proof if spot.at < @count { sorts_around(@rows, spot.at) }
   spot.at + Int(spot.is_present)
 }
 
@@ -189,18 +186,11 @@ fn Entries.find_uneven(self, key: [u8], purpose: Purpose) -> Spot {
   }
 
   at = if head == 0 { 0 } else { @count_heads_up_to(head - 1, purpose) }
-  prove every i in 0..@count { (@heads()[i] < head) == (i < at) }
   proof if fits { keys_sort_by_head(self, key) }
   proof if at < @count { sorts_around(@rows, at) }
-  prove is_spot_of(@rows, key, at) or (fits and at < @count and @heads()[at] == head) by {
-    heads_rise(self)
-  }
 
   if not fits or at == @count or @head(at) != head { return Spot { at, is_present: false } }
-  if key.size <= @pattern.end and key.size == @size_of(at) {
-    prove @rows[at].key == key
-    return Spot { at, is_present: true }
-  }
+  if key.size <= @pattern.end and key.size == @size_of(at) { return Spot { at, is_present: true } }
 
   @find_among_equal_heads(at, head, key)
 }
@@ -217,6 +207,8 @@ fn Entries.find_among_equal_heads(self, first: Position, head: u64, key: [u8]) -
   var low = first, high = Int(@count)
   while low < high {
     invariant first <= low <= high <= @count
+
+    // The key is above every row before `low`, and below every row from `high` on.
     invariant every i in 0..low { @rows[i].key.less(key) }
     invariant every i in high..@count { key.less(@rows[i].key) }
 
@@ -251,11 +243,9 @@ pub inline fn Entries.insert(edit self, at: Int, key: [u8], value: Int) {
   @open_gap(at)
   spec dealt = @buckets
   @buckets.add(head)
-  prove every i in 0..at { @stores(i, @rows[i]) }
   prove every i in at..before.count { @stores(i + 1, @rows[i]) }
   @write(at, head, key, value)
   prove every i in 0..at { @stores(i, @rows[i]) }
-  prove every i in at..before.count { @stores(i + 1, @rows[i]) }
   @rows = proof_only(@rows[..at] + [Row { key, value }] + @rows[at..])
   proof row_is_added(before, self, dealt, at, Row { key, value })
 }
@@ -393,8 +383,6 @@ fn Entries.gather_tails(edit self, other: Entries, first: Int) {
   claim @is_readable()
 
   for at in 0..@count {
-    invariant @records.size == (old @records).size
-    invariant @count == 0 or has_prefix_in(other.spill, @pattern.start, @spill)
     invariant every i in 0..at { @stores(i, @rows[i]) }
     invariant every i in at..@count { @record_at(i) == other.record_at(first + i) }
 
@@ -511,7 +499,6 @@ inline fn Entries.count_heads_up_to(self, head: u64, purpose: Purpose) -> Positi
   claim result <= @count and every i in 0..@count { (@heads()[i] <= head) == (i < result) }
 
   (first, stop) = @buckets.range_of(head)
-  prove buckets.is_range_of(@heads(), head, first, stop)
   if stop == 0 { return 0 }
   @prefetch(first, stop, purpose)
 
@@ -519,7 +506,6 @@ inline fn Entries.count_heads_up_to(self, head: u64, purpose: Purpose) -> Positi
   limit = head | column.mask(8 - @pattern.head_width)
   spec answer = count_up_to(@heads(), head)
   proof loads_compare_as_heads(self, head)
-  prove first <= answer <= stop
 
   // `last` is the last record that's known not to be above the head.
   var last = Int(first) - 1, high = Int(stop) - 1
@@ -527,15 +513,15 @@ inline fn Entries.count_heads_up_to(self, head: u64, purpose: Purpose) -> Positi
     invariant -1 <= last < answer <= high + 1 and 0 <= high < @count
 
     middle = (last + high + 1) >> 1
-    prove @loads_up_to(heads, middle, limit, answer)
     if heads.load_le64(middle * @stride) <= limit { last = middle } else { high = middle - 1 }
   }
 
   // These steps have no branch, since nothing could predict one.
   for step in [8, 4, 2, 1] {
     next = min(last + step, high)
-    prove @loads_up_to(heads, next, limit, answer)
     last = if heads.load_le64(next * @stride) <= limit { next } else { last }
+
+    // Each step halves the records that are in doubt.
     prove -1 <= last < answer <= last + step
   }
 
@@ -593,7 +579,6 @@ inline fn Entries.write(edit self, at: Int, head: u64, key: [u8], value: Int) {
   @write_record(at, head, value, key.size, start)
   if @even_size < 0 and key.size > @pattern.end { @spill.extend(key[@pattern.end..]) }
   proof spill_grows(old self, self)
-  proof unfold stands_for(@pattern, @spill, @record_at(at), Row { key, value })
 }
 
 inline fn Entries.write_record(

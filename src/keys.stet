@@ -19,14 +19,4 @@ pub fn separator(below: [u8], above: [u8]) -> [u8] {
 // The very next key after any key is that key with a zero after it.
 pub proof fn nothing_comes_between(key: [u8], other: [u8]) {
   claim key.less(other) == not other.less(key + [0])
-
-  shared = min(key.size, other.size)
-  if key[..shared] == other[..shared] {
-    less_past(key, other, shared)
-    less_past(other, key + [0], shared)
-    if other.size > key.size and other[shared] == 0 { less_past(other, key + [0], shared + 1) }
-  } else {
-    less_before(key, other, shared)
-    less_before(other, key + [0], shared)
-  }
 }

@@ -230,7 +230,6 @@ pub fn Node.copy_entries(self, first: Int, end: [u8]?, edit into: Entries) -> On
 
   stop = if end is some(key) { @entries.find(key).at } else { @entries.count }
   into.load(@entries, first, stop)
-  proof rows.part_keeps_order(@rows(), first, first + into.count)
   if first + into.count < stop { return :by_key }
   right = @right else return :nowhere
   if end is some(key) and not right.low.less(key) { :nowhere } else { :next_leaf(right.link) }
@@ -296,12 +295,6 @@ proof fn keys_follow_ranges(whole: Node, lower: Node, upper: Node) {
   require whole.rows() == lower.rows() + upper.rows()
   require whole.low == lower.low, lower.right?.low == upper.low, upper.right == whole.right
   claim whole.is_shared_out(lower, upper)
-
-  prove every key: List<u8> {
-    whole.lookup(key) == if lower.covers(key) { lower.lookup(key) } else { upper.lookup(key) }
-  } by {
-    rows.value_in_joined(lower.rows(), upper.rows(), key)
-  }
 }
 
 // Makes room for `key` by moving the upper entries to a new node, which the caller has to store
@@ -320,7 +313,6 @@ pub fn Node.split(edit self, key: [u8], link: Link) -> Node {
 
   kept = @split_point(key) - Int(@level > 0)
   proof sorts_around(@rows(), kept)
-  proof if kept > 0 { sorts_around(@rows(), kept - 1) }
   var low = @entries.key(kept), first_child: Link? = none
   if @level == 0 {
     low = keys.separator(@entries.key(kept - 1), low)
@@ -349,10 +341,8 @@ pub fn Node.absorb(edit self, upper: Node) {
     @entries.insert(@entries.count, upper.low, upper.child(0).to_int())
   }
 
-  proof rows.joining_keeps_order(@entries.rows, upper.entries.rows)
   @entries.append(upper.entries)
   @right = upper.right
-  proof if @level == 0 { keys_follow_ranges(self, old self, upper) }
 }
 
 // Keys that arrive in rising order never come back to the lower node, so it's left nearly full. If

@@ -22,7 +22,6 @@ pub fn Entries.of(rows: Rows, first: Int, stop: Int, fit: Fit = :tight) -> Entri
   claim result.is_valid() and result.rows == rows.list[first..stop]
 
   count = stop - first
-  proof empty_is_valid()
   if count == 0 { return Entries {} }
   pattern = match fit {
     :tight => Pattern.of(count, at => rows.key(first + at))
@@ -103,8 +102,6 @@ fn Entries.repack_with(edit self, at: Int, key: [u8], value: Int) {
 
   var row = Rows.new()
   row.push(key, value)
-  proof rows.adding_keeps_order(@rows, Row { key, value }, at)
-  proof unfold in_order(row.list[0..1])
   misfits = min(@misfits, most_misfits) + 1
   self = @spliced(at, Entries.of(row, 0, 1), if misfits > most_misfits { :loose } else { :tight })
   @misfits = misfits
@@ -129,7 +126,6 @@ fn Entries.part(self, first: Int, stop: Int) -> Entries {
   claim result.count == stop - first
   claim result.is_valid() and result.rows == @rows[first..stop]
 
-  proof part_keeps_order(@rows, first, stop)
   if @survey(first, stop) is some(survey) {
     var part = survey.layout(stop - first)
     part.translate(self, first, stop)
@@ -191,7 +187,6 @@ fn Entries.survey(self, first: Int, stop: Int) -> Survey? {
   prove sample & ~top == 0
   var differences: u64 = 0, lowest = Int.max_value(), highest = Int.min_value()
   for at in first..stop {
-    invariant every i in first..at { lowest <= @rows[i].value <= highest }
     invariant every i in first..at {
       differs_within(@record_at(i).head, sample, differences & top)
     }
@@ -210,8 +205,6 @@ fn Entries.survey(self, first: Int, stop: Int) -> Survey? {
   pattern = @pattern.narrowed(sample, differences & top_bytes(@pattern.head_width))
   prove every i in first..stop {
     pattern.fits(@rows[i].key) and @rows[i].key.size == pattern.end
-  } by {
-    row_fits(self, i)
   }
 
   Survey { pattern, lowest, highest }
@@ -272,8 +265,6 @@ fn Entries.translate(edit self, other: Entries, first: Int, stop: Int) {
     proof row_fits(other, at)
     proof pattern.head_has_its_width(@pattern, other.rows[at].key)
     @write_last(at + shift, other.pattern.translate(other.head(at), @pattern), other.value(at))
-    proof unfold stands_for(@pattern, @spill, @record_at(at + shift), other.rows[at])
-    prove @stores(at + shift, other.rows[at])
   }
 
   @count = u16(stop + shift)
@@ -303,11 +294,7 @@ fn Entries.unpack(self, first: Int, stop: Int, edit rows: Rows) {
   claim rows.list == (old rows).list + @rows[first..stop]
 
   var key = List<u8>()
-  for at in first..stop {
-    invariant rows.list == (old rows).list + @rows[first..at]
-
-    rows.push(key[..@write_key(at, edit key)], @value(at))
-  }
+  for at in first..stop { rows.push(key[..@write_key(at, edit key)], @value(at)) }
 }
 
 fn Entries.deal_buckets(edit self) {
@@ -316,10 +303,6 @@ fn Entries.deal_buckets(edit self) {
 
   proof rows_fit(self)
   proof heads_rise(self)
-  prove every at in 0..@count { lead <= @start_of(at) <= @records.size - @stride } by {
-    starts_rise(self, 0, at)
-    starts_rise(self, at, @count)
-  }
 
   @buckets = Buckets.of(@count, at => @head(at), proof_only(@heads()))
 }

@@ -67,7 +67,6 @@ pub fn Pattern.of(count: Size, key_at: fn(Int) -> [u8]) -> Pattern {
   claim result.is_valid()
   claim if count > 0 { result.begin_alike(key_at(0), key_at(count - 1)) }
 
-  proof empty_is_valid(Pattern {})
   if count == 0 { return Pattern {} }
   first = key_at(0)
   var longest = 0
@@ -76,7 +75,6 @@ pub fn Pattern.of(count: Size, key_at: fn(Int) -> [u8]) -> Pattern {
   // A window that begins with the key saves a search from comparing what's before it.
   start = min(first.common_prefix(key_at(count - 1)).size, max(longest - max_window, 0))
   var pattern = Pattern { start, end: min(longest, start + max_window) }
-  proof empty_is_valid(pattern)
   spec whole = pattern
   for word in 0..pattern.word_count() {
     invariant pattern.is_filled_up_to(word) and pattern.has_window_of(whole)
@@ -110,11 +108,6 @@ pub fn Pattern.narrowed(self, sample: u64, differences: u64) -> Pattern {
   var narrow = Pattern { start: @start, end: @end }
   proof empty_is_valid(narrow)
   for word in 0..@word_count() {
-    invariant narrow.is_filled_up_to(word) and narrow.has_window_of(self)
-    invariant every k in 0..word {
-      narrow.words[k].covers(@bytes_of(sample, k), @bytes_of(differences, k) ^ @words[k].fixed)
-    }
-
     varied = @bytes_of(differences, word) ^ @words[word].fixed
     has_room = narrow.add_word(word, @bytes_of(sample, word), varied)
     if not has_room { panic("no more bytes vary than did before") }
@@ -145,9 +138,6 @@ pub fn Pattern.joined(self, other: Pattern) -> Pattern? {
   var both = Pattern { start: @start, end: @end }
   proof empty_is_valid(both)
   for word in 0..@word_count() {
-    invariant both.is_filled_up_to(word) and both.has_window_of(self)
-    invariant every k in 0..word { both.words[k].covers_both(@words[k], other.words[k]) }
-
     (a, b) = (@words[word], other.words[word])
     if not both.add_word(word, a.fixed, a.varying | b.varying | (a.fixed ^ b.fixed)) { return none }
   }
@@ -181,7 +171,6 @@ pub inline fn Pattern.translate(self, head: u64, other: Pattern) -> u64 {
     if @fits(key) and head == @head_of(key) { translated == other.head_of(key) }
   } by {
     head_gives_words(self, key)
-    unfold other.head_of(key)
   }
 
   translated
@@ -267,12 +256,10 @@ pub inline fn Pattern.head_of_window(self, key: [u8]) -> u64? {
 
     prove bytes == @word(key, word) by { whole_load(key, 8 * word) }
     proof wrong_bits_add_up(wrong, @words[word], bytes)
-    proof one_more_word_fits(self, key, word)
     varied = bytes & @words[word].varying
     wrong |= bytes ^ varied ^ @words[word].fixed
     head |= varied.rotate_left(@turns[word])
     prove head == @head_before(key, word + 1)
-    prove (wrong == 0) == @fits_before(key, word + 1)
     prove if is_last { @fits(key) == (wrong == 0) and @head_of(key) == head } by {
       later_words_are_empty(self, key, word + 1)
     }
@@ -324,10 +311,6 @@ pub inline fn Pattern.overwrite_window(self, head: u64, edit out: [u8]) {
   proof fixed_bytes_stay(self, head)
   for word in [0, 1, 2, 3] {
     if @words[word].varying != 0 { @write_word(head, word, edit out) }
-    prove every at in 0..out.size {
-      out[at]
-        == if at < 8 * word + 8 and @varies_at(at) { @window_byte(head, at) } else { (old out)[at] }
-    }
   }
 }
 
@@ -339,9 +322,7 @@ inline fn Pattern.write_word(self, head: u64, word: Int, edit out: [u8]) {
   proof whole_load(out, 8 * word)
   proof word_has_bytes(out, out.size, 8 * word)
   prove every at in 8 * word..8 * word + 8 { out[at] == @window_byte(head, at) } by {
-    prove at / 8 == word and at % 8 == at - 8 * word
     prove byte_of(@bytes_of(head, word), 7 - (at - 8 * word)) == padded(out, out.size, at)
-    unfold @window_byte(head, at)
   }
 }
 

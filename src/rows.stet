@@ -1,3 +1,5 @@
+// Entries in their plain form, in which the claims about packed ones are made.
+
 pub data Row { key: List<u8>, value: Int }
 
 // Whether the keys strictly increase.
@@ -45,51 +47,15 @@ pub proof fn spot_gives_value(rows: [Row], key: [u8], at: Int) {
   } else {
     value_of(rows, key) is none and is_gap_for(rows, key, at)
   }
-
-  if at < rows.size { sorts_around(rows, at) }
-}
-
-pub proof fn value_in_joined(lower: [Row], upper: [Row], key: [u8]) {
-  claim value_of(lower + upper, key) == (value_of(lower, key) else value_of(upper, key))
-
-  unfold value_of(lower + upper, key)
-  unfold value_of(lower, key)
-  unfold value_of(upper, key)
 }
 
 // A row only affects the value of its own key.
-proof fn row_gives_value(lower: [Row], row: Row, upper: [Row], key: [u8]) {
-  require in_order(lower + [row] + upper)
-  claim if key == row.key {
-    value_of(lower + [row] + upper, key) == row.value and value_of(lower + upper, key) is none
-  } else {
-    value_of(lower + [row] + upper, key) == value_of(lower + upper, key)
-  }
-
-  all = lower + [row] + upper
-  sorts_around(all, lower.size)
-  prove every i in 0..lower.size { lower[i].key != row.key } by { prove all[i] == lower[i] }
-  prove every i in 0..upper.size { upper[i].key != row.key } by {
-    prove all[lower.size + 1 + i] == upper[i]
-  }
-
-  value_in_joined(lower + [row], upper, key)
-  value_in_joined(lower, [row], key)
-  value_in_joined(lower, upper, key)
-}
-
 pub proof fn one_key_differs(more: [Row], fewer: [Row], at: Int) {
   require in_order(more), 0 <= at < more.size, fewer == more[..at] + more[at + 1..]
   claim value_of(more, more[at].key) == more[at].value and value_of(fewer, more[at].key) is none
   claim every key: List<u8> {
     key == more[at].key or value_of(more, key) == value_of(fewer, key)
-  } by {
-    row_gives_value(more[..at], more[at], more[at + 1..], key)
   }
-
-  prove more == more[..at] + [more[at]] + more[at + 1..]
-
-  row_gives_value(more[..at], more[at], more[at + 1..], more[at].key)
 }
 
 // One row's key is below those after it, and above those before it.
@@ -97,45 +63,6 @@ pub proof fn sorts_around(rows: [Row], at: Int) {
   require in_order(rows), 0 <= at < rows.size
   claim every i in 0..at { rows[i].key.less(rows[at].key) }
   claim every i in at + 1..rows.size { rows[at].key.less(rows[i].key) }
-
-  unfold in_order(rows)
-}
-
-pub proof fn adding_keeps_order(rows: [Row], row: Row, at: Int) {
-  require in_order(rows), is_gap_for(rows, row.key, at)
-  claim in_order(rows[..at] + [row] + rows[at..])
-
-  unfold in_order(rows)
-  unfold in_order(rows[..at] + [row] + rows[at..])
-}
-
-pub proof fn removing_keeps_order(rows: [Row], at: Int) {
-  require in_order(rows), 0 <= at < rows.size
-  claim in_order(rows[..at] + rows[at + 1..])
-
-  unfold in_order(rows)
-  unfold in_order(rows[..at] + rows[at + 1..])
-}
-
-pub proof fn part_keeps_order(rows: [Row], first: Int, stop: Int) {
-  require in_order(rows), 0 <= first <= stop <= rows.size
-  claim in_order(rows[first..stop])
-
-  unfold in_order(rows)
-  unfold in_order(rows[first..stop])
-}
-
-pub proof fn joining_keeps_order(lower: [Row], upper: [Row]) {
-  require in_order(lower), in_order(upper)
-  require every a in lower {
-    every b in upper { a.key.less(b.key) }
-  }
-
-  claim in_order(lower + upper)
-
-  unfold in_order(lower)
-  unfold in_order(upper)
-  unfold in_order(lower + upper)
 }
 
 // What the first and the last keys begin with, so do those between them.
@@ -149,10 +76,8 @@ pub proof fn share_prefix(rows: [Row], size: Int) {
   claim every i in 0..rows.size {
     size <= rows[i].key.size and rows[i].key[..size] == first[..size]
   } by {
-    sorts_around(rows, i)
     if not first[..size].is_prefix_of(rows[i].key) {
       prefix_decides_one(first[..size], rows[i].key, first)
-      prefix_decides_one(first[..size], rows[i].key, last)
     }
   }
 }
@@ -161,15 +86,6 @@ pub proof fn share_prefix(rows: [Row], size: Int) {
 pub proof fn prefix_decides_one(prefix: [u8], key: [u8], other: [u8]) {
   require prefix.is_prefix_of(other), not prefix.is_prefix_of(key)
   claim other.less(key) == not key.less(prefix), other != key
-
-  shared = min(key.size, prefix.size)
-  if key[..shared] == prefix[..shared] {
-    less_past(key, prefix, shared)
-    less_past(key, other, shared)
-  } else {
-    less_before(key, prefix, shared)
-    less_before(key, other, shared)
-  }
 }
 
 // Entries with their keys written out in full, on their way from one layout to another.

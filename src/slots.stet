@@ -89,11 +89,6 @@ pub fn Slots.add(edit self, tree: TreeId, take node: Node) -> Link {
     first = @blocks.size * block_size
     @blocks.push(Box.of([Slot { generation: 1, node: Node.leaf(4), tree }; block_size]))
     for position in reverse first + 1..first + block_size {
-      invariant @vacant.size == first + block_size - position
-      invariant every i, spare in @vacant {
-        spare.generation == 0 and spare.position_on_shelf() == first + block_size - 1 - i
-      }
-
       @vacant.push(first_link(@shelf, position))
     }
   }

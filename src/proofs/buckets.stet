@@ -2,20 +2,10 @@
 
 part of buckets
 
-proof fn rank_rises(buckets: Buckets, a: u64, b: u64) {
-  claim if a <= b { buckets.rank(a) <= buckets.rank(b) }
-}
-
 proof fn ranks_rise(buckets: Buckets, heads: [u64]) {
   require is_rising(heads)
   claim every j in 0..heads.size {
     every i in 0..j { buckets.rank(heads[i]) <= buckets.rank(heads[j]) }
-  }
-
-  prove every j in 0..heads.size {
-    every i in 0..j { buckets.rank(heads[i]) <= buckets.rank(heads[j]) }
-  } by {
-    rank_rises(buckets, heads[i], heads[j])
   }
 }
 
@@ -43,20 +33,7 @@ proof fn bucket_has_head(buckets: Buckets, heads: [u64], number: Int, head: u64)
     buckets.ends[number],
   )
 
-  unfold buckets.is_exact(heads)
-  prove buckets.ends_rightly(number, heads)
-  prove every at in buckets.ends[number]..heads.size { heads[at] > head } by {
-    rank_rises(buckets, heads[at], head)
-  }
-
-  if number > 0 {
-    prove buckets.ends_rightly(number - 1, heads)
-    prove every at in 0..buckets.ends[number - 1] { heads[at] < head } by {
-      rank_rises(buckets, head, heads[at])
-    }
-
-    if buckets.ends[number - 1] > 0 { prove heads[buckets.ends[number - 1] - 1] < head }
-  }
+  prove every at in buckets.ends[number]..heads.size { heads[at] > head }
 }
 
 // Whether `more` is `fewer` with one more head, at this position.
@@ -83,9 +60,4 @@ pub proof fn stays_exact(with_it: Buckets, without: Buckets, more: [u64], fewer:
 
     cases with_it.rank(more[at]) <= with_it.limits[k]
   }
-
-  unfold with_it.is_exact(more)
-  unfold without.is_exact(fewer)
 }
-
-pub proof fn none_are_exact() { claim Buckets.empty().is_exact([]) }

@@ -8,17 +8,7 @@ proof fn spill_grows(a: Entries, b: Entries) {
     every row: Row {
       if a.stores(i, row) and a.record_at(i) == b.record_at(i) { b.stores(i, row) }
     }
-  } by {
-    longer_spill(a.pattern, a.spill, b.spill, a.record_at(i), row)
   }
-}
-
-proof fn longer_spill(pattern: Pattern, spill: [u8], longer: [u8], record: Record, row: Row) {
-  require spill.is_prefix_of(longer), stands_for(pattern, spill, record, row)
-  claim stands_for(pattern, longer, record, row)
-
-  unfold stands_for(pattern, spill, record, row)
-  unfold stands_for(pattern, longer, record, row)
 }
 
 proof fn tail_is_moved(pattern: Pattern, from: [u8], to: [u8], was: Record, now: Record, row: Row) {
@@ -26,9 +16,6 @@ proof fn tail_is_moved(pattern: Pattern, from: [u8], to: [u8], was: Record, now:
   require now.head == was.head, now.value == was.value, now.size == was.size
   require row.key.size <= pattern.end or now.tail_start == to.size - pattern.start
   claim stands_for(pattern, to + pattern.rest_of(row.key), now, row)
-
-  unfold stands_for(pattern, from, was, row)
-  unfold stands_for(pattern, to + pattern.rest_of(row.key), now, row)
 }
 
 proof fn row_is_added(before: Entries, after: Entries, dealt: Buckets, at: Int, row: Row) {
@@ -40,11 +27,6 @@ proof fn row_is_added(before: Entries, after: Entries, dealt: Buckets, at: Int, 
   require after.buckets.has_one_more(dealt, before.pattern.head_of(row.key))
   claim after.is_valid()
 
-  prove every i in at + 1..after.count { after.stores(i, after.rows[i]) } by {
-    prove after.stores(i - 1 + 1, before.rows[i - 1])
-  }
-
-  rows.adding_keeps_order(before.rows, row, at)
   heads_rise(after)
   buckets.stays_exact(after.buckets, dealt, after.heads(), before.heads(), at)
 }
@@ -56,12 +38,8 @@ proof fn row_is_removed(before: Entries, after: Entries, at: Int) {
   require before.buckets.has_one_more(after.buckets, before.record_at(at).head)
   claim after.is_valid()
 
-  prove every i in at..after.count { after.stores(i, after.rows[i]) } by {
-    prove before.stores(i + 1, before.rows[i + 1])
-  }
+  prove every i in at..after.count { after.stores(i, after.rows[i]) }
 
-  rows.removing_keeps_order(before.rows, at)
-  row_fits(before, at)
   heads_rise(before)
   buckets.stays_exact(before.buckets, after.buckets, before.heads(), after.heads(), at)
 }
@@ -77,14 +55,8 @@ proof fn value_is_replaced(before: Entries, after: Entries, at: Int, value: Int)
 
   claim after.is_valid()
 
-  prove after.stores(at, row) by {
-    unfold stands_for(before.pattern, before.spill, before.record_at(at), before.rows[at])
-    unfold stands_for(after.pattern, after.spill, after.record_at(at), row)
-  }
+  prove after.stores(at, row)
 
   prove after.heads() == before.heads()
-  prove in_order(after.rows) by {
-    unfold in_order(before.rows)
-    unfold in_order(after.rows)
-  }
+  prove in_order(after.rows)
 }

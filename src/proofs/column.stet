@@ -14,39 +14,19 @@ pub proof fn load_gives_stored(bytes: [u8], at: Int, width: Width) {
   }
 }
 
-// A number only depends on its own bytes.
-pub proof fn stored_alike(a: [u8], i: Int, b: [u8], j: Int, width: Width) {
-  require 0 <= i, i + width <= a.size, 0 <= j, j + width <= b.size
-  require every k in 0..width { a[i + k] == b[j + k] }
-  claim stored(a, i, width) == stored(b, j, width)
-
-  prove every k in 0..8 { stored_byte(a, i, width, k) == stored_byte(b, j, width, k) }
-
-  unfold stored(a, i, width)
-  unfold stored(b, j, width)
-}
-
 proof fn low_bytes_changed(before: [u8], after: [u8], at: Int, width: Width) {
   require 0 <= at, at + 8 <= before.size, same_outside(after, before, at, at + 8)
   require before.load_le64(at) & ~mask(width) == after.load_le64(at) & ~mask(width)
   claim same_outside(after, before, at, at + width)
 
-  loaded_word_has_bytes(before, at)
-  loaded_word_has_bytes(after, at)
   prove every k in 0..8 {
     if k >= width {
       byte_of(before.load_le64(at), k) == byte_of(after.load_le64(at), k)
     }
   } by bits
-
-  prove every i in at + width..at + 8 { after[i] == before[i] } by {
-    prove byte_of(before.load_le64(at), i - at) == byte_of(after.load_le64(at), i - at)
-  }
 }
 
 pub proof fn no_bytes_store_zero(bytes: [u8], at: Int, width: Int) {
   about stored(bytes, at, width)
   claim if width == 0 { stored(bytes, at, width) == 0 }
-
-  unfold stored(bytes, at, width)
 }

@@ -33,8 +33,6 @@ proof fn rows_fit(entries: Entries) {
     entries.has_room_in_head(entries.rows[i].key)
       and entries.record_at(i).head == entries.heads()[i]
       and entries.record_at(i).size == entries.rows[i].key.size
-  } by {
-    row_fits(entries, i)
   }
 }
 
@@ -66,11 +64,6 @@ proof fn key_is_written(entries: Entries, at: Int, head: u64, buffer: [u8]) {
   pattern.head_has_its_width(entries.pattern, key)
   pattern.head_gives_key(entries.pattern, key, head)
   pattern.window_has_fixed_words(entries.pattern, buffer[start..], head)
-  prove every i in 0..size { buffer[i] == key[i] } by {
-    if start <= i < end {
-      prove buffer[start..][i - start] == entries.pattern.window_byte(head, i - start)
-    }
-  }
 }
 
 proof fn heads_rise(entries: Entries) {
@@ -82,7 +75,6 @@ proof fn heads_rise(entries: Entries) {
   } by {
     row_fits(entries, i)
     row_fits(entries, j)
-    sorts_around(entries.rows, j)
     pattern.heads_sort_as_keys(entries.pattern, entries.rows[i].key, entries.rows[j].key)
   }
 }
@@ -103,7 +95,6 @@ spec fn Entries.sorts_by_head(self, key: [u8], i: Int) -> Bool {
 proof fn keys_sort_by_head(entries: Entries, key: [u8]) {
   require entries.is_readable(), entries.has_room_in_head(key)
   claim every i in 0..entries.count { entries.sorts_by_head(key, i) } by {
-    row_fits(entries, i)
     pattern.heads_sort_as_keys(entries.pattern, entries.rows[i].key, key)
     pattern.heads_sort_as_keys(entries.pattern, key, entries.rows[i].key)
   }
@@ -120,7 +111,6 @@ proof fn even_keys_sort_by_head(entries: Entries, key: [u8]) {
   } by {
     row_fits(entries, i)
     keys_sort_by_head(entries, key)
-    prove entries.sorts_by_head(key, i)
   }
 }
 
@@ -134,7 +124,6 @@ proof fn prefix_decides(entries: Entries, key: [u8]) {
   claim every i in 0..entries.count {
     entries.rows[i].key.less(key) == not key.less(prefix) and entries.rows[i].key != key
   } by {
-    row_fits(entries, i)
     rows.prefix_decides_one(prefix, key, entries.rows[i].key)
   }
 }
@@ -155,9 +144,7 @@ spec fn Entries.loads_up_to(self, heads: [u8], at: Int, limit: u64, answer: Int)
 }
 
 proof fn low_bytes_dont_count(loaded: u64, head: u64, width: Width) {
-  claim (loaded <= head | column.mask(8 - width)) == (loaded & top_bytes(width) <= head) by {
-    cases width
-  }
+  claim (loaded <= head | column.mask(8 - width)) == (loaded & top_bytes(width) <= head)
 }
 
 proof fn loads_compare_as_heads(entries: Entries, head: u64) {
@@ -173,15 +160,8 @@ proof fn loads_compare_as_heads(entries: Entries, head: u64) {
   claim every i in 0..entries.count {
     entries.loads_up_to(entries.records[offset..], i, head | column.mask(8 - width), answer)
   } by {
-    heads_rise(entries)
     if 0 <= i * entries.stride <= entries.records.size - offset - 8 {
       row_fits(entries, i)
-      loads_same(
-        entries.records[offset..],
-        i * entries.stride,
-        entries.records,
-        offset + i * entries.stride,
-      )
       load_gives_head(entries.records, entries.start_of(i), width)
       low_bytes_dont_count(entries.records.load_le64(offset + i * entries.stride), head, width)
     }

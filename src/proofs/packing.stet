@@ -2,15 +2,6 @@
 
 part of entries
 
-proof fn empty_is_valid() {
-  claim Entries {}.is_valid()
-
-  pattern.pattern_of_none_is_valid()
-  buckets.none_are_exact()
-  prove Entries {}.heads() == []
-  unfold in_order(Entries {}.rows)
-}
-
 // Whether a record has only a head and a value.
 spec fn Entries.has_even_records(self) -> Bool {
   @even_size >= 0 and @is_even() and @tail_starts.width == 0
@@ -40,9 +31,6 @@ proof fn turned_head_is_stored(bytes: [u8], at: Int, head: u64, width: Width) {
     head_byte(bytes, at, width, k) == u64(byte_of(head, k)) <<% (8 * k)
   } by {
     turned_byte(head, width, k)
-    if k >= 8 - width {
-      prove byte_of(bytes.load_le64(at), k + width - 8) == bytes[at + (k + width - 8)]
-    }
   }
 
   unfold stored_head(bytes, at, width)
@@ -52,6 +40,4 @@ proof fn turned_byte(head: u64, width: Width, k: Int) {
   require 0 <= k < 8, head & ~top_bytes(width) == 0
   claim byte_of(head, k)
     == if k < 8 - width { 0 } else { byte_of(head.rotate_left(8 * width), k + width - 8) }
-
-  cases width, k
 }

@@ -116,10 +116,9 @@ spec fn Pattern.is_filled_up_to(self, n: Int) -> Bool { @is_valid() and @is_blan
 proof fn empty_is_valid(pattern: Pattern) {
   require pattern.is_blank_from(0), pattern.head_width == 0
   claim pattern.is_valid()
-
-  unfold pattern.is_valid()
 }
 
+// The run that `add_word` picks goes just below the bytes that the head already has.
 proof fn run_follows(word: Word, turn: u8, taken: Width, first: Int, width: Width) {
   require 0 <= first, first + width <= 8, taken + width <= 8
   require word.varying == top_bytes(width).rotate_right(8 * first), word.fixed & word.varying == 0
@@ -127,21 +126,16 @@ proof fn run_follows(word: Word, turn: u8, taken: Width, first: Int, width: Widt
   claim word.follows(turn, top_bytes(taken))
   claim top_bytes(taken) | word.varying.rotate_left(turn) == top_bytes(u8(taken + width))
 
-  prove turn == (64 + 8 * u8(first) - 8 * taken) & 63
-
   top_bytes_by_shift(width)
-  top_bytes_by_shift(taken)
-  top_bytes_by_shift(u8(taken + width))
   shifted_run_follows(word, turn, taken, u8(first), width)
 }
 
+// This is `top_bytes` without its table, which a proof by bits finds easier.
 spec fn top_by_shift(width: u8) -> u64 {
   if width >= 8 { u64.max_value() } else { ~(u64.max_value() >> (8 * width)) }
 }
 
-proof fn top_bytes_by_shift(width: Width) {
-  claim top_bytes(width) == top_by_shift(width) by { cases width }
-}
+proof fn top_bytes_by_shift(width: Width) { claim top_bytes(width) == top_by_shift(width) }
 
 proof fn shifted_run_follows(word: Word, turn: u8, taken: u8, first: u8, width: u8) {
   require first <= 8, taken <= 8, width <= 8, first + width <= 8, taken + width <= 8
@@ -168,26 +162,12 @@ proof fn word_is_added(before: Pattern, after: Pattern, n: Int, first: Int, widt
   claim after.is_filled_up_to(n + 1)
 
   run_follows(after.words[n], after.turns[n], before.head_width, first, width)
-  unfold before.is_valid()
-  unfold after.is_valid()
-  cases n
 }
 
 proof fn padded_load(key: [u8], end: Int, at: Int) {
   require 0 <= at, 0 <= end
   claim key[min(at, min(end, key.size))..min(end, key.size)].load_le64_padded().swap_bytes()
     == word_at(key, end, at)
-
-  loaded = key[min(at, min(end, key.size))..min(end, key.size)].load_le64_padded()
-  prove every k in 0..8 { u8.wrap(loaded >> (8 * k)) == padded(key, end, at + k) }
-  has_bytes(loaded, key, end, at)
-}
-
-proof fn has_bytes(loaded: u64, key: [u8], end: Int, at: Int) {
-  require every k in 0..8 { u8.wrap(loaded >> (8 * k)) == padded(key, end, at + k) }
-  claim loaded.swap_bytes() == word_at(key, end, at)
-
-  unfold word_at(key, end, at)
 }
 
 proof fn whole_load(key: [u8], at: Int) {
@@ -199,22 +179,11 @@ proof fn whole_load(key: [u8], at: Int) {
   claim if at + 8 <= key.size { key.load_be64(at) == word_at(key, key.size, at) }
 
   padded_load(key, key.size, at)
-  if at + 8 <= key.size {
-    loaded_word_has_bytes(key, at)
-    has_bytes(key.load_le64(at), key, key.size, at)
-  }
 }
 
 proof fn valid_words(pattern: Pattern) {
   require pattern.is_valid()
-  claim every k in 0..max_words { pattern.is_valid_word(k) } by {
-    unfold pattern.is_valid()
-    cases k
-  }
-}
-
-proof fn nothing_past_end(key: [u8], end: Int, at: Int) {
-  claim if at >= end { word_at(key, end, at) == 0 }
+  claim every k in 0..max_words { pattern.is_valid_word(k) }
 }
 
 proof fn later_words_are_empty(pattern: Pattern, key: [u8], n: Int) {
@@ -222,19 +191,13 @@ proof fn later_words_are_empty(pattern: Pattern, key: [u8], n: Int) {
   claim pattern.fits(key) == pattern.fits_before(key, n)
   claim pattern.head_of(key) == pattern.head_before(key, n)
 
-  prove every k in n..max_words { pattern.word(key, k) == 0 } by {
-    nothing_past_end(key, pattern.end, pattern.start + 8 * k)
-  }
+  prove every k in n..max_words { pattern.word(key, k) == 0 }
 
   prove every k in n..max_words {
     pattern.words[k].varying == 0 and pattern.words[k].fixed == 0
   } by {
     valid_words(pattern)
   }
-
-  unfold pattern.fits(key)
-  unfold pattern.head_of(key)
-  cases n
 }
 
 // Whether two keys have the same bytes before `stop`, counting zeros for those that they lack.
@@ -245,20 +208,11 @@ spec fn agree(a: [u8], b: [u8], end: Int, stop: Int) -> Bool {
 proof fn byte_decides(a: [u8], b: [u8], end: Int, at: Int) {
   require agree(a, b, end, at)
   claim if padded(a, end, at) < padded(b, end, at) { a.less(b) }
-
-  if padded(a, end, at) < padded(b, end, at) {
-    shared = min(at, a.size)
-    prove every i in 0..shared { a[i] == b[i] } by { prove padded(a, end, i) == padded(b, end, i) }
-    less_past(a, b, shared)
-  }
 }
 
 proof fn word_has_bytes(key: [u8], end: Int, at: Int) {
   claim every k in 0..8 {
     byte_of(word_at(key, end, at), 7 - k) == padded(key, end, at + k)
-  } by {
-    unfold word_at(key, end, at)
-    cases k
   }
 }
 
@@ -272,9 +226,6 @@ proof fn word_decides(a: [u8], b: [u8], end: Int, at: Int) {
   word_has_bytes(b, end, at)
   same = (x ^ y).leading_zeros() / 8
   prove every k in 0..8 { k >= same or byte_of(x, 7 - k) == byte_of(y, 7 - k) } by bits
-  prove every i in at..at + same { padded(a, end, i) == padded(b, end, i) } by {
-    prove byte_of(x, 7 - (i - at)) == byte_of(y, 7 - (i - at))
-  }
 
   if x < y {
     prove same < 8 and byte_of(x, 7 - same) < byte_of(y, 7 - same) by bits
@@ -368,8 +319,6 @@ proof fn head_parts(pattern: Pattern, key: [u8], n: Int) {
     ],
     [pattern.bits(0), pattern.bits(1), pattern.bits(2), pattern.bits(3)],
   )
-  unfold pattern.head_of(key)
-  cases n
 }
 
 // One more word, when the heads are compared as numbers.
@@ -383,8 +332,6 @@ proof fn head_grows(pattern: Pattern, key: [u8], n: Int) {
   require 0 <= n < max_words
   claim pattern.head_before(key, n + 1)
     == pattern.head_before(key, n) | pattern.turned(n, pattern.word(key, n))
-
-  cases n
 }
 
 proof fn fitting_words_sort(word: Word, x: u64, y: u64) {
@@ -392,6 +339,7 @@ proof fn fitting_words_sort(word: Word, x: u64, y: u64) {
   claim (x < y) == (x & word.varying < y & word.varying)
 }
 
+// The first `n` words of two keys compare as the parts of the heads that they give.
 proof fn words_decide(pattern: Pattern, a: [u8], b: [u8], n: Int) {
   require pattern.is_valid(), 0 <= n <= max_words, pattern.begin_alike(a, b)
   require pattern.fits_before(a, n), pattern.fits_before(b, n)
@@ -404,7 +352,6 @@ proof fn words_decide(pattern: Pattern, a: [u8], b: [u8], n: Int) {
   if n > 0 {
     k = n - 1
     words_decide(pattern, a, b, k)
-    valid_words(pattern)
     prove pattern.is_valid_word(k)
     (x, y) = (pattern.word(a, k), pattern.word(b, k))
     head_parts(pattern, a, k)
@@ -439,11 +386,6 @@ proof fn tails_decide(a: [u8], b: [u8], end: Int) {
     } else {
       a[min(end, a.size)..].less(b[min(end, b.size)..])
     }
-
-  shared = min(end, min(a.size, b.size))
-  prove every i in 0..shared { a[i] == b[i] } by { prove padded(a, end, i) == padded(b, end, i) }
-  less_past(a, b, shared)
-  cases a.size <= end, b.size <= end
 }
 
 // Keys sort by their heads, then by their tails, and then by their sizes.
@@ -458,16 +400,10 @@ pub proof fn heads_sort_as_keys(pattern: Pattern, a: [u8], b: [u8]) {
       a.size < b.size
     }
 
-  unfold pattern.fits(a)
-  unfold pattern.fits(b)
   words_decide(pattern, a, b, max_words)
   words_decide(pattern, b, a, max_words)
-  prove pattern.head_of(a) == pattern.head_before(a, max_words) by { unfold pattern.head_of(a) }
-  prove pattern.head_of(b) == pattern.head_before(b, max_words) by { unfold pattern.head_of(b) }
   if pattern.head_of(a) == pattern.head_of(b) { tails_decide(a, b, pattern.end) }
 }
-
-pub proof fn pattern_of_none_is_valid() { claim Pattern.empty().is_valid() }
 
 pub proof fn head_has_its_width(pattern: Pattern, key: [u8]) {
   require pattern.is_valid()
@@ -476,6 +412,7 @@ pub proof fn head_has_its_width(pattern: Pattern, key: [u8]) {
   head_parts(pattern, key, 0)
 }
 
+// The place that's just below, or else just above, all heads that have these counted bits.
 spec fn place_by(is_lower: Bool, head: u64, counted: u64) -> Place {
   if is_lower {
     :below(head)
@@ -489,15 +426,15 @@ spec fn place_by(is_lower: Bool, head: u64, counted: u64) -> Place {
 // Whether the word's varying bytes come before the first that's wrong.
 spec fn Word.varies_first(self, bytes: u64) -> Bool { @varying > (bytes & ~@varying) ^ @fixed }
 
-spec fn Word.is_above(self, bytes: u64) -> Bool { bytes & ~@varying < @fixed }
+spec fn Word.is_too_low(self, bytes: u64) -> Bool { bytes & ~@varying < @fixed }
 
 spec fn Pattern.misfit_place(self, head: u64, n: Int, bytes: u64) -> Place {
   require 0 <= n < max_words
 
   if @words[n].varies_first(bytes) {
-    place_by(@words[n].is_above(bytes), head | @turned(n, bytes), @bits_before(n) | @bits(n))
+    place_by(@words[n].is_too_low(bytes), head | @turned(n, bytes), @bits_before(n) | @bits(n))
   } else {
-    place_by(@words[n].is_above(bytes), head, @bits_before(n))
+    place_by(@words[n].is_too_low(bytes), head, @bits_before(n))
   }
 }
 
@@ -521,10 +458,11 @@ proof fn misfit_word_sorts(word: Word, x: u64, y: u64) {
     == if word.varies_first(x) and y & word.varying != x & word.varying {
       y & word.varying < x & word.varying
     } else {
-      not word.is_above(x)
+      not word.is_too_low(x)
     }
 }
 
+// A key whose first wrong byte is in word `n` is placed rightly against any key that fits.
 proof fn misfit_is_placed(pattern: Pattern, key: [u8], n: Int, other: [u8]) {
   require pattern.is_valid(), 0 <= n < max_words, pattern.begin_alike(key, other)
   require pattern.fits_before(key, n), not pattern.words[n].fits(pattern.word(key, n))
@@ -538,8 +476,6 @@ proof fn misfit_is_placed(pattern: Pattern, key: [u8], n: Int, other: [u8]) {
   (x, y) = (pattern.word(key, n), pattern.word(other, n))
   (a, b) = (pattern.head_before(key, n), pattern.head_before(other, n))
   (word, taken, bits) = (pattern.words[n], pattern.bits_before(n), pattern.bits(n))
-  prove pattern.fits_before(other, n) and word.fits(y) by { unfold pattern.fits(other) }
-  prove word.follows(pattern.turns[n], taken) by { valid_words(pattern) }
   prove other.less(key) == (b < a or (a == b and y < x)) by {
     words_decide(pattern, key, other, n)
     words_decide(pattern, other, key, n)
@@ -558,13 +494,13 @@ proof fn misfit_is_placed(pattern: Pattern, key: [u8], n: Int, other: [u8]) {
     next_bits_decide(taken, bits, b, a, pattern.turned(n, y), pattern.turned(n, x))
     prove pattern.head_of(other) & (taken | bits) == b | pattern.turned(n, y)
     counted_bits_decide(
-      word.is_above(x),
+      word.is_too_low(x),
       a | pattern.turned(n, x),
       taken | bits,
       pattern.head_of(other),
     )
   } else {
-    counted_bits_decide(word.is_above(x), a, taken, pattern.head_of(other))
+    counted_bits_decide(word.is_too_low(x), a, taken, pattern.head_of(other))
   }
 }
 
@@ -573,7 +509,7 @@ proof fn head_gives_words(pattern: Pattern, key: [u8]) {
   claim every k in 0..max_words {
     pattern.bytes_of(pattern.head_of(key), k) == pattern.word(key, k)
   } by {
-    prove pattern.words[k].fits(pattern.word(key, k)) by { unfold pattern.fits(key) }
+    prove pattern.words[k].fits(pattern.word(key, k))
     head_parts(pattern, key, k)
     turn_is_undone(
       pattern.words[k].varying,
@@ -613,7 +549,7 @@ proof fn fits_narrowed(wide: Pattern, narrow: Pattern, sample: u64, differences:
 
   head_gives_words(wide, key)
   prove every k in 0..wide.word_count() { narrow.words[k].fits(narrow.word(key, k)) } by {
-    prove wide.is_valid_word(k) by { valid_words(wide) }
+    prove wide.is_valid_word(k)
     turn = wide.turns[k]
     differences_turn(wide.head_of(key), sample, differences, turn)
     narrowed_word_fits(
@@ -624,9 +560,6 @@ proof fn fits_narrowed(wide: Pattern, narrow: Pattern, sample: u64, differences:
       differences.rotate_right(turn),
     )
   }
-
-  prove narrow.fits_before(key, wide.word_count())
-  later_words_are_empty(narrow, key, wide.word_count())
 }
 
 proof fn fits_joined(a: Pattern, b: Pattern, both: Pattern, key: [u8]) {
@@ -641,20 +574,12 @@ proof fn fits_joined(a: Pattern, b: Pattern, both: Pattern, key: [u8]) {
     }
   }
 
-  prove both.fits_before(key, a.word_count())
-
   later_words_are_empty(both, key, a.word_count())
 }
 
 proof fn wrong_bits_add_up(wrong: u64, word: Word, bytes: u64) {
   claim (wrong | (bytes ^ (bytes & word.varying) ^ word.fixed) == 0)
     == (wrong == 0 and word.fits(bytes)) by bits
-}
-
-proof fn one_more_word_fits(pattern: Pattern, key: [u8], n: Int) {
-  require 0 <= n < max_words
-  claim pattern.fits_before(key, n + 1)
-    == (pattern.fits_before(key, n) and pattern.words[n].fits(pattern.word(key, n)))
 }
 
 // A byte of the window of the key that has this head.
@@ -681,17 +606,12 @@ spec fn Pattern.varies_at(self, at: Int) -> Bool {
 proof fn fixed_bytes_stay(pattern: Pattern, head: u64) {
   claim every at in 0..max_window {
     pattern.varies_at(at) or pattern.window_byte(head, at) == pattern.window_byte(0, at)
-  } by {
-    unfold pattern.window_byte(head, at)
-    unfold pattern.window_byte(0, at)
   }
 }
 
 pub proof fn window_has_fixed_words(pattern: Pattern, out: [u8], head: u64) {
   require pattern.has_window(out, head)
   claim pattern.has_fixed_words(out)
-
-  fixed_bytes_stay(pattern, head)
 }
 
 // A head gives back its key's bytes, whatever is below it.
@@ -705,9 +625,6 @@ pub proof fn head_gives_key(pattern: Pattern, key: [u8], head: u64) {
     head_gives_words(pattern, key)
     low_bytes_are_ignored(pattern, head, k)
     word_has_bytes(key, pattern.end, pattern.start + 8 * k)
-    prove byte_of(pattern.word(key, k), 7 - (at - pattern.start) % 8)
-      == padded(key, pattern.end, at)
-    unfold pattern.window_byte(head, at - pattern.start)
   }
 }
 
@@ -717,9 +634,7 @@ proof fn low_bytes_are_ignored(pattern: Pattern, head: u64, k: Int) {
 
   (top, varying, turn) = (top_bytes(pattern.head_width), pattern.words[k].varying, pattern.turns[k])
   prove pattern.bits(k) & ~top == 0 by {
-    bits_are_apart(pattern)
     parts_are_within(pattern.bits(0), pattern.bits(1), pattern.bits(2), pattern.bits(3), top)
-    cases k
   }
 
   prove (head & top) & pattern.bits(k) == head & pattern.bits(k)

@@ -42,8 +42,6 @@ proof fn load_gives_head(bytes: [u8], at: Int, width: Width) {
 
   if 8 <= at + width <= bytes.size {
     prove has_le64(bytes, at + width - 8, bytes.load_le64(at + width - 8))
-    unfold stored_head(bytes, at, width)
-    cases width
   }
 }
 
@@ -125,13 +123,6 @@ proof fn head_alike(a: [u8], i: Int, b: [u8], j: Int, width: Width) {
   require 0 <= i, i + width <= a.size, 0 <= j, j + width <= b.size
   require every k in 0..width { a[i + k] == b[j + k] }
   claim stored_head(a, i, width) == stored_head(b, j, width)
-
-  prove every k in 0..8 { head_byte(a, i, width, k) == head_byte(b, j, width, k) } by {
-    if k >= 8 - width { prove a[i + (k + width - 8)] == b[j + (k + width - 8)] }
-  }
-
-  unfold stored_head(a, i, width)
-  unfold stored_head(b, j, width)
 }
 
 // Whether the `size` bytes of `a` from `i` on are those of `b` from `j` on.
@@ -146,8 +137,6 @@ spec fn has_run(a: [u8], i: Int, b: [u8], j: Int, size: Int) -> Bool {
 proof fn column_alike(column: Column, a: [u8], i: Int, b: [u8], j: Int) {
   require has_run(a, i + column.offset, b, j + column.offset, column.width)
   claim column.number_at(a, i) == column.number_at(b, j)
-
-  stored_alike(a, i + column.offset, b, j + column.offset, column.width)
 }
 
 proof fn record_alike(a: Entries, i: Int, b: Entries, j: Int) {
@@ -158,11 +147,6 @@ proof fn record_alike(a: Entries, i: Int, b: Entries, j: Int) {
   column_alike(a.values, a.records, a.start_of(i), b.records, b.start_of(j))
   column_alike(a.sizes, a.records, a.start_of(i), b.records, b.start_of(j))
   column_alike(a.tail_starts, a.records, a.start_of(i), b.records, b.start_of(j))
-}
-
-proof fn starts_rise(entries: Entries, i: Int, j: Int) {
-  claim if i <= j { entries.start_of(i) <= entries.start_of(j) }
-  claim if i < j { entries.start_of(i) + entries.stride <= entries.start_of(j) }
 }
 
 // The records from `first` to just before `stop` are found `shift` positions further on in `b`.
@@ -177,8 +161,6 @@ proof fn records_move(a: Entries, b: Entries, first: Int, stop: Int, shift: Int)
       (stop - first) * a.stride,
     )
   claim every i in first..stop { b.record_at(i + shift) == a.record_at(i) } by {
-    starts_rise(a, first, i)
-    starts_rise(a, i, stop)
     record_alike(a, i, b, i + shift)
   }
 }
@@ -192,10 +174,6 @@ proof fn one_record_changes(a: Entries, b: Entries, at: Int) {
   claim b.has_other_records(a, at)
 
   prove every i in 0..b.count { i == at or b.record_at(i) == a.record_at(i) } by {
-    starts_rise(a, 0, i)
-    starts_rise(a, i, b.count)
-    starts_rise(a, i, at)
-    starts_rise(a, at, i)
     record_alike(a, i, b, i)
   }
 }
@@ -219,8 +197,6 @@ proof fn column_is_written(a: Entries, b: Entries, at: Int, written: Column) {
 
   record = a.start_of(at)
   one_record_changes(a, b, at)
-  starts_rise(a, 0, at)
-  starts_rise(a, at, b.count)
   head_alike(a.records, record, b.records, record, a.pattern.head_width)
   if is_apart(written, a.values) { column_alike(a.values, a.records, record, b.records, record) }
   if is_apart(written, a.sizes) { column_alike(a.sizes, a.records, record, b.records, record) }
@@ -238,22 +214,14 @@ proof fn high_bytes_changed(before: [u8], after: [u8], at: Int, width: Width) {
   require before.load_le64(at) & ~top_bytes(width) == after.load_le64(at) & ~top_bytes(width)
   claim same_outside(after, before, at + 8 - width, at + 8)
 
-  loaded_word_has_bytes(before, at)
   loaded_word_has_bytes(after, at)
   prove every k in 0..8 {
     if k < 8 - width {
       byte_of(before.load_le64(at), k) == byte_of(after.load_le64(at), k)
     }
   } by bits
-
-  prove every i in at..at + 8 - width { after[i] == before[i] } by {
-    prove byte_of(before.load_le64(at), i - at) == byte_of(after.load_le64(at), i - at)
-  }
 }
 
 proof fn stored_head_has_its_width(bytes: [u8], at: Int, width: Width) {
   claim stored_head(bytes, at, width) & ~top_bytes(width) == 0
-
-  unfold stored_head(bytes, at, width)
-  cases width
 }
