@@ -1,4 +1,4 @@
-// Times the work of a busy database's indexes, as TICKET.md describes it.
+// Times the work of a busy database's indexes, which are filled, used, scanned and purged.
 //
 // Usage: load THREADS [KEYS [STYLE…]]
 
