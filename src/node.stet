@@ -237,10 +237,14 @@ pub fn Node.copy_entries(self, first: Int, end: [u8]?, edit into: Entries) -> On
 
 // Adds an entry at the spot that `find` gave for its key.
 pub inline fn Node.insert(edit self, at: Int, key: [u8], value: Int) {
-  require not @is_full(), at > 0 or @level == 0 or key != @low
+  require not @is_full()
   proved require @covers(key) and is_gap_for(@rows(), key, at)
   claim @rows() == (old self).rows()[..at] + [Row { key, value }] + (old self).rows()[at..]
   claim @only_sets(old self, key, value)
+
+  if at == 0 and @level > 0 and key == @low {
+    panic("a node that's split off begins above its parent")
+  }
 
   @entries.insert(at, key, value)
   @after_newest = u16(at + 1)
