@@ -144,6 +144,7 @@ pub Shelf is Nodes {
     }
 
     claim @is_rightly_sent_on(link, key, result)
+    claim (result is :start_over) == (@nodes.get_in_tree(tree, link) is none)
 
     branch = @nodes.get_in_tree(tree, link) else return :start_over
     match branch.find_child(key) {
@@ -182,6 +183,8 @@ pub Shelf is Nodes {
       else => identical(self, old self) and @is_rightly_sent_on(link, key, result)
     }
 
+    claim (result is :start_over) == ((old self).nodes.get(link)?.level != level)
+
     edit node = @nodes.get(link) else return :start_over
     if node.level != level { return :start_over }
     spot = match node.find(key, :change) {
@@ -207,6 +210,8 @@ pub Shelf is Nodes {
         (old self).has(link, key, removed?.value) and @only_sets(old self, link, key, none)
       else => identical(self, old self) and @is_rightly_sent_on(link, key, result)
     }
+
+    claim (result is :start_over) == ((old self).nodes.get(link) is none)
 
     edit leaf = @nodes.get(link) else return :start_over
     spot = match leaf.find(key, :change) {
@@ -239,6 +244,7 @@ pub Shelf is Nodes {
     }
 
     claim @is_rightly_sent_on(link, start, result)
+    claim (result is :start_over) == (@nodes.get_in_tree(tree, link) is none)
 
     leaf = @nodes.get_in_tree(tree, link) else return :start_over
     spot = match leaf.find(start, :scan) {
