@@ -29,8 +29,8 @@
 - A key may have any length, and a value may be any Int. A node that's given an entry unlike its
   others packs them all again, and holds its lock for a time that grows with their size. After 16
   such keys it takes a roomier layout, until it next splits or merges, so keys that come and go
-  don't keep it packing. A removal never packs a node again, but now and then copies the long keys
-  that are left, to free the memory of those that are gone.
+  don't keep it packing. A removal only packs a node again if it leads to a merge, but now and then
+  it copies the long keys that are left, to free the memory of those that are gone.
 - What "fits" is counted in entries: 500 to a node, or the 4 to 500 that `Index.new` is given.
 - A full node splits in half, unless its keys are arriving in rising order. It then splits where
   they arrive, keeping at least half, or keeps seven eighths if they arrive at its end.

@@ -134,6 +134,11 @@ fn Scan.read_more(edit self) -> Bool {
     @is_still_at(old self)
   }
 
+  // It asks each leaf for just the keys that it has yet to pass.
+  claim before Nodes.copy_rows(_, _, _, first, limit, _) {
+    first == (old self).position() + (if old @has_begun { [0] } else { [] }) and limit == old @end
+  }
+
   @rows.clear()
   @rows_returned = 0
   if @has_begun {
