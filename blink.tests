@@ -126,6 +126,14 @@ test "an index of full-size nodes agrees with a sorted map through a busy databa
   expect index.scan().list() == model.iter().map((key, value) => Entry { key, value })
 }
 
+test "a leaf with a very long key and values far apart takes more keys" {
+  index = Index.new()
+  long_key = "document/".repeat(8000)
+  index.put(long_key, Int.max_value())
+  for n in 0..100 { expect index.insert(samples.key_of(:hash, n), n) }
+  expect index.get(long_key) == Int.max_value() and index.check().keys == 101
+}
+
 test "keys that rise within each tenant leave their leaves well filled" {
   index = Index.new(32)
   for n in 0..3000 { index.put(samples.key_of(:tenant, n), n) }
