@@ -2,6 +2,7 @@
 
 import random
 import sim
+import ./node
 import ./samples { Family, Style, key_of }
 
 type Plain = List<(List<u8>, Int)>
@@ -87,6 +88,34 @@ test "so they do over long runs of realistic keys" (style: Style, seed: sim.Seed
   }
 
   expect entries.plain() == plain
+}
+
+// Returns a number that's different for each `n`, and is scattered over so many bytes.
+fn scattered(n: Int, width: Int) -> u64 {
+  (u64(n) *% 0x9e37_79b9_7f4a_7c15) & column.mask(u8(width))
+}
+
+// Sums over a node's records are made of small integers, which are likeliest to overflow at the
+// widest records in a full node.
+test "a node fills, splits, joins and empties with each width of head, value and key size" {
+  set_time_limit(120s)
+  (head_width, value_width) = (each(1, 2, 7, 8), each(0..=8))
+  long_tail = "x".repeat(each(0, 100, 30_000, 60_000, 70_000))
+  arriving: Plain = List.filled_by(
+    min(node.max_capacity, 1 << min(8 * head_width, 16)),
+    n => (
+      concat([scattered(n, head_width).be_bytes(), if n == 1 { long_tail } else { "" }]),
+      Int.wrap(scattered(n, value_width)),
+    ),
+  )
+
+  var entries = Entries.empty()
+  for (key, value) in arriving { entries.insert(entries.find(key).at, key, value) }
+  var plain = arriving.sorted()
+  act(edit entries, edit plain, [], :split_and_join(100))
+  expect entries.plain() == plain
+  for (key, value) in arriving { expect entries.remove(entries.find(key).at) == value }
+  expect entries.count == 0
 }
 
 test "a record has only the bytes that its node needs" {
