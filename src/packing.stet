@@ -317,7 +317,7 @@ fn Entries.make_room(edit self, arriving_at: Int) {
   claim every at in 0..@count { @record_at(at) == (old self).record_at(at) }
 
   size = @record(@count) - @origin
-  least = lead + size + least_room * @stride + overhang
+  least = lead + size + least_room * Int(@stride) + overhang
   room = least.round_up(1 << (least.bit_width() - 3)) - lead - size - overhang
 
   // The other end keeps some too, or keys that arrived at each in turn would move it every time.
