@@ -7,8 +7,7 @@ import random
 import sim
 import ../blink { Index }
 import ../shelves { Nodes }
-import ../src/link { Link }
-import ../src/node { Node }
+import ./settled { expect_settled }
 
 with blink.Store = blink.new_store()
 
@@ -46,20 +45,6 @@ fn churn(index: Index, writer: Int, seed: sim.Seed) {
   }
 }
 
-fn node_at(index: Index, link: Link) -> Node {
-  Nodes.copy_of(link.shelf(), index.tree.id, link) else panic("the checker found this node")
-}
-
-// Expects that no two sparse nodes are side by side under one parent, from this node down.
-fn expect_merged(index: Index, link: Link) {
-  branch = node_at(index, link)
-  if branch.level == 0 { return }
-  children = List.filled_by(branch.count(), number => branch.child(number))
-  counts = children.map(child => node_at(index, child).count())
-  for number in 1..counts.size { expect counts[number - 1] > 1 or counts[number] > 1 }
-  for child in children { expect_merged(index, child) }
-}
-
 // Runs `observe` beside two writers whose churn splits and merges nodes on every level.
 fn beside_churn(seed: sim.Seed, observe: concurrent fn(Index)) {
   index = Index.new(4)
@@ -70,8 +55,7 @@ fn beside_churn(seed: sim.Seed, observe: concurrent fn(Index)) {
     churn(index, thread, seed)
   })
 
-  expect index.check().unfinished_splits == 0
-  expect_merged(index, index.tree.root)
+  expect_settled(index)
   expect index.scan().map(entry => entry.value) == numbers_where(is_stable)
 }
 

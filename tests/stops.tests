@@ -1,9 +1,11 @@
 // A server runs each request as a unit of work, which a limit or a panic may stop at any moment.
 // Other requests go on using the index.
 
+import random
 import sim
 import tasks
 import ../blink { Index }
+import ./settled { expect_settled }
 
 with blink.Store = blink.new_store()
 
@@ -25,4 +27,34 @@ test "a background thread that was stopped can be started again" {
   })
 
   expect tasks.isolated(() => blink.maintain(0)) succeeds
+}
+
+// Runs `work` as a unit, and again if it's stopped.
+fn until_done(work: concurrent fn()) {
+  loop {
+    tasks.isolated(work) catch tasks.StopReport(_) { continue }
+    return
+  }
+}
+
+test "wherever a writer or the background thread is stopped, no chore is lost" (seed: sim.Seed) {
+  index = Index.new(4)
+  var numbers = List.filled_by(24, n => n), rng = random.new(seed)
+  if seed % 4 > 1 { rng.shuffle(edit numbers) }
+  kept = each(24, 2)
+  simulate(
+    only: [:task_panic],
+    () => tasks.cancel_when(
+      () => if seed % 2 == 0 { until_done(() => blink.maintain(1)) },
+      () => for step, n in numbers + numbers[kept..] {
+        until_done(
+          () => _ = if step < 24 { index.put(key_of(n), n) } else { index.remove(key_of(n)) }
+        )
+        if step % 6 == 0 { _ = tasks.sleep(1ms) }
+      },
+    ),
+  )
+
+  expect_settled(index)
+  expect index.scan().map(entry => entry.value) == numbers[..kept].sorted()
 }
