@@ -5,7 +5,7 @@ import tasks
 import ./link { Link }
 import ./node { Capacity, Node }
 import ./slots { TreeId }
-import ../shelves { IfPresent, Nodes, Visit }
+import ../shelves { IfPresent, Nodes, Stored, Visit }
 
 // The root is always a branch, and stays in its slot as the tree grows.
 pub data Tree { id: TreeId, root: Link }
@@ -16,7 +16,7 @@ pub data Chore { level: Size, key: List<u8>, task: Task, is_urgent: Bool = false
 
 pub type Task =
   // The node begins at the key, and is only reached sideways so far. A merge only takes a node that
-  // its parent lists, so the link stays good until this is done.
+  // its parent lists, so if the link leads nowhere, this has been done already.
   | finish_split(Link)
   | merge
 
@@ -43,7 +43,18 @@ pub fn Tree.put(
   if_present: IfPresent,
   edit chores: List<Chore>,
 ) -> Int? {
-  @store(0, key, value, if_present, edit chores)
+  // It goes on until a leaf has taken this very entry, or said what the key had.
+  claim before Nodes.store(_, _, level, stored_key, stored_value, choice) {
+    level == 0 and stored_key == key and stored_value == value and choice == if_present
+  }
+
+  claim last Nodes.store returned :done(stored) and match stored {
+    :added => result is none
+    :was_present(before) => result == before
+    :no_room => false
+  }
+
+  @store(0, key, edit chores, leaf => Nodes.store(leaf.shelf(), leaf, 0, key, value, if_present))
 }
 
 pub fn Tree.remove(self, key: [u8], edit chores: List<Chore>) -> Int? {
@@ -55,10 +66,31 @@ pub fn Tree.remove(self, key: [u8], edit chores: List<Chore>) -> Int? {
   removed.value
 }
 
-// Finishes a split, by giving the new node an entry in the level above.
+// Finishes a split, by giving the new node an entry in the level above. It's safe to repeat.
 pub fn Tree.add_to_parent(self, level: Size, low: [u8], link: Link, edit chores: List<Chore>) {
-  before = @store(level + 1, low, link.to_int(), :keep, edit chores)
-  if before is not none { panic("a split is only finished once") }
+  // The only entry that it stores is this one.
+  claim before Nodes.store(_, _, on_level, key, value, choice) {
+    on_level == level + 1 and key == low and value == link.to_int() and choice is :keep
+  }
+
+  listed = @store(level + 1, low, edit chores, parent => add_child(parent, level, low, link))
+  if listed is some(other) and other != link.to_int() {
+    panic("only one node on a level begins at a key")
+  }
+}
+
+// If the child has been given an entry before, it may since have become a first child, which needs
+// none, or been merged away. Its lock is held so that it can't be merged away after this looks.
+fn add_child(parent: Link, level: Size, low: [u8], child: Link) -> Visit<Stored> {
+  atomic Nodes[parent.shelf(), child.shelf()] {
+    visit = Nodes.find_family(parent.shelf(), parent, level, low)
+    is_listed = visit is :done(family) and family.child == child
+    if is_listed or Nodes.outline(child.shelf(), child) is none {
+      return :done(:was_present(child.to_int()))
+    }
+
+    Nodes.store(parent.shelf(), parent, level + 1, low, child.to_int(), :keep)
+  }
 }
 
 // Takes a step on the node of this level whose range has the key, and returns the step's result.
@@ -99,47 +131,31 @@ pub fn Tree.descend(self, level: Size, key: [u8]) -> Link {
   }
 }
 
-// Stores an entry on any level, and returns the value that its key had.
-fn Tree.store(
+// Takes a step that stores an entry, splitting its node if that's full. Returns the value that the
+// key had.
+inline fn Tree.store(
   self,
   level: Size,
   key: [u8],
-  value: Int,
-  if_present: IfPresent,
   edit chores: List<Chore>,
+  step: fn(Link) -> Visit<Stored>,
 ) -> Int? {
-  // It goes on until a node has taken this very entry, or said what the key had.
-  claim before Nodes.store(_, _, on_level, stored_key, stored_value, choice) {
-    on_level == level and stored_key == key and stored_value == value and choice == if_present
-  }
-
-  claim last Nodes.store returned :done(stored) and match stored {
-    :added => result is none
-    :was_present(before) => result == before
-    :no_room => false
-  }
-
   first = @descend(level, key)
-  @visit_from(
-    first,
-    level,
-    key,
-    link => match Nodes.store(link.shelf(), link, level, key, value, if_present) {
-      :done(:added) => :done(none)
-      :done(:was_present(before)) => :done(before)
-      :done(:no_room) => {
-        if @make_room(link, level, key) is some(chore) {
-          // The node was reached sideways. Putting this split off too would start a chain of side
-          // steps, just where keys are arriving.
-          chores.push(Chore { ..chore, is_urgent: link != first })
-        }
-
-        :go_to(link)
+  @visit_from(first, level, key, link => match step(link) {
+    :done(:added) => :done(none)
+    :done(:was_present(before)) => :done(before)
+    :done(:no_room) => {
+      if @make_room(link, level, key) is some(chore) {
+        // The node was reached sideways. Putting this split off too would start a chain of side
+        // steps, just where keys are arriving.
+        chores.push(Chore { ..chore, is_urgent: link != first })
       }
-      :go_to(right) => :go_to(right)
-      :start_over => :start_over
-    },
-  )
+
+      :go_to(link)
+    }
+    :go_to(right) => :go_to(right)
+    :start_over => :start_over
+  })
 }
 
 // Splits a full node, unless another thread gets there first. Returns the chore that finishes that.

@@ -76,6 +76,29 @@ test "a search steps sideways from a branch that has split" {
   expect tree.family_of(199).child == tree.node_for(0, 199)
 }
 
+test "finishing a split again changes nothing, whatever has become of its node" {
+  tree = Tree.new(4)
+  var splits = List<Chore>()
+  for n in 0..60 {
+    var chores = List<Chore>()
+    _ = tree.put(key_of(n), n, :keep, edit chores)
+    splits.extend(chores)
+    upkeep.finish(tree, chores)
+  }
+
+  // Some of the nodes are now first children, and some have been merged away.
+  tree.drop_range(20, 40)
+  shape = checker.check(tree)
+  stores = Nodes.store.calls.size
+  for split in splits {
+    var chores = List<Chore>()
+    :finish_split(link) = split.task else panic("a put only leaves splits")
+    tree.add_to_parent(0, split.key, link, edit chores)
+  }
+
+  expect splits.size > 15 and Nodes.store.calls.size == stores and checker.check(tree) == shape
+}
+
 test "a merge is called off if its nodes fill up just before it locks them" {
   tree = Tree.new(4)
   tree.add(0, 7)
