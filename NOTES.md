@@ -40,6 +40,8 @@
   Branches merge too, but the tree never gets shorter.
 - A writer does the background thread's work itself if there's no such thread, if 32 chores are
   waiting, or if it splits a node that it reached by a side step.
+- If a limit or a panic stops a request partway through a change, the change has been made or not,
+  and the chores that it left are still done. A background thread that's stopped can be started again.
 - A store has at most one background thread, and a second call of `maintain` meanwhile panics.
   Sign-offs count even if they come before it starts, and the count begins again when it returns.
 - A scan that has ended stays ended. Its resume key still leads to keys that are added after its

@@ -10,8 +10,8 @@ import ./src/node
 import ./backlog { Backlog, Queue }
 import ./scan
 import ./shelves { Nodes, Shelf }
-import ./src/tree { Chore, Tree }
-import ./src/upkeep
+import ./src/tree { Tree }
+import ./src/upkeep { Duty }
 
 // Nodes are only ever merged by the function that checks the fit under their locks.
 claim never uses Nodes.absorb except [merges.merge_under_locks]
@@ -79,24 +79,24 @@ pub fn Index.get(self, key: [u8]) -> Int? uses Nodes {
 
 // Adds a key and returns true, or returns false and changes nothing if the key is already there.
 pub fn Index.insert(self, key: [u8], value: Int) -> Bool uses Nodes, Backlog {
-  @change((edit chores) => @tree.put(key, value, :keep, edit chores)) is none
+  @change((edit duties) => @tree.put(key, value, :keep, edit duties)) is none
 }
 
 // Adds a key or changes its value. Returns the value that it had.
 pub fn Index.put(self, key: [u8], value: Int) -> ignorable Int? uses Nodes, Backlog {
-  @change((edit chores) => @tree.put(key, value, :replace, edit chores))
+  @change((edit duties) => @tree.put(key, value, :replace, edit duties))
 }
 
 // Removes a key, and returns the value that it had.
 pub fn Index.remove(self, key: [u8]) -> ignorable Int? uses Nodes, Backlog {
-  @change((edit chores) => @tree.remove(key, edit chores))
+  @change((edit duties) => @tree.remove(key, edit duties))
 }
 
 // Makes a change to one leaf, and sees to the chores that it leaves.
-fn Index.change(self, make: fn(edit List<Chore>) -> Int?) -> Int? {
-  var chores = List<Chore>()
-  before = make(edit chores)
-  upkeep.hand_over(@tree, chores)
+fn Index.change(self, make: fn(edit List<Duty>) -> Int?) -> Int? {
+  var duties = List<Duty>()
+  before = make(edit duties)
+  upkeep.hand_over(take duties)
   before
 }
 

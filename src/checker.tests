@@ -1,7 +1,6 @@
 // These tests damage a tree by taking steps on its nodes that the package never would.
 
-import ./tree { Chore }
-import ./upkeep
+import ./upkeep { Duty }
 import ../shelves
 
 with Nodes = shelves.new_shelves()
@@ -11,9 +10,9 @@ const nowhere = Link { slot: 5000, generation: 0 }
 // The root has two leaves, with "a" to "c" and "d" to "g". The second is full.
 fn small_tree() -> Tree {
   tree = Tree.new(4)
-  var chores = List<Chore>()
-  for key in ["a", "b", "c", "d", "e", "f", "g"] { _ = tree.put(key, 0, :keep, edit chores) }
-  upkeep.finish(tree, chores)
+  var duties = List<Duty>()
+  for key in ["a", "b", "c", "d", "e", "f", "g"] { _ = tree.put(key, 0, :keep, edit duties) }
+  upkeep.finish(take duties)
   tree
 }
 

@@ -4,6 +4,7 @@
 import ./link { Link }
 import ./node { should_merge }
 import ./tree { Chore, Tree }
+import ./upkeep { Duty }
 import ../shelves { Nodes }
 
 type Attempt =
@@ -15,7 +16,7 @@ type Attempt =
 data Merged { seam: List<u8>, is_parent_sparse: Bool }
 
 // Tries one merge of the node that has this key, and adds whatever should be tried next.
-pub fn merge_near(tree: Tree, level: Size, key: [u8], edit chores: List<Chore>) {
+pub fn merge_near(tree: Tree, level: Size, key: [u8], edit duties: List<Duty>) {
   family =
     tree.visit(level + 1, key, parent => Nodes.find_family(parent.shelf(), parent, level, key))
 
@@ -26,16 +27,16 @@ pub fn merge_near(tree: Tree, level: Size, key: [u8], edit chores: List<Chore>) 
   }
 
   if attempt is :not_needed { return }
-  chores.push(Chore { level, key, task: :merge })
+  duties.push(Duty.new(tree, Chore { level, key, task: :merge }))
 
   if attempt is :merged(merged) {
     // The children on either side of the seam have just become siblings.
     if level > 0 {
-      chores.push(Chore { level: level - 1, key: merged.seam, task: :merge })
+      duties.push(Duty.new(tree, Chore { level: level - 1, key: merged.seam, task: :merge }))
     }
 
     if merged.is_parent_sparse and family.parent != tree.root {
-      chores.push(Chore { level: level + 1, key, task: :merge })
+      duties.push(Duty.new(tree, Chore { level: level + 1, key, task: :merge }))
     }
   }
 }

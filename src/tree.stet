@@ -5,6 +5,7 @@ import tasks
 import ./link { Link }
 import ./node { Capacity, Node }
 import ./slots { TreeId }
+import ./upkeep { Duty }
 import ../shelves { IfPresent, Nodes, Stored, Visit }
 
 // The root is always a branch, and stays in its slot as the tree grows.
@@ -35,13 +36,13 @@ pub fn Tree.get(self, key: [u8]) -> Int? {
 }
 
 // Returns the value that the key had. Like each function here that changes the tree, it adds the
-// work that's left over to `chores`.
+// work that's left over to `duties`.
 pub fn Tree.put(
   self,
   key: [u8],
   value: Int,
   if_present: IfPresent,
-  edit chores: List<Chore>,
+  edit duties: List<Duty>,
 ) -> Int? {
   // It goes on until a leaf has taken this very entry, or said what the key had.
   claim before Nodes.store(_, _, level, stored_key, stored_value, choice) {
@@ -54,26 +55,29 @@ pub fn Tree.put(
     :no_room => false
   }
 
-  @store(0, key, edit chores, leaf => Nodes.store(leaf.shelf(), leaf, 0, key, value, if_present))
+  @store(0, key, edit duties, leaf => Nodes.store(leaf.shelf(), leaf, 0, key, value, if_present))
 }
 
-pub fn Tree.remove(self, key: [u8], edit chores: List<Chore>) -> Int? {
+pub fn Tree.remove(self, key: [u8], edit duties: List<Duty>) -> Int? {
   claim before Nodes.remove(_, _, asked) { asked == key }
   claim last Nodes.remove returned :done(removed) and removed?.value == result
 
   removed = try @visit(0, key, leaf => Nodes.remove(leaf.shelf(), leaf, key))
-  if removed.became_sparse { chores.push(Chore { level: 0, key, task: :merge }) }
+  if removed.became_sparse {
+    duties.push(Duty.new(self, Chore { level: 0, key, task: :merge }))
+  }
+
   removed.value
 }
 
 // Finishes a split, by giving the new node an entry in the level above. It's safe to repeat.
-pub fn Tree.add_to_parent(self, level: Size, low: [u8], link: Link, edit chores: List<Chore>) {
+pub fn Tree.add_to_parent(self, level: Size, low: [u8], link: Link, edit duties: List<Duty>) {
   // The only entry that it stores is this one.
   claim before Nodes.store(_, _, on_level, key, value, choice) {
     on_level == level + 1 and key == low and value == link.to_int() and choice is :keep
   }
 
-  listed = @store(level + 1, low, edit chores, parent => add_child(parent, level, low, link))
+  listed = @store(level + 1, low, edit duties, parent => add_child(parent, level, low, link))
   if listed is some(other) and other != link.to_int() {
     panic("only one node on a level begins at a key")
   }
@@ -137,7 +141,7 @@ inline fn Tree.store(
   self,
   level: Size,
   key: [u8],
-  edit chores: List<Chore>,
+  edit duties: List<Duty>,
   step: fn(Link) -> Visit<Stored>,
 ) -> Int? {
   first = @descend(level, key)
@@ -148,7 +152,7 @@ inline fn Tree.store(
       if @make_room(link, level, key) is some(chore) {
         // The node was reached sideways. Putting this split off too would start a chain of side
         // steps, just where keys are arriving.
-        chores.push(Chore { ..chore, is_urgent: link != first })
+        duties.push(Duty.new(self, Chore { ..chore, is_urgent: link != first }))
       }
 
       :go_to(link)

@@ -9,22 +9,41 @@ import ../backlog { Backlog }
 // to be woken, and under load it finds new chores waiting instead.
 const nap = 200us
 
+// A chore that a thread has taken on. A limit or a panic may stop the thread at any moment, as it
+// does a server's request, and the chore is then done for it. So every chore is safe to repeat.
+pub unique type Duty { tree: Tree, pub readonly chore: Chore } cleanup finish_chore(tree, chore)
+
+pub fn Duty.new(tree: Tree, take chore: Chore) -> Duty { Duty { tree, chore } }
+
+// Ends the duty, once its chore is done or has been passed on.
+pub fn Duty.release(take self) { @cancel_cleanup() }
+
+// The background thread's hold on the backlog, which ends even if the thread is stopped.
+unique type Shift {} cleanup end_shift()
+
 // Leaves the chores to the background thread, or does them now if it's absent or far behind.
-pub fn hand_over(tree: Tree, chores: [Chore]) {
-  for chore in chores {
-    if chore.is_urgent or not Backlog.offer(tree, chore) { finish(tree, [chore]) }
+pub fn hand_over(take duties: List<Duty>) {
+  for duty in take duties {
+    if not duty.chore.is_urgent and Backlog.offer(duty.tree, duty.chore) {
+      duty.release()
+    } else {
+      finish([take duty])
+    }
   }
 }
 
 // The background thread's loop.
 pub fn maintain(workers: Size) {
   changed = Backlog.open() else panic("a store has only one background thread")
+  _shift = Shift {}
   while Backlog.sign_offs() < workers and tasks.yield_now() {
     if finish_next() { continue }
     _ = tasks.sleep(nap)
     _ = changed.wait_until(() => not Backlog.is_empty() or Backlog.sign_offs() >= workers)
   }
+}
 
+fn end_shift() {
   Backlog.close()
   Backlog.forget_sign_offs()
   while finish_next() {}
@@ -33,21 +52,26 @@ pub fn maintain(workers: Size) {
 // Does the oldest chore that's waiting, or returns false if there's none.
 pub fn finish_next() -> Bool {
   job = Backlog.next() else return false
-  finish(job.tree, [job.chore])
+  finish_chore(job.tree, job.chore)
   true
 }
 
+pub fn finish_chore(tree: Tree, chore: Chore) { finish([Duty.new(tree, chore)]) }
+
 // Does these chores, and all that they lead to.
-pub fn finish(tree: Tree, take chores: List<Chore>) {
-  var pending = take chores
-  while pending.pop() is some(chore) {
+pub fn finish(take duties: List<Duty>) {
+  var pending = take duties
+  while pending.pop() is some(duty) {
+    (tree, chore) = (duty.tree, duty.chore)
     match chore.task {
       :finish_split(link) => {
         // Until now the new node has kept its neighbors from merging, and couldn't merge itself.
-        pending.push(Chore { level: chore.level, key: chore.key, task: :merge })
+        pending.push(Duty.new(tree, Chore { level: chore.level, key: chore.key, task: :merge }))
         tree.add_to_parent(chore.level, chore.key, link, edit pending)
       }
       :merge => merges.merge_near(tree, chore.level, chore.key, edit pending)
     }
+
+    duty.release()
   }
 }

@@ -10,7 +10,7 @@ import ../shelves { Child, Family, Nodes, Outline }
 import ../src/checker
 import ../src/link { Link }
 import ../src/tree { Chore, Tree }
-import ../src/upkeep
+import ../src/upkeep { Duty }
 
 with Nodes = shelves.new_shelves()
 
@@ -18,18 +18,25 @@ fn key_of(n: Int) -> Text { n.zero_pad(4) }
 
 fn Tree.add(self, low: Int, high: Int, step: Int = 1) {
   for n in low..high by step {
-    var chores = List<Chore>()
-    _ = @put(key_of(n), n, :keep, edit chores)
-    upkeep.finish(self, chores)
+    var duties = List<Duty>()
+    _ = @put(key_of(n), n, :keep, edit duties)
+    upkeep.finish(take duties)
   }
 }
 
 fn Tree.drop_range(self, low: Int, high: Int) {
   for n in low..high {
-    var chores = List<Chore>()
-    _ = @remove(key_of(n), edit chores)
-    upkeep.finish(self, chores)
+    var duties = List<Duty>()
+    _ = @remove(key_of(n), edit duties)
+    upkeep.finish(take duties)
   }
+}
+
+// Returns the chores undone, since a duty that's just dropped gets done.
+fn put_off(take duties: List<Duty>) -> List<Chore> {
+  chores = duties.map(duty => duty.chore)
+  for duty in take duties { duty.release() }
+  chores
 }
 
 fn Tree.node_for(self, level: Size, n: Int) -> Link { @descend(level, key_of(n)) }
@@ -60,11 +67,12 @@ test "a search steps sideways from a branch that has split" {
   tree = Tree.new(4)
   for n in 0..200 {
     // The branches' own splits are never finished.
-    var chores = List<Chore>()
-    _ = tree.put(key_of(n), n, :keep, edit chores)
-    for chore in chores {
-      var ignored = List<Chore>()
+    var duties = List<Duty>()
+    _ = tree.put(key_of(n), n, :keep, edit duties)
+    for chore in put_off(take duties) {
+      var ignored = List<Duty>()
       if chore.task is :finish_split(link) { tree.add_to_parent(0, chore.key, link, edit ignored) }
+      _ = put_off(take ignored)
     }
   }
 
@@ -80,10 +88,10 @@ test "finishing a split again changes nothing, whatever has become of its node" 
   tree = Tree.new(4)
   var splits = List<Chore>()
   for n in 0..60 {
-    var chores = List<Chore>()
-    _ = tree.put(key_of(n), n, :keep, edit chores)
-    splits.extend(chores)
-    upkeep.finish(tree, chores)
+    var duties = List<Duty>()
+    _ = tree.put(key_of(n), n, :keep, edit duties)
+    splits.extend(duties.map(duty => duty.chore))
+    upkeep.finish(take duties)
   }
 
   // Some of the nodes are now first children, and some have been merged away.
@@ -91,9 +99,9 @@ test "finishing a split again changes nothing, whatever has become of its node" 
   shape = checker.check(tree)
   stores = Nodes.store.calls.size
   for split in splits {
-    var chores = List<Chore>()
+    var duties = List<Duty>()
     :finish_split(link) = split.task else panic("a put only leaves splits")
-    tree.add_to_parent(0, split.key, link, edit chores)
+    tree.add_to_parent(0, split.key, link, edit duties)
   }
 
   expect splits.size > 15 and Nodes.store.calls.size == stores and checker.check(tree) == shape
@@ -104,7 +112,7 @@ test "a merge is called off if its nodes fill up just before it locks them" {
   tree.add(0, 7)
   Nodes.outline.answer_next(Outline { count: 1, capacity: 4, right: tree.node_for(0, 6) })
   Nodes.outline.answer_next(Outline { count: 1, capacity: 4, right: none })
-  upkeep.finish(tree, [Chore { level: 0, key: [], task: :merge }])
+  upkeep.finish_chore(tree, Chore { level: 0, key: [], task: :merge })
   expect checker.check(tree).leaves == 2 and Nodes.absorb never called
 }
 
@@ -120,13 +128,14 @@ test "a merge is called off if a split of their parent has come between its node
 
     // The two leaves are sparse, but the second is now the first child of another branch.
     for n in [6, 7, 9, 10] {
-      var ignored = List<Chore>()
+      var ignored = List<Duty>()
       _ = tree.remove(key_of(n), edit ignored)
+      _ = put_off(take ignored)
     }
 
     parent = each(tree.root, tree.family_of(8).parent, new_family.parent)
     Nodes.find_family.answer_next(:done(Family { ..family, parent }))
-    upkeep.finish(tree, [Chore { level: 0, key: key_of(11).into_bytes(), task: :merge }])
+    upkeep.finish_chore(tree, Chore { level: 0, key: key_of(11).into_bytes(), task: :merge })
     expect checker.check(tree) succeeds
     expect Nodes.absorb never called
   })
