@@ -343,6 +343,15 @@ test "a worker's failure stops the background thread, and the next run gets a ne
   expect index.check().unfinished_splits == 0
 }
 
+test "the workers of a run that failed don't sign off for a later background thread" {
+  expect run_threads(2, worker => {
+    if worker == 0 { fail Refused {} }
+    _ = as_cleanup(() => tasks.sleep(1s))
+  }) fails Refused {}
+
+  expect tasks.within(1s, () => maintain(1)) is :cut_short(_)
+}
+
 test "a second background thread is refused" {
   sim.allow_panics(1)
   stall_the_background()
