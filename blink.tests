@@ -352,6 +352,25 @@ test "the workers of a run that failed don't sign off for a later background thr
   expect tasks.within(1s, () => maintain(1)) is :cut_short(_)
 }
 
+type Ending = returns | refuses | sleeps | lingers
+
+test "however a run ends, the next background thread waits for just its own sign-offs" {
+  endings = [each(Ending.all), each(Ending.all)]
+  _ = tasks.within(
+    each(1s, 1m),
+    () => run_threads(2, worker => match endings[worker] {
+      :returns => {}
+      :refuses => fail Refused {}
+      :sleeps => _ = tasks.sleep(2s)
+      :lingers => _ = as_cleanup(() => tasks.sleep(2s))
+    }) catch Refused(_) {},
+  )
+
+  sign_offs = each(1, 2)
+  for _ in 0..sign_offs { sign_off() }
+  expect (tasks.within(1s, () => maintain(2)) is :whole(_)) == (sign_offs == 2)
+}
+
 test "a second background thread is refused" {
   sim.allow_panics(1)
   stall_the_background()
