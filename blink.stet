@@ -40,14 +40,18 @@ pub fn run_threads<E: Copy>(workers: Size, work: concurrent fn(Int) fails E) fai
     uses Nodes, Backlog, tasks {
   require workers <= 255
 
-  // After a failure, some workers of an earlier call may have signed off too late to be counted.
+  // Only these workers' sign-offs count for this background thread, and they count for no other.
   Backlog.forget_sign_offs()
+  _run = Run {}
   cores.each(workers + 1, thread => {
     if thread == workers { return maintain(workers) }
     work(thread)
     sign_off()
   })
 }
+
+// After a failure or a cancel, the background thread may end before some of the workers sign off.
+unique type Run {} cleanup Backlog.forget_sign_offs()
 
 // This is for a program that starts its own threads. It makes the calling one the store's
 // background thread, which finishes splits and merges sparse leaves for all of its indexes. It
