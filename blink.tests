@@ -228,6 +228,13 @@ test "a sparse leaf only merges once its neighbor has room" {
   expect values(index.scan()) == [5, 6, 13, 14]
 }
 
+test "a leaf that empties merges, though it had no room to when it became sparse" {
+  index = Index.new(8)
+  for n in 0..13 { index.put(key_of(n), n) }  // The leaves have 7 and 6 keys.
+  for n in 0..7 { index.remove(key_of(n)) }
+  expect index.check().leaves == 1
+}
+
 test "an index that's used as a queue stays small" {
   index = index_of(up_to(10))
   for n in 10..1000 {
