@@ -235,6 +235,19 @@ test "a leaf that empties merges, though it had no room to when it became sparse
   expect index.check().leaves == 1
 }
 
+test "an emptied leaf only stays if both of its neighbors are over three quarters full" {
+  index = Index.new(16)
+  for n in 0..44 { index.put(key_of(n), n) }  // The leaves have 14, 14 and 16 keys.
+  for key in ["000a", "000b"] { index.put(key, 0) }
+  (left, right) = (each(5..=16), each(5..=16))
+  for entry in index.scan().list().first_items(16 - left) { index.remove(entry.key) }
+  for n in 28 + right..44 { index.remove(key_of(n)) }
+  expect index.check().leaves == 3
+
+  for n in 14..28 { index.remove(key_of(n)) }
+  expect index.check().leaves == if min(left, right) > 12 { 3 } else { 2 }
+}
+
 test "an index that's used as a queue stays small" {
   index = index_of(up_to(10))
   for n in 10..1000 {
