@@ -35,9 +35,9 @@
 - A full node splits in half, unless its keys are arriving in rising order. It then splits where
   they arrive, keeping at least half, or keeps seven eighths if they arrive at its end.
 - A node is sparse at a quarter full or less. It merges with a neighbor under the same parent if the
-  two fill at most three quarters of a node. That's tried when it becomes sparse, and after a split
-  or a merge beside it, so it stays if a neighbor that isn't sparse makes room later.
-  Branches merge too, but the tree never gets shorter.
+  two fill at most three quarters of a node. That's tried when it becomes sparse, when it empties,
+  and when a split or a merge gives it a new neighbor. So it stays if a neighbor that isn't sparse
+  makes room later. Branches merge too, but the tree never gets shorter.
 - A writer does the background thread's work itself if there's no such thread, if 32 chores are
   waiting, or if it splits a node that it reached by a side step.
 - If a limit or a panic stops a request partway through a change, the change has been made or not,

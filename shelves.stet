@@ -27,7 +27,7 @@ internal type IfPresent = keep | replace
 
 internal type Stored = added | was_present(Int) | no_room
 
-internal data Removed { value: Int, became_sparse: Bool }
+internal data Removed { value: Int, may_merge: Bool }
 
 // A child of a branch, and the children that the branch lists on either side of it.
 internal data Family { parent: Link, left: Link?, child: Link, right: Link? }
@@ -221,7 +221,7 @@ pub Shelf is Nodes {
 
     if not spot.is_present { return :done(none) }
     value = leaf.remove(spot.at)
-    :done(Removed { value, became_sparse: leaf.count() == sparse_limit(leaf.capacity) })
+    :done(Removed { value, may_merge: leaf.is_due_for_merge() })
   }
 
   fn copy_rows(

@@ -102,6 +102,13 @@ pub fn Node.is_full(self) -> Bool { @count() >= @capacity }
 // The most entries that a sparse node has.
 pub fn sparse_limit(capacity: Capacity) -> Int { capacity / 4 }
 
+// Whether a leaf that has just lost a key should look for a merge. A look costs more than the
+// removal, so it only looks as it becomes sparse and as it empties, and not if it's the only leaf.
+pub fn Node.is_due_for_merge(self) -> Bool {
+  has_neighbor = @right is not none or not @low.is_empty()
+  has_neighbor and (@count() == sparse_limit(@capacity) or @count() == 0)
+}
+
 // A merged node keeps a quarter of its room free, so that the next few inserts don't split it
 // again.
 pub fn should_merge(count: Count, other_count: Count, capacity: Capacity) -> Bool {

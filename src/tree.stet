@@ -63,7 +63,7 @@ pub fn Tree.remove(self, key: [u8], edit duties: List<Duty>) -> Int? {
   claim last Nodes.remove returned :done(removed) and removed?.value == result
 
   removed = try @visit(0, key, leaf => Nodes.remove(leaf.shelf(), leaf, key))
-  if removed.became_sparse {
+  if removed.may_merge {
     duties.push(Duty.new(self, Chore { level: 0, key, task: :merge }))
   }
 
