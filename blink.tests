@@ -33,6 +33,14 @@ test "an index can't be used with another store, even one that has an index in t
   }) fails tasks.StopReport { .. }
 }
 
+test "a check with another store panics, and doesn't call a sound index broken" {
+  sim.allow_panics(1)
+  index = Index.new()
+  expect tasks.isolated(() => with Store = new_store() { index.check() }) fails tasks.StopReport {
+    ..,
+  }
+}
+
 // From now on chores are accepted, but only done when the test says so.
 fn stall_the_background() { _ = Backlog.open() }
 
