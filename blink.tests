@@ -24,12 +24,25 @@ test "indexes in one store don't see each other's keys" {
   for n in 0..100 { expect (odd.get("{n}") is none) == (even.get("{n}") == n) }
 }
 
+type Call = get | insert | put | remove | scan | paused_scan | check
+
 test "an index can't be used with another store, even one that has an index in the same place" {
   sim.allow_panics(1)
-  index = Index.new()
+  index = index_of(up_to(20))
+  var paused = index.scan()
+  expect paused.advance()
+  call = each(Call.all)
   expect tasks.isolated(() => with Store = new_store() {
-    Index.new().put("ann", 1)
-    index.get("ann")
+    _ = index_of(up_to(20))
+    match call {
+      :get => _ = index.get("001")
+      :insert => _ = index.insert("001", 0)
+      :put => _ = index.put("001", 0)
+      :remove => _ = index.remove("001")
+      :scan => _ = index.scan().count()
+      :paused_scan => _ = values(paused)
+      :check => _ = index.check()
+    }
   }) fails tasks.StopReport { .. }
 }
 
