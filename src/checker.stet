@@ -31,6 +31,11 @@ data Reference { low: List<u8>, link: Link }
 
 // This holds every lock until it's done, so that it sees the tree at a single moment.
 pub fn check(tree: Tree) -> Shape fails Flaw {
+  // This comes first, since a panic in the `atomic` block would end the whole process.
+  if Nodes.copy_of(tree.root.shelf(), tree.id, tree.root) is none and count_nodes(tree) == 0 {
+    panic("this index was made in another store")
+  }
+
   atomic Nodes {
     root = Nodes.copy_of(tree.root.shelf(), tree.id, tree.root)
       else fail Flaw { problem: :dangling_link, level: 0, near: [] }
@@ -44,14 +49,18 @@ pub fn check(tree: Tree) -> Shape fails Flaw {
       references = check_level(tree, level, references, edit shape)
     }
 
-    var stored = 0
-    for shelf in 0..shelf_count { stored += Nodes.count(shelf, tree.id) }
-    if stored != shape.leaves + shape.branches {
+    if count_nodes(tree) != shape.leaves + shape.branches {
       fail Flaw { problem: :unreachable_node, level: root.level, near: [] }
     }
 
     shape
   }
+}
+
+fn count_nodes(tree: Tree) -> Int {
+  var stored = 0
+  for shelf in 0..shelf_count { stored += Nodes.count(shelf, tree.id) }
+  stored
 }
 
 // Follows one level's side links, and matches its nodes with the entries of the level above.
