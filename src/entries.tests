@@ -286,6 +286,18 @@ test "records that a search or a scan would misread are noticed" {
   }
 }
 
+test "damage to a bucket that has no keys just now is noticed" {
+  var entries = entries_of(List.filled_by(64, n => job(n, "")))
+  (lost, next) = (entries.head(20), entries.head(24))
+  for _ in 20..24 { _ = entries.remove(20) }
+
+  // Each key that's there is still found, but job 20 would be put before job 19.
+  entries.buckets.remove(lost)
+  entries.buckets.add(next)
+  expect entries.find(job(20, "")).at == 19
+  expect not entries.is_well_formed()
+}
+
 test "a short key whose head has a byte that the key lacks is noticed" {
   var entries = entries_of([job(1, ""), job(1, "b")])
   expect entries.is_well_formed()
