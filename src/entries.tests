@@ -298,6 +298,22 @@ test "damage to a bucket that has no keys just now is noticed" {
   expect not entries.is_well_formed()
 }
 
+test "if the checker accepts a node's buckets, they lead each key to its place, there or not" {
+  keys = List.filled_by(64, n => job(n, ""))
+  full = entries_of(keys)
+  var entries = copy full
+  (first, stop) = each((0, 0), (0, 8), (20, 24), (20, 40), (56, 64), (0, 64))
+  for _ in first..stop { _ = entries.remove(first) }
+
+  // This moves the ends of a run of buckets by one, in either direction.
+  if each(true, false) { entries.buckets.remove(full.head(4 * each(0..16))) }
+  entries.buckets.add(full.head(4 * each(0..16)))
+  if entries.is_well_formed() {
+    plain = entries.plain()
+    for key in keys { expect entries.find(key) == plain_find(plain, key) }
+  }
+}
+
 test "a short key whose head has a byte that the key lacks is noticed" {
   var entries = entries_of([job(1, ""), job(1, "b")])
   expect entries.is_well_formed()
