@@ -43,6 +43,15 @@ spec fn Buckets.ends_rightly(self, k: Int, heads: [u64]) -> Bool {
     and every at in 0..heads.size { (at < @ends[k]) == (@rank(heads[at]) <= @limits[k]) }
 }
 
+// Whether the buckets follow one another and hold so many records. For the checker, which can't
+// tell that from the heads, since some buckets have none.
+pub fn Buckets.are_in_order(self, count: u16) -> Bool {
+  @limits.is_sorted()
+    and @limits[bucket_count - 1] == highest_rank
+    and @ends.is_sorted()
+    and @ends[bucket_count - 1] == count
+}
+
 pub spec fn is_rising(heads: [u64]) -> Bool {
   every j in 0..heads.size {
     every i in 0..j { heads[i] <= heads[j] }

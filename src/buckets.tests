@@ -24,6 +24,13 @@ test "a bucket has every head that it should, also after changes" (
   }
 
   for head in heads + added + [0, u64.max_value()] { expect_exact(buckets, heads, head) }
+  expect buckets.are_in_order(u16(heads.size))
+}
+
+test "limits that are out of order, or that leave out the highest heads, are noticed" {
+  var buckets = buckets_of(List.filled_by(64, n => u64(n)))
+  if each(true, false) { buckets.limits.swap(3, 4) } else { buckets.limits[bucket_count - 1] -= 1 }
+  expect not buckets.are_in_order(64)
 }
 
 test "buckets are even, although decimal digits aren't spread evenly" {

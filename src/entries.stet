@@ -416,6 +416,7 @@ pub fn Entries.is_sorted(self) -> Bool {
 
 // Whether every record stands for a key. That says nothing of their order.
 pub fn Entries.is_well_formed(self) -> Bool {
+  if not @buckets.are_in_order(@count) { return false }
   if @count == 0 { return true }
   if @values.offset != @pattern.head_width
       or @sizes.offset != @values.end()
