@@ -45,8 +45,10 @@ pub fn Tree.put(
   edit duties: List<Duty>,
 ) -> Int? {
   // It goes on until a leaf has taken this very entry, or said what the key had.
-  claim before Nodes.store(_, _, level, stored_key, stored_value, choice) {
-    level == 0 and stored_key == key and stored_value == value and choice == if_present
+  claim if succeeds {
+    every Nodes.store(_, _, level, stored_key, stored_value, choice) returned _ {
+      level == 0 and stored_key == key and stored_value == value and choice == if_present
+    }
   }
 
   claim last Nodes.store returned :done(stored) and match stored {
@@ -73,8 +75,10 @@ pub fn Tree.remove(self, key: [u8], edit duties: List<Duty>) -> Int? {
 // Finishes a split, by giving the new node an entry in the level above. It's safe to repeat.
 pub fn Tree.add_to_parent(self, level: Size, low: [u8], link: Link, edit duties: List<Duty>) {
   // The only entry that it stores is this one.
-  claim before Nodes.store(_, _, on_level, key, value, choice) {
-    on_level == level + 1 and key == low and value == link.to_int() and choice is :keep
+  claim if succeeds {
+    every Nodes.store(_, _, on_level, key, value, choice) returned _ {
+      on_level == level + 1 and key == low and value == link.to_int() and choice is :keep
+    }
   }
 
   listed = @store(level + 1, low, edit duties, parent => add_child(parent, level, low, link))

@@ -11,6 +11,7 @@ const nap = 200us
 
 // A chore that a thread has taken on. A limit or a panic may stop the thread at any moment, as it
 // does a server's request, and the chore is then done for it. So every chore is safe to repeat.
+// allow(may-not-terminate): `finish` releases each duty, so it never runs this cleanup itself.
 pub unique type Duty { tree: Tree, pub readonly chore: Chore } cleanup finish_chore(tree, chore)
 
 pub fn Duty.new(tree: Tree, take chore: Chore) -> Duty { Duty { tree, chore } }
