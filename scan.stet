@@ -75,6 +75,9 @@ pub inline fn Scan.advance(edit self) -> Bool uses Nodes {
   // Each key is above the one before and within the range, whatever other threads have done.
   claim if result { @has_moved_on_from(old self) } else { @is_still_at(old self) }
 
+  // It only ends when there's nowhere left to look.
+  claim result or (@onward is :nowhere and old @rows_returned == (old @rows).count)
+
   // No entry that it has copied is skipped.
   claim if old @rows_returned < (old @rows).count {
     result and @rows_returned == old @rows_returned + 1 and @rows.rows == (old @rows).rows
@@ -120,6 +123,8 @@ pub Scan is Iterator {
   fn next(edit self) -> Entry? uses Nodes {
     claim if result is some(entry) {
       entry.key == @position() and entry.value == @value() and @has_moved_on_from(old self)
+    } else {
+      @onward is :nowhere and not @is_at_entry()
     }
 
     if @advance() { Entry { key: @key(), value: @value() } } else { none }
@@ -131,7 +136,7 @@ fn Scan.read_more(edit self) -> Bool {
   claim if result {
     @has_moved_on_from(old self) and @rows_returned == 1
   } else {
-    @is_still_at(old self)
+    @is_still_at(old self) and @onward is :nowhere
   }
 
   // It asks each leaf for just the keys that it has yet to pass.
@@ -169,6 +174,10 @@ fn read_leaf(tree: Tree, leaf: Link, start: [u8], end: [u8]?, edit rows: Entries
   proved require rows.count == 0
   claim rows.count == 0 or is_copy(rows, start, end)
 
+  // It goes where this leaf sends it, and searches again if the leaf is gone.
+  claim last Nodes.copy_rows(_, _, leaf) returned answer
+    and result == if answer is :done(onward) { onward } else { :by_key }
+
   visit = Nodes.copy_rows(leaf.shelf(), tree.id, leaf, start, end, edit rows)
   if visit is :done(onward) { onward } else { :by_key }
 }
@@ -177,6 +186,11 @@ fn read_leaf(tree: Tree, leaf: Link, start: [u8], end: [u8]?, edit rows: Entries
 fn search(tree: Tree, start: [u8], end: [u8]?, edit rows: Entries) -> Onward {
   proved require rows.count == 0
   claim rows.count == 0 or is_copy(rows, start, end)
+
+  // Unless the range is empty, only a leaf decides where it goes.
+  claim if is_before(start, end) {
+    last Nodes.copy_rows returned :done(onward) and result == onward
+  }
 
   if end is some(limit) and not start.less(limit) { return :nowhere }
   tree.visit(0, start, leaf => Nodes.copy_rows(leaf.shelf(), tree.id, leaf, start, end, edit rows))

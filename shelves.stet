@@ -261,9 +261,18 @@ pub Shelf is Nodes {
     if level == 0 { branch_shelves + @turn % leaf_shelves } else { @turn % branch_shelves }
   }
 
-  fn next_link(self, _shelf: Int) -> Link { @nodes.next_link() }
+  fn next_link(self, _shelf: Int) -> Link {
+    claim result == @nodes.next_link()
 
-  fn add(edit self, _shelf: Int, tree: TreeId, take node: Node) -> Link { @nodes.add(tree, node) }
+    @nodes.next_link()
+  }
+
+  fn add(edit self, _shelf: Int, tree: TreeId, take node: Node) -> Link {
+    claim result == (old self).nodes.next_link()
+    claim @nodes.get(result) is some(added) and identical(added, node)
+
+    @nodes.add(tree, node)
+  }
 
   fn needs_split(self, _shelf: Int, link: Link, level: Size, key: [u8]) -> Bool {
     node = @nodes.get(link) else return false
@@ -303,6 +312,14 @@ pub Shelf is Nodes {
   }
 
   fn outline(self, _shelf: Int, link: Link) -> Outline? {
+    claim (result is none) == (@nodes.get(link) is none)
+    claim if result is some(seen) {
+      @nodes.get(link) is some(found)
+        and seen.count == found.rows().size + Int(found.level > 0)
+        and seen.capacity == found.capacity
+        and seen.right == found.right?.link
+    }
+
     node = try @nodes.get(link)
     Outline { count: node.count(), capacity: node.capacity, right: node.right?.link }
   }
@@ -327,7 +344,12 @@ pub Shelf is Nodes {
     branch.count() <= sparse_limit(branch.capacity)
   }
 
-  fn take_out(edit self, _shelf: Int, link: Link) -> Node { @nodes.take_out(link) }
+  fn take_out(edit self, _shelf: Int, link: Link) -> Node {
+    claim (old self).nodes.get(link) is some(was) and identical(result, was)
+    claim @nodes.get(link) is none and @nodes.has_others_of((old self).nodes, link)
+
+    @nodes.take_out(link)
+  }
 
   fn absorb(edit self, _shelf: Int, link: Link, upper: Node) {
     claim @nodes.has_others_of((old self).nodes, link)
