@@ -4,6 +4,7 @@
 // Where a test supplies both a link and a key, it does so inside `simulate`. Elsewhere the runner
 // would damage the key alone, and no thread ever holds a link that it got for another key.
 
+import cores
 import sim
 import tasks
 import ../shelves { Child, Family, Nodes, Outline }
@@ -105,6 +106,17 @@ test "finishing a split again changes nothing, whatever has become of its node" 
   }
 
   expect splits.size > 15 and Nodes.store.calls.size == stores and checker.check(tree) == shape
+}
+
+test "threads may finish one split at the same time, even if its node is then merged away" {
+  tree = Tree.new(4)
+  tree.add(0, 4)
+  var duties = List<Duty>()
+  _ = tree.put(key_of(4), 4, :keep, edit duties)
+  for n in 1..4 { _ = tree.remove(key_of(n), edit duties) }
+  split = put_off(take duties)[0]
+  simulate(only: [], () => cores.each(3, _ => upkeep.finish_chore(tree, split)))
+  expect checker.check(tree) == checker.Shape { keys: 2, leaves: 1, branches: 1, levels: 2 }
 }
 
 test "a merge is called off if its nodes fill up just before it locks them" {
