@@ -13,6 +13,18 @@
 - **What does a key map to?** SPEC.md doesn't say. Here it's one Int, such as a row id.
 - **May keys be removed?** SPEC.md lists no removal, but nothing else makes a leaf sparse, so they
   may.
+- **Should a key's size have a limit?** There's none. But a leaf copies its long keys under its lock
+  whenever it splits, and a scan copies up to 48 at a time. With one key of 1 MB in the last leaf,
+  adding a million short keys before it took 2.1 s instead of 0.5 s. A key of 100 KB made no
+  difference. The alternative is to refuse keys of more than a few KB, as most databases do.
+- **Should memory be given back sooner?** A sparse leaf can stay between two fuller ones, and a leaf
+  keeps the larger records that a passing key gave it. One such key in each leaf took an index from
+  38 MB to 82 MB. The tree never gets shorter, and an index is only freed with its store. The
+  alternative is for the background thread to sweep the leaves now and then, and a call that drops an
+  index.
+- **May `check` pause the whole store?** It takes every lock, to see the tree at one moment, and it
+  looks at the nodes of the store's other indexes too. Checking each of 30,000 empty indexes took
+  5.5 s. The alternative is a weaker check that locks one node at a time.
 
 ## Rules that must always hold
 1. A key that is present throughout a search is found.
@@ -44,6 +56,7 @@
   and the chores that it left are still done. A background thread that's stopped can be started again.
 - A store has at most one background thread, and a second call of `maintain` meanwhile panics.
   Sign-offs count even if they come before it starts, and the count begins again when it returns.
+  `run_threads` counts only its own workers' sign-offs, and leaves none behind.
 - A scan that has ended stays ended. Its resume key still leads to keys that are added after its
   last one.
 - Using an index with another store than its own panics.
