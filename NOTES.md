@@ -1,39 +1,21 @@
 # Notes
 
 ## Open questions
-- **Is it enough that each node has one lock, which it may share with other nodes?** SPEC.md asks
-  for "a lock per node". Stet can't make a lock at run time, and only promises distinct locks for a
-  list of up to 128 values. So the nodes are dealt out over 128 locks, as in a database's latch
-  table. A thread still locks only the node that it's visiting, and a leaf never shares a lock with
-  a branch. Two threads that write to different leaves wait for each other about 1 time in 96, if
-  they arrive at the same moment.
-- **May the package ask to be `trusted`?** Stet lets no other package start a thread or hold two
-  locks at once. Doing without would make each split and merge a series of steps that other threads
-  see half done, and the checker couldn't run beside them. So it asks.
-- **What does a key map to?** SPEC.md doesn't say. Here it's one Int, such as a row id.
-- **May keys be removed?** SPEC.md lists no removal, but nothing else makes a leaf sparse, so they
-  may.
-- **Should a key's size have a limit?** There's none. But a leaf copies its long keys under its lock
-  whenever it splits, and a scan copies up to 48 at a time. With one key of 1 MB in the last leaf,
-  adding a million short keys before it took 2.1 s instead of 0.5 s. A key of 100 KB made no
-  difference. The alternative is to refuse keys of more than a few KB, as most databases do.
-- **Should memory be given back sooner?** A sparse leaf can stay between two fuller ones, and a leaf
-  keeps the larger records that a passing key gave it. One such key in each leaf took an index from
-  38 MB to 82 MB. The tree never gets shorter, and an index is only freed with its store. The
-  alternative is for the background thread to sweep the leaves now and then, and a call that drops an
-  index.
-- **May `check` pause the whole store?** It takes every lock, to see the tree at one moment, and it
-  looks at the nodes of the store's other indexes too. Checking each of 30,000 empty indexes took
-  5.5 s. The alternative is a weaker check that locks one node at a time.
+None. The owner has settled the earlier ones as the program stands, and README.md states them under
+"Limits".
 
 ## Rules that must always hold
 1. A key that is present throughout a search is found.
-2. A scan returns strictly increasing keys, also across a resume.
-3. A scan misses no key that stayed in its range throughout.
+2. Between turns, a scan's keys strictly increase going forward and strictly decrease going
+   backward, also across a resume, and never leave its range.
+3. A scan misses no key that stayed ahead of it in its range, in either direction and after any turn.
+   The lookup at or below a key gives an entry that was there during the call, and passes over no
+   nearer key that was there throughout.
 4. Leaves merge only when their contents fit in one, and no split or merge loses, repeats or changes
    an entry.
 5. Threads never deadlock: locks are always taken in one fixed order.
-6. Locks are few and brief: a search or a scan holds one at a time, and nobody queues at the root.
+6. Locks are few and brief: a search, a lookup or a scan in either direction holds one at a time and
+   shares it with other readers, and nobody queues at the root.
 7. The checker accepts every state that threads can see, and rejects a broken tree.
 
 ## Other rules that a user would notice
@@ -57,6 +39,14 @@
 - A store has at most one background thread, and a second call of `maintain` meanwhile panics.
   Sign-offs count even if they come before it starts, and the count begins again when it returns.
   `run_threads` counts only its own workers' sign-offs, and leaves none behind.
-- A scan that has ended stays ended. Its resume key still leads to keys that are added after its
-  last one.
+- A scan that has ended stays ended unless it's turned. Its resume point still leads to keys that are
+  added beyond its last one.
+- A backward scan takes the same range as a forward one. Its resume point is the last key that it
+  returned, or until there's one, its own end. That may be "no end", which isn't the empty key.
+- A scan that's turned keeps its range. If it's at an entry it stays there, and goes on strictly
+  beyond that key, even if the key has been removed. If it hasn't begun or has ended, it becomes a
+  fresh scan of its whole range. It then sees every change that finished before the turn, and its
+  resume point is for its new direction.
+- Reading backward costs at most about twice what reading forward does, and the lookup at or below a
+  key about two searches. Neither waits for the background thread.
 - Using an index with another store than its own panics.
