@@ -17,6 +17,9 @@ import ./src/upkeep { Duty }
 claim never uses Nodes.absorb except [merges.merge_under_locks]
 claim never uses Nodes.take_out except [merges.merge_under_locks]
 
+// Only `store_in_leaf` gives a leaf an entry, even in the cleanup after a call that's stopped.
+claim never uses Nodes.store except [tree.store_in_leaf, tree.add_child]
+
 // Holds the nodes of any number of indexes. Provide it around the call that starts the threads:
 //
 //     with blink.Store = blink.new_store() { … }
@@ -83,11 +86,21 @@ pub fn Index.get(self, key: [u8]) -> Int? uses Nodes {
 
 // Adds a key and returns true, or returns false and changes nothing if the key is already there.
 pub fn Index.insert(self, key: [u8], value: Int) -> Bool uses Nodes, Backlog {
+  // Wherever it's stopped, neither it nor its chores give a leaf any other entry.
+  claim before tree.store_in_leaf(_, stored_key, stored_value, choice) {
+    stored_key == key and stored_value == value and choice is :keep
+  }
+
   @change((edit duties) => @tree.put(key, value, :keep, edit duties)) is none
 }
 
 // Adds a key or changes its value. Returns the value that it had.
 pub fn Index.put(self, key: [u8], value: Int) -> ignorable Int? uses Nodes, Backlog {
+  // Wherever it's stopped, neither it nor its chores give a leaf any other entry.
+  claim before tree.store_in_leaf(_, stored_key, stored_value, choice) {
+    stored_key == key and stored_value == value and choice is :replace
+  }
+
   @change((edit duties) => @tree.put(key, value, :replace, edit duties))
 }
 

@@ -51,13 +51,28 @@ pub fn Tree.put(
     }
   }
 
+  // Even if it's stopped partway, no leaf is given another entry.
+  claim before store_in_leaf(_, stored_key, stored_value, choice) {
+    stored_key == key and stored_value == value and choice == if_present
+  }
+
   claim last Nodes.store returned :done(stored) and match stored {
     :added => result is none
     :was_present(before) => result == before
     :no_room => false
   }
 
-  @store(0, key, edit duties, leaf => Nodes.store(leaf.shelf(), leaf, 0, key, value, if_present))
+  @store(0, key, edit duties, leaf => store_in_leaf(leaf, key, value, if_present))
+}
+
+// A claim that covers stopped calls can only name a function that no cleanup calls, as none does
+// this one.
+inline fn store_in_leaf(leaf: Link, key: [u8], value: Int, if_present: IfPresent) -> Visit<Stored> {
+  claim before Nodes.store(_, _, level, stored_key, stored_value, choice) {
+    level == 0 and stored_key == key and stored_value == value and choice == if_present
+  }
+
+  Nodes.store(leaf.shelf(), leaf, 0, key, value, if_present)
 }
 
 pub fn Tree.remove(self, key: [u8], edit duties: List<Duty>) -> Int? {
@@ -90,6 +105,9 @@ pub fn Tree.add_to_parent(self, level: Size, low: [u8], link: Link, edit duties:
 // If the child has been given an entry before, it may since have become a first child, which needs
 // none, or been merged away. Its lock is held so that it can't be merged away after this looks.
 fn add_child(parent: Link, level: Size, low: [u8], child: Link) -> Visit<Stored> {
+  // A node refuses an entry that's meant for another level, so no leaf takes this one.
+  claim before Nodes.store(_, _, on_level, _, _, _) { on_level > 0 }
+
   atomic Nodes[parent.shelf(), child.shelf()] {
     visit = Nodes.find_family(parent.shelf(), parent, level, low)
     is_listed = visit is :done(family) and family.child == child

@@ -5,6 +5,7 @@ import random
 import sim
 import tasks
 import ../blink { Index }
+import ../shelves { Nodes }
 import ./settled { expect_settled }
 
 with blink.Store = blink.new_store()
@@ -19,6 +20,25 @@ test "a request that's stopped while it splits a leaf leaves no split unfinished
   })
 
   expect index.check().unfinished_splits == 0
+}
+
+test "a put that's stopped partway gives no leaf any other entry than its own" {
+  index = Index.new(4)
+  count = each(4, 13)  // The put splits a leaf, or a leaf and the root.
+  for n in 0..count { index.put(key_of(n), n) }
+  earlier = Nodes.store.calls.size
+  simulate(only: [:task_panic], () => {
+    tasks.isolated(() => _ = index.put(key_of(count), count)) catch tasks.StopReport(_) {}
+  })
+
+  for call in Nodes.store.calls[earlier..] {
+    expect call.args.level > 0
+      or (call.args.key == key_of(count).bytes and call.args.value == count)
+  }
+
+  entries = index.scan().list()
+  expect count <= entries.size <= count + 1
+  for n, entry in entries { expect entry.key == key_of(n).bytes and entry.value == n }
 }
 
 test "a background thread that was stopped can be started again" {
