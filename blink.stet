@@ -84,6 +84,16 @@ pub fn Index.get(self, key: [u8]) -> Int? uses Nodes {
   @tree.get(key)
 }
 
+// Returns the entry with the greatest key that isn't above this one. Beside writers, that entry was
+// there at some moment during the call, and no nearer key was there throughout.
+pub fn Index.at_or_below(self, key: [u8]) -> Entry? uses Nodes {
+  // Both steps only read, so it shares its locks with other readers.
+  claim never uses Nodes except [Nodes.find_last_child, Nodes.last_entry]
+
+  row = try @tree.at_or_below(key)
+  Entry { key: take row.key, value: row.value }
+}
+
 // Adds a key and returns true, or returns false and changes nothing if the key is already there.
 pub fn Index.insert(self, key: [u8], value: Int) -> Bool uses Nodes, Backlog {
   // Wherever it's stopped, neither it nor its chores give a leaf any other entry.

@@ -24,7 +24,7 @@ test "indexes in one store don't see each other's keys" {
   for n in 0..100 { expect (odd.get("{n}") is none) == (even.get("{n}") == n) }
 }
 
-type Call = get | insert | put | remove | scan | paused_scan | check
+type Call = get | at_or_below | insert | put | remove | scan | paused_scan | check
 
 test "an index can't be used with another store, even one that has an index in the same place" {
   sim.allow_panics(1)
@@ -36,6 +36,7 @@ test "an index can't be used with another store, even one that has an index in t
     _ = index_of(up_to(20))
     match call {
       :get => _ = index.get("001")
+      :at_or_below => _ = index.at_or_below("001")
       :insert => _ = index.insert("001", 0)
       :put => _ = index.put("001", 0)
       :remove => _ = index.remove("001")
@@ -57,7 +58,14 @@ test "a check with another store panics, and doesn't call a sound index broken" 
 // From now on chores are accepted, but only done when the test says so.
 fn stall_the_background() { _ = Backlog.open() }
 
-type Step = insert(Key, Int) | put(Key, Int) | remove(Key) | get(Key) | scan(Key, Key?) | do_a_chore
+type Step =
+  | insert(Key, Int)
+  | put(Key, Int)
+  | remove(Key)
+  | get(Key)
+  | at_or_below(Key)
+  | scan(Key, Key?)
+  | do_a_chore
 
 test "an index agrees with a Map" (steps: List<Step>, defers_chores: Bool) {
   if defers_chores { stall_the_background() }
@@ -75,6 +83,11 @@ test "an index agrees with a Map" (steps: List<Step>, defers_chores: Bool) {
       }
       :remove(key) => expect index.remove(key.bytes()) == model.swap_remove(key.bytes())
       :get(key) => expect index.get(key.bytes()) == model.get(key.bytes())
+      :at_or_below(asked) => {
+        nearest = model.keys().filter(key => key <= asked.bytes()).sorted().last()
+        expect index.at_or_below(asked.bytes())
+          == nearest.map(key => Entry { key, value: model[key] })
+      }
       :do_a_chore => _ = upkeep.finish_next()
       :scan(start, end) => {
         first = start.bytes()

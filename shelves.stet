@@ -6,9 +6,10 @@
 // one fixed order. The compiler refuses any other way of holding two locks.
 
 import ./src/entries { Entries }
+import ./src/keys { Limit }
 import ./src/link { Link, shelf_count }
 import ./src/node { Capacity, Count, Node, Onward, is_before, sparse_limit }
-import ./src/rows { in_order, is_spot_of }
+import ./src/rows { Row, in_order, is_spot_of }
 import ./src/slots { Slots, TreeId }
 
 // Branches have the first shelves to themselves, so writing to a leaf never holds up a descent.
@@ -21,6 +22,12 @@ internal type Visit<T> =
   | start_over   // The node was merged away, or the root has grown to another level.
 
 internal data Child { link: Link, level: Size }
+
+// A branch's last child that begins within a limit, and whether it's also the branch's first.
+internal data LastChild { link: Link, level: Size, is_first: Bool }
+
+// A leaf's last entry within a limit. If it has none, this has the key at which the leaf begins.
+internal type Last = entry(Row) | none_from(List<u8>)
 
 // What to do about an entry that already has the key.
 internal type IfPresent = keep | replace
@@ -72,6 +79,10 @@ internal port Nodes {
       rows.count == (old rows).count
     }
 
+  // These read backward, in the node whose range has the highest keys within a limit.
+  find_last_child(shelf: Int, tree: TreeId, link: Link, limit: Limit) readonly -> Visit<LastChild>
+  last_entry(shelf: Int, link: Link, limit: Limit) readonly -> Visit<Last>
+
   // Picks the shelf for a new node on this level.
   pick_shelf(shelf: Int, level: Size) -> Int
 
@@ -115,6 +126,20 @@ internal fn new_shelves() -> List<Shelf> {
 spec fn Shelf.is_rightly_sent_on<T>(self, link: Link, key: [u8], visit: Visit<T>) -> Bool {
   if visit is :go_to(right) {
     @nodes.get(link) is some(node) and node.sends_on(key, right)
+  } else {
+    true
+  }
+}
+
+// The same for a backward search, whose limit has to admit some of the neighbor's range.
+spec fn Shelf.is_rightly_sent_on_within<T>(
+  self,
+  link: Link,
+  limit: Limit,
+  visit: Visit<T>,
+) -> Bool {
+  if visit is :go_to(right) {
+    @nodes.get(link) is some(node) and node.sends_on_within(limit, right)
   } else {
     true
   }
@@ -253,6 +278,59 @@ pub Shelf is Nodes {
     }
 
     :done(leaf.copy_entries(spot.at, end, edit rows))
+  }
+
+  fn find_last_child(
+    self,
+    _shelf: Int,
+    tree: TreeId,
+    link: Link,
+    limit: Limit,
+  ) -> Visit<LastChild> {
+    claim if result is :done(child) {
+      @nodes.get(link) is some(branch)
+        and branch.is_last_within(limit)
+        and child.level == branch.level - 1
+        and any number in 0..=branch.rows().size {
+          branch.has_within(limit, number)
+            and branch.has_child(number, child.link)
+            and child.is_first == (number == 0)
+        }
+    }
+
+    claim @is_rightly_sent_on_within(link, limit, result)
+    claim (result is :start_over) == (@nodes.get_in_tree(tree, link) is none)
+
+    branch = @nodes.get_in_tree(tree, link) else return :start_over
+    match branch.find_last(limit) {
+      :here(number) => :done(LastChild {
+        link: branch.child(number),
+        level: branch.level - 1,
+        is_first: number == 0,
+      })
+      :beyond(right) => :go_to(right)
+    }
+  }
+
+  fn last_entry(self, _shelf: Int, link: Link, limit: Limit) -> Visit<Last> {
+    claim if result is :done(last) {
+      @nodes.get(link) is some(leaf) and leaf.is_last_within(limit) and match last {
+        :entry(row) => any at in 0..leaf.rows().size {
+          leaf.has_within(limit, at + 1) and row == leaf.rows()[at]
+        }
+        :none_from(low) => leaf.has_within(limit, 0) and low == leaf.low
+      }
+    }
+
+    claim @is_rightly_sent_on_within(link, limit, result)
+    claim (result is :start_over) == (@nodes.get(link) is none)
+
+    leaf = @nodes.get(link) else return :start_over
+    match leaf.find_last(limit) {
+      :here(0) => :done(:none_from(leaf.low))
+      :here(count) => :done(:entry(leaf.row(count - 1)))
+      :beyond(right) => :go_to(right)
+    }
   }
 
   fn pick_shelf(edit self, _shelf: Int, level: Size) -> Int {

@@ -16,6 +16,18 @@ pub fn separator(below: [u8], above: [u8]) -> [u8] {
   above[..shared + 1]
 }
 
+// How high a backward search may go. No key comes just before another, so unlike a forward search
+// it can't do with a key alone.
+pub type Limit = below([u8]) | up_to([u8]) | unlimited
+
+pub inline fn Limit.admits(self, key: [u8]) -> Bool {
+  match self {
+    :below(end) => key.less(end)
+    :up_to(last) => not last.less(key)
+    :unlimited => true
+  }
+}
+
 // The very next key after any key is that key with a zero after it.
 pub proof fn nothing_comes_between(key: [u8], other: [u8]) {
   claim key.less(other) == not other.less(key + [0])

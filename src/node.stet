@@ -8,7 +8,7 @@
 // an outdated link only ever has to step to the right.
 
 import ./entries { Entries, Purpose, Spot }
-import ./keys
+import ./keys { Limit }
 import ./link { Link }
 import ./rows { Row, in_order, is_gap_for, sorts_around, value_of }
 
@@ -130,6 +130,12 @@ pub inline fn Node.value(self, at: Int) -> Int {
   @entries.value(at)
 }
 
+pub fn Node.row(self, at: Int) -> Row {
+  claim 0 <= at < @rows().size and result == @rows()[at]
+
+  Row { key: @entries.key(at), value: @value(at) }
+}
+
 pub spec fn Node.has_child(self, number: Int, link: Link) -> Bool {
   if number > 0 {
     number <= @rows().size and link.to_int() == @rows()[number - 1].value
@@ -209,6 +215,47 @@ pub inline fn Node.find_child(self, key: [u8]) -> Search<Int> {
   number = @entries.count_up_to(key)
   if number == @entries.count and @side_step(key) is some(right) { return :beyond(right) }
   :here(number)
+}
+
+// Whether the node's range has the highest keys that the limit admits.
+pub spec fn Node.is_last_within(self, limit: Limit) -> Bool {
+  limit.admits(@low) and not (@right is some(right) and limit.admits(right.low))
+}
+
+// Whether the limit admits just so many of the node's keys.
+pub spec fn Node.has_within(self, limit: Limit, count: Int) -> Bool {
+  0 <= count <= @rows().size
+    and every i in 0..@rows().size { limit.admits(@rows()[i].key) == (i < count) }
+}
+
+// Whether the limit admits keys above the node's range, and the link is to its neighbor.
+pub spec fn Node.sends_on_within(self, limit: Limit, link: Link) -> Bool {
+  @right is some(right) and right.link == link and limit.admits(right.low)
+}
+
+// Counts the keys that the limit admits, which in a branch is also the number of the child to look
+// in.
+pub inline fn Node.find_last(self, limit: Limit) -> Search<Int> {
+  claim match result {
+    :here(count) => @is_last_within(limit) and @has_within(limit, count)
+    :beyond(right) => @sends_on_within(limit, right)
+  }
+
+  count = match limit {
+    :below(end) => Int(@entries.find(end).at)
+    :up_to(last) => @entries.count_up_to(last)
+    :unlimited => Int(@entries.count)
+  }
+
+  if count == 0 and not limit.admits(@low) {
+    panic("a thread never gets to the right of its limit")
+  }
+
+  if count == @entries.count and @right is some(right) and limit.admits(right.low) {
+    return :beyond(right.link)
+  }
+
+  :here(count)
 }
 
 // Where a scan goes on after it has copied some of a leaf. With `by_key` it has to search for that.

@@ -2,8 +2,10 @@
 // tree may change between any two calls of `Nodes` that aren't in the same `atomic` block.
 
 import tasks
+import ./keys { Limit }
 import ./link { Link }
 import ./node { Capacity, Node }
+import ./rows { Row }
 import ./slots { TreeId }
 import ./upkeep { Duty }
 import ../shelves { IfPresent, Nodes, Stored, Visit }
@@ -33,6 +35,23 @@ pub fn Tree.get(self, key: [u8]) -> Int? {
   claim last Nodes.get(_, _, key) returned :done(value) and value == result
 
   @visit(0, key, leaf => Nodes.get(leaf.shelf(), leaf, key))
+}
+
+// Returns the entry with the greatest key that isn't above this one.
+pub fn Tree.at_or_below(self, key: [u8]) -> Row? {
+  // Once a leaf has had no such entry, this is where it began. The search goes on below that.
+  var passed: List<u8>? = none
+  var path = List<Link>(), side_step: Link? = none
+  loop {
+    limit: Limit = if passed is some(low) { :below(low) } else { :up_to(key) }
+    leaf = side_step.take() else @descend_within(limit, edit path)
+    match take Nodes.last_entry(leaf.shelf(), leaf, limit) {
+      :done(:entry(row)) => return row
+      :done(:none_from(low)) => if low.is_empty() { return none } else { passed = low }
+      :go_to(right) => side_step = right
+      :start_over => {}
+    }
+  }
 }
 
 // Returns the value that the key had. Like each function here that changes the tree, it adds the
@@ -153,6 +172,28 @@ pub fn Tree.descend(self, level: Size, key: [u8]) -> Link {
       :go_to(right) => link = right
       :start_over if link == @root => panic("this index was made in another store")
       :start_over => link = @root
+    }
+  }
+}
+
+// Returns the last leaf that begins within the limit, or one to the left of that. The limit has to
+// admit some key.
+//
+// No link leads to the left, so a backward search gets each leaf from its parent. `path` keeps the
+// branches on its way down that have children further left, so the next call needn't start at the
+// root. That call's limit mustn't be lower than the start of the leaf that was read last.
+pub fn Tree.descend_within(self, limit: Limit, edit path: List<Link>) -> Link {
+  var link = path.pop() else @root
+  loop {
+    match Nodes.find_last_child(link.shelf(), @id, link, limit) {
+      :done(child) => {
+        if not child.is_first { path.push(link) }
+        if child.level == 0 { return child.link }
+        link = child.link
+      }
+      :go_to(right) => link = right
+      :start_over if link == @root => panic("this index was made in another store")
+      :start_over => link = path.pop() else @root
     }
   }
 }
