@@ -134,6 +134,11 @@ pub type Entry = scan.Entry
 // and aren't a snapshot: one that's added, changed or removed meanwhile may be seen either way.
 pub fn Index.scan(self, start: [u8] = [], end: [u8]? = none) -> Scan { Scan.new(@tree, start, end) }
 
+// Returns the same entries as `scan`, from the highest key down.
+pub fn Index.scan_backward(self, start: [u8] = [], end: [u8]? = none) -> Scan {
+  Scan.backward(@tree, start, end)
+}
+
 pub type Shape = checker.Shape
 pub type Flaw = checker.Flaw
 pub type Problem = node.Problem

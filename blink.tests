@@ -24,13 +24,23 @@ test "indexes in one store don't see each other's keys" {
   for n in 0..100 { expect (odd.get("{n}") is none) == (even.get("{n}") == n) }
 }
 
-type Call = get | at_or_below | insert | put | remove | scan | paused_scan | check
+type Call =
+  | get
+  | at_or_below
+  | insert
+  | put
+  | remove
+  | scan
+  | paused_scan
+  | backward_scan
+  | paused_backward_scan
+  | check
 
 test "an index can't be used with another store, even one that has an index in the same place" {
   sim.allow_panics(1)
   index = index_of(up_to(20))
-  var paused = index.scan()
-  expect paused.advance()
+  var paused = index.scan(), paused_backward = index.scan_backward()
+  expect paused.advance() and paused_backward.advance()
   call = each(Call.all)
   expect tasks.isolated(() => with Store = new_store() {
     _ = index_of(up_to(20))
@@ -42,6 +52,8 @@ test "an index can't be used with another store, even one that has an index in t
       :remove => _ = index.remove("001")
       :scan => _ = index.scan().count()
       :paused_scan => _ = values(paused)
+      :backward_scan => _ = index.scan_backward().count()
+      :paused_backward_scan => _ = values(paused_backward)
       :check => _ = index.check()
     }
   }) fails tasks.StopReport { .. }
@@ -96,6 +108,8 @@ test "an index agrees with a Map" (steps: List<Step>, defers_chores: Bool) {
           model.keys().filter(key => first <= key and (stop.map(limit => key < limit) else true))
         expect index.scan(first, stop).list()
           == in_range.sorted().map(key => Entry { key, value: model[key] })
+        expect index.scan_backward(first, stop).list()
+          == in_range.sorted().reversed().map(key => Entry { key, value: model[key] })
       }
     }
 

@@ -4,14 +4,16 @@
 // that copy ended, however the two have split since. If the neighbor has been merged away, the scan
 // searches for the key after the last one that it returned. Either way it leaves no gap, and never
 // goes back.
+//
+// Going backward there's no link to follow. The scan notes the key at which its copy began, and
+// searches for whichever leaf now has the keys just below that.
 
 pub module
 
 import ./src/entries { Entries, begins_with }
 import ./src/link { Link }
-import ./src/keys
+import ./src/keys { Limit }
 import ./src/node { Onward, is_before }
-import ./src/pattern { max_window }
 import ./src/rows { in_order, sorts_around }
 import ./src/tree { Tree }
 import ./shelves { Nodes, is_copy }
@@ -20,95 +22,165 @@ pub data Entry { key: List<u8>, value: Int }
 
 pub type Scan {
   tree: Tree,
+  start: List<u8>,
   end: List<u8>?,
-  onward: Onward = :by_key,
-  rows: Entries = Entries.empty(),
-  rows_returned: u16 = 0,
+  pub readonly is_backward: Bool,
 
-  // This begins with the last key that was returned, or until there's one, with the scan's start.
-  buffer: List<u8>,
-  key_size: Size,
+  // Going forward, this is where the next copy comes from.
+  onward: Onward = :by_key,
+
+  // Going backward, it has the highest keys before this end, and is found by way of these branches.
+  uncopied_end: List<u8>? = none,
+  path: List<Link> = [],
+
+  // The scan is at the row `at` of its copy, and needs another copy after the row `last`.
+  rows: Entries = Entries.empty(),
+  at: u16 = 0,
+  last: u16 = 0,
+
+  // Once the scan has begun, this begins with the last key that was returned.
+  buffer: List<u8> = [],
+  key_size: Size = 0,
   has_begun: Bool = false,
 }
-  claim @rows_returned <= @rows.count and @key_size <= @buffer.size
-  claim @rows.count == 0 or (@has_begun and @rows_returned > 0)
-  claim @rows.count == 0
-    or (@rows.is_readable() and in_order(@rows.rows) and @rows.has_frame(@buffer))
-  claim @rows.count == 0 or begins_with(@buffer, @key_size, @rows.rows[@rows_returned - 1].key)
-  claim @rows.count == 0 or every row in @rows.rows { is_before(row.key, @end) }
+  claim @key_size <= @buffer.size
+  claim if @rows.count == 0 {
+    @at == @last
+  } else {
+    @has_begun
+      and (if @is_backward { @last <= @at < @rows.count } else { @at <= @last < @rows.count })
+  }
+  claim @rows.count == 0 or (is_copy(@rows, @start, @end) and @rows.has_frame(@buffer))
+  claim @rows.count == 0 or begins_with(@buffer, @key_size, @rows.rows[@at].key)
+  claim not @has_begun or is_in_range(@buffer[..@key_size], @start, @end)
+
+  // Going backward, it never copies a key that it has passed, or has copied and will come to.
+  claim not @is_backward
+    or if @rows.count > 0 {
+      not is_before(@rows.rows[@last].key, @uncopied_end)
+    } else if @has_begun {
+      not is_before(@buffer[..@key_size], @uncopied_end)
+    } else {
+      @uncopied_end == @end or not is_before(@start, @uncopied_end)
+    }
+
+spec fn is_in_range(key: [u8], start: [u8], end: [u8]?) -> Bool {
+  not key.less(start) and is_before(key, end)
+}
 
 // The key that the scan returned last, or its start if it hasn't returned any.
-pub spec fn Scan.position(self) -> [u8] { @buffer[..@key_size] }
+pub spec fn Scan.position(self) -> [u8] {
+  if @has_begun { @buffer[..@key_size] } else { @start }
+}
 
 // Whether the scan has yet to pass this key.
 pub spec fn Scan.is_ahead(self, key: [u8]) -> Bool {
-  if @has_begun { @position().less(key) } else { not key.less(@position()) }
+  if @is_backward {
+    if @has_begun { key.less(@position()) } else { is_before(key, @end) }
+  } else {
+    if @has_begun { @position().less(key) } else { not key.less(@position()) }
+  }
+}
+
+// Whether the scan has returned nothing, and has its whole range still to copy.
+pub spec fn Scan.is_fresh(self) -> Bool {
+  not @has_begun and (if @is_backward { @uncopied_end == @end } else { @onward is :by_key })
 }
 
 internal fn Scan.new(tree: Tree, start: [u8], end: [u8]?) -> Scan {
   claim every key: List<u8> { result.is_ahead(key) == not key.less(start) }
-  claim result.end == end
+  claim result.start == start and result.end == end and result.is_fresh() and not result.is_backward
 
-  var buffer = List<u8>()
-  buffer.reserve(max(start.size, max_window))
-  buffer.extend(start)
-  Scan { tree, end, buffer, key_size: start.size }
+  Scan { tree, start, end, is_backward: false }
+}
+
+internal fn Scan.backward(tree: Tree, start: [u8], end: [u8]?) -> Scan {
+  claim every key: List<u8> { result.is_ahead(key) == is_before(key, end) }
+  claim result.start == start and result.end == end and result.is_fresh() and result.is_backward
+
+  Scan { tree, start, end, is_backward: true, uncopied_end: end }
+}
+
+spec fn Scan.has_course_of(self, other: Scan) -> Bool {
+  @start == other.start and @end == other.end and @is_backward == other.is_backward
 }
 
 pub spec fn Scan.has_moved_on_from(self, before: Scan) -> Bool {
   @has_begun
     and @is_at_entry()
     and before.is_ahead(@position())
-    and is_before(@position(), before.end)
-    and @end == before.end
+    and is_in_range(@position(), before.start, before.end)
+    and @has_course_of(before)
 }
 
 pub spec fn Scan.is_still_at(self, before: Scan) -> Bool {
-  @has_begun == before.has_begun and @position() == before.position() and not @is_at_entry()
+  @has_begun == before.has_begun
+    and @position() == before.position()
+    and not @is_at_entry()
+    and @has_course_of(before)
+}
+
+// Whether there's nowhere left to look.
+spec fn Scan.has_copied_all(self) -> Bool {
+  if @is_backward { not is_before(@start, @uncopied_end) } else { @onward is :nowhere }
 }
 
 // Moves to the next entry, or returns false if there's none. Unlike `next`, it allocates no key.
 pub inline fn Scan.advance(edit self) -> Bool uses Nodes {
-  // Both steps only read, so a scan shares its locks with searches and with other scans.
-  claim never uses Nodes except [Nodes.find_child, Nodes.copy_rows]
+  // These steps only read, so a scan shares its locks with searches and with other scans.
+  claim never uses Nodes except [
+    Nodes.find_child,
+    Nodes.copy_rows,
+    Nodes.find_last_child,
+    Nodes.copy_last_rows,
+  ]
 
-  // Each key is above the one before and within the range, whatever other threads have done.
+  // Each key is beyond the one before and within the range, whatever other threads have done.
   claim if result { @has_moved_on_from(old self) } else { @is_still_at(old self) }
 
   // It only ends when there's nowhere left to look.
-  claim result or (@onward is :nowhere and old @rows_returned == (old @rows).count)
+  claim result or (@has_copied_all() and old @at == old @last)
 
   // No entry that it has copied is skipped.
-  claim if old @rows_returned < (old @rows).count {
-    result and @rows_returned == old @rows_returned + 1 and @rows.rows == (old @rows).rows
+  claim if old @at != old @last {
+    result
+      and @at == old @at + (if @is_backward { -1 } else { 1 })
+      and @last == old @last
+      and @rows.rows == (old @rows).rows
+      and @uncopied_end == old @uncopied_end
+      and @onward == old @onward
   }
 
-  if @rows_returned == @rows.count { return @read_more() }
-  @key_size = @rows.overwrite_key(@rows_returned, edit @buffer)
-  @rows_returned += 1
+  if @at == @last {
+    return if @is_backward { @read_more_backward() } else { @read_more() }
+  }
+
+  @at = if @is_backward { @at - 1 } else { @at + 1 }
+  @key_size = @rows.overwrite_key(@at, edit @buffer)
   true
 }
 
 // The key of the entry that `advance` moved to.
 pub fn Scan.key(self) -> [u8] {
   require @is_at_entry()
-  claim result == @position() and result == @rows.rows[@rows_returned - 1].key
+  claim result == @position() and result == @rows.rows[@at].key
 
   @buffer[..@key_size]
 }
 
 pub fn Scan.value(self) -> Int {
   require @is_at_entry()
-  claim result == @rows.rows[@rows_returned - 1].value
+  claim result == @rows.rows[@at].value
 
-  @rows.value(@rows_returned - 1)
+  @rows.value(@at)
 }
 
 // Whether `advance` has been called, and returned true the last time.
-pub fn Scan.is_at_entry(self) -> Bool { @rows_returned > 0 }
+pub fn Scan.is_at_entry(self) -> Bool { @rows.count > 0 }
 
 // A scan that starts at this key goes on just after the last entry that this one returned. It's
-// only bytes, so it can be kept for any time, or handed to a client.
+// only bytes, so it can be kept for any time, or handed to a client. It panics if this scan is
+// going backward, as what that resumes from may be no key at all.
 pub fn Scan.resume_key(self) -> List<u8> {
   claim every key: List<u8> { @is_ahead(key) == not key.less(result) }
 
@@ -116,7 +188,22 @@ pub fn Scan.resume_key(self) -> List<u8> {
     keys.nothing_comes_between(@position(), key)
   }
 
-  concat([@buffer[..@key_size], if @has_begun { "\0" } else { "" }])
+  if @is_backward {
+    panic("a backward scan has a resume_point, and no resume_key")
+  }
+
+  if @has_begun { concat([@buffer[..@key_size], "\0"]) } else { @start }
+}
+
+// Going backward, this is the end to give a new backward scan, with the same start. None means no
+// end, which isn't the empty key. Going forward, it's the `resume_key`.
+pub fn Scan.resume_point(self) -> List<u8>? {
+  claim every key: List<u8> {
+    @is_ahead(key) == if @is_backward { is_before(key, result) } else { not is_before(key, result) }
+  }
+
+  if not @is_backward { return @resume_key() }
+  if @has_begun { copy @buffer[..@key_size] } else { @end }
 }
 
 pub Scan is Iterator {
@@ -124,7 +211,7 @@ pub Scan is Iterator {
     claim if result is some(entry) {
       entry.key == @position() and entry.value == @value() and @has_moved_on_from(old self)
     } else {
-      @onward is :nowhere and not @is_at_entry()
+      @has_copied_all() and not @is_at_entry()
     }
 
     if @advance() { Entry { key: @key(), value: @value() } } else { none }
@@ -133,10 +220,11 @@ pub Scan is Iterator {
 
 // Reads leaves until one has entries in the range, moves to the first, and returns whether one did.
 fn Scan.read_more(edit self) -> Bool {
+  proved require not @is_backward and @at == @last
   claim if result {
-    @has_moved_on_from(old self) and @rows_returned == 1
+    @has_moved_on_from(old self) and @at == 0 and @last == @rows.count - 1
   } else {
-    @is_still_at(old self) and @onward is :nowhere
+    @is_still_at(old self) and @has_copied_all()
   }
 
   // It asks each leaf for just the keys that it has yet to pass.
@@ -145,13 +233,12 @@ fn Scan.read_more(edit self) -> Bool {
   }
 
   @rows.clear()
-  @rows_returned = 0
   if @has_begun {
     @buffer.truncate(@key_size)
     @buffer.push(0)
   }
 
-  start = @buffer[..@key_size + Int(@has_begun)]
+  start = if @has_begun { @buffer[..@key_size + 1] } else { @start[..] }
   while @rows.count == 0 {
     invariant @rows.count == 0 or is_copy(@rows, start, @end)
 
@@ -163,8 +250,32 @@ fn Scan.read_more(edit self) -> Bool {
   }
 
   proof keys.nothing_comes_between((old self).position(), @rows.rows[0].key)
-  @key_size = @rows.write_key(0, edit @buffer)
-  @rows_returned = 1
+  (@at, @last) = (0, @rows.count - 1)
+  @key_size = @rows.write_key(@at, edit @buffer)
+  @has_begun = true
+  true
+}
+
+// The same going backward, so it moves to the last of the entries.
+fn Scan.read_more_backward(edit self) -> Bool {
+  proved require @is_backward and @at == @last
+  claim if result {
+    @has_moved_on_from(old self) and @at == @rows.count - 1 and @last == 0
+  } else {
+    @is_still_at(old self) and @has_copied_all()
+  }
+
+  @rows.clear()
+  var side_step: Link? = none
+  while @rows.count == 0 {
+    if @uncopied_end is some(end) and not @start.less(end) { return false }
+    leaf = side_step.take() else @tree.descend_within(Limit.before(@uncopied_end), edit @path)
+    visit = Nodes.copy_last_rows(leaf.shelf(), leaf, @start, edit @uncopied_end, edit @rows)
+    if visit is :go_to(right) { side_step = right }
+  }
+
+  (@at, @last) = (@rows.count - 1, 0)
+  @key_size = @rows.write_key(@at, edit @buffer)
   @has_begun = true
   true
 }

@@ -83,6 +83,24 @@ internal port Nodes {
   find_last_child(shelf: Int, tree: TreeId, link: Link, limit: Limit) readonly -> Visit<LastChild>
   last_entry(shelf: Int, link: Link, limit: Limit) readonly -> Visit<Last>
 
+  // Copies a leaf's last entries in the range, and lowers the end to leave out what that covered.
+  // The start has to be below the end.
+  copy_last_rows(
+    shelf: Int,
+    link: Link,
+    start: [u8],
+    edit end: List<u8>?,
+    edit rows: Entries,
+  ) readonly -> Visit<()>
+    claim if result is :done(_) {
+      is_copy(rows, start, old end)
+        and end is some(cut)
+        and is_before(cut, old end)
+        and every row in rows.rows { not row.key.less(cut) }
+    } else {
+      rows.count == (old rows).count and end == old end
+    }
+
   // Picks the shelf for a new node on this level.
   pick_shelf(shelf: Int, level: Size) -> Int
 
@@ -331,6 +349,41 @@ pub Shelf is Nodes {
       :here(count) => :done(:entry(leaf.row(count - 1)))
       :beyond(right) => :go_to(right)
     }
+  }
+
+  fn copy_last_rows(
+    self,
+    _shelf: Int,
+    link: Link,
+    start: [u8],
+    edit end: List<u8>?,
+    edit rows: Entries,
+  ) -> Visit<()> {
+    // The keys that the range loses are all in this leaf's range, and each that it has is copied.
+    claim if result is :done(_) {
+      @nodes.get(link) is some(leaf)
+        and end is some(cut)
+        and leaf.is_last_within(Limit.before(old end))
+        and not cut.less(leaf.low)
+        and any stop in 0..=leaf.rows().size {
+          leaf.has_within(Limit.before(old end), stop)
+            and leaf.has_last_rows(rows.rows, stop, start, cut)
+        }
+    }
+
+    claim @is_rightly_sent_on_within(link, Limit.before(old end), result)
+    claim (result is :start_over) == (@nodes.get(link) is none)
+
+    leaf = @nodes.get(link) else return :start_over
+    stop = match leaf.find_last(Limit.before(end)) {
+      :here(count) => count
+      :beyond(right) => return :go_to(right)
+    }
+
+    var cut = end.take() else []
+    leaf.copy_last_entries(start, stop, edit cut, edit rows)
+    end = cut
+    :done(())
   }
 
   fn pick_shelf(edit self, _shelf: Int, level: Size) -> Int {

@@ -346,9 +346,10 @@ pub fn Entries.load(edit self, other: Entries, first: Int, stop: Int) {
   require 0 <= first <= stop <= other.count
   proved require other.is_readable()
   claim first + @count <= stop and (@count > 0 or first == stop)
+  claim first + @count == stop or (other.has_long_tails() and stop - first > most_tails_loaded)
   claim @is_readable() and @rows == other.rows[first..first + @count]
 
-  has_long_tails = other.spill.size - other.pattern.start > small_spill
+  has_long_tails = other.has_long_tails()
   count = if has_long_tails { min(stop - first, most_tails_loaded) } else { stop - first }
   var records = @records.take(), spill = @spill.take()
   records.clear()
@@ -372,6 +373,22 @@ pub fn Entries.load(edit self, other: Entries, first: Int, stop: Int) {
   proof if count > 0 { records_move(self, other, 0, count, first) }
   if has_long_tails { @gather_tails(other, first) }
 }
+
+// The same, but the copy always ends just before `stop`, and may begin after `first`.
+pub fn Entries.load_last(edit self, other: Entries, first: Int, stop: Int) {
+  require 0 <= first <= stop <= other.count
+  proved require other.is_readable()
+  claim first <= stop - @count and (@count > 0 or first == stop)
+  claim @is_readable() and @rows == other.rows[stop - @count..stop]
+
+  @load(
+    other,
+    if other.has_long_tails() { max(first, stop - most_tails_loaded) } else { first },
+    stop,
+  )
+}
+
+inline fn Entries.has_long_tails(self) -> Bool { @spill.size - @pattern.start > small_spill }
 
 // Adds the tails that these records had in the other entries, from `first` on, to the spill.
 fn Entries.gather_tails(edit self, other: Entries, first: Int) {

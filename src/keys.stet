@@ -20,6 +20,11 @@ pub fn separator(below: [u8], above: [u8]) -> [u8] {
 // it can't do with a key alone.
 pub type Limit = below([u8]) | up_to([u8]) | unlimited
 
+// The limit of a range that has this end, or none.
+pub inline fn Limit.before(end: [u8]?) -> Limit {
+  if end is some(key) { :below(key) } else { :unlimited }
+}
+
 pub inline fn Limit.admits(self, key: [u8]) -> Bool {
   match self {
     :below(end) => key.less(end)

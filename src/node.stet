@@ -289,6 +289,38 @@ pub fn Node.copy_entries(self, first: Int, end: [u8]?, edit into: Entries) -> On
   if end is some(key) and not right.low.less(key) { :nowhere } else { :next_leaf(right.link) }
 }
 
+// Whether the rows are just those of this leaf's entries before `stop` that are below neither of
+// the two keys.
+pub spec fn Node.has_last_rows(self, rows: [Row], stop: Int, start: [u8], cut: [u8]) -> Bool {
+  rows.size <= stop <= @rows().size
+    and rows == @rows()[stop - rows.size..stop]
+    and every i in 0..stop {
+      (@rows()[i].key.less(start) or @rows()[i].key.less(cut)) == (i < stop - rows.size)
+    }
+}
+
+// Copies out a leaf's last entries before position `stop`, and none below the key `start`. It sets
+// `cut` to the key below which a backward scan has to go on.
+pub fn Node.copy_last_entries(
+  self,
+  start: [u8],
+  stop: Int,
+  edit cut: List<u8>,
+  edit into: Entries,
+) {
+  claim into.is_readable() and in_order(into.rows) and @has_last_rows(into.rows, stop, start, cut)
+  claim cut == @low or (into.count > 0 and cut == into.rows[0].key)
+
+  first = if @low.less(start) { @entries.find(start).at } else { 0 }
+  into.load_last(@entries, first, stop)
+  if first + into.count < stop {
+    cut.truncate(into.write_key(0, edit cut))
+  } else {
+    cut.clear()
+    cut.extend(@low)
+  }
+}
+
 // Adds an entry at the spot that `find` gave for its key.
 pub inline fn Node.insert(edit self, at: Int, key: [u8], value: Int) {
   require not @is_full()
