@@ -68,7 +68,7 @@ spec fn is_in_range(key: [u8], start: [u8], end: [u8]?) -> Bool {
   not key.less(start) and is_before(key, end)
 }
 
-// The key that the scan returned last, or its start if it hasn't returned any.
+// The key that the scan returned last, or its start if it's fresh or has found none.
 pub spec fn Scan.position(self) -> [u8] {
   if @has_begun { @buffer[..@key_size] } else { @start }
 }
@@ -158,6 +158,32 @@ pub inline fn Scan.advance(edit self) -> Bool uses Nodes {
   @at = if @is_backward { @at - 1 } else { @at + 1 }
   @key_size = @rows.overwrite_key(@at, edit @buffer)
   true
+}
+
+// Reverses the scan's direction, within the same range. If it's at an entry it stays there, and
+// goes on with the nearest one beyond. If it hasn't begun, or has ended, it starts again from the
+// other end. Either way it sees every change that has finished by now.
+pub fn Scan.turn(edit self) {
+  claim @is_backward != old @is_backward and @start == old @start and @end == old @end
+  claim @is_at_entry() == (old self).is_at_entry()
+  claim if @is_at_entry() {
+    @has_begun and @key() == (old self).key() and @value() == (old self).value()
+  } else {
+    @is_fresh()
+  }
+
+  // It returns nothing more from an earlier copy, and searches for all that's now ahead of it.
+  claim @at == @last and @onward is :by_key and @path.is_empty()
+  claim if @is_backward { @uncopied_end == @resume_point() }
+
+  @is_backward = not @is_backward
+  @has_begun = @is_at_entry()
+  @last = @at
+  @onward = :by_key
+  @path.clear()
+  if @is_backward {
+    @uncopied_end = if @has_begun { copy @buffer[..@key_size] } else { @end }
+  }
 }
 
 // The key of the entry that `advance` moved to.

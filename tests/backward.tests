@@ -201,3 +201,57 @@ test "a backward scan locks each leaf once, and a branch once for each of its ch
   expect Nodes.copy_last_rows.calls.size == shape.leaves
   expect Nodes.find_last_child.calls.size == shape.leaves + shape.branches - 1
 }
+
+test "a scan that's turned stays at its entry, and starts afresh if it's at none" {
+  index = index_of_keys(["a", "b", "c", "d", "e"])
+  var rows = index.scan("b", "e")
+  expect next_keys(edit rows, 3) == ["b", "c", "d"]
+  rows.turn()
+  expect rows.is_backward and rows.key().utf8() == "d" and rows.value() == 3
+  expect rows.resume_point()?.utf8() == "d"
+  expect next_keys(edit rows, 9) == ["c", "b"]
+
+  rows.turn()
+  expect not rows.is_at_entry() and rows.resume_point()?.utf8() == "b"
+  expect next_keys(edit rows, 2) == ["b", "c"]
+  rows.turn()
+  rows.turn()
+  expect next_keys(edit rows, 1) == ["d"]
+
+  rows = index.scan("b", "e")
+  rows.turn()
+  expect rows.resume_point()?.utf8() == "e" and next_keys(edit rows, 9) == ["d", "c", "b"]
+}
+
+test "a scan that's turned sees the changes that came before, even to its own key" {
+  index = index_of_keys(["a", "b", "c", "d", "e"])
+  var rows = index.scan()
+  expect next_keys(edit rows, 3) == ["a", "b", "c"]
+  index.remove("c")
+  index.put("bb", 0)
+  index.put("b", 99)
+  rows.turn()
+  expect rows.key().utf8() == "c" and rows.value() == 2
+  expect next_keys(edit rows, 2) == ["bb", "b"] and rows.value() == 99
+
+  index.remove("d")
+  rows.turn()
+  expect rows.resume_point()?.utf8() == "b\0" and rows.resume_key().utf8() == "b\0"
+  expect next_keys(edit rows, 9) == ["bb", "e"]
+}
+
+test "a scan can be turned at each entry of full-size nodes" {
+  style = each(Style.all)
+  index = Index.new()
+  keys = up_to(600).map(n => samples.key_of(style, n)).sorted()
+  for n, key in keys { index.put(key, n) }
+  var rows = index.scan()
+  expect rows.advance()
+  for n in 1..600 {
+    expect rows.next() == entry(keys[n], n)
+    rows.turn()
+    expect rows.key() == keys[n] and rows.next() == entry(keys[n - 1], n - 1)
+    rows.turn()
+    expect rows.next() == entry(keys[n], n)
+  }
+}
