@@ -55,6 +55,18 @@ fn Trial.read(self, index: Index) {
   }
 
   insist(stable == @keys.ceil_div(stable_gap), "a scan misses no stable key")
+
+  rows = index.scan()
+  rows.turn()
+  (last, stable) = (@keys, 0)
+  while rows.advance() {
+    insist(rows.value() < last and rows.key() == @key(rows.value()), "a turned scan's keys fall")
+    last = rows.value()
+    stable += Int(last % stable_gap == 0)
+    if last % 97 == 0 { rows = index.scan_backward(end: rows.resume_point()) }
+  }
+
+  insist(stable == @keys.ceil_div(stable_gap), "a turned scan misses no stable key")
 }
 
 fn Trial.run(self) {

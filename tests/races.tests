@@ -87,6 +87,55 @@ test "a scan's keys strictly increase, and it misses none that stayed" (seed: si
   )
 }
 
+test "a backward scan's keys strictly decrease, and it misses none that stayed" (seed: sim.Seed) {
+  beside_churn(
+    seed,
+    index => for round in 0..20 {
+      var seen = List<Int>(), rows = index.scan_backward(key_of(3), key_of(45))
+      while rows.advance() {
+        expect rows.key() == key_of(rows.value()).bytes
+        expect 3 <= rows.value() < 45 and seen.all(earlier => earlier > rows.value())
+        seen.push(rows.value())
+        if round % 2 == 1 and seen.size % 3 == 0 {
+          rows = index.scan_backward(key_of(3), rows.resume_point())
+        }
+      }
+
+      expect seen.filter(is_stable) == [41, 29, 17, 5]
+    },
+  )
+}
+
+test "a scan that keeps turning passes over no key that stayed" (seed: sim.Seed) {
+  beside_churn(seed, index => {
+    var rows = index.scan(key_of(3), key_of(45)), rng = random.new(seed), at = 2
+    for _ in 0..200 {
+      // The numbers just outside the range stand for its two ends.
+      next = if rows.advance() { rows.value() } else if rows.is_backward { 2 } else { 45 }
+      (low, high) = if rows.is_backward { (next, at) } else { (at, next) }
+      expect low < high and numbers_where(n => low < n < high and is_stable(n)) == []
+      expect rows.is_at_entry() == (3 <= next < 45)
+      at = next
+      if not rows.is_at_entry() or rng.below(5) == 0 { rows.turn() }
+    }
+  })
+}
+
+test "a lookup passes over no key that stayed" (seed: sim.Seed) {
+  beside_churn(
+    seed,
+    index => for _ in 0..3 {
+      for n in 0..key_count {
+        found = index.at_or_below(key_of(n))
+        nearest = found?.value else -1
+        expect nearest <= n
+          and numbers_where(other => nearest < other <= n and is_stable(other)) == []
+        if found is some(entry) { expect entry.key == key_of(nearest).bytes }
+      }
+    },
+  )
+}
+
 test "the checker accepts the tree at any moment" (seed: sim.Seed) {
   beside_churn(
     seed,
@@ -180,7 +229,7 @@ test "searches and scans are right beside splits and merges of large nodes" (
   var begun = index.scan()
   expect begun.advance() and (Nodes.copy_rows returned :done(:by_key)) == has_tails
 
-  race(4, seed % 2 == 0, thread => match thread {
+  race(5, seed % 2 == 0, thread => match thread {
     0 | 1 => {
       var own = numbers.filter(n => n % 2 == thread and not is_large_stable(n))
       var rng = random.new(seed)
@@ -191,6 +240,17 @@ test "searches and scans are right beside splits and merges of large nodes" (
     2 => for _ in 0..5 {
       for n in stable { expect index.get(keys[n]) == n }
       expect index.check().keys >= stable.size
+    }
+    3 => for _ in 0..3 {
+      var seen = List<Int>(), rows = index.scan_backward()
+      while rows.advance() {
+        n = rows.value()
+        expect rows.key() == keys[n].bytes and n < (seen.last() else large_key_count)
+        seen.push(n)
+        if is_large_stable(n) { expect index.at_or_below(keys[n])?.value == n }
+      }
+
+      expect seen.filter(is_large_stable) == stable.reversed()
     }
     else => for round in 0..5 {
       var seen = List<Int>(), rows = index.scan()

@@ -7,7 +7,8 @@
 import cores
 import sim
 import tasks
-import ../shelves { Child, Family, Nodes, Outline }
+import ../scan { Scan }
+import ../shelves { Child, Family, LastChild, Nodes, Outline }
 import ../src/checker
 import ../src/link { Link }
 import ../src/tree { Chore, Tree }
@@ -64,6 +65,28 @@ test "a search recovers from any node that it was on its way to" {
   })
 }
 
+test "a backward search recovers from any node that it was on its way to" {
+  simulate(only: [], () => {
+    tree = Tree.new(4)
+    tree.add(0, 200, 5)
+    level = each(0, 1, 2)
+    old_links = List.filled_by(200, n => tree.node_for(level, n))
+
+    tree.drop_range(20, 180)
+    tree.add(1000, 1600)
+    tree.add(0, 200, 3)
+    for n in 0..200 by 3 {
+      child = LastChild { link: old_links[n], level, is_first: false }
+      Nodes.find_last_child.answer_next(:done(child))
+      expect tree.at_or_below(key_of(n))?.value == n
+
+      Nodes.find_last_child.answer_next(:done(child))
+      var rows = Scan.backward(tree, [], "{key_of(n)}x")
+      expect rows.advance() and rows.value() == n
+    }
+  })
+}
+
 test "a search steps sideways from a branch that has split" {
   tree = Tree.new(4)
   for n in 0..200 {
@@ -83,6 +106,11 @@ test "a search steps sideways from a branch that has split" {
   for n in 0..200 { expect tree.get(key_of(n)) == n }
   expect Nodes.get.calls.size == 200
   expect tree.family_of(199).child == tree.node_for(0, 199)
+
+  for n in 0..200 { expect tree.at_or_below(key_of(n))?.value == n }
+  expect Nodes.last_entry.calls.size == 200
+  expect Scan.backward(tree, [], none).map(entry => entry.value)
+    == List.filled_by(200, n => 199 - n)
 }
 
 test "finishing a split again changes nothing, whatever has become of its node" {
