@@ -141,6 +141,9 @@ pub inline fn Scan.advance(edit self) -> Bool uses Nodes {
   // It only ends when there's nowhere left to look.
   claim result or (@has_copied_all() and old @at == old @last)
 
+  // Once it has ended, it stays so.
+  claim if (old self).has_copied_all() and old @at == old @last { not result }
+
   // No entry that it has copied is skipped.
   claim if old @at != old @last {
     result
@@ -167,7 +170,7 @@ pub fn Scan.turn(edit self) {
   claim @is_backward != old @is_backward and @start == old @start and @end == old @end
   claim @is_at_entry() == (old self).is_at_entry()
   claim if @is_at_entry() {
-    @has_begun and @key() == (old self).key() and @value() == (old self).value()
+    @position() == (old self).position() and @rows.rows[@at] == (old @rows).rows[old @at]
   } else {
     @is_fresh()
   }
@@ -176,8 +179,8 @@ pub fn Scan.turn(edit self) {
   claim @at == @last and @onward is :by_key and @path.is_empty()
   claim if @is_backward { @uncopied_end == @resume_point() }
 
-  @is_backward = not @is_backward
   @has_begun = @is_at_entry()
+  @is_backward = not @is_backward
   @last = @at
   @onward = :by_key
   @path.clear()
@@ -253,6 +256,8 @@ fn Scan.read_more(edit self) -> Bool {
     @is_still_at(old self) and @has_copied_all()
   }
 
+  claim if (old self).has_copied_all() { not result }
+
   // It asks each leaf for just the keys that it has yet to pass.
   claim before Nodes.copy_rows(_, _, _, first, limit, _) {
     first == (old self).position() + (if old @has_begun { [0] } else { [] }) and limit == old @end
@@ -291,9 +296,38 @@ fn Scan.read_more_backward(edit self) -> Bool {
     @is_still_at(old self) and @has_copied_all()
   }
 
+  claim if (old self).has_copied_all() { not result }
+
+  // It asks for all that it has yet to copy, and only goes past a leaf that had none of that.
+  claim before Nodes.copy_last_rows(_, _, first, limit, _) {
+    first == old @start
+      and if Nodes.copy_last_rows called {
+        last Nodes.copy_last_rows(_, _, _, left, copied) returned _
+          and limit == left
+          and copied.count == 0
+      } else {
+        limit == old @uncopied_end
+      }
+  }
+
+  // It keeps the last copy, and the end that it left.
+  claim if Nodes.copy_last_rows called {
+    last Nodes.copy_last_rows(_, _, _, left, copied) returned _
+      and @uncopied_end == left
+      and @rows.rows == copied.rows
+  } else {
+    @uncopied_end == old @uncopied_end
+  }
+
   @rows.clear()
   var side_step: Link? = none
   while @rows.count == 0 {
+    invariant @uncopied_end == old @uncopied_end
+      or (@uncopied_end is some(cut) and is_before(cut, old @uncopied_end))
+    invariant @rows.count == 0
+      or (is_copy(@rows, @start, old @uncopied_end)
+        and not is_before(@rows.rows[0].key, @uncopied_end))
+
     if @uncopied_end is some(end) and not @start.less(end) { return false }
     leaf = side_step.take() else @tree.descend_within(Limit.before(@uncopied_end), edit @path)
     visit = Nodes.copy_last_rows(leaf.shelf(), leaf, @start, edit @uncopied_end, edit @rows)

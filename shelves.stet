@@ -81,7 +81,10 @@ internal port Nodes {
 
   // These read backward, in the node whose range has the highest keys within a limit.
   find_last_child(shelf: Int, tree: TreeId, link: Link, limit: Limit) readonly -> Visit<LastChild>
+
   last_entry(shelf: Int, link: Link, limit: Limit) readonly -> Visit<Last>
+    claim if result is :done(:entry(row)) { limit.admits(row.key) }
+    claim if result is :done(:none_from(low)) { limit.admits(low) }
 
   // Copies a leaf's last entries in the range, and lowers the end to leave out what that covered.
   // The start has to be below the end.

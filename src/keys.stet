@@ -22,6 +22,10 @@ pub type Limit = below([u8]) | up_to([u8]) | unlimited
 
 // The limit of a range that has this end, or none.
 pub inline fn Limit.before(end: [u8]?) -> Limit {
+  claim every key: List<u8> {
+    result.admits(key) == if end is some(high) { key.less(high) } else { true }
+  }
+
   if end is some(key) { :below(key) } else { :unlimited }
 }
 

@@ -39,10 +39,29 @@ pub fn Tree.get(self, key: [u8]) -> Int? {
 
 // Returns the entry with the greatest key that isn't above this one.
 pub fn Tree.at_or_below(self, key: [u8]) -> Row? {
+  claim if result is some(row) { not key.less(row.key) }
+
+  // The answer is a leaf's, and is only none once the very first leaf has had no entry for it.
+  claim last Nodes.last_entry returned :done(answer) and match answer {
+    :entry(row) => result == row
+    :none_from(low) => result is none and low.is_empty()
+  }
+
+  // It never goes past an entry, and only lowers its limit to the start of a leaf that had none.
+  claim before Nodes.last_entry(_, _, limit) {
+    not Nodes.last_entry returned :done(:entry(_)) and match limit {
+      :up_to(asked) => asked == key
+      :below(end) => any Nodes.last_entry returned :done(:none_from(low)) { low == end }
+      :unlimited => false
+    }
+  }
+
   // Once a leaf has had no such entry, this is where it began. The search goes on below that.
   var passed: List<u8>? = none
   var path = List<Link>(), side_step: Link? = none
   loop {
+    invariant if passed is some(low) { not key.less(low) }
+
     limit: Limit = if passed is some(low) { :below(low) } else { :up_to(key) }
     leaf = side_step.take() else @descend_within(limit, edit path)
     match take Nodes.last_entry(leaf.shelf(), leaf, limit) {
