@@ -187,7 +187,6 @@ fn Entries.find_uneven(self, key: [u8], purpose: Purpose) -> Spot {
 
   at = if head == 0 { 0 } else { @count_heads_up_to(head - 1, purpose) }
   proof if fits { keys_sort_by_head(self, key) }
-  proof if at < @count { sorts_around(@rows, at) }
 
   if not fits or at == @count or @head(at) != head { return Spot { at, is_present: false } }
   if key.size <= @pattern.end and key.size == @size_of(at) { return Spot { at, is_present: true } }

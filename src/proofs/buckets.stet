@@ -32,8 +32,6 @@ proof fn bucket_has_head(buckets: Buckets, heads: [u64], number: Int, head: u64)
     if number == 0 { 0 } else { buckets.ends[number - 1] },
     buckets.ends[number],
   )
-
-  prove every at in buckets.ends[number]..heads.size { heads[at] > head }
 }
 
 // Whether `more` is `fewer` with one more head, at this position.

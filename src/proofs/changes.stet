@@ -58,5 +58,4 @@ proof fn value_is_replaced(before: Entries, after: Entries, at: Int, value: Int)
   prove after.stores(at, row)
 
   prove after.heads() == before.heads()
-  prove in_order(after.rows)
 }

@@ -126,7 +126,6 @@ proof fn run_follows(word: Word, turn: u8, taken: Width, first: Int, width: Widt
   claim word.follows(turn, top_bytes(taken))
   claim top_bytes(taken) | word.varying.rotate_left(turn) == top_bytes(u8(taken + width))
 
-  top_bytes_by_shift(width)
   shifted_run_follows(word, turn, taken, u8(first), width)
 }
 
@@ -134,8 +133,6 @@ proof fn run_follows(word: Word, turn: u8, taken: Width, first: Int, width: Widt
 spec fn top_by_shift(width: u8) -> u64 {
   if width >= 8 { u64.max_value() } else { ~(u64.max_value() >> (8 * width)) }
 }
-
-proof fn top_bytes_by_shift(width: Width) { claim top_bytes(width) == top_by_shift(width) }
 
 proof fn shifted_run_follows(word: Word, turn: u8, taken: u8, first: u8, width: u8) {
   require first <= 8, taken <= 8, width <= 8, first + width <= 8, taken + width <= 8
@@ -177,8 +174,6 @@ proof fn whole_load(key: [u8], at: Int) {
   }
 
   claim if at + 8 <= key.size { key.load_be64(at) == word_at(key, key.size, at) }
-
-  padded_load(key, key.size, at)
 }
 
 proof fn valid_words(pattern: Pattern) {
@@ -573,8 +568,6 @@ proof fn fits_joined(a: Pattern, b: Pattern, both: Pattern, key: [u8]) {
       unfold b.fits(key)
     }
   }
-
-  later_words_are_empty(both, key, a.word_count())
 }
 
 proof fn wrong_bits_add_up(wrong: u64, word: Word, bytes: u64) {

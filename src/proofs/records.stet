@@ -214,7 +214,6 @@ proof fn high_bytes_changed(before: [u8], after: [u8], at: Int, width: Width) {
   require before.load_le64(at) & ~top_bytes(width) == after.load_le64(at) & ~top_bytes(width)
   claim same_outside(after, before, at + 8 - width, at + 8)
 
-  loaded_word_has_bytes(after, at)
   prove every k in 0..8 {
     if k < 8 - width {
       byte_of(before.load_le64(at), k) == byte_of(after.load_le64(at), k)
