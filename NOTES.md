@@ -1,8 +1,13 @@
 # Notes
 
 ## Open questions
-None. The owner has settled the earlier ones as the program stands, and README.md states them under
-"Limits".
+- **May the lookup at or below a key cost more than two searches where it crosses empty leaves?** It
+  usually costs 1.2. But it has to look in each leaf between its key and the answer, and an empty one
+  may stay, or be waiting for a merge. Just after 2,000 removed keys it cost 2.1 to 2.3 searches, and
+  3 with nodes of four entries. The alternative is to take every empty leaf out at once, which would
+  slow removals.
+
+The owner has settled the earlier questions, and README.md states them under "Limits".
 
 ## Rules that must always hold
 1. A key that is present throughout a search is found.
