@@ -44,6 +44,7 @@ fn Trial.write(self, index: Index, writer: Int) {
 fn Trial.read(self, index: Index) {
   for n in 0..@keys by stable_gap {
     insist(index.get(@key(n)) == n, "a search finds a stable key")
+    insist(index.at_or_below(@key(n) + [0])?.value == n, "a lookup finds a stable key")
   }
 
   var rows = index.scan(), last = -1, stable = 0
