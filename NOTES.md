@@ -1,19 +1,21 @@
 # Notes
 
 ## Open questions
-- **May the lookup at or below a key cost more than two searches where it crosses empty leaves?** It
-  usually costs 1.2. But it has to look in each leaf between its key and the answer, and an empty one
-  may stay, or be waiting for a merge. Just after 2,000 removed keys it cost 2.1 to 2.3 searches, and
-  3 with nodes of four entries. The alternative is to take every empty leaf out at once, which would
-  slow removals.
+- **What should a skip do if the scan is already at its key, or past it?** Read to the letter, the
+  ticket has it return that entry again, or go back. But a scan's keys strictly increase (rule 2),
+  so it moves on to the next entry, as a step does. A merge join therefore compares the two keys
+  before it skips. The alternative is to stay at the current entry, and not count that as returning
+  it again.
 
 The owner has settled the earlier questions, and README.md states them under "Limits".
 
 ## Rules that must always hold
 1. A key that is present throughout a search is found.
 2. Between turns, a scan's keys strictly increase going forward and strictly decrease going
-   backward, also across a resume, and never leave its range.
-3. A scan misses no key that stayed ahead of it in its range, in either direction and after any turn.
+   backward, also across a skip or a resume, and never leave its range.
+3. A scan misses no key that stayed ahead of it in its range, in either direction and after any turn,
+   except those that a skip was asked to pass. A skip never stops short of its key, and passes over
+   no key at or beyond it that stayed, whatever splits and merges happen meanwhile.
    The lookup at or below a key gives an entry that was there during the call, and passes over no
    nearer key that was there throughout.
 4. Leaves merge only when their contents fit in one, and no split or merge loses, repeats or changes
@@ -52,6 +54,10 @@ The owner has settled the earlier questions, and README.md states them under "Li
   beyond that key, even if the key has been removed. If it hasn't begun or has ended, it becomes a
   fresh scan of its whole range. It then sees every change that finished before the turn, and its
   resume point is for its new direction.
+- A skip to a key that comes before the scan's range goes to the next entry in that range. One that
+  finds nothing ends the scan, so a later skip to a nearer key finds nothing either.
 - Reading backward costs at most about twice what reading forward does, and the lookup at or below a
-  key about two searches. Neither waits for the background thread.
+  key about two searches. A skip over a few entries costs about what stepping does, and any skip at
+  most about a new scan and its first step. The lookup and a skip may cost more where they cross
+  empty leaves. None of them waits for the background thread.
 - Using an index with another store than its own panics.
