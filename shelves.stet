@@ -44,9 +44,7 @@ internal data Outline { count: Count, capacity: Capacity, right: Link? }
 
 // Whether these are entries that a scan may return: in order, and all within its range.
 internal spec fn is_copy(rows: Entries, start: [u8], end: [u8]?) -> Bool {
-  rows.is_readable()
-    and in_order(rows.rows)
-    and every row in rows.rows { not row.key.less(start) and is_before(row.key, end) }
+  rows.is_valid() and every row in rows.rows { not row.key.less(start) and is_before(row.key, end) }
 }
 
 internal port Nodes {

@@ -5,6 +5,7 @@
 
 part proofs/buckets
 
+import arrays
 import masks
 
 const bucket_count = 16
@@ -125,6 +126,16 @@ pub inline fn Buckets.range_of(self, head: u64) -> (u16, u16) {
   }
 
   (if number == 0 { 0 } else { @ends[number - 1] }, @ends[number])
+}
+
+// Returns the buckets of just the records from `first` to before `stop`.
+pub inline fn Buckets.of_run(self, first: u16, stop: u16) -> Buckets {
+  require first <= stop
+  claim every heads: List<u64> {
+    if @is_exact(heads) and stop <= heads.size { result.is_exact(heads[first..stop]) }
+  }
+
+  Buckets { ..self, ends: arrays.map(@ends, end => end.clamp(first, stop) - first) }
 }
 
 // Neither of these can wrap, since an end is at most the count. Without a guard, they're

@@ -61,7 +61,7 @@ pub type Entries {
   pub readonly rows: ProofOnly<List<Row>> = proof_only([]),
 }
 
-// Whether the records hold just these rows. That's all that a scan's copy needs.
+// Whether the records hold just these rows.
 pub spec fn Entries.is_readable(self) -> Bool {
   @is_laid_out() and @rows.size == @count and every at in 0..@count { @stores(at, @rows[at]) }
 }
@@ -339,14 +339,13 @@ pub fn Entries.clear(edit self) {
 }
 
 // Makes these a copy of the other entries from `first` on, in the memory that they already have.
-// It ends before `stop`, or sooner if the keys have long tails. The copy can be
-// read by position but not searched, as its buckets are still the other's.
+// It ends before `stop`, or sooner if the keys have long tails.
 pub fn Entries.load(edit self, other: Entries, first: Int, stop: Int) {
   require 0 <= first <= stop <= other.count
-  proved require other.is_readable()
+  proved require other.is_valid()
   claim first + @count <= stop and (@count > 0 or first == stop)
   claim first + @count == stop or (other.has_long_tails() and stop - first > most_tails_loaded)
-  claim @is_readable() and @rows == other.rows[first..first + @count]
+  claim @is_valid() and @rows == other.rows[first..first + @count]
 
   has_long_tails = other.has_long_tails()
   count = if has_long_tails { min(stop - first, most_tails_loaded) } else { stop - first }
@@ -366,6 +365,7 @@ pub fn Entries.load(edit self, other: Entries, first: Int, stop: Int) {
     spill,
     count: u16(count),
     origin: lead,
+    buckets: other.buckets.of_run(u16(first), u16(first + count)),
     rows: proof_only(other.rows[first..first + count]),
   }
 
@@ -376,9 +376,9 @@ pub fn Entries.load(edit self, other: Entries, first: Int, stop: Int) {
 // The same, but the copy always ends just before `stop`, and may begin after `first`.
 pub fn Entries.load_last(edit self, other: Entries, first: Int, stop: Int) {
   require 0 <= first <= stop <= other.count
-  proved require other.is_readable()
+  proved require other.is_valid()
   claim first <= stop - @count and (@count > 0 or first == stop)
-  claim @is_readable() and @rows == other.rows[stop - @count..stop]
+  claim @is_valid() and @rows == other.rows[stop - @count..stop]
 
   @load(
     other,

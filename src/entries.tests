@@ -45,6 +45,7 @@ fn act(edit entries: Entries, edit plain: Plain, key: [u8], action: Action) {
   first = min(spot.at, plain.size)
   copied.load(entries, first, plain.size)
   expect copied.count >= min(plain.size - first, most_tails_loaded)
+  expect copied.is_well_formed() and copied.find(key) == plain_find(copied.plain(), key)
   var buffer = List<u8>()
   for at in 0..copied.count {
     size = if at == 0 {
@@ -342,4 +343,18 @@ test "a record's columns have to follow one another" {
   }
 
   expect not Entries { ..entries, origin: 0 }.is_well_formed()
+}
+
+test "a copy of any run of the entries can be searched" {
+  style = each(Style.all)
+  keys = List.filled_by(200, n => key_of(style, n)).sorted()
+  var entries = Entries.empty(), copied = Entries.empty()
+  for n in 0..200 by 2 { entries.insert(entries.count, keys[n], n) }
+  entries = entries.split_off(0)
+  for (first, stop) in [(0, 100), (0, 7), (30, 31), (20, 75), (50, 50), (90, 100)] {
+    copied.load(entries, first, stop)
+    expect copied.is_well_formed()
+    plain = copied.plain()
+    for key in keys { expect copied.find(key) == plain_find(plain, key) }
+  }
 }

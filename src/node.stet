@@ -278,8 +278,8 @@ pub spec fn Node.leads_on(self, onward: Onward, stop: Int, end: [u8]?) -> Bool {
 // Copies out a leaf's entries from position `first` on, and none from the key `end` on.
 pub fn Node.copy_entries(self, first: Int, end: [u8]?, edit into: Entries) -> Onward {
   claim 0 <= first and first + into.count <= @rows().size
-  claim into.is_readable() and into.rows == @rows()[first..first + into.count]
-  claim in_order(into.rows) and every row in into.rows { is_before(row.key, end) }
+  claim into.is_valid() and into.rows == @rows()[first..first + into.count]
+  claim every row in into.rows { is_before(row.key, end) }
   claim @leads_on(result, first + into.count, end) and (result is not :by_key or into.count > 0)
 
   stop = if end is some(key) { @entries.find(key).at } else { @entries.count }
@@ -308,7 +308,7 @@ pub fn Node.copy_last_entries(
   edit cut: List<u8>,
   edit into: Entries,
 ) {
-  claim into.is_readable() and in_order(into.rows) and @has_last_rows(into.rows, stop, start, cut)
+  claim into.is_valid() and @has_last_rows(into.rows, stop, start, cut)
   claim cut == @low or (into.count > 0 and cut == into.rows[0].key)
 
   first = if @low.less(start) { @entries.find(start).at } else { 0 }
