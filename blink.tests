@@ -34,6 +34,8 @@ type Call =
   | paused_scan
   | backward_scan
   | paused_backward_scan
+  | skip
+  | backward_skip
   | check
 
 test "an index can't be used with another store, even one that has an index in the same place" {
@@ -54,6 +56,10 @@ test "an index can't be used with another store, even one that has an index in t
       :paused_scan => _ = values(paused)
       :backward_scan => _ = index.scan_backward().count()
       :paused_backward_scan => _ = values(paused_backward)
+      :skip | :backward_skip => {
+        var rows = copy if call is :skip { paused } else { paused_backward }
+        _ = rows.skip_to("010")
+      }
       :check => _ = index.check()
     }
   }) fails tasks.StopReport { .. }

@@ -163,6 +163,37 @@ pub inline fn Scan.advance(edit self) -> Bool uses Nodes {
   true
 }
 
+// Moves to the first entry ahead that isn't short of this key, or ends the scan and returns false
+// if there's none. It never stays or goes back, so if the scan has reached the key, this is a step.
+pub fn Scan.skip_to(edit self, key: [u8]) -> Bool uses Nodes {
+  if @skip_in_copy(key) { return true }
+
+  // The rest of the copy is short of the key.
+  @last = @at
+  if @is_backward {
+    @path.clear()
+    return @read_more_backward(key)
+  }
+
+  if @onward is :next_leaf(_) { @onward = :by_key }
+  @read_more(key)
+}
+
+// Skips to a later row of the copy, or returns false and changes nothing if none will do.
+inline fn Scan.skip_in_copy(edit self, key: [u8]) -> Bool {
+  if @at == @last { return false }
+  row = if @is_backward {
+    min(@rows.count_up_to(key), @at) - 1
+  } else {
+    max(Int(@rows.find(key).at), @at + 1)
+  }
+
+  if (if @is_backward { row < @last } else { row > @last }) { return false }
+  @at = u16(row)
+  @key_size = @rows.overwrite_key(@at, edit @buffer)
+  true
+}
+
 // Reverses the scan's direction, within the same range. If it's at an entry it stays there, and
 // goes on with the nearest one beyond. If it hasn't begun, or has ended, it starts again from the
 // other end. Either way it sees every change that has finished by now.
@@ -189,7 +220,7 @@ pub fn Scan.turn(edit self) {
   }
 }
 
-// The key of the entry that `advance` moved to.
+// The key of the entry that `advance` or `skip_to` moved to.
 pub fn Scan.key(self) -> [u8] {
   require @is_at_entry()
   claim result == @position() and result == @rows.rows[@at].key
@@ -204,7 +235,7 @@ pub fn Scan.value(self) -> Int {
   @rows.value(@at)
 }
 
-// Whether `advance` has been called, and returned true the last time.
+// Whether the last call of `advance` or `skip_to` found an entry.
 pub fn Scan.is_at_entry(self) -> Bool { @rows.count > 0 }
 
 // A scan that starts at this key goes on just after the last entry that this one returned. It's
@@ -248,7 +279,8 @@ pub Scan is Iterator {
 }
 
 // Reads leaves until one has entries in the range, moves to the first, and returns whether one did.
-fn Scan.read_more(edit self) -> Bool {
+// It passes over any keys below `lowest`.
+fn Scan.read_more(edit self, lowest: [u8] = []) -> Bool {
   proved require not @is_backward and @at == @last
   claim if result {
     @has_moved_on_from(old self) and @at == 0 and @last == @rows.count - 1
@@ -269,7 +301,8 @@ fn Scan.read_more(edit self) -> Bool {
     @buffer.push(0)
   }
 
-  start = if @has_begun { @buffer[..@key_size + 1] } else { @start[..] }
+  next = if @has_begun { @buffer[..@key_size + 1] } else { @start[..] }
+  start = if next.less(lowest) { lowest } else { next }
   while @rows.count == 0 {
     invariant @rows.count == 0 or is_copy(@rows, start, @end)
 
@@ -287,8 +320,9 @@ fn Scan.read_more(edit self) -> Bool {
   true
 }
 
-// The same going backward, so it moves to the last of the entries.
-fn Scan.read_more_backward(edit self) -> Bool {
+// The same going backward, so it moves to the last of the entries, and passes over any keys above
+// `highest`.
+fn Scan.read_more_backward(edit self, highest: [u8]? = none) -> Bool {
   proved require @is_backward and @at == @last
   claim if result {
     @has_moved_on_from(old self) and @at == @rows.count - 1 and @last == 0
@@ -320,6 +354,10 @@ fn Scan.read_more_backward(edit self) -> Bool {
   }
 
   @rows.clear()
+  if highest is some(key) and Limit.before(@uncopied_end).admits(key) {
+    end_just_after(key, edit @uncopied_end)
+  }
+
   var side_step: Link? = none
   while @rows.count == 0 {
     invariant @uncopied_end == old @uncopied_end
@@ -338,6 +376,15 @@ fn Scan.read_more_backward(edit self) -> Bool {
   @key_size = @rows.write_key(@at, edit @buffer)
   @has_begun = true
   true
+}
+
+// Makes this key the last that's before the end, in the memory that the end already has.
+fn end_just_after(key: [u8], edit end: List<u8>?) {
+  var bytes = end.take() else []
+  bytes.clear()
+  bytes.extend(key)
+  bytes.push(0)
+  end = bytes
 }
 
 // Copies rows from a leaf, if it's still there, and returns where the next ones are.

@@ -1,4 +1,5 @@
-// A scan that's moved, turned and resumed between changes, beside a slow and obvious cursor.
+// A scan that's moved, skipped, turned and resumed between changes, beside a slow and obvious
+// cursor.
 
 import ../backlog { Backlog }
 import ../blink { Entry, Index, Scan }
@@ -25,9 +26,16 @@ fn Cursor.is_ahead(self, key: List<u8>) -> Bool {
   if @is_backward { key < last } else { key > last }
 }
 
-fn Cursor.advance(edit self, entries: Map<List<u8>, Int>) {
+fn Cursor.advance(edit self, entries: Map<List<u8>, Int>) { @move_among(entries, _ => true) }
+
+fn Cursor.skip_to(edit self, entries: Map<List<u8>, Int>, target: List<u8>) {
+  is_backward = @is_backward
+  @move_among(entries, key => if is_backward { key <= target } else { key >= target })
+}
+
+fn Cursor.move_among(edit self, entries: Map<List<u8>, Int>, will_do: fn(List<u8>) -> Bool) {
   if @place is :ended(_) { return }
-  ahead = entries.keys().filter(key => @is_ahead(key)).sorted()
+  ahead = entries.keys().filter(key => @is_ahead(key) and will_do(key)).sorted()
   next = if @is_backward { ahead.last() } else { ahead.first() }
   @place = if next is some(key) {
     :at(Entry { key, value: entries[key] })
@@ -54,7 +62,7 @@ type Change = put(Key, Int) | remove(Key) | do_a_chore
 type Moves = Int where 1 <= it <= 12
 
 // A scan may or may not see a change until it's turned or resumed, so one of those follows each.
-type Step = advance(Moves) | turn(List<Change>) | resume(List<Change>)
+type Step = advance(Moves) | skip_to(Key) | turn(List<Change>) | resume(List<Change>)
 
 fn apply(index: Index, edit entries: Map<List<u8>, Int>, changes: [Change]) {
   for change in changes {
@@ -85,6 +93,10 @@ test "a scan agrees with a plain cursor" (
       :advance(moves) => for _ in 0..moves {
         cursor.advance(entries)
         expect rows.next() == if cursor.place is :at(entry) { entry } else { none }
+      }
+      :skip_to(key) => {
+        cursor.skip_to(entries, key.bytes())
+        expect rows.skip_to(key.bytes()) == (cursor.place is :at(_))
       }
       :turn(changes) => {
         apply(index, edit entries, changes)

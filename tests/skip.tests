@@ -1,0 +1,144 @@
+// Skipping to a key, from one thread. races.tests does it beside writers.
+
+import ../backlog { Backlog }
+import ../blink { Index, Scan }
+import ../src/samples { Style }
+
+with blink.Store = blink.new_store()
+
+fn key_of(n: Int) -> Text { n.zero_pad(3) }
+
+// Returns an index in which each number below `count` is the value of its own key.
+fn numbers(count: Int, capacity: blink.Capacity = 4) -> Index {
+  index = Index.new(capacity)
+  for n in 0..count { index.put(key_of(n), n) }
+  index
+}
+
+fn letters() -> Index {
+  index = Index.new(4)
+  for at, key in ["a", "c", "e", "g", "i"] { index.put(key, at + 1) }
+  index
+}
+
+// From now on chores are accepted, but never done.
+fn stall_the_background() { _ = Backlog.open() }
+
+// These two return the key that the scan is then at.
+fn skip(edit rows: Scan, key: [u8]) -> Text? {
+  if rows.skip_to(key) { rows.key().utf8_lossy() } else { none }
+}
+
+fn step(edit rows: Scan) -> Text? {
+  if rows.advance() { rows.key().utf8_lossy() } else { none }
+}
+
+test "a forward scan skips to the least key that isn't below the given one" {
+  var rows = letters().scan()
+  expect skip(edit rows, "c") == "c" and rows.value() == 2
+  expect skip(edit rows, "d") == "e" and rows.value() == 3
+  expect step(edit rows) == "g"
+  expect skip(edit rows, "j") is none and step(edit rows) is none
+  expect rows.resume_point()?.utf8() == "g\0"
+}
+
+test "a backward scan skips to the greatest key that isn't above the given one" {
+  var rows = letters().scan_backward()
+  expect skip(edit rows, "h") == "g"
+  expect skip(edit rows, "c") == "c" and rows.resume_point()?.utf8() == "c"
+  expect step(edit rows) == "a"
+  expect skip(edit rows, "") is none
+}
+
+test "a skip that runs out of range leaves the resume point as it was" {
+  index = numbers(1000)
+  var rows = index.scan("100", "900")
+  expect skip(edit rows, "500") == "500" and skip(edit rows, "899") == "899"
+  rows = index.scan("100", "900")
+  expect skip(edit rows, "900") is none and rows.resume_point()?.utf8() == "100"
+
+  rows = index.scan_backward("100", "900")
+  expect skip(edit rows, "100") == "100"
+  rows = index.scan_backward("100", "900")
+  expect skip(edit rows, "099x") is none and rows.resume_point()?.utf8() == "900"
+}
+
+test "a turn goes from the entry that was skipped to" {
+  var rows = numbers(1000).scan()
+  expect skip(edit rows, "500") == "500"
+  rows.turn()
+  expect step(edit rows) == "499" and skip(edit rows, "250x") == "250"
+  rows.turn()
+  expect skip(edit rows, "400x") == "401"
+}
+
+test "a skip crosses a gap, with no help from the background" {
+  if each(false, true) { stall_the_background() }
+  index = numbers(1000)
+  for n in 300..700 { index.remove(key_of(n)) }
+  var rows = index.scan()
+  expect step(edit rows) == "000" and skip(edit rows, "300") == "700"
+  rows = index.scan_backward()
+  expect step(edit rows) == "999" and skip(edit rows, "699") == "299"
+}
+
+test "a skip to a key that the scan has reached, or that's before its range, is a step" {
+  index = numbers(100, each(4, 500))
+  var rows = index.scan("010", "090")
+  expect skip(edit rows, "005") == "010"
+  for n in 11..30 {
+    expect skip(edit rows, key_of(n - 1 - n % 2 * 7)) == key_of(n)
+  }
+
+  rows = index.scan_backward("010", "090")
+  expect skip(edit rows, "090") == "089"
+  for n in reverse 70..89 {
+    expect skip(edit rows, key_of(n + 1 + n % 2 * 7)) == key_of(n)
+  }
+}
+
+test "a scan that a skip has ended stays so until it's turned" {
+  index = numbers(100, each(4, 500))
+  var rows = index.scan("010", "090")
+  expect skip(edit rows, "050") == "050" and skip(edit rows, "095") is none
+  expect not rows.is_at_entry() and skip(edit rows, "051") is none and step(edit rows) is none
+  expect rows.resume_point()?.utf8() == "050\0"
+
+  rows.turn()
+  expect step(edit rows) == "089" and skip(edit rows, "005") is none
+  expect not rows.is_at_entry() and skip(edit rows, "088") is none and step(edit rows) is none
+  expect rows.resume_point()?.utf8() == "089"
+}
+
+test "a skip goes any distance from any entry, within the range" {
+  if each(false, true) { stall_the_background() }
+  index = numbers(30)
+  for from in 3..27 {
+    for to in from + 1..=30 {
+      var rows = index.scan("003", "027")
+      expect rows.skip_to(key_of(from)) and rows.skip_to(key_of(to)) == (to < 27)
+      expect rows.resume_key().utf8() == "{key_of(if to < 27 { to } else { from })}\0"
+    }
+
+    for to in 0..from {
+      var rows = index.scan_backward("003", "027")
+      expect rows.skip_to(key_of(from)) and rows.skip_to(key_of(to)) == (to >= 3)
+      expect rows.resume_point()?.utf8() == key_of(if to >= 3 { to } else { from })
+    }
+  }
+}
+
+test "a skip finds keys, and the gaps between them, in every layout of full-size nodes" {
+  style = each(Style.all)
+  index = Index.new()
+  keys = List.filled_by(2400, n => samples.key_of(style, n)).sorted()
+  for n in 0..2400 by 2 { index.put(keys[n], n) }
+  for distance in [3, 11, 101, 1001] {
+    var forward = index.scan(), backward = index.scan_backward()
+    for n in 0..2399 by distance {
+      expect forward.skip_to(keys[n]) and forward.value() == n + n % 2
+      expect backward.skip_to(keys[2398 - n]) and backward.value() == 2398 - n - n % 2
+      expect forward.key() == keys[forward.value()] and backward.key() == keys[backward.value()]
+    }
+  }
+}
