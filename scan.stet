@@ -165,10 +165,27 @@ pub inline fn Scan.advance(edit self) -> Bool uses Nodes {
 
 // Moves to the first entry ahead that isn't short of this key, or ends the scan and returns false
 // if there's none. It never stays or goes back, so if the scan has reached the key, this is a step.
-pub fn Scan.skip_to(edit self, key: [u8]) -> Bool uses Nodes {
-  if @skip_in_copy(key) { return true }
+pub inline fn Scan.skip_to(edit self, key: [u8]) -> Bool uses Nodes {
+  @skip_in_copy(key) or @skip_past_copy(key)
+}
 
-  // The rest of the copy is short of the key.
+// Skips to a later row of the copy, or returns false and changes nothing if none will do.
+inline fn Scan.skip_in_copy(edit self, key: [u8]) -> Bool {
+  if @at == @last { return false }
+  row = if @is_backward {
+    min(@rows.count_up_to(key, :near(@at)), @at) - 1
+  } else {
+    max(Int(@rows.find(key, :near(@at)).at), @at + 1)
+  }
+
+  if (if @is_backward { row < @last } else { row > @last }) { return false }
+  @at = u16(row)
+  @key_size = @rows.overwrite_key(@at, edit @buffer)
+  true
+}
+
+// Drops the rest of the copy, which is short of the key, and reads on from that key.
+fn Scan.skip_past_copy(edit self, key: [u8]) -> Bool {
   @last = @at
   if @is_backward {
     @path.clear()
@@ -177,21 +194,6 @@ pub fn Scan.skip_to(edit self, key: [u8]) -> Bool uses Nodes {
 
   if @onward is :next_leaf(_) { @onward = :by_key }
   @read_more(key)
-}
-
-// Skips to a later row of the copy, or returns false and changes nothing if none will do.
-inline fn Scan.skip_in_copy(edit self, key: [u8]) -> Bool {
-  if @at == @last { return false }
-  row = if @is_backward {
-    min(@rows.count_up_to(key), @at) - 1
-  } else {
-    max(Int(@rows.find(key).at), @at + 1)
-  }
-
-  if (if @is_backward { row < @last } else { row > @last }) { return false }
-  @at = u16(row)
-  @key_size = @rows.overwrite_key(@at, edit @buffer)
-  true
 }
 
 // Reverses the scan's direction, within the same range. If it's at an entry it stays there, and

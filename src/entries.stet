@@ -28,8 +28,12 @@ type Position = Int where 0 <= it <= u16.max_value()
 // Where a key is among the entries, or else where it would go.
 pub data Spot { at: Position, is_present: Bool }
 
-// What a search is for, which decides the records that it starts to load.
-pub type Purpose = look_up | change | scan
+// What a search is for, which decides the records that it starts to load. One that's likely to end
+// near a position looks there first.
+pub type Purpose = look_up | change | scan | near(u16)
+
+// Up to so many entries are quicker to pass one by one than to search.
+pub const few = 6
 
 // The fields that a search reads come first, so that they share cache lines.
 pub type Entries {
@@ -152,17 +156,17 @@ pub inline fn Entries.find(self, key: [u8], purpose: Purpose = :look_up) -> Spot
 }
 
 // Returns how many of the keys aren't above this one.
-pub inline fn Entries.count_up_to(self, key: [u8]) -> Int {
+pub inline fn Entries.count_up_to(self, key: [u8], purpose: Purpose = :look_up) -> Int {
   proved require @is_valid()
   claim 0 <= result <= @count
   claim every i in 0..@count { key.less(@rows[i].key) == (i >= result) }
 
   if @even_head(key) is some(head) {
     proof even_keys_sort_by_head(self, key)
-    return @count_heads_up_to(head, :look_up)
+    return @count_heads_up_to(head, purpose)
   }
 
-  spot = @find_uneven(key, :look_up)
+  spot = @find_uneven(key, purpose)
   spot.at + Int(spot.is_present)
 }
 
@@ -515,6 +519,7 @@ inline fn Entries.count_heads_up_to(self, head: u64, purpose: Purpose) -> Positi
   proved require @is_valid()
   claim result <= @count and every i in 0..@count { (@heads()[i] <= head) == (i < result) }
 
+  if purpose is :near(at) and @count_heads_from(at, head) is some(count) { return count }
   (first, stop) = @buckets.range_of(head)
   if stop == 0 { return 0 }
   @prefetch(first, stop, purpose)
@@ -545,12 +550,27 @@ inline fn Entries.count_heads_up_to(self, head: u64, purpose: Purpose) -> Positi
   last + 1
 }
 
+// The same, by walking from this position. Returns none unless the answer is only a few away.
+inline fn Entries.count_heads_from(self, at: Int, head: u64) -> Position? {
+  proved require @is_valid() and at >= 0
+  claim if result is some(count) {
+    count <= @count and every i in 0..@count { (@heads()[i] <= head) == (i < count) }
+  }
+
+  (low, high) = (max(at - few, 0), min(at + few, Int(@count) - 1))
+  if at > high or head < @head(low) or @head(high) <= head { return none }
+  var count = at
+  while @head(count) <= head { count += 1 }
+  while @head(count - 1) > head { count -= 1 }
+  count
+}
+
 // Starts to load a bucket's records, and those that will be moved or copied, so that their cache
 // misses overlap instead of queuing up.
 inline fn Entries.prefetch(self, first: Position, stop: Position, purpose: Purpose) {
   var low = @record(first) - lead, high = @record(stop)
   match purpose {
-    :look_up => {}
+    :look_up | :near(_) => {}
     :change => if first + stop < @count { low = @origin } else { high = @record(@count) }
     :scan => high = @record(@count)
   }

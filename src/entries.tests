@@ -355,6 +355,13 @@ test "a copy of any run of the entries can be searched" {
     copied.load(entries, first, stop)
     expect copied.is_well_formed()
     plain = copied.plain()
-    for key in keys { expect copied.find(key) == plain_find(plain, key) }
+    for key in keys {
+      spot = plain_find(plain, key)
+      expect copied.find(key) == spot
+      for at in max(spot.at - few - 2, 0)..spot.at + few + 2 {
+        expect copied.find(key, :near(u16(at))) == spot
+        expect copied.count_up_to(key, :near(u16(at))) == spot.at + Int(spot.is_present)
+      }
+    }
   }
 }
