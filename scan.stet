@@ -18,6 +18,8 @@ import ./src/rows { in_order, sorts_around }
 import ./src/tree { Tree }
 import ./shelves { Nodes, is_copy }
 
+const small_capacity = 64
+
 pub data Entry { key: List<u8>, value: Int }
 
 pub type Scan {
@@ -186,13 +188,17 @@ inline fn Scan.skip_in_copy(edit self, key: [u8]) -> Bool {
 
 // Drops the rest of the copy, which is short of the key, and reads on from that key.
 fn Scan.skip_past_copy(edit self, key: [u8]) -> Bool {
+  // Short skips often leave a small leaf, so they look nearby first. They seldom leave a large one,
+  // and there a look that's wasted would add much to a search, which has few levels.
+  looks_nearby = @tree.capacity <= small_capacity and (Int(@last) - @at).abs() < entries.few
   @last = @at
   if @is_backward {
-    @path.clear()
+    if looks_nearby { @tree.trim_path(:up_to(key), edit @path) } else { @path.clear() }
     return @read_more_backward(key)
   }
 
-  if @onward is :next_leaf(_) { @onward = :by_key }
+  tries_neighbor = looks_nearby and Limit.before(@end).admits(key)
+  if @onward is :next_leaf(_) and not tries_neighbor { @onward = :by_key }
   @read_more(key)
 }
 
@@ -389,16 +395,29 @@ fn end_just_after(key: [u8], edit end: List<u8>?) {
   end = bytes
 }
 
-// Copies rows from a leaf, if it's still there, and returns where the next ones are.
+// Copies rows from a leaf, if it's still there, and returns where the next ones are. A skip may
+// start above that leaf. It then tries one more, since a few entries can fill a small one.
 fn read_leaf(tree: Tree, leaf: Link, start: [u8], end: [u8]?, edit rows: Entries) -> Onward {
   proved require rows.count == 0
   claim rows.count == 0 or is_copy(rows, start, end)
 
   // It goes where this leaf sends it, and searches again if the leaf is gone.
-  claim last Nodes.copy_rows(_, _, leaf) returned answer
+  claim before Nodes.copy_rows(_, _, asked, _, _, _) {
+    if Nodes.copy_rows called {
+      last Nodes.copy_rows returned :go_to(right) and asked == right
+    } else {
+      asked == leaf
+    }
+  }
+
+  claim last Nodes.copy_rows returned answer
     and result == if answer is :done(onward) { onward } else { :by_key }
 
-  visit = Nodes.copy_rows(leaf.shelf(), tree.id, leaf, start, end, edit rows)
+  var visit = Nodes.copy_rows(leaf.shelf(), tree.id, leaf, start, end, edit rows)
+  if visit is :go_to(right) {
+    visit = Nodes.copy_rows(right.shelf(), tree.id, right, start, end, edit rows)
+  }
+
   if visit is :done(onward) { onward } else { :by_key }
 }
 

@@ -102,6 +102,9 @@ internal port Nodes {
       rows.count == (old rows).count and end == old end
     }
 
+  // Whether the node is still there, and the limit admits the start of its range.
+  begins_within(shelf: Int, tree: TreeId, link: Link, limit: Limit) readonly -> Bool
+
   // Picks the shelf for a new node on this level.
   pick_shelf(shelf: Int, level: Size) -> Int
 
@@ -385,6 +388,12 @@ pub Shelf is Nodes {
     leaf.copy_last_entries(start, stop, edit cut, edit rows)
     end = cut
     :done(())
+  }
+
+  fn begins_within(self, _shelf: Int, tree: TreeId, link: Link, limit: Limit) -> Bool {
+    claim result == (@nodes.get_in_tree(tree, link) is some(node) and limit.admits(node.low))
+
+    @nodes.get_in_tree(tree, link) is some(node) and limit.admits(node.low)
   }
 
   fn pick_shelf(edit self, _shelf: Int, level: Size) -> Int {

@@ -11,7 +11,7 @@ import ./upkeep { Duty }
 import ../shelves { IfPresent, Nodes, Stored, Visit }
 
 // The root is always a branch, and stays in its slot as the tree grows.
-pub data Tree { id: TreeId, root: Link }
+pub data Tree { id: TreeId, root: Link, capacity: Capacity }
 
 // Work on the node of that level whose range has the key. If it's urgent, it can't wait for the
 // background thread.
@@ -27,7 +27,7 @@ pub fn Tree.new(capacity: Capacity) -> Tree {
   id = tasks.Notify.new()
   leaf = Nodes.add(Nodes.pick_shelf(0, 0), id, Node.leaf(capacity))
   root = Nodes.add(Nodes.pick_shelf(leaf.shelf(), 1), id, Node.branch(1, capacity, leaf))
-  Tree { id, root }
+  Tree { id, root, capacity }
 }
 
 pub fn Tree.get(self, key: [u8]) -> Int? {
@@ -200,7 +200,8 @@ pub fn Tree.descend(self, level: Size, key: [u8]) -> Link {
 //
 // No link leads to the left, so a backward search gets each leaf from its parent. `path` keeps the
 // branches on its way down that have children further left, so the next call needn't start at the
-// root. That call's limit mustn't be lower than the start of the leaf that was read last.
+// root. That call's limit mustn't be lower than the start of the leaf that was read last, unless
+// the path has been trimmed for it.
 pub fn Tree.descend_within(self, limit: Limit, edit path: List<Link>) -> Link {
   var link = path.pop() else @root
   loop {
@@ -215,6 +216,23 @@ pub fn Tree.descend_within(self, limit: Limit, edit path: List<Link>) -> Link {
       :start_over => link = path.pop() else @root
     }
   }
+}
+
+// Drops the branches of a path that begin beyond this limit. If the lowest two both do, it drops
+// them all, since the root is then about as near.
+pub fn Tree.trim_path(self, limit: Limit, edit path: List<Link>) {
+  // The next descent starts at the root, or at a branch that was found to begin within the limit.
+  claim if path.last() is some(lowest) {
+    last Nodes.begins_within(_, _, lowest, limit) returned true
+  }
+
+  for _ in 0..2 {
+    branch = path.last() else return
+    if Nodes.begins_within(branch.shelf(), @id, branch, limit) { return }
+    path.pop()
+  }
+
+  path.clear()
 }
 
 // Takes a step that stores an entry, splitting its node if that's full. Returns the value that the

@@ -2,6 +2,7 @@
 
 import ../backlog { Backlog }
 import ../blink { Index, Scan }
+import ../shelves { Nodes }
 import ../src/samples { Style }
 
 with blink.Store = blink.new_store()
@@ -140,5 +141,85 @@ test "a skip finds keys, and the gaps between them, in every layout of full-size
       expect backward.skip_to(keys[2398 - n]) and backward.value() == 2398 - n - n % 2
       expect forward.key() == keys[forward.value()] and backward.key() == keys[backward.value()]
     }
+  }
+}
+
+fn locks_taken() -> Int {
+  Nodes.find_child.calls.size
+    + Nodes.copy_rows.calls.size
+    + Nodes.find_last_child.calls.size
+    + Nodes.copy_last_rows.calls.size
+    + Nodes.begins_within.calls.size
+}
+
+fn open(index: Index, is_backward: Bool) -> Scan {
+  if is_backward { index.scan_backward() } else { index.scan() }
+}
+
+// Going backward, a skip asks a branch where it begins before it gets a leaf from it.
+test "skips over a few entries take about the locks that stepping does" {
+  is_backward = each(false, true)
+  distance = each(1, 2, 5)
+  index = numbers(300, each(4, 20))
+  keys = List.filled_by(300 / distance, n => key_of(n * distance))
+  start = locks_taken()
+  expect open(index, is_backward).count() == 300
+  by_steps = locks_taken() - start
+
+  var rows = open(index, is_backward)
+  for key in if is_backward { keys.reversed() } else { keys } { expect skip(edit rows, key) == key }
+  by_skips = locks_taken() - start - by_steps
+  expect by_skips <= if is_backward { by_steps * 3 / 2 } else { by_steps }
+}
+
+test "a long skip takes a new scan's locks, and at most two more if it might have been short" {
+  is_backward = each(false, true)
+  capacity = each(4, 20)
+  index = numbers(600, capacity)
+  levels = index.check().levels
+  var extra_locks = List<Int>()
+  for from in 290..310 {
+    var rows = open(index, is_backward)
+    start = locks_taken()
+    expect rows.skip_to(key_of(from)) and locks_taken() == start + levels
+    expect rows.skip_to(key_of(if is_backward { 10 } else { 590 }))
+    extra_locks.push(locks_taken() - start - 2 * levels)
+  }
+
+  expect extra_locks.all(extra => extra <= 2)
+  if capacity == 20 { expect extra_locks.count(extra => extra > 0) < 10 }
+}
+
+test "in full-size nodes, a long skip takes just a new scan's locks, even from the end of a leaf" {
+  is_backward = each(false, true)
+  index = numbers(1000, 500)
+  for from in 430..445 {
+    var rows = open(index, is_backward)
+    start = locks_taken()
+    expect rows.skip_to(key_of(from)) and rows.skip_to(key_of(if is_backward { 0 } else { 999 }))
+    expect locks_taken() - start <= 2 * index.check().levels
+  }
+}
+
+test "a paused scan skips on, whatever has become of its leaves and branches" {
+  if each(false, true) { stall_the_background() }
+  is_backward = each(false, true)
+  index = Index.new(4)
+  for n in 0..=300 by 5 { index.put(key_of(n), n) }
+  var paused = open(index, is_backward)
+  expect paused.skip_to(key_of(each(145, 150, 155)))
+  (removes, adds) = each((true, false), (false, true), (true, true))
+  for n in 0..300 {
+    if removes and n % 10 != 0 { index.remove(key_of(n)) }
+  }
+
+  for n in 0..300 {
+    if adds { index.put(key_of(n), n) }
+  }
+
+  for distance in 10..=150 by 10 {
+    var rows = copy paused
+    key = key_of(if is_backward { 150 - distance } else { 150 + distance })
+    expect skip(edit rows, key) == key
   }
 }
