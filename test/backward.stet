@@ -1,4 +1,4 @@
-// Reads backward with real threads, while others add and remove whole runs of keys.
+// Reads backward and skips with real threads, while others add and remove whole runs of keys.
 
 import blink { Index }
 import cores
@@ -6,6 +6,7 @@ import random
 
 const keys = 2000
 const writers = 3
+const readers = 3
 const runs = 4000
 
 fn key_of(n: Int) -> Text { n.zero_pad(4) }
@@ -40,6 +41,15 @@ fn scan_in_pages(index: Index, page_size: Int) {
   insist(stayed == 200, "a backward scan misses no key that stayed")
 }
 
+fn skip_both_ways(index: Index) {
+  var forward = index.scan(), backward = index.scan_backward()
+  for n in 70..=1960 by 70 {
+    (low, high) = (key_of(n), key_of(2030 - n))
+    insist(forward.skip_to(low) and forward.key() == low.bytes, "a skip finds a key that stayed")
+    insist(backward.skip_to(high) and backward.key() == high.bytes, "so does a skip backward")
+  }
+}
+
 fn read(index: Index, reader: Int) {
   match reader {
     0 => {
@@ -47,6 +57,7 @@ fn read(index: Index, reader: Int) {
       scan_in_pages(index, 7)
       _ = index.check()
     }
+    1 => for _ in 0..20 { skip_both_ways(index) }
     else => for _ in 0..1000 {
       entry = index.at_or_below("1234") else panic("broken: a lookup finds a key that stayed")
       insist(1230 <= entry.value <= 1234, "a lookup passes over no key that stayed")
@@ -71,9 +82,9 @@ fn main() {
       (index, done) = (Index.new(4), Index.new())
       for n in 0..keys by 10 { index.put(key_of(n), n) }
       if has_background {
-        blink.run_threads(writers + 2, thread => work(index, done, thread))
+        blink.run_threads(writers + readers, thread => work(index, done, thread))
       } else {
-        cores.each(writers + 2, thread => work(index, done, thread))
+        cores.each(writers + readers, thread => work(index, done, thread))
       }
 
       insist(index.check().keys == 200, "only the keys that stay are left")

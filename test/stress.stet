@@ -68,6 +68,17 @@ fn Trial.read(self, index: Index) {
   }
 
   insist(stable == @keys.ceil_div(stable_gap), "a turned scan misses no stable key")
+
+  rows = index.scan()
+  for n in 0..@keys by stable_gap {
+    insist(rows.skip_to(@key(n)) and rows.value() == n, "a skip finds a stable key")
+  }
+
+  rows.turn()
+  for n in reverse 1..@keys.ceil_div(stable_gap) {
+    lower = (n - 1) * stable_gap
+    insist(rows.skip_to(@key(lower)) and rows.value() == lower, "so does a skip backward")
+  }
 }
 
 fn Trial.run(self) {

@@ -121,6 +121,32 @@ test "a scan that keeps turning passes over no key that stayed" (seed: sim.Seed)
   })
 }
 
+test "a skip never stops short, and passes over no key that stayed" (seed: sim.Seed) {
+  beside_churn(seed, index => {
+    var rows = index.scan(key_of(3), key_of(45)), rng = random.new(seed), at = 2
+    for _ in 0..200 {
+      // Some of the targets are behind the scan, or outside its range.
+      distance = rng.below(20) - 3
+      target = max(if rows.is_backward { at - distance } else { at + distance }, 0)
+      has_found = rows.skip_to(key_of(target))
+      next = if has_found { rows.value() } else if rows.is_backward { 2 } else { 45 }
+      (low, high) = if rows.is_backward {
+        (next, min(at, target + 1))
+      } else {
+        (max(at, target - 1), next)
+      }
+
+      expect numbers_where(n => low < n < high and is_stable(n)) == []
+      if has_found {
+        expect low < high and 3 <= next < 45 and rows.key() == key_of(next).bytes
+      }
+
+      at = next
+      if not has_found or rng.below(8) == 0 { rows.turn() }
+    }
+  })
+}
+
 test "a lookup passes over no key that stayed" (seed: sim.Seed) {
   beside_churn(
     seed,
@@ -240,6 +266,13 @@ test "searches and scans are right beside splits and merges of large nodes" (
     2 => for _ in 0..5 {
       for n in stable { expect index.get(keys[n]) == n }
       expect index.check().keys >= stable.size
+
+      var forward = index.scan(), backward = index.scan_backward()
+      for at in 0..stable.size by 11 {
+        (low, high) = (stable[at], stable[stable.size - 1 - at])
+        expect forward.skip_to(keys[low]) and forward.value() == low
+        expect backward.skip_to(keys[high]) and backward.value() == high
+      }
     }
     3 => for _ in 0..3 {
       var seen = List<Int>(), rows = index.scan_backward()
