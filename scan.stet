@@ -115,11 +115,12 @@ pub spec fn Scan.has_moved_on_from(self, before: Scan) -> Bool {
     and @has_course_of(before)
 }
 
+spec fn Scan.is_placed_as(self, other: Scan) -> Bool {
+  @has_begun == other.has_begun and @position() == other.position() and @has_course_of(other)
+}
+
 pub spec fn Scan.is_still_at(self, before: Scan) -> Bool {
-  @has_begun == before.has_begun
-    and @position() == before.position()
-    and not @is_at_entry()
-    and @has_course_of(before)
+  @is_placed_as(before) and not @is_at_entry()
 }
 
 // Whether there's nowhere left to look.
@@ -165,14 +166,75 @@ pub inline fn Scan.advance(edit self) -> Bool uses Nodes {
   true
 }
 
+// Whether the scan comes to the first of these keys before the second.
+pub spec fn Scan.is_short_of(self, found: [u8], key: [u8]) -> Bool {
+  if @is_backward { key.less(found) } else { found.less(key) }
+}
+
+pub spec fn Scan.has_skipped_from(self, before: Scan, key: [u8]) -> Bool {
+  @has_moved_on_from(before) and not @is_short_of(@position(), key)
+}
+
+// Whether this row of the copy is still to come, and isn't short of the key.
+spec fn Scan.could_skip_to(self, row: Int, key: [u8]) -> Bool {
+  0 <= row < @rows.rows.size
+    and (if @is_backward { @last <= row < @at } else { @at < row <= @last })
+    and not @is_short_of(@rows.rows[row].key, key)
+}
+
+// Whether it has only moved within the copy that it had before, and not past this row.
+spec fn Scan.is_no_further_than(self, row: Int, before: Scan) -> Bool {
+  (if @is_backward { row <= @at } else { @at <= row })
+    and @last == before.last
+    and @rows.rows == before.rows.rows
+    and @uncopied_end == before.uncopied_end
+    and @onward == before.onward
+}
+
 // Moves to the first entry ahead that isn't short of this key, or ends the scan and returns false
 // if there's none. It never stays or goes back, so if the scan has reached the key, this is a step.
 pub inline fn Scan.skip_to(edit self, key: [u8]) -> Bool uses Nodes {
+  // These steps only read, as those of `advance` do.
+  claim never uses Nodes except [
+    Nodes.find_child,
+    Nodes.copy_rows,
+    Nodes.begins_within,
+    Nodes.find_last_child,
+    Nodes.copy_last_rows,
+  ]
+
+  claim if result { @has_skipped_from(old self, key) } else { @is_still_at(old self) }
+  claim result or @has_copied_all()
+  claim if (old self).has_copied_all() and old @at == old @last { not result }
+
+  // It passes over no entry that it has copied and that would do.
+  claim every row in 0..(old @rows).count {
+    if (old self).could_skip_to(row, key) { result and @is_no_further_than(row, old self) }
+  }
+
+  // Otherwise it reads on from this key, having changed nothing, and stops where that does.
+  claim before Scan.skip_past_copy(scan, sought) { identical(scan, old self) and sought == key }
+  claim if Scan.skip_past_copy called {
+    last Scan.skip_past_copy(scan, _) returned found and result == found and identical(self, scan)
+  } else {
+    result and @rows.rows == (old @rows).rows
+  }
+
   @skip_in_copy(key) or @skip_past_copy(key)
 }
 
 // Skips to a later row of the copy, or returns false and changes nothing if none will do.
 inline fn Scan.skip_in_copy(edit self, key: [u8]) -> Bool {
+  claim if result {
+    @has_skipped_from(old self, key) and old @at != old @last
+  } else {
+    identical(self, old self)
+  }
+
+  claim every other in 0..(old @rows).count {
+    if (old self).could_skip_to(other, key) { result and @is_no_further_than(other, old self) }
+  }
+
   if @at == @last { return false }
   row = if @is_backward {
     min(@rows.count_up_to(key, :near(@at)), @at) - 1
@@ -188,6 +250,33 @@ inline fn Scan.skip_in_copy(edit self, key: [u8]) -> Bool {
 
 // Drops the rest of the copy, which is short of the key, and reads on from that key.
 fn Scan.skip_past_copy(edit self, key: [u8]) -> Bool {
+  claim if result {
+    @has_skipped_from(old self, key)
+  } else {
+    @is_still_at(old self) and @has_copied_all()
+  }
+
+  claim if (old self).has_copied_all() { not result }
+
+  // It gives up no more of its range than the key calls for, and at most searches afresh.
+  claim before Scan.read_more(scan, lowest) {
+    lowest == key
+      and scan.is_placed_as(old self)
+      and (scan.onward == old @onward or scan.onward is :by_key)
+  }
+
+  claim before Scan.read_more_backward(scan, highest) {
+    highest == key and scan.is_placed_as(old self) and scan.uncopied_end == old @uncopied_end
+  }
+
+  claim if @is_backward {
+    last Scan.read_more_backward(scan, _) returned found
+      and result == found
+      and identical(self, scan)
+  } else {
+    last Scan.read_more(scan, _) returned found and result == found and identical(self, scan)
+  }
+
   // Short skips often leave a small leaf, so they look nearby first. They seldom leave a large one,
   // and there a look that's wasted would add much to a search, which has few levels.
   looks_nearby = @tree.capacity <= small_capacity and (Int(@last) - @at).abs() < entries.few
@@ -291,16 +380,17 @@ pub Scan is Iterator {
 fn Scan.read_more(edit self, lowest: [u8] = []) -> Bool {
   proved require not @is_backward and @at == @last
   claim if result {
-    @has_moved_on_from(old self) and @at == 0 and @last == @rows.count - 1
+    @has_skipped_from(old self, lowest) and @at == 0 and @last == @rows.count - 1
   } else {
     @is_still_at(old self) and @has_copied_all()
   }
 
   claim if (old self).has_copied_all() { not result }
 
-  // It asks each leaf for just the keys that it has yet to pass.
+  // It asks each leaf for just the keys that it has yet to pass, from the lowest on.
+  spec unpassed = (old self).position() + (if old @has_begun { [0] } else { [] })
   claim before Nodes.copy_rows(_, _, _, first, limit, _) {
-    first == (old self).position() + (if old @has_begun { [0] } else { [] }) and limit == old @end
+    first == (if unpassed.less(lowest) { lowest } else { unpassed }) and limit == old @end
   }
 
   @rows.clear()
@@ -313,6 +403,7 @@ fn Scan.read_more(edit self, lowest: [u8] = []) -> Bool {
   start = if next.less(lowest) { lowest } else { next }
   while @rows.count == 0 {
     invariant @rows.count == 0 or is_copy(@rows, start, @end)
+    invariant if old @onward is :nowhere { @onward is :nowhere and @rows.count == 0 }
 
     @onward = match @onward {
       :by_key => search(@tree, start, @end, edit @rows)
@@ -338,9 +429,11 @@ fn Scan.read_more_backward(edit self, highest: [u8]? = none) -> Bool {
     @is_still_at(old self) and @has_copied_all()
   }
 
+  claim if result and highest is some(key) { not key.less(@position()) }
   claim if (old self).has_copied_all() { not result }
 
-  // It asks for all that it has yet to copy, and only goes past a leaf that had none of that.
+  // It asks for all that it has yet to copy, up to the highest, and only goes past a leaf that had
+  // none of that.
   claim before Nodes.copy_last_rows(_, _, first, limit, _) {
     first == old @start
       and if Nodes.copy_last_rows called {
@@ -348,7 +441,7 @@ fn Scan.read_more_backward(edit self, highest: [u8]? = none) -> Bool {
           and limit == left
           and copied.count == 0
       } else {
-        limit == old @uncopied_end
+        is_lowered(limit, old @uncopied_end, highest)
       }
   }
 
@@ -358,7 +451,7 @@ fn Scan.read_more_backward(edit self, highest: [u8]? = none) -> Bool {
       and @uncopied_end == left
       and @rows.rows == copied.rows
   } else {
-    @uncopied_end == old @uncopied_end
+    is_lowered(@uncopied_end, old @uncopied_end, highest)
   }
 
   @rows.clear()
@@ -366,12 +459,22 @@ fn Scan.read_more_backward(edit self, highest: [u8]? = none) -> Bool {
     end_just_after(key, edit @uncopied_end)
   }
 
+  spec first_end = @uncopied_end
+  prove every key: List<u8> {
+    if is_before(key, first_end) {
+      is_before(key, old @uncopied_end) and not (highest is some(high) and high.less(key))
+    }
+  } by {
+    if highest is some(high) { keys.nothing_comes_between(high, key) }
+  }
+
   var side_step: Link? = none
   while @rows.count == 0 {
-    invariant @uncopied_end == old @uncopied_end
-      or (@uncopied_end is some(cut) and is_before(cut, old @uncopied_end))
+    invariant @uncopied_end == first_end
+      or (@uncopied_end is some(cut) and is_before(cut, first_end))
     invariant @rows.count == 0
-      or (is_copy(@rows, @start, old @uncopied_end)
+      or (is_copy(@rows, @start, first_end)
+        and is_copy(@rows, @start, old @uncopied_end)
         and not is_before(@rows.rows[0].key, @uncopied_end))
 
     if @uncopied_end is some(end) and not @start.less(end) { return false }
@@ -386,8 +489,15 @@ fn Scan.read_more_backward(edit self, highest: [u8]? = none) -> Bool {
   true
 }
 
+// Whether the end is as it was, or else just after the highest key, if that's before it.
+spec fn is_lowered(end: [u8]?, was: [u8]?, highest: [u8]?) -> Bool {
+  if highest is some(key) and is_before(key, was) { end == key + [0] } else { end == was }
+}
+
 // Makes this key the last that's before the end, in the memory that the end already has.
 fn end_just_after(key: [u8], edit end: List<u8>?) {
+  claim end == key + [0]
+
   var bytes = end.take() else []
   bytes.clear()
   bytes.extend(key)

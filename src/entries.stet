@@ -559,9 +559,21 @@ inline fn Entries.count_heads_from(self, at: Int, head: u64) -> Position? {
 
   (low, high) = (max(at - few, 0), min(at + few, Int(@count) - 1))
   if at > high or head < @head(low) or @head(high) <= head { return none }
+  proof rows_fit(self)
+  proof heads_rise(self)
   var count = at
-  while @head(count) <= head { count += 1 }
-  while @head(count - 1) > head { count -= 1 }
+  while @head(count) <= head {
+    invariant low <= count <= high
+
+    count += 1
+  }
+
+  while @head(count - 1) > head {
+    invariant low < count <= high and @heads()[count] > head
+
+    count -= 1
+  }
+
   count
 }
 
