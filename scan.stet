@@ -377,20 +377,22 @@ pub Scan is Iterator {
 
 // Reads leaves until one has entries in the range, moves to the first, and returns whether one did.
 // It passes over any keys below `lowest`.
-fn Scan.read_more(edit self, lowest: [u8] = []) -> Bool {
+fn Scan.read_more(edit self, lowest: [u8]? = none) -> Bool {
   proved require not @is_backward and @at == @last
   claim if result {
-    @has_skipped_from(old self, lowest) and @at == 0 and @last == @rows.count - 1
+    @has_moved_on_from(old self) and @at == 0 and @last == @rows.count - 1
   } else {
     @is_still_at(old self) and @has_copied_all()
   }
 
+  claim if result and lowest is some(key) { not @position().less(key) }
   claim if (old self).has_copied_all() { not result }
 
   // It asks each leaf for just the keys that it has yet to pass, from the lowest on.
   spec unpassed = (old self).position() + (if old @has_begun { [0] } else { [] })
   claim before Nodes.copy_rows(_, _, _, first, limit, _) {
-    first == (if unpassed.less(lowest) { lowest } else { unpassed }) and limit == old @end
+    first == (if lowest is some(key) and unpassed.less(key) { key } else { unpassed })
+      and limit == old @end
   }
 
   @rows.clear()
@@ -400,7 +402,7 @@ fn Scan.read_more(edit self, lowest: [u8] = []) -> Bool {
   }
 
   next = if @has_begun { @buffer[..@key_size + 1] } else { @start[..] }
-  start = if next.less(lowest) { lowest } else { next }
+  start = if lowest is some(key) and next.less(key) { key } else { next }
   while @rows.count == 0 {
     invariant @rows.count == 0 or is_copy(@rows, start, @end)
     invariant if old @onward is :nowhere { @onward is :nowhere and @rows.count == 0 }
