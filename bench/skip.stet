@@ -67,6 +67,8 @@ fn Trial.compare(self, index: Index, is_backward: Bool, distance: Int) {
     @key(if is_backward { total - 1 - passed } else { passed })
   })
 
+  // The clock is too coarse to time only a few calls.
+  if keys.size < 20 { return }
   stepped = keys.first_items(200_000 / distance)
   var best = [F64.infinity(); 3]
   for _ in 0..15 {
