@@ -7,6 +7,9 @@
 //
 // Going backward there's no link to follow. The scan notes the key at which its copy began, and
 // searches for whichever leaf now has the keys just below that.
+//
+// A skip searches the rest of the copy. If its key is beyond that, it takes the next copy as a step
+// would, but from that key on.
 
 pub module
 
