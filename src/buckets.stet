@@ -5,7 +5,6 @@
 
 part proofs/buckets
 
-import arrays
 import masks
 
 const bucket_count = 16
@@ -135,7 +134,9 @@ pub inline fn Buckets.of_run(self, first: u16, stop: u16) -> Buckets {
     if @is_exact(heads) and stop <= heads.size { result.is_exact(heads[first..stop]) }
   }
 
-  Buckets { ..self, ends: arrays.map(@ends, end => end.clamp(first, stop) - first) }
+  var run = self
+  for k in 0..bucket_count { run.ends[k] = @ends[k].clamp(first, stop) - first }
+  run
 }
 
 // Neither of these can wrap, since an end is at most the count. Without a guard, they're
