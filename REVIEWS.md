@@ -60,3 +60,90 @@ README.md describes both of these, so they aren't counted as bugs.
 - Four slips in a copy of scan.stet, to see if the changed function's claims would notice. Three
   were still proved: a forward skip that ends the scan where it should search, a step that asks for
   its next copy from a later key, and a `for` that drops every other entry.
+
+## 2027-01-07, at 0f9ad6b
+This second review looked at the background thread, at real limits on requests, and at writers that
+share keys. It found two bugs, both after a limit has stopped some work. Neither loses an entry or
+gives a wrong value. The code hasn't changed since the review above, so its bug is still there.
+
+### Bug 1: a background thread that's started again after a stop never returns
+**Input.** Run this with a default index. The first worker signs off, then the limit stops the
+background thread, and the second worker signs off after it has been started again.
+
+    cores.each(3, thread => {
+      if thread == 2 {
+        limits = tasks.Limits { cpu: :total(50ms) }
+        tasks.isolated(limits: limits, () => blink.maintain(2)) catch _ { blink.maintain(2) }
+      } else {
+        count = if thread == 0 { 1000 } else { 10_000_000 }
+        for n in 0..count { index.put("{thread}/{n.zero_pad(9)}", n) }
+        blink.sign_off()
+      }
+    })
+
+**Right answer.** It returns once both workers have signed off. NOTES.md says that a stopped
+background thread can be started again, that sign-offs count even if they come before it starts,
+and that the count begins again when it *returns*, which the stopped one never did. The caller can't
+pass a smaller number, since no call tells how many sign-offs were counted.
+
+**What it did.** The second `maintain` went on waiting after both sign-offs. The runtime reported
+"Deadlock: every task is waiting for another one", and ended the process with 101, in every run. If
+both workers put 10,000,000 keys, so that the stop comes before either signs off, it ends normally.
+
+### Bug 2: a memory limit can hold a request for 5 s or more, and leave a split unfinished for good
+**Input.** Run this with `STET_MEMORY=20M`.
+
+    index = Index.new(16)
+    for first in 0..100_000_000 by 100 {
+      tasks.isolated(() => for k in first..first + 100 {
+        index.put((k * 7919777 % 1_000_000_007).zero_pad(10), k)
+      }) catch _ { break }
+    }
+
+    for entry in index.scan() { index.remove(entry.key) }
+    blink.maintain(0)
+    Console.print("{index.check()}")
+
+**Right answer.** The last request is stopped promptly, and the emptied index has one leaf and no
+unfinished split. NOTES.md says that if a limit stops a request partway through a change, "the
+chores that it left are still done". README.md lists that as tested.
+
+**What it did.** The last request took 5.0 s, where one that loses no chore takes about 1 ms. The
+log said "the cleanup of a db/blink/src/upkeep.Duty wasn't run: the cleanups that led to it kept
+stopping". The emptied index had 3 leaves and `unfinished_splits: 1`, with memory to spare by then.
+
+- It depends on just where the limit falls, so try others if 20M doesn't show it. Of the 40 limits
+  from 16M to 55M, 19 showed it with nodes of 16, 9 with nodes of 32, 5 with nodes of 64, and none
+  with nodes of 128. **It wasn't seen with the default 500,** in over 700 runs.
+- A background thread doesn't prevent it. An HTTP server on four cores had nodes of 16, `maintain`
+  in `router.background`, and eight clients that put 500 keys in each request. In 3 of 9 runs, with
+  limits from 56M to 84M, a request took 10 to 15 s, and 3 to 35 splits were still unfinished after
+  a clean shutdown.
+- A request's own limit does it too, but only a tiny one. With nodes of 4 and no background thread,
+  put 200 keys and remove them, each call under `tasks.Limits { memory: 4096 }`. That took 35 s, and
+  left 4 empty leaves. With 2048 it took 435 s, and left 52.
+
+### For the owner to decide
+README.md's words allow this, so it isn't counted as a bug.
+
+**Beside a writer, `at_or_below` can give an entry that was never the right one at any moment.** Put
+300 keys "a/…", then "p/1", 300 keys "p/2/…" and 300 keys "z/…", and remove the "p/2/…" ones. One
+thread keeps putting "p/3", removing "p/1", putting "p/1" and removing "p/3", so one of the two is
+always there. Another asks for the entry at or below "p/9". In 34 of 3.5 million calls it got
+neither. So a caller who replaces the price in force, and adds the new one first, can't count on a
+reader finding either. Should the lookup act as if it came at one moment, as `get` does?
+
+### What was tried
+- Up to 255 real threads moved tokens among the same keys of three indexes, by `remove`, `insert`
+  and `put`, beside the checker. No token was lost or doubled, and each emptied index had one leaf.
+- Tens of thousands of requests were stopped by real limits on CPU time and on their own memory,
+  some on four threads at once, with and without the background thread. Only limits of 4 KB or less
+  lost a chore. Indexes were also kept at the process's limit, by purging old keys at each stop.
+- The HTTP server above, with memory to spare, with requests that ran out of CPU time, and at SIGTERM.
+- A writer and the checker beside 32 busy readers on 4 cores. Neither starved, but a call took up to
+  0.1 s.
+- Twelve shapes and orders of 400,000 keys, such as UUIDs, deep paths, falling or converging keys,
+  and a few of 70 KB among short ones. They were searched, given values from both ends of Int, mixed
+  with passing keys, and used as queues of 1 to 499. No kind of call averaged over 1.6 microseconds.
+- A `for` over a scan, followed by its `resume_key()`. The compiler refuses that, so it can't
+  silently resume from the start.
