@@ -1,0 +1,65 @@
+// Looks up the price in force with real threads, while a writer keeps replacing it.
+
+import blink { Index }
+import cores
+
+const lookups = 5_000_000
+
+fn numbered(prefix: Str, count: Int) -> List<Text> {
+  List.filled_by(count, n => "{prefix}{n.zero_pad(3)}")
+}
+
+fn index_of(capacity: blink.Capacity, keys: [Text], removed: [Text]) -> Index {
+  index = Index.new(capacity)
+  for key in keys { index.put(key, 0) }
+  for key in removed { index.remove(key) }
+  index
+}
+
+// The new price is always added before the old one is removed.
+fn replace_price(index: Index) {
+  index.put("p/3", 0)
+  index.remove("p/1")
+  index.put("p/1", 0)
+  index.remove("p/3")
+}
+
+fn look_up(name: Str, index: Index) {
+  start = Clock.monotonic()
+  var wrong = 0
+  for _ in 0..lookups {
+    entry = index.at_or_below("p/9")
+    wrong += Int(entry?.key.utf8() is not (some("p/1") | some("p/3")))
+  }
+
+  took = Clock.monotonic() - start
+  Console.print("{name}: {lookups} lookups take {took}, and {wrong} are wrong")
+  if wrong > 0 { panic("broken: a lookup gives the old price or the new one") }
+  if took > 60s { panic("broken: a lookup finishes promptly beside a writer") }
+}
+
+fn race(name: Str, index: Index) {
+  done = Index.new()
+  cores.each(2, thread => if thread == 0 {
+    look_up(name, index)
+    done.put("", 0)
+  } else {
+    while done.get("") is none {
+      for _ in 0..100 { replace_price(index) }
+    }
+  })
+}
+
+fn main() {
+  with blink.Store = blink.new_store() {
+    small: List<Text> = ["p/0", "p/1", "p/2", "p/2a", "q", "r", "s", "t"]
+    race("nodes of 4", index_of(4, small, small[2..4]))
+    race("with no older price", index_of(4, small, small[2..4] + small[..1]))
+
+    gap = numbered("p/2/", 300)
+    race(
+      "nodes of 500",
+      index_of(500, numbered("a/", 300) + ["p/1"] + gap + numbered("z/", 300), gap),
+    )
+  }
+}
