@@ -1,0 +1,88 @@
+// A lookup at or below a key may read several leaves, but has to act as if it came at one moment.
+
+import concurrency_check { Timing }
+import cores
+import ../backlog { Backlog }
+import ../blink { Index }
+
+with blink.Store = blink.new_store()
+
+const key_count = 12
+
+type Number = Int where 0 <= it < key_count
+type Change = put(Number, u8) | remove(Number) | move(Number, Number)
+type Script = List<Change> where it.size <= 6
+type Request = put(Int, Int) | remove(Int) | at_or_below(Int)
+
+data Answer { entry: (Text, Int)? = none }
+
+fn key_of(n: Int) -> Text { n.zero_pad(2) }
+
+fn perform(index: Index, request: Request) -> Answer {
+  match request {
+    :put(n, value) => index.put(key_of(n), value)
+    :remove(n) => index.remove(key_of(n))
+    :at_or_below(n) => return Answer {
+      entry: index.at_or_below(key_of(n)).map(entry => (entry.key.utf8_lossy(), entry.value)),
+    }
+  }
+
+  Answer {}
+}
+
+fn perform_on_model(edit model: Map<Int, Int>, request: Request) -> Answer {
+  match request {
+    :put(n, value) => model[n] = value
+    :remove(n) => _ = model.swap_remove(n)
+    :at_or_below(n) => return Answer {
+      entry: model.keys().filter(key => key <= n).max().map(key => (key_of(key), model[key])),
+    }
+  }
+
+  Answer {}
+}
+
+// A move adds its new key before it removes the old, and then moves back in the same way.
+fn requests_of(script: Script) -> List<Request> {
+  var requests = List<Request>()
+  for change in script {
+    match change {
+      :put(n, value) => requests.push(:put(n, value))
+      :remove(n) => requests.push(:remove(n))
+      :move(from, to) => requests.extend([:put(to, 1), :remove(from), :put(from, 2), :remove(to)])
+    }
+  }
+
+  requests
+}
+
+test "a lookup's answer is right for some moment during the call" (
+  script: Script,
+  kept: Number,
+  asked: Number,
+  defers_chores: Bool,
+) {
+  index = Index.new(4)
+  for n in 0..key_count { index.put(key_of(n), 0) }
+
+  // The emptied leaves then stay, and a lookup has to pass them.
+  if defers_chores { _ = Backlog.open() }
+  for n in 0..key_count {
+    if n != kept { index.remove(key_of(n)) }
+  }
+
+  threads = [requests_of(script), List.filled(8, Request.at_or_below(asked))]
+  calls = concurrency_check.merge(simulate(only: [], () => cores.map(threads, requests => {
+    requests.map(
+      request => concurrency_check.call(request, Timing {}, step => perform(index, step))
+    )
+  })))
+
+  violation = concurrency_check.find_violation(
+    Map.of_pairs([(Int(kept), 0)]),
+    calls,
+    (edit model, call) => { call.result == perform_on_model(edit model, call.request) },
+  )
+
+  expect violation is none
+}
