@@ -16,8 +16,8 @@ The owner has settled the earlier questions, and README.md states them under "Li
 3. A scan misses no key that stayed ahead of it in its range, in either direction and after any turn,
    except those that a skip was asked to pass. A skip never stops short of its key, and passes over
    no key at or beyond it that stayed, whatever splits and merges happen meanwhile.
-   The lookup at or below a key gives an entry that was there during the call, and passes over no
-   nearer key that was there throughout.
+   The lookup at or below a key acts as if it came at one moment: its answer, even none, is the right
+   one for some moment during the call.
 4. Leaves merge only when their contents fit in one, and no split or merge loses, repeats or changes
    an entry.
 5. Threads never deadlock: locks are always taken in one fixed order.
@@ -59,5 +59,6 @@ The owner has settled the earlier questions, and README.md states them under "Li
 - Reading backward costs at most about twice what reading forward does, and the lookup at or below a
   key about two searches. A skip over a few entries costs about what stepping does, and any skip at
   most about a new scan and its first step. The lookup and a skip may cost more where they cross
-  empty leaves. None of them waits for the background thread.
+  empty leaves. The lookup starts again if a writer adds a key between its answer and its own key
+  meanwhile, and now and then for one just above. None of them waits for the background thread.
 - Using an index with another store than its own panics.

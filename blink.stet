@@ -84,11 +84,11 @@ pub fn Index.get(self, key: [u8]) -> Int? uses Nodes {
   @tree.get(key)
 }
 
-// Returns the entry with the greatest key that isn't above this one. Beside writers, that entry was
-// there at some moment during the call, and no nearer key was there throughout.
+// Returns the entry with the greatest key that isn't above this one. Beside writers, the answer is
+// the right one for some moment during the call, as a search's is.
 pub fn Index.at_or_below(self, key: [u8]) -> Entry? uses Nodes {
-  // Both steps only read, so it shares its locks with other readers.
-  claim never uses Nodes except [Nodes.find_last_child, Nodes.last_entry]
+  // These steps only read, so it shares its locks with other readers.
+  claim never uses Nodes except [Nodes.find_last_child, Nodes.last_entry, Nodes.has_had_nothing]
 
   row = try @tree.at_or_below(key)
   Entry { key: take row.key, value: row.value }

@@ -26,8 +26,9 @@ internal data Child { link: Link, level: Size }
 // A branch's last child that begins within a limit, and whether it's also the branch's first.
 internal data LastChild { link: Link, level: Size, is_first: Bool }
 
-// A leaf's last entry within a limit. If it has none, this has the key at which the leaf begins.
-internal type Last = entry(Row) | none_from(List<u8>)
+// A leaf's last entry within a limit. If it has none, this has the key at which the leaf begins,
+// and its count of arrivals.
+internal type Last = entry(Row) | none_from(List<u8>, Int)
 
 // What to do about an entry that already has the key.
 internal type IfPresent = keep | replace
@@ -82,7 +83,10 @@ internal port Nodes {
 
   last_entry(shelf: Int, link: Link, limit: Limit) readonly -> Visit<Last>
     claim if result is :done(:entry(row)) { limit.admits(row.key) }
-    claim if result is :done(:none_from(low)) { limit.admits(low) }
+    claim if result is :done(:none_from(low, _)) { limit.admits(low) }
+
+  // Whether the leaf is still there, and nothing up to the key has arrived since it had this count.
+  has_had_nothing(shelf: Int, link: Link, key: [u8], arrivals: Int) readonly -> Bool
 
   // Copies a leaf's last entries in the range, and lowers the end to leave out what that covered.
   // The start has to be below the end.
@@ -340,7 +344,8 @@ pub Shelf is Nodes {
         :entry(row) => any at in 0..leaf.rows().size {
           leaf.has_within(limit, at + 1) and row == leaf.rows()[at]
         }
-        :none_from(low) => leaf.has_within(limit, 0) and low == leaf.low
+        :none_from(low, arrivals) =>
+          leaf.has_within(limit, 0) and low == leaf.low and arrivals == leaf.arrivals.count
       }
     }
 
@@ -349,10 +354,16 @@ pub Shelf is Nodes {
 
     leaf = @nodes.get(link) else return :start_over
     match leaf.find_last(limit) {
-      :here(0) => :done(:none_from(leaf.low))
+      :here(0) => :done(:none_from(leaf.low, leaf.arrivals.count))
       :here(count) => :done(:entry(leaf.row(count - 1)))
       :beyond(right) => :go_to(right)
     }
+  }
+
+  fn has_had_nothing(self, _shelf: Int, link: Link, key: [u8], arrivals: Int) -> Bool {
+    claim result == (@nodes.get(link) is some(leaf) and leaf.arrivals.are_above(key, arrivals))
+
+    @nodes.get(link) is some(leaf) and leaf.arrivals.are_above(key, arrivals)
   }
 
   fn copy_last_rows(

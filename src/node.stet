@@ -7,6 +7,7 @@
 // that range and a merge takes in the neighbor's, so `low` never changes. That's why a thread with
 // an outdated link only ever has to step to the right.
 
+import ./arrivals { Arrivals }
 import ./entries { Entries, Purpose, Spot }
 import ./keys { Limit }
 import ./link { Link }
@@ -39,6 +40,7 @@ pub type Node {
   // This is none for the last node of a level, whose range has no upper limit.
   pub readonly right: Neighbor? = none,
   pub readonly low: List<u8> = [],
+  pub readonly arrivals: Arrivals = Arrivals.new(),
 } where 4 <= capacity <= max_capacity
   // The keys can be read back, strictly increase, and are all in the node's range.
   claim @entries.is_valid()
@@ -47,6 +49,9 @@ pub type Node {
   claim @level == 0 or every row in @entries.rows { row.key != @low }
   claim @entries.count + Int(@level > 0) <= @capacity
 
+  // No change gets past a lookup that asks about the arrivals since it was here.
+  claim every method { @admits_changes_since(old self) }
+
 spec fn is_below(key: [u8], right: Neighbor?) -> Bool {
   if right is some(neighbor) { key.less(neighbor.low) } else { true }
 }
@@ -54,6 +59,31 @@ spec fn is_below(key: [u8], right: Neighbor?) -> Bool {
 pub spec fn Node.rows(self) -> [Row] { @entries.rows }
 
 pub spec fn Node.covers(self, key: [u8]) -> Bool { not key.less(@low) and is_below(key, @right) }
+
+// Whether the node has no entry at or below the key.
+spec fn Node.is_clear_up_to(self, key: [u8]) -> Bool {
+  every row in @rows() { key.less(row.key) }
+}
+
+// Whether the node has the same part of the range up to the key as the other.
+spec fn Node.has_range_of(self, other: Node, key: [u8]) -> Bool {
+  @low == other.low
+    and (@right == other.right or (is_below(key, @right) and is_below(key, other.right)))
+}
+
+// Whether the arrivals are only said to be above a key if they were before this change too, and it
+// has neither moved the range up to that key nor put a first entry there.
+spec fn Node.admits_changes_since(self, was: Node) -> Bool {
+  was.arrivals.count <= @arrivals.count and every key: List<u8> {
+    every seen in 0..=was.arrivals.count {
+      if @arrivals.are_above(key, seen) {
+        was.arrivals.are_above(key, seen)
+          and @has_range_of(was, key)
+          and (@is_clear_up_to(key) or not was.is_clear_up_to(key))
+      }
+    }
+  }
+}
 
 // The value that the key has in this node.
 pub spec fn Node.lookup(self, key: [u8]) -> Int? { value_of(@rows(), key) }
@@ -332,6 +362,7 @@ pub inline fn Node.insert(edit self, at: Int, key: [u8], value: Int) {
     panic("a node that's split off begins above its parent")
   }
 
+  if at == 0 { @arrivals.note(key) }
   @entries.insert(at, key, value)
   @after_newest = u16(at + 1)
   proof rows.one_key_differs(@rows(), (old self).rows(), at)
@@ -411,6 +442,7 @@ pub fn Node.split(edit self, key: [u8], link: Link) -> Node {
     first_child = Link.from_int(@remove(kept))
   }
 
+  @arrivals.note(low)
   entries = @entries.split_off(kept)
   right = replace(edit @right, Neighbor { low, link })
   upper = Node { level: @level, low, right, capacity: @capacity, first_child, entries }
@@ -431,6 +463,7 @@ pub fn Node.absorb(edit self, upper: Node) {
     @entries.insert(@entries.count, upper.low, upper.child(0).to_int())
   }
 
+  @arrivals.note(upper.low)
   @entries.append(upper.entries)
   @right = upper.right
 }

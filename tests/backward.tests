@@ -84,6 +84,18 @@ test "a lookup takes a search's locks, or at most twice those if it has to leave
   }
 }
 
+test "a lookup only looks again at the leaves that it passed, and once if they haven't changed" {
+  index = index_of(up_to(60))
+  stall_the_background()
+  for n in 10..50 { index.remove(key_of(n)) }
+  expect index.at_or_below(key_of(9))?.value == 9 and Nodes.has_had_nothing never called
+
+  before = Nodes.last_entry.calls.size
+  expect index.at_or_below(key_of(49))?.value == 9
+  passed = Nodes.last_entry.calls.size - before - 1
+  expect passed > 1 and Nodes.has_had_nothing.calls.size == passed
+}
+
 fn values(take rows: Scan) -> List<Int> { (take rows).map(found => found.value) }
 
 // Advances the scan so many times, or until it ends, and returns the keys.

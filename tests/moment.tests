@@ -4,6 +4,7 @@ import concurrency_check { Timing }
 import cores
 import ../backlog { Backlog }
 import ../blink { Index }
+import ../shelves { Nodes }
 
 with blink.Store = blink.new_store()
 
@@ -85,4 +86,35 @@ test "a lookup's answer is right for some moment during the call" (
   )
 
   expect violation is none
+}
+
+test "a key that comes and goes just above a lookup's own doesn't make it start over" {
+  index = Index.new(4)
+  for n in 0..key_count { index.put(key_of(n), 0) }
+  _ = Backlog.open()
+  for n in 1..key_count { index.remove(key_of(n)) }
+  for key in ["za", "zb"] { index.put(key, 0) }  // These keep the last leaf from merging.
+
+  // A leaf only keeps its lowest arrival once it has had many.
+  for _ in 0..300 { come_and_go(index) }
+  simulate(
+    only: [],
+    () => cores.each(
+      2,
+      thread => for _ in 0..10 {
+        if thread == 0 {
+          come_and_go(index)
+        } else {
+          expect index.at_or_below("y")?.key.utf8() == "00"
+        }
+      },
+    ),
+  )
+
+  expect Nodes.has_had_nothing called and Nodes.has_had_nothing never returned false
+}
+
+fn come_and_go(index: Index) {
+  index.put("z", 0)
+  index.remove("z")
 }
