@@ -78,3 +78,28 @@ test "wherever a writer or the background thread is stopped, no chore is lost" (
   expect_settled(index)
   expect index.scan().map(entry => entry.value) == numbers[..kept].sorted()
 }
+
+type Workers = Int where 1 <= it <= 3
+
+test "wherever the background thread is stopped, each sign-off counts until it returns" (
+  workers: Workers,
+  signs_off_first: Bool,
+) {
+  index = Index.new(4)
+  if signs_off_first { blink.sign_off() }
+  simulate(
+    only: [:task_panic],
+    () => tasks.all(
+      () => expect tasks.within(1m, () => until_done(() => blink.maintain(workers))) is :whole(_),
+      () => for worker in Int(signs_off_first)..workers {
+        // The last worker's chores are still waiting when it signs off.
+        _ = tasks.sleep(1s)
+        for n in 0..5 { index.put(key_of(5 * worker + n), n) }
+        blink.sign_off()
+      },
+    ),
+  )
+
+  expect_settled(index)
+  expect tasks.within(1m, () => blink.maintain(1)) is :cut_short(_)
+}
