@@ -44,7 +44,8 @@ The owner has settled the earlier questions, and README.md states them under "Li
 - If a limit or a panic stops a request partway through a change, the change has been made or not,
   and the chores that it left are still done. A background thread that's stopped can be started again.
 - A store has at most one background thread, and a second call of `maintain` meanwhile panics.
-  Sign-offs count even if they come before it starts, and the count begins again when it returns.
+  Sign-offs count even if they come before it starts. They survive a stop, even one during its last
+  chores, and the count only begins again when it returns.
   `run_threads` counts only its own workers' sign-offs, and leaves none behind.
 - A scan that has ended stays ended unless it's turned. Its resume point still leads to keys that are
   added beyond its last one.

@@ -14,27 +14,40 @@ internal port Backlog {
   offer(tree: Tree, chore: Chore) -> Bool
   next() -> Job?
 
-  // Starts to accept chores, and returns what to wait on. Returns none if it had already started.
+  // Starts a background thread's shift, and returns what to wait on. Returns none if there's
+  // already such a thread.
   open() -> tasks.Notify?
+
+  // Accepts no more chores, so that the background thread can finish the last ones.
   close()
+
+  // The first ends the shift of a thread that returns, and the second that of one that was stopped.
+  end_shift()
+  abandon_shift()
+
   sign_off()
   forget_sign_offs()
   is_empty() readonly -> Bool
   sign_offs() readonly -> Int
 }
 
+// What the background thread is doing.
+type State = absent | accepting | finishing
+
 internal locked type Queue {
   changed: tasks.Notify,
-  is_open: Bool = false,
+  state: State = :absent,
   waiting: Deque<Job> = Deque(),
   sign_offs: Int = 0,
 } where waiting.size <= max_waiting
+  // Only these two take back a sign-off.
+  claim every method except [end_shift, forget_sign_offs] { @sign_offs >= old @sign_offs }
 
 internal fn Queue.new() -> Queue { Queue { changed: tasks.Notify.new() } }
 
 pub Queue is Backlog {
   fn offer(edit self, tree: Tree, chore: Chore) -> Bool {
-    if not @is_open or @waiting.size == max_waiting { return false }
+    if @state is not :accepting or @waiting.size == max_waiting { return false }
     if @waiting.is_empty() { @changed.wake_all() }
     @waiting.push_back(Job { tree, chore })
     true
@@ -43,10 +56,16 @@ pub Queue is Backlog {
   fn next(edit self) -> Job? { @waiting.pop_front() }
 
   fn open(edit self) -> tasks.Notify? {
-    if replace(edit @is_open, true) { none } else { @changed }
+    if @state is not :absent { return none }
+    @state = :accepting
+    @changed
   }
 
-  fn close(edit self) { @is_open = false }
+  fn close(edit self) { @state = :finishing }
+
+  fn end_shift(edit self) { (@state, @sign_offs) = (:absent, 0) }
+
+  fn abandon_shift(edit self) { @state = :absent }
 
   fn sign_off(edit self) {
     @sign_offs += 1

@@ -20,7 +20,7 @@ pub fn Duty.new(tree: Tree, take chore: Chore) -> Duty { Duty { tree, chore } }
 pub fn Duty.release(take self) { @cancel_cleanup() }
 
 // The background thread's hold on the backlog, which ends even if the thread is stopped.
-unique type Shift {} cleanup end_shift()
+unique type Shift {} cleanup abandon_shift()
 
 // Leaves the chores to the background thread, or does them now if it's absent or far behind.
 pub fn hand_over(take duties: List<Duty>) {
@@ -35,18 +35,28 @@ pub fn hand_over(take duties: List<Duty>) {
 
 // The background thread's loop.
 pub fn maintain(workers: Size) {
+  // The count only begins again once nothing is left to do, and never after a stop.
+  claim never uses Backlog.forget_sign_offs
+  claim before Backlog.end_shift() { Backlog.close called and last finish_next returned false }
+
   changed = Backlog.open() else panic("a store has only one background thread")
-  _shift = Shift {}
+  shift = Shift {}
   while Backlog.sign_offs() < workers and tasks.yield_now() {
     if finish_next() { continue }
     _ = tasks.sleep(nap)
     _ = changed.wait_until(() => not Backlog.is_empty() or Backlog.sign_offs() >= workers)
   }
+
+  Backlog.close()
+  while finish_next() {}
+  Backlog.end_shift()
+  shift.cancel_cleanup()
 }
 
-fn end_shift() {
-  Backlog.close()
-  Backlog.forget_sign_offs()
+fn abandon_shift() {
+  claim never uses Backlog.end_shift
+
+  Backlog.abandon_shift()
   while finish_next() {}
 }
 
