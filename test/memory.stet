@@ -65,7 +65,73 @@ fn use_tiny_requests() {
   }
 }
 
+// Who does the chores that stopped requests have left.
+table Heir {
+  later_writer
+  running_background
+  restarted_background
+}
+
+data Trial { capacity: blink.Capacity, keys: Int, padding: Int, memory: Int, heir: Heir }
+
+// Has a request of its own change each key, and then leaves the chores to the heir.
+fn Trial.change_each(self, index: Index, change: concurrent fn([u8])) {
+  limits = tasks.Limits { memory: @memory }
+  padding = "x".repeat(@padding)
+  keys = List.filled_by(@keys, n => "{padding}{(n * 37 % @keys).zero_pad(4)}")
+  match @heir {
+    :later_writer => {
+      for key in keys { _ = is_stopped(limits, () => change(key)) }
+
+      // This change leaves no chore of its own.
+      if index.scan().next() is some(first) { index.put(first.key, 1) } else { index.remove("") }
+    }
+    :running_background => blink.run_threads(1, _ => {
+      for key in keys { _ = is_stopped(limits, () => change(key)) }
+      start = Clock.monotonic()
+      while index.check().unfinished_splits > 0 and tasks.sleep(1ms) is :woke {
+        insist(Clock.monotonic() - start < 10s, "the background thread doesn't wait for a writer")
+      }
+    })
+    :restarted_background => {
+      // It's the background thread that has the limit, and it starts with chores waiting.
+      _ = tasks.all(
+        () => if is_stopped(limits, () => blink.maintain(1)) { blink.maintain(1) },
+        () => {
+          _ = tasks.sleep(1ms)
+          for key in keys { change(key) }
+          blink.sign_off()
+        },
+      )
+    }
+  }
+}
+
+fn Trial.run(self) {
+  with blink.Store = blink.new_store() {
+    index = Index.new(@capacity)
+    @change_each(index, key => _ = index.put(key, 0))
+    insist(index.check().unfinished_splits == 0, "each split is finished")
+
+    @change_each(index, key => _ = index.remove(key))
+    remove_all(index)
+    insist_bare(index)
+  }
+}
+
+// The limits go up in steps that are small enough to stop a request at each place that allocates.
+fn try_many_limits() {
+  for (capacity, keys, padding) in [(4, 60, 0), (16, 200, 1000), (500, 1200, 0), (4, 30, 100_000)] {
+    var memory = 0
+    while memory < 16_000 + 20 * padding {
+      for heir in Heir.all { Trial { capacity, keys, padding, memory, heir }.run() }
+      memory += max(256, memory / 4)
+    }
+  }
+}
+
 fn main() {
+  try_many_limits()
   use_tiny_requests()
 
   // The process's limit can only be lowered.
