@@ -35,7 +35,10 @@ internal type IfPresent = keep | replace
 
 internal type Stored = added | was_present(Int) | no_room
 
-internal data Removed { value: Int, may_merge: Bool }
+internal data Removed { value: Int, leaf: Link, may_merge: Bool }
+
+// A node's level, and the key at which its range begins.
+internal data Address { level: Size, low: List<u8> }
 
 // A child of a branch, and the children that the branch lists on either side of it.
 internal data Family { parent: Link, left: Link?, child: Link, right: Link? }
@@ -123,6 +126,7 @@ internal port Nodes {
   // Puts a new branch in the root's slot, and returns the old root, which has to become `child`.
   raise_root(shelf: Int, root: Link, child: Link) -> Node
 
+  address_of(shelf: Int, link: Link) readonly -> Address?
   find_family(shelf: Int, parent: Link, child_level: Size, key: [u8]) readonly -> Visit<Family>
   outline(shelf: Int, link: Link) readonly -> Outline?
 
@@ -272,7 +276,7 @@ pub Shelf is Nodes {
 
     if not spot.is_present { return :done(none) }
     value = leaf.remove(spot.at)
-    :done(Removed { value, may_merge: leaf.is_due_for_merge() })
+    :done(Removed { value, leaf: link, may_merge: leaf.is_due_for_merge() })
   }
 
   fn copy_rows(
@@ -445,6 +449,11 @@ pub Shelf is Nodes {
   fn raise_root(edit self, _shelf: Int, root: Link, child: Link) -> Node {
     edit node = @nodes.at(root)
     replace(edit node, Node.branch(node.level + 1, node.capacity, child))
+  }
+
+  fn address_of(self, _shelf: Int, link: Link) -> Address? {
+    node = try @nodes.get(link)
+    Address { level: node.level, low: node.low }
   }
 
   fn find_family(self, _shelf: Int, parent: Link, child_level: Size, key: [u8]) -> Visit<Family> {

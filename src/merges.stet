@@ -12,11 +12,12 @@ type Attempt =
   | outdated  // The nodes have changed since they were picked.
   | merged(Merged)
 
-// `seam` is the key at which the right node began.
-data Merged { seam: List<u8>, is_parent_sparse: Bool }
+// If the two were branches, `seam` is the child that the right one began with.
+data Merged { node: Link, seam: Link?, is_parent_sparse: Bool }
 
-// Tries one merge of the node that has this key, and adds whatever should be tried next.
-pub fn merge_near(tree: Tree, level: Size, key: [u8], edit duties: List<Duty>) {
+// Tries one merge of a node, which is on this level and begins at this key. It adds whatever should
+// be tried next.
+pub fn merge_near(tree: Tree, link: Link, level: Size, key: [u8], edit duties: List<Duty>) {
   family =
     tree.visit(level + 1, key, parent => Nodes.find_family(parent.shelf(), parent, level, key))
 
@@ -26,19 +27,24 @@ pub fn merge_near(tree: Tree, level: Size, key: [u8], edit duties: List<Duty>) {
     attempt = try_merge(family.parent, family.child, right)
   }
 
-  if attempt is :not_needed { return }
-  duties.push(Duty.new(tree, Chore { level, key, task: :merge }))
+  match attempt {
+    :not_needed => {}
+    :outdated => try_later(tree, link, edit duties)
+    :merged(merged) => {
+      try_later(tree, merged.node, edit duties)
 
-  if attempt is :merged(merged) {
-    // The children on either side of the seam have just become siblings.
-    if level > 0 {
-      duties.push(Duty.new(tree, Chore { level: level - 1, key: merged.seam, task: :merge }))
-    }
-
-    if merged.is_parent_sparse and family.parent != tree.root {
-      duties.push(Duty.new(tree, Chore { level: level + 1, key, task: :merge }))
+      // The children on either side of the seam have just become siblings.
+      if merged.seam is some(child) { try_later(tree, child, edit duties) }
+      if merged.is_parent_sparse and family.parent != tree.root {
+        try_later(tree, family.parent, edit duties)
+      }
     }
   }
+}
+
+// Adds the chore of trying to merge this node.
+pub fn try_later(tree: Tree, link: Link, edit duties: List<Duty>) {
+  duties.push(Duty.new(tree, Chore { link, task: :merge }))
 }
 
 fn try_merge(parent: Link, left: Link, right: Link) -> Attempt {
@@ -71,7 +77,8 @@ fn merge_under_locks(parent: Link, left: Link, right: Link) -> Attempt {
     is_parent_sparse = Nodes.unlink(parent.shelf(), parent, left, right) else return :outdated
     upper = Nodes.take_out(right.shelf(), right)
     Nodes.absorb(left.shelf(), left, upper)
-    :merged(Merged { seam: upper.low, is_parent_sparse })
+    seam = if upper.level > 0 { upper.child(0) } else { none }
+    :merged(Merged { node: left, seam, is_parent_sparse })
   }
 }
 

@@ -13,14 +13,14 @@ import ../shelves { IfPresent, Nodes, Stored, Visit }
 // The root is always a branch, and stays in its slot as the tree grows.
 pub data Tree { id: TreeId, root: Link, capacity: Capacity }
 
-// Work on the node of that level whose range has the key. If it's urgent, it can't wait for the
-// background thread.
-pub data Chore { level: Size, key: List<u8>, task: Task, is_urgent: Bool = false }
+// Work on one node. If it's urgent, it can't wait for the background thread.
+//
+// It has no key, since a thread that's over its limit could be stopped while it copied one. If the
+// link leads nowhere, the node has been merged away, and whoever did that has taken on the rest.
+pub data Chore { link: Link, task: Task, is_urgent: Bool = false }
 
 pub type Task =
-  // The node begins at the key, and is only reached sideways so far. A merge only takes a node that
-  // its parent lists, so if the link leads nowhere, this has been done already.
-  | finish_split(Link)
+  | finish_split  // The node is only reached sideways so far.
   | merge
 
 pub fn Tree.new(capacity: Capacity) -> Tree {
@@ -170,7 +170,7 @@ pub fn Tree.remove(self, key: [u8], edit duties: List<Duty>) -> Int? {
 
   removed = try @visit(0, key, leaf => Nodes.remove(leaf.shelf(), leaf, key))
   if removed.may_merge {
-    duties.push(Duty.new(self, Chore { level: 0, key, task: :merge }))
+    duties.push(Duty.new(self, Chore { link: removed.leaf, task: :merge }))
   }
 
   removed.value
@@ -336,9 +336,7 @@ fn Tree.make_room(self, link: Link, level: Size, key: [u8]) -> Chore? {
       return none
     }
 
-    upper = Nodes.split(shelf, link, key, new_link)
-    chore = Chore { level, key: upper.low, task: :finish_split(new_link) }
-    _ = Nodes.add(new_shelf, @id, upper)
-    chore
+    _ = Nodes.add(new_shelf, @id, Nodes.split(shelf, link, key, new_link))
+    Chore { link: new_link, task: :finish_split }
   }
 }

@@ -4,6 +4,7 @@ import tasks
 import ./merges
 import ./tree { Chore, Tree }
 import ../backlog { Backlog }
+import ../shelves { Nodes }
 
 // Waking the background thread costs a writer a system call. So it rests this long before it asks
 // to be woken, and under load it finds new chores waiting instead.
@@ -14,7 +15,7 @@ const nap = 200us
 // allow(may-not-terminate): `finish` releases each duty, so it never runs this cleanup itself.
 pub unique type Duty { tree: Tree, pub readonly chore: Chore } cleanup finish_chore(tree, chore)
 
-pub fn Duty.new(tree: Tree, take chore: Chore) -> Duty { Duty { tree, chore } }
+pub fn Duty.new(tree: Tree, chore: Chore) -> Duty { Duty { tree, chore } }
 
 // Ends the duty, once its chore is done or has been passed on.
 pub fn Duty.release(take self) { @cancel_cleanup() }
@@ -73,16 +74,21 @@ pub fn finish_chore(tree: Tree, chore: Chore) { finish([Duty.new(tree, chore)]) 
 pub fn finish(take duties: List<Duty>) {
   var pending = take duties
   while pending.pop() is some(duty) {
-    (tree, chore) = (duty.tree, duty.chore)
-    match chore.task {
-      :finish_split(link) => {
-        // Until now the new node has kept its neighbors from merging, and couldn't merge itself.
-        pending.push(Duty.new(tree, Chore { level: chore.level, key: chore.key, task: :merge }))
-        tree.add_to_parent(chore.level, chore.key, link, edit pending)
-      }
-      :merge => merges.merge_near(tree, chore.level, chore.key, edit pending)
-    }
-
+    perform(duty.tree, duty.chore, edit pending)
     duty.release()
+  }
+}
+
+// Does one chore, and adds those that it leads to.
+fn perform(tree: Tree, chore: Chore, edit pending: List<Duty>) {
+  link = chore.link
+  address = Nodes.address_of(link.shelf(), link) else return
+  match chore.task {
+    :finish_split => {
+      // Until now the new node has kept its neighbors from merging, and couldn't merge itself.
+      merges.try_later(tree, link, edit pending)
+      tree.add_to_parent(address.level, address.low, link, edit pending)
+    }
+    :merge => merges.merge_near(tree, link, address.level, address.low, edit pending)
   }
 }

@@ -41,6 +41,10 @@ fn put_off(take duties: List<Duty>) -> List<Chore> {
   chores
 }
 
+fn low_of(chore: Chore) -> List<u8> {
+  Nodes.address_of(chore.link.shelf(), chore.link)?.low else panic("the node has just been made")
+}
+
 fn Tree.node_for(self, level: Size, n: Int) -> Link { @descend(level, key_of(n)) }
 
 fn Tree.family_of(self, n: Int) -> Family {
@@ -95,7 +99,7 @@ test "a search steps sideways from a branch that has split" {
     _ = tree.put(key_of(n), n, :keep, edit duties)
     for chore in put_off(take duties) {
       var ignored = List<Duty>()
-      if chore.task is :finish_split(link) { tree.add_to_parent(0, chore.key, link, edit ignored) }
+      tree.add_to_parent(0, low_of(chore), chore.link, edit ignored)
       _ = put_off(take ignored)
     }
   }
@@ -115,11 +119,11 @@ test "a search steps sideways from a branch that has split" {
 
 test "finishing a split again changes nothing, whatever has become of its node" {
   tree = Tree.new(4)
-  var splits = List<Chore>()
+  var splits = List<(List<u8>, Link)>()
   for n in 0..60 {
     var duties = List<Duty>()
     _ = tree.put(key_of(n), n, :keep, edit duties)
-    splits.extend(duties.map(duty => duty.chore))
+    splits.extend(duties.map(duty => (low_of(duty.chore), duty.chore.link)))
     upkeep.finish(take duties)
   }
 
@@ -127,10 +131,9 @@ test "finishing a split again changes nothing, whatever has become of its node" 
   tree.drop_range(20, 40)
   shape = checker.check(tree)
   stores = Nodes.store.calls.size
-  for split in splits {
+  for (low, link) in splits {
     var duties = List<Duty>()
-    :finish_split(link) = split.task else panic("a put only leaves splits")
-    tree.add_to_parent(0, split.key, link, edit duties)
+    tree.add_to_parent(0, low, link, edit duties)
   }
 
   expect splits.size > 15 and Nodes.store.calls.size == stores and checker.check(tree) == shape
@@ -152,7 +155,7 @@ test "a merge is called off if its nodes fill up just before it locks them" {
   tree.add(0, 7)
   Nodes.outline.answer_next(Outline { count: 1, capacity: 4, right: tree.node_for(0, 6) })
   Nodes.outline.answer_next(Outline { count: 1, capacity: 4, right: none })
-  upkeep.finish_chore(tree, Chore { level: 0, key: [], task: :merge })
+  upkeep.finish_chore(tree, Chore { link: tree.node_for(0, 0), task: :merge })
   expect checker.check(tree).leaves == 2 and Nodes.absorb never called
 }
 
@@ -175,7 +178,7 @@ test "a merge is called off if a split of their parent has come between its node
 
     parent = each(tree.root, tree.family_of(8).parent, new_family.parent)
     Nodes.find_family.answer_next(:done(Family { ..family, parent }))
-    upkeep.finish_chore(tree, Chore { level: 0, key: key_of(11).into_bytes(), task: :merge })
+    upkeep.finish_chore(tree, Chore { link: family.child, task: :merge })
     expect checker.check(tree) succeeds
     expect Nodes.absorb never called
   })
