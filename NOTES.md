@@ -24,6 +24,8 @@ The owner has settled the earlier questions, and README.md states them under "Li
 6. Locks are few and brief: a search, a lookup or a scan in either direction holds one at a time and
    shares it with other readers, and nobody queues at the root.
 7. The checker accepts every state that threads can see, and rejects a broken tree.
+8. Wherever a request or the background thread is stopped, and by whichever limit, no chore and no
+   sign-off is lost.
 
 ## Other rules that a user would notice
 - Keys sort byte by byte. The empty key is a key, and a scan whose end isn't above its start is empty.
@@ -42,7 +44,13 @@ The owner has settled the earlier questions, and README.md states them under "Li
 - A writer does the background thread's work itself if there's no such thread, if 32 chores are
   waiting, or if it splits a node that it reached by a side step.
 - If a limit or a panic stops a request partway through a change, the change has been made or not,
-  and the chores that it left are still done. A background thread that's stopped can be started again.
+  and the request ends promptly. The background thread does the chores that it left. If there's none,
+  they're done as the request ends, or if memory is short then, by the next `put`, `insert` or
+  `remove` in the store that has some to spare. A background thread that's stopped can be started
+  again, and its chores are treated in the same way.
+- A writer has memory to spare unless it has used up a limit of its own, or four fifths of the
+  process's limit is in use. The process's limit isn't held against the task that made the store,
+  which is usually main. The background thread takes on such chores however short memory is.
 - A store has at most one background thread, and a second call of `maintain` meanwhile panics.
   Sign-offs count even if they come before it starts. They survive a stop, even one during its last
   chores, and the count only begins again when it returns.

@@ -1,11 +1,17 @@
 // The chores that are waiting for the background thread. Its lock is never held with a node's.
 
+import runtime
+import serving
 import tasks
 import ./src/tree { Chore, Tree }
 
 // With this many waiting, a writer does its own chores. Each unfinished split can cost a search a
 // side step, so writers mustn't get far ahead of the background thread.
 internal const max_waiting = 32
+
+// Memory is short once this much of the process's limit is in use. At about 82 percent, the runtime
+// begins to stop a request that makes a shared value grow.
+const tight_percent = 80
 
 internal data Job { tree: Tree, chore: Chore }
 
@@ -29,6 +35,11 @@ internal port Backlog {
   forget_sign_offs()
   is_empty() readonly -> Bool
   sign_offs() readonly -> Int
+  has_thread() readonly -> Bool
+
+  // Whether the caller can take on more work without being stopped for memory at once. It's asked
+  // through this port so that a writer needs no other.
+  has_memory_to_spare() readonly -> Bool
 }
 
 // What the background thread is doing.
@@ -36,6 +47,9 @@ type State = absent | accepting | finishing
 
 internal locked type Queue {
   changed: tasks.Notify,
+
+  // The unit of work that made the store. That's usually main, which no limit stops.
+  owner: tasks.UnitId,
   state: State = :absent,
   waiting: Deque<Job> = Deque(),
   sign_offs: Int = 0,
@@ -43,7 +57,9 @@ internal locked type Queue {
   // Only these two take back a sign-off.
   claim every method except [end_shift, forget_sign_offs] { @sign_offs >= old @sign_offs }
 
-internal fn Queue.new() -> Queue { Queue { changed: tasks.Notify.new() } }
+internal fn Queue.new(changed: tasks.Notify) -> Queue {
+  Queue { changed, owner: tasks.current_unit() }
+}
 
 pub Queue is Backlog {
   fn offer(edit self, tree: Tree, chore: Chore) -> Bool {
@@ -77,4 +93,11 @@ pub Queue is Backlog {
   fn is_empty(self) -> Bool { @waiting.is_empty() }
 
   fn sign_offs(self) -> Int { @sign_offs }
+
+  fn has_thread(self) -> Bool { @state is not :absent }
+
+  fn has_memory_to_spare(self) -> Bool {
+    if runtime.read(:memory_left) == 0 { return false }
+    tasks.current_unit() == @owner or not serving.lasts_past(tight_percent, 0)
+  }
 }

@@ -4,6 +4,7 @@
 pub module
 
 import cores
+import tasks
 import ./src/checker
 import ./src/merges
 import ./src/node
@@ -11,7 +12,7 @@ import ./backlog { Backlog, Queue }
 import ./scan
 import ./shelves { Nodes, Shelf }
 import ./src/tree { Tree }
-import ./src/upkeep { Duty }
+import ./src/upkeep { Leftovers }
 
 // Nodes are only ever merged by the function that checks the fit under their locks.
 claim never uses Nodes.absorb except [merges.merge_under_locks]
@@ -34,7 +35,8 @@ pub Memory is Store {
 }
 
 pub fn new_store() -> Memory uses tasks {
-  Memory { shelves: shelves.new_shelves(), queue: Queue.new() }
+  changed = tasks.Notify.new()
+  Memory { shelves: shelves.new_shelves(changed), queue: Queue.new(changed) }
 }
 
 // Runs `work(0)` to `work(workers - 1)`, each on a thread of its own, with the background thread
@@ -101,7 +103,7 @@ pub fn Index.insert(self, key: [u8], value: Int) -> Bool uses Nodes, Backlog {
     stored_key == key and stored_value == value and choice is :keep
   }
 
-  @change((edit duties) => @tree.put(key, value, :keep, edit duties)) is none
+  @change((edit left) => @tree.put(key, value, :keep, edit left)) is none
 }
 
 // Adds a key or changes its value. Returns the value that it had.
@@ -111,19 +113,19 @@ pub fn Index.put(self, key: [u8], value: Int) -> ignorable Int? uses Nodes, Back
     stored_key == key and stored_value == value and choice is :replace
   }
 
-  @change((edit duties) => @tree.put(key, value, :replace, edit duties))
+  @change((edit left) => @tree.put(key, value, :replace, edit left))
 }
 
 // Removes a key, and returns the value that it had.
 pub fn Index.remove(self, key: [u8]) -> ignorable Int? uses Nodes, Backlog {
-  @change((edit duties) => @tree.remove(key, edit duties))
+  @change((edit left) => @tree.remove(key, edit left))
 }
 
 // Makes a change to one leaf, and sees to the chores that it leaves.
-fn Index.change(self, make: fn(edit List<Duty>) -> Int?) -> Int? {
-  var duties = List<Duty>()
-  before = make(edit duties)
-  upkeep.hand_over(take duties)
+fn Index.change(self, make: fn(edit Leftovers) -> Int?) -> Int? {
+  var left = Leftovers {}
+  before = make(edit left)
+  upkeep.hand_over(take left)
   before
 }
 

@@ -5,12 +5,14 @@
 // nodes takes all of its locks at once in an `atomic` block, and the runtime acquires those in its
 // one fixed order. The compiler refuses any other way of holding two locks.
 
+import tasks
 import ./src/entries { Entries }
 import ./src/keys { Limit }
 import ./src/link { Link, shelf_count }
 import ./src/node { Capacity, Count, Node, Onward, is_before, sparse_limit }
+import ./src/reminders { Reminders }
 import ./src/rows { Row, in_order, is_spot_of }
-import ./src/slots { Slots, TreeId }
+import ./src/slots { Marked, Slots, TreeId }
 
 // Branches have the first shelves to themselves, so writing to a leaf never holds up a descent.
 const branch_shelves = 32
@@ -55,6 +57,7 @@ internal port Nodes {
   find_child(shelf: Int, tree: TreeId, link: Link, key: [u8]) readonly -> Visit<Child>
   get(shelf: Int, link: Link, key: [u8]) readonly -> Visit<Int?>
 
+  // These two also say whether the shelf has a reminder that's unanswered.
   store(
     shelf: Int,
     link: Link,
@@ -62,9 +65,10 @@ internal port Nodes {
     key: [u8],
     value: Int,
     if_present: IfPresent,
+    edit is_reminded: Bool,
   ) -> Visit<Stored>
 
-  remove(shelf: Int, link: Link, key: [u8]) -> Visit<Removed?>
+  remove(shelf: Int, link: Link, key: [u8], edit is_reminded: Bool) -> Visit<Removed?>
 
   // The start may be below the leaf's range, but has to be below the end.
   copy_rows(
@@ -136,6 +140,16 @@ internal port Nodes {
   take_out(shelf: Int, link: Link) -> Node
   absorb(shelf: Int, link: Link, upper: Node)
 
+  // These keep the chores of stopped threads. They never allocate, since near its limit the runtime
+  // refuses an operation that has made a shared value grow.
+  mark(shelf: Int, link: Link, root: Link)
+  take_marked(shelf: Int) -> Marked?
+  remind(shelf: Int)
+  open_reminder(shelf: Int) readonly -> Size?
+  answer_reminder(shelf: Int, number: Size)
+  begin_retry(shelf: Int) -> Bool
+  end_retry(shelf: Int)
+
   // These two are for the checker.
   copy_of(shelf: Int, tree: TreeId, link: Link) readonly -> Node?
   count(shelf: Int, tree: TreeId) readonly -> Int
@@ -146,10 +160,15 @@ internal locked type Shelf {
 
   // Which of the other shelves gets the next node that's split off from one here.
   turn: Size,
+
+  reminders: Reminders = Reminders.new(),
+
+  // What the background thread waits on.
+  changed: tasks.Notify,
 }
 
-internal fn new_shelves() -> List<Shelf> {
-  List.filled_by(shelf_count, number => Shelf { nodes: Slots.new(number), turn: number })
+internal fn new_shelves(changed: tasks.Notify) -> List<Shelf> {
+  List.filled_by(shelf_count, number => Shelf { nodes: Slots.new(number), turn: number, changed })
 }
 
 // A thread is only sent to another node if that's the neighbor, and its key is above this one.
@@ -228,6 +247,7 @@ pub Shelf is Nodes {
     key: [u8],
     value: Int,
     if_present: IfPresent,
+    edit is_reminded: Bool,
   ) -> Visit<Stored> {
     claim match result {
       :done(:added) => (old self).has(link, key, none) and @only_sets(old self, link, key, value)
@@ -240,6 +260,7 @@ pub Shelf is Nodes {
 
     claim (result is :start_over) == ((old self).nodes.get(link)?.level != level)
 
+    is_reminded = @reminders.open() is not none
     edit node = @nodes.get(link) else return :start_over
     if node.level != level { return :start_over }
     spot = match node.find(key, :change) {
@@ -259,7 +280,13 @@ pub Shelf is Nodes {
     :done(:added)
   }
 
-  fn remove(edit self, _shelf: Int, link: Link, key: [u8]) -> Visit<Removed?> {
+  fn remove(
+    edit self,
+    _shelf: Int,
+    link: Link,
+    key: [u8],
+    edit is_reminded: Bool,
+  ) -> Visit<Removed?> {
     claim match result {
       :done(removed) =>
         (old self).has(link, key, removed?.value) and @only_sets(old self, link, key, none)
@@ -268,6 +295,7 @@ pub Shelf is Nodes {
 
     claim (result is :start_over) == ((old self).nodes.get(link) is none)
 
+    is_reminded = @reminders.open() is not none
     edit leaf = @nodes.get(link) else return :start_over
     spot = match leaf.find(key, :change) {
       :here(found) => found
@@ -521,6 +549,23 @@ pub Shelf is Nodes {
 
     @nodes.at(link).absorb(upper)
   }
+
+  fn mark(edit self, _shelf: Int, link: Link, root: Link) { @nodes.mark(link, root) }
+
+  fn take_marked(edit self, _shelf: Int) -> Marked? { @nodes.take_marked() }
+
+  fn remind(edit self, shelf: Int) {
+    @reminders.add()
+    if shelf == 0 { @changed.wake_all() }
+  }
+
+  fn open_reminder(self, _shelf: Int) -> Size? { @reminders.open() }
+
+  fn answer_reminder(edit self, _shelf: Int, number: Size) { @reminders.answer(number) }
+
+  fn begin_retry(edit self, _shelf: Int) -> Bool { @reminders.begin_retry() }
+
+  fn end_retry(edit self, _shelf: Int) { @reminders.end_retry() }
 
   fn copy_of(self, _shelf: Int, tree: TreeId, link: Link) -> Node? {
     copy try @nodes.get_in_tree(tree, link)

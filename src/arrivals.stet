@@ -11,9 +11,9 @@ const round_size = 256
 pub type Arrivals {
   pub readonly count: Size = 0,
 
-  // No arrival in this round was below this. In the first round it's the empty key, which spares
-  // most nodes the memory.
-  lowest: List<u8> = [],
+  // No arrival in this round was below this. It isn't kept in the first round, and it's boxed, so
+  // that most nodes spend next to nothing on it.
+  lowest: Box<List<u8>>? = none,
 }
 
 pub fn Arrivals.new() -> Arrivals { Arrivals {} }
@@ -29,14 +29,15 @@ pub fn Arrivals.note(edit self, arrival: [u8]) {
 
   @count += 1
   if @count % round_size == 0 {
-    @lowest = arrival
-  } else if arrival.less(@lowest) {
-    @lowest.clear()
-    @lowest.extend(arrival)
+    @lowest = Box.of(copy arrival)
+  } else if edit @lowest is some(lowest) and arrival.less(lowest.value) {
+    lowest.value.clear()
+    lowest.value.extend(arrival)
   }
 }
 
 // Whether every arrival after the first `seen` is known to have been above this key.
 pub fn Arrivals.are_above(self, key: [u8], seen: Int) -> Bool {
-  @count == seen or (@count / round_size == seen / round_size and key.less(@lowest))
+  if @count == seen { return true }
+  @count / round_size == seen / round_size and @lowest is some(lowest) and key.less(lowest.value)
 }

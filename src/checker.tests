@@ -1,25 +1,27 @@
 // These tests damage a tree by taking steps on its nodes that the package never would.
 
-import ./upkeep { Duty }
+import tasks
+import ./upkeep { Leftovers }
 import ../shelves
 
-with Nodes = shelves.new_shelves()
+with Nodes = shelves.new_shelves(tasks.Notify.new())
 
 const nowhere = Link { slot: 5000, generation: 0 }
 
 // The root has two leaves, with "a" to "c" and "d" to "g". The second is full.
 fn small_tree() -> Tree {
   tree = Tree.new(4)
-  var duties = List<Duty>()
-  for key in ["a", "b", "c", "d", "e", "f", "g"] { _ = tree.put(key, 0, :keep, edit duties) }
-  upkeep.finish(take duties)
+  var left = Leftovers {}
+  for key in ["a", "b", "c", "d", "e", "f", "g"] { _ = tree.put(key, 0, :keep, edit left) }
+  for duty in take left.duties { upkeep.finish(take duty) }
   tree
 }
 
 fn leaf_for(tree: Tree, key: Str) -> Link { tree.visit(0, key, link => :done(link)) }
 
 fn set_child(tree: Tree, key: Str, child: Link) {
-  _ = Nodes.store(tree.root.shelf(), tree.root, 1, key, child.to_int(), :replace)
+  var is_reminded = false
+  _ = Nodes.store(tree.root.shelf(), tree.root, 1, key, child.to_int(), :replace, edit is_reminded)
 }
 
 test "a sound tree is counted" {

@@ -2,7 +2,7 @@
 
 import tasks
 import ./link { Link, shelf_count }
-import ./node { Node }
+import ./node { Capacity, Node }
 
 // Tells apart the trees that share a store. Nobody waits on it, but no two are ever the same.
 pub type TreeId = tasks.Notify
@@ -15,7 +15,17 @@ const last_generation = u32.max_value() - 1
 // the runtime puts values of this size in huge pages.
 const block_size = 16
 
-type Slot { generation: u32, tree: TreeId, node: Node }
+type Slot {
+  generation: u32,
+  tree: TreeId,
+  node: Node,
+
+  // If a stopped thread has set aside a chore for this node, this is the root of its tree.
+  marked_for: Link? = none,
+}
+
+// A node that has a chore set aside, and its tree.
+pub data Marked { link: Link, tree: TreeId, root: Link, capacity: Capacity }
 
 pub type Slots {
   shelf: Size,
@@ -23,6 +33,9 @@ pub type Slots {
 
   // The links that the empty slots will have next.
   vacant: List<Link> = [],
+
+  // No slot before this position is marked.
+  first_marked: Size = 0,
 }
   claim @shelf < shelf_count
   claim every link in @vacant {
@@ -31,6 +44,16 @@ pub type Slots {
   claim every j in 0..@vacant.size {
     every i in 0..j {
       @vacant[i].position_on_shelf() != @vacant[j].position_on_shelf()
+    }
+  }
+  claim every position in 0..min(@first_marked, @blocks.size * block_size) {
+    @blocks[position / block_size][position % block_size].marked_for is none
+  }
+
+  // A node keeps its mark until that's taken, or the node is merged away.
+  claim every method except [take_marked, get, get_in_tree, at, slot] {
+    every kept: Link {
+      if (old self).is_marked(kept) and @get(kept) is not none { @is_marked(kept) }
     }
   }
 
@@ -63,6 +86,10 @@ pub spec fn Slots.has_others_of(self, other: Slots, link: Link) -> Bool {
   every kept: Link {
     kept.position_on_shelf() == link.position_on_shelf() or identical(@get(kept), other.get(kept))
   }
+}
+
+spec fn Slots.is_marked(self, link: Link) -> Bool {
+  link.generation % 2 == 0 and @slot(link) is some(slot) and slot.marked_for is not none
 }
 
 pub fn Slots.count(self, tree: TreeId) -> Int {
@@ -117,6 +144,42 @@ pub fn Slots.take_out(edit self, link: Link) -> Node {
   }
 
   node
+}
+
+// Marks a node as having a chore, if it's still there. That takes no memory, of which there may be
+// none.
+pub fn Slots.mark(edit self, link: Link, root: Link) {
+  claim never allocates
+  claim if link.generation % 2 == 0 and (old self).get(link) is not none { @is_marked(link) }
+
+  edit slot = @slot(link) else return
+  slot.marked_for = root
+  @first_marked = min(@first_marked, link.position_on_shelf())
+}
+
+// Removes one node's mark and returns that node, or returns none if no node has one.
+pub fn Slots.take_marked(edit self) -> Marked? {
+  claim never allocates
+  claim every kept: Link {
+    if (old self).is_marked(kept) {
+      result is some(taken)
+        and (@is_marked(kept)
+          or (taken.link.position_on_shelf() == kept.position_on_shelf()
+            and taken.link.generation == kept.generation))
+    }
+  }
+
+  while @first_marked < @blocks.size * block_size {
+    position = @first_marked
+    @first_marked += 1
+    edit slot = @blocks[position / block_size][position % block_size]
+    if slot.marked_for.take() is some(root) and slot.generation % 2 == 0 {
+      link = Link { ..first_link(@shelf, position), generation: slot.generation }
+      return Marked { link, tree: slot.tree, root, capacity: slot.node.capacity }
+    }
+  }
+
+  none
 }
 
 inline fn Slots.slot(self, link: Link) -> edit Slot? {

@@ -7,7 +7,7 @@ import ./link { Link }
 import ./node { Capacity, Node }
 import ./rows { Row }
 import ./slots { TreeId }
-import ./upkeep { Duty }
+import ./upkeep { Duty, Leftovers }
 import ../shelves { IfPresent, Nodes, Stored, Visit }
 
 // The root is always a branch, and stays in its slot as the tree grows.
@@ -124,15 +124,9 @@ fn Tree.look_below(self, key: [u8], edit gaps: List<Gap>) -> Row? {
   }
 }
 
-// Returns the value that the key had. Like each function here that changes the tree, it adds the
-// work that's left over to `duties`.
-pub fn Tree.put(
-  self,
-  key: [u8],
-  value: Int,
-  if_present: IfPresent,
-  edit duties: List<Duty>,
-) -> Int? {
+// Returns the value that the key had. Like each function here that changes the tree, it hands
+// back the work that's left over.
+pub fn Tree.put(self, key: [u8], value: Int, if_present: IfPresent, edit left: Leftovers) -> Int? {
   // It goes on until a leaf has taken this very entry, or said what the key had.
   claim if succeeds {
     every Nodes.store(_, _, level, stored_key, stored_value, choice) returned _ {
@@ -151,26 +145,37 @@ pub fn Tree.put(
     :no_room => false
   }
 
-  @store(0, key, edit duties, leaf => store_in_leaf(leaf, key, value, if_present))
+  @store(
+    0,
+    key,
+    edit left.duties,
+    leaf => store_in_leaf(leaf, key, value, if_present, edit left.is_reminded),
+  )
 }
 
 // A claim that covers stopped calls can only name a function that no cleanup calls, as none does
 // this one.
-inline fn store_in_leaf(leaf: Link, key: [u8], value: Int, if_present: IfPresent) -> Visit<Stored> {
+inline fn store_in_leaf(
+  leaf: Link,
+  key: [u8],
+  value: Int,
+  if_present: IfPresent,
+  edit is_reminded: Bool,
+) -> Visit<Stored> {
   claim before Nodes.store(_, _, level, stored_key, stored_value, choice) {
     level == 0 and stored_key == key and stored_value == value and choice == if_present
   }
 
-  Nodes.store(leaf.shelf(), leaf, 0, key, value, if_present)
+  Nodes.store(leaf.shelf(), leaf, 0, key, value, if_present, edit is_reminded)
 }
 
-pub fn Tree.remove(self, key: [u8], edit duties: List<Duty>) -> Int? {
+pub fn Tree.remove(self, key: [u8], edit left: Leftovers) -> Int? {
   claim before Nodes.remove(_, _, asked) { asked == key }
   claim last Nodes.remove returned :done(removed) and removed?.value == result
 
-  removed = try @visit(0, key, leaf => Nodes.remove(leaf.shelf(), leaf, key))
+  removed = try @visit(0, key, leaf => Nodes.remove(leaf.shelf(), leaf, key, edit left.is_reminded))
   if removed.may_merge {
-    duties.push(Duty.new(self, Chore { link: removed.leaf, task: :merge }))
+    left.duties.push(Duty.new(self, Chore { link: removed.leaf, task: :merge }, is_first: true))
   }
 
   removed.value
@@ -204,7 +209,8 @@ fn add_child(parent: Link, level: Size, low: [u8], child: Link) -> Visit<Stored>
       return :done(:was_present(child.to_int()))
     }
 
-    Nodes.store(parent.shelf(), parent, level + 1, low, child.to_int(), :keep)
+    var unheeded = false
+    Nodes.store(parent.shelf(), parent, level + 1, low, child.to_int(), :keep, edit unheeded)
   }
 }
 
@@ -303,7 +309,9 @@ inline fn Tree.store(
       if @make_room(link, level, key) is some(chore) {
         // The node was reached sideways. Putting this split off too would start a chain of side
         // steps, just where keys are arriving.
-        duties.push(Duty.new(self, Chore { ..chore, is_urgent: link != first }))
+        duties.push(
+          Duty.new(self, Chore { ..chore, is_urgent: link != first }, is_first: level == 0)
+        )
       }
 
       :go_to(link)

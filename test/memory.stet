@@ -27,23 +27,42 @@ fn remove_all(index: Index) {
   for entry in index.scan() { index.remove(entry.key) }
 }
 
-fn fill_to_the_limit(index: Index) {
+fn key_of(k: Int) -> Text { (k * 7_919_777 % 1_000_000_007).zero_pad(10) }
+
+// Returns how many keys it may have put.
+fn fill_to_the_limit(index: Index) -> Int {
   var first = 0
   while not is_stopped(
     tasks.Limits {},
-    () => for k in first..first + 100 {
-      index.put((k * 7_919_777 % 1_000_000_007).zero_pad(10), k)
-    },
+    () => for k in first..first + 100 { index.put(key_of(k), k) },
   ) {
     first += 100
   }
+
+  first + 100
 }
 
-fn fill_the_process(capacity: blink.Capacity) {
+fn fill_the_process(capacity: blink.Capacity, has_background: Bool) {
   with blink.Store = blink.new_store() {
     index = Index.new(capacity)
-    fill_to_the_limit(index)
+    _ = fill_to_the_limit(index)
     remove_all(index)
+    if has_background { blink.maintain(0) }
+    insist_bare(index)
+  }
+}
+
+// The requests that free memory mustn't be stopped for the chores that are waiting for it.
+fn purge_at_the_limit() {
+  with blink.Store = blink.new_store() {
+    index = Index.new(16)
+    for first in 0..fill_to_the_limit(index) by 100 {
+      was_stopped =
+        is_stopped(tasks.Limits {}, () => for k in first..first + 100 { index.remove(key_of(k)) })
+
+      insist(not was_stopped, "requests can remove keys from a full process")
+    }
+
     blink.maintain(0)
     insist_bare(index)
   }
@@ -137,6 +156,11 @@ fn main() {
   // The process's limit can only be lowered.
   for megabytes in reverse 16..=35 {
     tasks.set_process_memory_limit(megabytes << 20)
-    fill_the_process(16)
+    fill_the_process(16, true)
+    match megabytes % 3 {
+      0 => fill_the_process(64, true)
+      1 => fill_the_process(16, false)
+      else => purge_at_the_limit()
+    }
   }
 }

@@ -12,29 +12,29 @@ import ../shelves { Child, Family, LastChild, Nodes, Outline }
 import ../src/checker
 import ../src/link { Link }
 import ../src/tree { Chore, Tree }
-import ../src/upkeep { Duty }
+import ../src/upkeep { Duty, Leftovers }
 
-with Nodes = shelves.new_shelves()
+with Nodes = shelves.new_shelves(tasks.Notify.new())
 
 fn key_of(n: Int) -> Text { n.zero_pad(4) }
 
 fn Tree.add(self, low: Int, high: Int, step: Int = 1) {
   for n in low..high by step {
-    var duties = List<Duty>()
-    _ = @put(key_of(n), n, :keep, edit duties)
-    upkeep.finish(take duties)
+    var left = Leftovers {}
+    _ = @put(key_of(n), n, :keep, edit left)
+    for duty in take left.duties { upkeep.finish(take duty) }
   }
 }
 
 fn Tree.drop_range(self, low: Int, high: Int) {
   for n in low..high {
-    var duties = List<Duty>()
-    _ = @remove(key_of(n), edit duties)
-    upkeep.finish(take duties)
+    var left = Leftovers {}
+    _ = @remove(key_of(n), edit left)
+    for duty in take left.duties { upkeep.finish(take duty) }
   }
 }
 
-// Returns the chores undone, since a duty that's just dropped gets done.
+// Returns the chores undone, since a duty that's just dropped isn't forgotten.
 fn put_off(take duties: List<Duty>) -> List<Chore> {
   chores = duties.map(duty => duty.chore)
   for duty in take duties { duty.release() }
@@ -95,9 +95,9 @@ test "a search steps sideways from a branch that has split" {
   tree = Tree.new(4)
   for n in 0..200 {
     // The branches' own splits are never finished.
-    var duties = List<Duty>()
-    _ = tree.put(key_of(n), n, :keep, edit duties)
-    for chore in put_off(take duties) {
+    var left = Leftovers {}
+    _ = tree.put(key_of(n), n, :keep, edit left)
+    for chore in put_off(take left.duties) {
       var ignored = List<Duty>()
       tree.add_to_parent(0, low_of(chore), chore.link, edit ignored)
       _ = put_off(take ignored)
@@ -121,10 +121,10 @@ test "finishing a split again changes nothing, whatever has become of its node" 
   tree = Tree.new(4)
   var splits = List<(List<u8>, Link)>()
   for n in 0..60 {
-    var duties = List<Duty>()
-    _ = tree.put(key_of(n), n, :keep, edit duties)
-    splits.extend(duties.map(duty => (low_of(duty.chore), duty.chore.link)))
-    upkeep.finish(take duties)
+    var left = Leftovers {}
+    _ = tree.put(key_of(n), n, :keep, edit left)
+    splits.extend(left.duties.map(duty => (low_of(duty.chore), duty.chore.link)))
+    for duty in take left.duties { upkeep.finish(take duty) }
   }
 
   // Some of the nodes are now first children, and some have been merged away.
@@ -142,11 +142,11 @@ test "finishing a split again changes nothing, whatever has become of its node" 
 test "threads may finish one split at the same time, even if its node is then merged away" {
   tree = Tree.new(4)
   tree.add(0, 4)
-  var duties = List<Duty>()
-  _ = tree.put(key_of(4), 4, :keep, edit duties)
-  for n in 1..4 { _ = tree.remove(key_of(n), edit duties) }
-  split = put_off(take duties)[0]
-  simulate(only: [], () => cores.each(3, _ => upkeep.finish_chore(tree, split)))
+  var left = Leftovers {}
+  _ = tree.put(key_of(4), 4, :keep, edit left)
+  for n in 1..4 { _ = tree.remove(key_of(n), edit left) }
+  split = put_off(take left.duties)[0]
+  simulate(only: [], () => cores.each(3, _ => upkeep.finish(Duty.new(tree, split))))
   expect checker.check(tree) == checker.Shape { keys: 2, leaves: 1, branches: 1, levels: 2 }
 }
 
@@ -155,7 +155,7 @@ test "a merge is called off if its nodes fill up just before it locks them" {
   tree.add(0, 7)
   Nodes.outline.answer_next(Outline { count: 1, capacity: 4, right: tree.node_for(0, 6) })
   Nodes.outline.answer_next(Outline { count: 1, capacity: 4, right: none })
-  upkeep.finish_chore(tree, Chore { link: tree.node_for(0, 0), task: :merge })
+  upkeep.finish(Duty.new(tree, Chore { link: tree.node_for(0, 0), task: :merge }))
   expect checker.check(tree).leaves == 2 and Nodes.absorb never called
 }
 
@@ -171,14 +171,14 @@ test "a merge is called off if a split of their parent has come between its node
 
     // The two leaves are sparse, but the second is now the first child of another branch.
     for n in [6, 7, 9, 10] {
-      var ignored = List<Duty>()
+      var ignored = Leftovers {}
       _ = tree.remove(key_of(n), edit ignored)
-      _ = put_off(take ignored)
+      _ = put_off(take ignored.duties)
     }
 
     parent = each(tree.root, tree.family_of(8).parent, new_family.parent)
     Nodes.find_family.answer_next(:done(Family { ..family, parent }))
-    upkeep.finish_chore(tree, Chore { link: family.child, task: :merge })
+    upkeep.finish(Duty.new(tree, Chore { link: family.child, task: :merge }))
     expect checker.check(tree) succeeds
     expect Nodes.absorb never called
   })
@@ -199,7 +199,8 @@ test "a step that was meant for the root isn't taken once the root has grown" {
   expect Nodes.needs_split(root.shelf(), root, 2, "z")
 
   expect not Nodes.needs_split(root.shelf(), root, 1, "z")
-  expect Nodes.store(root.shelf(), root, 1, "z", 0, :keep) is :start_over
+  var is_reminded = false
+  expect Nodes.store(root.shelf(), root, 1, "z", 0, :keep, edit is_reminded) is :start_over
   expect Nodes.find_family(root.shelf(), root, 0, "z") is :start_over
 }
 

@@ -1,9 +1,11 @@
 // A server runs each request as a unit of work, which a limit or a panic may stop at any moment.
 // Other requests go on using the index.
 
+import cores
 import random
 import sim
 import tasks
+import ../backlog { Backlog }
 import ../blink { Index }
 import ../shelves { Nodes }
 import ./settled { expect_settled }
@@ -102,4 +104,48 @@ test "wherever the background thread is stopped, each sign-off counts until it r
 
   expect_settled(index)
   expect tasks.within(1m, () => blink.maintain(1)) is :cut_short(_)
+}
+
+// Has a put be stopped after it has split a leaf, with no memory for the chore.
+fn stop_a_put_for_memory(index: Index) {
+  for n in 0..13 { index.put(key_of(n), n) }
+  Backlog.has_memory_to_spare.answer_next(false)
+  simulate(replay: "task_panic(Backlog.offer, 1)", () => {
+    tasks.isolated(() => _ = index.put(key_of(13), 13)) catch tasks.StopReport(_) {}
+  })
+
+  expect index.check().unfinished_splits == 1
+}
+
+test "chores that had to wait for memory are done by the next writer, even in another index" {
+  (index, other) = (Index.new(4), Index.new(4))
+  stop_a_put_for_memory(index)
+  removes = each(false, true)
+  if removes { other.remove("a") } else { other.put("a", 0) }
+  expect_settled(index)
+
+  // Writers then go back to taking no lock but their leaf's.
+  asked = Backlog.has_thread.calls.size
+  other.put("a", 0)
+  expect Backlog.has_thread.calls.size == asked
+}
+
+test "chores that had to wait for memory are done by a background thread" {
+  index = Index.new(4)
+  stop_a_put_for_memory(index)
+  blink.maintain(0)
+  expect_settled(index)
+}
+
+test "no chore is lost when writers are stopped beside each other" (seed: sim.Seed) {
+  index = Index.new(4)
+  simulate(only: [:task_panic], () => cores.each(3, thread => {
+    var own = List.filled_by(6, n => 3 * n + thread), rng = random.new(seed)
+    rng.shuffle(edit own)
+    for n in own { until_done(() => _ = index.put(key_of(n), n)) }
+    for n in own[1..] { until_done(() => _ = index.remove(key_of(n))) }
+  }))
+
+  expect_settled(index)
+  expect index.check().keys == 3
 }

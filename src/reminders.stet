@@ -1,0 +1,45 @@
+// Each shelf is told whenever a stop leaves chores behind. A writer then learns of them under the
+// lock of its own leaf, and needs no other until there are some.
+
+// The runtime runs a cleanup again and again for seconds if it keeps being stopped. So after this
+// many retries that didn't end, cleanups leave the chores to others.
+const most_retries = 3
+
+// The reminders are numbered, so that one which comes during a search for chores isn't answered by
+// that search.
+pub type Reminders { latest: Size = 0, answered: Size = 0, retries: Size = 0 }
+  claim @answered <= @latest
+
+pub fn Reminders.new() -> Reminders { Reminders {} }
+
+// Returns the latest reminder, unless it has been answered.
+pub inline fn Reminders.open(self) -> Size? {
+  if @answered < @latest { @latest } else { none }
+}
+
+pub fn Reminders.add(edit self) {
+  claim @open() is not none
+
+  @latest += 1
+}
+
+// Notes that all the chores which were left up to this reminder have been taken on.
+pub fn Reminders.answer(edit self, number: Size) {
+  require number <= @latest
+  claim if (old self).open() is some(latest) and latest != number { @open() == latest }
+
+  @answered = max(@answered, number)
+
+  // Until one has been refused, a cleanup that keeps being stopped may still be at it.
+  if @retries > most_retries { @retries = 0 }
+}
+
+// Returns whether a cleanup may try the chores.
+pub fn Reminders.begin_retry(edit self) -> Bool {
+  @retries += 1
+  @retries <= most_retries
+}
+
+pub fn Reminders.end_retry(edit self) {
+  if @retries > 0 { @retries -= 1 }
+}
