@@ -1,0 +1,97 @@
+// Times short skips beside stepping and comparing keys, with keys of many shapes.
+
+import blink { Index, Scan }
+
+table Shape {
+  archived_orders
+  few_archived_orders
+  shops
+}
+
+fn Shape.key(self, n: Int) -> Text {
+  match self {
+    :archived_orders => order_key(n / 400, n % 400)
+    :few_archived_orders => order_key(n / 40, n % 40)
+    :shops => "https://shop{100 + n / 300}.example.com/catalog/products/item-{100 + n % 300}"
+  }
+}
+
+fn order_key(tenant: Int, order: Int) -> Text {
+  "tenant/{1000 + tenant}/region/eu-west/archived/orders/{1_000_000_000 + order}"
+}
+
+// The keys that a scan has to reach in turn.
+type Join { index: Index, is_backward: Bool, targets: List<Text> }
+
+fn Join.open(self) -> Scan {
+  if @is_backward { @index.scan_backward() } else { @index.scan() }
+}
+
+// These two return the sum of the values that they reached.
+fn Join.by_skips(self) -> Int {
+  var rows = @open(), sum = 0
+  for key in @targets {
+    if rows.skip_to(key) { sum += rows.value() }
+  }
+
+  sum
+}
+
+fn Join.by_steps(self) -> Int {
+  var rows = @open(), sum = 0
+  for key in @targets {
+    while rows.advance() {
+      if not (if @is_backward { key.bytes.less(rows.key()) } else { rows.key().less(key) }) {
+        sum += rows.value()
+        break
+      }
+    }
+  }
+
+  sum
+}
+
+// Returns the time of the skips as a multiple of that of the steps. The two take turns, and the
+// middle one of many short rounds counts, since other work on the machine slows some of each.
+fn Join.ratio(self) -> F64 {
+  ratios = List.filled_by(101, _ => {
+    start = Clock.monotonic()
+    skipped = @by_skips()
+    middle = Clock.monotonic()
+    if @by_steps() != skipped { panic("broken: skips and steps reach the same entries") }
+    (middle - start).float_seconds() / (Clock.monotonic() - middle).float_seconds()
+  })
+
+  ratios.sorted_by(ratio => ratio)[ratios.size / 2]
+}
+
+// Returns whether the skips were quick enough.
+fn Shape.race(self, count: Int) -> Bool {
+  index = Index.new()
+  keys = List.filled_by(count, n => @key(n)).sorted()
+  for n, key in keys { index.put(key, n) }
+
+  var is_quick = true, line = @name.pad_end(20)
+  for is_backward in [false, true] {
+    for distance in [1, 2, 3, 5, 10] {
+      targets = List.filled_by(10_000 / distance, n => {
+        passed = (n + 1) * distance - 1
+        keys[if is_backward { count - 1 - passed } else { passed }]
+      })
+
+      // The limits are about a quarter over the promise, to allow for the machine.
+      ratio = Join { index, is_backward, targets }.ratio()
+      if ratio > (if distance == 1 { 2.5 } else { 1.85 }) { is_quick = false }
+      line.add(" {ratio.to_fixed(2)}")
+    }
+  }
+
+  Console.print(line)
+  is_quick
+}
+
+fn main() {
+  Console.print("skips over 1, 2, 3, 5 and 10 entries, forward and then backward")
+  slow = Shape.all.count(shape => with blink.Store = blink.new_store() { not shape.race(200_000) })
+  if slow > 0 { panic("broken: a short skip costs about what stepping does") }
+}
