@@ -1,13 +1,8 @@
 # Notes
 
 ## Open questions
-- **What should a skip do if the scan is already at its key, or past it?** Read to the letter, the
-  ticket has it return that entry again, or go back. But a scan's keys strictly increase (rule 2),
-  so it moves on to the next entry, as a step does. A merge join therefore compares the two keys
-  before it skips. The alternative is to stay at the current entry, and not count that as returning
-  it again.
-
-The owner has settled the earlier questions, and README.md states them under "Limits".
+None. The owner has settled the earlier ones, and README.md states them under "Skipping to a key"
+and "Limits".
 
 ## Rules that must always hold
 1. A key that is present throughout a search is found.
@@ -15,7 +10,8 @@ The owner has settled the earlier questions, and README.md states them under "Li
    backward, also across a skip or a resume, and never leave its range.
 3. A scan misses no key that stayed ahead of it in its range, in either direction and after any turn,
    except those that a skip was asked to pass. A skip never stops short of its key, and passes over
-   no key at or beyond it that stayed, whatever splits and merges happen meanwhile.
+   no key at or beyond it that stayed, whatever splits and merges happen meanwhile. A key has stayed
+   if it's been there since the scan began or last turned.
    The lookup at or below a key acts as if it came at one moment: its answer, even none, is the right
    one for some moment during the call.
 4. Leaves merge only when their contents fit in one, and no split or merge loses, repeats or changes
@@ -66,8 +62,10 @@ The owner has settled the earlier questions, and README.md states them under "Li
 - A skip to a key that comes before the scan's range goes to the next entry in that range. One that
   finds nothing ends the scan, so a later skip to a nearer key finds nothing either.
 - Reading backward costs at most about twice what reading forward does, and the lookup at or below a
-  key about two searches. A skip over a few entries costs about what stepping does, and any skip at
-  most about a new scan and its first step. The lookup and a skip may cost more where they cross
-  empty leaves. The lookup starts again if a writer adds a key between its answer and its own key
-  meanwhile, and now and then for one just above. None of them waits for the background thread.
+  key about two searches. Whatever the keys, a skip over two to ten entries costs at most about one
+  and a half times stepping, one to the next entry about twice a step, and any skip at most about a
+  new scan and its first step. The lookup and a skip may cost more where they cross empty leaves.
+  None of them waits for the background thread.
+- The lookup starts again if a writer adds a key between its answer and its own key meanwhile, and
+  now and then for a key just above that.
 - Using an index with another store than its own panics.

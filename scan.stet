@@ -239,12 +239,7 @@ inline fn Scan.skip_in_copy(edit self, key: [u8]) -> Bool {
   }
 
   if @at == @last { return false }
-  row = if @is_backward {
-    min(@rows.count_up_to(key, :near(@at)), @at) - 1
-  } else {
-    max(Int(@rows.find(key, :near(@at)).at), @at + 1)
-  }
-
+  row = @rows.seek(key, @at, @is_backward)
   if (if @is_backward { row < @last } else { row > @last }) { return false }
   @at = u16(row)
   @key_size = @rows.overwrite_key(@at, edit @buffer)

@@ -4,7 +4,7 @@
 // only as many bytes as this node needs, so a search reads few cache lines. An entry that doesn't
 // fit the layout has the records packed again, in one that it does fit.
 
-part packing, proofs/records, proofs/entries, proofs/changes, proofs/packing
+part packing, seeking, proofs/records, proofs/entries, proofs/changes, proofs/packing
 
 import ./buckets { Buckets }
 import ./column { Column, Width, overhang, same_outside }
@@ -156,17 +156,17 @@ pub inline fn Entries.find(self, key: [u8], purpose: Purpose = :look_up) -> Spot
 }
 
 // Returns how many of the keys aren't above this one.
-pub inline fn Entries.count_up_to(self, key: [u8], purpose: Purpose = :look_up) -> Int {
+pub inline fn Entries.count_up_to(self, key: [u8]) -> Int {
   proved require @is_valid()
   claim 0 <= result <= @count
   claim every i in 0..@count { key.less(@rows[i].key) == (i >= result) }
 
   if @even_head(key) is some(head) {
     proof even_keys_sort_by_head(self, key)
-    return @count_heads_up_to(head, purpose)
+    return @count_heads_up_to(head, :look_up)
   }
 
-  spot = @find_uneven(key, purpose)
+  spot = @find_uneven(key, :look_up)
   spot.at + Int(spot.is_present)
 }
 

@@ -360,8 +360,29 @@ test "a copy of any run of the entries can be searched" {
       expect copied.find(key) == spot
       for at in max(spot.at - few - 2, 0)..spot.at + few + 2 {
         expect copied.find(key, :near(u16(at))) == spot
-        expect copied.count_up_to(key, :near(u16(at))) == spot.at + Int(spot.is_present)
       }
+
+      expect copied.count_up_to(key) == spot.at + Int(spot.is_present)
+      expect_seeks(copied, key, spot)
     }
   }
+}
+
+// Expects that a skip from any row ends where the key's spot says that it should.
+fn expect_seeks(entries: Entries, key: [u8], spot: Spot) {
+  for from in 0..Int(entries.count) {
+    expect entries.seek(key, u16(from), false) == max(spot.at, from + 1)
+    expect entries.seek(key, u16(from), true) == min(spot.at + Int(spot.is_present), from) - 1
+  }
+}
+
+test "a skip from any row finds any key, however alike they are" (family: Family) {
+  keys = family.keys()
+  var entries = Entries.empty()
+  for key in keys[..keys.size / 2] {
+    spot = entries.find(key)
+    if not spot.is_present { entries.insert(spot.at, key, 0) }
+  }
+
+  for key in keys { expect_seeks(entries, key, plain_find(entries.plain(), key)) }
 }
