@@ -128,7 +128,6 @@ inline fn Entries.ends_above(self, at: Int, key: [u8]) -> Bool {
 
   proof row_fits(self, at)
   proof pattern.heads_sort_as_keys(@pattern, key, @rows[at].key)
-  proof pattern.heads_sort_as_keys(@pattern, @rows[at].key, key)
   if key.size > @pattern.end {
     key[@pattern.end..].less(@tail(at))
   } else {
