@@ -196,6 +196,7 @@ spec fn Scan.is_no_further_than(self, row: Int, before: Scan) -> Bool {
 
 // Moves to the first entry ahead that isn't short of this key, or ends the scan and returns false
 // if there's none. It never stays or goes back, so if the scan has reached the key, this is a step.
+// Like a step, it may miss a change that was made since the scan began or last turned.
 pub inline fn Scan.skip_to(edit self, key: [u8]) -> Bool uses Nodes {
   // These steps only read, as those of `advance` do.
   claim never uses Nodes except [

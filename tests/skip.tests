@@ -98,6 +98,17 @@ test "a skip to a key that the scan has reached, or that's before its range, is 
   }
 }
 
+test "a skip always moves on, and only a new scan is sure to see a later change" {
+  index = Index.new(4)
+  for key in ["a", "c", "e"] { index.put(key, 0) }
+  var rows = index.scan()
+  expect skip(edit rows, "b") == "c" and skip(edit rows, "c") == "e"
+
+  index.put("z", 0)
+  rows = index.scan()
+  expect skip(edit rows, "z") == "z"
+}
+
 test "a scan that a skip has ended stays so until it's turned" {
   index = numbers(100, each(4, 500))
   var rows = index.scan("010", "090")
