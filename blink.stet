@@ -62,6 +62,7 @@ unique type Run {} cleanup Backlog.forget_sign_offs()
 // background thread, which finishes splits and merges sparse leaves for all of its indexes. It
 // returns, with nothing left undone, once `sign_off` has been called `workers` times or its task is
 // canceled. It panics if there already is such a thread. While there's none, writers do that work.
+// If a limit stops it, it can be started again, and the sign-offs so far still count.
 pub fn maintain(workers: Size) uses Nodes, Backlog, tasks { upkeep.maintain(workers) }
 
 // Tells the background thread that one of the workers has finished.

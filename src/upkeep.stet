@@ -111,6 +111,7 @@ fn perform(tree: Tree, chore: Chore, edit pending: List<Duty>) {
 // Sets aside a chore that its thread won't do. A first chore is the last that a thread gives up, so
 // that's when they're all done for it, if they can be.
 fn give_up(tree: Tree, chore: Chore, is_first: Bool) {
+  claim never uses Backlog.end_shift
   claim Nodes.mark(_, chore.link, tree.root) called
 
   is_able = is_first and may_stand_in()
@@ -125,6 +126,8 @@ fn give_up(tree: Tree, chore: Chore, is_first: Bool) {
 
 // The same for the chores that a stopped background thread leaves in the backlog.
 fn give_up_waiting() {
+  claim never uses Backlog.end_shift
+
   is_able = may_stand_in()
   may_retry = atomic Nodes {
     remind_all()
