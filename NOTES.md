@@ -1,8 +1,17 @@
 # Notes
 
 ## Open questions
-None. The owner has settled the earlier ones, and README.md states them under "Skipping to a key"
-and "Limits".
+- **Does rule 8 have to hold while the whole process is over its memory limit?** Main and the threads
+  that it starts aren't limited, so they can take it there. The runtime then runs no cleanup at all.
+  If that lasts five seconds, a request that was in the middle of a chore takes that long to end, and
+  the chore is lost. Keeping it would take another lock for every chore, and wouldn't shorten the
+  wait, so it's stated as a limit for now.
+- **Does the cost of a short skip have to hold in nodes of 4?** A forward skip over ten entries there
+  takes up to twice as long as stepping, whatever the keys. It tries two more leaves before it
+  searches, and trying more would make every long skip cost more than a new scan.
+
+The owner has settled the earlier questions, and README.md states them under "Skipping to a key" and
+"Limits".
 
 ## Rules that must always hold
 1. A key that is present throughout a search is found.

@@ -1,4 +1,5 @@
 # Reviews
+The bugs below have all been fixed since, and the owner has settled the questions.
 
 ## 2027-01-07, at d77e9b0
 One bug, in speed. No wrong answer, lost entry, panic or deadlock was found.
