@@ -3,6 +3,7 @@ import sim
 import sorted { SortedMap }
 import tasks
 import ./src/samples { Key, Style }
+import ./tests/helpers { index_of, key_of, stall_the_background, up_to, values }
 
 with Store = new_store()
 
@@ -72,9 +73,6 @@ test "a check with another store panics, and doesn't call a sound index broken" 
     ..,
   }
 }
-
-// From now on chores are accepted, but only done when the test says so.
-fn stall_the_background() { _ = Backlog.open() }
 
 type Step =
   | insert(Key, Int)
@@ -193,19 +191,6 @@ test "keys that rise within each tenant leave their leaves well filled" {
   for n in 0..3000 { index.put(samples.key_of(:tenant, n), n) }
   expect index.check().leaves <= 3000 / 26
 }
-
-fn key_of(n: Int) -> Text { n.zero_pad(3) }
-
-// Returns an index of small nodes, in which each number is the value of its own key.
-fn index_of(numbers: [Int]) -> Index {
-  index = Index.new(4)
-  for n in numbers { index.put(key_of(n), n) }
-  index
-}
-
-fn up_to(count: Int) -> List<Int> { List.filled_by(count, n => n) }
-
-fn values(take rows: Scan) -> List<Int> { (take rows).map(entry => entry.value) }
 
 test "a scan includes its start and leaves out its end, wherever they fall among the leaves" {
   index = index_of(up_to(20))

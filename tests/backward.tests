@@ -2,41 +2,26 @@
 
 import sim
 import tasks
-import ../backlog { Backlog }
-import ../blink { Entry, Index, Scan }
+import ../blink { Index, Scan }
 import ../shelves { Nodes }
 import ../src/samples { Style }
+import ./helpers { entry_of, index_of, key_of, stall_the_background, up_to, values }
 
 with blink.Store = blink.new_store()
-
-fn entry(key: [u8], value: Int) -> Entry { Entry { key, value } }
-
-fn key_of(n: Int) -> Text { n.zero_pad(3) }
-
-fn up_to(count: Int) -> List<Int> { List.filled_by(count, n => n) }
-
-// Returns an index of small nodes, in which each number is the value of its own key.
-fn index_of(numbers: [Int]) -> Index {
-  index = Index.new(4)
-  for n in numbers { index.put(key_of(n), n) }
-  index
-}
-
-// From now on chores are accepted, but never done.
-fn stall_the_background() { _ = Backlog.open() }
 
 test "the price in force is the entry at or below a time" {
   index = Index.new(4)
   expect index.at_or_below("z") is none and index.at_or_below("") is none
   index.put("price/0100", 7)
   index.put("price/0200", 9)
-  expect index.at_or_below("price/0200") == entry("price/0200", 9)
-  expect index.at_or_below("z") == entry("price/0200", 9)
-  expect index.at_or_below("price/0199") == entry("price/0100", 7)
+  expect index.at_or_below("price/0200") == entry_of("price/0200", 9)
+  expect index.at_or_below("z") == entry_of("price/0200", 9)
+  expect index.at_or_below("price/0199") == entry_of("price/0100", 7)
   expect index.at_or_below("price/0099") is none
 
   index.put("", 1)
-  expect index.at_or_below("price/0099") == entry("", 1) and index.at_or_below("") == entry("", 1)
+  expect index.at_or_below("price/0099") == entry_of("", 1)
+    and index.at_or_below("") == entry_of("", 1)
 }
 
 test "a lookup passes empty leaves and unfinished splits, with no help from the background" {
@@ -48,7 +33,7 @@ test "a lookup passes empty leaves and unfinished splits, with no help from the 
   }
 
   for n in 0..=120 {
-    nearest = kept.filter(other => other <= n).max().map(found => entry(key_of(found), found))
+    nearest = kept.filter(other => other <= n).max().map(found => entry_of(key_of(found), found))
     expect index.at_or_below(key_of(n)) == nearest and index.at_or_below("{key_of(n)}x") == nearest
   }
 }
@@ -60,9 +45,9 @@ test "a lookup in full-size nodes finds the key before each one that's missing" 
   for n, key in keys { index.put(key, n) }
   for n in 1..700 {
     index.remove(keys[n])
-    expect index.at_or_below(keys[n]) == entry(keys[n - 1], n - 1)
+    expect index.at_or_below(keys[n]) == entry_of(keys[n - 1], n - 1)
     index.put(keys[n], n)
-    expect index.at_or_below(keys[n]) == entry(keys[n], n)
+    expect index.at_or_below(keys[n]) == entry_of(keys[n], n)
   }
 }
 
@@ -95,8 +80,6 @@ test "a lookup only looks again at the leaves that it passed, and once if they h
   passed = Nodes.last_entry.calls.size - before - 1
   expect passed > 1 and Nodes.has_had_nothing.calls.size == passed
 }
-
-fn values(take rows: Scan) -> List<Int> { (take rows).map(found => found.value) }
 
 // Advances the scan so many times, or until it ends, and returns the keys.
 fn next_keys(edit rows: Scan, most: Int) -> List<Text> {
@@ -179,7 +162,7 @@ test "a backward scan reads every layout of full-size nodes" {
   for n, key in keys { index.put(key, n) }
   for (start, end) in [(0, 1199), (100, 149), (400, 900)] {
     expect index.scan_backward(keys[start], keys[end]).list()
-      == up_to(end)[start..].reversed().map(n => entry(keys[n], n))
+      == up_to(end)[start..].reversed().map(n => entry_of(keys[n], n))
   }
 }
 
@@ -260,10 +243,10 @@ test "a scan can be turned at each entry of full-size nodes" {
   var rows = index.scan()
   expect rows.advance()
   for n in 1..600 {
-    expect rows.next() == entry(keys[n], n)
+    expect rows.next() == entry_of(keys[n], n)
     rows.turn()
-    expect rows.key() == keys[n] and rows.next() == entry(keys[n - 1], n - 1)
+    expect rows.key() == keys[n] and rows.next() == entry_of(keys[n - 1], n - 1)
     rows.turn()
-    expect rows.next() == entry(keys[n], n)
+    expect rows.next() == entry_of(keys[n], n)
   }
 }

@@ -1,10 +1,10 @@
 // A scan that's moved, skipped, turned and resumed between changes, beside a slow and obvious
 // cursor.
 
-import ../backlog { Backlog }
 import ../blink { Entry, Index, Scan }
 import ../src/samples { Key }
 import ../src/upkeep
+import ./helpers { stall_the_background }
 
 with blink.Store = blink.new_store()
 
@@ -82,7 +82,7 @@ test "a scan agrees with a plain cursor" (
   defers_chores: Bool,
   steps: List<Step>,
 ) {
-  if defers_chores { _ = Backlog.open() }
+  if defers_chores { stall_the_background() }
   index = Index.new(4)
   var entries = Map<List<u8>, Int>()
   apply(index, edit entries, keys.map(key => Change.put(key, key.ending)))

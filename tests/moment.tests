@@ -2,9 +2,9 @@
 
 import concurrency_check { Timing }
 import cores
-import ../backlog { Backlog }
 import ../blink { Index }
 import ../shelves { Nodes }
+import ./helpers { key_of, stall_the_background }
 
 with blink.Store = blink.new_store()
 
@@ -16,8 +16,6 @@ type Script = List<Change> where it.size <= 6
 type Request = put(Int, Int) | remove(Int) | at_or_below(Int)
 
 data Answer { entry: (Text, Int)? = none }
-
-fn key_of(n: Int) -> Text { n.zero_pad(2) }
 
 fn perform(index: Index, request: Request) -> Answer {
   match request {
@@ -67,7 +65,7 @@ test "a lookup's answer is right for some moment during the call" (
   for n in 0..key_count { index.put(key_of(n), 0) }
 
   // The emptied leaves then stay, and a lookup has to pass them.
-  if defers_chores { _ = Backlog.open() }
+  if defers_chores { stall_the_background() }
   for n in 0..key_count {
     if n != kept { index.remove(key_of(n)) }
   }
@@ -91,7 +89,7 @@ test "a lookup's answer is right for some moment during the call" (
 test "a key that comes and goes just above a lookup's own doesn't make it start over" {
   index = Index.new(4)
   for n in 0..key_count { index.put(key_of(n), 0) }
-  _ = Backlog.open()
+  stall_the_background()
   for n in 1..key_count { index.remove(key_of(n)) }
   for key in ["za", "zb"] { index.put(key, 0) }  // These keep the last leaf from merging.
 
@@ -105,7 +103,7 @@ test "a key that comes and goes just above a lookup's own doesn't make it start 
         if thread == 0 {
           come_and_go(index)
         } else {
-          expect index.at_or_below("y")?.key.utf8() == "00"
+          expect index.at_or_below("y")?.key.utf8() == "000"
         }
       },
     ),

@@ -7,7 +7,7 @@ import random
 import sim
 import ../blink { Index }
 import ../shelves { Nodes }
-import ./settled { expect_settled }
+import ./helpers { expect_settled, up_to, values }
 
 with blink.Store = blink.new_store()
 
@@ -18,9 +18,7 @@ fn key_of(n: Int) -> Text { "key{n.zero_pad(2)}" }
 // These keys are there from the start, and nobody removes them.
 fn is_stable(n: Int) -> Bool { n % 12 == 5 }
 
-fn numbers_where(test: fn(Int) -> Bool) -> List<Int> {
-  List.filled_by(key_count, n => n).filter(test)
-}
+fn numbers_where(test: fn(Int) -> Bool) -> List<Int> { up_to(key_count).filter(test) }
 
 // Runs `work` on each of several threads, with or without a background thread beside them.
 fn race(threads: Size, has_background: Bool, work: concurrent fn(Int)) {
@@ -56,7 +54,7 @@ fn beside_churn(seed: sim.Seed, observe: concurrent fn(Index)) {
   })
 
   expect_settled(index)
-  expect index.scan().map(entry => entry.value) == numbers_where(is_stable)
+  expect values(index.scan()) == numbers_where(is_stable)
 }
 
 test "a key that's present throughout a search is found" (seed: sim.Seed) {
@@ -246,7 +244,7 @@ test "searches and scans are right beside splits and merges of large nodes" (
 ) {
   set_time_limit(120s)
   index = Index.new(large_capacity)
-  numbers = List.filled_by(large_key_count, n => n)
+  numbers = up_to(large_key_count)
   keys = numbers.map(n => large_key(n, has_tails))
   stable = numbers.filter(is_large_stable)
   for n in stable { index.put(keys[n], n) }
@@ -302,7 +300,7 @@ test "searches and scans are right beside splits and merges of large nodes" (
   })
 
   expect Nodes.split called and Nodes.absorb called
-  expect index.scan().map(entry => entry.value) == stable
+  expect values(index.scan()) == stable
 }
 
 test "a merge that races with inserts into its leaves only goes ahead if they still fit" {
@@ -329,5 +327,5 @@ test "a merge that races with inserts into its leaves only goes ahead if they st
   }
 
   expect index.check().keys == 5
-  expect index.scan().map(entry => entry.value) == [0, 30, 31, 32, 40]
+  expect values(index.scan()) == [0, 30, 31, 32, 40]
 }

@@ -1,29 +1,17 @@
 // Skipping to a key, from one thread. races.tests does it beside writers.
 
-import ../backlog { Backlog }
 import ../blink { Index, Scan }
 import ../shelves { Nodes }
 import ../src/samples { Style }
+import ./helpers { index_of, key_of, stall_the_background, up_to }
 
 with blink.Store = blink.new_store()
-
-fn key_of(n: Int) -> Text { n.zero_pad(3) }
-
-// Returns an index in which each number below `count` is the value of its own key.
-fn numbers(count: Int, capacity: blink.Capacity = 4) -> Index {
-  index = Index.new(capacity)
-  for n in 0..count { index.put(key_of(n), n) }
-  index
-}
 
 fn letters() -> Index {
   index = Index.new(4)
   for at, key in ["a", "c", "e", "g", "i"] { index.put(key, at + 1) }
   index
 }
-
-// From now on chores are accepted, but never done.
-fn stall_the_background() { _ = Backlog.open() }
 
 // These two return the key that the scan is then at.
 fn skip(edit rows: Scan, key: [u8]) -> Text? {
@@ -52,7 +40,7 @@ test "a backward scan skips to the greatest key that isn't above the given one" 
 }
 
 test "a skip that runs out of range leaves the resume point as it was" {
-  index = numbers(1000)
+  index = index_of(up_to(1000))
   var rows = index.scan("100", "900")
   expect skip(edit rows, "500") == "500" and skip(edit rows, "899") == "899"
   rows = index.scan("100", "900")
@@ -65,7 +53,7 @@ test "a skip that runs out of range leaves the resume point as it was" {
 }
 
 test "a turn goes from the entry that was skipped to" {
-  var rows = numbers(1000).scan()
+  var rows = index_of(up_to(1000)).scan()
   expect skip(edit rows, "500") == "500"
   rows.turn()
   expect step(edit rows) == "499" and skip(edit rows, "250x") == "250"
@@ -75,7 +63,7 @@ test "a turn goes from the entry that was skipped to" {
 
 test "a skip crosses a gap, with no help from the background" {
   if each(false, true) { stall_the_background() }
-  index = numbers(1000)
+  index = index_of(up_to(1000))
   for n in 300..700 { index.remove(key_of(n)) }
   var rows = index.scan()
   expect step(edit rows) == "000" and skip(edit rows, "300") == "700"
@@ -84,7 +72,7 @@ test "a skip crosses a gap, with no help from the background" {
 }
 
 test "a skip to a key that the scan has reached, or that's before its range, is a step" {
-  index = numbers(100, each(4, 500))
+  index = index_of(up_to(100), each(4, 500))
   var rows = index.scan("010", "090")
   expect skip(edit rows, "005") == "010"
   for n in 11..30 {
@@ -110,7 +98,7 @@ test "a skip always moves on, and only a new scan is sure to see a later change"
 }
 
 test "a scan that a skip has ended stays so until it's turned" {
-  index = numbers(100, each(4, 500))
+  index = index_of(up_to(100), each(4, 500))
   var rows = index.scan("010", "090")
   expect skip(edit rows, "050") == "050" and skip(edit rows, "095") is none
   expect not rows.is_at_entry() and skip(edit rows, "051") is none and step(edit rows) is none
@@ -124,7 +112,7 @@ test "a scan that a skip has ended stays so until it's turned" {
 
 test "a skip goes any distance from any entry, within the range" {
   if each(false, true) { stall_the_background() }
-  index = numbers(30)
+  index = index_of(up_to(30))
   for from in 3..27 {
     for to in from + 1..=30 {
       var rows = index.scan("003", "027")
@@ -171,7 +159,7 @@ fn open(index: Index, is_backward: Bool) -> Scan {
 test "skips over a few entries take about the locks that stepping does" {
   is_backward = each(false, true)
   distance = each(1, 2, 5)
-  index = numbers(300, each(4, 20))
+  index = index_of(up_to(300), each(4, 20))
   keys = List.filled_by(300 / distance, n => key_of(n * distance))
   start = locks_taken()
   expect open(index, is_backward).count() == 300
@@ -186,7 +174,7 @@ test "skips over a few entries take about the locks that stepping does" {
 test "a long skip takes a new scan's locks, and at most two more if it might have been short" {
   is_backward = each(false, true)
   capacity = each(4, 20)
-  index = numbers(600, capacity)
+  index = index_of(up_to(600), capacity)
   levels = index.check().levels
   var extra_locks = List<Int>()
   for from in 290..310 {
@@ -203,7 +191,7 @@ test "a long skip takes a new scan's locks, and at most two more if it might hav
 
 test "in full-size nodes, a long skip takes just a new scan's locks, even from the end of a leaf" {
   is_backward = each(false, true)
-  index = numbers(1000, 500)
+  index = index_of(up_to(1000), 500)
   for from in 430..445 {
     var rows = open(index, is_backward)
     start = locks_taken()

@@ -8,11 +8,9 @@ import tasks
 import ../backlog { Backlog }
 import ../blink { Index }
 import ../shelves { Nodes }
-import ./settled { expect_settled }
+import ./helpers { expect_settled, key_of, up_to, values }
 
 with blink.Store = blink.new_store()
-
-fn key_of(n: Int) -> Text { n.zero_pad(2) }
 
 test "a request that's stopped while it splits a leaf leaves no split unfinished" {
   index = Index.new(4)
@@ -61,7 +59,7 @@ fn until_done(work: concurrent fn()) {
 
 test "wherever a writer or the background thread is stopped, no chore is lost" (seed: sim.Seed) {
   index = Index.new(4)
-  var numbers = List.filled_by(24, n => n), rng = random.new(seed)
+  var numbers = up_to(24), rng = random.new(seed)
   if seed % 4 > 1 { rng.shuffle(edit numbers) }
   kept = each(24, 2)
   simulate(
@@ -78,7 +76,7 @@ test "wherever a writer or the background thread is stopped, no chore is lost" (
   )
 
   expect_settled(index)
-  expect index.scan().map(entry => entry.value) == numbers[..kept].sorted()
+  expect values(index.scan()) == numbers[..kept].sorted()
 }
 
 type Workers = Int where 1 <= it <= 3

@@ -1,7 +1,29 @@
-import ../blink { Index }
+// What the tests of whole indexes share.
+
+import ../backlog { Backlog }
+import ../blink { Entry, Index, Scan }
 import ../shelves { Nodes }
 import ../src/link { Link }
 import ../src/node { Node }
+
+pub fn key_of(n: Int) -> Text { n.zero_pad(3) }
+
+pub fn up_to(count: Int) -> List<Int> { List.filled_by(count, n => n) }
+
+pub fn entry_of(key: [u8], value: Int) -> Entry { Entry { key, value } }
+
+// Returns an index in which each number is the value of its own key.
+pub fn index_of(numbers: [Int], capacity: blink.Capacity = 4) -> Index {
+  index = Index.new(capacity)
+  for n in numbers { index.put(key_of(n), n) }
+  index
+}
+
+pub fn values(take rows: Scan) -> List<Int> { (take rows).map(entry => entry.value) }
+
+// From now on chores are accepted, as if by a background thread, but only done if the test calls
+// `finish_next`.
+pub fn stall_the_background() { _ = Backlog.open() }
 
 // Expects that an index whose nodes hold four entries is sound, and has no chore left to do.
 pub fn expect_settled(index: Index) {
