@@ -2,15 +2,14 @@
 
 import blink { Index, Scan }
 import random
+import ../harness/orders { order_key, tenants }
+import ../harness/timing { time_each }
 
-const tenants = 10
 const calls = 100_000
 
 data Trial { name: Text, orders: Int, capacity: blink.Capacity = 500, ending: Text = "" }
 
-fn Trial.key(self, tenant: Int, order: Int) -> Text {
-  "tenant/{1000 + tenant}/orders/{1_000_000_000 + order}{@ending}"
-}
+fn Trial.key(self, tenant: Int, order: Int) -> Text { "{order_key(tenant, order)}{@ending}" }
 
 fn read(take scan: Scan, most: Int) -> Int {
   var rows = take scan, count = 0, sum = 0
@@ -23,20 +22,19 @@ fn read(take scan: Scan, most: Int) -> Int {
 }
 
 // Returns the nanoseconds that each call took. A call returns a sum of what it read.
-fn time(count: Int, call: fn(Int) -> Int) -> F64 {
-  start = Clock.monotonic()
-  for n in 0..count {
-    if call(n) < 0 { panic("no value is negative") }
-  }
-
-  (Clock.monotonic() - start).float_seconds() * 1e9 / F64(count)
+fn time_calls(count: Int, call: fn(Int) -> Int) -> F64 {
+  time_each(count, () => {
+    for n in 0..count {
+      if call(n) < 0 { panic("no value is negative") }
+    }
+  })
 }
 
 // The two take turns, and the best round of each counts, since a machine's speed drifts.
 fn compare(work: Str, count: Int, forward: fn(Int) -> Int, backward: fn(Int) -> Int) {
   var best = (F64.infinity(), F64.infinity())
   for _ in 0..7 {
-    best = (min(best.0, time(count, forward)), min(best.1, time(count, backward)))
+    best = (min(best.0, time_calls(count, forward)), min(best.1, time_calls(count, backward)))
   }
 
   columns = [best.0.to_fixed(0), best.1.to_fixed(0), (best.1 / best.0).to_fixed(2)]

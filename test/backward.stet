@@ -3,6 +3,7 @@
 import blink { Index }
 import cores
 import random
+import ../harness/rules { insist }
 
 const keys = 2000
 const writers = 3
@@ -12,10 +13,6 @@ const runs = 4000
 fn key_of(n: Int) -> Text { n.zero_pad(4) }
 
 fn stays(n: Int) -> Bool { n % 10 == 0 }
-
-fn insist(holds: Bool, rule: Str) {
-  if not holds { panic("broken: {rule}") }
-}
 
 fn write(index: Index, writer: Int) {
   var rng = random.new(writer)

@@ -2,6 +2,8 @@
 
 import blink { Index }
 import cores
+import ../harness/rules { insist }
+import ../harness/timing { time }
 
 const lookups = 5_000_000
 
@@ -25,17 +27,17 @@ fn replace_price(index: Index) {
 }
 
 fn look_up(name: Str, index: Index) {
-  start = Clock.monotonic()
   var wrong = 0
-  for _ in 0..lookups {
-    entry = index.at_or_below("p/9")
-    wrong += Int(entry?.key.utf8() is not (some("p/1") | some("p/3")))
-  }
+  took = time(
+    () => for _ in 0..lookups {
+      entry = index.at_or_below("p/9")
+      wrong += Int(entry?.key.utf8() is not (some("p/1") | some("p/3")))
+    }
+  )
 
-  took = Clock.monotonic() - start
   Console.print("{name}: {lookups} lookups take {took}, and {wrong} are wrong")
-  if wrong > 0 { panic("broken: a lookup gives the old price or the new one") }
-  if took > 60s { panic("broken: a lookup finishes promptly beside a writer") }
+  insist(wrong == 0, "a lookup gives the old price or the new one")
+  insist(took <= 60s, "a lookup finishes promptly beside a writer")
 }
 
 fn race(name: Str, index: Index) {

@@ -2,10 +2,7 @@
 
 import blink { Index }
 import tasks
-
-fn insist(holds: Bool, rule: Str) {
-  if not holds { panic("broken: {rule}") }
-}
+import ../harness/rules { insist }
 
 // Runs a request, and returns whether it was stopped.
 fn is_stopped(limits: tasks.Limits, request: concurrent fn()) -> Bool {

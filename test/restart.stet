@@ -3,10 +3,7 @@
 import blink { Index }
 import cores
 import tasks
-
-fn insist(holds: Bool, rule: Str) {
-  if not holds { panic("broken: {rule}") }
-}
+import ../harness/rules { insist }
 
 // The threads tell each other how far they've got by putting keys in `news`.
 fn work(index: Index, news: Index, thread: Int) {

@@ -3,6 +3,7 @@
 import blink { Index }
 import random
 import tasks
+import ../harness/rules { insist }
 
 const writers = 3
 const readers = 2
@@ -20,10 +21,6 @@ data Trial {
 
 fn Trial.key(self, n: Int) -> List<u8> {
   concat([@padding, n.zero_pad(8), @ending.bytes.first_items(n % 50)])
-}
-
-fn insist(holds: Bool, rule: Str) {
-  if not holds { panic("broken: {rule}") }
 }
 
 fn Trial.write(self, index: Index, writer: Int) {
