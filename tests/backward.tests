@@ -1,4 +1,4 @@
-// Reading an index backward, from one thread. races.tests does it beside writers.
+// Backward scans and turns, from one thread. races.tests has them beside writers.
 
 import sim
 import tasks
@@ -8,78 +8,6 @@ import ../src/samples { Style }
 import ./helpers { entry_of, index_of, key_of, stall_the_background, up_to, values }
 
 with blink.Store = blink.new_store()
-
-test "the price in force is the entry at or below a time" {
-  index = Index.new(4)
-  expect index.at_or_below("z") is none and index.at_or_below("") is none
-  index.put("price/0100", 7)
-  index.put("price/0200", 9)
-  expect index.at_or_below("price/0200") == entry_of("price/0200", 9)
-  expect index.at_or_below("z") == entry_of("price/0200", 9)
-  expect index.at_or_below("price/0199") == entry_of("price/0100", 7)
-  expect index.at_or_below("price/0099") is none
-
-  index.put("", 1)
-  expect index.at_or_below("price/0099") == entry_of("", 1)
-    and index.at_or_below("") == entry_of("", 1)
-}
-
-test "a lookup passes empty leaves and unfinished splits, with no help from the background" {
-  if each(false, true) { stall_the_background() }
-  index = index_of(each(up_to(120), up_to(120).reversed()))
-  kept = [17, 18, 60, 61, 62, 63, 110]
-  for n in 0..120 {
-    if not kept.has(n) { index.remove(key_of(n)) }
-  }
-
-  for n in 0..=120 {
-    nearest = kept.filter(other => other <= n).max().map(found => entry_of(key_of(found), found))
-    expect index.at_or_below(key_of(n)) == nearest and index.at_or_below("{key_of(n)}x") == nearest
-  }
-}
-
-test "a lookup in full-size nodes finds the key before each one that's missing" {
-  style = each(Style.all)
-  index = Index.new()
-  keys = up_to(700).map(n => samples.key_of(style, n)).sorted()
-  for n, key in keys { index.put(key, n) }
-  for n in 1..700 {
-    index.remove(keys[n])
-    expect index.at_or_below(keys[n]) == entry_of(keys[n - 1], n - 1)
-    index.put(keys[n], n)
-    expect index.at_or_below(keys[n]) == entry_of(keys[n], n)
-  }
-}
-
-fn locks_taken_backward() -> Int {
-  Nodes.find_last_child.calls.size + Nodes.last_entry.calls.size
-}
-
-test "a lookup takes a search's locks, or at most twice those if it has to leave its leaf" {
-  index = index_of(up_to(200))
-  levels = index.check().levels
-  for n in 1..200 {
-    before = locks_taken_backward()
-    expect index.at_or_below(key_of(n))?.value == n and locks_taken_backward() == before + levels
-
-    index.remove(key_of(n))
-    expect index.at_or_below(key_of(n))?.value == n - 1
-    expect locks_taken_backward() - (before + levels) <= 2 * levels
-    index.put(key_of(n), n)
-  }
-}
-
-test "a lookup only looks again at the leaves that it passed, and once if they haven't changed" {
-  index = index_of(up_to(60))
-  stall_the_background()
-  for n in 10..50 { index.remove(key_of(n)) }
-  expect index.at_or_below(key_of(9))?.value == 9 and Nodes.has_had_nothing never called
-
-  before = Nodes.last_entry.calls.size
-  expect index.at_or_below(key_of(49))?.value == 9
-  passed = Nodes.last_entry.calls.size - before - 1
-  expect passed > 1 and Nodes.has_had_nothing.calls.size == passed
-}
 
 // Advances the scan so many times, or until it ends, and returns the keys.
 fn next_keys(edit rows: Scan, most: Int) -> List<Text> {

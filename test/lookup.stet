@@ -1,9 +1,10 @@
-// Looks up the price in force with real threads, while a writer keeps replacing it.
+// Looks up the entry at or below a key with real threads, while others change the keys around it.
 
 import blink { Index }
 import cores
 import ../harness/rules { insist }
 import ../harness/timing { time }
+import ../harness/writers { beside_writers, key_of }
 
 const lookups = 5_000_000
 
@@ -52,8 +53,18 @@ fn race(name: Str, index: Index) {
   })
 }
 
+fn look_among_runs(index: Index) {
+  for _ in 0..1000 {
+    entry = index.at_or_below("1234") else panic("broken: a lookup finds a key that stayed")
+    insist(1230 <= entry.value <= 1234, "a lookup passes over no key that stayed")
+    insist(entry.key == key_of(entry.value).bytes, "a lookup's key has its own value")
+  }
+}
+
 fn main() {
   with blink.Store = blink.new_store() {
+    beside_writers((index, _) => look_among_runs(index))
+
     small: List<Text> = ["p/0", "p/1", "p/2", "p/2a", "q", "r", "s", "t"]
     race("nodes of 4", index_of(4, small, small[2..4]))
     race("with no older price", index_of(4, small, small[2..4] + small[..1]))
