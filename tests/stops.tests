@@ -57,7 +57,8 @@ fn until_done(work: concurrent fn()) {
   }
 }
 
-test "wherever a writer or the background thread is stopped, no chore is lost" (seed: sim.Seed) {
+// The seed picks the order of the keys, and whether there's a background thread.
+fn fill_and_empty_beside_stops(seed: Int) {
   index = Index.new(4)
   var numbers = up_to(24), rng = random.new(seed)
   if seed % 4 > 1 { rng.shuffle(edit numbers) }
@@ -77,6 +78,16 @@ test "wherever a writer or the background thread is stopped, no chore is lost" (
 
   expect_settled(index)
   expect values(index.scan()) == numbers[..kept].sorted()
+}
+
+// A test with no parameters gets every one of its single faults, however long a recovery takes.
+test "wherever a writer or the background thread is stopped, no chore is lost" {
+  fill_and_empty_beside_stops(each(0..32))
+}
+
+// One with parameters only gets a sample of them, which shrinks as each run grows longer.
+test "nor is one lost with the keys in other orders" (seed: sim.Seed) {
+  fill_and_empty_beside_stops(seed)
 }
 
 type Workers = Int where 1 <= it <= 3
