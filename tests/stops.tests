@@ -8,7 +8,8 @@ import tasks
 import ../backlog { Backlog }
 import ../blink { Index }
 import ../shelves { Nodes }
-import ./helpers { expect_settled, key_of, up_to, values }
+import ../src/link { shelf_count }
+import ./helpers { expect_settled, index_of, key_of, up_to, values }
 
 with blink.Store = blink.new_store()
 
@@ -115,20 +116,22 @@ test "wherever the background thread is stopped, each sign-off counts until it r
   expect tasks.within(1m, () => blink.maintain(1)) is :cut_short(_)
 }
 
-// Has a put be stopped after it has split a leaf, with no memory for the chore.
-fn stop_a_put_for_memory(index: Index) {
-  for n in 0..13 { index.put(key_of(n), n) }
+// Has a put of the next key be stopped at this call of a port, with no memory for its chores.
+fn stop_a_put(index: Index, call: Str) {
+  next = index.check().keys
   Backlog.has_memory_to_spare.answer_next(false)
-  simulate(replay: "task_panic(Backlog.offer, 1)", () => {
-    tasks.isolated(() => _ = index.put(key_of(13), 13)) catch tasks.StopReport(_) {}
+  simulate(replay: "task_panic({call})", () => {
+    tasks.isolated(() => _ = index.put(key_of(next), next)) catch tasks.StopReport(_) {}
   })
 
   expect index.check().unfinished_splits == 1
 }
 
+const after_a_leaf_splits = "Backlog.offer, 1"
+
 test "chores that had to wait for memory are done by the next writer, even in another index" {
-  (index, other) = (Index.new(4), Index.new(4))
-  stop_a_put_for_memory(index)
+  (index, other) = (index_of(up_to(13)), Index.new(4))
+  stop_a_put(index, after_a_leaf_splits)
   removes = each(false, true)
   if removes { other.remove("a") } else { other.put("a", 0) }
   expect_settled(index)
@@ -140,9 +143,43 @@ test "chores that had to wait for memory are done by the next writer, even in an
 }
 
 test "chores that had to wait for memory are done by a background thread" {
-  index = Index.new(4)
-  stop_a_put_for_memory(index)
+  index = index_of(up_to(13))
+  stop_a_put(index, after_a_leaf_splits)
   blink.maintain(0)
+  expect_settled(index)
+}
+
+test "the next writer finishes a stopped split, whichever lock its new leaf or branch has" {
+  (level, shelf) = (each(0, 1), each(0..shelf_count))
+
+  // The last node of each level is full, so the put picks a shelf for each level in turn.
+  index = index_of(up_to(40))
+  if level == 1 { Nodes.pick_shelf.answer_next(shelf_count / 2) }
+  Nodes.pick_shelf.answer_next(shelf)
+  stop_a_put(index, "Nodes.pick_shelf, {level + 2}")
+  newest = Nodes.add.calls.last()?.result else panic("the put has split a node")
+  expect newest.shelf() == shelf and Nodes.address_of(shelf, newest)?.level == level
+
+  index.put(key_of(0), 0)
+  expect_settled(index)
+}
+
+test "the next writer does the chores that were waiting for a stopped background thread" {
+  index = Index.new(4)
+  Backlog.has_memory_to_spare.answer_next(false)
+  simulate(
+    replay: "task_panic(Backlog.next, 2)",
+    () => tasks.all(
+      () => expect tasks.isolated(() => blink.maintain(1)) fails tasks.StopReport { .. },
+      () => {
+        _ = tasks.sleep(1s)
+        for n in reverse 0..20 { index.put(key_of(n), n) }
+      },
+    ),
+  )
+
+  expect not Backlog.is_empty() and index.check().unfinished_splits > 1
+  index.put(key_of(19), 19)
   expect_settled(index)
 }
 
