@@ -3,7 +3,7 @@ import sim
 import sorted { SortedMap }
 import tasks
 import ./src/samples { Key, Style }
-import ./tests/helpers { index_of, key_of, stall_the_background, up_to, values }
+import ./tests/helpers { entry_of, index_of, key_of, stall_the_background, up_to, values }
 
 with Store = new_store()
 
@@ -13,6 +13,16 @@ test "insert keeps a key's value, and put replaces it" {
   expect index.insert("ann", 1) and not index.insert("ann", 2)
   expect index.put("ann", 3) == 1 and index.get("ann") == 3
   expect index.remove("ann") == 3 and index.remove("ann") is none
+}
+
+test "the lowest and the highest Int come back from every call" {
+  (lowest, highest) = (Int.min_value(), Int.max_value())
+  index = Index.new()
+  for (key, value) in [("a", lowest), ("b", 0), ("c", highest)] { index.put(key, value) }
+  expect values(index.scan_backward()) == [highest, 0, lowest]
+  expect index.at_or_below("aa") == entry_of("a", lowest)
+  expect index.put("a", highest) == lowest and index.remove("c") == highest
+  expect values(index.scan()) == [highest, 0]
 }
 
 test "indexes in one store don't see each other's keys" {
@@ -382,6 +392,19 @@ test "a worker may sign off before the background thread has started" {
   sign_off()
   expect tasks.within(1s, () => maintain(1)) is :whole(_)
   expect tasks.within(1s, () => maintain(1)) is :cut_short(_)
+}
+
+test "a run with no workers returns without calling its work" {
+  index = Index.new(4)
+  run_threads(0, worker => index.put(key_of(worker), worker))
+  expect index.check().keys == 0
+}
+
+test "a run may have 255 workers" {
+  index = Index.new(4)
+  run_threads(255, worker => index.put(key_of(worker), worker))
+  expect index.scan().list() == up_to(255).map(n => entry_of(key_of(n), n))
+  expect index.check().unfinished_splits == 0
 }
 
 data Refused {}

@@ -110,7 +110,18 @@ fn Trial.run(self) {
   }
 }
 
+fn run_the_most_workers() {
+  with blink.Store = blink.new_store() {
+    index = Index.new(4)
+    keys = List.filled_by(255, n => n.zero_pad(3))
+    blink.run_threads(255, worker => index.put(keys[worker], worker))
+    insist(index.scan().map(entry => entry.key.utf8_lossy()) == keys, "every worker runs")
+    insist(index.check().unfinished_splits == 0, "the background thread leaves no split unfinished")
+  }
+}
+
 fn main() {
+  run_the_most_workers()
   Trial { capacity: 4, keys: 100, rounds: 2000 }.run()
   Trial { capacity: 5, keys: 5000, rounds: 20 }.run()
   Trial { capacity: 64, keys: 500_000, rounds: 2 }.run()

@@ -115,6 +115,18 @@ test "a paused backward scan goes on, whatever has become of its leaves and bran
   expect seen.reversed().is_sorted() and Set.of(seen).size == seen.size and seen[0] < position
 }
 
+test "a backward scan gets every key while its thread removes each one that it returns" {
+  index = index_of(up_to(100))
+  var rows = index.scan_backward()
+  for n in reverse 0..100 {
+    expect rows.advance() and rows.key() == key_of(n).bytes and index.remove(rows.key()) == n
+  }
+
+  expect not rows.advance() and rows.resume_point()?.utf8() == "000"
+  shape = index.check()
+  expect shape.keys == 0 and shape.leaves == 1 and shape.unfinished_splits == 0
+}
+
 test "a backward scan locks each leaf once, and a branch once for each of its children" {
   index = index_of(up_to(200))
   shape = index.check()

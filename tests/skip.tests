@@ -110,6 +110,17 @@ test "a scan that a skip has ended stays so until it's turned" {
   expect rows.resume_point()?.utf8() == "089"
 }
 
+test "a skip that ends a scan of an empty index leaves it to find a later key once it's turned" {
+  index = Index.new()
+  var rows = index.scan("b", "d")
+  expect skip(edit rows, "c") is none and rows.resume_point()?.utf8() == "b"
+  index.put("c", 0)
+  expect step(edit rows) is none
+
+  rows.turn()
+  expect rows.resume_point()?.utf8() == "d" and skip(edit rows, "z") == "c"
+}
+
 test "a skip goes any distance from any entry, within the range" {
   if each(false, true) { stall_the_background() }
   index = index_of(up_to(30))
