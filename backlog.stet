@@ -3,7 +3,8 @@
 import runtime
 import serving
 import tasks
-import ./src/tree { Chore, Tree }
+import ./src/chores { Chore, Job }
+import ./src/tree { Tree }
 
 // With this many waiting, a writer does its own chores. Each unfinished split can cost a search a
 // side step, so writers mustn't get far ahead of the background thread.
@@ -12,8 +13,6 @@ internal const max_waiting = 32
 // Memory is short once this much of the process's limit is in use. At about 82 percent, the runtime
 // begins to stop a request that makes a shared value grow.
 const tight_percent = 80
-
-internal data Job { tree: Tree, chore: Chore }
 
 internal port Backlog {
   // Returns false if the caller has to do the chore itself.

@@ -2,6 +2,7 @@ import random
 import sim
 import sorted { SortedMap }
 import tasks
+import ./src/chores
 import ./src/samples { Key, Style }
 import ./tests/helpers { entry_of, index_of, key_of, stall_the_background, up_to, values }
 
@@ -114,7 +115,7 @@ test "an index agrees with a Map" (steps: List<Step>, defers_chores: Bool) {
         expect index.at_or_below(asked.bytes())
           == nearest.map(key => Entry { key, value: model[key] })
       }
-      :do_a_chore => _ = upkeep.finish_next()
+      :do_a_chore => _ = chores.finish_next()
       :scan(start, end) => {
         first = start.bytes()
         stop = end.map(key => key.bytes())
@@ -348,7 +349,7 @@ test "leaves that were emptied before their splits were finished still merge" {
   index = index_of(each(numbers, numbers.reversed()))
   for entry in index.scan() { index.remove(entry.key) }
   expect index.check().leaves > 1
-  while upkeep.finish_next() {}
+  while chores.finish_next() {}
   expect index.check().leaves == 1
 }
 

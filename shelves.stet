@@ -10,7 +10,7 @@ import ./src/entries { Entries }
 import ./src/keys { Limit }
 import ./src/link { Link, shelf_count }
 import ./src/node { Capacity, Count, Node, Onward, is_before, sparse_limit }
-import ./src/reminders { Reminders }
+import ./src/reminders { Reminders, lead_shelf }
 import ./src/rows { Row, in_order, is_spot_of }
 import ./src/slots { Marked, Slots, TreeId }
 
@@ -556,7 +556,7 @@ pub Shelf is Nodes {
 
   fn remind(edit self, shelf: Int) {
     @reminders.add()
-    if shelf == 0 { @changed.wake_all() }
+    if shelf == lead_shelf { @changed.wake_all() }
   }
 
   fn open_reminder(self, _shelf: Int) -> Size? { @reminders.open() }

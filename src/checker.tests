@@ -1,6 +1,7 @@
 // These tests damage a tree by taking steps on its nodes that the package never would.
 
 import tasks
+import ./chores
 import ./upkeep { Leftovers }
 import ../shelves
 
@@ -13,7 +14,7 @@ fn small_tree() -> Tree {
   tree = Tree.new(4)
   var left = Leftovers {}
   for key in ["a", "b", "c", "d", "e", "f", "g"] { _ = tree.put(key, 0, :keep, edit left) }
-  for duty in take left.duties { upkeep.finish(take duty) }
+  for duty in take left.duties { chores.finish(take duty) }
   tree
 }
 

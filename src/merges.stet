@@ -1,10 +1,10 @@
 // Merges sparse nodes with a neighbor under the same parent. Branches merge as leaves do, since
 // otherwise each would keep one empty leaf forever.
 
+import ./chores { Chore, Duty }
 import ./link { Link }
 import ./node { should_merge }
-import ./tree { Chore, Tree }
-import ./upkeep { Duty }
+import ./tree { Tree }
 import ../shelves { Nodes }
 
 type Attempt =

@@ -1,6 +1,9 @@
 // Each shelf is told whenever a stop leaves chores behind. A writer then learns of them under the
 // lock of its own leaf, and needs no other until there are some.
 
+// This shelf speaks for the whole store. Its reminders say whether to catch up.
+pub const lead_shelf = 0
+
 // The runtime runs a cleanup again and again for seconds if it keeps being stopped. So after this
 // many retries that didn't end, cleanups leave the chores to others.
 const most_retries = 3

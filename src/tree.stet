@@ -2,26 +2,17 @@
 // tree may change between any two calls of `Nodes` that aren't in the same `atomic` block.
 
 import tasks
+import ./chores { Chore, Duty }
 import ./keys { Limit }
 import ./link { Link }
 import ./node { Capacity, Node }
 import ./rows { Row }
 import ./slots { TreeId }
-import ./upkeep { Duty, Leftovers }
+import ./upkeep { Leftovers }
 import ../shelves { IfPresent, Nodes, Stored, Visit }
 
 // The root is always a branch, and stays in its slot as the tree grows.
 pub data Tree { id: TreeId, root: Link, capacity: Capacity }
-
-// Work on one node. If it's urgent, it can't wait for the background thread.
-//
-// It has no key, since a thread that's over its limit could be stopped while it copied one. If the
-// link leads nowhere, the node has been merged away, and whoever did that has taken on the rest.
-pub data Chore { link: Link, task: Task, is_urgent: Bool = false }
-
-pub type Task =
-  | finish_split  // The node is only reached sideways so far.
-  | merge
 
 pub fn Tree.new(capacity: Capacity) -> Tree {
   id = tasks.Notify.new()
@@ -175,7 +166,7 @@ pub fn Tree.remove(self, key: [u8], edit left: Leftovers) -> Int? {
 
   removed = try @visit(0, key, leaf => Nodes.remove(leaf.shelf(), leaf, key, edit left.is_reminded))
   if removed.may_merge {
-    left.duties.push(Duty.new(self, Chore { link: removed.leaf, task: :merge }, is_first: true))
+    left.duties.push(Duty.new(self, Chore { link: removed.leaf, task: :merge }, is_original: true))
   }
 
   removed.value
@@ -310,7 +301,7 @@ inline fn Tree.store(
         // The node was reached sideways. Putting this split off too would start a chain of side
         // steps, just where keys are arriving.
         duties.push(
-          Duty.new(self, Chore { ..chore, is_urgent: link != first }, is_first: level == 0)
+          Duty.new(self, Chore { ..chore, is_urgent: link != first }, is_original: level == 0)
         )
       }
 

@@ -2,8 +2,8 @@
 // cursor.
 
 import ../blink { Entry, Index, Scan }
+import ../src/chores
 import ../src/samples { Key }
-import ../src/upkeep
 import ./helpers { stall_the_background }
 
 with blink.Store = blink.new_store()
@@ -69,7 +69,7 @@ fn apply(index: Index, edit entries: Map<List<u8>, Int>, changes: [Change]) {
     match change {
       :put(key, value) => expect index.put(key.bytes(), value) == entries.put(key.bytes(), value)
       :remove(key) => expect index.remove(key.bytes()) == entries.swap_remove(key.bytes())
-      :do_a_chore => _ = upkeep.finish_next()
+      :do_a_chore => _ = chores.finish_next()
     }
   }
 }

@@ -10,9 +10,10 @@ import tasks
 import ../scan { Scan }
 import ../shelves { Child, Family, LastChild, Nodes, Outline }
 import ../src/checker
+import ../src/chores { Chore, Duty }
 import ../src/link { Link }
-import ../src/tree { Chore, Tree }
-import ../src/upkeep { Duty, Leftovers }
+import ../src/tree { Tree }
+import ../src/upkeep { Leftovers }
 
 with Nodes = shelves.new_shelves(tasks.Notify.new())
 
@@ -22,7 +23,7 @@ fn Tree.add(self, low: Int, high: Int, step: Int = 1) {
   for n in low..high by step {
     var left = Leftovers {}
     _ = @put(key_of(n), n, :keep, edit left)
-    for duty in take left.duties { upkeep.finish(take duty) }
+    for duty in take left.duties { chores.finish(take duty) }
   }
 }
 
@@ -30,7 +31,7 @@ fn Tree.drop_range(self, low: Int, high: Int) {
   for n in low..high {
     var left = Leftovers {}
     _ = @remove(key_of(n), edit left)
-    for duty in take left.duties { upkeep.finish(take duty) }
+    for duty in take left.duties { chores.finish(take duty) }
   }
 }
 
@@ -124,7 +125,7 @@ test "finishing a split again changes nothing, whatever has become of its node" 
     var left = Leftovers {}
     _ = tree.put(key_of(n), n, :keep, edit left)
     splits.extend(left.duties.map(duty => (low_of(duty.chore), duty.chore.link)))
-    for duty in take left.duties { upkeep.finish(take duty) }
+    for duty in take left.duties { chores.finish(take duty) }
   }
 
   // Some of the nodes are now first children, and some have been merged away.
@@ -146,7 +147,7 @@ test "threads may finish one split at the same time, even if its node is then me
   _ = tree.put(key_of(4), 4, :keep, edit left)
   for n in 1..4 { _ = tree.remove(key_of(n), edit left) }
   split = put_off(take left.duties)[0]
-  simulate(only: [], () => cores.each(3, _ => upkeep.finish(Duty.new(tree, split))))
+  simulate(only: [], () => cores.each(3, _ => chores.finish(Duty.new(tree, split))))
   expect checker.check(tree) == checker.Shape { keys: 2, leaves: 1, branches: 1, levels: 2 }
 }
 
@@ -155,7 +156,7 @@ test "a merge is called off if its nodes fill up just before it locks them" {
   tree.add(0, 7)
   Nodes.outline.answer_next(Outline { count: 1, capacity: 4, right: tree.node_for(0, 6) })
   Nodes.outline.answer_next(Outline { count: 1, capacity: 4, right: none })
-  upkeep.finish(Duty.new(tree, Chore { link: tree.node_for(0, 0), task: :merge }))
+  chores.finish(Duty.new(tree, Chore { link: tree.node_for(0, 0), task: :merge }))
   expect checker.check(tree).leaves == 2 and Nodes.absorb never called
 }
 
@@ -178,7 +179,7 @@ test "a merge is called off if a split of their parent has come between its node
 
     parent = each(tree.root, tree.family_of(8).parent, new_family.parent)
     Nodes.find_family.answer_next(:done(Family { ..family, parent }))
-    upkeep.finish(Duty.new(tree, Chore { link: family.child, task: :merge }))
+    chores.finish(Duty.new(tree, Chore { link: family.child, task: :merge }))
     expect checker.check(tree) succeeds
     expect Nodes.absorb never called
   })
