@@ -11,6 +11,7 @@ import ./src/keys { Limit }
 import ./src/link { Link, shelf_count }
 import ./src/node { Capacity, Count, Node, Onward, is_before, sparse_limit }
 import ./src/reminders { Reminders, lead_shelf }
+import ./src/retries { Retries }
 import ./src/rows { Row, in_order, is_spot_of }
 import ./src/slots { Marked, Slots, TreeId }
 
@@ -39,6 +40,9 @@ internal type Stored = added | was_present(Int) | no_room
 
 internal data Removed { value: Int, leaf: Link, may_merge: Bool }
 
+// A writer learns of its shelf's reminders along with its own step, so that it needs no other lock.
+internal data Write<T> { visit: Visit<T>, is_reminded: Bool }
+
 // A node's level, and the key at which its range begins.
 internal data Address { level: Size, low: List<u8> }
 
@@ -57,7 +61,6 @@ internal port Nodes {
   find_child(shelf: Int, tree: TreeId, link: Link, key: [u8]) readonly -> Visit<Child>
   get(shelf: Int, link: Link, key: [u8]) readonly -> Visit<Int?>
 
-  // These two also say whether the shelf has a reminder that's unanswered.
   store(
     shelf: Int,
     link: Link,
@@ -65,10 +68,9 @@ internal port Nodes {
     key: [u8],
     value: Int,
     if_present: IfPresent,
-    edit is_reminded: Bool,
-  ) -> Visit<Stored>
+  ) -> Write<Stored>
 
-  remove(shelf: Int, link: Link, key: [u8], edit is_reminded: Bool) -> Visit<Removed?>
+  remove(shelf: Int, link: Link, key: [u8]) -> Write<Removed?>
 
   // The start may be below the leaf's range, but has to be below the end.
   copy_rows(
@@ -163,12 +165,24 @@ internal locked type Shelf {
 
   reminders: Reminders = Reminders.new(),
 
+  // Only the lead shelf has this.
+  lead: Lead?,
+}
+
+// What recovery needs just one of. It's on a shelf so that a cleanup's one step can reach it.
+type Lead {
+  retries: Retries = Retries.new(),
+
   // What the background thread waits on.
   changed: tasks.Notify,
 }
 
 internal fn new_shelves(changed: tasks.Notify) -> List<Shelf> {
-  List.filled_by(shelf_count, number => Shelf { nodes: Slots.new(number), turn: number, changed })
+  List.filled_by(shelf_count, number => Shelf {
+    nodes: Slots.new(number),
+    turn: number,
+    lead: if number == lead_shelf { Lead { changed } } else { none },
+  })
 }
 
 // A thread is only sent to another node if that's the neighbor, and its key is above this one.
@@ -247,64 +261,33 @@ pub Shelf is Nodes {
     key: [u8],
     value: Int,
     if_present: IfPresent,
-    edit is_reminded: Bool,
-  ) -> Visit<Stored> {
-    claim match result {
+  ) -> Write<Stored> {
+    claim match result.visit {
       :done(:added) => (old self).has(link, key, none) and @only_sets(old self, link, key, value)
       :done(:was_present(before)) => (old self).has(link, key, before)
         and @only_sets(old self, link, key, if if_present is :keep { before } else { value })
       :done(:no_room) =>
         identical(self, old self) and @nodes.get(link) is some(node) and node.is_full()
-      else => identical(self, old self) and @is_rightly_sent_on(link, key, result)
+      else => identical(self, old self) and @is_rightly_sent_on(link, key, result.visit)
     }
 
-    claim (result is :start_over) == ((old self).nodes.get(link)?.level != level)
+    claim (result.visit is :start_over) == ((old self).nodes.get(link)?.level != level)
 
-    is_reminded = @reminders.open() is not none
-    edit node = @nodes.get(link) else return :start_over
-    if node.level != level { return :start_over }
-    spot = match node.find(key, :change) {
-      :here(found) => found
-      :beyond(right) => return :go_to(right)
-    }
-
-    if spot.is_present {
-      return :done(:was_present(match if_present {
-        :keep => node.value(spot.at)
-        :replace => node.replace(spot.at, value)
-      }))
-    }
-
-    if node.is_full() { return :done(:no_room) }
-    node.insert(spot.at, key, value)
-    :done(:added)
+    visit = @store_entry(link, level, key, value, if_present)
+    Write { visit, is_reminded: @reminders.open() is not none }
   }
 
-  fn remove(
-    edit self,
-    _shelf: Int,
-    link: Link,
-    key: [u8],
-    edit is_reminded: Bool,
-  ) -> Visit<Removed?> {
-    claim match result {
+  fn remove(edit self, _shelf: Int, link: Link, key: [u8]) -> Write<Removed?> {
+    claim match result.visit {
       :done(removed) =>
         (old self).has(link, key, removed?.value) and @only_sets(old self, link, key, none)
-      else => identical(self, old self) and @is_rightly_sent_on(link, key, result)
+      else => identical(self, old self) and @is_rightly_sent_on(link, key, result.visit)
     }
 
-    claim (result is :start_over) == ((old self).nodes.get(link) is none)
+    claim (result.visit is :start_over) == ((old self).nodes.get(link) is none)
 
-    is_reminded = @reminders.open() is not none
-    edit leaf = @nodes.get(link) else return :start_over
-    spot = match leaf.find(key, :change) {
-      :here(found) => found
-      :beyond(right) => return :go_to(right)
-    }
-
-    if not spot.is_present { return :done(none) }
-    value = leaf.remove(spot.at)
-    :done(Removed { value, leaf: link, may_merge: leaf.is_due_for_merge() })
+    visit = @remove_entry(link, key)
+    Write { visit, is_reminded: @reminders.open() is not none }
   }
 
   fn copy_rows(
@@ -554,22 +537,70 @@ pub Shelf is Nodes {
 
   fn take_marked(edit self, _shelf: Int) -> Marked? { @nodes.take_marked() }
 
-  fn remind(edit self, shelf: Int) {
+  fn remind(edit self, _shelf: Int) {
     @reminders.add()
-    if shelf == lead_shelf { @changed.wake_all() }
+    if @lead is some(lead) { lead.changed.wake_all() }
   }
 
   fn open_reminder(self, _shelf: Int) -> Size? { @reminders.open() }
 
-  fn answer_reminder(edit self, _shelf: Int, number: Size) { @reminders.answer(number) }
+  fn answer_reminder(edit self, _shelf: Int, number: Size) {
+    @reminders.answer(number)
+    if edit @lead is some(lead) { lead.retries.note_caught_up() }
+  }
 
-  fn begin_retry(edit self, _shelf: Int) -> Bool { @reminders.begin_retry() }
+  fn begin_retry(edit self, _shelf: Int) -> Bool {
+    edit lead = @lead else panic("only the lead shelf is asked about retries")
+    lead.retries.begin()
+  }
 
-  fn end_retry(edit self, _shelf: Int) { @reminders.end_retry() }
+  fn end_retry(edit self, _shelf: Int) {
+    edit lead = @lead else panic("only the lead shelf is asked about retries")
+    lead.retries.end()
+  }
 
   fn copy_of(self, _shelf: Int, tree: TreeId, link: Link) -> Node? {
     copy try @nodes.get_in_tree(tree, link)
   }
 
   fn count(self, _shelf: Int, tree: TreeId) -> Int { @nodes.count(tree) }
+}
+
+inline fn Shelf.store_entry(
+  edit self,
+  link: Link,
+  level: Size,
+  key: [u8],
+  value: Int,
+  if_present: IfPresent,
+) -> Visit<Stored> {
+  edit node = @nodes.get(link) else return :start_over
+  if node.level != level { return :start_over }
+  spot = match node.find(key, :change) {
+    :here(found) => found
+    :beyond(right) => return :go_to(right)
+  }
+
+  if spot.is_present {
+    return :done(:was_present(match if_present {
+      :keep => node.value(spot.at)
+      :replace => node.replace(spot.at, value)
+    }))
+  }
+
+  if node.is_full() { return :done(:no_room) }
+  node.insert(spot.at, key, value)
+  :done(:added)
+}
+
+inline fn Shelf.remove_entry(edit self, link: Link, key: [u8]) -> Visit<Removed?> {
+  edit leaf = @nodes.get(link) else return :start_over
+  spot = match leaf.find(key, :change) {
+    :here(found) => found
+    :beyond(right) => return :go_to(right)
+  }
+
+  if not spot.is_present { return :done(none) }
+  value = leaf.remove(spot.at)
+  :done(Removed { value, leaf: link, may_merge: leaf.is_due_for_merge() })
 }

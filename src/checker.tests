@@ -21,8 +21,7 @@ fn small_tree() -> Tree {
 fn leaf_for(tree: Tree, key: Str) -> Link { tree.visit(0, key, link => :done(link)) }
 
 fn set_child(tree: Tree, key: Str, child: Link) {
-  var is_reminded = false
-  _ = Nodes.store(tree.root.shelf(), tree.root, 1, key, child.to_int(), :replace, edit is_reminded)
+  _ = Nodes.store(tree.root.shelf(), tree.root, 1, key, child.to_int(), :replace)
 }
 
 test "a sound tree is counted" {

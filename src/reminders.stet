@@ -1,16 +1,13 @@
 // Each shelf is told whenever a stop leaves chores behind. A writer then learns of them under the
 // lock of its own leaf, and needs no other until there are some.
 
-// This shelf speaks for the whole store. Its reminders say whether to catch up.
+// This shelf speaks for the whole store. Its reminders say whether to catch up, and it alone wakes
+// the background thread and counts retries.
 pub const lead_shelf = 0
-
-// The runtime runs a cleanup again and again for seconds if it keeps being stopped. So after this
-// many retries that didn't end, cleanups leave the chores to others.
-const most_retries = 3
 
 // The reminders are numbered, so that one which comes during a search for chores isn't answered by
 // that search.
-pub type Reminders { latest: Size = 0, answered: Size = 0, retries: Size = 0 }
+pub type Reminders { latest: Size = 0, answered: Size = 0 }
   claim @answered <= @latest
 
 pub fn Reminders.new() -> Reminders { Reminders {} }
@@ -32,17 +29,4 @@ pub fn Reminders.answer(edit self, number: Size) {
   claim if (old self).open() is some(latest) and latest != number { @open() == latest }
 
   @answered = max(@answered, number)
-
-  // Until one has been refused, a cleanup that keeps being stopped may still be at it.
-  if @retries > most_retries { @retries = 0 }
-}
-
-// Returns whether a cleanup may try the chores.
-pub fn Reminders.begin_retry(edit self) -> Bool {
-  @retries += 1
-  @retries <= most_retries
-}
-
-pub fn Reminders.end_retry(edit self) {
-  if @retries > 0 { @retries -= 1 }
 }

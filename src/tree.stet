@@ -9,7 +9,7 @@ import ./node { Capacity, Node }
 import ./rows { Row }
 import ./slots { TreeId }
 import ./upkeep { Leftovers }
-import ../shelves { IfPresent, Nodes, Stored, Visit }
+import ../shelves { IfPresent, Nodes, Stored, Visit, Write }
 
 // The root is always a branch, and stays in its slot as the tree grows.
 pub data Tree { id: TreeId, root: Link, capacity: Capacity }
@@ -130,41 +130,41 @@ pub fn Tree.put(self, key: [u8], value: Int, if_present: IfPresent, edit left: L
     stored_key == key and stored_value == value and choice == if_present
   }
 
-  claim last Nodes.store returned :done(stored) and match stored {
+  claim last Nodes.store returned write and write.visit is :done(stored) and match stored {
     :added => result is none
     :was_present(before) => result == before
     :no_room => false
   }
 
-  @store(
-    0,
-    key,
-    edit left.duties,
-    leaf => store_in_leaf(leaf, key, value, if_present, edit left.is_reminded),
-  )
+  @store(0, key, edit left.duties, leaf => {
+    write = store_in_leaf(leaf, key, value, if_present)
+    left.is_reminded = write.is_reminded
+    write.visit
+  })
 }
 
 // A claim that covers stopped calls can only name a function that no cleanup calls, as none does
 // this one.
-inline fn store_in_leaf(
-  leaf: Link,
-  key: [u8],
-  value: Int,
-  if_present: IfPresent,
-  edit is_reminded: Bool,
-) -> Visit<Stored> {
+inline fn store_in_leaf(leaf: Link, key: [u8], value: Int, if_present: IfPresent) -> Write<Stored> {
   claim before Nodes.store(_, _, level, stored_key, stored_value, choice) {
     level == 0 and stored_key == key and stored_value == value and choice == if_present
   }
 
-  Nodes.store(leaf.shelf(), leaf, 0, key, value, if_present, edit is_reminded)
+  Nodes.store(leaf.shelf(), leaf, 0, key, value, if_present)
 }
 
 pub fn Tree.remove(self, key: [u8], edit left: Leftovers) -> Int? {
   claim before Nodes.remove(_, _, asked) { asked == key }
-  claim last Nodes.remove returned :done(removed) and removed?.value == result
+  claim last Nodes.remove returned write
+    and write.visit is :done(removed)
+    and removed?.value == result
 
-  removed = try @visit(0, key, leaf => Nodes.remove(leaf.shelf(), leaf, key, edit left.is_reminded))
+  removed = try @visit(0, key, leaf => {
+    write = Nodes.remove(leaf.shelf(), leaf, key)
+    left.is_reminded = write.is_reminded
+    write.visit
+  })
+
   if removed.may_merge {
     left.duties.push(Duty.new(self, Chore { link: removed.leaf, task: :merge }, is_original: true))
   }
@@ -200,8 +200,7 @@ fn add_child(parent: Link, level: Size, low: [u8], child: Link) -> Visit<Stored>
       return :done(:was_present(child.to_int()))
     }
 
-    var unheeded = false
-    Nodes.store(parent.shelf(), parent, level + 1, low, child.to_int(), :keep, edit unheeded)
+    Nodes.store(parent.shelf(), parent, level + 1, low, child.to_int(), :keep).visit
   }
 }
 

@@ -200,8 +200,7 @@ test "a step that was meant for the root isn't taken once the root has grown" {
   expect Nodes.needs_split(root.shelf(), root, 2, "z")
 
   expect not Nodes.needs_split(root.shelf(), root, 1, "z")
-  var is_reminded = false
-  expect Nodes.store(root.shelf(), root, 1, "z", 0, :keep, edit is_reminded) is :start_over
+  expect Nodes.store(root.shelf(), root, 1, "z", 0, :keep).visit is :start_over
   expect Nodes.find_family(root.shelf(), root, 0, "z") is :start_over
 }
 
