@@ -6,6 +6,7 @@ pub module
 import cores
 import tasks
 import ./src/checker
+import ./src/lookup
 import ./src/merges
 import ./src/node
 import ./backlog { Backlog, Queue }
@@ -91,9 +92,13 @@ pub fn Index.get(self, key: [u8]) -> Int? uses Nodes {
 // the right one for some moment during the call, as a search's is.
 pub fn Index.at_or_below(self, key: [u8]) -> Entry? uses Nodes {
   // These steps only read, so it shares its locks with other readers.
-  claim never uses Nodes except [Nodes.find_last_child, Nodes.last_entry, Nodes.has_had_nothing]
+  claim never uses Nodes except [
+    Nodes.find_last_child,
+    Nodes.last_entry,
+    Nodes.has_no_arrival_since,
+  ]
 
-  row = try @tree.at_or_below(key)
+  row = try lookup.at_or_below(@tree, key)
   Entry { key: take row.key, value: row.value }
 }
 

@@ -26,12 +26,14 @@ internal type Visit<T> =
 
 internal data Child { link: Link, level: Size }
 
-// A branch's last child that begins within a limit, and whether it's also the branch's first.
-internal data LastChild { link: Link, level: Size, is_first: Bool }
+// A branch's last child that begins within a limit, and whether the branch has none to its left.
+internal data LastChild { link: Link, level: Size, is_leftmost: Bool }
 
-// A leaf's last entry within a limit. If it has none, this has the key at which the leaf begins,
-// and its count of arrivals.
-internal type Last = entry(Row) | none_from(List<u8>, Int)
+// A leaf's last entry within a limit.
+internal type Last = entry(Row) | no_entry(Miss)
+
+// The key at which a leaf begins, and its count of arrivals when it was found to have no entry.
+internal data Miss { low: List<u8>, arrivals: Int }
 
 // What to do about an entry that already has the key.
 internal type IfPresent = keep | replace
@@ -92,10 +94,10 @@ internal port Nodes {
 
   last_entry(shelf: Int, link: Link, limit: Limit) readonly -> Visit<Last>
     claim if result is :done(:entry(row)) { limit.admits(row.key) }
-    claim if result is :done(:none_from(low, _)) { limit.admits(low) }
+    claim if result is :done(:no_entry(miss)) { limit.admits(miss.low) }
 
   // Whether the leaf is still there, and nothing up to the key has arrived since it had this count.
-  has_had_nothing(shelf: Int, link: Link, key: [u8], arrivals: Int) readonly -> Bool
+  has_no_arrival_since(shelf: Int, link: Link, key: [u8], arrivals: Int) readonly -> Bool
 
   // Copies a leaf's last entries in the range, and lowers the end to leave out what that covered.
   // The start has to be below the end.
@@ -335,7 +337,7 @@ pub Shelf is Nodes {
         and any number in 0..=branch.rows().size {
           branch.has_within(limit, number)
             and branch.has_child(number, child.link)
-            and child.is_first == (number == 0)
+            and child.is_leftmost == (number == 0)
         }
     }
 
@@ -347,7 +349,7 @@ pub Shelf is Nodes {
       :here(number) => :done(LastChild {
         link: branch.child(number),
         level: branch.level - 1,
-        is_first: number == 0,
+        is_leftmost: number == 0,
       })
       :beyond(right) => :go_to(right)
     }
@@ -359,8 +361,9 @@ pub Shelf is Nodes {
         :entry(row) => any at in 0..leaf.rows().size {
           leaf.has_within(limit, at + 1) and row == leaf.rows()[at]
         }
-        :none_from(low, arrivals) =>
-          leaf.has_within(limit, 0) and low == leaf.low and arrivals == leaf.arrivals.count
+        :no_entry(miss) => leaf.has_within(limit, 0)
+          and miss.low == leaf.low
+          and miss.arrivals == leaf.arrivals.count
       }
     }
 
@@ -369,13 +372,13 @@ pub Shelf is Nodes {
 
     leaf = @nodes.get(link) else return :start_over
     match leaf.find_last(limit) {
-      :here(0) => :done(:none_from(leaf.low, leaf.arrivals.count))
+      :here(0) => :done(:no_entry(Miss { low: leaf.low, arrivals: leaf.arrivals.count }))
       :here(count) => :done(:entry(leaf.row(count - 1)))
       :beyond(right) => :go_to(right)
     }
   }
 
-  fn has_had_nothing(self, _shelf: Int, link: Link, key: [u8], arrivals: Int) -> Bool {
+  fn has_no_arrival_since(self, _shelf: Int, link: Link, key: [u8], arrivals: Int) -> Bool {
     claim result == (@nodes.get(link) is some(leaf) and leaf.arrivals.are_above(key, arrivals))
 
     @nodes.get(link) is some(leaf) and leaf.arrivals.are_above(key, arrivals)

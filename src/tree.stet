@@ -6,7 +6,6 @@ import ./chores { Chore, Duty }
 import ./keys { Limit }
 import ./link { Link }
 import ./node { Capacity, Node }
-import ./rows { Row }
 import ./slots { TreeId }
 import ./upkeep { Leftovers }
 import ../shelves { IfPresent, Nodes, Stored, Visit, Write }
@@ -26,93 +25,6 @@ pub fn Tree.get(self, key: [u8]) -> Int? {
   claim last Nodes.get(_, _, key) returned :done(value) and value == result
 
   @visit(0, key, leaf => Nodes.get(leaf.shelf(), leaf, key))
-}
-
-// A leaf in which a lookup found no entry, and its count of arrivals at the time.
-data Gap { leaf: Link, arrivals: Int }
-
-// Returns the entry with the greatest key that isn't above this one.
-//
-// The answer is right for the moment at which its leaf was read, provided that the leaves which
-// were passed on the way still had nothing then. So it asks each of them afterward, or else starts
-// again.
-pub fn Tree.at_or_below(self, key: [u8]) -> Row? {
-  claim if result is some(row) { not key.less(row.key) }
-
-  // The answer is that of its last search, all of whose gaps were then found to have stayed.
-  claim before Tree.look_below(_, asked, _) { asked == key }
-  claim last Tree.look_below(_, _, gaps) returned found
-    and result == found
-    and last have_stayed(gaps, key) returned true
-  claim after Tree.look_below(_, _, _) returned _ { have_stayed called }
-
-  loop {
-    var gaps = List<Gap>()
-    found = @look_below(key, edit gaps)
-    if have_stayed(gaps, key) { return found }
-  }
-}
-
-fn have_stayed(gaps: [Gap], key: [u8]) -> Bool {
-  claim if result {
-    every gap in gaps {
-      Nodes.has_had_nothing(_, gap.leaf, key, gap.arrivals) returned true
-    }
-  }
-
-  for gap in gaps {
-    if not Nodes.has_had_nothing(gap.leaf.shelf(), gap.leaf, key, gap.arrivals) { return false }
-  }
-
-  true
-}
-
-// Reads leaves from the key down until one has an entry for it, and adds those before that to
-// `gaps`.
-fn Tree.look_below(self, key: [u8], edit gaps: List<Gap>) -> Row? {
-  claim if result is some(row) { not key.less(row.key) }
-
-  // The answer is a leaf's, and is only none once the very first leaf has had no entry for it.
-  claim last Nodes.last_entry returned :done(answer) and match answer {
-    :entry(row) => result == row
-    :none_from(low, _) => result is none and low.is_empty()
-  }
-
-  // It never goes past an entry, and only lowers its limit to the start of a leaf that had none.
-  claim before Nodes.last_entry(_, _, limit) {
-    not Nodes.last_entry returned :done(:entry(_)) and match limit {
-      :up_to(asked) => asked == key
-      :below(end) => any Nodes.last_entry returned :done(:none_from(low, _)) { low == end }
-      :unlimited => false
-    }
-  }
-
-  // It leaves out no leaf that it passed.
-  claim every Nodes.last_entry(_, leaf, _) returned visit {
-    if visit is :done(:none_from(low, arrivals)) {
-      low.is_empty() or gaps.has(Gap { leaf, arrivals })
-    }
-  }
-
-  // Once a leaf has had no such entry, this is where it began. The search goes on below that.
-  var passed: List<u8>? = none
-  var path = List<Link>(), side_step: Link? = none
-  loop {
-    invariant if passed is some(low) { not key.less(low) }
-
-    limit: Limit = if passed is some(low) { :below(low) } else { :up_to(key) }
-    leaf = side_step.take() else @descend_within(limit, edit path)
-    match take Nodes.last_entry(leaf.shelf(), leaf, limit) {
-      :done(:entry(row)) => return row
-      :done(:none_from(low, arrivals)) => {
-        if low.is_empty() { return none }
-        gaps.push(Gap { leaf, arrivals })
-        passed = low
-      }
-      :go_to(right) => side_step = right
-      :start_over => {}
-    }
-  }
 }
 
 // Returns the value that the key had. Like each function here that changes the tree, it hands
@@ -254,7 +166,7 @@ pub fn Tree.descend_within(self, limit: Limit, edit path: List<Link>) -> Link {
   loop {
     match Nodes.find_last_child(link.shelf(), @id, link, limit) {
       :done(child) => {
-        if not child.is_first { path.push(link) }
+        if not child.is_leftmost { path.push(link) }
         if child.level == 0 { return child.link }
         link = child.link
       }

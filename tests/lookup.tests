@@ -74,12 +74,12 @@ test "a lookup only looks again at the leaves that it passed, and once if they h
   index = index_of(up_to(60))
   stall_the_background()
   for n in 10..50 { index.remove(key_of(n)) }
-  expect index.at_or_below(key_of(9))?.value == 9 and Nodes.has_had_nothing never called
+  expect index.at_or_below(key_of(9))?.value == 9 and Nodes.has_no_arrival_since never called
 
   before = Nodes.last_entry.calls.size
   expect index.at_or_below(key_of(49))?.value == 9
   passed = Nodes.last_entry.calls.size - before - 1
-  expect passed > 1 and Nodes.has_had_nothing.calls.size == passed
+  expect passed > 1 and Nodes.has_no_arrival_since.calls.size == passed
 }
 
 const key_count = 12
@@ -183,7 +183,7 @@ test "a key that comes and goes just above a lookup's own doesn't make it start 
     ),
   )
 
-  expect Nodes.has_had_nothing called and Nodes.has_had_nothing never returned false
+  expect Nodes.has_no_arrival_since called and Nodes.has_no_arrival_since never returned false
 }
 
 fn come_and_go(index: Index) {

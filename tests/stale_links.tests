@@ -12,6 +12,7 @@ import ../shelves { Child, Family, LastChild, Nodes, Outline }
 import ../src/checker
 import ../src/chores { Chore, Duty }
 import ../src/link { Link }
+import ../src/lookup
 import ../src/tree { Tree }
 import ../src/upkeep { Leftovers }
 
@@ -81,9 +82,9 @@ test "a backward search recovers from any node that it was on its way to" {
     tree.add(1000, 1600)
     tree.add(0, 200, 3)
     for n in 0..200 by 3 {
-      child = LastChild { link: old_links[n], level, is_first: false }
+      child = LastChild { link: old_links[n], level, is_leftmost: false }
       Nodes.find_last_child.answer_next(:done(child))
-      expect tree.at_or_below(key_of(n))?.value == n
+      expect lookup.at_or_below(tree, key_of(n))?.value == n
 
       Nodes.find_last_child.answer_next(:done(child))
       var rows = Scan.backward(tree, [], "{key_of(n)}x")
@@ -112,7 +113,7 @@ test "a search steps sideways from a branch that has split" {
   expect Nodes.get.calls.size == 200
   expect tree.family_of(199).child == tree.node_for(0, 199)
 
-  for n in 0..200 { expect tree.at_or_below(key_of(n))?.value == n }
+  for n in 0..200 { expect lookup.at_or_below(tree, key_of(n))?.value == n }
   expect Nodes.last_entry.calls.size == 200
   expect Scan.backward(tree, [], none).map(entry => entry.value)
     == List.filled_by(200, n => 199 - n)
