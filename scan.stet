@@ -13,13 +13,14 @@
 
 pub module
 
+import ./src/copies { Onward, is_copy }
 import ./src/entries { Entries, begins_with }
+import ./src/keys
+import ./src/limit { Limit, is_before }
 import ./src/link { Link }
-import ./src/keys { Limit }
-import ./src/node { Onward, is_before }
 import ./src/rows { in_order, sorts_around }
 import ./src/tree { Tree }
-import ./shelves { Nodes, is_copy }
+import ./shelves { Nodes }
 
 const small_capacity = 64
 
@@ -478,8 +479,8 @@ fn Scan.read_more_backward(edit self, highest: [u8]? = none) -> Bool {
         and is_copy(@rows, @start, old @uncopied_end)
         and not is_before(@rows.rows[0].key, @uncopied_end))
 
-    if @uncopied_end is some(end) and not @start.less(end) { return false }
-    leaf = side_step.take() else @tree.descend_within(Limit.before(@uncopied_end), edit @path)
+    if not Limit.before(@uncopied_end).admits(@start) { return false }
+    leaf = side_step.take() else @tree.descend_backward(Limit.before(@uncopied_end), edit @path)
     visit = Nodes.copy_last_rows(leaf.shelf(), leaf, @start, edit @uncopied_end, edit @rows)
     if visit is :go_to(right) { side_step = right }
   }
@@ -542,6 +543,6 @@ fn search(tree: Tree, start: [u8], end: [u8]?, edit rows: Entries) -> Onward {
     last Nodes.copy_rows returned :done(onward) and result == onward
   }
 
-  if end is some(limit) and not start.less(limit) { return :nowhere }
+  if not Limit.before(end).admits(start) { return :nowhere }
   tree.visit(0, start, leaf => Nodes.copy_rows(leaf.shelf(), tree.id, leaf, start, end, edit rows))
 }

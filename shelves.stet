@@ -9,10 +9,11 @@
 part src/shelf
 
 import tasks
+import ./src/copies { Onward, is_copy }
 import ./src/entries { Entries }
-import ./src/keys { Limit }
+import ./src/limit { Limit, is_before }
 import ./src/link { Link, shelf_count }
-import ./src/node { Capacity, Count, Node, Onward, is_before, sparse_limit }
+import ./src/node { Capacity, Count, Node, sparse_limit }
 import ./src/reminders { Reminders, lead_shelf }
 import ./src/retries { Retries }
 import ./src/rows { Row, is_spot_of }
@@ -53,11 +54,6 @@ internal data Family { parent: Link, left: Link?, child: Link, right: Link? }
 
 // All that a merge needs to know before it starts.
 internal data Outline { count: Count, capacity: Capacity, right: Link? }
-
-// Whether these are entries that a scan may return: in order, and all within its range.
-internal spec fn is_copy(rows: Entries, start: [u8], end: [u8]?) -> Bool {
-  rows.is_valid() and every row in rows.rows { not row.key.less(start) and is_before(row.key, end) }
-}
 
 internal port Nodes {
   // --- Reading forward ---

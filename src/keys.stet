@@ -16,27 +16,6 @@ pub fn separator(below: [u8], above: [u8]) -> [u8] {
   above[..shared + 1]
 }
 
-// How high a backward search may go. No key comes just before another, so unlike a forward search
-// it can't do with a key alone.
-pub type Limit = below([u8]) | up_to([u8]) | unlimited
-
-// The limit of a range that has this end, or none.
-pub inline fn Limit.before(end: [u8]?) -> Limit {
-  claim every key: List<u8> {
-    result.admits(key) == if end is some(high) { key.less(high) } else { true }
-  }
-
-  if end is some(key) { :below(key) } else { :unlimited }
-}
-
-pub inline fn Limit.admits(self, key: [u8]) -> Bool {
-  match self {
-    :below(end) => key.less(end)
-    :up_to(last) => not last.less(key)
-    :unlimited => true
-  }
-}
-
 // The very next key after any key is that key with a zero after it.
 pub proof fn nothing_comes_between(key: [u8], other: [u8]) {
   claim key.less(other) == not other.less(key + [0])

@@ -1,7 +1,7 @@
 // The lookup at or below a key. It may read several leaves, one lock at a time, but acts as if it
 // came at one moment.
 
-import ./keys { Limit }
+import ./limit { Limit }
 import ./link { Link }
 import ./rows { Row }
 import ./tree { Tree }
@@ -82,7 +82,7 @@ fn look_below(tree: Tree, key: [u8], edit gaps: List<Gap>) -> Row? {
     invariant if passed is some(low) { not key.less(low) }
 
     limit: Limit = if passed is some(low) { :below(low) } else { :up_to(key) }
-    leaf = side_step.take() else tree.descend_within(limit, edit path)
+    leaf = side_step.take() else tree.descend_backward(limit, edit path)
     match take Nodes.last_entry(leaf.shelf(), leaf, limit) {
       :done(:entry(row)) => return row
       :done(:no_entry(miss)) => {

@@ -9,7 +9,8 @@
 
 import ./arrivals { Arrivals }
 import ./entries { Entries, Purpose, Spot }
-import ./keys { Limit }
+import ./keys
+import ./limit { Limit, is_before }
 import ./link { Link }
 import ./rows { Row, in_order, is_gap_for, sorts_around, value_of }
 
@@ -31,34 +32,32 @@ pub type Node {
 
   // The position just after the entry that was added last. It only guides the next split.
   after_newest: u16 = 0,
-  entries: Entries = Entries.empty(),
+  pub readonly entries: Entries = Entries.empty(),
 
   // A branch's first child has no entry. Its key would be `low`, which is often unlike the others
   // and would spoil their packing.
   first_child: Link? = none,
 
-  // This is none for the last node of a level, whose range has no upper limit.
+  // The node's range ends where this one's begins. The last node of a level has none, and no end.
   pub readonly right: Neighbor? = none,
   pub readonly low: List<u8> = [],
   pub readonly arrivals: Arrivals = Arrivals.new(),
 } where 4 <= capacity <= max_capacity
   // The keys can be read back, strictly increase, and are all in the node's range.
   claim @entries.is_valid()
-  claim every row in @entries.rows { not row.key.less(@low) and is_below(row.key, @right) }
-  claim is_below(@low, @right)
+  claim every row in @entries.rows { not row.key.less(@low) and is_before(row.key, @right?.low) }
+  claim is_before(@low, @right?.low)
   claim @level == 0 or every row in @entries.rows { row.key != @low }
   claim @entries.count + Int(@level > 0) <= @capacity
 
   // No change gets past a lookup that asks about the arrivals since it was here.
   claim every method { @admits_changes_since(old self) }
 
-spec fn is_below(key: [u8], right: Neighbor?) -> Bool {
-  if right is some(neighbor) { key.less(neighbor.low) } else { true }
-}
-
 pub spec fn Node.rows(self) -> [Row] { @entries.rows }
 
-pub spec fn Node.covers(self, key: [u8]) -> Bool { not key.less(@low) and is_below(key, @right) }
+pub spec fn Node.covers(self, key: [u8]) -> Bool {
+  not key.less(@low) and is_before(key, @right?.low)
+}
 
 // Whether the node has no entry at or below the key.
 spec fn Node.is_clear_up_to(self, key: [u8]) -> Bool {
@@ -68,7 +67,8 @@ spec fn Node.is_clear_up_to(self, key: [u8]) -> Bool {
 // Whether the node has the same part of the range up to the key as the other.
 spec fn Node.has_range_of(self, other: Node, key: [u8]) -> Bool {
   @low == other.low
-    and (@right == other.right or (is_below(key, @right) and is_below(key, other.right)))
+    and (@right == other.right
+      or (is_before(key, @right?.low) and is_before(key, other.right?.low)))
 }
 
 // Whether the arrivals are only said to be above a key if they were before this change too, and it
@@ -98,9 +98,10 @@ pub spec fn Node.only_sets(self, other: Node, key: [u8], value: Int?) -> Bool {
     and every asked: List<u8> { asked == key or @lookup(asked) == other.lookup(asked) }
 }
 
-// Whether the key is above the node's range, and the link is to its neighbor.
-pub spec fn Node.sends_on(self, key: [u8], link: Link) -> Bool {
-  @right is some(right) and right.link == link and not key.less(right.low)
+// Whether the limit admits keys above the node's range, and the link is to its neighbor. The limit
+// of a search for a key is `:up_to` that key.
+pub spec fn Node.sends_on(self, limit: Limit, link: Link) -> Bool {
+  @right is some(right) and right.link == link and limit.admits(right.low)
 }
 
 pub table Problem  | description: Str {
@@ -206,7 +207,7 @@ pub inline fn Node.find(self, key: [u8], purpose: Purpose = :look_up) -> Search<
   claim match result {
     :here(spot) =>
       spot.is_right(@rows(), key) and (@covers(key) or (purpose is :scan and key.less(@low)))
-    :beyond(right) => @sends_on(key, right)
+    :beyond(right) => @sends_on(:up_to(key), right)
   }
 
   claim if result is :here(spot) {
@@ -231,7 +232,7 @@ pub inline fn Node.find(self, key: [u8], purpose: Purpose = :look_up) -> Search<
 // begins where the branch does, which a search doesn't look at.
 pub spec fn Node.is_child_for(self, key: [u8], number: Int) -> Bool {
   0 <= number <= @rows().size
-    and is_below(key, @right)
+    and is_before(key, @right?.low)
     and every i in 0..@rows().size { key.less(@rows()[i].key) == (i >= number) }
 }
 
@@ -239,7 +240,7 @@ pub spec fn Node.is_child_for(self, key: [u8], number: Int) -> Bool {
 pub inline fn Node.find_child(self, key: [u8]) -> Search<Int> {
   claim match result {
     :here(number) => @is_child_for(key, number)
-    :beyond(right) => @sends_on(key, right)
+    :beyond(right) => @sends_on(:up_to(key), right)
   }
 
   number = @entries.count_up_to(key)
@@ -258,17 +259,12 @@ pub spec fn Node.has_within(self, limit: Limit, count: Int) -> Bool {
     and every i in 0..@rows().size { limit.admits(@rows()[i].key) == (i < count) }
 }
 
-// Whether the limit admits keys above the node's range, and the link is to its neighbor.
-pub spec fn Node.sends_on_within(self, limit: Limit, link: Link) -> Bool {
-  @right is some(right) and right.link == link and limit.admits(right.low)
-}
-
 // Counts the keys that the limit admits, which in a branch is also the number of the child to look
 // in.
 pub inline fn Node.find_last(self, limit: Limit) -> Search<Int> {
   claim match result {
     :here(count) => @is_last_within(limit) and @has_within(limit, count)
-    :beyond(right) => @sends_on_within(limit, right)
+    :beyond(right) => @sends_on(limit, right)
   }
 
   count = match limit {
@@ -286,69 +282,6 @@ pub inline fn Node.find_last(self, limit: Limit) -> Search<Int> {
   }
 
   :here(count)
-}
-
-// Where a scan goes on after it has copied some of a leaf. With `by_key` it has to search for that.
-pub type Onward = by_key | next_leaf(Link) | nowhere
-
-pub spec fn is_before(key: [u8], end: [u8]?) -> Bool {
-  if end is some(limit) { key.less(limit) } else { true }
-}
-
-// Whether a scan that has copied the entries before `stop` can go on in this way and miss nothing.
-pub spec fn Node.leads_on(self, onward: Onward, stop: Int, end: [u8]?) -> Bool {
-  match onward {
-    :by_key => true
-    :next_leaf(link) => stop == @rows().size and @right?.link == link
-    :nowhere => (every i in 0..@rows().size { i < stop or not is_before(@rows()[i].key, end) })
-      and not (@right is some(right) and is_before(right.low, end))
-  }
-}
-
-// Copies out a leaf's entries from position `first` on, and none from the key `end` on.
-pub fn Node.copy_entries(self, first: Int, end: [u8]?, edit into: Entries) -> Onward {
-  claim 0 <= first and first + into.count <= @rows().size
-  claim into.is_valid() and into.rows == @rows()[first..first + into.count]
-  claim every row in into.rows { is_before(row.key, end) }
-  claim @leads_on(result, first + into.count, end) and (result is not :by_key or into.count > 0)
-
-  stop = if end is some(key) { @entries.find(key).at } else { @entries.count }
-  into.load(@entries, first, stop)
-  if first + into.count < stop { return :by_key }
-  right = @right else return :nowhere
-  if end is some(key) and not right.low.less(key) { :nowhere } else { :next_leaf(right.link) }
-}
-
-// Whether the rows are just those of this leaf's entries before `stop` that are below neither of
-// the two keys.
-pub spec fn Node.has_last_rows(self, rows: [Row], stop: Int, start: [u8], cut: [u8]) -> Bool {
-  rows.size <= stop <= @rows().size
-    and rows == @rows()[stop - rows.size..stop]
-    and every i in 0..stop {
-      (@rows()[i].key.less(start) or @rows()[i].key.less(cut)) == (i < stop - rows.size)
-    }
-}
-
-// Copies out a leaf's last entries before position `stop`, and none below the key `start`. It sets
-// `cut` to the key below which a backward scan has to go on.
-pub fn Node.copy_last_entries(
-  self,
-  start: [u8],
-  stop: Int,
-  edit cut: List<u8>,
-  edit into: Entries,
-) {
-  claim into.is_valid() and @has_last_rows(into.rows, stop, start, cut)
-  claim cut == @low or (into.count > 0 and cut == into.rows[0].key)
-
-  first = if @low.less(start) { @entries.find(start).at } else { 0 }
-  into.load_last(@entries, first, stop)
-  if first + into.count < stop {
-    cut.truncate(into.write_key(0, edit cut))
-  } else {
-    cut.clear()
-    cut.extend(@low)
-  }
 }
 
 // Adds an entry at the spot that `find` gave for its key.

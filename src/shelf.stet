@@ -33,24 +33,10 @@ internal fn new_shelves(changed: tasks.Notify) -> List<Shelf> {
   })
 }
 
-// A thread is only sent to another node if that's the neighbor, and its key is above this one.
-spec fn Shelf.is_rightly_sent_on<T>(self, link: Link, key: [u8], visit: Visit<T>) -> Bool {
+// A thread is only sent to another node if that's the neighbor, and its limit reaches that far.
+spec fn Shelf.is_rightly_sent_on<T>(self, link: Link, limit: Limit, visit: Visit<T>) -> Bool {
   if visit is :go_to(right) {
-    @nodes.get(link) is some(node) and node.sends_on(key, right)
-  } else {
-    true
-  }
-}
-
-// The same for a backward search, whose limit has to admit some of the neighbor's range.
-spec fn Shelf.is_rightly_sent_on_within<T>(
-  self,
-  link: Link,
-  limit: Limit,
-  visit: Visit<T>,
-) -> Bool {
-  if visit is :go_to(right) {
-    @nodes.get(link) is some(node) and node.sends_on_within(limit, right)
+    @nodes.get(link) is some(node) and node.sends_on(limit, right)
   } else {
     true
   }
@@ -81,7 +67,7 @@ pub Shelf is Nodes {
         }
     }
 
-    claim @is_rightly_sent_on(link, key, result)
+    claim @is_rightly_sent_on(link, :up_to(key), result)
     claim (result is :start_over) == (@nodes.get_in_tree(tree, link) is none)
 
     branch = @nodes.get_in_tree(tree, link) else return :start_over
@@ -93,7 +79,7 @@ pub Shelf is Nodes {
 
   fn get(self, _shelf: Int, link: Link, key: [u8]) -> Visit<Int?> {
     claim if result is :done(value) { @has(link, key, value) }
-    claim @is_rightly_sent_on(link, key, result)
+    claim @is_rightly_sent_on(link, :up_to(key), result)
     claim (result is :start_over) == (@nodes.get(link) is none)
 
     leaf = @nodes.get(link) else return :start_over
@@ -120,7 +106,7 @@ pub Shelf is Nodes {
         and @only_sets(old self, link, key, if if_present is :keep { before } else { value })
       :done(:no_room) =>
         identical(self, old self) and @nodes.get(link) is some(node) and node.is_full()
-      else => identical(self, old self) and @is_rightly_sent_on(link, key, result.visit)
+      else => identical(self, old self) and @is_rightly_sent_on(link, :up_to(key), result.visit)
     }
 
     claim (result.visit is :start_over) == ((old self).nodes.get(link)?.level != level)
@@ -133,7 +119,7 @@ pub Shelf is Nodes {
     claim match result.visit {
       :done(removed) =>
         (old self).has(link, key, removed?.value) and @only_sets(old self, link, key, none)
-      else => identical(self, old self) and @is_rightly_sent_on(link, key, result.visit)
+      else => identical(self, old self) and @is_rightly_sent_on(link, :up_to(key), result.visit)
     }
 
     claim (result.visit is :start_over) == ((old self).nodes.get(link) is none)
@@ -157,11 +143,11 @@ pub Shelf is Nodes {
         is_spot_of(leaf.rows(), start, first)
           and first + rows.count <= leaf.rows().size
           and rows.rows == leaf.rows()[first..first + rows.count]
-          and leaf.leads_on(onward, first + rows.count, end)
+          and copies.leads_on(leaf, onward, first + rows.count, end)
       }
     }
 
-    claim @is_rightly_sent_on(link, start, result)
+    claim @is_rightly_sent_on(link, :up_to(start), result)
     claim (result is :start_over) == (@nodes.get_in_tree(tree, link) is none)
 
     leaf = @nodes.get_in_tree(tree, link) else return :start_over
@@ -170,7 +156,7 @@ pub Shelf is Nodes {
       :beyond(right) => return :go_to(right)
     }
 
-    :done(leaf.copy_entries(spot.at, end, edit rows))
+    :done(copies.copy_entries(leaf, spot.at, end, edit rows))
   }
 
   // --- Reading backward ---
@@ -193,7 +179,7 @@ pub Shelf is Nodes {
         }
     }
 
-    claim @is_rightly_sent_on_within(link, limit, result)
+    claim @is_rightly_sent_on(link, limit, result)
     claim (result is :start_over) == (@nodes.get_in_tree(tree, link) is none)
 
     branch = @nodes.get_in_tree(tree, link) else return :start_over
@@ -219,7 +205,7 @@ pub Shelf is Nodes {
       }
     }
 
-    claim @is_rightly_sent_on_within(link, limit, result)
+    claim @is_rightly_sent_on(link, limit, result)
     claim (result is :start_over) == (@nodes.get(link) is none)
 
     leaf = @nodes.get(link) else return :start_over
@@ -252,11 +238,11 @@ pub Shelf is Nodes {
         and not cut.less(leaf.low)
         and any stop in 0..=leaf.rows().size {
           leaf.has_within(Limit.before(old end), stop)
-            and leaf.has_last_rows(rows.rows, stop, start, cut)
+            and copies.has_last_rows(leaf, rows.rows, stop, start, cut)
         }
     }
 
-    claim @is_rightly_sent_on_within(link, Limit.before(old end), result)
+    claim @is_rightly_sent_on(link, Limit.before(old end), result)
     claim (result is :start_over) == (@nodes.get(link) is none)
 
     leaf = @nodes.get(link) else return :start_over
@@ -266,7 +252,7 @@ pub Shelf is Nodes {
     }
 
     var cut = end.take() else []
-    leaf.copy_last_entries(start, stop, edit cut, edit rows)
+    copies.copy_last_entries(leaf, start, stop, edit cut, edit rows)
     end = cut
     :done(())
   }

@@ -3,7 +3,7 @@
 
 import tasks
 import ./chores { Chore, Duty }
-import ./keys { Limit }
+import ./limit { Limit }
 import ./link { Link }
 import ./node { Capacity, Node }
 import ./slots { TreeId }
@@ -161,7 +161,7 @@ pub fn Tree.descend(self, level: Size, key: [u8]) -> Link {
 // branches on its way down that have children further left, so the next call needn't start at the
 // root. That call's limit mustn't be lower than the start of the leaf that was read last, unless
 // the path has been trimmed for it.
-pub fn Tree.descend_within(self, limit: Limit, edit path: List<Link>) -> Link {
+pub fn Tree.descend_backward(self, limit: Limit, edit path: List<Link>) -> Link {
   var link = path.pop() else @root
   loop {
     match Nodes.find_last_child(link.shelf(), @id, link, limit) {
