@@ -8,9 +8,10 @@ part packing, seeking, proofs/records, proofs/entries, proofs/changes, proofs/pa
 
 import ./buckets { Buckets }
 import ./column { Column, Width, overhang, same_outside }
-import ./pattern { Pattern, max_window, top_bytes }
+import ./pattern { Pattern, Place, max_window, top_bytes }
 import ./rows {
-  Row, Rows, has_key_at, in_order, is_gap_for, is_spot_of, share_prefix, sorts_around,
+  Row, Rows, has_key_at, in_order, is_gap_for, is_landing, is_short_of, is_spot_of, share_prefix,
+  sorts_around,
 }
 
 // A head is read together with the bytes before it, so the first record comes after this many.
@@ -28,12 +29,8 @@ type Position = Int where 0 <= it <= u16.max_value()
 // Where a key is among the entries, or else where it would go.
 pub data Spot { at: Position, is_present: Bool }
 
-// What a search is for, which decides the records that it starts to load. One that's likely to end
-// near a position looks there first.
-pub type Purpose = look_up | change | scan | near(u16)
-
-// Up to so many entries are quicker to pass one by one than to search.
-pub const few = 6
+// What a search is for, which decides the records that it starts to load.
+pub type Purpose = look_up | change | scan
 
 // The fields that a search reads come first, so that they share cache lines.
 pub type Entries {
@@ -177,13 +174,7 @@ fn Entries.find_uneven(self, key: [u8], purpose: Purpose) -> Spot {
 
   if @count == 0 { return Spot { at: 0, is_present: false } }
   proof rows_fit(self)
-  if not @has_prefix(key) {
-    proof prefix_decides(self, key)
-    return Spot { at: if key.less(@prefix()) { 0 } else { @count }, is_present: false }
-  }
-
-  prove every i in 0..@count { @pattern.begin_alike(key, @rows[i].key) }
-  (head, fits) = match @pattern.place(key) {
+  (head, fits) = match @place(key) {
     :at(own) => (own, true)
     :below(next) => (next, false)
     :above_all => return Spot { at: @count, is_present: false }
@@ -191,47 +182,114 @@ fn Entries.find_uneven(self, key: [u8], purpose: Purpose) -> Spot {
 
   at = if head == 0 { 0 } else { @count_heads_up_to(head - 1, purpose) }
   proof if fits { keys_sort_by_head(self, key) }
-
   if not fits or at == @count or @head(at) != head { return Spot { at, is_present: false } }
   if key.size <= @pattern.end and key.size == @size_of(at) { return Spot { at, is_present: true } }
 
-  @find_among_equal_heads(at, head, key)
+  @search_equal_heads(head, key, at - 1, is_backward: false, seeks_match: true)
 }
 
-// Only the tails can tell apart keys with one head, or else the sizes if they end in zeros.
-fn Entries.find_among_equal_heads(self, first: Position, head: u64, key: [u8]) -> Spot {
+// Where a key stands among the heads, even if it lacks the bytes that come before them.
+inline fn Entries.place(self, key: [u8]) -> Place {
+  proved require @is_valid() and @count > 0
+  claim match result {
+    :at(head) => @has_room_in_head(key) and head == @pattern.head_of(key)
+    :below(next) => every i in 0..@count {
+      @rows[i].key != key and @rows[i].key.less(key) == (@heads()[i] < next)
+    }
+    :above_all => every i in 0..@count { @rows[i].key.less(key) }
+  }
+
+  proof rows_fit(self)
+  if not @has_prefix(key) {
+    proof prefix_decides(self, key)
+    return if key.less(@prefix()) { :below(0) } else { :above_all }
+  }
+
+  prove every i in 0..@count { @pattern.begin_alike(key, @rows[i].key) }
+  @pattern.place(key)
+}
+
+// Passes the rows after `from` that are short of the key in that direction, and returns where they
+// meet the rest. The caller has passed those whose heads are short of it. Only a search that seeks
+// a match says if the key is present, since that takes another comparison for each row it tries.
+//
+// Any number of keys may share a head. But usually few do, and a skip usually ends near where it
+// began. So this looks close by, and further each time, before it halves the rest.
+inline fn Entries.search_equal_heads(
+  self,
+  head: u64,
+  key: [u8],
+  from: Int,
+  is_backward: Bool,
+  seeks_match: Bool,
+) -> Spot {
   proved require @is_valid() and @has_room_in_head(key) and head == @pattern.head_of(key)
-  proved require first <= @count and every i in 0..@count { (@heads()[i] < head) == (i < first) }
-  claim result.is_right(@rows, key)
+  proved require if is_backward {
+    0 <= from <= @count and every i in 0..from { @heads()[i] <= head }
+  } else {
+    -1 <= from < @count and every i in from + 1..@count { @heads()[i] >= head }
+  }
+
+  claim is_landing(@rows, key, from, is_backward, result.at - Int(is_backward))
+  claim if seeks_match {
+    result.is_present == has_key_at(@rows, key, result.at - Int(is_backward))
+  }
 
   proof rows_fit(self)
   proof keys_sort_by_head(self, key)
-  tail = @pattern.tail_of(key)
-  var low = first, high = Int(@count)
+  (first, stop) = if is_backward { (0, from) } else { (from + 1, Int(@count)) }
+  var low = first, high = stop
   while low < high {
-    invariant first <= low <= high <= @count
+    invariant first <= low <= high <= stop
+    invariant every i in first..low { is_short_of(@rows[i].key, key, is_backward) != is_backward }
+    invariant every i in high..stop { is_short_of(@rows[i].key, key, is_backward) == is_backward }
+    invariant every i in first..stop { not seeks_match or low <= i < high or @rows[i].key != key }
 
-    // The key is above every row before `low`, and below every row from `high` on.
-    invariant every i in 0..low { @rows[i].key.less(key) }
-    invariant every i in high..@count { key.less(@rows[i].key) }
-
-    // Few keys share a head, so this looks close to the first before it halves the rest.
-    middle = low + min(high - low, low - first) / 2
-    proof sorts_around(@rows, middle)
-    proof pattern.heads_sort_as_keys(@pattern, key, @rows[middle].key)
-    proof pattern.heads_sort_as_keys(@pattern, @rows[middle].key, key)
-    if @head(middle) != head {
-      high = middle
-    } else if @tail(middle) != tail {
-      if @tail(middle).less(tail) { low = middle + 1 } else { high = middle }
-    } else if @size_of(middle) != key.size {
-      if @size_of(middle) < key.size { low = middle + 1 } else { high = middle }
+    middle = if is_backward {
+      high - 1 - min(high - low, stop - high) / 2
     } else {
-      return Spot { at: middle, is_present: true }
+      low + min(high - low, low - first) / 2
     }
+
+    proof sorts_around(@rows, middle)
+    var is_short = false
+    if @head(middle) == head {
+      is_short = @ends_short_of(middle, key, is_backward, seeks_match)
+        else return Spot { at: middle + Int(is_backward), is_present: true }
+    }
+
+    if is_short == is_backward { high = middle } else { low = middle + 1 }
   }
 
   Spot { at: low, is_present: false }
+}
+
+// Whether a row is short of a key that has the same head, or none if it's the match that's sought.
+// Only their tails can tell them apart, or else their sizes if they end in zeros.
+inline fn Entries.ends_short_of(
+  self,
+  at: Int,
+  key: [u8],
+  is_backward: Bool,
+  seeks_match: Bool,
+) -> Bool? {
+  proved require @is_readable() and 0 <= at < @count
+  proved require @has_room_in_head(key) and @heads()[at] == @pattern.head_of(key)
+  claim (result is none) == (seeks_match and @rows[at].key == key)
+  claim result is none or result == is_short_of(@rows[at].key, key, is_backward)
+
+  proof row_fits(self, at)
+  proof pattern.heads_sort_as_keys(@pattern, key, @rows[at].key)
+  proof pattern.heads_sort_as_keys(@pattern, @rows[at].key, key)
+  if key.size <= @pattern.end {
+    size = @size_of(at)
+    if seeks_match and size == key.size { return none }
+    return if is_backward { key.size < size } else { size < key.size }
+  }
+
+  (own, sought) = (@tail(at), key[@pattern.end..])
+  if seeks_match and own == sought { return none }
+  if is_backward { sought.less(own) } else { own.less(sought) }
 }
 
 // Adds an entry at the spot that `find` gave for its key.
@@ -519,7 +577,6 @@ inline fn Entries.count_heads_up_to(self, head: u64, purpose: Purpose) -> Positi
   proved require @is_valid()
   claim result <= @count and every i in 0..@count { (@heads()[i] <= head) == (i < result) }
 
-  if purpose is :near(at) and @count_heads_from(at, head) is some(count) { return count }
   (first, stop) = @buckets.range_of(head)
   if stop == 0 { return 0 }
   @prefetch(first, stop, purpose)
@@ -550,39 +607,12 @@ inline fn Entries.count_heads_up_to(self, head: u64, purpose: Purpose) -> Positi
   last + 1
 }
 
-// The same, by walking from this position. Returns none unless the answer is only a few away.
-inline fn Entries.count_heads_from(self, at: Int, head: u64) -> Position? {
-  proved require @is_valid() and at >= 0
-  claim if result is some(count) {
-    count <= @count and every i in 0..@count { (@heads()[i] <= head) == (i < count) }
-  }
-
-  (low, high) = (max(at - few, 0), min(at + few, Int(@count) - 1))
-  if at > high or head < @head(low) or @head(high) <= head { return none }
-  proof rows_fit(self)
-  proof heads_rise(self)
-  var count = at
-  while @head(count) <= head {
-    invariant low <= count <= high
-
-    count += 1
-  }
-
-  while @head(count - 1) > head {
-    invariant low < count <= high and @heads()[count] > head
-
-    count -= 1
-  }
-
-  count
-}
-
 // Starts to load a bucket's records, and those that will be moved or copied, so that their cache
 // misses overlap instead of queuing up.
 inline fn Entries.prefetch(self, first: Position, stop: Position, purpose: Purpose) {
   var low = @record(first) - lead, high = @record(stop)
   match purpose {
-    :look_up | :near(_) => {}
+    :look_up => {}
     :change => if first + stop < @count { low = @origin } else { high = @record(@count) }
     :scan => high = @record(@count)
   }

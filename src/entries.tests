@@ -358,12 +358,21 @@ test "a copy of any run of the entries can be searched" {
     for key in keys {
       spot = plain_find(plain, key)
       expect copied.find(key) == spot
-      for at in max(spot.at - few - 2, 0)..spot.at + few + 2 {
-        expect copied.find(key, :near(u16(at))) == spot
-      }
-
+      expect_counts_near(copied, key, spot)
       expect copied.count_up_to(key) == spot.at + Int(spot.is_present)
       expect_seeks(copied, key, spot)
+    }
+  }
+}
+
+// Expects the right count of the heads up to the key's, and below it, from any row near its spot.
+fn expect_counts_near(entries: Entries, key: [u8], spot: Spot) {
+  if entries.count == 0 { return }
+  :at(own) | :below(own) = entries.place(key) else return
+  for head in [own, max(own, 1) - 1] {
+    count = List.filled_by(entries.count, at => entries.head(at)).count(other => other <= head)
+    for at in max(spot.at - few - 2, 0)..spot.at + few + 2 {
+      expect entries.count_heads_near(at, head) == count
     }
   }
 }

@@ -16,6 +16,21 @@ pub spec fn is_spot_of(rows: [Row], key: [u8], at: Int) -> Bool {
   0 <= at <= rows.size and every i in 0..rows.size { rows[i].key.less(key) == (i < at) }
 }
 
+// Whether a scan in that direction comes to the first of these keys before the second.
+pub spec fn is_short_of(found: [u8], key: [u8], is_backward: Bool) -> Bool {
+  if is_backward { key.less(found) } else { found.less(key) }
+}
+
+// Whether this is the first row after `from` that isn't short of the key, in that direction. It's
+// just outside the rows if there's none.
+pub spec fn is_landing(rows: [Row], key: [u8], from: Int, is_backward: Bool, at: Int) -> Bool {
+  if is_backward {
+    -1 <= at < from and every i in 0..from { key.less(rows[i].key) == (i > at) }
+  } else {
+    from < at <= rows.size and every i in from + 1..rows.size { rows[i].key.less(key) == (i < at) }
+  }
+}
+
 pub spec fn has_key_at(rows: [Row], key: [u8], at: Int) -> Bool {
   0 <= at < rows.size and rows[at].key == key
 }
