@@ -1,30 +1,25 @@
-// A range scan copies one leaf at a time, and holds no lock between calls.
-//
-// A leaf's range never loses its lower end, so the neighbor that a leaf named begins just where
-// that copy ended, however the two have split since. If the neighbor has been merged away, the scan
-// searches for the key after the last one that it returned. Either way it leaves no gap, and never
-// goes back.
-//
-// Going backward there's no link to follow. The scan notes the key at which its copy began, and
-// searches for whichever leaf now has the keys just below that.
+// A range scan copies one leaf at a time, and holds no lock between calls. This module keeps its
+// place in that copy. src/forward.stet and src/backward.stet find the next one.
 //
 // A skip searches the rest of the copy. If its key is beyond that, it takes the next copy as a step
 // would, but from that key on.
 
 pub module
 
-import ./src/copies { Onward, is_copy }
+import ./src/backward { Backward }
+import ./src/copies { is_copy }
 import ./src/entries { Entries, begins_with }
+import ./src/forward { Forward }
 import ./src/keys
-import ./src/limit { Limit, is_before }
-import ./src/link { Link }
-import ./src/rows { in_order, sorts_around }
+import ./src/limit { is_before }
+import ./src/rows
 import ./src/tree { Tree }
 import ./shelves { Nodes }
 
-const small_capacity = 64
-
 pub data Entry { key: List<u8>, value: Int }
+
+// Where the next copy comes from.
+type Source = forward(Forward) | backward(Backward)
 
 pub type Scan {
   tree: Tree,
@@ -32,43 +27,38 @@ pub type Scan {
   end: List<u8>?,
   pub readonly is_backward: Bool,
 
-  // Going forward, this is where the next copy comes from.
-  onward: Onward = :by_key,
-
-  // Going backward, it has the highest keys before this end, and is found by way of these branches.
-  uncopied_end: List<u8>? = none,
-  path: List<Link> = [],
-
-  // The scan is at the row `at` of its copy, and needs another copy after the row `last`.
+  // The scan is at the row `at` of its copy. All of the rows are `usable`, until a turn or a skip
+  // beyond them leaves it none to move to.
   rows: Entries = Entries.empty(),
   at: u16 = 0,
-  last: u16 = 0,
+  usable: u16 = 0,
 
   // Once the scan has begun, this begins with the last key that was returned.
   buffer: List<u8> = [],
   key_size: Size = 0,
   has_begun: Bool = false,
+
+  // This has all that only one of the directions needs.
+  source: Source,
 }
+  claim @is_backward == (@source is :backward(_))
   claim @key_size <= @buffer.size
-  claim if @rows.count == 0 {
-    @at == @last
-  } else {
-    @has_begun
-      and (if @is_backward { @last <= @at < @rows.count } else { @at <= @last < @rows.count })
-  }
+  claim @usable == 0 or @usable == @rows.count
+  claim @rows.count == 0 or (@has_begun and @at < @rows.count)
   claim @rows.count == 0 or (is_copy(@rows, @start, @end) and @rows.has_frame(@buffer))
   claim @rows.count == 0 or begins_with(@buffer, @key_size, @rows.rows[@at].key)
   claim not @has_begun or is_in_range(@buffer[..@key_size], @start, @end)
 
   // Going backward, it never copies a key that it has passed, or has copied and will come to.
-  claim not @is_backward
-    or if @rows.count > 0 {
-      not is_before(@rows.rows[@last].key, @uncopied_end)
+  claim if @source is :backward(source) {
+    if @usable > 0 {
+      not is_before(@rows.rows[0].key, source.uncopied_end)
     } else if @has_begun {
-      not is_before(@buffer[..@key_size], @uncopied_end)
+      not is_before(@buffer[..@key_size], source.uncopied_end)
     } else {
-      @uncopied_end == @end or not is_before(@start, @uncopied_end)
+      source.uncopied_end == @end or source.has_copied_all(@start)
     }
+  }
 
 spec fn is_in_range(key: [u8], start: [u8], end: [u8]?) -> Bool {
   not key.less(start) and is_before(key, end)
@@ -90,21 +80,24 @@ pub spec fn Scan.is_ahead(self, key: [u8]) -> Bool {
 
 // Whether the scan has returned nothing, and has its whole range still to copy.
 pub spec fn Scan.is_fresh(self) -> Bool {
-  not @has_begun and (if @is_backward { @uncopied_end == @end } else { @onward is :by_key })
+  not @has_begun and match @source {
+    :forward(source) => source.onward is :by_key
+    :backward(source) => source.uncopied_end == @end
+  }
 }
 
 internal fn Scan.new(tree: Tree, start: [u8], end: [u8]?) -> Scan {
   claim every key: List<u8> { result.is_ahead(key) == not key.less(start) }
   claim result.start == start and result.end == end and result.is_fresh() and not result.is_backward
 
-  Scan { tree, start, end, is_backward: false }
+  Scan { tree, start, end, is_backward: false, source: :forward(Forward.new()) }
 }
 
 internal fn Scan.backward(tree: Tree, start: [u8], end: [u8]?) -> Scan {
   claim every key: List<u8> { result.is_ahead(key) == is_before(key, end) }
   claim result.start == start and result.end == end and result.is_fresh() and result.is_backward
 
-  Scan { tree, start, end, is_backward: true, uncopied_end: end }
+  Scan { tree, start, end, is_backward: true, source: :backward(Backward.new(end)) }
 }
 
 spec fn Scan.has_course_of(self, other: Scan) -> Bool {
@@ -129,7 +122,24 @@ pub spec fn Scan.is_still_at(self, before: Scan) -> Bool {
 
 // Whether there's nowhere left to look.
 spec fn Scan.has_copied_all(self) -> Bool {
-  if @is_backward { not is_before(@start, @uncopied_end) } else { @onward is :nowhere }
+  match @source {
+    :forward(source) => source.has_copied_all()
+    :backward(source) => source.has_copied_all(@start)
+  }
+}
+
+spec fn Scan.steps_to(self, row: Int) -> Int {
+  if @is_backward { @at - row } else { row - @at }
+}
+
+// Whether any row of the copy is still to come.
+spec fn Scan.has_rows_left(self) -> Bool {
+  @usable > 0 and (@steps_to(0) > 0 or @steps_to(@usable - 1) > 0)
+}
+
+// Whether it has only moved within the copy that it had before.
+spec fn Scan.has_copy_of(self, before: Scan) -> Bool {
+  @usable == before.usable and @rows.rows == before.rows.rows and identical(@source, before.source)
 }
 
 // Moves to the next entry, or returns false if there's none. Unlike `next`, it allocates no key.
@@ -146,33 +156,37 @@ pub inline fn Scan.advance(edit self) -> Bool uses Nodes {
   claim if result { @has_moved_on_from(old self) } else { @is_still_at(old self) }
 
   // It only ends when there's nowhere left to look.
-  claim result or (@has_copied_all() and old @at == old @last)
+  claim result or (@has_copied_all() and not (old self).has_rows_left())
 
   // Once it has ended, it stays so.
-  claim if (old self).has_copied_all() and old @at == old @last { not result }
+  claim if (old self).has_copied_all() and not (old self).has_rows_left() { not result }
 
   // No entry that it has copied is skipped.
-  claim if old @at != old @last {
-    result
-      and @at == old @at + (if @is_backward { -1 } else { 1 })
-      and @last == old @last
-      and @rows.rows == (old @rows).rows
-      and @uncopied_end == old @uncopied_end
-      and @onward == old @onward
+  claim if (old self).has_rows_left() {
+    result and @has_copy_of(old self) and (old self).steps_to(@at) == 1
   }
 
-  if @at == @last {
-    return if @is_backward { @read_more_backward() } else { @read_more() }
-  }
-
-  @at = if @is_backward { @at - 1 } else { @at + 1 }
-  @key_size = @rows.overwrite_key(@at, edit @buffer)
+  row = @next_row()
+  if row >= @usable { return @read_more() }
+  @move_to(row)
   true
+}
+
+// The row before the first wraps around, so that one test against `usable` does for both ends.
+inline fn Scan.next_row(self) -> u16 {
+  if @is_backward { @at -% 1 } else { @at +% 1 }
+}
+
+inline fn Scan.move_to(edit self, row: u16) {
+  proved require row < @usable
+
+  @at = row
+  @key_size = @rows.overwrite_key(row, edit @buffer)
 }
 
 // Whether the scan comes to the first of these keys before the second.
 pub spec fn Scan.is_short_of(self, found: [u8], key: [u8]) -> Bool {
-  if @is_backward { key.less(found) } else { found.less(key) }
+  rows.is_short_of(found, key, @is_backward)
 }
 
 pub spec fn Scan.has_skipped_from(self, before: Scan, key: [u8]) -> Bool {
@@ -181,18 +195,14 @@ pub spec fn Scan.has_skipped_from(self, before: Scan, key: [u8]) -> Bool {
 
 // Whether this row of the copy is still to come, and isn't short of the key.
 spec fn Scan.could_skip_to(self, row: Int, key: [u8]) -> Bool {
-  0 <= row < @rows.rows.size
-    and (if @is_backward { @last <= row < @at } else { @at < row <= @last })
+  0 <= row < min(@usable, @rows.rows.size)
+    and @steps_to(row) > 0
     and not @is_short_of(@rows.rows[row].key, key)
 }
 
 // Whether it has only moved within the copy that it had before, and not past this row.
 spec fn Scan.is_no_further_than(self, row: Int, before: Scan) -> Bool {
-  (if @is_backward { row <= @at } else { @at <= row })
-    and @last == before.last
-    and @rows.rows == before.rows.rows
-    and @uncopied_end == before.uncopied_end
-    and @onward == before.onward
+  @has_copy_of(before) and @steps_to(row) >= 0
 }
 
 // Moves to the first entry ahead that isn't short of this key, or ends the scan and returns false
@@ -210,7 +220,7 @@ pub inline fn Scan.skip_to(edit self, key: [u8]) -> Bool uses Nodes {
 
   claim if result { @has_skipped_from(old self, key) } else { @is_still_at(old self) }
   claim result or @has_copied_all()
-  claim if (old self).has_copied_all() and old @at == old @last { not result }
+  claim if (old self).has_copied_all() and not (old self).has_rows_left() { not result }
 
   // It passes over no entry that it has copied and that would do.
   claim every row in 0..(old @rows).count {
@@ -231,7 +241,7 @@ pub inline fn Scan.skip_to(edit self, key: [u8]) -> Bool uses Nodes {
 // Skips to a later row of the copy, or returns false and changes nothing if none will do.
 inline fn Scan.skip_in_copy(edit self, key: [u8]) -> Bool {
   claim if result {
-    @has_skipped_from(old self, key) and old @at != old @last
+    @has_skipped_from(old self, key) and (old self).has_rows_left()
   } else {
     identical(self, old self)
   }
@@ -240,11 +250,10 @@ inline fn Scan.skip_in_copy(edit self, key: [u8]) -> Bool {
     if (old self).could_skip_to(other, key) { result and @is_no_further_than(other, old self) }
   }
 
-  if @at == @last { return false }
+  if @next_row() >= @usable { return false }
   row = @rows.seek(key, @at, @is_backward)
-  if (if @is_backward { row < @last } else { row > @last }) { return false }
-  @at = u16(row)
-  @key_size = @rows.overwrite_key(@at, edit @buffer)
+  if not (0 <= row < @usable) { return false }
+  @move_to(u16(row))
   true
 }
 
@@ -259,36 +268,40 @@ fn Scan.skip_past_copy(edit self, key: [u8]) -> Bool {
   claim if (old self).has_copied_all() { not result }
 
   // It gives up no more of its range than the key calls for, and at most searches afresh.
-  claim before Scan.read_more(scan, lowest) {
-    lowest == key
-      and scan.is_placed_as(old self)
-      and (scan.onward == old @onward or scan.onward is :by_key)
+  claim before Scan.read_more(scan, sought) {
+    sought == key and scan.is_placed_as(old self) and scan.source.has_rest_of(old @source)
   }
 
-  claim before Scan.read_more_backward(scan, highest) {
-    highest == key and scan.is_placed_as(old self) and scan.uncopied_end == old @uncopied_end
-  }
+  claim last Scan.read_more(scan, _) returned found and result == found and identical(self, scan)
 
-  claim if @is_backward {
-    last Scan.read_more_backward(scan, _) returned found
-      and result == found
-      and identical(self, scan)
-  } else {
-    last Scan.read_more(scan, _) returned found and result == found and identical(self, scan)
-  }
-
-  // Short skips often leave a small leaf, so they look nearby first. They seldom leave a large one,
-  // and there a look that's wasted would add much to a search, which has few levels.
-  looks_nearby = @tree.capacity <= small_capacity and (Int(@last) - @at).abs() < entries.few
-  @last = @at
-  if @is_backward {
-    if looks_nearby { @tree.trim_path(:up_to(key), edit @path) } else { @path.clear() }
-    return @read_more_backward(key)
-  }
-
-  tries_neighbor = looks_nearby and Limit.before(@end).admits(key)
-  if @onward is :next_leaf(_) and not tries_neighbor { @onward = :by_key }
+  @choose_route(key)
+  @usable = 0
   @read_more(key)
+}
+
+// Whether it still has to copy all that the other had to.
+spec fn Source.has_rest_of(self, other: Source) -> Bool {
+  match self {
+    :forward(now) => other is :forward(was) and (now.onward == was.onward or now.onward is :by_key)
+    :backward(now) => other is :backward(was) and now.uncopied_end == was.uncopied_end
+  }
+}
+
+const small_capacity = 64
+const few_rows_dropped = 6
+
+// Guesses whether a skip that's leaving its copy should look nearby before it searches from the
+// root. That only affects its speed.
+//
+// Short skips often leave a small leaf. They seldom leave a large one, and there a look that's
+// wasted would add much to a search, which has few levels.
+inline fn Scan.choose_route(edit self, key: [u8]) {
+  rows_dropped = if @usable == 0 { 0 } else if @is_backward { @at } else { @usable - 1 - @at }
+  looks_nearby = @tree.capacity <= small_capacity and rows_dropped < few_rows_dropped
+  match edit @source {
+    :forward(source) => source.prepare_skip(key, @end, looks_nearby)
+    :backward(source) => source.prepare_skip(@tree, key, looks_nearby)
+  }
 }
 
 // Reverses the scan's direction, within the same range. If it's at an entry it stays there, and
@@ -304,16 +317,19 @@ pub fn Scan.turn(edit self) {
   }
 
   // It returns nothing more from an earlier copy, and searches for all that's now ahead of it.
-  claim @at == @last and @onward is :by_key and @path.is_empty()
-  claim if @is_backward { @uncopied_end == @resume_point() }
+  claim @usable == 0
+  claim match @source {
+    :forward(source) => source.onward is :by_key
+    :backward(source) => source.uncopied_end == @resume_point() and source.path.is_empty()
+  }
 
   @has_begun = @is_at_entry()
+  @usable = 0
   @is_backward = not @is_backward
-  @last = @at
-  @onward = :by_key
-  @path.clear()
-  if @is_backward {
-    @uncopied_end = if @has_begun { copy @buffer[..@key_size] } else { @end }
+  @source = if @is_backward {
+    :backward(Backward.new(if @has_begun { @buffer[..@key_size] } else { @end }))
+  } else {
+    :forward(Forward.new())
   }
 }
 
@@ -375,174 +391,66 @@ pub Scan is Iterator {
   }
 }
 
-// Reads leaves until one has entries in the range, moves to the first, and returns whether one did.
-// It passes over any keys below `lowest`.
-fn Scan.read_more(edit self, lowest: [u8]? = none) -> Bool {
-  proved require not @is_backward and @at == @last
+// Takes the next copy that has entries in the range, moves to its first in the scan's direction,
+// and returns whether there was one. It passes over any keys that are short of `sought`.
+fn Scan.read_more(edit self, sought: [u8]? = none) -> Bool {
+  proved require not @has_rows_left()
   claim if result {
-    @has_moved_on_from(old self) and @at == 0 and @last == @rows.count - 1
+    @has_moved_on_from(old self)
+      and @usable == @rows.count
+      and @at == (if @is_backward { @rows.count - 1 } else { 0 })
   } else {
     @is_still_at(old self) and @has_copied_all()
   }
 
-  claim if result and lowest is some(key) { not @position().less(key) }
+  claim if result and sought is some(key) { not @is_short_of(@position(), key) }
   claim if (old self).has_copied_all() { not result }
 
-  // It asks each leaf for just the keys that it has yet to pass, from the lowest on.
+  // Going forward, it asks each leaf for just the keys that it has yet to pass, from `sought` on.
   spec unpassed = (old self).position() + (if old @has_begun { [0] } else { [] })
   claim before Nodes.copy_rows(_, _, _, first, limit, _) {
-    first == (if lowest is some(key) and unpassed.less(key) { key } else { unpassed })
+    first == (if sought is some(key) and unpassed.less(key) { key } else { unpassed })
       and limit == old @end
   }
 
-  @rows.clear()
-  if @has_begun {
-    @buffer.truncate(@key_size)
-    @buffer.push(0)
+  // Going backward, it asks its source once, and keeps the copy and the end that this left.
+  claim before Backward.copy_next(source, _, start, highest, _) {
+    identical(Source.backward(source), old @source) and start == old @start and highest == sought
   }
 
-  next = if @has_begun { @buffer[..@key_size + 1] } else { @start[..] }
-  start = if lowest is some(key) and next.less(key) { key } else { next }
-  while @rows.count == 0 {
-    invariant @rows.count == 0 or is_copy(@rows, start, @end)
-    invariant if old @onward is :nowhere { @onward is :nowhere and @rows.count == 0 }
-
-    @onward = match @onward {
-      :by_key => search(@tree, start, @end, edit @rows)
-      :next_leaf(leaf) => read_leaf(@tree, leaf, start, @end, edit @rows)
-      :nowhere => return false
-    }
-  }
-
-  proof keys.nothing_comes_between((old self).position(), @rows.rows[0].key)
-  (@at, @last) = (0, @rows.count - 1)
-  @key_size = @rows.write_key(@at, edit @buffer)
-  @has_begun = true
-  true
-}
-
-// The same going backward, so it moves to the last of the entries, and passes over any keys above
-// `highest`.
-fn Scan.read_more_backward(edit self, highest: [u8]? = none) -> Bool {
-  proved require @is_backward and @at == @last
-  claim if result {
-    @has_moved_on_from(old self) and @at == @rows.count - 1 and @last == 0
-  } else {
-    @is_still_at(old self) and @has_copied_all()
-  }
-
-  claim if result and highest is some(key) { not key.less(@position()) }
-  claim if (old self).has_copied_all() { not result }
-
-  // It asks for all that it has yet to copy, up to the highest, and only goes past a leaf that had
-  // none of that.
-  claim before Nodes.copy_last_rows(_, _, first, limit, _) {
-    first == old @start
-      and if Nodes.copy_last_rows called {
-        last Nodes.copy_last_rows(_, _, _, left, copied) returned _
-          and limit == left
-          and copied.count == 0
-      } else {
-        is_lowered(limit, old @uncopied_end, highest)
-      }
-  }
-
-  // It keeps the last copy, and the end that it left.
-  claim if Nodes.copy_last_rows called {
-    last Nodes.copy_last_rows(_, _, _, left, copied) returned _
-      and @uncopied_end == left
+  claim Backward.copy_next.calls.size <= 1
+  claim never uses Nodes.copy_last_rows except [Backward.copy_next]
+  claim if @source is :backward(kept) {
+    last Backward.copy_next(source, _, _, _, copied) returned _
+      and identical(kept, source)
       and @rows.rows == copied.rows
-  } else {
-    is_lowered(@uncopied_end, old @uncopied_end, highest)
   }
 
   @rows.clear()
-  if highest is some(key) and Limit.before(@uncopied_end).admits(key) {
-    end_just_after(key, edit @uncopied_end)
-  }
+  @usable = 0
+  match edit @source {
+    :forward(source) => {
+      if @has_begun {
+        @buffer.truncate(@key_size)
+        @buffer.push(0)
+      }
 
-  spec first_end = @uncopied_end
-  prove every key: List<u8> {
-    if is_before(key, first_end) {
-      is_before(key, old @uncopied_end) and not (highest is some(high) and high.less(key))
+      next = if @has_begun { @buffer[..@key_size + 1] } else { @start[..] }
+      start = if sought is some(key) and next.less(key) { key } else { next }
+      source.copy_next(@tree, start, @end, edit @rows)
+      if @rows.count == 0 { return false }
+      proof keys.nothing_comes_between((old self).position(), @rows.rows[0].key)
+      @at = 0
     }
-  } by {
-    if highest is some(high) { keys.nothing_comes_between(high, key) }
+    :backward(source) => {
+      source.copy_next(@tree, @start, sought, edit @rows)
+      if @rows.count == 0 { return false }
+      @at = @rows.count - 1
+    }
   }
 
-  var side_step: Link? = none
-  while @rows.count == 0 {
-    invariant @uncopied_end == first_end
-      or (@uncopied_end is some(cut) and is_before(cut, first_end))
-    invariant @rows.count == 0
-      or (is_copy(@rows, @start, first_end)
-        and is_copy(@rows, @start, old @uncopied_end)
-        and not is_before(@rows.rows[0].key, @uncopied_end))
-
-    if not Limit.before(@uncopied_end).admits(@start) { return false }
-    leaf = side_step.take() else @tree.descend_backward(Limit.before(@uncopied_end), edit @path)
-    visit = Nodes.copy_last_rows(leaf.shelf(), leaf, @start, edit @uncopied_end, edit @rows)
-    if visit is :go_to(right) { side_step = right }
-  }
-
-  (@at, @last) = (@rows.count - 1, 0)
+  @usable = @rows.count
   @key_size = @rows.write_key(@at, edit @buffer)
   @has_begun = true
   true
-}
-
-// Whether the end is as it was, or else just after the highest key, if that's before it.
-spec fn is_lowered(end: [u8]?, was: [u8]?, highest: [u8]?) -> Bool {
-  if highest is some(key) and is_before(key, was) { end == key + [0] } else { end == was }
-}
-
-// Makes this key the last that's before the end, in the memory that the end already has.
-fn end_just_after(key: [u8], edit end: List<u8>?) {
-  claim end == key + [0]
-
-  var bytes = end.take() else []
-  bytes.clear()
-  bytes.extend(key)
-  bytes.push(0)
-  end = bytes
-}
-
-// Copies rows from a leaf, if it's still there, and returns where the next ones are. A skip may
-// start above that leaf. It then tries one more, since a few entries can fill a small one.
-fn read_leaf(tree: Tree, leaf: Link, start: [u8], end: [u8]?, edit rows: Entries) -> Onward {
-  proved require rows.count == 0
-  claim rows.count == 0 or is_copy(rows, start, end)
-
-  // It goes where this leaf sends it, and searches again if the leaf is gone.
-  claim before Nodes.copy_rows(_, _, asked, _, _, _) {
-    if Nodes.copy_rows called {
-      last Nodes.copy_rows returned :go_to(right) and asked == right
-    } else {
-      asked == leaf
-    }
-  }
-
-  claim last Nodes.copy_rows returned answer
-    and result == if answer is :done(onward) { onward } else { :by_key }
-
-  var visit = Nodes.copy_rows(leaf.shelf(), tree.id, leaf, start, end, edit rows)
-  if visit is :go_to(right) {
-    visit = Nodes.copy_rows(right.shelf(), tree.id, right, start, end, edit rows)
-  }
-
-  if visit is :done(onward) { onward } else { :by_key }
-}
-
-// Copies rows from the leaf that has `start`, and returns where the next ones are.
-fn search(tree: Tree, start: [u8], end: [u8]?, edit rows: Entries) -> Onward {
-  proved require rows.count == 0
-  claim rows.count == 0 or is_copy(rows, start, end)
-
-  // Unless the range is empty, only a leaf decides where it goes.
-  claim if is_before(start, end) {
-    last Nodes.copy_rows returned :done(onward) and result == onward
-  }
-
-  if not Limit.before(end).admits(start) { return :nowhere }
-  tree.visit(0, start, leaf => Nodes.copy_rows(leaf.shelf(), tree.id, leaf, start, end, edit rows))
 }

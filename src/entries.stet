@@ -185,7 +185,8 @@ fn Entries.find_uneven(self, key: [u8], purpose: Purpose) -> Spot {
   if not fits or at == @count or @head(at) != head { return Spot { at, is_present: false } }
   if key.size <= @pattern.end and key.size == @size_of(at) { return Spot { at, is_present: true } }
 
-  @search_equal_heads(head, key, at - 1, is_backward: false, seeks_match: true)
+  found = @search_equal_heads(head, key, at - 1, is_backward: false, seeks_match: true)
+  Spot { at: found.row, is_present: found.is_match }
 }
 
 // Where a key stands among the heads, even if it lacks the bytes that come before them.
@@ -209,9 +210,11 @@ inline fn Entries.place(self, key: [u8]) -> Place {
   @pattern.place(key)
 }
 
-// Passes the rows after `from` that are short of the key in that direction, and returns where they
-// meet the rest. The caller has passed those whose heads are short of it. Only a search that seeks
-// a match says if the key is present, since that takes another comparison for each row it tries.
+// Only a search that seeks a match reports one, as that takes another comparison for each row.
+data Landing { row: Int, is_match: Bool }
+
+// Finds the first row after `from`, in that direction, that isn't short of the key. The caller has
+// already passed the rows whose heads are short of it.
 //
 // Any number of keys may share a head. But usually few do, and a skip usually ends near where it
 // began. So this looks close by, and further each time, before it halves the rest.
@@ -222,7 +225,7 @@ inline fn Entries.search_equal_heads(
   from: Int,
   is_backward: Bool,
   seeks_match: Bool,
-) -> Spot {
+) -> Landing {
   proved require @is_valid() and @has_room_in_head(key) and head == @pattern.head_of(key)
   proved require if is_backward {
     0 <= from <= @count and every i in 0..from { @heads()[i] <= head }
@@ -230,10 +233,8 @@ inline fn Entries.search_equal_heads(
     -1 <= from < @count and every i in from + 1..@count { @heads()[i] >= head }
   }
 
-  claim is_landing(@rows, key, from, is_backward, result.at - Int(is_backward))
-  claim if seeks_match {
-    result.is_present == has_key_at(@rows, key, result.at - Int(is_backward))
-  }
+  claim is_landing(@rows, key, from, is_backward, result.row)
+  claim if seeks_match { result.is_match == has_key_at(@rows, key, result.row) }
 
   proof rows_fit(self)
   proof keys_sort_by_head(self, key)
@@ -255,13 +256,13 @@ inline fn Entries.search_equal_heads(
     var is_short = false
     if @head(middle) == head {
       is_short = @ends_short_of(middle, key, is_backward, seeks_match)
-        else return Spot { at: middle + Int(is_backward), is_present: true }
+        else return Landing { row: middle, is_match: true }
     }
 
     if is_short == is_backward { high = middle } else { low = middle + 1 }
   }
 
-  Spot { at: low, is_present: false }
+  Landing { row: low - Int(is_backward), is_match: false }
 }
 
 // Whether a row is short of a key that has the same head, or none if it's the match that's sought.

@@ -51,7 +51,7 @@ inline fn Entries.seek_head(self, head: u64, key: [u8], from: u16, is_backward: 
     passed = @count_heads_near(from, head - 1) - 1
   }
 
-  @search_equal_heads(head, key, passed, is_backward, seeks_match: false).at - Int(is_backward)
+  @search_equal_heads(head, key, passed, is_backward, seeks_match: false).row
 }
 
 // The same as `count_heads_up_to`, but it walks from this row if the answer is only a few away.
