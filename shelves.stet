@@ -61,19 +61,6 @@ internal port Nodes {
   find_child(shelf: Int, tree: TreeId, link: Link, key: [u8]) readonly -> Visit<Child>
   get(shelf: Int, link: Link, key: [u8]) readonly -> Visit<Int?>
 
-  // --- Changing an entry ---
-
-  store(
-    shelf: Int,
-    link: Link,
-    level: Size,
-    key: [u8],
-    value: Int,
-    if_present: IfPresent,
-  ) -> Write<Stored>
-
-  remove(shelf: Int, link: Link, key: [u8]) -> Write<Removed?>
-
   // The start may be below the leaf's range, but has to be below the end.
   copy_rows(
     shelf: Int,
@@ -88,6 +75,19 @@ internal port Nodes {
     } else {
       rows.count == (old rows).count
     }
+
+  // --- Changing an entry ---
+
+  store(
+    shelf: Int,
+    link: Link,
+    level: Size,
+    key: [u8],
+    value: Int,
+    if_present: IfPresent,
+  ) -> Write<Stored>
+
+  remove(shelf: Int, link: Link, key: [u8]) -> Write<Removed?>
 
   // --- Reading backward ---
 

@@ -89,6 +89,37 @@ pub Shelf is Nodes {
     }
   }
 
+  fn copy_rows(
+    self,
+    _shelf: Int,
+    tree: TreeId,
+    link: Link,
+    start: [u8],
+    end: [u8]?,
+    edit rows: Entries,
+  ) -> Visit<Onward> {
+    // The copy is a run of the leaf's entries, which leaves out none from the start on.
+    claim if result is :done(onward) {
+      @nodes.get(link) is some(leaf) and any first in 0..=leaf.rows().size {
+        is_spot_of(leaf.rows(), start, first)
+          and first + rows.count <= leaf.rows().size
+          and rows.rows == leaf.rows()[first..first + rows.count]
+          and copies.leads_on(leaf, onward, first + rows.count, end)
+      }
+    }
+
+    claim @is_rightly_sent_on(link, :up_to(start), result)
+    claim (result is :start_over) == (@nodes.get_in_tree(tree, link) is none)
+
+    leaf = @nodes.get_in_tree(tree, link) else return :start_over
+    spot = match leaf.find(start, :scan) {
+      :here(found) => found
+      :beyond(right) => return :go_to(right)
+    }
+
+    :done(copies.copy_entries(leaf, spot.at, end, edit rows))
+  }
+
   // --- Changing an entry ---
 
   fn store(
@@ -126,37 +157,6 @@ pub Shelf is Nodes {
 
     visit = @remove_entry(link, key)
     Write { visit, is_reminded: @reminders.open() is not none }
-  }
-
-  fn copy_rows(
-    self,
-    _shelf: Int,
-    tree: TreeId,
-    link: Link,
-    start: [u8],
-    end: [u8]?,
-    edit rows: Entries,
-  ) -> Visit<Onward> {
-    // The copy is a run of the leaf's entries, which leaves out none from the start on.
-    claim if result is :done(onward) {
-      @nodes.get(link) is some(leaf) and any first in 0..=leaf.rows().size {
-        is_spot_of(leaf.rows(), start, first)
-          and first + rows.count <= leaf.rows().size
-          and rows.rows == leaf.rows()[first..first + rows.count]
-          and copies.leads_on(leaf, onward, first + rows.count, end)
-      }
-    }
-
-    claim @is_rightly_sent_on(link, :up_to(start), result)
-    claim (result is :start_over) == (@nodes.get_in_tree(tree, link) is none)
-
-    leaf = @nodes.get_in_tree(tree, link) else return :start_over
-    spot = match leaf.find(start, :scan) {
-      :here(found) => found
-      :beyond(right) => return :go_to(right)
-    }
-
-    :done(copies.copy_entries(leaf, spot.at, end, edit rows))
   }
 
   // --- Reading backward ---
