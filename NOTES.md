@@ -24,15 +24,16 @@
 - A scan that has ended stays ended unless it's turned, even for a skip to a nearer key than the one
   that ended it. Its resume point still leads to keys that are added beyond its last one.
 - A scan that's turned at an entry goes on strictly beyond that key, even if the key has been removed.
-  After any turn, its resume point is for its new direction.
+  After any turn, its resume point is for its new direction. Going forward, that's its `resume_key`.
 - A skip to a key that comes before the scan's range goes to the next entry in that range.
 - The lookup starts again if a writer adds a key between its answer and its own key meanwhile, and
   now and then for a key just above that.
 - Using an index with another store than its own panics.
 - A node that's given an entry unlike its others packs them all again, and holds its lock for a time
   that grows with their size. After 16 such keys it takes a roomier layout, until it next splits or
-  merges, so keys that come and go don't keep it packing. Now and then a removal copies the long keys
-  that are left, to free the memory of those that are gone.
+  merges, so keys that come and go don't keep it packing. A removal only packs a node again if it
+  leads to a merge, but now and then it copies the long keys that are left, to free the memory of
+  those that are gone.
 - What fits in a node is counted in entries. A full node splits in half, unless its keys are arriving
   in rising order. It then splits where they arrive, keeping at least half, or keeps seven eighths if
   they arrive at its end.
@@ -45,6 +46,7 @@
 - Chores that are waiting for memory are done by the next `put`, `insert` or `remove` in any of the
   store's indexes that has some to spare. A writer that has used up a limit of its own has none. The
   background thread takes them on however short memory is.
+- Setting aside a stopped request's chore holds every lock in the store, for a few microseconds.
 - A store has at most one background thread, and a second call of `maintain` meanwhile panics.
   Sign-offs count even if they come before it starts, and the count only begins again when it returns.
   `run_threads` counts only its own workers' sign-offs, and leaves none behind.
