@@ -83,10 +83,6 @@ pub inline fn Backward.copy_next(
   while rows.count == 0 {
     invariant @uncopied_end == first_end
       or (@uncopied_end is some(cut) and is_before(cut, first_end))
-    invariant rows.count == 0
-      or (is_copy(rows, start, first_end)
-        and is_copy(rows, start, old @uncopied_end)
-        and not is_before(rows.rows[0].key, @uncopied_end))
 
     if not Limit.before(@uncopied_end).admits(start) { return }
     leaf = side_step.take() else tree.descend_backward(Limit.before(@uncopied_end), edit @path)

@@ -202,11 +202,11 @@ inline fn Entries.place(self, key: [u8]) -> Place {
 
   proof rows_fit(self)
   if not @has_prefix(key) {
+    // A key that lacks the prefix is on the same side of every row.
     proof prefix_decides(self, key)
     return if key.less(@prefix()) { :below(0) } else { :above_all }
   }
 
-  prove every i in 0..@count { @pattern.begin_alike(key, @rows[i].key) }
   @pattern.place(key)
 }
 

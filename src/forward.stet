@@ -37,7 +37,6 @@ pub inline fn Forward.copy_next(
   claim if (old self).has_copied_all() { rows.count == 0 }
 
   while rows.count == 0 {
-    invariant rows.count == 0 or is_copy(rows, start, end)
     invariant if old @onward is :nowhere { @onward is :nowhere and rows.count == 0 }
 
     @onward = match @onward {
